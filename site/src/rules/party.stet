@@ -1,0 +1,49 @@
+// A party is the people from one family who have come to visit today.
+import json { Json }
+import ./clock { Minute }
+import ./history { History }
+import ./policy { Policy }
+
+// Something that a party may need, and that a table may offer.
+pub table Need | label: Str     | phrase: Str {
+  step_free    | "Step-free"    | "step-free access"
+  hearing_loop | "Hearing loop" | "a hearing loop"
+  quiet        | "Quiet corner" | "a quiet corner"
+}
+
+pub const max_seats = 12
+
+pub type Headcount = Int where 1 <= it <= max_seats, "Enter 1 to 12."
+pub type Journey = Int where 0 <= it <= 24 * 60, "Enter the minutes, up to 1440."
+
+// What the coordinator writes down at the door.
+pub data Details {
+  name: Text,
+  size: Headcount,
+  needs: List<Need> = [],
+  journey: Journey = 0,
+  last_bus: Minute? = none,
+}
+
+// Tickets count up from 1 each day. `history` is the family's as it stood when they arrived.
+pub data Party {
+  ticket: Int,
+  details: Details,
+  history: History,
+  arrived: Minute,
+  is_checked: Bool = false,
+}
+
+pub Party is Json
+
+// Returns the time by which the party has to be out of the room.
+pub fn Party.leave_by(self, policy: Policy) -> Int {
+  claim result <= policy.closes
+  claim if @details.last_bus is some(bus) { result + policy.walk <= bus }
+
+  bus = @details.last_bus else return policy.closes
+  min(policy.closes, bus - policy.walk)
+}
+
+// Returns how many of the minutes that the family is owed are added to this visit.
+pub fn Party.made_up(self, policy: Policy) -> Int { min(@history.owed, policy.make_up) }
