@@ -1,0 +1,126 @@
+// A party's time at a table, and how it's accounted for when it ends.
+import json { Json }
+import ./clock { Minute }
+import ./history { Ending, History }
+import ./party { Details, Party }
+import ./policy { Allowance, Policy, Priority, VisitLength }
+
+// Why a visit was the one chosen to finish early.
+pub type Reason = only_one | others_protected | last_resort | priority(Priority) | latest_arrival
+
+// A request to finish early, which was made at `given`.
+pub data Notice { given: Minute, goodbye: Allowance, reason: Reason }
+
+// The lengths are fixed as the party sits down, so that a later change of policy can't take back
+// what the family was told.
+pub type Visit {
+  pub readonly party: Party,
+  pub readonly started: Minute,
+  pub readonly usual: VisitLength,
+  pub readonly guaranteed: VisitLength,
+  pub readonly made_up: Allowance,
+  pub readonly notice: Notice? = none,
+}
+  claim @made_up <= @party.history.owed
+  // Nobody is ever asked to finish before their guaranteed minutes are up.
+  claim if @notice is some(notice) { notice.given >= @started + @guaranteed + @made_up }
+
+pub Visit is Json
+
+// How a party's day ended. `history` is what the family takes home.
+pub data Outcome {
+  party: Party,
+  table: Size?,
+  started: Int,
+  ended: Int,
+  ending: Ending,
+  history: History,
+}
+
+// The ways that a visit can end before it's due to, other than by a notice.
+pub type EarlyEnding = Ending where it is :own_choice | :stopped | :closing
+
+pub fn begin(party: Party, now: Minute, policy: Policy) -> Visit {
+  claim result.party == party and result.started == now and result.notice is none
+  claim result.full_end() == now + policy.visit + min(party.history.owed, policy.make_up)
+  claim result.guarantee_ends() == now + policy.guaranteed + min(party.history.owed, policy.make_up)
+
+  Visit {
+    party,
+    started: now,
+    usual: policy.visit,
+    guaranteed: policy.guaranteed,
+    made_up: party.made_up(policy),
+  }
+}
+
+// Minutes that are being made up are guaranteed too, or a crowded day would take them away again.
+pub fn Visit.guarantee_ends(self) -> Int { @started + @guaranteed + @made_up }
+
+pub fn Visit.full_end(self) -> Int { @started + @usual + @made_up }
+
+pub fn Visit.with_notice(self, notice: Notice?) -> Visit {
+  proved require if notice is some(it) { it.given >= @guarantee_ends() }
+
+  Visit { ..self, notice }
+}
+
+pub fn Visit.with_details(self, details: Details) -> Visit {
+  Visit { ..self, party: Party { ..@party, details } }
+}
+
+// Returns when the visit is due to end, whether by its length, a notice, the bus or closing time.
+pub fn Visit.due(self, policy: Policy) -> Int {
+  claim @started <= result <= @full_end()
+
+  var due = min(@full_end(), @party.leave_by(policy))
+  if @notice is some(notice) { due = min(due, notice.given + notice.goodbye) }
+  max(due, @started)
+}
+
+// Returns the ending that the visit will have if it lasts until it's due.
+pub fn Visit.due_ending(self, policy: Policy) -> Ending {
+  if @notice is not none { return :shortened }
+  if @due(policy) == @full_end() { return :full }
+  if @party.leave_by(policy) < policy.closes { :bus } else { :closing }
+}
+
+// Time after the visit was due isn't counted, so a slow press of Finish costs the family nothing.
+pub fn Visit.end(self, now: Minute, policy: Policy, if_early: EarlyEnding) -> Outcome {
+  claim result.party == @party and result.started == @started
+  claim result.ended == now.clamp(@started, @due(policy))
+  claim if @notice is not none { result.history.was_shortened_last }
+
+  // Every minute that the family didn't get is carried forward, unless it chose to leave.
+  claim if result.ending != :own_choice {
+    result.history.owed == @party.history.owed + @usual - (result.ended - @started)
+  }
+
+  claim if result.ending == :own_choice { if_early == :own_choice and now < @due(policy) }
+
+  // Even by choosing to leave, a family never loses old minutes that it didn't use.
+  claim result.history.owed >= @party.history.owed - max(result.ended - @started - @usual, 0)
+
+  due = @due(policy)
+  ended = now.clamp(@started, due)
+  ending = if now < due and @notice is none { if_early } else { @due_ending(policy) }
+  had = ended - @started
+
+  // A family that chooses to leave gives up what was on offer of its usual visit.
+  counted = if ending == :own_choice { max(had, min(due - @started, @usual)) } else { had }
+  history = @party.history.after(ending, @usual, counted)
+  Outcome { party: @party, table: none, started: @started, ended, ending, history }
+}
+
+// Returns the outcome for a party that goes home without having had a table.
+pub fn missed(party: Party, now: Minute, policy: Policy) -> Outcome {
+  claim result.party == party and result.history.owed == party.history.owed + policy.visit
+
+  history = party.history.after(:missed, policy.visit, 0)
+  Outcome { party, table: none, started: now, ended: now, ending: :missed, history }
+}
+
+pub fn Outcome.minutes(self) -> Int { @ended - @started }
+
+// Returns how many more minutes the family is owed than when it arrived.
+pub fn Outcome.carried(self) -> Int { max(@history.owed - @party.history.owed, 0) }
