@@ -1,0 +1,157 @@
+// One visiting day: who is waiting, who is at each table, and who has gone home.
+import json { Json }
+import ./clock { Minute }
+import ./history { History }
+import ./party { Details, Headcount, Need, Party }
+import ./policy { Policy }
+import ./refusal { Refusal }
+import ./table { Table }
+import ./visit { EarlyEnding, Outcome, Visit }
+
+// Nobody is seated, and so nobody's visit is shortened, for fewer minutes than this.
+pub const shortest_visit = 10
+
+pub type Day {
+  pub readonly now: Minute,
+  pub readonly policy: Policy,
+  pub readonly tables: List<Table>,
+  pub readonly waiting: List<Party> = [],
+  pub readonly outcomes: List<Outcome> = [],
+  next_ticket: Int = 1,
+}
+
+pub Day is Json
+
+pub fn Day.new(now: Minute, take policy: Policy, tables: [Table]) -> Day {
+  Day { now, policy, tables: tables.map(table => Table(table.seats, features: table.features)) }
+}
+
+// The day's clock never goes back, even if the device's does.
+pub fn Day.advance(edit self, to: Minute) { @now = max(@now, to) }
+
+pub fn Day.visits(self) -> List<Visit> { @tables.filter_map(table => table.visit) }
+
+// Lists everyone who is waiting or seated.
+pub fn Day.present(self) -> List<Party> { @waiting + @visits().map(visit => visit.party) }
+
+pub fn Day.waiting_party(self, ticket: Int) -> Party? {
+  @waiting.first_where(party => party.ticket == ticket)
+}
+
+pub fn Day.table_of(self, ticket: Int) -> Size? {
+  @tables.find_where(table => table.visit?.party.ticket == ticket)
+}
+
+pub fn Day.has_time(self, party: Party, start: Int) -> Bool {
+  start + shortest_visit <= party.leave_by(@policy)
+}
+
+// Says whether a waiting party could have a visit at this table, beginning at `start`.
+pub fn Day.can_use(self, party: Party, table: Table, start: Int) -> Bool {
+  party.is_checked and table.suits(party.details) and @has_time(party, start)
+}
+
+// Returns the earliest that someone else could sit at the table.
+pub fn Day.free_at(self, table: Table) -> Int {
+  visit = table.visit else return @now
+  max(@now, visit.due(@policy))
+}
+
+// Adds a party to the end of the queue, and returns its ticket.
+pub fn Day.admit(edit self, take details: Details, history: History) -> Int {
+  claim if succeeds {
+    @waiting == old @waiting + [Party { ticket: result, details, history, arrived: @now }]
+  }
+
+  party = Party { ticket: @next_ticket, details, history, arrived: @now }
+  if @now + shortest_visit > @policy.closes { fail Refusal.too_late }
+  if not @has_time(party, @now) { fail Refusal.bus_too_soon }
+  @waiting.push(party)
+  @next_ticket += 1
+  @next_ticket - 1
+}
+
+fn Day.place_of(self, ticket: Int) -> Size {
+  @waiting.find_where(party => party.ticket == ticket) else fail Refusal.out_of_date
+}
+
+pub fn Day.check(edit self, ticket: Int) {
+  place = @place_of(ticket)
+  if @waiting[place].is_checked { fail Refusal.out_of_date }
+  @waiting[place].is_checked = true
+}
+
+// Corrects a party's details. `history` goes with the name, which only a waiting party may change.
+pub fn Day.amend(edit self, ticket: Int, take details: Details, history: History) {
+  if @table_of(ticket) is some(position) and @tables[position].visit is some(visit) {
+    amended = visit.with_details(Details { ..details, name: visit.party.details.name })
+    if not @tables[position].suits(amended.party.details) { fail Refusal.table_unsuitable }
+    @tables[position].set_visit(amended)
+  } else {
+    place = @place_of(ticket)
+    @waiting[place] = Party { ..@waiting[place], details, history }
+  }
+}
+
+// Returns why the party can't sit at this table now, or none if it can.
+pub fn Day.obstacle(self, party: Party, table: Table) -> Refusal? {
+  if not party.is_checked { return :not_checked }
+  if table.visit is not none { return :table_taken }
+  if table.held_for is some(ticket) and ticket != party.ticket { return :table_held }
+  if not table.suits(party.details) { return :table_unsuitable }
+  if not @has_time(party, @now) { return :out_of_time }
+  none
+}
+
+pub fn Day.seat(edit self, ticket: Int, position: Size) {
+  claim if fails { identical(self, old self) }
+
+  // Nobody is put out of their seat, and the visit includes the minutes that the family is owed.
+  claim if succeeds {
+    (old @tables[position]).visit is none
+      and old @waiting_party(ticket) is some(party)
+      and party.is_checked
+      and @tables[position].visit == visit.begin(party, @now, @policy)
+  }
+
+  place = @place_of(ticket)
+  table = @tables.get(position) else fail Refusal.out_of_date
+  if @obstacle(@waiting[place], table) is some(refusal) { fail refusal }
+  party = @waiting.remove(place)
+  @tables[position].set_visit(visit.begin(party, @now, @policy))
+}
+
+pub fn Day.finish(edit self, ticket: Int, if_early: EarlyEnding) -> Outcome {
+  position = @table_of(ticket) else fail Refusal.out_of_date
+  ending = @tables[position].visit else fail Refusal.out_of_date
+  outcome = Outcome { ..ending.end(@now, @policy, if_early), table: position }
+  @tables[position].set_visit(none)
+  @outcomes.push(outcome)
+  outcome
+}
+
+// Sends a waiting party home without a visit, which it's then owed.
+pub fn Day.send_home(edit self, ticket: Int) -> Outcome {
+  outcome = visit.missed(@remove(ticket), @now, @policy)
+  @outcomes.push(outcome)
+  outcome
+}
+
+// Takes a waiting party off the board, with nothing owed.
+pub fn Day.remove(edit self, ticket: Int) -> Party { @waiting.remove(@place_of(ticket)) }
+
+pub fn Day.set_policy(edit self, take policy: Policy) { @policy = policy }
+
+pub fn Day.add_table(edit self) { @tables.push(Table(4)) }
+
+pub fn Day.refit_table(edit self, position: Size, seats: Headcount, features: [Need]) {
+  if position >= @tables.size { fail Refusal.out_of_date }
+  if not @tables[position].refit(seats, features) { fail Refusal.table_unsuitable }
+}
+
+// Only the last table can go, so that no other table's number changes.
+pub fn Day.remove_last_table(edit self) {
+  if @tables.size <= 1 { fail Refusal.last_table }
+  if @tables[@tables.size - 1].visit is not none { fail Refusal.table_taken }
+  @tables.truncate(@tables.size - 1)
+}

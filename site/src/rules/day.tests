@@ -1,0 +1,55 @@
+import ./fixtures { join, one, room }
+
+test "a party goes from arrived to checked, seated and finished" {
+  var day = room([Table(2)])
+  ticket = day.admit(Details { name: "Ames", size: 2 }, History {})
+  expect day.seat(ticket, 0) fails Refusal.not_checked
+  day.check(ticket)
+  day.seat(ticket, 0)
+  expect day.waiting.is_empty() and day.table_of(ticket) == 0
+
+  day.advance(one + 60)
+  outcome = day.finish(ticket, :own_choice)
+  expect (outcome.ending, outcome.table, outcome.minutes()) == (:full, some(0), 60)
+  expect day.present().is_empty()
+  expect day.finish(ticket, :own_choice) fails Refusal.out_of_date
+}
+
+test "a party isn't seated where it doesn't fit, or at someone else's table" {
+  var day = room([Table(2), Table(4)])
+  three = join(edit day, size: 3)
+  wheelchair = join(edit day, needs: [:step_free])
+  expect day.seat(three, 0) fails Refusal.table_unsuitable
+  expect day.seat(wheelchair, 1) fails Refusal.table_unsuitable
+  day.seat(three, 1)
+  expect day.seat(join(edit day), 1) fails Refusal.table_taken
+}
+
+test "neither a late relative nor a change of furniture can overfill a table" {
+  var day = room([Table(4), Table(4)])
+  ticket = join(edit day, size: 3)
+  day.seat(ticket, 1)
+  day.amend(ticket, Details { name: "Family", size: 4 }, History {})
+  five = Details { name: "Family", size: 5 }
+  expect day.amend(ticket, five, History {}) fails Refusal.table_unsuitable
+  expect day.refit_table(1, 3, []) fails Refusal.table_unsuitable
+  expect day.remove_last_table() fails Refusal.table_taken
+}
+
+test "a party needs ten minutes before its walk to the bus, or before closing" {
+  var day = room([Table(2)])
+  expect join(edit day, last_bus: one + 24) fails Refusal.bus_too_soon
+  ticket = join(edit day, last_bus: one + 25)
+  day.advance(one + 1)
+  expect day.seat(ticket, 0) fails Refusal.out_of_time
+  expect day.send_home(ticket).history.owed == 60
+
+  day.advance(16 * 60 - 9)
+  expect join(edit day) fails Refusal.too_late
+}
+
+test "the clock never goes back" {
+  var day = room([Table(2)])
+  day.advance(one - 30)
+  expect day.now == one
+}

@@ -1,0 +1,27 @@
+// Small rooms for the tests of the rules.
+import ./clock { Minute }
+import ./day { Day }
+import ./history { History }
+import ./party { Details, Headcount, Need }
+import ./policy { Policy }
+import ./table { Table }
+
+pub const one = 13 * 60
+pub const shortened_last = History { times_shortened: 1, was_shortened_last: true }
+
+// Opens a room at 13:00, under the usual policy.
+pub fn room(tables: [Table]) -> Day { Day(one, Policy {}, tables) }
+
+// Admits and checks a party, and returns its ticket.
+pub fn join(
+  edit day: Day,
+  size: Headcount = 2,
+  needs: List<Need> = [],
+  journey: Int = 0,
+  last_bus: Minute? = none,
+  history: History = History {},
+) -> ignorable Int {
+  ticket = day.admit(Details { name: "Family", size, needs, journey, last_bus }, history)
+  day.check(ticket)
+  ticket
+}

@@ -1,0 +1,14 @@
+// Why the board turned a change down, in the words that the coordinator is shown.
+pub table Refusal  | message: Str {
+  no_name          | "Enter the family's name."
+  already_here     | "That family is already here today."
+  too_late         | "The room closes too soon for another visit."
+  bus_too_soon     | "That bus leaves too soon for a visit. If it's after midnight, leave it blank."
+  not_checked      | "Check the party before seating it."
+  table_taken      | "That table is in use."
+  table_held       | "That table is held for another party."
+  table_unsuitable | "The table must have enough seats and meet the party's needs."
+  out_of_time      | "The party has too little time left for a visit."
+  last_table       | "The room needs at least one table."
+  out_of_date      | "The board has changed since then, so nothing was done."
+}
