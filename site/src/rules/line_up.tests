@@ -1,0 +1,81 @@
+import ./fixtures { join, one, room }
+import ./party { Need }
+
+fn pairs(day: Day) -> List<(Int, Size)> { places(day).map(place => (place.ticket, place.table)) }
+
+test "a party gets the plainest, smallest table that suits it" {
+  var day = room([Table(2, features: [:step_free]), Table(6), Table(4)])
+  first = join(edit day)
+  second = join(edit day)
+  expect pairs(day) == [(first, 2), (second, 1)]
+}
+
+test "a party that fits nowhere doesn't hold up the queue" {
+  var day = room([Table(4)])
+  large = join(edit day, size: 5)
+  small = join(edit day)
+  expect pairs(day) == [(small, 0)]
+  expect unplaced(day).map(party => party.ticket) == [large]
+}
+
+test "a close bus goes first, and a distant one waits its turn" {
+  var day = room([Table(4)])
+  first = join(edit day)
+  distant = join(edit day, last_bus: one + 86)
+  close = join(edit day, last_bus: one + 85)
+  closest = join(edit day, last_bus: one + 50)
+  expect queue(day).map(party => party.ticket) == [closest, close, first, distant]
+}
+
+test "a table is waited for once it's due free within ten minutes" {
+  var day = room([Table(4)])
+  day.seat(join(edit day), 0)
+  next = join(edit day)
+  day.advance(one + 49)
+  expect pairs(day) == []
+  day.advance(one + 50)
+  expect pairs(day) == [(next, 0)]
+}
+
+test "an earlier party moves over when that gives both a table" {
+  var day = room([Table(6), Table(2, features: [:quiet])])
+  pair = join(edit day)
+  six = join(edit day, size: 6)
+  expect pairs(day) == [(pair, 1), (six, 0)]
+}
+
+type Few = Int where 1 <= it <= 3
+data Shape { size: Few, need: Need? }
+
+fn Shape.needs(self) -> List<Need> {
+  if @need is some(need) { [need] } else { [] }
+}
+
+// Tries every way of giving these parties a table each.
+fn can_all_sit(parties: [Shape], tables: [Shape]) -> Bool {
+  party = parties.first() else return true
+  for at, table in tables {
+    fits = party.size <= table.size and (party.need is none or party.need == table.need)
+    if fits and can_all_sit(parties[1..], tables[..at] + tables[at + 1..]) { return true }
+  }
+
+  false
+}
+
+test "a party is placed just when it and all those placed before it can sit" (
+  tables: [Shape; 4],
+  parties: [Shape; 6],
+) {
+  var day = room(tables.map(shape => Table(shape.size, features: shape.needs())))
+  var sitting = List<Shape>(), expected = List<Int>()
+  for shape in parties {
+    ticket = join(edit day, size: shape.size, needs: shape.needs())
+    if can_all_sit(sitting + [shape], tables) {
+      sitting.push(shape)
+      expected.push(ticket)
+    }
+  }
+
+  expect places(day).map(place => place.ticket) == expected
+  for place in places(day) { day.seat(place.ticket, place.table) }
+}
