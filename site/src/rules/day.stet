@@ -5,8 +5,9 @@ import ./history { History }
 import ./party { Details, Headcount, Need, Party }
 import ./policy { Policy }
 import ./refusal { Refusal }
+import ./shortening { Proposal }
 import ./table { Table }
-import ./visit { EarlyEnding, Outcome, Visit }
+import ./visit { EarlyEnding, Notice, Outcome, Visit }
 
 // Nobody is seated, and so nobody's visit is shortened, for fewer minutes than this.
 pub const shortest_visit = 10
@@ -119,6 +120,45 @@ pub fn Day.seat(edit self, ticket: Int, position: Size) {
   if @obstacle(@waiting[place], table) is some(refusal) { fail refusal }
   party = @waiting.remove(place)
   @tables[position].set_visit(visit.begin(party, @now, @policy))
+}
+
+// Asks a family to finish early. This is the only way to, and it takes only the current proposal.
+pub fn Day.shorten(edit self, proposal: Proposal) {
+  claim succeeds == (shortening.propose(old self) == proposal)
+  claim if fails { identical(self, old self) }
+  claim every position, table in old @tables {
+    position == proposal.table or @tables[position] == table
+  }
+
+  if shortening.propose(self) != proposal { fail Refusal.out_of_date }
+  edit table = @tables[proposal.table]
+  asked = table.visit else panic("a proposal is always about a visit")
+  notice = Notice { given: @now, goodbye: @policy.goodbye, reason: proposal.reason }
+  table.set_visit(asked.with_notice(notice))
+  table.held_for = proposal.for_ticket
+}
+
+// Stops holding any table whose party has gone, has sat elsewhere or can no longer use it. A family
+// that's still saying goodbye there may then stay. Returns those families.
+pub fn Day.release_tables(edit self) -> List<Party> {
+  var reprieved = List<Party>()
+  for position in 0..@tables.size {
+    if not @is_held_in_vain(@tables[position]) { continue }
+    edit table = @tables[position]
+    table.held_for = none
+    if table.visit is some(asked) and @now < asked.due(@policy) {
+      reprieved.push(asked.party)
+      table.set_visit(asked.with_notice(none))
+    }
+  }
+
+  reprieved
+}
+
+fn Day.is_held_in_vain(self, table: Table) -> Bool {
+  ticket = table.held_for else return false
+  party = @waiting_party(ticket) else return true
+  not @can_use(party, table, @free_at(table))
 }
 
 pub fn Day.finish(edit self, ticket: Int, if_early: EarlyEnding) -> Outcome {

@@ -53,3 +53,43 @@ test "the clock never goes back" {
   day.advance(one - 30)
   expect day.now == one
 }
+
+// Ticket 1 has been asked to finish at 13:35, for ticket 2.
+fn day_with_a_notice() -> Day {
+  var day = room([Table(4)])
+  day.seat(join(edit day), 0)
+  join(edit day)
+  day.advance(one + 30)
+  day.shorten(Proposal { table: 0, ticket: 1, for_ticket: 2, reason: :only_one })
+  day
+}
+
+test "a shortened visit's table is held for the party that it was shortened for" {
+  var day = day_with_a_notice()
+  expect shortening.propose(day) is none
+  hurried = join(edit day, last_bus: one + 70)
+  day.advance(one + 35)
+  expect day.finish(1, :own_choice).carried() == 25
+  expect day.release_tables().is_empty()
+  expect day.seat(hurried, 0) fails Refusal.table_held
+  day.seat(2, 0)
+}
+
+test "only the current proposal can be taken up" {
+  var day = day_with_a_notice()
+  again = Proposal { table: 0, ticket: 1, for_ticket: 2, reason: :only_one }
+  expect day.shorten(again) fails Refusal.out_of_date
+}
+
+test "a family may stay if its table is no longer needed before its goodbyes are over" {
+  var day = day_with_a_notice()
+  _ = day.remove(2)
+  expect day.release_tables().map(party => party.ticket) == [1]
+  expect day.free_at(day.tables[0]) == one + 60
+
+  day = day_with_a_notice()
+  day.advance(one + 35)
+  _ = day.remove(2)
+  expect day.release_tables().is_empty()
+  expect day.finish(1, :own_choice).ending == :shortened
+}

@@ -57,6 +57,8 @@ pub fn places(day: Day) -> List<Place> {
 
 // Lists the checked parties that have no table coming, in turn.
 pub fn unplaced(day: Day) -> List<Party> {
+  claim every party in result { day.waiting.has(party) }
+
   placed = places(day)
   queue(day).filter(party => not placed.any(place => place.ticket == party.ticket))
 }

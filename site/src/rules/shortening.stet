@@ -1,0 +1,170 @@
+// Chooses which visit to shorten, when a waiting party has no other way to get a table.
+import ./day { Day }
+import ./line_up
+import ./party { Party }
+import ./policy { Priority }
+import ./table { Table }
+import ./visit { Reason, Visit }
+
+// A visit that could be shortened, and the first party in the queue that would gain by it.
+pub data Candidate { table: Size, visit: Visit, gainer: Party }
+
+// The party with `ticket` is asked to finish, so that the one with `for_ticket` can have its table.
+pub data Proposal { table: Size, ticket: Int, for_ticket: Int, reason: Reason }
+
+pub fn propose(day: Day) -> Proposal? {
+  // The visit has had its guaranteed minutes, and the party it's shortened for can use the table.
+  claim if result is some(proposal) { is_justified(day, proposal) }
+
+  // A family that was shortened last time is chosen only when nobody else is eligible.
+  claim if result is some(proposal) and is_protected_at(day.tables[proposal.table]) {
+    every table in day.tables {
+      if could_be_asked(day, table) { is_protected_at(table) }
+    }
+  }
+
+  // No other candidate comes earlier by the room's priorities.
+  claim if result is some(proposal) {
+    any chosen in candidates(day) {
+      chosen.table == proposal.table
+        and every other in candidates(day) { rank(day, chosen.visit) <= rank(day, other.visit) }
+    }
+  }
+
+  // A waiting party isn't left without a proposal while an unprotected visit could make room.
+  claim if result is none {
+    every candidate in candidates(day) { candidate.visit.party.history.was_shortened_last }
+  }
+
+  all = candidates(day)
+  chosen = try all.min_by(candidate => rank(day, candidate.visit))
+
+  // The other eligible visit may be no use to those who still need a table. Even so, the protected
+  // family isn't asked while there is one.
+  if is_protected(chosen.visit) and has_unprotected_eligible(day) { return none }
+
+  Proposal {
+    table: chosen.table,
+    ticket: chosen.visit.party.ticket,
+    for_ticket: chosen.gainer.ticket,
+    reason: reason_for(day, chosen, all),
+  }
+}
+
+// Lists the eligible visits whose tables would go to a party that has none coming.
+pub fn candidates(day: Day) -> List<Candidate> {
+  claim every candidate in result { is_sound(day, candidate) }
+
+  unplaced = line_up.unplaced(day)
+  handover = day.now + day.policy.goodbye
+  var found = List<Candidate>()
+  for position, table in day.tables {
+    invariant every candidate in found { is_sound(day, candidate) }
+
+    visit = table.visit else continue
+    if not is_eligible(day, table) or line_up.is_coming_free(day, table) { continue }
+    gainer = unplaced.first_where(party => day.can_use(party, table, handover)) else continue
+    found.push(Candidate { table: position, visit, gainer })
+  }
+
+  found
+}
+
+pub fn is_eligible(day: Day, table: Table) -> Bool {
+  claim result == could_be_asked(day, table)
+
+  visit = table.visit else return false
+  handover = day.now + day.policy.goodbye
+  visit.notice is none
+    and day.now >= visit.guarantee_ends()
+    and visit.due(day.policy) > handover
+    and day.waiting.any(party => day.can_use(party, table, handover))
+}
+
+pub fn is_protected(visit: Visit) -> Bool { visit.party.history.was_shortened_last }
+
+fn has_unprotected_eligible(day: Day) -> Bool {
+  day.tables.any(
+    table => table.visit is some(visit) and not is_protected(visit) and is_eligible(day, table)
+  )
+}
+
+// The visit with the lowest rank is asked first. A tie goes to the party that arrived later.
+pub fn rank(day: Day, visit: Visit) -> (Bool, List<Int>, Int) {
+  weights = day.policy.priorities.map(priority => weight(priority, visit))
+  (is_protected(visit), weights, -visit.party.ticket)
+}
+
+// The greater the weight, the stronger the case for sparing the visit.
+fn weight(priority: Priority, visit: Visit) -> Int {
+  match priority {
+    :earlier_cuts => visit.party.history.times_shortened
+    :journey => visit.party.details.journey / 30
+    :access => if visit.party.details.needs.is_empty() { 0 } else { 1 }
+    :time_had => visit.started
+  }
+}
+
+// Finds what set the chosen visit apart from the one that would have been asked next.
+fn reason_for(day: Day, chosen: Candidate, all: [Candidate]) -> Reason {
+  if is_protected(chosen.visit) { return :last_resort }
+  others = all.filter(other => other.table != chosen.table)
+  next = others.min_by(other => rank(day, other.visit)) else return :only_one
+  if is_protected(next.visit) { return :others_protected }
+  deciding =
+    day.policy.priorities.first_where(it => weight(it, chosen.visit) != weight(it, next.visit))
+  if deciding is some(priority) { :priority(priority) } else { :latest_arrival }
+}
+
+// The rest of this file states the brief's rules for the claims. It's written from the plain
+// fields, so that it doesn't share a slip with the code above.
+
+spec fn is_protected_at(table: Table) -> Bool {
+  table.visit is some(visit) and visit.party.history.was_shortened_last
+}
+
+spec fn has_had_guarantee(day: Day, visit: Visit) -> Bool {
+  day.now - visit.started >= visit.guaranteed + visit.made_up
+}
+
+// The party is checked, fits the table, and would have ten minutes there after the goodbyes.
+spec fn could_take(day: Day, party: Party, table: Table) -> Bool {
+  earliest_end = day.now + day.policy.goodbye + 10
+  party.is_checked
+    and party.details.size <= table.seats
+    and (every need in party.details.needs { table.features.has(need) })
+    and earliest_end <= day.policy.closes
+    and (if party.details.last_bus is some(bus) {
+      earliest_end + day.policy.walk <= bus
+    } else {
+      true
+    })
+}
+
+// This is what the brief calls eligible. A visit that would be over before the goodbyes were can't
+// be shortened, and nor can one that has been already.
+spec fn could_be_asked(day: Day, table: Table) -> Bool {
+  table.visit is some(visit)
+    and visit.notice is none
+    and has_had_guarantee(day, visit)
+    and visit.due(day.policy) > day.now + day.policy.goodbye
+    and any party in day.waiting { could_take(day, party, table) }
+}
+
+spec fn is_sound(day: Day, candidate: Candidate) -> Bool {
+  day.tables.get(candidate.table) is some(table)
+    and table.visit == candidate.visit
+    and has_had_guarantee(day, candidate.visit)
+    and day.waiting.has(candidate.gainer)
+    and could_take(day, candidate.gainer, table)
+}
+
+pub spec fn is_justified(day: Day, proposal: Proposal) -> Bool {
+  day.tables.get(proposal.table) is some(table)
+    and table.visit is some(visit)
+    and visit.party.ticket == proposal.ticket
+    and has_had_guarantee(day, visit)
+    and any party in day.waiting {
+      party.ticket == proposal.for_ticket and could_take(day, party, table)
+    }
+}
