@@ -1,0 +1,69 @@
+// What the coordinator should do now, and how the day will go if that advice is followed.
+import ./clock { last_minute }
+import ./day { Day }
+import ./line_up { Place }
+import ./shortening { Proposal }
+import ./visit { Outcome }
+
+// The forecast allows this many minutes from a party's arrival until it has been checked.
+pub const checking_time = 10
+
+pub type Step = finish(ticket: Int) | send_home(ticket: Int) | seat(Place) | shorten(Proposal)
+
+// Lists all that can be done at this minute, in the order to do it.
+pub fn steps(day: Day) -> List<Step> {
+  var found = List<Step>()
+  for visit in day.visits() {
+    if visit.due(day.policy) <= day.now { found.push(:finish(visit.party.ticket)) }
+  }
+
+  for party in day.waiting {
+    if not day.has_time(party, day.now) { found.push(:send_home(party.ticket)) }
+  }
+
+  for place in line_up.places(day) {
+    if day.tables[place.table].visit is none { found.push(:seat(place)) }
+  }
+
+  if shortening.propose(day) is some(proposal) { found.push(:shorten(proposal)) }
+  found
+}
+
+// Lists the tickets of the unchecked parties whose checks should be over by now.
+pub fn checks_due(day: Day) -> List<Int> {
+  due = day.waiting.filter(
+    party => not party.is_checked and party.arrived + checking_time <= day.now
+  )
+  due.map(party => party.ticket)
+}
+
+// Plays out the rest of the day, supposing that nobody else arrives. Returns every party's outcome,
+// beginning with those that have already happened.
+pub fn forecast(day: Day) -> List<Outcome> {
+  var future = day
+  play_out(edit future) catch refusal {
+    panic("the board refused its own advice: {refusal.message}")
+  }
+
+  future.outcomes
+}
+
+fn play_out(edit day: Day) {
+  loop {
+    while steps(day).first() is some(step) { follow(edit day, step) }
+    if day.present().is_empty() or day.now == last_minute { return }
+    day.advance(day.now + 1)
+    for ticket in checks_due(day) { day.check(ticket) }
+  }
+}
+
+fn follow(edit day: Day, step: Step) {
+  match step {
+    :finish(ticket) => _ = day.finish(ticket, :own_choice)
+    :send_home(ticket) => _ = day.send_home(ticket)
+    :seat(place) => day.seat(place.ticket, place.table)
+    :shorten(proposal) => day.shorten(proposal)
+  }
+
+  _ = day.release_tables()
+}
