@@ -10,5 +10,7 @@ pub table Refusal  | message: Str {
   table_unsuitable | "The table must have enough seats and meet the party's needs."
   out_of_time      | "The party has too little time left for a visit."
   last_table       | "The room needs at least one table."
+  not_open         | "Open the day first."
+  on_board         | "That family is on the day's board. It can be erased once the next day is open."
   out_of_date      | "The board has changed since then, so nothing was done."
 }

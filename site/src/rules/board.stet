@@ -1,0 +1,220 @@
+// Everything that the page saves: the day, the register of families and the record of decisions.
+// Every change goes through `apply`, which writes it in the record.
+import json { Json }
+import time { Date }
+import unicode
+import ./advice { Step }
+import ./clock { Minute, span }
+import ./day { Day }
+import ./line_up { Place }
+import ./party { Details, Headcount, Need, Party }
+import ./policy { Policy }
+import ./refusal { Refusal }
+import ./register { Register }
+import ./shortening { Proposal }
+import ./table
+import ./visit { EarlyEnding, Outcome }
+import ./wording
+
+// The browser has little room, so older lines are dropped.
+pub const lines_kept = 2000
+
+pub table Topic | label: Str {
+  arrival       | "Arrival"
+  seating       | "Seating"
+  shortening    | "Shortening"
+  reprieve      | "Reprieve"
+  departure     | "Departure"
+  room          | "Room"
+}
+
+// A line of the record. Its text refers to any other party by ticket, and never by name.
+pub data Entry { date: Date, at: Minute, topic: Topic, family: Text, text: Text }
+
+pub type Change =
+  | arrive(Details)
+  | check(ticket: Int)
+  | amend(ticket: Int, details: Details)
+  | seat(Place)
+  | shorten(Proposal)
+  | finish(ticket: Int, if_early: EarlyEnding)
+  | send_home(ticket: Int)
+  | remove(ticket: Int)
+  | set_policy(Policy)
+  | add_table
+  | refit_table(position: Size, seats: Headcount, features: List<Need>)
+  | remove_last_table
+  | forget(name: Text)
+  | close_day
+  | open_day(date: Date, now: Minute, closes: Minute)
+
+pub type Board {
+  pub readonly date: Date,
+  pub readonly is_open: Bool = false,
+  pub readonly day: Day,
+  pub readonly register: Register,
+  pub readonly record: List<Entry> = [],
+}
+
+pub Board is Json
+
+pub fn Board.new(date: Date, take policy: Policy, tables: [table.Table]) -> Board {
+  Board { date, day: Day(0, policy, tables), register: Register() }
+}
+
+pub fn change_for(step: Step) -> Change {
+  match step {
+    :finish(ticket) => :finish(ticket, :own_choice)
+    :send_home(ticket) => :send_home(ticket)
+    :seat(place) => :seat(place)
+    :shorten(proposal) => :shorten(proposal)
+  }
+}
+
+pub fn Board.advance(edit self, to: Minute) { @day.advance(to) }
+
+pub fn Board.apply(edit self, change: Change) {
+  match change {
+    :arrive(details) => @arrive(details)
+    :check(ticket) => @check(ticket)
+    :amend(ticket, details) => @amend(ticket, details)
+    :seat(place) => @seat(place)
+    :shorten(proposal) => @shorten(proposal)
+    :finish(ticket, if_early) => @settle(@day.finish(ticket, if_early))
+    :send_home(ticket) => @settle(@day.send_home(ticket))
+    :remove(ticket) => @note(
+      :departure,
+      @day.remove(ticket),
+      "Taken off the board, with nothing added to what's owed.",
+    )
+    :set_policy(policy) => @set_policy(policy)
+    :add_table => @add_table()
+    :refit_table(position, seats, features) => @refit_table(position, seats, features)
+    :remove_last_table => @remove_last_table()
+    :forget(name) => @forget(name)
+    :close_day => @close_day()
+    :open_day(date, now, closes) => @open_day(date, now, closes)
+  }
+
+  for party in @day.release_tables() {
+    @note(:reprieve, party, "May stay after all, since the table is no longer needed.")
+  }
+}
+
+fn Board.arrive(edit self, details: Details) {
+  // A party arrives with just what its family took home last time.
+  claim if succeeds {
+    @day.waiting.last() is some(party) and party.history == @register.history_of(party.details.name)
+  }
+
+  if not @is_open { fail Refusal.not_open }
+  named = @with_free_name(details, none)
+  ticket = @day.admit(named, @register.history_of(named.name))
+  @note(:arrival, @party(ticket), "Arrived: {wording.details(details)}.")
+}
+
+// Two parties of one family can't be here at once, or each would be paid the same minutes.
+fn Board.with_free_name(self, details: Details, own_ticket: Int?) -> Details {
+  name = unicode.trim(details.name)
+  if name.is_empty() { fail Refusal.no_name }
+  for party in @day.present() {
+    is_same = register.key(party.details.name) == register.key(name)
+    if is_same and own_ticket != party.ticket { fail Refusal.already_here }
+  }
+
+  Details { ..details, name }
+}
+
+fn Board.party(self, ticket: Int) -> Party {
+  @day.present().first_where(party => party.ticket == ticket) else fail Refusal.out_of_date
+}
+
+fn Board.check(edit self, ticket: Int) {
+  @day.check(ticket)
+  @note(:arrival, @party(ticket), "Checked, and waiting for a table.")
+}
+
+fn Board.amend(edit self, ticket: Int, details: Details) {
+  named = @with_free_name(details, ticket)
+  @day.amend(ticket, named, @register.history_of(named.name))
+  @note(:arrival, @party(ticket), "Details changed: {wording.details(details)}.")
+}
+
+fn Board.seat(edit self, place: Place) {
+  by_whom = if line_up.places(@day).has(place) { "" } else { " by the coordinator's own choice" }
+  @day.seat(place.ticket, place.table)
+  seated = @day.tables[place.table].visit else panic("the party has just sat down")
+  guarantee = "guaranteed until {clock.time(min(seated.guarantee_ends(), seated.due(@day.policy)))}"
+  extra = if seated.made_up == 0 { "" } else { ", with {span(seated.made_up)} made up" }
+  @note(:seating, seated.party, "Seated at {table.name(place.table)}{by_whom}, {guarantee}{extra}.")
+}
+
+fn Board.shorten(edit self, proposal: Proposal) {
+  @day.shorten(proposal)
+  end = clock.time(@day.now + @day.policy.goodbye)
+  request = "Asked to finish at {end}, so that ticket {proposal.for_ticket} can have {table.name(proposal.table)}."
+  @note(:shortening, @party(proposal.ticket), "{request} {wording.reason(proposal.reason)}")
+}
+
+fn Board.settle(edit self, outcome: Outcome) {
+  claim @register.history_of(outcome.party.details.name) == outcome.history
+
+  @register.settle(outcome, @date)
+  @note(:departure, outcome.party, wording.outcome(outcome))
+}
+
+fn Board.set_policy(edit self, policy: Policy) {
+  @day.set_policy(policy)
+  @note_of_room("Rules changed. {wording.policy(policy)}")
+}
+
+fn Board.add_table(edit self) {
+  @day.add_table()
+  @note_of_room("{table.title(@day.tables.size - 1)} added.")
+}
+
+fn Board.refit_table(edit self, position: Size, seats: Headcount, features: [Need]) {
+  @day.refit_table(position, seats, features)
+  @note_of_room("{table.title(position)} now has {wording.furniture(@day.tables[position])}.")
+}
+
+fn Board.remove_last_table(edit self) {
+  @day.remove_last_table()
+  @note_of_room("{table.title(@day.tables.size)} removed.")
+}
+
+fn Board.forget(edit self, name: Str) {
+  key = register.key(name)
+  on_board = @day.present() + @day.outcomes.map(outcome => outcome.party)
+  if on_board.any(party => register.key(party.details.name) == key) { fail Refusal.on_board }
+  @register.forget(name)
+  @record.retain(entry => register.key(entry.family) != key)
+  @note_of_room("A family's details were erased.")
+}
+
+fn Board.close_day(edit self) {
+  if not @is_open { fail Refusal.not_open }
+  for party in copy @day.waiting { @settle(@day.send_home(party.ticket)) }
+  for seated in @day.visits() { @settle(@day.finish(seated.party.ticket, :closing)) }
+  @is_open = false
+  @note_of_room("The day was closed.")
+}
+
+fn Board.open_day(edit self, date: Date, now: Minute, closes: Minute) {
+  if @is_open { fail Refusal.out_of_date }
+  if now + day.shortest_visit > closes { fail Refusal.too_late }
+  @day = Day(now, Policy { ..@day.policy, closes }, @day.tables)
+  (@date, @is_open) = (date, true)
+  @note_of_room("The day was opened. {wording.policy(@day.policy)}")
+}
+
+fn Board.note(edit self, topic: Topic, party: Party, text: Str) {
+  @write(topic, party.details.name, "Ticket {party.ticket}. {text}")
+}
+
+fn Board.note_of_room(edit self, text: Str) { @write(:room, "", text) }
+
+fn Board.write(edit self, topic: Topic, family: Str, text: Str) {
+  @record.push(Entry { date: @date, at: @day.now, topic, family, text })
+  if @record.size > lines_kept { _ = @record.remove(0) }
+}

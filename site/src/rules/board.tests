@@ -1,0 +1,97 @@
+import ./fixtures { one }
+import ./history { History }
+import ./table { Table }
+
+const saturday = Date { year: 2027, month: 1, day: 9 }
+const next_saturday = Date { year: 2027, month: 1, day: 16 }
+
+fn open_board() -> Board {
+  var board = Board(saturday, Policy {}, [Table(4)])
+  board.apply(:open_day(saturday, one, 16 * 60))
+  board
+}
+
+fn Board.welcome(edit self, name: Str) {
+  @apply(:arrive(Details { name, size: 2, journey: 45 }))
+  @apply(:check(@day.waiting[@day.waiting.size - 1].ticket))
+}
+
+fn Board.follow_advice(edit self, at: Minute) {
+  @advance(at)
+  while advice.steps(@day).first() is some(step) { @apply(change_for(step)) }
+}
+
+// The Ames family is shortened at 13:35 for the Bell family.
+fn board_after_a_shortening() -> Board {
+  var board = open_board()
+  board.welcome("Ames")
+  board.welcome("Bell")
+  for minute in [one, one + 30, one + 35] { board.follow_advice(minute) }
+  board
+}
+
+test "each decision is recorded, with its reason" {
+  lines = board_after_a_shortening().record.filter(entry => entry.family == "Ames")
+  expect lines.map(entry => "{clock.time(entry.at)} {entry.text}") == [
+    "13:00 Ticket 1. Arrived: 2 people, 45 min journey.",
+    "13:00 Ticket 1. Checked, and waiting for a table.",
+    "13:00 Ticket 1. Seated at table 1, guaranteed until 13:30.",
+    "13:30 Ticket 1. Asked to finish at 13:35, so that ticket 2 can have table 1. No other visit could make room.",
+    "13:35 Ticket 1. Shortened, after 35 min. 25 min carried forward.",
+  ]
+}
+
+test "lost minutes and protection reach the next visit, however the name is typed" {
+  var board = board_after_a_shortening()
+  board.apply(:close_day)
+  board.apply(:open_day(next_saturday, one, 16 * 60))
+  board.welcome(" AMES ")
+  board.follow_advice(one)
+  seated = board.day.visits()[0]
+  expect seated.party.history == History { owed: 25, times_shortened: 1, was_shortened_last: true }
+  expect (seated.guarantee_ends(), seated.full_end()) == (one + 55, one + 85)
+}
+
+test "correcting a misspelled name finds the family's history" {
+  var board = board_after_a_shortening()
+  board.welcome("Amse")
+  board.apply(:amend(3, Details { name: "Ames", size: 2 }))
+  expect board.day.waiting[0].history.owed == 25
+  expect board.apply(:amend(3, Details { name: "bell", size: 2 })) fails Refusal.already_here
+}
+
+test "closing the day settles with everyone who is still there" {
+  var board = open_board()
+  board.welcome("Ames")
+  board.welcome("Bell")
+  board.follow_advice(one)
+  board.advance(one + 20)
+  board.apply(:close_day)
+  expect ["Ames", "Bell"].map(name => board.register.history_of(name).owed) == [40, 60]
+  expect board.welcome("Cole") fails Refusal.not_open
+}
+
+test "a seating that the board didn't advise is recorded as the coordinator's choice" {
+  var board = open_board()
+  board.welcome("Ames")
+  board.welcome("Bell")
+  board.apply(:seat(Place { ticket: 2, table: 0 }))
+  expect board.record.last()?.text
+    == "Ticket 2. Seated at table 1 by the coordinator's own choice, guaranteed until 13:30."
+}
+
+test "erasing a family leaves no trace of its name" {
+  var board = board_after_a_shortening()
+  expect board.apply(:forget("Ames")) fails Refusal.on_board
+  board.apply(:close_day)
+  board.apply(:open_day(next_saturday, one, 16 * 60))
+  board.apply(:forget("Ames"))
+  saved = json.encode(board).lower_ascii()
+  expect saved.contains("bell") and not saved.contains("ames")
+}
+
+test "the record keeps its latest lines" {
+  var board = open_board()
+  for _ in 0..lines_kept { board.apply(:refit_table(0, 4, [])) }
+  expect board.record.size == lines_kept and board.record[0].text == "Table 1 now has 4 seats."
+}

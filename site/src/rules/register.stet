@@ -1,0 +1,42 @@
+// The families that the room has seen, and what each of them is owed.
+import json { Json }
+import time { Date }
+import unicode
+import ./history { Ending, History }
+import ./party { Details }
+import ./visit { Outcome }
+
+const visits_kept = 8
+
+pub data PastVisit { date: Date, minutes: Int, ending: Ending }
+
+// `details` are from the latest visit, and `visits` has the latest few, with the oldest first.
+pub data Family { details: Details, history: History, visits: List<PastVisit> = [] }
+
+pub type Register { pub readonly families: Map<Text, Family> = Map() }
+
+pub Register is Json
+
+pub fn Register.new() -> Register { Register {} }
+
+// A family is known by its name, whatever capitals it's typed with.
+pub fn key(name: Str) -> Text { unicode.name_key(name) }
+
+pub fn Register.history_of(self, name: Str) -> History {
+  @families.get(key(name))?.history else History {}
+}
+
+pub fn Register.settle(edit self, outcome: Outcome, date: Date) {
+  claim @history_of(outcome.party.details.name) == outcome.history
+  claim every other, family in old @families {
+    other == key(outcome.party.details.name) or @families.get(other) == family
+  }
+
+  details = outcome.party.details
+  var visits = @families.get(key(details.name))?.visits else List<PastVisit>()
+  visits.push(PastVisit { date, minutes: outcome.minutes(), ending: outcome.ending })
+  if visits.size > visits_kept { _ = visits.remove(0) }
+  @families[key(details.name)] = Family { details, history: outcome.history, visits }
+}
+
+pub fn Register.forget(edit self, name: Str) { _ = @families.swap_remove(key(name)) }
