@@ -1,0 +1,145 @@
+// Runs generated days, in which the coordinator does as they like, and watches for harm.
+import time { Date }
+import ./advice
+import ./board { Board, Change, change_for }
+import ./day { Day }
+import ./fixtures { one }
+import ./line_up { Place }
+import ./party { Details, Need }
+import ./policy { Policy }
+import ./shortening
+import ./table { Table }
+
+const date = Date { year: 2027, month: 1, day: 9 }
+
+type Few = Int where 0 <= it <= 5
+type Surname = ames | bell | cole | diaz | egan | fox | gray
+
+data Arrival { surname: Surname, size: Few, is_step_free: Bool, bus_in: Few? }
+
+type Event =
+  | arrive(Arrival, is_checked: Bool)
+  | pass_time(Few)
+  | follow_advice
+  | seat_by_hand(who: Few, table: Few)
+  | amend(who: Few, Arrival)
+  | leave(who: Few)
+  | stop(who: Few)
+  | give_up(who: Few)
+  | refit(table: Few, seats: Few)
+  | change_rules(guaranteed: Few, goodbye: Few, patience: Few)
+  | next_day
+
+fn Arrival.details(self, now: Int) -> Details {
+  needs: List<Need> = if @is_step_free { [:step_free] } else { [] }
+  last_bus = @bus_in.map(bus => min(now + 30 + 20 * bus, 1439))
+  Details { name: @surname.name, size: @size + 1, needs, last_bus }
+}
+
+fn ticket_of(day: Day, who: Few) -> Int {
+  present = day.present()
+  if present.is_empty() { 0 } else { present[who % present.size].ticket }
+}
+
+fn follow_advice(edit room: Board) {
+  while advice.steps(room.day).first() is some(step) { room.apply(change_for(step)) }
+}
+
+fn changes_for(event: Event, day: Day) -> List<Change> {
+  match event {
+    :arrive(arrival, _) => [:arrive(arrival.details(day.now))]
+    :seat_by_hand(who, table) => [:seat(Place { ticket: ticket_of(day, who), table })]
+    :amend(who, arrival) => [:amend(ticket_of(day, who), arrival.details(day.now))]
+    :leave(who) => [:finish(ticket_of(day, who), :own_choice)]
+    :stop(who) => [:finish(ticket_of(day, who), :stopped)]
+    :give_up(who) => [:send_home(ticket_of(day, who))]
+    :refit(table, seats) => [:refit_table(table, seats + 1, [])]
+    :change_rules(guaranteed, goodbye, patience) => [
+      :set_policy(Policy {
+        guaranteed: 10 + 10 * guaranteed,
+        goodbye: 3 * goodbye,
+        patience: 3 * patience,
+      }),
+    ]
+    :next_day => [:close_day, :open_day(date, one, 16 * 60)]
+    :pass_time(_) | :follow_advice => []
+  }
+}
+
+// Plays one event. A change that's refused has to leave the board as it was.
+fn play(edit room: Board, event: Event) {
+  for change in changes_for(event, room.day) {
+    before = copy room
+    room.apply(change) catch _ {
+      expect room == before
+      return
+    }
+  }
+
+  match event {
+    :arrive(_, true) => room.apply(:check(room.day.waiting[room.day.waiting.size - 1].ticket))
+    :pass_time(length) => room.advance(min(room.day.now + 7 * length, 1439))
+    :follow_advice => follow_advice(edit room)
+    else => {}
+  }
+}
+
+// Starts with full tables and a queue, so that even a short run has visits to shorten.
+fn crowded_board() -> Board {
+  var room = Board(date, Policy {}, [Table(6, features: [:step_free]), Table(3)])
+  room.apply(:open_day(date, one, 16 * 60))
+  for surname in [Surname.ames, :bell, :cole] {
+    play(edit room, :arrive(Arrival { surname, size: 1, is_step_free: false, bus_in: none }, true))
+  }
+
+  follow_advice(edit room)
+  room.advance(one + 30)
+  room
+}
+
+fn expect_no_harm(room: Board) {
+  day = room.day
+  everyone = day.present() + day.outcomes.map(outcome => outcome.party)
+  expect Set.of(everyone.map(party => party.ticket)).size == everyone.size
+
+  // Whoever is here is owed just what the register says.
+  for party in day.present() {
+    expect party.history == room.register.history_of(party.details.name)
+  }
+
+  // A family is only ever saying goodbye for a party that's still waiting and that fits.
+  for table in day.tables {
+    if table.visit is some(visit) and visit.notice is not none and day.now < visit.due(day.policy) {
+      expect day.waiting.any(party => table.held_for == party.ticket and table.suits(party.details))
+    }
+  }
+
+  // The board never asks one family to go for a party that could sit down at once.
+  if shortening.propose(day) is some(proposal) {
+    expect not line_up.places(day).any(place => place.ticket == proposal.for_ticket)
+  }
+}
+
+test "nobody is harmed on a busy day" (events: List<Event>) {
+  var room = crowded_board()
+  for event in events {
+    play(edit room, event)
+    expect_no_harm(room)
+  }
+}
+
+test "following the advice gives everyone the times that were forecast" (events: List<Event>) {
+  var room = crowded_board()
+  for event in events { play(edit room, event) }
+  forecast = advice.forecast(room.day)
+  expect forecast.size == room.day.outcomes.size + room.day.present().size
+
+  follow_advice(edit room)
+  while not room.day.present().is_empty() {
+    room.advance(room.day.now + 1)
+    for ticket in advice.checks_due(room.day) { room.apply(:check(ticket)) }
+    follow_advice(edit room)
+  }
+
+  expect room.day.outcomes == forecast
+}
