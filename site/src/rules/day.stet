@@ -120,6 +120,7 @@ pub fn Day.seat(edit self, ticket: Int, position: Size) {
   if @obstacle(@waiting[place], table) is some(refusal) { fail refusal }
   party = @waiting.remove(place)
   @tables[position].set_visit(visit.begin(party, @now, @policy))
+  @tables[position].held_for = none
 }
 
 // Asks a family to finish early. This is the only way to, and it takes only the current proposal.

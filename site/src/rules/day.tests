@@ -73,6 +73,7 @@ test "a shortened visit's table is held for the party that it was shortened for"
   expect day.release_tables().is_empty()
   expect day.seat(hurried, 0) fails Refusal.table_held
   day.seat(2, 0)
+  expect day.tables[0].held_for is none and day.release_tables().is_empty()
 }
 
 test "only the current proposal can be taken up" {
