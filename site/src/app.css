@@ -1,0 +1,22 @@
+.masthead {
+  display: flex;
+  flex-wrap: wrap;
+  align-items: center;
+  gap: .25rem 1.5rem;
+  padding: .5rem 1.25rem;
+  background: var(--sheet);
+  border-bottom: 1px solid var(--rule);
+}
+
+h1 { display: flex; align-items: center; gap: .5rem; font-size: 1.4rem }
+h1 img { width: 1.7rem }
+
+.clock { display: flex; align-items: center; gap: .75rem; margin-inline-start: auto }
+.clock time { font-size: 1.7rem; font-weight: 650; line-height: 1 }
+
+main { max-width: 110rem; margin-inline: auto; padding: .9rem 1.25rem 3rem }
+
+@media (width < 44rem) {
+  .masthead, main { padding-inline: .75rem }
+  .clock small { display: none }
+}
