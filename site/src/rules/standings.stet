@@ -1,0 +1,56 @@
+// Where each visit stands, so that the coordinator can see why it is or isn't the one proposed.
+import ./clock { span, time }
+import ./day { Day }
+import ./line_up
+import ./shortening
+import ./table { Table }
+import ./visit { Visit }
+
+pub data Standing { key ticket: Int, name: Text, note: Text }
+
+// Lists the visits that could make room, in the order that they'd be asked.
+pub fn in_line(day: Day) -> List<Standing> {
+  ranked = shortening.candidates(day).sorted_by(candidate => shortening.rank(day, candidate.visit))
+  ranked.map(candidate => standing(candidate.visit, facts(day, candidate.visit)))
+}
+
+// Lists the other visits, each with the reason that it can't be asked.
+pub fn out_of_line(day: Day) -> List<Standing> {
+  asked = shortening.candidates(day).map(candidate => candidate.table)
+  var found = List<Standing>()
+  for position, table in day.tables {
+    visit = table.visit else continue
+    if not asked.has(position) { found.push(standing(visit, excuse(day, table, visit))) }
+  }
+
+  found
+}
+
+fn standing(visit: Visit, take note: Text) -> Standing {
+  Standing { ticket: visit.party.ticket, name: visit.party.details.name, note }
+}
+
+// Gives what the visit is weighed by, in the order of the room's priorities.
+fn facts(day: Day, visit: Visit) -> Text {
+  if shortening.is_protected(visit) { return "Shortened last time, so asked only after the rest" }
+  party = visit.party
+  phrases = day.policy.priorities.map(priority => match priority {
+    :earlier_cuts => "{party.history.times_shortened} shortened before"
+    :journey => "{span(party.details.journey)} journey"
+    :access => if party.details.needs.is_empty() { "no access needs" } else { "has access needs" }
+    :time_had => "{span(day.now - visit.started)} so far"
+  })
+
+  phrases.join(" · ")
+}
+
+fn excuse(day: Day, table: Table, visit: Visit) -> Text {
+  due = visit.due(day.policy)
+  if visit.notice is not none { return "Already asked" }
+  if line_up.is_coming_free(day, table) { return "Ends at {time(due)} anyway" }
+  if day.now < visit.guarantee_ends() {
+    return "Guaranteed to {time(min(visit.guarantee_ends(), due))}"
+  }
+
+  "Nobody needs this table"
+}

@@ -1,0 +1,105 @@
+// What the coordinator should do now, with the reasons for any visit that's to be shortened.
+import icons { Icon }
+import ../desk
+import ../rules/advice { Step }
+import ../rules/board { change_for }
+import ../rules/clock { span, time }
+import ../rules/day { Day }
+import ../rules/line_up
+import ../rules/shortening { Proposal }
+import ../rules/standings
+import ../rules/table
+import ../rules/wording
+
+pub view NextSteps() {
+  <section class="next-steps" aria-labelledby="steps-title">
+    <div class="heading"><h2 id="steps-title">"Do now"</h2></div>
+    <ul class="bare steps" tabindex="-1">
+      for step in desk.steps key step { <StepCard step={step}/> }
+      if desk.steps.is_empty() {
+        <li class="panel idle"><Icon name={icons.coffee}/>{idle_text(desk.day)}</li>
+      }
+    </ul>
+    if line_up.unplaced(desk.day).size > 0 and desk.day.visits().size > 0 { <Standings/> }
+  </section>
+}
+
+fn idle_text(day: Day) -> Text {
+  next_end =
+    day.visits().map(visit => visit.due(day.policy)).min() else return "Nothing to do just now."
+  "Nothing to do just now. The next visit ends at {time(next_end)}."
+}
+
+fn name_of(day: Day, ticket: Int) -> Text {
+  day.present().first_where(party => party.ticket == ticket)?.details.name else ""
+}
+
+view StepCard(step: Step) {
+  fn take_step() { desk.attempt(change_for(step)) }
+
+  day = desk.day
+
+  match step {
+    :finish(ticket) => {
+      position = day.table_of(ticket) else return
+      <li class="panel step over">
+        <p>"Time is up at {table.name(position)}."</p>
+        <button on.click={take_step()}>"Finish {name_of(day, ticket)}"</button>
+      </li>
+    }
+    :send_home(ticket) => <li class="panel step over">
+      <p>"There's no time left for a visit. {span(day.policy.visit)} will be carried forward."</p>
+      <button on.click={take_step()}>"Send {name_of(day, ticket)} home"</button>
+    </li>
+    :seat(place) => <li class="panel step">
+      <p>"{table.title(place.table)} is ready for ticket {place.ticket}."</p>
+      <button class="primary" on.click={take_step()}>
+        "Seat {name_of(day, place.ticket)} at {table.name(place.table)}"
+      </button>
+    </li>
+    :shorten(proposal) => <ProposalCard proposal={proposal} on.accept={take_step()}/>
+  }
+}
+
+view ProposalCard(proposal: Proposal, on.accept) {
+  day = desk.day
+  visit = day.tables.get(proposal.table)?.visit else return
+  gainer = day.waiting_party(proposal.for_ticket) else return
+  end = day.now + day.policy.goodbye
+  name = visit.party.details.name
+
+  <li class="panel step proposal">
+    <h3>"{gainer.details.name} needs {table.name(proposal.table)}"</h3>
+    <p>
+      "{name} has had {span(day.now - visit.started)} there, so the guarantee is met. "
+      {wording.reason(proposal.reason)}
+    </p>
+    <p class="cost">
+      "{name} would lose {span(visit.due(day.policy) - end)}, to be made up next time."
+    </p>
+    <button class="primary" on.click={on.accept()}>"Ask {name} to finish at {time(end)}"</button>
+  </li>
+}
+
+view Standings() {
+  live in_line = standings.in_line(desk.day)
+  live out_of_line = standings.out_of_line(desk.day)
+
+  <div class="panel standings">
+    <h3>"Who could make room"</h3>
+    if @in_line.is_empty() { <p class="muted">"Nobody can be asked just now."</p> }
+    <ol class="in-line">
+      for it in @in_line {
+        <li><strong>{it.name}</strong>" "<small>{it.note}</small></li>
+      }
+    </ol>
+    if not @out_of_line.is_empty() {
+      <details>
+        <summary>"Why not the others?"</summary>
+        <ul class="bare out-of-line">
+          for it in @out_of_line { <li>{it.name}" "<small>{it.note}</small></li> }
+        </ul>
+      </details>
+    }
+  </div>
+}

@@ -1,0 +1,57 @@
+import test_tabs { css, open_tab }
+
+with test_tabs
+
+test "a proposal says who, why and at what cost" {
+  tab = open_tab("/")
+  expect tab.texts(css(".proposal h3")) == ["Yilmaz needs table 7"]
+  expect tab.texts(css(".proposal p")) == [
+    "Adeyemi has had 45 min there, so the guarantee is met. Compared with the next in line, this family has the shorter journey.",
+    "Adeyemi would lose 10 min, to be made up next time.",
+  ]
+}
+
+test "every visit's standing is explained" {
+  tab = open_tab("/")
+  expect tab.texts(css(".in-line li")) == [
+    "Adeyemi 0 shortened before · 2 h 45 min journey · no access needs · 45 min so far",
+    "Docherty 0 shortened before · 3 h 20 min journey · no access needs · 37 min so far",
+    "Begum Shortened last time, so asked only after the rest",
+  ]
+
+  tab.click("Why not the others?")
+  expect tab.texts(css(".out-of-line li")) == [
+    "Rahman Already asked", "Price Guaranteed to 14:07", "Santos Already asked",
+    "Fairley Guaranteed to 14:16", "O'Rourke Guaranteed to 14:23",
+  ]
+}
+
+test "a visit is shortened and finished, and its table goes to the party it was for" {
+  tab = open_tab("/")
+  tab.click("Ask Adeyemi to finish at 14:04")
+  expect tab.texts(css(".idle")) == ["Nothing to do just now. The next visit ends at 14:00."]
+  tab.click("+5 min")
+  expect tab.texts(css(".step button")) == ["Finish Rahman", "Finish Santos", "Finish Adeyemi"]
+  tab.click("Finish Adeyemi")
+  tab.click("Seat Yilmaz at table 7")
+  expect tab.texts(css(".tile .who"))[6] == "Yilmaz"
+  tab.reload()
+  expect tab.texts(css(".tile .state"))[6] == "Guaranteed to 14:34"
+}
+
+test "Undo takes back a request, but not another tab's work" {
+  tab = open_tab("/")
+  expect tab.is_disabled("Undo")
+  tab.click("Ask Adeyemi to finish at 14:04")
+  tab.click("Undo")
+  tab.click("Ask Adeyemi to finish at 14:04")
+  open_tab("/").click("+1 min")
+  expect tab.texts(css(".clock time")) == ["14:00"] and tab.is_disabled("Undo")
+}
+
+test "a double click takes one step, and not the next one too" {
+  tab = open_tab("/")
+  tab.click("+5 min")
+  tab.double_click("Finish Rahman")
+  expect tab.texts(css(".occupancy")) == ["7 of 8 tables in use"]
+}

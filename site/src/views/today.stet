@@ -1,0 +1,10 @@
+// The coordinator's main screen.
+import ./floor { Floor }
+import ./next_steps { NextSteps }
+
+pub view Today() {
+  <div class="today">
+    <div class="steps-area"><NextSteps/></div>
+    <div class="floor-area"><Floor/></div>
+  </div>
+}
