@@ -60,3 +60,22 @@ h2 { font-family: var(--font-heading); font-size: 1.3rem }
 .tag.amber { background: var(--amber-wash); color: var(--amber) }
 .tag.violet { background: var(--violet-wash); color: var(--violet) }
 .tag.red { background: var(--red-wash); color: var(--red) }
+.tags { display: flex; flex-wrap: wrap; gap: .25rem }
+
+.ticket {
+  display: inline-grid;
+  flex: none;
+  place-items: center;
+  min-width: 1.9em;
+  height: 1.9em;
+  border: 1.5px solid currentColor;
+  border-radius: .45em;
+  font-weight: 700;
+}
+
+.field-row {
+  display: grid;
+  grid-template-columns: repeat(auto-fit, minmax(8rem, 1fr));
+  align-items: start;
+  gap: .75rem;
+}

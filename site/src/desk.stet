@@ -6,6 +6,7 @@ import ./rules/advice
 import ./rules/board { Board, Change }
 import ./rules/practice
 import ./rules/refusal { Refusal }
+import ./rules/visit { Outcome }
 
 var history = undo.History<Board>.new(max_steps: 50)
 
@@ -16,6 +17,7 @@ live practice_room =
 pub live board = @practice_room.value
 pub live day = @board.day
 pub live steps = advice.steps(@day)
+pub live forecast = advice.forecast(@day)
 pub live can_undo = @history.can_undo()
 
 // Makes a change, as one step for Undo.
@@ -53,4 +55,9 @@ pub fn skip(minutes: Int) {
   @practice_room.change(it => {
     for _ in 0..minutes { practice.pass_minute(edit it) }
   })
+}
+
+// Returns how the party's day ended, or how it's expected to.
+pub fn outcome_of(ticket: Int) -> Outcome? {
+  @forecast.first_where(outcome => outcome.party.ticket == ticket)
 }

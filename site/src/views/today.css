@@ -5,6 +5,7 @@
 }
 
 .steps-area { grid-area: steps }
+.queue-area { grid-area: queue }
 .floor-area { grid-area: floor }
 
 @media (width < 74rem) {

@@ -1,0 +1,69 @@
+import test_tabs { css, open_tab, role }
+import ./driver { add_party }
+
+with test_tabs
+
+test "each waiting party has an expected table and time" {
+  tab = open_tab("/")
+  expect tab.texts(css(".checked .name")) == ["Nguyen", "Gallagher", "Mistry", "Yilmaz"]
+
+  // Only table 4 seats the six Mistrys, and the visit there is guaranteed until 14:16.
+  expect tab.texts(css(".checked .expected")) == [
+    "Table 1, about 14:00",
+    "Table 3, about 14:01",
+    "Table 4, about 14:21",
+    "Table 7, about 14:04",
+  ]
+}
+
+test "a new arrival is checked, and goes ahead if its bus is close" {
+  tab = open_tab("/")
+  add_party(tab, "Ames", size: 1, journey: 70, last_bus: "15:00")
+  expect tab.texts(css(".arrived li:last-child .tag"))
+    == ["1 person", "1 h 10 min journey", "Last bus 15:00"]
+  tab.click("Check Ames")
+
+  // Tables are already held for the first two.
+  expect tab.texts(css(".checked .name")) == ["Nguyen", "Gallagher", "Ames", "Mistry", "Yilmaz"]
+}
+
+test "a family that has been before is suggested, with its details and what it's owed" {
+  tab = open_tab("/")
+  tab.click("New arrival")
+  tab.type("Family name", "whit")
+  tab.click(role(:option, "Whitlock"))
+  expect (tab.value("People"), tab.value("Journey, in minutes")) == ("2", "50")
+  expect tab.is_checked("Step-free")
+  tab.click("Add to the queue")
+  expect tab.texts(css(".arrived li:last-child .violet")) == ["Shortened last time", "Owed 25 min"]
+}
+
+test "the form says what's wrong, and keeps what was typed" {
+  tab = open_tab("/")
+  add_party(tab, " ")
+  expect tab.is_visible("Enter the family's name.")
+  tab.type("Family name", "price")
+  tab.click("Add to the queue")
+  expect tab.is_visible("That family is already here today.")
+  tab.type("Family name", "Ames")
+  tab.type("Last bus, if any", "14:10")
+  tab.click("Add to the queue")
+  expect tab.has_text(css("dialog .alert"), "That bus leaves too soon")
+  tab.type("People", "")
+  tab.click("Add to the queue")
+  expect tab.is_visible("Enter how many people there are, and how long their journey is.")
+  tab.click("Cancel")
+  expect tab.texts(css(".arrived .name")) == ["Sutton"]
+}
+
+test "a party that no table suits is warned of, and isn't promised one" {
+  tab = open_tab("/")
+  tab.click("New arrival")
+  tab.type("People", "5")
+  expect not tab.is_visible("No table in the room suits this party.")
+  tab.click("Hearing loop")
+  expect tab.is_visible("No table in the room suits this party.")
+  tab.click("Cancel")
+  add_party(tab, "Ames", size: 7)
+  expect tab.texts(css(".arrived .expected")).last() == "No table expected today"
+}
