@@ -27,6 +27,12 @@ html, body { background: var(--paper); font-variant-numeric: tabular-nums }
 h1, h2, h3, p, ul, ol, dl, dd { margin: 0 }
 h2 { font-family: var(--font-heading); font-size: 1.3rem }
 
+button:not(.primary, .ghost, .plain, .danger, .link, [role]) {
+  border: 1px solid var(--rule);
+  background: var(--sheet);
+}
+button:not(.primary, .ghost, .plain, .danger, .link, [role], :disabled):hover { background: var(--floor) }
+
 .bare { list-style: none; padding: 0 }
 
 .panel {

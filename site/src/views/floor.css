@@ -42,6 +42,7 @@ text { text-anchor: middle; fill: var(--foreground) }
 .left { font-size: 19px; font-weight: 650 }
 .unit { font-size: 8.5px; fill: var(--muted-foreground) }
 
+[data-tip] { z-index: 1; position: relative }
 .who { overflow-wrap: anywhere }
 .shield { margin-inline-start: .2rem; color: var(--violet) }
 .state { padding: .1em .5em; border-radius: 1em; background: var(--wash); color: var(--tone); font-size: .76rem; font-weight: 500 }

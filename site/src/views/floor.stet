@@ -7,6 +7,7 @@ import ../rules/line_up
 import ../rules/party { Need }
 import ../rules/table { Table, title }
 import ../rules/visit { Visit }
+import ./party_dialog { PartyButton }
 import ./tags { NeedIcon }
 
 type Phase = free | guaranteed | running | proposed | leaving | over
@@ -70,7 +71,7 @@ view Tile(position: Size, table: Table, next_ticket: Int?) {
     <Drawing table={table}/>
     if table.visit is some(visit) {
       <strong class="who">
-        {visit.party.details.name}
+        <PartyButton party={visit.party}>{visit.party.details.name}</PartyButton>
         if visit.party.history.was_shortened_last {
           <span
             class="shield"

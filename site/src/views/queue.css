@@ -12,4 +12,5 @@ h3 { margin-bottom: .3rem; color: var(--muted-foreground); font-size: .8rem; fon
   border-radius: 10px;
 }
 .summary { display: grid; justify-items: start; line-height: 1.25; overflow-wrap: anywhere }
+.check { position: relative }
 .facts { grid-column: 1 / -1 }

@@ -6,6 +6,7 @@ import ../rules/line_up
 import ../rules/party { Party }
 import ../rules/table
 import ../rules/visit { Outcome }
+import ./party_dialog { PartyButton }
 import ./party_form { PartyForm }
 import ./tags { PartyTags }
 
@@ -46,7 +47,7 @@ view Card(party: Party) {
   <li class="panel waiting">
     <span class="ticket">"{party.ticket}"</span>
     <div class="summary">
-      <strong class="name">{name}</strong>
+      <span class="name"><PartyButton party={party}>{name}</PartyButton></span>
       if desk.outcome_of(party.ticket) is some(outcome) {
         <small class="expected" class.danger={outcome.table is none}>
           {expectation(outcome, desk.day.now)}
@@ -54,7 +55,11 @@ view Card(party: Party) {
       }
     </div>
     if not party.is_checked {
-      <button class="small" aria-label="Check {name}" on.click={desk.attempt(:check(party.ticket))}>
+      <button
+        class="small check"
+        aria-label="Check {name}"
+        on.click={desk.attempt(:check(party.ticket))}
+      >
         <Icon name={icons.check}/>"Check"
       </button>
     }

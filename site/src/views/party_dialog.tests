@@ -1,0 +1,86 @@
+import test_tabs { css, open_tab }
+
+with test_tabs
+
+test "a party's slip opens from its card, its table or the finished list" {
+  tab = open_tab("/")
+  for (name, headline) in [
+    ("Mistry", "We expect to seat you at about 14:21, at table 4."),
+    ("Price", "Your visit is due to end at 14:37."),
+    ("Santos", "Please finish your visit by 14:01."),
+    ("Llewellyn", "You had 37 min today, from 13:16 to 13:53."),
+  ] {
+    tab.click(name)
+    expect tab.texts(css(".slip h3")) == [headline]
+    tab.click("Close")
+  }
+}
+
+test "a late relative can't overfill a table" {
+  tab = open_tab("/")
+  tab.click("Adeyemi")
+  tab.click("Change details")
+  tab.type("People", "4")
+  tab.click("Save")
+  expect tab.is_visible("The table must have enough seats and meet the party's needs.")
+  tab.type("People", "3")
+  tab.click("Save")
+  tab.click("Close")
+  expect tab.count(css(".floor li:nth-child(7) .chair.taken")) == 3
+}
+
+test "each way of leaving carries what it says it will" {
+  tab = open_tab("/")
+  for (name, choice) in [
+    ("Docherty", "They chose to leave"),
+    ("Fairley", "Staff stopped the visit"),
+    ("Santos", "Finish the visit"),
+    ("Mistry", "They gave up waiting"),
+    ("Sutton", "Take off the board"),
+  ] {
+    tab.click(name)
+    tab.click(choice)
+  }
+
+  expect tab.texts(css(".finished small"))[..4]
+    == ["No visit", "Shortened", "Stopped by staff", "Chose to leave"]
+  expect tab.texts(css(".finished .tag"))
+    == ["Owed 1 h", "Owed 20 min", "Owed 47 min", "Owed 23 min", "Owed 25 min"]
+  expect not tab.is_visible("Sutton")
+}
+
+test "a party can be seated by hand, but only at a free table that suits it and isn't held" {
+  tab = open_tab("/")
+  for (name, choice) in [
+    ("O'Rourke", "They chose to leave"),
+    ("Docherty", "They chose to leave"),
+    ("Santos", "Finish the visit"),
+  ] {
+    tab.click(name)
+    tab.click(choice)
+  }
+
+  tab.click("Yilmaz")
+  expect tab.texts(css("dialog button")).filter(it => it.starts_with("Seat")) == ["Seat at table 6"]
+  tab.click("Seat at table 6")
+  expect tab.texts(css(".tile .who"))[5] == "Yilmaz"
+}
+
+test "the coordinator is told when a family may stay after all" {
+  tab = open_tab("/")
+  tab.click("Gallagher")
+  tab.click("They gave up waiting")
+  expect tab.has_text(css(".toast"), "Tell Santos that they may stay.")
+  expect tab.texts(css(".tile .left"))[2] == "20"
+}
+
+test "a dialog closes if another tab takes its party off the board" {
+  tab = open_tab("/")
+  tab.click("Sutton")
+  expect tab.is_visible(css("dialog"))
+  other = open_tab("/")
+  other.click("Sutton")
+  other.click("Take off the board")
+  other.click("Undo")
+  expect not tab.is_visible(css("dialog"))
+}
