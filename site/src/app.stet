@@ -2,6 +2,7 @@
 // and each part of the screen is in views/.
 import icons { Icon }
 import locale
+import widgets/dialog
 import widgets/toasts
 import widgets/tooltips
 import ./desk
@@ -22,6 +23,7 @@ view Page() {
   </header>
   <PracticeBar/>
   <main><Today/></main>
+  <dialog.ConfirmDialog/>
   <toasts.ToastList/>
   <tooltips.Tooltips/>
 }

@@ -8,6 +8,9 @@ import ./rules/practice
 import ./rules/refusal { Refusal }
 import ./rules/visit { Outcome }
 
+const playing_minute = 500ms
+
+pub var is_playing = false
 var history = undo.History<Board>.new(max_steps: 50)
 
 // Undo would erase another tab's work, so it stops at any change from there.
@@ -45,8 +48,14 @@ fn announce_reprieves() {
 }
 
 pub fn undo_last() {
+  @is_playing = false
   var restored = copy @board
   if @history.undo(edit restored) { @practice_room.set(restored) }
+}
+
+// Returns how the party's day ended, or how it's expected to.
+pub fn outcome_of(ticket: Int) -> Outcome? {
+  @forecast.first_where(outcome => outcome.party.ticket == ticket)
 }
 
 // Moves the practice clock on. Families arrive, and the rest is left to the coordinator.
@@ -57,7 +66,26 @@ pub fn skip(minutes: Int) {
   })
 }
 
-// Returns how the party's day ended, or how it's expected to.
-pub fn outcome_of(ticket: Int) -> Outcome? {
-  @forecast.first_where(outcome => outcome.party.ticket == ticket)
+pub fn open_next_week() { attempt(practice.next_week(@board)) }
+
+pub fn restart_practice() {
+  @is_playing = false
+  @history.record(@board)
+  @practice_room.set(practice.first_board())
+}
+
+pub fn set_playing(is_wanted: Bool) {
+  if is_wanted { @history.record(@board) }
+  @is_playing = is_wanted
+}
+
+task play {
+  run while @is_playing
+
+  while @board.is_open {
+    @practice_room.change(it => practice.run_minute(edit it))
+    await sleep(playing_minute)
+  }
+
+  @is_playing = false
 }

@@ -2,7 +2,7 @@
 // its history is made by the same rules as any other.
 import time { Date }
 import ./advice
-import ./board { Board, change_for }
+import ./board { Board, Change, change_for }
 import ./clock { Minute, last_minute }
 import ./party { Details, Need }
 import ./policy { Policy }
@@ -83,14 +83,13 @@ pub fn first_board() -> Board {
 
 fn play_first_week(edit room: Board) {
   room.apply(:open_day(first_saturday, opens, closes))
-  while room.day.now < closes { run_minute(edit room) }
-  room.apply(:close_day)
-  open_next_week(edit room)
+  while room.is_open { run_minute(edit room) }
+  room.apply(next_week(room))
   while room.day.now < first_look { run_minute(edit room) }
 }
 
-pub fn open_next_week(edit room: Board) {
-  room.apply(:open_day(room.date.plus_days(7) else room.date, opens, closes))
+pub fn next_week(room: Board) -> Change {
+  :open_day(room.date.plus_days(7) else room.date, opens, closes)
 }
 
 // Lets a minute go by, in which families arrive and nothing else is done.
@@ -106,9 +105,10 @@ pub fn pass_minute(edit room: Board) {
   }
 }
 
-// Plays a minute as a coordinator who takes all of the board's advice.
+// Plays a minute as a coordinator who takes all of the board's advice, and closes on time.
 pub fn run_minute(edit room: Board) {
   while advice.steps(room.day).first() is some(step) { room.apply(change_for(step)) }
+  if room.day.now >= room.day.policy.closes { return room.apply(:close_day) }
   pass_minute(edit room)
   for ticket in advice.checks_due(room.day) { room.apply(:check(ticket)) }
 }

@@ -10,9 +10,8 @@ test "over a season, every minute is either had or still owed" {
   var room = empty_room()
   var balances = Map<Text, Int>()
   for _ in 0..8 {
-    open_next_week(edit room)
-    while room.day.now < closes { run_minute(edit room) }
-    room.apply(:close_day)
+    room.apply(next_week(room))
+    while room.is_open { run_minute(edit room) }
     expect room.day.outcomes.size == arrivals.size
     for outcome in room.day.outcomes {
       balances.get_or_insert(outcome.party.details.name, 0) += 60

@@ -52,5 +52,6 @@ fn excuse(day: Day, table: Table, visit: Visit) -> Text {
     return "Guaranteed to {time(min(visit.guarantee_ends(), due))}"
   }
 
-  "Nobody needs this table"
+  if shortening.is_eligible(day, table) { return "Eligible, but those it suits have tables coming" }
+  "Nobody waiting can use this table"
 }

@@ -124,3 +124,6 @@ pub fn Outcome.minutes(self) -> Int { @ended - @started }
 
 // Returns how many more minutes the family is owed than when it arrived.
 pub fn Outcome.carried(self) -> Int { max(@history.owed - @party.history.owed, 0) }
+
+// Returns how many fewer minutes the family is owed than when it arrived.
+pub fn Outcome.repaid(self) -> Int { max(@party.history.owed - @history.owed, 0) }

@@ -14,4 +14,6 @@ small { color: var(--muted-foreground) }
 .standings { display: grid; gap: .4rem; margin-top: .5rem; padding: .8rem }
 .in-line { display: grid; gap: .4rem; padding-inline-start: 1.3rem }
 .in-line small { display: block }
+.out-of-line small { text-align: end }
+.standings details { border: none; padding-block: 0 }
 .out-of-line li { display: flex; justify-content: space-between; gap: .5rem; padding-block: .15rem }

@@ -1,5 +1,6 @@
 // What the coordinator should do now, with the reasons for any visit that's to be shortened.
 import icons { Icon }
+import widgets/dialog
 import ../desk
 import ../rules/advice { Step }
 import ../rules/board { change_for }
@@ -13,7 +14,10 @@ import ../rules/wording
 
 pub view NextSteps() {
   <section class="next-steps" aria-labelledby="steps-title">
-    <div class="heading"><h2 id="steps-title">"Do now"</h2></div>
+    <div class="heading">
+      <h2 id="steps-title">"Do now"</h2>
+      <button class="ghost" on.click={close_day()}>"Close the day"</button>
+    </div>
     <ul class="bare steps" tabindex="-1">
       for step in desk.steps key step { <StepCard step={step}/> }
       if desk.steps.is_empty() {
@@ -24,7 +28,22 @@ pub view NextSteps() {
   </section>
 }
 
+action close_day() {
+  skip if running
+
+  still_here = desk.day.present().size
+  detail = "{still_here.with_noun("party is", "parties are")} still here. The minutes that they lose will be carried forward."
+  if still_here == 0 or await dialog.confirm("Close the day?", detail: detail, accept: "Close it") {
+    desk.attempt(:close_day)
+  }
+}
+
 fn idle_text(day: Day) -> Text {
+  if day.now >= day.policy.closes { return "Everyone has gone, so the day can be closed." }
+  if day.waiting.any(party => not party.is_checked) {
+    return "Check the parties that have arrived."
+  }
+
   next_end =
     day.visits().map(visit => visit.due(day.policy)).min() else return "Nothing to do just now."
   "Nothing to do just now. The next visit ends at {time(next_end)}."
@@ -87,7 +106,13 @@ view Standings() {
 
   <div class="panel standings">
     <h3>"Who could make room"</h3>
-    if @in_line.is_empty() { <p class="muted">"Nobody can be asked just now."</p> }
+    if @in_line.is_empty() {
+      <p class="muted">"Nobody can be asked just now."</p>
+    } else if not desk.steps.any(step => step is :shorten(_)) {
+      <p>
+        "Nobody is asked yet, since a family that wasn't shortened last time is still eligible."
+      </p>
+    }
     <ol class="in-line">
       for it in @in_line {
         <li><strong>{it.name}</strong>" "<small>{it.note}</small></li>

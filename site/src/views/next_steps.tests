@@ -29,6 +29,8 @@ test "every visit's standing is explained" {
 test "a visit is shortened and finished, and its table goes to the party it was for" {
   tab = open_tab("/")
   tab.click("Ask Adeyemi to finish at 14:04")
+  expect tab.texts(css(".idle")) == ["Check the parties that have arrived."]
+  tab.click("Check Sutton")
   expect tab.texts(css(".idle")) == ["Nothing to do just now. The next visit ends at 14:00."]
   tab.click("+5 min")
   expect tab.texts(css(".step button")) == ["Finish Rahman", "Finish Santos", "Finish Adeyemi"]
@@ -54,4 +56,19 @@ test "a double click takes one step, and not the next one too" {
   tab.click("+5 min")
   tab.double_click("Finish Rahman")
   expect tab.texts(css(".occupancy")) == ["7 of 8 tables in use"]
+}
+
+test "the board says why it won't yet ask a family that was shortened last time" {
+  tab = open_tab("/")
+  tab.click("Ask Adeyemi to finish at 14:04")
+  tab.click("Check Sutton")
+
+  // Only Begum's table is in a quiet corner, but Docherty's visit is still eligible.
+  expect tab.count(css(".proposal")) == 0
+  expect tab.is_visible(
+    "Nobody is asked yet, since a family that wasn't shortened last time is still eligible."
+  )
+  tab.click("Why not the others?")
+  expect tab.texts(css(".out-of-line li"))
+    .has("Docherty Eligible, but those it suits have tables coming")
 }

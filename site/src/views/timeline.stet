@@ -9,10 +9,10 @@ data Scale { start: Int, end: Int, step: Int } where start < end and step > 0
 
 type Tense = past | present | future
 
-// The chart covers every visit and at least the next hour, in round steps.
+// The chart covers every visit, and at least an hour, in round steps.
 fn scale_for(now: Int, visits: [Outcome]) -> Scale {
   earliest = min(now, visits.map(it => it.started).min() else now)
-  latest = max(now + 60, visits.map(it => it.ended).max() else now)
+  latest = max(earliest + 60, visits.map(it => it.ended).max() else now)
   step = 30 * (latest - earliest).ceil_div(210)
   Scale { start: earliest / step * step, end: latest.ceil_div(step) * step, step }
 }
@@ -46,7 +46,7 @@ pub view Timeline() {
         for minute in @scale.start..@scale.end by @scale.step {
           <span class="tick" style.left="{@scale.offset(minute)}%">{time(minute % (24 * 60))}</span>
         }
-        if desk.board.is_open {
+        if desk.board.is_open and desk.day.now <= @scale.end {
           <span class="now" style.left="{@scale.offset(desk.day.now)}%"></span>
         }
       </div>

@@ -1,0 +1,31 @@
+import test_tabs { css, open_tab }
+import ./driver { add_party }
+
+with test_tabs
+
+test "closing early asks first, and then adds up the day" {
+  tab = open_tab("/")
+  tab.click("Close the day")
+  expect tab.has_text(css("dialog"), "13 parties are still here.")
+  tab.click("Cancel")
+  expect tab.count(css(".tile")) == 8
+  tab.click("Close the day")
+  tab.click("Close it")
+
+  // Five were waiting, and lose 300 minutes. The two who had finished lost 48. The eight at tables
+  // had 34, 47, 40, 13, 6, 37, 45 and 48 of their 60, which loses another 210.
+  expect tab.texts(css(".figures dd")) == ["15", "0", "4", "5", "9 h 18 min", "0 min"]
+}
+
+test "minutes lost one week lengthen and protect the next week's visit" {
+  tab = open_tab("/")
+  tab.click("Close the day")
+  tab.click("Close it")
+  tab.click("Open next Saturday")
+  add_party(tab, "Llewellyn")
+  tab.click("Check Llewellyn")
+  tab.click("Seat Llewellyn at table 2")
+  expect tab.texts(css(".tile .left")) == ["83"]
+  expect tab.texts(css(".tile .state"))[1] == "Guaranteed to 13:53"
+  expect tab.count(css(".tile .shield")) == 1
+}
