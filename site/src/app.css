@@ -16,6 +16,8 @@ h1 img { width: 1.7rem }
 
 main { max-width: 110rem; margin-inline: auto; padding: .9rem 1.25rem 3rem }
 
+footer { padding: 0 1.25rem 1.5rem; color: var(--muted-foreground); text-align: center }
+
 @media (width < 44rem) {
   .masthead, main { padding-inline: .75rem }
   .clock small { display: none }

@@ -9,20 +9,42 @@ import ./desk
 import ./rules/clock
 import ./views/practice_bar { PracticeBar }
 import ./views/today { Today }
+import ./wall_clock
 
 view Page() {
+  live now = if desk.is_practice {
+    wall_clock.WallTime { date: desk.board.date, minute: desk.day.now }
+  } else {
+    wall_clock.shown
+  }
+
   <header class="masthead">
     <h1><img src="/icon.svg" alt=""/>"Visiting Room"</h1>
     <p class="clock">
-      <small>{locale.date(desk.board.date, :full)}</small>
-      <time>{clock.time(desk.day.now)}</time>
+      <small>{locale.date(@now.date, :full)}</small>
+      <time>{clock.time(@now.minute)}</time>
     </p>
     <button class="ghost" disabled={not desk.can_undo} on.click={desk.undo_last()}>
       <Icon name={icons.undo_2}/>"Undo"
     </button>
   </header>
-  <PracticeBar/>
-  <main><Today/></main>
+  if desk.is_practice { <PracticeBar/> }
+
+  // The key closes any form that was open, if another tab switches to the other board.
+  <main key={desk.is_practice}>
+    if desk.is_unreadable {
+      <p class="alert danger" role="alert">
+        "What this browser had saved can't be read, so the room is shown empty."
+      </p>
+    }
+    <Today/>
+  </main>
+  if not desk.is_practice {
+    <footer>
+      "Everything is kept in this browser, and nothing is sent anywhere. "
+      <button class="link" on.click={desk.set_practice(true)}>"Go to the practice day"</button>
+    </footer>
+  }
   <dialog.ConfirmDialog/>
   <toasts.ToastList/>
   <tooltips.Tooltips/>

@@ -1,4 +1,5 @@
-// The page's state. Views read it from here, and change it only through the functions here.
+// The page's state. Views read it from here, and change it only through the functions here. There
+// are two boards, which are saved apart: the real room's, and one to practise on.
 import storage
 import extra/undo
 import widgets/toasts
@@ -7,6 +8,7 @@ import ./rules/board { Board, Change }
 import ./rules/practice
 import ./rules/refusal { Refusal }
 import ./rules/visit { Outcome }
+import ./wall_clock
 
 const playing_minute = 500ms
 
@@ -14,19 +16,60 @@ pub var is_playing = false
 var history = undo.History<Board>.new(max_steps: 50)
 
 // Undo would erase another tab's work, so it stops at any change from there.
-live practice_room =
-  storage.slot("practice", practice.first_board(), on.outside_change: @history.clear())
+live practising = storage.slot("practising", true, on.outside_change: forget_steps())
 
-pub live board = @practice_room.value
+live practice_room =
+  storage.slot("practice", practice.first_board(), on.outside_change: forget_steps())
+
+live real_room = storage.slot(
+  "room",
+  practice.empty_room(wall_clock.shown.date),
+  area: :unsent,
+  on.outside_change: forget_steps(),
+)
+
+pub live is_practice = @practising.value
+
+pub live board = if @is_practice {
+  @practice_room.value
+} else {
+  at_wall_time(@real_room.value, wall_clock.shown)
+}
+
 pub live day = @board.day
 pub live steps = advice.steps(@day)
 pub live forecast = advice.forecast(@day)
 pub live can_undo = @history.can_undo()
+pub live is_unreadable = not @is_practice and @real_room.is_unreadable
+
+fn at_wall_time(take room: Board, wall: wall_clock.WallTime) -> Board {
+  room.catch_up(wall.date, wall.minute)
+  room
+}
+
+fn forget_steps() {
+  @history.clear()
+  @is_playing = false
+}
+
+pub fn set_practice(is_wanted: Bool) {
+  forget_steps()
+  @practising.set(is_wanted)
+}
 
 // Makes a change, as one step for Undo.
 pub fn apply(change: Change) fails Refusal {
   before = copy @board
-  @practice_room.change(it => it.apply(change))
+  if @is_practice {
+    @practice_room.change(it => it.apply(change))
+  } else {
+    wall = wall_clock.now()
+    @real_room.change(it => {
+      it.catch_up(wall.date, wall.minute)
+      it.apply(change)
+    })
+  }
+
   @history.record(before)
   announce_reprieves()
 }
@@ -47,10 +90,20 @@ fn announce_reprieves() {
   }
 }
 
-pub fn undo_last() {
+fn save(room: Board) {
   @is_playing = false
+  if @is_practice { @practice_room.set(room) } else { @real_room.set(room) }
+}
+
+// Puts a whole board in place of the one that's showing, as one step for Undo.
+pub fn replace_board(room: Board) {
+  @history.record(@board)
+  save(room)
+}
+
+pub fn undo_last() {
   var restored = copy @board
-  if @history.undo(edit restored) { @practice_room.set(restored) }
+  if @history.undo(edit restored) { save(restored) }
 }
 
 // Returns how the party's day ended, or how it's expected to.
@@ -66,14 +119,6 @@ pub fn skip(minutes: Int) {
   })
 }
 
-pub fn open_next_week() { attempt(practice.next_week(@board)) }
-
-pub fn restart_practice() {
-  @is_playing = false
-  @history.record(@board)
-  @practice_room.set(practice.first_board())
-}
-
 pub fn set_playing(is_wanted: Bool) {
   if is_wanted { @history.record(@board) }
   @is_playing = is_wanted
@@ -83,7 +128,11 @@ task play {
   run while @is_playing
 
   while @board.is_open {
-    @practice_room.change(it => practice.run_minute(edit it))
+    @practice_room.change(it => practice.run_minute(edit it)) catch refusal {
+      toasts.show(refusal.message, kind: :error)
+      break
+    }
+
     await sleep(playing_minute)
   }
 

@@ -54,6 +54,8 @@ pub type Board {
   pub readonly day: Day,
   pub readonly register: Register,
   pub readonly record: List<Entry> = [],
+  // The real date and time, which go on between visiting days. A practice board has none.
+  calendar: (Date, Minute)? = none,
 }
 
 pub Board is Json
@@ -72,6 +74,14 @@ pub fn change_for(step: Step) -> Change {
 }
 
 pub fn Board.advance(edit self, to: Minute) { @day.advance(to) }
+
+// Brings an open day up to the calendar's date and time. One that was left open overnight stops at
+// its own last minute.
+pub fn Board.catch_up(edit self, date: Date, now: Minute) {
+  @calendar = (date, now)
+  if not @is_open or date < @date { return }
+  @advance(if date == @date { now } else { clock.last_minute })
+}
 
 pub fn Board.apply(edit self, change: Change) {
   match change {
@@ -215,6 +225,7 @@ fn Board.note(edit self, topic: Topic, party: Party, text: Str) {
 fn Board.note_of_room(edit self, text: Str) { @write(:room, "", text) }
 
 fn Board.write(edit self, topic: Topic, family: Str, text: Str) {
-  @record.push(Entry { date: @date, at: @day.now, topic, family, text })
+  (date, at) = @calendar else (@date, @day.now)
+  @record.push(Entry { date, at, topic, family, text })
   if @record.size > lines_kept { _ = @record.remove(0) }
 }

@@ -95,3 +95,12 @@ test "the record keeps its latest lines" {
   for _ in 0..lines_kept { board.apply(:refit_table(0, 4, [])) }
   expect board.record.size == lines_kept and board.record[0].text == "Table 1 now has 4 seats."
 }
+
+test "a change between visiting days is recorded when it was made" {
+  var board = open_board()
+  board.apply(:close_day)
+  board.catch_up(next_saturday, 9 * 60)
+  board.apply(:add_table)
+  expect board.record.last()
+    == Entry { date: next_saturday, at: 9 * 60, topic: :room, family: "", text: "Table 2 added." }
+}

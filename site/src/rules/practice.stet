@@ -59,8 +59,8 @@ fn family(
 }
 
 // A new room starts with these tables too.
-pub fn empty_room() -> Board {
-  Board(first_saturday, Policy {}, [
+pub fn empty_room(date: Date) -> Board {
+  Board(date, Policy {}, [
     Table(4, features: [:step_free, :hearing_loop]),
     Table(2),
     Table(4),
@@ -73,7 +73,7 @@ pub fn empty_room() -> Board {
 }
 
 pub fn first_board() -> Board {
-  var room = empty_room()
+  var room = empty_room(first_saturday)
   play_first_week(edit room) catch refusal {
     panic("the practice day was refused: {refusal.message}")
   }

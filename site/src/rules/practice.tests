@@ -7,7 +7,7 @@ test "the first look has a decision to make, in which a protected family is pass
 }
 
 test "over a season, every minute is either had or still owed" {
-  var room = empty_room()
+  var room = empty_room(first_saturday)
   var balances = Map<Text, Int>()
   for _ in 0..8 {
     room.apply(next_week(room))

@@ -1,6 +1,7 @@
 // The controls of the practice day, whose clock moves only when it's told to.
 import icons { Icon }
 import ../desk
+import ../rules/practice
 
 pub view PracticeBar() {
   <aside class="practice" aria-label="Practice">
@@ -24,7 +25,10 @@ pub view PracticeBar() {
         <button class="small" on.click={desk.skip(1)}>"+1 min"</button>
         <button class="small" on.click={desk.skip(5)}>"+5 min"</button>
       }
-      <button class="small" on.click={desk.restart_practice()}>"Start again"</button>
+      <button class="small" on.click={desk.replace_board(practice.first_board())}>
+        "Start again"
+      </button>
+      <button class="small" on.click={desk.set_practice(false)}>"Use my own room"</button>
     </div>
   </aside>
 }

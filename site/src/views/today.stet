@@ -1,5 +1,7 @@
 // The coordinator's main screen.
+import locale
 import ../desk
+import ../wall_clock
 import ./closed { Closed }
 import ./finished { Finished }
 import ./floor { Floor }
@@ -10,6 +12,11 @@ import ./timeline { Timeline }
 
 pub view Today() {
   if desk.board.is_open {
+    if not desk.is_practice and desk.board.date != wall_clock.shown.date {
+      <p class="alert warning stale">
+        "This board is for {locale.date(desk.board.date, :full)}. Close that day to open today's."
+      </p>
+    }
     <div class="today">
       <div class="steps-area"><NextSteps/></div>
       <div class="queue-area"><Queue/><Finished/></div>

@@ -1,0 +1,77 @@
+import test_tabs { css, open_tab, wait }
+import ./views/driver { add_party, open_own_room }
+
+with test_tabs
+
+test "a real day follows the device's clock, and outlasts a reload" {
+  tab = open_own_room()
+  expect tab.is_visible("Nobody is waiting. Add each family as it comes in.")
+  add_party(tab, "Ames", size: 6)
+  add_party(tab, "Bell", size: 5)
+  for name in ["Ames", "Bell"] { tab.click("Check {name}") }
+  tab.click("Seat Ames at table 4")
+  wait(29m + 30s)
+  expect tab.texts(css(".clock time")) == ["09:29"] and tab.count(css(".proposal")) == 0
+  wait(1m)
+  tab.reload()
+  expect tab.is_visible("Ask Ames to finish at 09:35")
+}
+
+test "the real room and the practice one are kept apart" {
+  tab = open_own_room()
+  add_party(tab, "Price")
+  expect tab.texts(css(".waiting .violet")) == []
+  tab.click("Go to the practice day")
+  expect tab.is_disabled("Undo") and tab.count(css(".waiting")) == 5
+  tab.click("Start again")
+  tab.click("Use my own room")
+  expect tab.texts(css(".waiting .name")) == ["Price"]
+}
+
+test "a day can't open after its closing time" {
+  tab = open_tab("/")
+  tab.click("Use my own room")
+  tab.type("The room closes at", "08:30")
+  tab.click("Open the day")
+  expect tab.is_visible("The room closes too soon for another visit.")
+}
+
+test "a day that was left open overnight is closed without losing anyone's minutes" {
+  first = open_own_room()
+  add_party(first, "Ames", last_bus: "09:55")
+  first.click("Check Ames")
+  first.click("Seat Ames at table 2")
+  first.close()
+  wait(24h)
+
+  tab = open_tab("/")
+  expect tab.has_text(css(".stale"), "Close that day to open today's.")
+  tab.click("Close the day")
+  tab.click("Close it")
+  tab.click("Open the day")
+  add_party(tab, "Ames")
+  expect tab.texts(css(".waiting .violet")) == ["Owed 20 min"]
+}
+
+test "two desks that enter the same family at once get one ticket between them" {
+  first = open_own_room()
+  second = open_tab("/")
+  second.click("New arrival")
+  second.type("People", "2")
+  second.type("Journey, in minutes", "30")
+  second.type("Family name", "Ames")
+  add_party(first, "Ames")
+  second.press("enter")
+  expect second.is_visible("That family is already here today.")
+  expect second.texts(css(".waiting .name")) == ["Ames"]
+}
+
+test "a saved board that overfills a table isn't trusted" {
+  tab = open_own_room()
+  add_party(tab, "Ames")
+  tab.click("Check Ames")
+  tab.click("Seat Ames at table 2")
+  saved = tab.stored(:unsent, "room") else panic("the board wasn't saved")
+  tab.store(:unsent, "room", saved.replace(`"size":2`, `"size":3`))
+  expect tab.is_visible("What this browser had saved can't be read, so the room is shown empty.")
+}
