@@ -27,11 +27,13 @@ html, body { background: var(--paper); font-variant-numeric: tabular-nums }
 h1, h2, h3, p, ul, ol, dl, dd { margin: 0 }
 h2 { font-family: var(--font-heading); font-size: 1.3rem }
 
-button:not(.primary, .ghost, .plain, .danger, .link, [role]) {
+/* The look's gray buttons would sink into the paper. Buttons of the ready-made parts have classes of their own. */
+button:is(:not([class], [role]), .small:not(.primary), .icon:not(.ghost)) {
   border: 1px solid var(--rule);
   background: var(--sheet);
+
+  &:enabled:hover { background: var(--floor) }
 }
-button:not(.primary, .ghost, .plain, .danger, .link, [role], :disabled):hover { background: var(--floor) }
 
 .bare { list-style: none; padding: 0 }
 

@@ -11,6 +11,9 @@
 h1 { display: flex; align-items: center; gap: .5rem; font-size: 1.4rem }
 h1 img { width: 1.7rem }
 
+.masthead :global([role=tablist]) { margin: 0; border: none; box-shadow: none }
+main :global([role=tabpanel]) { margin: 0; padding: 0 }
+
 .clock { display: flex; align-items: center; gap: .75rem; margin-inline-start: auto }
 .clock time { font-size: 1.7rem; font-weight: 650; line-height: 1 }
 

@@ -3,15 +3,23 @@
 import icons { Icon }
 import locale
 import widgets/dialog
+import widgets/tabs
 import widgets/toasts
 import widgets/tooltips
 import ./desk
 import ./rules/clock
 import ./views/practice_bar { PracticeBar }
+import ./views/room_rules { RoomRules }
 import ./views/today { Today }
 import ./wall_clock
 
+table Screen | label: Str {
+  today      | "Today"
+  rules      | "Rules"
+}
+
 view Page() {
+  var screen = Screen.today
   live now = if desk.is_practice {
     wall_clock.WallTime { date: desk.board.date, minute: desk.day.now }
   } else {
@@ -20,6 +28,15 @@ view Page() {
 
   <header class="masthead">
     <h1><img src="/icon.svg" alt=""/>"Visiting Room"</h1>
+    <tabs.Tabs
+      id="screens"
+      aria-label="Screens"
+      items={Screen.all}
+      selected={@screen}
+      on.select={@screen = value}
+    >
+      view label(item) { {item.label} }
+    </tabs.Tabs>
     <p class="clock">
       <small>{locale.date(@now.date, :full)}</small>
       <time>{clock.time(@now.minute)}</time>
@@ -37,7 +54,12 @@ view Page() {
         "What this browser had saved can't be read, so the room is shown empty."
       </p>
     }
-    <Today/>
+    <tabs.Panel id="screens">
+      match @screen {
+        :today => <Today/>
+        :rules => <RoomRules/>
+      }
+    </tabs.Panel>
   </main>
   if not desk.is_practice {
     <footer>

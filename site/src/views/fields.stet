@@ -13,7 +13,7 @@ pub fn time_of(minute: Minute) -> TimeOfDay {
 pub view NeedChoices(legend: Str, needs: List<Need>, on.change: List<Need>) {
   <fieldset>
     <legend>{legend}</legend>
-    <div class="row">
+    <div class="row" style.column-gap="1.1rem">
       for need in Need.all {
         <label>
           <input

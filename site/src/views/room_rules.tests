@@ -1,0 +1,69 @@
+import test_tabs { css, open_tab }
+
+with test_tabs
+
+const goodbyes = "Goodbyes The notice that a family is given."
+const guarantee = "Guaranteed No visit is shortened before this."
+
+test "putting a priority first changes the reason that's given" {
+  tab = open_tab("/")
+  tab.click("Rules")
+  tab.type(goodbyes, "7")
+  tab.drag(
+    css(".priority", showing: "Time at the table"),
+    css(".priority", showing: "Earlier shortened visits"),
+  )
+  expect tab.texts(css(".priority strong"))[0] == "Time at the table"
+  expect tab.value(goodbyes) == "7"
+  tab.click("Today")
+  expect tab.has_text(css(".proposal"), "this family has had longer at the table.")
+}
+
+test "new times apply to the board, but a seated family keeps its guarantee" {
+  tab = open_tab("/")
+  tab.click("Rules")
+  tab.type(guarantee, "10")
+  tab.type(goodbyes, "8")
+  tab.click("Save the times")
+  tab.click("Today")
+  expect tab.is_visible("Ask Adeyemi to finish at 14:07")
+  expect tab.texts(css(".tile .state"))[2..4] == ["Goodbyes to 14:01", "Guaranteed to 14:16"]
+  tab.click("Rules")
+  tab.click("Undo")
+  expect tab.value(guarantee) == "30"
+}
+
+test "times that make no sense aren't saved" {
+  tab = open_tab("/")
+  tab.click("Rules")
+  for guaranteed in ["61", ""] {
+    tab.type(guarantee, guaranteed)
+    tab.click("Save the times")
+    expect tab.is_visible("Fill in every field, and guarantee no more than a full visit.")
+  }
+
+  expect tab.is_disabled("Undo")
+}
+
+test "a table can't lose a seat or a feature that its party is using" {
+  tab = open_tab("/")
+  tab.click("Rules")
+  tab.click("One seat fewer at table 2")
+  expect tab.has_text(css(".toast"), "The table must have enough seats")
+  quiet = css(".setup:nth-child(8) label:last-child input")
+  tab.click(quiet)
+  expect tab.is_checked(quiet) and tab.texts(css(".seats"))[1] == "2 seats"
+  expect tab.is_disabled("Undo")
+}
+
+test "an extra table spares the family that would have been asked" {
+  tab = open_tab("/")
+  tab.click("Rules")
+  tab.click("Add a table")
+  tab.click("One seat fewer at table 9")
+  tab.click("Today")
+  expect tab.texts(css(".step button")) == ["Seat Yilmaz at table 9"]
+  tab.click("Rules")
+  tab.click("Remove table 9")
+  expect tab.count(css(".setup")) == 8
+}
