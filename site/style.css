@@ -87,3 +87,5 @@ button:is(:not([class], [role]), .small:not(.primary), .icon:not(.ghost)) {
   align-items: start;
   gap: .75rem;
 }
+
+.ledger { --background: var(--sheet); grid-template-columns: minmax(0, 1fr); max-width: 76rem; margin-inline: auto }

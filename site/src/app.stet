@@ -8,13 +8,17 @@ import widgets/toasts
 import widgets/tooltips
 import ./desk
 import ./rules/clock
+import ./views/families { Families }
 import ./views/practice_bar { PracticeBar }
+import ./views/record { Record }
 import ./views/room_rules { RoomRules }
 import ./views/today { Today }
 import ./wall_clock
 
 table Screen | label: Str {
   today      | "Today"
+  families   | "Families"
+  record     | "Record"
   rules      | "Rules"
 }
 
@@ -57,6 +61,8 @@ view Page() {
     <tabs.Panel id="screens">
       match @screen {
         :today => <Today/>
+        :families => <Families/>
+        :record => <Record/>
         :rules => <RoomRules/>
       }
     </tabs.Panel>

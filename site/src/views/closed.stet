@@ -5,7 +5,7 @@ import ../desk
 import ../rules/clock { span }
 import ../rules/practice
 import ../wall_clock
-import ./fields { minute_of, time_of }
+import ./form_parts { minute_of, time_of }
 import ./finished { Finished }
 import ./floor { Floor }
 import ./timeline { Timeline }

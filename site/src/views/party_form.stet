@@ -7,7 +7,7 @@ import widgets/dialog
 import ../desk
 import ../rules/party { Details, Headcount, Journey, Need, Party }
 import ../rules/register
-import ./fields { NeedChoices, minute_of, time_of }
+import ./form_parts { NeedChoices, minute_of, time_of }
 import ./tags { HistoryTags }
 
 const max_suggestions = 6

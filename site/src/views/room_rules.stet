@@ -4,7 +4,7 @@ import extra/sortable { Sortable }
 import widgets/toasts
 import ../desk
 import ../rules/policy { Allowance, Policy, Priority, VisitLength }
-import ./fields { minute_of, time_of }
+import ./form_parts { minute_of, time_of }
 import ./table_setup { TableSetup }
 
 pub view RoomRules() {

@@ -3,7 +3,7 @@ import icons { Icon }
 import ../desk
 import ../rules/party { Headcount, Need, max_seats }
 import ../rules/table { Table, name, title }
-import ./fields { NeedChoices }
+import ./form_parts { NeedChoices }
 
 pub view TableSetup() {
   tables = desk.day.tables

@@ -1,0 +1,106 @@
+// The register: what each family is owed, and how its recent visits went.
+import fields
+import icons { Icon }
+import locale
+import time { Date }
+import extra/data_table { DataTable }
+import widgets/dialog
+import ../desk
+import ../rules/clock { span }
+import ../rules/register { Family, PastVisit }
+
+data Account { name: Text, owed: Int, is_protected: Bool, times_shortened: Int, last_seen: Date? }
+pub Account is fields.Fields
+
+fn account_of(family: Family) -> Account {
+  Account {
+    name: family.details.name,
+    owed: family.history.owed,
+    is_protected: family.history.was_shortened_last,
+    times_shortened: family.history.times_shortened,
+    last_seen: family.visits.last()?.date,
+  }
+}
+
+pub view Families() {
+  live accounts = desk.board.register.families.values().map(account_of)
+  live columns = [
+    data_table.column("name", "Family"),
+    data_table.column("owed", "Owed", numeric: true, searchable: false),
+    data_table.column("times_shortened", "Times shortened", numeric: true, searchable: false),
+    data_table.column("is_protected", "Protection", searchable: false),
+    data_table.column("last_seen", "Last came", searchable: false),
+    data_table.column("visits", "Recent visits, in minutes", sortable: false, has_data: false),
+    data_table.actions_column("Erase", 90),
+  ]
+  live table = data_table.table(@accounts, account => account.name, @columns, default_sort: "-owed")
+
+  <section class="panel stack ledger">
+    <hgroup>
+      <h2>"Families"</h2>
+      <p class="total">
+        "The room owes {span(@accounts.sum(it => it.owed))} to {@accounts.count(it => it.owed > 0).with_noun("family", "families")}."
+      </p>
+    </hgroup>
+    <DataTable
+      table={@table}
+      label="Families"
+      empty="A family is listed here once its first visit is over."
+    >
+      view cell(account, field) { <Cell account={account} field={field}/> }
+    </DataTable>
+  </section>
+}
+
+view Cell(account: Account, field: Str) {
+  match field {
+    "name" => <strong class="family">{account.name}</strong>
+    "owed" => <span class="owed">
+      if account.owed > 0 { {span(account.owed)} } else { "–" }
+    </span>
+    "times_shortened" => "{account.times_shortened}"
+    "is_protected" => if account.is_protected {
+      <span class="tag violet"><Icon name={icons.shield_check}/>"Shortened last time"</span>
+    }
+    "last_seen" => if account.last_seen is some(date) { {locale.date(date)} }
+    "visits" => <Visits
+      visits={desk.board.register.families.get(register.key(account.name))?.visits else []}
+    />
+    else => <button class="ghost small" aria-label="Erase {account.name}" on.click={erase(account)}>
+      "Erase"
+    </button>
+  }
+}
+
+view Visits(visits: List<PastVisit>) {
+  <div class="tags">
+    for at, visit in visits key at {
+      summary = "{locale.date(visit.date)}: {visit.ending.label}, {span(visit.minutes)}"
+      <span
+        class="tag past-visit"
+        class.teal={visit.ending == :full}
+        class.amber={visit.ending.is_shortening()}
+        class.red={visit.ending == :missed}
+        role="img"
+        aria-label={summary}
+        data-tip={summary}
+      >
+        "{visit.minutes}"
+      </span>
+    }
+  </div>
+}
+
+action erase(account: Account) {
+  skip if running
+
+  detail = "Its lines in the record go too, and so do any minutes that it's owed."
+  if await dialog.confirm(
+    "Erase the {account.name} family?",
+    detail: detail,
+    accept: "Erase",
+    is_destructive: true,
+  ) {
+    desk.attempt(:forget(account.name))
+  }
+}

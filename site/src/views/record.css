@@ -1,0 +1,2 @@
+.when { white-space: nowrap }
+.what { white-space: normal }
