@@ -13,10 +13,12 @@ import ./views/practice_bar { PracticeBar }
 import ./views/record { Record }
 import ./views/room_rules { RoomRules }
 import ./views/today { Today }
+import ./views/wall_screen { WallScreen }
 import ./wall_clock
 
 table Screen | label: Str {
   today      | "Today"
+  wall       | "Wall screen"
   families   | "Families"
   record     | "Record"
   rules      | "Rules"
@@ -61,6 +63,7 @@ view Page() {
     <tabs.Panel id="screens">
       match @screen {
         :today => <Today/>
+        :wall => <WallScreen/>
         :families => <Families/>
         :record => <Record/>
         :rules => <RoomRules/>
