@@ -4,6 +4,7 @@ import extra/sortable { Sortable }
 import widgets/toasts
 import ../desk
 import ../rules/policy { Allowance, Policy, Priority, VisitLength }
+import ./backup { Backup }
 import ./form_parts { minute_of, time_of }
 import ./table_setup { TableSetup }
 
@@ -15,6 +16,7 @@ pub view RoomRules() {
     <div class="stack"><Promises/><Priorities/></div>
     <Timings key={@timings} policy={@timings}/>
     <div class="whole-width"><TableSetup/></div>
+    if not desk.is_practice { <div class="whole-width"><Backup/></div> }
   </div>
 }
 
