@@ -8,8 +8,8 @@
 
   --paper: light-dark(#f6f2ea, #171614);
   --sheet: light-dark(#fffdf9, #22201d);
-  --floor: light-dark(#ebe4d6, #1d1b18);
-  --rule: light-dark(#dcd3c2, #3b3731);
+  --floor: light-dark(#ebe4d6, #302d28);
+  --rule: light-dark(#dcd3c2, #454038);
 
   /* Teal is guaranteed time, amber is a shortened visit, and violet is what's made up for one. */
   --teal: light-dark(#1f6b62, #6cc4b6);

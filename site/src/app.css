@@ -23,5 +23,9 @@ footer { padding: 0 1.25rem 1.5rem; color: var(--muted-foreground); text-align: 
 
 @media (width < 44rem) {
   .masthead, main { padding-inline: .75rem }
+  .masthead { column-gap: .25rem }
+  .masthead :global([role=tablist]) { order: 1; width: 100% }
+  h1 { font-size: 1.2rem }
+  .clock time { font-size: 1.3rem }
   .clock small { display: none }
 }

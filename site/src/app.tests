@@ -1,8 +1,25 @@
-import test_tabs { css, open_tab }
+import test_tabs { css, open_tab, role }
+import ./views/driver { add_party, open_own_room }
 
 with test_tabs
 
 test "the first screen shows a practice day under way" {
   tab = open_tab("/")
   expect tab.texts(css(".clock time")) == ["13:59"]
+}
+
+test "every screen fits a phone, even with a long name" {
+  tab = open_tab("/")
+  tab.resize(360, 740)
+  add_party(tab, "W".repeat(40))
+  for screen in Screen.all {
+    tab.click(role(:tab, screen.label))
+    expect not tab.overflows_horizontally(css("html"))
+  }
+}
+
+test "clicking and typing at random breaks nothing" {
+  set_time_limit(120s)
+  open_own_room().run_random_steps(60)
+  open_tab("/", browser: "spare").run_random_steps(120)
 }

@@ -7,6 +7,8 @@
   background: var(--floor);
 }
 
+.hint { margin-top: .3rem; font-size: .78rem; text-align: center }
+
 .tile {
   --tone: var(--teal);
   --wash: transparent;

@@ -28,6 +28,9 @@ pub view Floor() {
         <li><Tile position={position} table={table} next_ticket={next_ticket}/></li>
       }
     </ul>
+    if desk.day.visits().size > 0 {
+      <p class="muted hint">"The notch marks the guarantee. Choose any family to see its slip."</p>
+    }
   </section>
 }
 

@@ -22,6 +22,8 @@
 .actions .row:empty { display: none }
 .choice { display: grid; grid-template-columns: 11.5rem 1fr; align-items: center; gap: .75rem }
 
+@media (width < 32rem) { .choice { grid-template-columns: 1fr; gap: .15rem } }
+
 @media print {
   .staff-only, .title button { display: none }
   .slip { font-size: 1.2rem }
