@@ -1,7 +1,9 @@
 // A board for a crowded prison visiting room. The rules are in rules/, the state is in desk.stet,
 // and each part of the screen is in views/.
 import icons { Icon }
+import json { Json }
 import locale
+import storage
 import widgets/dialog
 import widgets/tabs
 import widgets/toasts
@@ -24,8 +26,11 @@ table Screen | label: Str {
   rules      | "Rules"
 }
 
+Screen is Json
+
 view Page() {
-  var screen = Screen.today
+  // A window keeps its screen, or a reload would put families' names on the wall.
+  live screen = storage.slot("screen", Screen.today, area: :session)
   live now = if desk.is_practice {
     wall_clock.WallTime { date: desk.board.date, minute: desk.day.now }
   } else {
@@ -38,8 +43,8 @@ view Page() {
       id="screens"
       aria-label="Screens"
       items={Screen.all}
-      selected={@screen}
-      on.select={@screen = value}
+      selected={@screen.value}
+      on.select={@screen.set(value)}
     >
       view label(item) { {item.label} }
     </tabs.Tabs>
@@ -61,7 +66,7 @@ view Page() {
       </p>
     }
     <tabs.Panel id="screens">
-      match @screen {
+      match @screen.value {
         :today => <Today/>
         :wall => <WallScreen/>
         :families => <Families/>

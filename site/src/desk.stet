@@ -2,6 +2,7 @@
 // are two boards, which are saved apart: the real room's, and one to practise on.
 import storage
 import extra/undo
+import widgets/dialog
 import widgets/toasts
 import ./rules/advice
 import ./rules/board { Board, Change }
@@ -77,6 +78,15 @@ pub fn apply(change: Change) fails Refusal {
 // Makes a change, and tells the coordinator if it's refused.
 pub fn attempt(change: Change) {
   apply(change) catch refusal { toasts.show(refusal.message, kind: :error) }
+}
+
+// Asks first. Another tab may switch boards meanwhile, and then the answer was about the other one.
+pub action attempt_if_sure(change: Change, question: Text, detail: Text, accept: Text) {
+  skip if running
+
+  was_practice = @is_practice
+  is_sure = await dialog.confirm(question, detail: detail, accept: accept, is_destructive: true)
+  if is_sure and was_practice == @is_practice { attempt(change) }
 }
 
 // These follow from other changes, so the coordinator might not notice that there's news to give.

@@ -75,3 +75,18 @@ test "a saved board that overfills a table isn't trusted" {
   tab.store(:unsent, "room", saved.replace(`"size":2`, `"size":3`))
   expect tab.is_visible("What this browser had saved can't be read, so the room is shown empty.")
 }
+
+test "what was begun on the practice board never lands on the real one" {
+  real = open_own_room()
+  add_party(real, "Ames")
+  real.click("Go to the practice day")
+  closing = open_tab("/")
+  closing.click("Close the day")
+  reading = open_tab("/")
+  reading.click("Campbell")
+
+  real.click("Use my own room")
+  closing.click("Close it")
+  expect real.texts(css(".waiting .name")) == ["Ames"]
+  expect not reading.is_visible(css("dialog"))
+}

@@ -4,7 +4,6 @@ import icons { Icon }
 import locale
 import time { Date }
 import extra/data_table { DataTable }
-import widgets/dialog
 import ../desk
 import ../rules/clock { span }
 import ../rules/register { Family, PastVisit }
@@ -91,16 +90,7 @@ view Visits(visits: List<PastVisit>) {
   </div>
 }
 
-action erase(account: Account) {
-  skip if running
-
+fn erase(account: Account) {
   detail = "Its lines in the record go too, and so do any minutes that it's owed."
-  if await dialog.confirm(
-    "Erase the {account.name} family?",
-    detail: detail,
-    accept: "Erase",
-    is_destructive: true,
-  ) {
-    desk.attempt(:forget(account.name))
-  }
+  desk.attempt_if_sure(:forget(account.name), "Erase the {account.name} family?", detail, "Erase")
 }

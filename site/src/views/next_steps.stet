@@ -1,6 +1,5 @@
 // What the coordinator should do now, with the reasons for any visit that's to be shortened.
 import icons { Icon }
-import widgets/dialog
 import ../desk
 import ../rules/advice { Step }
 import ../rules/board { change_for }
@@ -28,14 +27,12 @@ pub view NextSteps() {
   </section>
 }
 
-action close_day() {
-  skip if running
-
-  still_here = desk.day.present().size
-  detail = "{still_here.with_noun("party is", "parties are")} still here. The minutes that they lose will be carried forward."
-  if still_here == 0 or await dialog.confirm("Close the day?", detail: detail, accept: "Close it") {
-    desk.attempt(:close_day)
-  }
+fn close_day() {
+  count = desk.day.present().size
+  if count == 0 { return desk.attempt(:close_day) }
+  who = count.with_noun("party is", "parties are")
+  detail = "{who} still here. The minutes that they lose will be carried forward."
+  desk.attempt_if_sure(:close_day, "Close the day?", detail, "Close it")
 }
 
 fn idle_text(day: Day) -> Text {

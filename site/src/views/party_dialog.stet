@@ -20,6 +20,9 @@ pub view PartyButton(party: Party, children: view(), ...button) {
 }
 
 pub view PartyDialog() {
+  // This is drawn afresh for the other board, where the same ticket is another family's.
+  task start_closed { @open_ticket = none }
+
   // The party may be taken off the board in another tab, and its ticket used again on another day.
   task close_when_gone {
     run while @open_ticket is some(ticket) and desk.outcome_of(ticket) is none

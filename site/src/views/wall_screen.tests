@@ -10,6 +10,7 @@ test "the wall follows the desk's window, soonest first, and names nobody" {
     == ["About 14:00", "About 14:01", "About 14:04", "About 14:09", "About 14:21"]
   expect wall.texts(css(".call small")) == ["Table 1", "Table 3", "Table 7", "Table 8", "Table 4"]
 
+  wall.reload()
   coordinator = open_tab("/")
   coordinator.click("+1 min")
   coordinator.click("Finish Rahman")
