@@ -84,6 +84,12 @@ pub fn Day.check(edit self, ticket: Int) {
 
 // Corrects a party's details. `history` goes with the name, which only a waiting party may change.
 pub fn Day.amend(edit self, ticket: Int, take details: Details, history: History) {
+  before = @present().first_where(party => party.ticket == ticket) else fail Refusal.out_of_date
+
+  // A slip such as 3:30 for 15:30 would otherwise end the visit on the spot.
+  is_new_bus = details.last_bus != before.details.last_bus
+  if is_new_bus and details.last_bus is some(bus) and bus <= @now { fail Refusal.bus_too_soon }
+
   if @table_of(ticket) is some(position) and @tables[position].visit is some(visit) {
     amended = visit.with_details(Details { ..details, name: visit.party.details.name })
     if not @tables[position].suits(amended.party.details) { fail Refusal.table_unsuitable }

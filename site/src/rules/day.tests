@@ -48,6 +48,15 @@ test "a party needs ten minutes before its walk to the bus, or before closing" {
   expect join(edit day) fails Refusal.too_late
 }
 
+test "a correction can't name a bus that has already gone" {
+  var day = room([Table(2)])
+  day.seat(join(edit day), 0)
+  mistyped = Details { name: "Family", size: 2, last_bus: 3 * 60 + 30 }
+  expect day.amend(1, mistyped, History {}) fails Refusal.bus_too_soon
+  day.amend(1, Details { ..mistyped, last_bus: one + 20 }, History {})
+  expect day.free_at(day.tables[0]) == one + 5
+}
+
 test "the clock never goes back" {
   var day = room([Table(2)])
   day.advance(one - 30)

@@ -11,6 +11,9 @@ pub table Priority | label: Str                 | detail: Str {
 }
 
 pub type VisitLength = Int where 10 <= it <= 240, "Enter 10 to 240 minutes."
+
+// A room has to make up something, or lost minutes would never be given back.
+pub type MakeUp = Int where 5 <= it <= 120, "Enter 5 to 120 minutes."
 pub type Allowance = Int where 0 <= it <= 120, "Enter 0 to 120 minutes."
 
 // Every length is in minutes.
@@ -19,7 +22,7 @@ pub data Policy {
   visit: VisitLength = 60,
   guaranteed: VisitLength = 30,
   // The most that's made up in one visit. Whatever else a family is owed stays owed.
-  make_up: Allowance = 30,
+  make_up: MakeUp = 30,
   // How long a family has to say goodbye, once it's asked to finish.
   goodbye: Allowance = 5,
   // A table that's due free this soon is waited for, rather than shortening a visit.

@@ -91,7 +91,7 @@ view ProposalCard(proposal: Proposal, on.accept) {
       {wording.reason(proposal.reason)}
     </p>
     <p class="cost">
-      "{name} would lose {span(visit.due(day.policy) - end)}, to be made up next time."
+      "{name} would lose {span(visit.due(day.policy) - end)}, which is carried forward."
     </p>
     <button class="primary" on.click={on.accept()}>"Ask {name} to finish at {time(end)}"</button>
   </li>

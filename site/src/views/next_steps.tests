@@ -7,7 +7,7 @@ test "a proposal says who, why and at what cost" {
   expect tab.texts(css(".proposal h3")) == ["Yilmaz needs table 7"]
   expect tab.texts(css(".proposal p")) == [
     "Adeyemi has had 45 min there, so the guarantee is met. Compared with the next in line, this family has the shorter journey.",
-    "Adeyemi would lose 10 min, to be made up next time.",
+    "Adeyemi would lose 10 min, which is carried forward.",
   ]
 }
 

@@ -57,7 +57,9 @@ view Contents(outcome: Outcome, on.close) {
         <Icon name={icons.x}/>
       </button>
     </div>
-    <div class="staff-only"><PartyTags party={outcome.party}/></div>
+    <div class="staff-only">
+      <PartyTags party={@party else Party { ..outcome.party, history: outcome.history }}/>
+    </div>
     <Slip outcome={outcome}/>
     <div class="staff-only actions">
       <div class="row">

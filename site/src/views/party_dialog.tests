@@ -16,6 +16,12 @@ test "a party's slip opens from its card, its table or the finished list" {
   }
 }
 
+test "a family that has finished is tagged with what it takes home" {
+  tab = open_tab("/")
+  tab.click("Llewellyn")
+  expect tab.texts(css("dialog .violet")) == ["Shortened last time", "Owed 23 min"]
+}
+
 test "a late relative can't overfill a table" {
   tab = open_tab("/")
   tab.click("Adeyemi")

@@ -3,7 +3,7 @@ import time { TimeOfDay }
 import extra/sortable { Sortable }
 import widgets/toasts
 import ../desk
-import ../rules/policy { Allowance, Policy, Priority, VisitLength }
+import ../rules/policy { Allowance, MakeUp, Policy, Priority, VisitLength }
 import ./backup { Backup }
 import ./form_parts { minute_of, time_of }
 import ./table_setup { TableSetup }
@@ -67,7 +67,7 @@ view Timings(policy: Policy) {
   var closes: TimeOfDay? = time_of(policy.closes)
   var visit: VisitLength? = policy.visit
   var guaranteed: VisitLength? = policy.guaranteed
-  var make_up: Allowance? = policy.make_up
+  var make_up: MakeUp? = policy.make_up
   var goodbye: Allowance? = policy.goodbye
   var patience: Allowance? = policy.patience
   var walk: Allowance? = policy.walk
