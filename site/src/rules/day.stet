@@ -169,6 +169,13 @@ fn Day.is_held_in_vain(self, table: Table) -> Bool {
 }
 
 pub fn Day.finish(edit self, ticket: Int, if_early: EarlyEnding) -> Outcome {
+  claim if succeeds {
+    old @table_of(ticket) is some(at)
+      and (old @tables[at]).visit is some(ended)
+      and result == Outcome { ..ended.end(@now, @policy, if_early), table: at }
+      and @tables[at].visit is none
+  }
+
   position = @table_of(ticket) else fail Refusal.out_of_date
   ending = @tables[position].visit else fail Refusal.out_of_date
   outcome = Outcome { ..ending.end(@now, @policy, if_early), table: position }
@@ -179,6 +186,10 @@ pub fn Day.finish(edit self, ticket: Int, if_early: EarlyEnding) -> Outcome {
 
 // Sends a waiting party home without a visit, which it's then owed.
 pub fn Day.send_home(edit self, ticket: Int) -> Outcome {
+  claim if succeeds {
+    old @waiting_party(ticket) is some(party) and result == visit.missed(party, @now, @policy)
+  }
+
   outcome = visit.missed(@remove(ticket), @now, @policy)
   @outcomes.push(outcome)
   outcome

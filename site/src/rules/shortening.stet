@@ -54,12 +54,22 @@ pub fn propose(day: Day) -> Proposal? {
 // Lists the eligible visits whose tables would go to a party that has none coming.
 pub fn candidates(day: Day) -> List<Candidate> {
   claim every candidate in result { is_sound(day, candidate) }
+  claim every position, table in day.tables {
+    if would_help(day, table) {
+      any candidate in result { candidate.table == position }
+    }
+  }
 
   unplaced = line_up.unplaced(day)
   handover = day.now + day.policy.goodbye
   var found = List<Candidate>()
   for position, table in day.tables {
     invariant every candidate in found { is_sound(day, candidate) }
+    invariant every earlier in 0..position {
+      if would_help(day, day.tables[earlier]) {
+        any candidate in found { candidate.table == earlier }
+      }
+    }
 
     visit = table.visit else continue
     if not is_eligible(day, table) or line_up.is_coming_free(day, table) { continue }
@@ -149,6 +159,12 @@ spec fn could_be_asked(day: Day, table: Table) -> Bool {
     and has_had_guarantee(day, visit)
     and visit.due(day.policy) > day.now + day.policy.goodbye
     and any party in day.waiting { could_take(day, party, table) }
+}
+
+spec fn would_help(day: Day, table: Table) -> Bool {
+  could_be_asked(day, table)
+    and not line_up.is_coming_free(day, table)
+    and any party in line_up.unplaced(day) { could_take(day, party, table) }
 }
 
 spec fn is_sound(day: Day, candidate: Candidate) -> Bool {
