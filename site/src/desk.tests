@@ -1,4 +1,10 @@
+import json
 import test_tabs { css, open_tab, wait }
+import time
+import ./rules/board { lines_kept }
+import ./rules/party { Details }
+import ./rules/policy { Policy }
+import ./rules/table { Table }
 import ./views/driver { add_party, open_own_room }
 
 with test_tabs
@@ -89,4 +95,27 @@ test "what was begun on the practice board never lands on the real one" {
   closing.click("Close it")
   expect real.texts(css(".waiting .name")) == ["Ames"]
   expect not reading.is_visible(css("dialog"))
+}
+
+// Twenty tables and sixty parties, with a full record behind them.
+fn large_room(today: time.Date) -> Board {
+  var room = Board(today, Policy {}, List.filled_by(20, at => Table(2 + at % 5)))
+  for _ in 0..lines_kept { room.apply(:refit_table(0, 2, [])) }
+  room.apply(:open_day(today, 9 * 60, 17 * 60))
+  for ticket in 1..=60 {
+    size = if ticket == 60 { 12 } else { 1 + ticket % 6 }
+    room.apply(:arrive(Details { name: "Family {ticket}", size, journey: 3 * ticket }))
+    if ticket > 5 { room.apply(:check(ticket)) }
+  }
+
+  room
+}
+
+test "a large room gives every party an expected time" {
+  set_time_limit(120s)
+  tab = open_own_room()
+  tab.store(:unsent, "room", json.encode(large_room(time.date(Clock.now()))))
+  for ticket in 1..=5 { tab.click("Check Family {ticket}") }
+  expected = tab.texts(css(".expected"))
+  expect expected.size == 60 and expected.count(it => it == "No table expected today") == 1
 }
