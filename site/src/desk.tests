@@ -1,5 +1,5 @@
 import json
-import test_tabs { css, open_tab, wait }
+import test_tabs { css, open_blank_tab, open_tab, wait }
 import time
 import ./rules/board { lines_kept }
 import ./rules/party { Details }
@@ -118,4 +118,12 @@ test "a large room gives every party an expected time" {
   for ticket in 1..=5 { tab.click("Check Family {ticket}") }
   expected = tab.texts(css(".expected"))
   expect expected.size == 60 and expected.count(it => it == "No table expected today") == 1
+}
+
+test "the clock is the device's own, and not UTC" {
+  tab = open_blank_tab()
+  tab.set_time_zone("Asia/Kolkata")
+  tab.visit("/")
+  tab.click("Use my own room")
+  expect tab.texts(css(".clock time")) == ["14:30"]
 }

@@ -104,3 +104,16 @@ test "a change between visiting days is recorded when it was made" {
   expect board.record.last()
     == Entry { date: next_saturday, at: 9 * 60, topic: :room, family: "", text: "Table 2 added." }
 }
+
+test "a family's latest eight visits are kept" {
+  var board = open_board()
+  for minutes in 1..=9 {
+    board.welcome("Ames")
+    board.follow_advice(board.day.now)
+    board.advance(board.day.now + minutes)
+    board.apply(:finish(minutes, :own_choice))
+  }
+
+  expect board.register.families.get("ames")?.visits.map(visit => visit.minutes)
+    == [2, 3, 4, 5, 6, 7, 8, 9]
+}

@@ -29,3 +29,13 @@ test "minutes lost one week lengthen and protect the next week's visit" {
   expect tab.texts(css(".tile .state"))[1] == "Guaranteed to 13:53"
   expect tab.count(css(".tile .shield")) == 1
 }
+
+test "minutes that are given back are counted as made up" {
+  tab = open_tab("/")
+  for _ in 0..8 { tab.click("+5 min") }
+  tab.click("Close the day")
+  tab.click("Close it")
+
+  // By 14:39, Price has had the 25 minutes that were owed, and Begum the 18.
+  expect tab.texts(css(".figures dd")).last() == "43 min"
+}

@@ -1,4 +1,5 @@
 import test_tabs { css, open_tab }
+import ./driver { add_party }
 
 with test_tabs
 
@@ -71,4 +72,13 @@ test "the board says why it won't yet ask a family that was shortened last time"
   tab.click("Why not the others?")
   expect tab.texts(css(".out-of-line li"))
     .has("Docherty Eligible, but those it suits have tables coming")
+}
+
+test "a party that runs out of time is sent home, and is owed its visit" {
+  tab = open_tab("/")
+  add_party(tab, "Ames", last_bus: "14:25")
+  tab.click("+5 min")
+  expect tab.is_visible("There's no time left for a visit. 1 h will be carried forward.")
+  tab.click("Send Ames home")
+  expect tab.texts(css(".finished .tag"))[0] == "Owed 1 h"
 }

@@ -90,3 +90,10 @@ test "a dialog closes if another tab takes its party off the board" {
   other.click("Undo")
   expect not tab.is_visible(css("dialog"))
 }
+
+test "a slip says how many are ahead, and how many tables would do" {
+  tab = open_tab("/")
+  tab.click("Yilmaz")
+  expect tab.texts(css(".slip p"))[..2]
+    == ["You have 3 parties ahead of you.", "6 of our 8 tables have room for 3."]
+}

@@ -67,3 +67,17 @@ test "an extra table spares the family that would have been asked" {
   tab.click("Remove table 9")
   expect tab.count(css(".setup")) == 8
 }
+
+test "each time is saved as itself, and recorded" {
+  tab = open_tab("/")
+  tab.click("Rules")
+  for at, typed in ["50", "25", "20", "3", "8", "12", "17:30"] {
+    tab.type(css(".times label:nth-child({at + 1}) input"), typed)
+  }
+
+  tab.click("Save the times")
+  tab.click("Record")
+  expect tab.texts(css(".what"))[0].starts_with(
+    "Rules changed. Closing at 17:30. Visits of 50 min, with 25 min guaranteed and up to 20 min made up. 3 min for goodbyes, 8 min to wait for a table and 12 min to the bus."
+  )
+}
