@@ -3,12 +3,11 @@
 import browser
 import icons { Icon }
 import json
+import uploads
 import widgets/dialog
 import widgets/toasts
 import ../desk
 import ../rules/board { Board }
-
-var files_read = 0
 
 fn download() {
   Files.download(File([json.encode(desk.board)], "visiting-room-{desk.board.date}.json"))
@@ -18,9 +17,6 @@ action restore(file: File) {
   skip if running
 
   text = await Files.read_text(file) else ""
-
-  // A new key replaces the field, so that the same file can be chosen again.
-  @files_read += 1
   saved = json.try_decode<Board>(text) else {
     toasts.show("That isn't a backup of this board, so nothing was changed.", kind: :error)
     return
@@ -41,17 +37,15 @@ pub view Backup() {
         "Clearing this browser's data would erase what families are owed, so keep a copy. It has their names in it."
       </p>
     </hgroup>
-    <div class="row" style.align-items="end" style.gap="1rem 2rem">
+    <div class="row">
       <button on.click={download()}><Icon name={icons.download}/>"Download a backup"</button>
-      <label>
-        "Restore a backup"
-        <input
-          type="file"
-          accept=".json"
-          key={@files_read}
-          on.change={for file in event.files { restore(file) }}
-        />
-      </label>
+      <uploads.FileButton
+        accept=".json"
+        multiple={false}
+        on.files={for file in value { restore(file) }}
+      >
+        <Icon name={icons.upload}/>"Restore a backup"
+      </uploads.FileButton>
     </div>
   </section>
 }

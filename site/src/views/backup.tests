@@ -15,7 +15,7 @@ test "a backup brings the room back in another browser" {
   other.click("Use my own room")
   other.click("Rules")
   other.add_file("room.json", "application/json", tab.downloads()[0].body)
-  other.type("Restore a backup", "room.json")
+  other.type(css("input[type=file]"), "room.json")
   other.click("Restore")
   other.click("Families")
   expect other.texts(css(".total")) == ["The room owes 1 h to 1 family."]
@@ -26,7 +26,7 @@ test "a file that isn't a backup changes nothing" {
   add_party(tab, "Ames")
   tab.click("Rules")
   tab.add_file("other.json", "application/json", "\{}".bytes)
-  tab.type("Restore a backup", "other.json")
+  tab.type(css("input[type=file]"), "other.json")
   expect tab.has_text(css(".toast"), "That isn't a backup of this board")
   tab.click("Today")
   expect tab.texts(css(".waiting .name")) == ["Ames"]
