@@ -68,7 +68,7 @@ pub view PartyForm(party: Party? = none, on.close) {
         "Family name"
         <combobox.Combobox
           text={@name}
-          options={suggestions(desk.board.register, @name)}
+          options={suggestions(desk.board.register, if @is_seated { "" } else { @name })}
           no_options=""
           maxlength="40"
           readonly={@is_seated}
