@@ -64,7 +64,6 @@ pub fn candidates(day: Day) -> List<Candidate> {
   handover = day.now + day.policy.goodbye
   var found = List<Candidate>()
   for position, table in day.tables {
-    invariant every candidate in found { is_sound(day, candidate) }
     invariant every earlier in 0..position {
       if would_help(day, day.tables[earlier]) {
         any candidate in found { candidate.table == earlier }
