@@ -46,6 +46,7 @@ These hold for every input, in calls that return. The claims are in site/src/rul
 - **Rules 1, 2 and 3** hold for every proposal, and only the current proposal can be taken up (shortening.stet, day.stet).
 - **Rule 4** holds for every table, however it's changed, and the table also meets its party's access needs (table.stet).
 - If an unprotected, eligible visit could make room for a party that has no table coming, there is a proposal. No other visit that could make room ranks before the chosen one. Finding who has a table coming, and working out the ranks from the priorities, are only tested.
+- A visit is due to end early only for a notice, the last bus or closing time, and no time is planned for after the family has to leave.
 - **Rule 5, step by step.** Unless a family chooses to leave, it ends a visit owed what it was owed before, plus a usual visit, less the minutes that it had. That's what goes in the register, a party arrives with what the register says, and its visit and guarantee are longer by that much, up to the room's limit. Joining those steps up across days, corrections and closing is only tested.
 
 ## What's only tested

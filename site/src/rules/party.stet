@@ -40,6 +40,7 @@ pub Party is Json
 pub fn Party.leave_by(self, policy: Policy) -> Int {
   claim result <= policy.closes
   claim if @details.last_bus is some(bus) { result + policy.walk <= bus }
+  claim result == policy.closes or (@details.last_bus is some(bus) and result + policy.walk == bus)
 
   bus = @details.last_bus else return policy.closes
   min(policy.closes, bus - policy.walk)

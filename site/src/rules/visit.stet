@@ -73,6 +73,12 @@ pub fn Visit.with_details(self, details: Details) -> Visit {
 pub fn Visit.due(self, policy: Policy) -> Int {
   claim @started <= result <= @full_end()
 
+  // A family is never kept past the time to leave for its bus, and never sent off without a cause.
+  claim result <= max(@started, @party.leave_by(policy))
+  claim result == @full_end()
+    or result >= @party.leave_by(policy)
+    or (@notice is some(notice) and result == notice.given + notice.goodbye)
+
   var due = min(@full_end(), @party.leave_by(policy))
   if @notice is some(notice) { due = min(due, notice.given + notice.goodbye) }
   max(due, @started)
