@@ -24,6 +24,8 @@ pub type Visit {
   claim @made_up <= @party.history.owed
   // Nobody is ever asked to finish before their guaranteed minutes are up.
   claim if @notice is some(notice) { notice.given >= @started + @guaranteed + @made_up }
+  // A notice always cuts a visit short, so a family that has had one really was shortened.
+  claim if @notice is some(notice) { notice.given + notice.goodbye < @started + @usual + @made_up }
 
 pub Visit is Json
 
@@ -42,6 +44,7 @@ pub type EarlyEnding = Ending where it is :own_choice | :stopped | :closing
 
 pub fn begin(party: Party, now: Minute, policy: Policy) -> Visit {
   claim result.party == party and result.started == now and result.notice is none
+  claim result.usual == policy.visit
   claim result.full_end() == now + policy.visit + min(party.history.owed, policy.make_up)
   claim result.guarantee_ends() == now + policy.guaranteed + min(party.history.owed, policy.make_up)
 
@@ -60,7 +63,9 @@ pub fn Visit.guarantee_ends(self) -> Int { @started + @guaranteed + @made_up }
 pub fn Visit.full_end(self) -> Int { @started + @usual + @made_up }
 
 pub fn Visit.with_notice(self, notice: Notice?) -> Visit {
-  proved require if notice is some(it) { it.given >= @guarantee_ends() }
+  proved require if notice is some(it) {
+    it.given >= @guarantee_ends() and it.given + it.goodbye < @full_end()
+  }
 
   Visit { ..self, notice }
 }
@@ -75,6 +80,7 @@ pub fn Visit.due(self, policy: Policy) -> Int {
 
   // A family is never kept past the time to leave for its bus, and never sent off without a cause.
   claim result <= max(@started, @party.leave_by(policy))
+  claim if @notice is some(notice) { result <= notice.given + notice.goodbye }
   claim result == @full_end()
     or result >= @party.leave_by(policy)
     or (@notice is some(notice) and result == notice.given + notice.goodbye)
@@ -93,19 +99,40 @@ pub fn Visit.due_ending(self, policy: Policy) -> Ending {
 
 // Time after the visit was due isn't counted, so a slow press of Finish costs the family nothing.
 pub fn Visit.end(self, now: Minute, policy: Policy, if_early: EarlyEnding) -> Outcome {
+  spec is_early = now < @due(policy) and @notice is none
+  spec was_told_to_go = @notice is not none or (is_early and if_early == :stopped)
+  spec before = @party.history
   claim result.party == @party and result.started == @started
   claim result.ended == now.clamp(@started, @due(policy))
-  claim if @notice is not none { result.history.was_shortened_last }
+
+  // A visit counts as shortened, and counts once, just when the family was asked or made to go.
+  claim (result.ending is :shortened | :stopped) == was_told_to_go
+  claim result.history.was_shortened_last == was_told_to_go
+  claim result.history.times_shortened
+    == before.times_shortened + if was_told_to_go { 1 } else { 0 }
+
+  // A family that had all of its time is never marked, and one that didn't is never told that it
+  // did.
+  claim if result.history.was_shortened_last { result.ended < @full_end() }
+  claim (result.ending == :full) == (result.ended == @full_end())
 
   // Every minute that the family didn't get is carried forward, unless it chose to leave.
   claim if result.ending != :own_choice {
-    result.history.owed == @party.history.owed + @usual - (result.ended - @started)
+    result.history.owed == before.owed + @usual - (result.ended - @started)
   }
 
-  claim if result.ending == :own_choice { if_early == :own_choice and now < @due(policy) }
+  // One that chooses to leave is owed what it would be if it had stayed for the usual minutes that
+  // were on offer.
+  claim (result.ending == :own_choice) == (is_early and if_early == :own_choice)
+  claim if result.ending == :own_choice {
+    stayed_until = max(result.ended, min(@due(policy), @started + @usual))
+    result.history.owed == before.owed + @usual - (stayed_until - @started)
+  }
 
-  // Even by choosing to leave, a family never loses old minutes that it didn't use.
-  claim result.history.owed >= @party.history.owed - max(result.ended - @started - @usual, 0)
+  // However it ends, a family never loses old minutes that it didn't use, and is never owed for
+  // minutes that it had.
+  claim result.history.owed >= before.owed - max(result.ended - @started - @usual, 0)
+  claim result.history.owed <= before.owed + @usual - (result.ended - @started)
 
   due = @due(policy)
   ended = now.clamp(@started, due)
@@ -120,7 +147,12 @@ pub fn Visit.end(self, now: Minute, policy: Policy, if_early: EarlyEnding) -> Ou
 
 // Returns the outcome for a party that goes home without having had a table.
 pub fn missed(party: Party, now: Minute, policy: Policy) -> Outcome {
-  claim result.party == party and result.history.owed == party.history.owed + policy.visit
+  claim result.party == party and result.ending == :missed
+
+  // It's owed a whole visit, and it neither gains protection nor uses any up.
+  claim result.history.owed == party.history.owed + policy.visit
+  claim result.history.was_shortened_last == party.history.was_shortened_last
+  claim result.history.times_shortened == party.history.times_shortened
 
   history = party.history.after(:missed, policy.visit, 0)
   Outcome { party, table: none, started: now, ended: now, ending: :missed, history }

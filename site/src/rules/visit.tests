@@ -45,3 +45,10 @@ test "a visit that staff stop is carried, and counts as shortened" {
   outcome = visit_at_two().end(two + 10, usual_policy, :stopped)
   expect outcome.history == History { owed: 50, times_shortened: 1, was_shortened_last: true }
 }
+
+test "a visit that has run its course isn't marked, even if staff then stop it" {
+  protected = History { times_shortened: 2, was_shortened_last: true }
+  party = Party { ..visit_at_two().party, history: protected }
+  outcome = begin(party, two, usual_policy).end(two + 60, usual_policy, :stopped)
+  expect (outcome.ending, outcome.history) == (:full, History { times_shortened: 2 })
+}
