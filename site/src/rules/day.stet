@@ -20,6 +20,20 @@ pub type Day {
   pub readonly outcomes: List<Outcome> = [],
   next_ticket: Int = 1,
 }
+  // A ticket stands for one party, which is in one place. Those who wait are in order of arrival.
+  // allow(slow-guard): a day has some tens of parties.
+  claim every place, party in @waiting {
+    party.ticket < @next_ticket
+      and every ahead in 0..place { @waiting[ahead].ticket < party.ticket }
+  }
+  // allow(slow-guard): a room has some tens of tables.
+  claim every position, table in @tables {
+    if table.visit is some(visit) {
+      visit.party.ticket < @next_ticket
+        and (every party in @waiting { party.ticket != visit.party.ticket })
+        and every other in 0..position { @tables[other].visit?.party.ticket != visit.party.ticket }
+    }
+  }
 
 pub Day is Json
 
@@ -49,6 +63,14 @@ pub fn Day.has_time(self, party: Party, start: Int) -> Bool {
 
 // Says whether a waiting party could have a visit at this table, beginning at `start`.
 pub fn Day.can_use(self, party: Party, table: Table, start: Int) -> Bool {
+  // It has been checked, it fits, its needs are met, and it would have ten minutes.
+  claim result
+    == (party.is_checked
+      and party.details.size <= table.seats
+      and (every need in party.details.needs { table.features.has(need) })
+      and start + 10 <= @policy.closes
+      and if party.details.last_bus is some(bus) { start + 10 + @policy.walk <= bus })
+
   party.is_checked and table.suits(party.details) and @has_time(party, start)
 }
 
@@ -113,12 +135,26 @@ pub fn Day.obstacle(self, party: Party, table: Table) -> Refusal? {
 pub fn Day.seat(edit self, ticket: Int, position: Size) {
   claim if fails { identical(self, old self) }
 
-  // Nobody is put out of their seat, and the visit includes the minutes that the family is owed.
+  // A party is seated just when it can use a free table that isn't held for another.
+  claim succeeds
+    == (old @waiting_party(ticket) is some(party)
+      and (old @tables).get(position) is some(table)
+      and table.visit is none
+      and (table.held_for is none or table.held_for == ticket)
+      and old @can_use(party, table, @now))
+
+  // The visit includes the minutes that the family is owed.
   claim if succeeds {
-    (old @tables[position]).visit is none
-      and old @waiting_party(ticket) is some(party)
-      and party.is_checked
+    old @waiting_party(ticket) is some(party)
       and @tables[position].visit == visit.begin(party, @now, @policy)
+      and @tables[position].held_for is none
+  }
+
+  // The other tables, and the rest of the queue, are left alone.
+  claim if succeeds {
+    only_changes_at(position, old @tables, @tables)
+      and @waiting == without(ticket, old @waiting)
+      and identical(self, Day { ..old self, tables: @tables, waiting: @waiting })
   }
 
   place = @place_of(ticket)
@@ -169,11 +205,21 @@ fn Day.is_held_in_vain(self, table: Table) -> Bool {
 }
 
 pub fn Day.finish(edit self, ticket: Int, if_early: EarlyEnding) -> Outcome {
+  claim succeeds == any table in old @tables { table.visit?.party.ticket == ticket }
+  claim if fails { identical(self, old self) }
   claim if succeeds {
     old @table_of(ticket) is some(at)
       and (old @tables[at]).visit is some(ended)
       and result == Outcome { ..ended.end(@now, @policy, if_early), table: at }
       and @tables[at].visit is none
+  }
+
+  // The table stays held for whoever it was held for. The others, and the queue, are left alone.
+  claim if succeeds {
+    old @table_of(ticket) is some(at)
+      and @tables[at].held_for == (old @tables[at]).held_for
+      and only_changes_at(at, old @tables, @tables)
+      and identical(self, Day { ..old self, tables: @tables, outcomes: old @outcomes + [result] })
   }
 
   position = @table_of(ticket) else fail Refusal.out_of_date
@@ -186,8 +232,13 @@ pub fn Day.finish(edit self, ticket: Int, if_early: EarlyEnding) -> Outcome {
 
 // Sends a waiting party home without a visit, which it's then owed.
 pub fn Day.send_home(edit self, ticket: Int) -> Outcome {
+  claim succeeds == any party in old @waiting { party.ticket == ticket }
+  claim if fails { identical(self, old self) }
   claim if succeeds {
-    old @waiting_party(ticket) is some(party) and result == visit.missed(party, @now, @policy)
+    old @waiting_party(ticket) is some(party)
+      and result == visit.missed(party, @now, @policy)
+      and @waiting == without(ticket, old @waiting)
+      and identical(self, Day { ..old self, waiting: @waiting, outcomes: old @outcomes + [result] })
   }
 
   outcome = visit.missed(@remove(ticket), @now, @policy)
@@ -196,7 +247,17 @@ pub fn Day.send_home(edit self, ticket: Int) -> Outcome {
 }
 
 // Takes a waiting party off the board, with nothing owed.
-pub fn Day.remove(edit self, ticket: Int) -> Party { @waiting.remove(@place_of(ticket)) }
+pub fn Day.remove(edit self, ticket: Int) -> Party {
+  claim succeeds == any party in old @waiting { party.ticket == ticket }
+  claim if fails { identical(self, old self) }
+  claim if succeeds {
+    old @waiting_party(ticket) == result
+      and @waiting == without(ticket, old @waiting)
+      and identical(self, Day { ..old self, waiting: @waiting })
+  }
+
+  @waiting.remove(@place_of(ticket))
+}
 
 pub fn Day.set_policy(edit self, take policy: Policy) { @policy = policy }
 
@@ -212,4 +273,19 @@ pub fn Day.remove_last_table(edit self) {
   if @tables.size <= 1 { fail Refusal.last_table }
   if @tables[@tables.size - 1].visit is not none { fail Refusal.table_taken }
   @tables.truncate(@tables.size - 1)
+}
+
+// The rest of this file is for the claims.
+
+pub spec fn without(ticket: Int, waiting: [Party]) -> [Party] {
+  waiting.filter(party => party.ticket != ticket)
+}
+
+// No table is added, removed or refitted, and all but the one at `position` are just as they were.
+pub spec fn only_changes_at(position: Int, before: [Table], after: [Table]) -> Bool {
+  after.size == before.size and every at, table in before {
+    after[at].seats == table.seats
+      and after[at].features == table.features
+      and (at == position or after[at] == table)
+  }
 }

@@ -103,3 +103,17 @@ test "a family may stay if its table is no longer needed before its goodbyes are
   expect day.release_tables().is_empty()
   expect day.finish(1, :own_choice).ending == :shortened
 }
+
+test "a saved day that gives one ticket to two parties isn't read" {
+  var day = room([Table(4)])
+  day.seat(join(edit day), 0)
+  join(edit day)
+  join(edit day)
+  saved = json.encode(day)
+  expect json.try_decode<Day>(saved) == day
+
+  // The last party gets a seated party's ticket, a waiting one's, and the next arrival's.
+  for ticket in [1, 2, 4] {
+    expect json.try_decode<Day>(saved.replace(`"ticket":3`, "\"ticket\":{ticket}")) is none
+  }
+}
