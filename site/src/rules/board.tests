@@ -117,3 +117,15 @@ test "a family's latest eight visits are kept" {
   expect board.register.families.get("ames")?.visits.map(visit => visit.minutes)
     == [2, 3, 4, 5, 6, 7, 8, 9]
 }
+
+test "a family isn't left saying goodbye for nobody after a mistyped closing time" {
+  var board = open_board()
+  board.welcome("Ames")
+  board.welcome("Bell")
+  for minute in [one, one + 30] { board.follow_advice(minute) }
+  board.apply(:set_policy(Policy { closes: 4 * 60 }))
+  board.apply(:remove(2))
+  board.apply(:set_policy(Policy {}))
+  expect board.day.visits()[0].due(board.day.policy) == one + 60
+  expect board.record.last()?.topic == :reprieve
+}

@@ -169,9 +169,20 @@ pub fn Day.seat(edit self, ticket: Int, position: Size) {
 pub fn Day.shorten(edit self, proposal: Proposal) {
   claim succeeds == (shortening.propose(old self) == proposal)
   claim if fails { identical(self, old self) }
-  claim every position, table in old @tables {
-    position == proposal.table or @tables[position] == table
+
+  // The family gets the whole of its goodbyes, and then the table is held for the waiting party.
+  claim if succeeds {
+    (old @tables[proposal.table]).visit is some(before)
+      and @tables[proposal.table].visit is some(after)
+      and after.with_notice(none) == before
+      and after.notice == Notice { given: @now, goodbye: @policy.goodbye, reason: proposal.reason }
+      and after.due(@policy) == @now + @policy.goodbye
+      and @tables[proposal.table].held_for == proposal.for_ticket
+      and is_needed(self, @tables[proposal.table])
   }
+
+  claim only_changes_at(proposal.table, old @tables, @tables)
+  claim identical(self, Day { ..old self, tables: @tables })
 
   if shortening.propose(self) != proposal { fail Refusal.out_of_date }
   edit table = @tables[proposal.table]
@@ -182,14 +193,31 @@ pub fn Day.shorten(edit self, proposal: Proposal) {
 }
 
 // Stops holding any table whose party has gone, has sat elsewhere or can no longer use it. A family
-// that's still saying goodbye there may then stay. Returns those families.
+// that's saying goodbye at a table that isn't held may stay. Returns those families.
 pub fn Day.release_tables(edit self) -> List<Party> {
+  claim identical(self, Day { ..old self, tables: @tables }) and @tables.size == old @tables.size
+  claim every position, table in old @tables { is_released(old self, table, @tables[position]) }
+
+  // No table is kept, and no family is hurried out, for a party that can't use it.
+  claim every table in @tables {
+    if table.held_for is not none or is_saying_goodbye(self, table) { is_needed(self, table) }
+  }
+
+  // The coordinator hears of each family that may stay, and of no other.
+  claim result == (old @tables).filter_map(table => family_to_tell(old self, table))
+
   var reprieved = List<Party>()
   for position in 0..@tables.size {
-    if not @is_held_in_vain(@tables[position]) { continue }
+    invariant identical(self, Day { ..old self, tables: @tables })
+    invariant @tables.size == old @tables.size
+    invariant every at in 0..position { is_released(old self, old @tables[at], @tables[at]) }
+    invariant every at in position..@tables.size { @tables[at] == old @tables[at] }
+    invariant reprieved == (old @tables)[..position].filter_map(table => family_to_tell(old self, table))
+
+    if @is_held_for_a_reason(@tables[position]) { continue }
     edit table = @tables[position]
     table.held_for = none
-    if table.visit is some(asked) and @now < asked.due(@policy) {
+    if table.visit is some(asked) and asked.notice is not none and @now < asked.due(@policy) {
       reprieved.push(asked.party)
       table.set_visit(asked.with_notice(none))
     }
@@ -198,10 +226,12 @@ pub fn Day.release_tables(edit self) -> List<Party> {
   reprieved
 }
 
-fn Day.is_held_in_vain(self, table: Table) -> Bool {
+fn Day.is_held_for_a_reason(self, table: Table) -> Bool {
+  claim result == is_needed(self, table)
+
   ticket = table.held_for else return false
-  party = @waiting_party(ticket) else return true
-  not @can_use(party, table, @free_at(table))
+  party = @waiting_party(ticket) else return false
+  @can_use(party, table, @free_at(table))
 }
 
 pub fn Day.finish(edit self, ticket: Int, if_early: EarlyEnding) -> Outcome {
@@ -288,4 +318,31 @@ pub spec fn only_changes_at(position: Int, before: [Table], after: [Table]) -> B
       and after[at].features == table.features
       and (at == position or after[at] == table)
   }
+}
+
+pub spec fn is_saying_goodbye(day: Day, table: Table) -> Bool {
+  table.visit is some(visit) and visit.notice is not none and day.now < visit.due(day.policy)
+}
+
+// The table is held for a party that's waiting, and that can use it once it's free.
+pub spec fn is_needed(day: Day, table: Table) -> Bool {
+  start = if table.visit is some(visit) { max(day.now, visit.due(day.policy)) } else { day.now }
+  any party in day.waiting { table.held_for == party.ticket and day.can_use(party, table, start) }
+}
+
+// A table that's needed is left alone. Any other loses its hold, and a notice that's still running.
+pub spec fn is_released(day: Day, before: Table, after: Table) -> Bool {
+  if is_needed(day, before) { return after == before }
+  after.seats == before.seats
+    and after.features == before.features
+    and after.held_for is none
+    and if before.visit is some(visit) and is_saying_goodbye(day, before) {
+      after.visit == visit.with_notice(none)
+    } else {
+      after.visit == before.visit
+    }
+}
+
+pub spec fn family_to_tell(day: Day, table: Table) -> Party? {
+  if is_saying_goodbye(day, table) and not is_needed(day, table) { table.visit?.party } else { none }
 }

@@ -169,7 +169,7 @@ spec fn would_help(day: Day, table: Table) -> Bool {
 spec fn is_sound(day: Day, candidate: Candidate) -> Bool {
   day.tables.get(candidate.table) is some(table)
     and table.visit == candidate.visit
-    and has_had_guarantee(day, candidate.visit)
+    and could_be_asked(day, table)
     and day.waiting.has(candidate.gainer)
     and could_take(day, candidate.gainer, table)
 }
@@ -178,7 +178,7 @@ pub spec fn is_justified(day: Day, proposal: Proposal) -> Bool {
   day.tables.get(proposal.table) is some(table)
     and table.visit is some(visit)
     and visit.party.ticket == proposal.ticket
-    and has_had_guarantee(day, visit)
+    and could_be_asked(day, table)
     and any party in day.waiting {
       party.ticket == proposal.for_ticket and could_take(day, party, table)
     }

@@ -67,6 +67,9 @@ pub fn Visit.with_notice(self, notice: Notice?) -> Visit {
     it.given >= @guarantee_ends() and it.given + it.goodbye < @full_end()
   }
 
+  claim result.notice == notice and result.party == @party and result.started == @started
+  claim (result.usual, result.guaranteed, result.made_up) == (@usual, @guaranteed, @made_up)
+
   Visit { ..self, notice }
 }
 
