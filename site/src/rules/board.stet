@@ -10,7 +10,7 @@ import ./line_up { Place }
 import ./party { Details, Headcount, Need, Party }
 import ./policy { Policy }
 import ./refusal { Refusal }
-import ./register { Register }
+import ./register { Register, key }
 import ./shortening { Proposal }
 import ./table
 import ./visit { EarlyEnding, Outcome }
@@ -57,10 +57,18 @@ pub type Board {
   // The real date and time, which go on between visiting days. A practice board has none.
   calendar: (Date, Minute)? = none,
 }
+  // Nobody is left on a closed day's board, where opening the next would lose their minutes.
+  claim @is_open or (@day.waiting.is_empty() and every table in @day.tables { table.visit is none })
+  // A new board adds up, and nothing that's done to it changes that.
+  claim every method {
+    if adds_up(old self) { adds_up(self) }
+  }
 
 pub Board is Json
 
 pub fn Board.new(date: Date, take policy: Policy, tables: [table.Table]) -> Board {
+  claim adds_up(result)
+
   Board { date, day: Day(0, policy, tables), register: Register() }
 }
 
@@ -90,8 +98,8 @@ pub fn Board.apply(edit self, change: Change) {
     :amend(ticket, details) => @amend(ticket, details)
     :seat(place) => @seat(place)
     :shorten(proposal) => @shorten(proposal)
-    :finish(ticket, if_early) => @settle(@day.finish(ticket, if_early))
-    :send_home(ticket) => @settle(@day.send_home(ticket))
+    :finish(ticket, if_early) => @finish(ticket, if_early)
+    :send_home(ticket) => @send_home(ticket)
     :remove(ticket) => @note(
       :departure,
       @day.remove(ticket),
@@ -125,10 +133,15 @@ fn Board.arrive(edit self, details: Details) {
 
 // Two parties of one family can't be here at once, or each would be paid the same minutes.
 fn Board.with_free_name(self, details: Details, own_ticket: Int?) -> Details {
+  claim if succeeds {
+    result == Details { ..details, name: unicode.trim(details.name) }
+      and has_no_other(@day, key(result.name), own_ticket)
+  }
+
   name = unicode.trim(details.name)
   if name.is_empty() { fail Refusal.no_name }
   for party in @day.present() {
-    is_same = register.key(party.details.name) == register.key(name)
+    is_same = key(party.details.name) == key(name)
     if is_same and own_ticket != party.ticket { fail Refusal.already_here }
   }
 
@@ -166,9 +179,14 @@ fn Board.shorten(edit self, proposal: Proposal) {
   @note(:shortening, @party(proposal.ticket), "{request} {wording.reason(proposal.reason)}")
 }
 
-fn Board.settle(edit self, outcome: Outcome) {
-  claim @register.history_of(outcome.party.details.name) == outcome.history
+fn Board.finish(edit self, ticket: Int, if_early: EarlyEnding) {
+  outcome = @day.finish(ticket, if_early)
+  @register.settle(outcome, @date)
+  @note(:departure, outcome.party, wording.outcome(outcome))
+}
 
+fn Board.send_home(edit self, ticket: Int) {
+  outcome = @day.send_home(ticket)
   @register.settle(outcome, @date)
   @note(:departure, outcome.party, wording.outcome(outcome))
 }
@@ -194,18 +212,31 @@ fn Board.remove_last_table(edit self) {
 }
 
 fn Board.forget(edit self, name: Str) {
-  key = register.key(name)
+  family = key(name)
   on_board = @day.present() + @day.outcomes.map(outcome => outcome.party)
-  if on_board.any(party => register.key(party.details.name) == key) { fail Refusal.on_board }
+  if on_board.any(party => key(party.details.name) == family) { fail Refusal.on_board }
   @register.forget(name)
-  @record.retain(entry => register.key(entry.family) != key)
+  @record.retain(entry => key(entry.family) != family)
   @note_of_room("A family's details were erased.")
 }
 
 fn Board.close_day(edit self) {
   if not @is_open { fail Refusal.not_open }
-  for party in copy @day.waiting { @settle(@day.send_home(party.ticket)) }
-  for seated in @day.visits() { @settle(@day.finish(seated.party.ticket, :closing)) }
+  for turn, party in copy @day.waiting {
+    invariant @is_open and @day.tables == old @day.tables
+    invariant @day.waiting == (old @day.waiting)[turn..]
+
+    @send_home(party.ticket)
+  }
+
+  for position in 0..@day.tables.size {
+    invariant @is_open and @day.waiting.is_empty() and @day.tables.size == old @day.tables.size
+    invariant every at in 0..position { @day.tables[at].visit is none }
+
+    seated = @day.tables[position].visit else continue
+    @finish(seated.party.ticket, :closing)
+  }
+
   @is_open = false
   @note_of_room("The day was closed.")
 }
@@ -228,4 +259,31 @@ fn Board.write(edit self, topic: Topic, family: Str, text: Str) {
   (date, at) = @calendar else (@date, @day.now)
   @record.push(Entry { date, at, topic, family, text })
   if @record.size > lines_kept { _ = @record.remove(0) }
+}
+
+// The rest of this file is for the claims.
+
+// Whoever is here has the history that the register has for their family. No family is here twice,
+// so no minute is made up twice. This isn't a claim on the fields, since a saved board's reader
+// would have to test it, and `key` isn't proved never to panic.
+pub spec fn adds_up(board: Board) -> Bool {
+  (every party in board.day.waiting { is_accounted_for(board, party) })
+    and every table in board.day.tables {
+      if table.visit is some(visit) { is_accounted_for(board, visit.party) }
+    }
+}
+
+spec fn is_accounted_for(board: Board, party: Party) -> Bool {
+  party.history == board.register.history_at(key(party.details.name))
+    and has_no_other(board.day, key(party.details.name), party.ticket)
+}
+
+// No party of this family is here, unless it has this ticket.
+spec fn has_no_other(day: Day, family: Str, ticket: Int?) -> Bool {
+  (every party in day.waiting { ticket == party.ticket or key(party.details.name) != family })
+    and every table in day.tables {
+      if table.visit is some(visit) {
+        ticket == visit.party.ticket or key(visit.party.details.name) != family
+      }
+    }
 }

@@ -38,6 +38,9 @@ pub type Day {
 pub Day is Json
 
 pub fn Day.new(now: Minute, take policy: Policy, tables: [Table]) -> Day {
+  claim result.now == now and result.policy == policy and result.waiting.is_empty()
+  claim result.tables == tables.map(table => Table(table.seats, features: table.features))
+
   Day { now, policy, tables: tables.map(table => Table(table.seats, features: table.features)) }
 }
 
@@ -47,7 +50,18 @@ pub fn Day.advance(edit self, to: Minute) { @now = max(@now, to) }
 pub fn Day.visits(self) -> List<Visit> { @tables.filter_map(table => table.visit) }
 
 // Lists everyone who is waiting or seated.
-pub fn Day.present(self) -> List<Party> { @waiting + @visits().map(visit => visit.party) }
+pub fn Day.present(self) -> List<Party> {
+  claim every party in @waiting { result.has(party) }
+  claim every table in @tables {
+    if table.visit is some(visit) { result.has(visit.party) }
+  }
+
+  claim every party in result {
+    @waiting.has(party) or any table in @tables { table.visit?.party == party }
+  }
+
+  @waiting + @visits().map(visit => visit.party)
+}
 
 pub fn Day.waiting_party(self, ticket: Int) -> Party? {
   @waiting.first_where(party => party.ticket == ticket)
@@ -82,8 +96,10 @@ pub fn Day.free_at(self, table: Table) -> Int {
 
 // Adds a party to the end of the queue, and returns its ticket.
 pub fn Day.admit(edit self, take details: Details, history: History) -> Int {
+  claim if fails { identical(self, old self) }
   claim if succeeds {
     @waiting == old @waiting + [Party { ticket: result, details, history, arrived: @now }]
+      and identical(self, Day { ..old self, waiting: @waiting, next_ticket: @next_ticket })
   }
 
   party = Party { ticket: @next_ticket, details, history, arrived: @now }
@@ -99,6 +115,13 @@ fn Day.place_of(self, ticket: Int) -> Size {
 }
 
 pub fn Day.check(edit self, ticket: Int) {
+  claim succeeds == any party in old @waiting { party.ticket == ticket and not party.is_checked }
+  claim identical(self, Day { ..old self, waiting: @waiting })
+    and @waiting.size == old @waiting.size
+  claim every place, party in old @waiting {
+    @waiting[place] == Party { ..party, is_checked: party.is_checked or party.ticket == ticket }
+  }
+
   place = @place_of(ticket)
   if @waiting[place].is_checked { fail Refusal.out_of_date }
   @waiting[place].is_checked = true
@@ -106,6 +129,26 @@ pub fn Day.check(edit self, ticket: Int) {
 
 // Corrects a party's details. `history` goes with the name, which only a waiting party may change.
 pub fn Day.amend(edit self, ticket: Int, take details: Details, history: History) {
+  claim if fails { identical(self, old self) }
+  claim identical(self, Day { ..old self, waiting: @waiting, tables: @tables })
+  claim @waiting.size == old @waiting.size and @tables.size == old @tables.size
+  claim every place, party in old @waiting {
+    is_amended = succeeds and party.ticket == ticket
+    @waiting[place] == if is_amended { Party { ..party, details, history } } else { party }
+  }
+
+  // A seated party keeps its name, its history and the terms of its visit.
+  claim every position, table in old @tables {
+    if succeeds and table.visit is some(visit) and visit.party.ticket == ticket {
+      only_changes_at(position, old @tables, @tables)
+        and @tables[position].held_for == table.held_for
+        and @tables[position].visit
+          == visit.with_details(Details { ..details, name: visit.party.details.name })
+    } else {
+      @tables[position] == table
+    }
+  }
+
   before = @present().first_where(party => party.ticket == ticket) else fail Refusal.out_of_date
 
   // A slip such as 3:30 for 15:30 would otherwise end the visit on the spot.
@@ -212,7 +255,8 @@ pub fn Day.release_tables(edit self) -> List<Party> {
     invariant @tables.size == old @tables.size
     invariant every at in 0..position { is_released(old self, old @tables[at], @tables[at]) }
     invariant every at in position..@tables.size { @tables[at] == old @tables[at] }
-    invariant reprieved == (old @tables)[..position].filter_map(table => family_to_tell(old self, table))
+    invariant reprieved
+      == (old @tables)[..position].filter_map(table => family_to_tell(old self, table))
 
     if @is_held_for_a_reason(@tables[position]) { continue }
     edit table = @tables[position]
@@ -327,7 +371,9 @@ pub spec fn is_saying_goodbye(day: Day, table: Table) -> Bool {
 // The table is held for a party that's waiting, and that can use it once it's free.
 pub spec fn is_needed(day: Day, table: Table) -> Bool {
   start = if table.visit is some(visit) { max(day.now, visit.due(day.policy)) } else { day.now }
-  any party in day.waiting { table.held_for == party.ticket and day.can_use(party, table, start) }
+  any party in day.waiting {
+    table.held_for == party.ticket and day.can_use(party, table, start)
+  }
 }
 
 // A table that's needed is left alone. Any other loses its hold, and a notice that's still running.
@@ -344,5 +390,9 @@ pub spec fn is_released(day: Day, before: Table, after: Table) -> Bool {
 }
 
 pub spec fn family_to_tell(day: Day, table: Table) -> Party? {
-  if is_saying_goodbye(day, table) and not is_needed(day, table) { table.visit?.party } else { none }
+  if is_saying_goodbye(day, table) and not is_needed(day, table) {
+    table.visit?.party
+  } else {
+    none
+  }
 }

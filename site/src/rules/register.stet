@@ -22,15 +22,16 @@ pub fn Register.new() -> Register { Register {} }
 // A family is known by its name, whatever capitals it's typed with.
 pub fn key(name: Str) -> Text { unicode.name_key(name) }
 
-pub fn Register.history_of(self, name: Str) -> History {
-  @families.get(key(name))?.history else History {}
+pub fn Register.history_of(self, name: Str) -> History { @history_at(key(name)) }
+
+// A family that hasn't been before is owed nothing, and isn't protected.
+pub fn Register.history_at(self, family: Str) -> History {
+  @families.get(family)?.history else History {}
 }
 
 pub fn Register.settle(edit self, outcome: Outcome, date: Date) {
   claim @history_of(outcome.party.details.name) == outcome.history
-  claim every other, family in old @families {
-    other == key(outcome.party.details.name) or @families.get(other) == family
-  }
+  claim only_changes(key(outcome.party.details.name), old self, self)
 
   details = outcome.party.details
   var visits = @families.get(key(details.name))?.visits else List<PastVisit>()
@@ -39,4 +40,15 @@ pub fn Register.settle(edit self, outcome: Outcome, date: Date) {
   @families[key(details.name)] = Family { details, history: outcome.history, visits }
 }
 
-pub fn Register.forget(edit self, name: Str) { _ = @families.swap_remove(key(name)) }
+pub fn Register.forget(edit self, name: Str) {
+  claim not @families.has(key(name)) and only_changes(key(name), old self, self)
+
+  _ = @families.swap_remove(key(name))
+}
+
+// No other family's entry is added, changed or removed.
+pub spec fn only_changes(family: Str, before: Register, after: Register) -> Bool {
+  every other: Text {
+    other == family or after.families.get(other) == before.families.get(other)
+  }
+}
