@@ -9,11 +9,15 @@ import ./day { Day }
 import ./line_up { Place }
 import ./party { Details, Headcount, Need, Party }
 import ./policy { Policy }
+import ./promises {
+  adds_up, has_no_other, is_owed_a_visit, is_seated, is_settled, is_waiting, settles_leavers,
+  spares_the_rest,
+}
 import ./refusal { Refusal }
 import ./register { Register, key }
 import ./shortening { Proposal }
 import ./table
-import ./visit { EarlyEnding, Outcome }
+import ./visit { EarlyEnding }
 import ./wording
 
 // The browser has little room, so older lines are dropped.
@@ -92,6 +96,22 @@ pub fn Board.catch_up(edit self, date: Date, now: Minute) {
 }
 
 pub fn Board.apply(edit self, change: Change) {
+  claim if fails { identical(self, old self) }
+
+  // Nobody is ever kept from leaving, and an open day can always be closed.
+  claim match change {
+    :finish(ticket, _) => succeeds == is_seated(old @day, ticket)
+    :send_home(ticket) | :remove(ticket) => succeeds == is_waiting(old @day, ticket)
+    :close_day => succeeds == old @is_open and not @is_open
+    else => true
+  }
+
+  // Every departure reaches the register, whether it's one party's or everyone's at closing.
+  claim if succeeds and adds_up(old self) { settles_leavers(old self, change, self) }
+
+  // Nothing else does, unless a family's details are erased.
+  claim spares_the_rest(old self, change, self)
+
   match change {
     :arrive(details) => @arrive(details)
     :check(ticket) => @check(ticket)
@@ -113,6 +133,12 @@ pub fn Board.apply(edit self, change: Change) {
     :close_day => @close_day()
     :open_day(date, now, closes) => @open_day(date, now, closes)
   }
+
+  @release_tables()
+}
+
+fn Board.release_tables(edit self) {
+  claim identical(self, Board { ..old self, day: @day, record: @record })
 
   for party in @day.release_tables() {
     @note(:reprieve, party, "May stay after all, since the table is no longer needed.")
@@ -180,12 +206,18 @@ fn Board.shorten(edit self, proposal: Proposal) {
 }
 
 fn Board.finish(edit self, ticket: Int, if_early: EarlyEnding) {
+  claim if succeeds { settles_leavers(old self, :finish(ticket, if_early), self) }
+  claim spares_the_rest(old self, :finish(ticket, if_early), self)
+
   outcome = @day.finish(ticket, if_early)
   @register.settle(outcome, @date)
   @note(:departure, outcome.party, wording.outcome(outcome))
 }
 
 fn Board.send_home(edit self, ticket: Int) {
+  claim if succeeds { settles_leavers(old self, :send_home(ticket), self) }
+  claim spares_the_rest(old self, :send_home(ticket), self)
+
   outcome = @day.send_home(ticket)
   @register.settle(outcome, @date)
   @note(:departure, outcome.party, wording.outcome(outcome))
@@ -221,10 +253,22 @@ fn Board.forget(edit self, name: Str) {
 }
 
 fn Board.close_day(edit self) {
+  claim succeeds == old @is_open and not @is_open
+  claim if fails { identical(self, old self) }
+  claim if succeeds and adds_up(old self) { settles_leavers(old self, :close_day, self) }
+  claim spares_the_rest(old self, :close_day, self)
+
   if not @is_open { fail Refusal.not_open }
   for turn, party in copy @day.waiting {
     invariant @is_open and @day.tables == old @day.tables
     invariant @day.waiting == (old @day.waiting)[turn..]
+    invariant @day.now == old @day.now and @day.policy == old @day.policy
+    invariant if adds_up(old self) { adds_up(self) }
+    invariant if adds_up(old self) {
+      every gone in (old @day.waiting)[..turn] { is_owed_a_visit(old @day, gone, @register) }
+    }
+
+    invariant spares_the_rest(old self, :close_day, self)
 
     @send_home(party.ticket)
   }
@@ -232,6 +276,22 @@ fn Board.close_day(edit self) {
   for position in 0..@day.tables.size {
     invariant @is_open and @day.waiting.is_empty() and @day.tables.size == old @day.tables.size
     invariant every at in 0..position { @day.tables[at].visit is none }
+    invariant every at in position..@day.tables.size { @day.tables[at] == old @day.tables[at] }
+    invariant @day.now == old @day.now and @day.policy == old @day.policy
+    invariant if adds_up(old self) { adds_up(self) }
+    invariant if adds_up(old self) {
+      every gone in old @day.waiting { is_owed_a_visit(old @day, gone, @register) }
+    }
+
+    invariant if adds_up(old self) {
+      every at in 0..position {
+        if (old @day.tables[at]).visit is some(gone) {
+          is_settled(old @day, gone, :closing, @register)
+        }
+      }
+    }
+
+    invariant spares_the_rest(old self, :close_day, self)
 
     seated = @day.tables[position].visit else continue
     @finish(seated.party.ticket, :closing)
@@ -256,34 +316,9 @@ fn Board.note(edit self, topic: Topic, party: Party, text: Str) {
 fn Board.note_of_room(edit self, text: Str) { @write(:room, "", text) }
 
 fn Board.write(edit self, topic: Topic, family: Str, text: Str) {
+  claim identical(self, Board { ..old self, record: @record })
+
   (date, at) = @calendar else (@date, @day.now)
   @record.push(Entry { date, at, topic, family, text })
   if @record.size > lines_kept { _ = @record.remove(0) }
-}
-
-// The rest of this file is for the claims.
-
-// Whoever is here has the history that the register has for their family. No family is here twice,
-// so no minute is made up twice. This isn't a claim on the fields, since a saved board's reader
-// would have to test it, and `key` isn't proved never to panic.
-pub spec fn adds_up(board: Board) -> Bool {
-  (every party in board.day.waiting { is_accounted_for(board, party) })
-    and every table in board.day.tables {
-      if table.visit is some(visit) { is_accounted_for(board, visit.party) }
-    }
-}
-
-spec fn is_accounted_for(board: Board, party: Party) -> Bool {
-  party.history == board.register.history_at(key(party.details.name))
-    and has_no_other(board.day, key(party.details.name), party.ticket)
-}
-
-// No party of this family is here, unless it has this ticket.
-spec fn has_no_other(day: Day, family: Str, ticket: Int?) -> Bool {
-  (every party in day.waiting { ticket == party.ticket or key(party.details.name) != family })
-    and every table in day.tables {
-      if table.visit is some(visit) {
-        ticket == visit.party.ticket or key(visit.party.details.name) != family
-      }
-    }
 }
