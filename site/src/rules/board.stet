@@ -10,8 +10,8 @@ import ./line_up { Place }
 import ./party { Details, Headcount, Need, Party }
 import ./policy { Policy }
 import ./promises {
-  adds_up, has_no_other, is_owed_a_visit, is_seated, is_settled, is_waiting, settles_leavers,
-  spares_the_rest,
+  adds_up, carries_history, keeps_the_rest, has_no_other, is_owed_a_visit, is_seated, is_settled,
+  is_waiting, settles_leavers, spares_the_rest,
 }
 import ./refusal { Refusal }
 import ./register { Register, key }
@@ -112,6 +112,12 @@ pub fn Board.apply(edit self, change: Change) {
   // Nothing else does, unless a family's details are erased.
   claim spares_the_rest(old self, change, self)
 
+  // Nobody drops off the board in any other way, and no visit's terms change once it has begun.
+  claim if succeeds { keeps_the_rest(old @day, change, @day) }
+
+  // A party that arrives or is corrected has its own family's history, and sits down with it.
+  claim if succeeds and adds_up(old self) { carries_history(old self, change, self) }
+
   match change {
     :arrive(details) => @arrive(details)
     :check(ticket) => @check(ticket)
@@ -138,9 +144,14 @@ pub fn Board.apply(edit self, change: Change) {
 }
 
 fn Board.release_tables(edit self) {
+  claim day.releases(old @day, @day)
   claim identical(self, Board { ..old self, day: @day, record: @record })
 
-  for party in @day.release_tables() {
+  reprieved = @day.release_tables()
+  spec released = @day
+  for party in reprieved {
+    invariant identical(self, Board { ..old self, day: released, record: @record })
+
     @note(:reprieve, party, "May stay after all, since the table is no longer needed.")
   }
 }
@@ -257,6 +268,7 @@ fn Board.close_day(edit self) {
   claim if fails { identical(self, old self) }
   claim if succeeds and adds_up(old self) { settles_leavers(old self, :close_day, self) }
   claim spares_the_rest(old self, :close_day, self)
+  claim @day.tables.size == old @day.tables.size
 
   if not @is_open { fail Refusal.not_open }
   for turn, party in copy @day.waiting {

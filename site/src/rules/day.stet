@@ -238,8 +238,7 @@ pub fn Day.shorten(edit self, proposal: Proposal) {
 // Stops holding any table whose party has gone, has sat elsewhere or can no longer use it. A family
 // that's saying goodbye at a table that isn't held may stay. Returns those families.
 pub fn Day.release_tables(edit self) -> List<Party> {
-  claim identical(self, Day { ..old self, tables: @tables }) and @tables.size == old @tables.size
-  claim every position, table in old @tables { is_released(old self, table, @tables[position]) }
+  claim releases(old self, self)
 
   // No table is kept, and no family is hurried out, for a party that can't use it.
   claim every table in @tables {
@@ -376,8 +375,16 @@ pub spec fn is_needed(day: Day, table: Table) -> Bool {
   }
 }
 
+pub spec fn releases(before: Day, after: Day) -> Bool {
+  identical(after, Day { ..before, tables: after.tables })
+    and after.tables.size == before.tables.size
+    and every position, table in before.tables {
+      is_released(before, table, after.tables[position])
+    }
+}
+
 // A table that's needed is left alone. Any other loses its hold, and a notice that's still running.
-pub spec fn is_released(day: Day, before: Table, after: Table) -> Bool {
+spec fn is_released(day: Day, before: Table, after: Table) -> Bool {
   if is_needed(day, before) { return after == before }
   after.seats == before.seats
     and after.features == before.features

@@ -1,7 +1,9 @@
 // What the claims in board.stet mean. Nothing here is ever run.
+import unicode
 import ./board { Board, Change }
 import ./day { Day }
-import ./party { Party }
+import ./history { History }
+import ./party { Details, Party }
 import ./register { Register, key }
 import ./visit { EarlyEnding, Visit }
 
@@ -93,4 +95,63 @@ spec fn concerns(day: Day, change: Change, family: Str) -> Bool {
         and ending_for(change, party) is not none
         and key(party.details.name) == family
     }
+}
+
+// A party stops waiting, or leaves its table, just when the change says so.
+pub spec fn keeps_the_rest(before: Day, change: Change, after: Day) -> Bool {
+  (every party in before.waiting {
+    goes = sends_home(change, party)
+      or change == :remove(party.ticket)
+      or (change is :seat(place) and place.ticket == party.ticket)
+    is_changed =
+      change == :check(party.ticket) or (change is :amend(ticket, _) and ticket == party.ticket)
+    is_waiting(after, party.ticket) == not goes and (goes or is_changed or after.waiting.has(party))
+  })
+    and every position, table in before.tables {
+      if table.visit is some(seated) {
+        after.tables.get(position) is some(later)
+          and if ending_for(change, seated.party) is none {
+            later.visit is some(still) and has_same_terms(seated, still)
+          } else {
+            later.visit is none
+          }
+      }
+    }
+}
+
+spec fn has_same_terms(a: Visit, b: Visit) -> Bool {
+  a.party.ticket == b.party.ticket
+    and a.party.details.name == b.party.details.name
+    and a.party.history == b.party.history
+    and (a.started, a.usual, a.guaranteed, a.made_up)
+      == (b.started, b.usual, b.guaranteed, b.made_up)
+}
+
+pub spec fn carries_history(before: Board, change: Change, after: Board) -> Bool {
+  match change {
+    :arrive(details) =>
+      after.day.waiting.last() is some(party) and is_entered_as(details, party, before.register)
+    :amend(ticket, details) => every party in after.day.waiting {
+      if party.ticket == ticket { is_entered_as(details, party, before.register) }
+    }
+    :seat(place) => after.day.tables.get(place.table)?.visit is some(seated)
+      and seated.party.ticket == place.ticket
+      and makes_up(seated, before.day, before.register.history_at(key(seated.party.details.name)))
+    else => true
+  }
+}
+
+spec fn is_entered_as(details: Details, party: Party, known: Register) -> Bool {
+  party.details == Details { ..details, name: unicode.trim(details.name) }
+    and party.history == known.history_at(key(party.details.name))
+}
+
+// The visit and its guarantee are both longer by what the family is owed, up to the room's limit.
+spec fn makes_up(seated: Visit, day: Day, history: History) -> Bool {
+  extra = min(history.owed, day.policy.make_up)
+  seated.party.history == history
+    and seated.started == day.now
+    and seated.usual == day.policy.visit
+    and seated.guaranteed == day.policy.guaranteed
+    and seated.made_up == extra
 }
