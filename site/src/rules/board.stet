@@ -10,8 +10,9 @@ import ./line_up { Place }
 import ./party { Details, Headcount, Need, Party }
 import ./policy { Policy }
 import ./promises {
-  adds_up, carries_history, keeps_the_rest, has_no_other, is_owed_a_visit, is_seated, is_settled,
-  is_waiting, settles_leavers, spares_the_rest,
+  asks_only_as_proposed, may_arrive, only_passes_time, carries_history, keeps_the_rest,
+  has_no_other, is_owed_a_visit, is_seated, is_settled, is_waiting, settles_leavers,
+  spares_the_rest,
 }
 import ./refusal { Refusal }
 import ./register { Register, key }
@@ -65,13 +66,17 @@ pub type Board {
   claim @is_open or (@day.waiting.is_empty() and every table in @day.tables { table.visit is none })
   // A new board adds up, and nothing that's done to it changes that.
   claim every method {
-    if adds_up(old self) { adds_up(self) }
+    if old @adds_up() { @adds_up() }
+  }
+  // Only `apply` writes in the register, through these helpers.
+  claim every method except [apply, finish, send_home, close_day, forget] {
+    identical(@register, old @register)
   }
 
 pub Board is Json
 
 pub fn Board.new(date: Date, take policy: Policy, tables: [table.Table]) -> Board {
-  claim adds_up(result)
+  claim result.adds_up()
 
   Board { date, day: Day(0, policy, tables), register: Register() }
 }
@@ -85,11 +90,17 @@ pub fn change_for(step: Step) -> Change {
   }
 }
 
-pub fn Board.advance(edit self, to: Minute) { @day.advance(to) }
+pub fn Board.advance(edit self, to: Minute) {
+  claim only_passes_time(old @day, @day)
+
+  @day.advance(to)
+}
 
 // Brings an open day up to the calendar's date and time. One that was left open overnight stops at
 // its own last minute.
 pub fn Board.catch_up(edit self, date: Date, now: Minute) {
+  claim only_passes_time(old @day, @day)
+
   @calendar = (date, now)
   if not @is_open or date < @date { return }
   @advance(if date == @date { now } else { clock.last_minute })
@@ -98,8 +109,11 @@ pub fn Board.catch_up(edit self, date: Date, now: Minute) {
 pub fn Board.apply(edit self, change: Change) {
   claim if fails { identical(self, old self) }
 
-  // Nobody is ever kept from leaving, and an open day can always be closed.
+  // Nobody is turned away without a cause or kept from leaving, and an open day can be closed.
   claim match change {
+    :arrive(details) => succeeds == may_arrive(old self, details)
+    :seat(place) => succeeds == day.may_sit(old @day, place.ticket, place.table)
+    :shorten(proposal) => succeeds == (shortening.propose(old @day) == proposal)
     :finish(ticket, _) => succeeds == is_seated(old @day, ticket)
     :send_home(ticket) | :remove(ticket) => succeeds == is_waiting(old @day, ticket)
     :close_day => succeeds == old @is_open and not @is_open
@@ -107,7 +121,7 @@ pub fn Board.apply(edit self, change: Change) {
   }
 
   // Every departure reaches the register, whether it's one party's or everyone's at closing.
-  claim if succeeds and adds_up(old self) { settles_leavers(old self, change, self) }
+  claim if succeeds and old @adds_up() { settles_leavers(old self, change, self) }
 
   // Nothing else does, unless a family's details are erased.
   claim spares_the_rest(old self, change, self)
@@ -116,7 +130,13 @@ pub fn Board.apply(edit self, change: Change) {
   claim if succeeds { keeps_the_rest(old @day, change, @day) }
 
   // A party that arrives or is corrected has its own family's history, and sits down with it.
-  claim if succeeds and adds_up(old self) { carries_history(old self, change, self) }
+  claim if succeeds and old @adds_up() { carries_history(old self, change, self) }
+
+  // A family is asked to finish just when a proposal about it is taken up. It's only left saying
+  // goodbye while the table is held for a waiting party that can use it.
+  claim if succeeds {
+    asks_only_as_proposed(old @day, change, @day) and day.hurries_nobody_in_vain(@day)
+  }
 
   match change {
     :arrive(details) => @arrive(details)
@@ -140,11 +160,12 @@ pub fn Board.apply(edit self, change: Change) {
     :open_day(date, now, closes) => @open_day(date, now, closes)
   }
 
+  prove if old @adds_up() { @adds_up() }
   @release_tables()
 }
 
 fn Board.release_tables(edit self) {
-  claim day.releases(old @day, @day)
+  claim day.releases(old @day, @day) and day.hurries_nobody_in_vain(@day)
   claim identical(self, Board { ..old self, day: @day, record: @record })
 
   reprieved = @day.release_tables()
@@ -157,6 +178,8 @@ fn Board.release_tables(edit self) {
 }
 
 fn Board.arrive(edit self, details: Details) {
+  claim succeeds == may_arrive(old self, details)
+
   // A party arrives with just what its family took home last time.
   claim if succeeds {
     @day.waiting.last() is some(party) and party.history == @register.history_of(party.details.name)
@@ -170,10 +193,9 @@ fn Board.arrive(edit self, details: Details) {
 
 // Two parties of one family can't be here at once, or each would be paid the same minutes.
 fn Board.with_free_name(self, details: Details, own_ticket: Int?) -> Details {
-  claim if succeeds {
-    result == Details { ..details, name: unicode.trim(details.name) }
-      and has_no_other(@day, key(result.name), own_ticket)
-  }
+  spec trimmed = unicode.trim(details.name)
+  claim succeeds == (trimmed.size > 0 and has_no_other(@day, key(trimmed), own_ticket))
+  claim if succeeds { result == Details { ..details, name: trimmed } }
 
   name = unicode.trim(details.name)
   if name.is_empty() { fail Refusal.no_name }
@@ -186,6 +208,8 @@ fn Board.with_free_name(self, details: Details, own_ticket: Int?) -> Details {
 }
 
 fn Board.party(self, ticket: Int) -> Party {
+  claim succeeds == (is_waiting(@day, ticket) or is_seated(@day, ticket))
+
   @day.present().first_where(party => party.ticket == ticket) else fail Refusal.out_of_date
 }
 
@@ -266,7 +290,7 @@ fn Board.forget(edit self, name: Str) {
 fn Board.close_day(edit self) {
   claim succeeds == old @is_open and not @is_open
   claim if fails { identical(self, old self) }
-  claim if succeeds and adds_up(old self) { settles_leavers(old self, :close_day, self) }
+  claim if succeeds and old @adds_up() { settles_leavers(old self, :close_day, self) }
   claim spares_the_rest(old self, :close_day, self)
   claim @day.tables.size == old @day.tables.size
 
@@ -275,8 +299,8 @@ fn Board.close_day(edit self) {
     invariant @is_open and @day.tables == old @day.tables
     invariant @day.waiting == (old @day.waiting)[turn..]
     invariant @day.now == old @day.now and @day.policy == old @day.policy
-    invariant if adds_up(old self) { adds_up(self) }
-    invariant if adds_up(old self) {
+    invariant if old @adds_up() { @adds_up() }
+    invariant if old @adds_up() {
       every gone in (old @day.waiting)[..turn] { is_owed_a_visit(old @day, gone, @register) }
     }
 
@@ -290,12 +314,12 @@ fn Board.close_day(edit self) {
     invariant every at in 0..position { @day.tables[at].visit is none }
     invariant every at in position..@day.tables.size { @day.tables[at] == old @day.tables[at] }
     invariant @day.now == old @day.now and @day.policy == old @day.policy
-    invariant if adds_up(old self) { adds_up(self) }
-    invariant if adds_up(old self) {
+    invariant if old @adds_up() { @adds_up() }
+    invariant if old @adds_up() {
       every gone in old @day.waiting { is_owed_a_visit(old @day, gone, @register) }
     }
 
-    invariant if adds_up(old self) {
+    invariant if old @adds_up() {
       every at in 0..position {
         if (old @day.tables[at]).visit is some(gone) {
           is_settled(old @day, gone, :closing, @register)
@@ -334,3 +358,5 @@ fn Board.write(edit self, topic: Topic, family: Str, text: Str) {
   @record.push(Entry { date, at, topic, family, text })
   if @record.size > lines_kept { _ = @record.remove(0) }
 }
+
+spec fn Board.adds_up(self) -> Bool { promises.adds_up(@day, @register) }

@@ -96,6 +96,9 @@ pub fn Day.free_at(self, table: Table) -> Int {
 
 // Adds a party to the end of the queue, and returns its ticket.
 pub fn Day.admit(edit self, take details: Details, history: History) -> Int {
+  claim succeeds
+    == (@now + 10 <= @policy.closes
+      and if details.last_bus is some(bus) { @now + 10 + @policy.walk <= bus })
   claim if fails { identical(self, old self) }
   claim if succeeds {
     @waiting == old @waiting + [Party { ticket: result, details, history, arrived: @now }]
@@ -177,14 +180,7 @@ pub fn Day.obstacle(self, party: Party, table: Table) -> Refusal? {
 
 pub fn Day.seat(edit self, ticket: Int, position: Size) {
   claim if fails { identical(self, old self) }
-
-  // A party is seated just when it can use a free table that isn't held for another.
-  claim succeeds
-    == (old @waiting_party(ticket) is some(party)
-      and (old @tables).get(position) is some(table)
-      and table.visit is none
-      and (table.held_for is none or table.held_for == ticket)
-      and old @can_use(party, table, @now))
+  claim succeeds == may_sit(old self, ticket, position)
 
   // The visit includes the minutes that the family is owed.
   claim if succeeds {
@@ -360,6 +356,22 @@ pub spec fn only_changes_at(position: Int, before: [Table], after: [Table]) -> B
     after[at].seats == table.seats
       and after[at].features == table.features
       and (at == position or after[at] == table)
+  }
+}
+
+// The party can use the table, which is free and isn't held for another.
+pub spec fn may_sit(day: Day, ticket: Int, position: Size) -> Bool {
+  day.tables.get(position) is some(table)
+    and table.visit is none
+    and (table.held_for is none or table.held_for == ticket)
+    and any party in day.waiting {
+      party.ticket == ticket and day.can_use(party, table, day.now)
+    }
+}
+
+pub spec fn hurries_nobody_in_vain(day: Day) -> Bool {
+  every table in day.tables {
+    if is_saying_goodbye(day, table) { is_needed(day, table) }
   }
 }
 

@@ -10,16 +10,16 @@ import ./visit { EarlyEnding, Visit }
 // Whoever is here has the history that the register has for their family. No family is here twice,
 // so no minute is made up twice. This isn't a claim on the fields, since a saved board's reader
 // would have to test it, and `key` isn't proved never to panic.
-pub spec fn adds_up(board: Board) -> Bool {
-  (every party in board.day.waiting { is_accounted_for(board, party) })
-    and every table in board.day.tables {
-      if table.visit is some(visit) { is_accounted_for(board, visit.party) }
+pub spec fn adds_up(day: Day, known: Register) -> Bool {
+  (every party in day.waiting { is_accounted_for(party, day, known) })
+    and every table in day.tables {
+      if table.visit is some(visit) { is_accounted_for(visit.party, day, known) }
     }
 }
 
-spec fn is_accounted_for(board: Board, party: Party) -> Bool {
-  party.history == board.register.history_at(key(party.details.name))
-    and has_no_other(board.day, key(party.details.name), party.ticket)
+spec fn is_accounted_for(party: Party, day: Day, known: Register) -> Bool {
+  party.history == known.history_at(key(party.details.name))
+    and has_no_other(day, key(party.details.name), party.ticket)
 }
 
 // No party of this family is here, unless it has this ticket.
@@ -154,4 +154,37 @@ spec fn makes_up(seated: Visit, day: Day, history: History) -> Bool {
     and seated.usual == day.policy.visit
     and seated.guaranteed == day.policy.guaranteed
     and seated.made_up == extra
+}
+
+// The day is open, the party has a name, its family isn't here yet, and there's time for a visit.
+pub spec fn may_arrive(board: Board, details: Details) -> Bool {
+  (now, policy, name) = (board.day.now, board.day.policy, unicode.trim(details.name))
+  board.is_open
+    and name.size > 0
+    and has_no_other(board.day, key(name), none)
+    and now + 10 <= policy.closes
+    and if details.last_bus is some(bus) { now + 10 + policy.walk <= bus }
+}
+
+pub spec fn asks_only_as_proposed(before: Day, change: Change, after: Day) -> Bool {
+  every position, table in after.tables {
+    if change is :shorten(proposal) and proposal.table == position {
+      table.held_for == proposal.for_ticket
+        and table.visit is some(asked)
+        and asked.party.ticket == proposal.ticket
+        and asked.notice is not none
+        and asked.due(after.policy) == before.now + before.policy.goodbye
+    } else if table.visit?.notice is some(notice) {
+      before.tables.get(position)?.visit?.notice == notice
+    }
+  }
+}
+
+// The clock doesn't go back, nobody moves, and no family comes to be saying goodbye for nobody.
+pub spec fn only_passes_time(before: Day, after: Day) -> Bool {
+  after.now >= before.now
+    and after.tables == before.tables
+    and after.waiting == before.waiting
+    and after.policy == before.policy
+    and if day.hurries_nobody_in_vain(before) { day.hurries_nobody_in_vain(after) }
 }
