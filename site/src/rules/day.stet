@@ -90,6 +90,8 @@ pub fn Day.can_use(self, party: Party, table: Table, start: Int) -> Bool {
 
 // Returns the earliest that someone else could sit at the table.
 pub fn Day.free_at(self, table: Table) -> Int {
+  claim result == if table.visit is some(visit) { max(@now, visit.due(@policy)) } else { @now }
+
   visit = table.visit else return @now
   max(@now, visit.due(@policy))
 }

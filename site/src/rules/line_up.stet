@@ -1,6 +1,7 @@
 // Matches waiting parties to the tables that are free, or soon will be. This only suggests places.
 // `Day.seat` has the last word on who may sit where.
 import ./day { Day }
+import ./matching
 import ./party { Party }
 import ./table { Table }
 
@@ -20,6 +21,9 @@ pub fn held_table(day: Day, ticket: Int) -> Size? {
 // Lists the checked parties in turn: any that a table is held for, then those in a hurry for a bus,
 // with the earliest bus first, and then the rest in order of arrival.
 pub fn queue(day: Day) -> List<Party> {
+  claim is_permutation(result, day.waiting.filter(party => party.is_checked))
+  claim result.all_distinct(party => party.ticket)
+
   day.waiting
     .filter(party => party.is_checked)
     .sorted_by(
@@ -33,22 +37,47 @@ pub fn queue(day: Day) -> List<Party> {
 
 // Says whether the table is free, or is due free so soon that it's worth waiting for.
 pub fn is_coming_free(day: Day, table: Table) -> Bool {
+  claim result == is_free_soon(day, table)
+
   table.visit?.notice is not none
     or day.free_at(table) <= day.now + max(day.policy.patience, day.policy.goodbye)
 }
 
 // Gives a table to as many parties as it can, and never to a later one in place of an earlier one.
 pub fn places(day: Day) -> List<Place> {
-  parties = queue(day)
-  choices = parties.map(party => tables_for(day, party))
-  var takers = List<Size?>.filled(day.tables.size, none)
-  for turn in 0..parties.size {
-    var tried = Set<Size>()
-    _ = find_table(turn, choices, edit takers, edit tried)
+  // Each place is one that a waiting party could have, and no table or party is in two.
+  claim every place in result {
+    place.table < day.tables.size and any party in day.waiting {
+      party.ticket == place.ticket and could_have(day, party, day.tables[place.table])
+    }
   }
 
+  claim are_apart(result)
+
+  // A party only goes without if each table that it could have is going to another.
+  claim every party in day.waiting {
+    is_placed(party, result) or is_crowded_out(day, party, result)
+  }
+
+  parties = queue(day)
+  choices = parties.map(party => tables_for(day, party))
+  takers = matching.share_out(choices, day.tables.size)
   var found = List<Place>()
   for turn, party in parties {
+    invariant every place in found {
+      takers.get(place.table) is some(some(taker))
+        and taker < turn
+        and parties[taker].ticket == place.ticket
+    }
+
+    invariant every table, taker in takers {
+      if taker is some(ahead) and ahead < turn {
+        found.has(Place { ticket: parties[ahead].ticket, table })
+      }
+    }
+
+    invariant are_apart(found)
+
     if takers.find(some(turn)) is some(table) { found.push(Place { ticket: party.ticket, table }) }
   }
 
@@ -58,6 +87,9 @@ pub fn places(day: Day) -> List<Place> {
 // Lists the checked parties that have no table coming, in turn.
 pub fn unplaced(day: Day) -> List<Party> {
   claim every party in result { day.waiting.has(party) }
+  claim every party in day.waiting {
+    result.has(party) == (party.is_checked and not is_placed(party, places(day)))
+  }
 
   placed = places(day)
   queue(day).filter(party => not placed.any(place => place.ticket == party.ticket))
@@ -66,6 +98,11 @@ pub fn unplaced(day: Day) -> List<Party> {
 // Lists the tables that the party could have, with the soonest first. Among those it prefers the
 // plainest and the smallest, which keeps the others for parties that need them.
 fn tables_for(day: Day, party: Party) -> List<Size> {
+  claim every position in result { position < day.tables.size }
+  claim every position, table in day.tables {
+    result.has(position) == could_have(day, party, table)
+  }
+
   var usable = List<Size>()
   for position, table in day.tables {
     is_open = is_coming_free(day, table) and (table.held_for else party.ticket) == party.ticket
@@ -79,27 +116,39 @@ fn tables_for(day: Day, party: Party) -> List<Size> {
   })
 }
 
-// Finds a table for the party whose turn it is. If all of its choices have takers, one of those
-// moves to another choice of its own, which may in turn move a third.
-fn find_table(
-  turn: Size,
-  choices: [List<Size>],
-  edit takers: List<Size?>,
-  edit tried: Set<Size>,
-) -> Bool {
-  if choices[turn].first_where(table => takers[table] is none) is some(table) {
-    takers[table] = turn
-    return true
-  }
+// The rest of this file is for the claims.
 
-  for table in choices[turn] {
-    if tried.has(table) { continue }
-    tried.add(table)
-    if takers[table] is some(taker) and find_table(taker, choices, edit takers, edit tried) {
-      takers[table] = turn
-      return true
+// The table is empty, or its family has been asked to finish, or will finish in the time that the
+// room waits for a table or that goodbyes would take.
+pub spec fn is_free_soon(day: Day, table: Table) -> Bool {
+  visit = table.visit else return true
+  left = visit.due(day.policy) - day.now
+  visit.notice is not none or left <= day.policy.patience or left <= day.policy.goodbye
+}
+
+// The party could have this table without anyone else's visit being shortened.
+pub spec fn could_have(day: Day, party: Party, table: Table) -> Bool {
+  is_free_soon(day, table)
+    and (table.held_for is none or table.held_for == party.ticket)
+    and day.can_use(party, table, day.free_at(table))
+}
+
+pub spec fn are_apart(placed: [Place]) -> Bool {
+  every later, place in placed {
+    every earlier in placed[..later] {
+      earlier.table != place.table and earlier.ticket != place.ticket
     }
   }
+}
 
-  false
+pub spec fn is_placed(party: Party, placed: [Place]) -> Bool {
+  any place in placed { place.ticket == party.ticket }
+}
+
+pub spec fn is_crowded_out(day: Day, party: Party, placed: [Place]) -> Bool {
+  every position, table in day.tables {
+    if could_have(day, party, table) {
+      any place in placed { place.table == position }
+    }
+  }
 }

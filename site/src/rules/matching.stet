@@ -1,0 +1,116 @@
+// Shares tables out among parties, each of which will take any from a list of its own. A party is
+// known here by its turn in the queue, and a table by its position.
+
+// Returns who gets each table.
+pub fn share_out(choices: [List<Size>], table_count: Size) -> List<Size?> {
+  proved require are_in_range(choices, table_count)
+
+  // A party gets at most one table, which is among its choices.
+  claim result.size == table_count and are_chosen(choices, result)
+  claim every turn in 0..choices.size { tables_of(turn, result) <= 1 }
+
+  // A party only goes without if all of its choices are taken.
+  claim every turn in 0..choices.size { result.has(turn) or are_taken(choices[turn], result) }
+
+  var takers = List<Size?>.filled(table_count, none)
+  for turn in 0..choices.size {
+    invariant takers.size == table_count and are_chosen(choices, takers)
+    invariant every other: Size {
+      tables_of(other, takers) <= if other < turn { 1 } else { 0 }
+    }
+
+    invariant every ahead in 0..turn { takers.has(ahead) or are_taken(choices[ahead], takers) }
+
+    var tried = Set<Size>()
+    _ = find_table(turn, choices, edit takers, edit tried)
+  }
+
+  takers
+}
+
+// Finds a table for the party whose turn it is. If all of its choices have takers, one of those
+// moves to another choice of its own, which may in turn move a third.
+fn find_table(
+  turn: Size,
+  choices: [List<Size>],
+  edit takers: List<Size?>,
+  edit tried: Set<Size>,
+) -> Bool {
+  proved require turn < choices.size
+    and are_in_range(choices, takers.size)
+    and are_chosen(choices, takers)
+  proved require every table in tried { table < takers.size and takers[table] is not none }
+
+  claim takers.size == old takers.size and are_chosen(choices, takers)
+  claim every table in tried { table < takers.size and takers[table] is not none }
+  claim every table in old tried { tried.has(table) and takers[table] == old takers[table] }
+  claim every table, taker in old takers { taker is none or takers[table] is not none }
+
+  // This party gains a table, and the others at most change theirs.
+  claim if result {
+    every other: Size {
+      tables_of(other, takers) == tables_of(other, old takers) + if other == turn { 1 } else { 0 }
+    }
+  }
+
+  // Or else the search has tried all of its choices, and all those of each taker that it met.
+  claim if not result { takers == old takers and are_all_tried(choices[turn], tried) }
+  claim if not result {
+    every table in tried {
+      (old tried).has(table) or is_dead_end(table, choices, takers, tried)
+    }
+  }
+
+  if choices[turn].first_where(table => takers[table] is none) is some(table) {
+    takers[table] = turn
+    return true
+  }
+
+  for at, table in choices[turn] {
+    invariant takers == old takers and are_all_tried(choices[turn][..at], tried)
+    invariant every other in old tried { tried.has(other) }
+    invariant every other in tried { other < takers.size and takers[other] is not none }
+    invariant every other in tried {
+      (old tried).has(other) or is_dead_end(other, choices, takers, tried)
+    }
+
+    if tried.has(table) { continue }
+    tried.add(table)
+    if takers[table] is some(taker) and find_table(taker, choices, edit takers, edit tried) {
+      takers[table] = turn
+      return true
+    }
+  }
+
+  false
+}
+
+// The rest of this file is for the claims.
+
+pub spec fn are_in_range(choices: [List<Size>], table_count: Int) -> Bool {
+  every tables in choices {
+    every table in tables { table < table_count }
+  }
+}
+
+pub spec fn are_chosen(choices: [List<Size>], takers: [Size?]) -> Bool {
+  every table, taker in takers {
+    if taker is some(turn) { turn < choices.size and choices[turn].has(table) }
+  }
+}
+
+pub spec fn tables_of(turn: Size, takers: [Size?]) -> Int { takers.count(taker => taker == turn) }
+
+pub spec fn are_taken(tables: [Size], takers: [Size?]) -> Bool {
+  every table in tables { takers.get(table) is some(some(_)) }
+}
+
+spec fn are_all_tried(tables: [Size], tried: Set<Size>) -> Bool {
+  every table in tables { tried.has(table) }
+}
+
+spec fn is_dead_end(table: Size, choices: [List<Size>], takers: [Size?], tried: Set<Size>) -> Bool {
+  takers.get(table) is some(some(taker))
+    and taker < choices.size
+    and are_all_tried(choices[taker], tried)
+}
