@@ -59,6 +59,13 @@ pub fn places(day: Day) -> List<Place> {
     is_placed(party, result) or is_crowded_out(day, party, result)
   }
 
+  // However the tables were shared out, it couldn't have one unless a party ahead of it lost its
+  // own.
+  claim every turn, party in queue(day) {
+    is_placed(party, result)
+      or every plan: List<Size> { not makes_room(plan, queue(day)[..turn + 1], result, day) }
+  }
+
   parties = queue(day)
   choices = parties.map(party => tables_for(day, party))
   takers = matching.share_out(choices, day.tables.size)
@@ -79,6 +86,15 @@ pub fn places(day: Day) -> List<Place> {
     invariant are_apart(found)
 
     if takers.find(some(turn)) is some(table) { found.push(Place { ticket: party.ticket, table }) }
+  }
+
+  prove every turn, party in parties { is_placed(party, found) == takers.has(turn) }
+  prove every turn in 0..parties.size {
+    every plan: List<Size> {
+      if makes_room(plan, parties[..turn + 1], found, day) {
+        matching.makes_room(plan, turn, choices, takers)
+      }
+    }
   }
 
   found
@@ -149,6 +165,20 @@ pub spec fn is_crowded_out(day: Day, party: Party, placed: [Place]) -> Bool {
   every position, table in day.tables {
     if could_have(day, party, table) {
       any place in placed { place.table == position }
+    }
+  }
+}
+
+// A plan has a table for each of these parties. This one gives a different table, which it could
+// have, to the last of them and to each one that's placed.
+pub spec fn makes_room(plan: [Size], parties: [Party], placed: [Place], day: Day) -> Bool {
+  plan.size >= parties.size and every turn, party in parties {
+    if turn == parties.size - 1 or is_placed(party, placed) {
+      plan[turn] < day.tables.size
+        and could_have(day, party, day.tables[plan[turn]])
+        and every ahead in 0..turn {
+          if is_placed(parties[ahead], placed) { plan[ahead] != plan[turn] }
+        }
     }
   }
 }

@@ -12,6 +12,10 @@ pub fn share_out(choices: [List<Size>], table_count: Size) -> List<Size?> {
   // A party only goes without if all of its choices are taken.
   claim every turn in 0..choices.size { result.has(turn) or are_taken(choices[turn], result) }
 
+  // Nor is there any other plan that has room for it, as well as those ahead of it that got a
+  // table.
+  claim every turn in 0..choices.size { result.has(turn) or cannot_join(turn, choices, result) }
+
   var takers = List<Size?>.filled(table_count, none)
   for turn in 0..choices.size {
     invariant takers.size == table_count and are_chosen(choices, takers)
@@ -20,9 +24,17 @@ pub fn share_out(choices: [List<Size>], table_count: Size) -> List<Size?> {
     }
 
     invariant every ahead in 0..turn { takers.has(ahead) or are_taken(choices[ahead], takers) }
+    invariant every ahead in 0..turn { takers.has(ahead) or cannot_join(ahead, choices, takers) }
 
+    spec before = takers
     var tried = Set<Size>()
-    _ = find_table(turn, choices, edit takers, edit tried)
+    is_found = find_table(turn, choices, edit takers, edit tried)
+    prove every ahead in 0..turn { takers.has(ahead) == before.has(ahead) }
+    prove every plan: List<Size> {
+      if not is_found { not makes_room(plan, turn, choices, takers) }
+    } by {
+      too_few_tables(plan, turn, choices, takers, tried)
+    }
   }
 
   takers
@@ -113,4 +125,69 @@ spec fn is_dead_end(table: Size, choices: [List<Size>], takers: [Size?], tried: 
   takers.get(table) is some(some(taker))
     and taker < choices.size
     and are_all_tried(choices[taker], tried)
+}
+
+pub spec fn cannot_join(turn: Size, choices: [List<Size>], takers: [Size?]) -> Bool {
+  every plan: List<Size> { not makes_room(plan, turn, choices, takers) }
+}
+
+// A plan has a table for each turn. This one gives a different table, of its own choosing, to this
+// party and to each one ahead of it that has a table now.
+pub spec fn makes_room(plan: [Size], turn: Size, choices: [List<Size>], takers: [Size?]) -> Bool {
+  turn < plan.size and turn < choices.size and every party in 0..=turn {
+    if party == turn or takers.has(party) {
+      choices[party].has(plan[party]) and every ahead in 0..party {
+        if takers.has(ahead) { plan[ahead] != plan[party] }
+      }
+    }
+  }
+}
+
+// When a search fails, this party and the takers of the tables that were tried want only those
+// tables. That's one more party than there are tables.
+proof fn too_few_tables(
+  plan: [Size],
+  turn: Size,
+  choices: [List<Size>],
+  takers: [Size?],
+  tried: Set<Size>,
+) {
+  require turn < choices.size and are_all_tried(choices[turn], tried)
+  require every table in tried { is_dead_end(table, choices, takers, tried) }
+  require every other: Size {
+    tables_of(other, takers) <= if other < turn { 1 } else { 0 }
+  }
+
+  claim not makes_room(plan, turn, choices, takers)
+
+  if makes_room(plan, turn, choices, takers) {
+    tables = range_list(0, takers.size).filter(table => tried.has(table))
+    rivals = tables.map(table => takers[table] else turn) + [turn]
+    prove every table in tables {
+      takers[table] is some(rival) and rival < turn and takers.has(rival)
+    }
+
+    prove every a in tables {
+      every b in tables { a == b or takers[a] != takers[b] }
+    }
+
+    prove rivals.all_distinct(rival => rival)
+    prove every rival in rivals {
+      0 <= rival <= turn and (rival == turn or takers.has(rival)) and tried.has(plan[rival])
+    }
+
+    wanted = rivals.map(rival => Int(plan.get(rival) else 0))
+    prove every a in rivals {
+      every b in rivals { a == b or plan[a] != plan[b] }
+    }
+
+    prove wanted.all_distinct(table => table)
+    prove every table in 0..takers.size {
+      range_list(0, takers.size)[table] == table and (not tried.has(table) or tables.has(table))
+    }
+
+    prove every rival in rivals { plan[rival] < takers.size and tables.has(plan[rival]) }
+    prove every table in wanted { tables.has(table) }
+    pigeonhole(wanted, table => table, tables)
+  }
 }
