@@ -1,6 +1,6 @@
 // What the coordinator should do now, and how the day will go if that advice is followed.
 import ./clock { last_minute }
-import ./day { Day }
+import ./day { Day, may_sit }
 import ./line_up { Place }
 import ./shortening { Proposal }
 import ./visit { Outcome }
@@ -12,6 +12,33 @@ pub type Step = finish(ticket: Int) | send_home(ticket: Int) | seat(Place) | sho
 
 // Lists all that can be done at this minute, in the order to do it.
 pub fn steps(day: Day) -> List<Step> {
+  // The coordinator is shown the proposal, and no other visit to shorten.
+  claim every step in result {
+    if step is :shorten(proposal) { shortening.propose(day) == proposal }
+  }
+
+  claim if shortening.propose(day) is some(proposal) { result.has(:shorten(proposal)) }
+
+  // A party whose table is empty is called to it, and the board will let it sit there.
+  claim every place in line_up.places(day) {
+    day.tables[place.table].visit is not none or result.has(:seat(place))
+  }
+
+  claim every step in result {
+    if step is :seat(place) { may_sit(day, place.ticket, place.table) }
+  }
+
+  // Nobody is told that their time is up before it is.
+  claim every step in result {
+    if step is :finish(ticket) {
+      any table in day.tables {
+        table.visit is some(visit)
+          and visit.party.ticket == ticket
+          and visit.due(day.policy) <= day.now
+      }
+    }
+  }
+
   var found = List<Step>()
   for visit in day.visits() {
     if visit.due(day.policy) <= day.now { found.push(:finish(visit.party.ticket)) }

@@ -16,6 +16,20 @@ pub fn propose(day: Day) -> Proposal? {
   // The visit has had its guaranteed minutes, and the party it's shortened for can use the table.
   claim if result is some(proposal) { is_justified(day, proposal) }
 
+  // That party has no table coming, and the visit wasn't about to end anyway.
+  claim if result is some(proposal) { is_called_for(day, proposal) }
+
+  // No second visit is shortened for a party that a table is already held for.
+  claim if result is some(proposal) {
+    every party in day.waiting {
+      every table in day.tables {
+        if party.ticket == proposal.for_ticket and table.held_for == party.ticket {
+          not line_up.could_have(day, party, table)
+        }
+      }
+    }
+  }
+
   // A family that was shortened last time is chosen only when nobody else is eligible.
   claim if result is some(proposal) and is_protected_at(day.tables[proposal.table]) {
     every table in day.tables {
@@ -34,6 +48,14 @@ pub fn propose(day: Day) -> Proposal? {
   // A waiting party isn't left without a proposal while an unprotected visit could make room.
   claim if result is none {
     every candidate in candidates(day) { candidate.visit.party.history.was_shortened_last }
+  }
+
+  // There's a proposal whenever a visit could make room, unless that would break the rule above.
+  claim (result is not none) == any table in day.tables {
+    would_help(day, table)
+      and (not is_protected_at(table) or every other in day.tables {
+        if could_be_asked(day, other) { is_protected_at(other) }
+      })
   }
 
   all = candidates(day)
@@ -161,16 +183,33 @@ spec fn could_be_asked(day: Day, table: Table) -> Bool {
 }
 
 spec fn would_help(day: Day, table: Table) -> Bool {
-  could_be_asked(day, table)
-    and not line_up.is_coming_free(day, table)
-    and any party in line_up.unplaced(day) { could_take(day, party, table) }
+  could_be_asked(day, table) and not line_up.is_free_soon(day, table) and any party in day.waiting {
+    has_no_table_coming(day, party) and could_take(day, party, table)
+  }
+}
+
+// The claims on `line_up.places` say when that may be.
+spec fn has_no_table_coming(day: Day, party: Party) -> Bool {
+  not line_up.is_placed(party, line_up.places(day))
+}
+
+spec fn is_called_for(day: Day, proposal: Proposal) -> Bool {
+  day.tables.get(proposal.table) is some(table)
+    and not line_up.is_free_soon(day, table)
+    and any party in day.waiting {
+      party.ticket == proposal.for_ticket
+        and has_no_table_coming(day, party)
+        and line_up.is_crowded_out(day, party, line_up.places(day))
+    }
 }
 
 spec fn is_sound(day: Day, candidate: Candidate) -> Bool {
   day.tables.get(candidate.table) is some(table)
     and table.visit == candidate.visit
     and could_be_asked(day, table)
+    and not line_up.is_free_soon(day, table)
     and day.waiting.has(candidate.gainer)
+    and has_no_table_coming(day, candidate.gainer)
     and could_take(day, candidate.gainer, table)
 }
 
