@@ -45,6 +45,15 @@ pub fn propose(day: Day) -> Proposal? {
     }
   }
 
+  // In the room's own words, no visit that could make room should have been asked first.
+  claim if result is some(proposal) and day.tables[proposal.table].visit is some(chosen) {
+    every table in day.tables {
+      if would_help(day, table) and table.visit is some(other) {
+        not is_spared_before(day, chosen, other)
+      }
+    }
+  }
+
   // A waiting party isn't left without a proposal while an unprotected visit could make room.
   claim if result is none {
     every candidate in candidates(day) { candidate.visit.party.history.was_shortened_last }
@@ -60,6 +69,9 @@ pub fn propose(day: Day) -> Proposal? {
 
   all = candidates(day)
   chosen = try all.min_by(candidate => rank(day, candidate.visit))
+  prove every other in all { not is_spared_before(day, chosen.visit, other.visit) } by {
+    ranks_by_priorities(day, chosen.visit, other.visit)
+  }
 
   // The other eligible visit may be no use to those who still need a table. Even so, the protected
   // family isn't asked while there is one.
@@ -221,4 +233,34 @@ pub spec fn is_justified(day: Day, proposal: Proposal) -> Bool {
     and any party in day.waiting {
       party.ticket == proposal.for_ticket and could_take(day, party, table)
     }
+}
+
+spec fn has_stronger_case(priority: Priority, visit: Visit, other: Visit) -> Bool {
+  (ours, theirs) = (visit.party, other.party)
+  match priority {
+    :earlier_cuts => ours.history.times_shortened > theirs.history.times_shortened
+    :journey => ours.details.journey / 30 > theirs.details.journey / 30
+    :access => ours.details.needs.size > 0 and theirs.details.needs.size == 0
+    :time_had => visit.started > other.started
+  }
+}
+
+// Protection decides, then the first priority on which the visits differ, and then who came first.
+spec fn is_spared_before(day: Day, visit: Visit, other: Visit) -> Bool {
+  is_ours_protected = visit.party.history.was_shortened_last
+  if is_ours_protected != other.party.history.was_shortened_last { return is_ours_protected }
+  deciding = day.policy.priorities.first_where(
+    it => has_stronger_case(it, visit, other) or has_stronger_case(it, other, visit)
+  )
+  if deciding is some(priority) {
+    has_stronger_case(priority, visit, other)
+  } else {
+    visit.party.ticket < other.party.ticket
+  }
+}
+
+proof fn ranks_by_priorities(day: Day, visit: Visit, other: Visit) {
+  claim if rank(day, visit) returns ours and rank(day, other) returns theirs {
+    if is_spared_before(day, visit, other) { theirs < ours }
+  }
 }
