@@ -129,3 +129,31 @@ test "a family isn't left saying goodbye for nobody after a mistyped closing tim
   expect board.day.visits()[0].due(board.day.policy) == one + 60
   expect board.record.last()?.topic == :reprieve
 }
+
+test "a day can't be opened over another, closed twice, or left with no table" {
+  var board = open_board()
+  board.welcome("Ames")
+  expect board.apply(:open_day(next_saturday, one, 16 * 60)) fails Refusal.out_of_date
+  expect board.apply(:remove_last_table) fails Refusal.last_table
+  board.apply(:close_day)
+  expect board.apply(:close_day) fails Refusal.not_open
+  expect board.register.history_of("Ames").owed == 60
+}
+
+test "minutes are carried through several days, until all of them are made up" {
+  var board = board_after_a_shortening()
+  var owed = List<Int>()
+  for week in 1..=5 {
+    board.apply(:close_day)
+    owed.push(board.register.history_of("Ames").owed)
+    board.apply(:open_day(saturday.plus_days(7 * week) else saturday, one, 16 * 60))
+    board.welcome("Ames")
+
+    // In the first of these weeks, the day is closed before they have a table.
+    if week > 1 {
+      for minute in [one, one + 120] { board.follow_advice(minute) }
+    }
+  }
+
+  expect owed == [25, 85, 55, 25, 0]
+}

@@ -1,4 +1,5 @@
 // Runs generated days, in which the coordinator does as they like, and watches for harm.
+import json
 import time { Date }
 import ./advice
 import ./board { Board, Change, change_for }
@@ -26,6 +27,9 @@ type Event =
   | leave(who: Few)
   | stop(who: Few)
   | give_up(who: Few)
+  | take_off(who: Few)
+  | erase(Surname)
+  | mistype_closing
   | refit(table: Few, seats: Few)
   | change_rules(guaranteed: Few, goodbye: Few, patience: Few)
   | next_day
@@ -53,6 +57,12 @@ fn changes_for(event: Event, day: Day) -> List<Change> {
     :leave(who) => [:finish(ticket_of(day, who), :own_choice)]
     :stop(who) => [:finish(ticket_of(day, who), :stopped)]
     :give_up(who) => [:send_home(ticket_of(day, who))]
+    :take_off(who) => [:remove(ticket_of(day, who))]
+    :erase(surname) => [:forget(surname.name)]
+    :mistype_closing => [
+      :set_policy(Policy { ..day.policy, closes: 4 * 60 }),
+      :set_policy(day.policy),
+    ]
     :refit(table, seats) => [:refit_table(table, seats + 1, [])]
     :change_rules(guaranteed, goodbye, patience) => [
       :set_policy(Policy {
@@ -126,6 +136,13 @@ test "nobody is harmed on a busy day" (events: List<Event>) {
     play(edit room, event)
     expect_no_harm(room)
   }
+}
+
+// A board that couldn't be read back would lose every family's minutes.
+test "whatever has happened, the saved board reads back the same" (events: List<Event>) {
+  var room = crowded_board()
+  for event in events { play(edit room, event) }
+  expect json.try_decode<Board>(json.encode(room)) == room
 }
 
 test "following the advice gives everyone the times that were forecast" (events: List<Event>) {

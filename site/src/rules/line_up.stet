@@ -24,6 +24,15 @@ pub fn queue(day: Day) -> List<Party> {
   claim is_permutation(result, day.waiting.filter(party => party.is_checked))
   claim result.all_distinct(party => party.ticket)
 
+  // Nobody is passed by a later arrival, unless that one has a table held or a bus that's close.
+  claim every turn, party in result {
+    every ahead in result[..turn] {
+      ahead.ticket < party.ticket
+        or (any table in day.tables { table.held_for == ahead.ticket })
+        or (ahead.details.last_bus is not none and is_hurried(day, ahead))
+    }
+  }
+
   day.waiting
     .filter(party => party.is_checked)
     .sorted_by(
