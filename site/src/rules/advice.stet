@@ -48,7 +48,12 @@ pub fn steps(day: Day) -> List<Step> {
     if not day.has_time(party, day.now) { found.push(:send_home(party.ticket)) }
   }
 
-  for place in line_up.places(day) {
+  for at, place in line_up.places(day) {
+    // Without this, the proof needs a long search.
+    invariant every done in line_up.places(day)[..at] {
+      day.tables[done.table].visit is not none or found.has(:seat(done))
+    }
+
     if day.tables[place.table].visit is none { found.push(:seat(place)) }
   }
 

@@ -10,9 +10,8 @@ import ./line_up { Place }
 import ./party { Details, Headcount, Need, Party }
 import ./policy { Policy }
 import ./promises {
-  asks_only_as_proposed, may_arrive, only_passes_time, carries_history, keeps_the_rest,
-  has_no_other, is_owed_a_visit, is_seated, is_settled, is_waiting, settles_leavers,
-  spares_the_rest,
+  asks_only_as_proposed, carries_history, has_no_other, is_owed_a_visit, is_seated, is_settled,
+  is_waiting, keeps_the_rest, may_arrive, only_passes_time, settles_leavers, spares_the_rest,
 }
 import ./refusal { Refusal }
 import ./register { Register, key }
@@ -64,9 +63,13 @@ pub type Board {
 }
   // Nobody is left on a closed day's board, where opening the next would lose their minutes.
   claim @is_open or (@day.waiting.is_empty() and every table in @day.tables { table.visit is none })
-  // A new board adds up, and nothing that's done to it changes that.
+  // A new board adds up, as promises.stet defines that, and so it does after any change.
   claim every method {
     if old @adds_up() { @adds_up() }
+  }
+  // A change that's refused leaves the board as it was.
+  claim every method {
+    if fails { identical(self, old self) }
   }
   // Only `apply` writes in the register, through these helpers.
   claim every method except [apply, finish, send_home, close_day, forget] {
@@ -107,8 +110,6 @@ pub fn Board.catch_up(edit self, date: Date, now: Minute) {
 }
 
 pub fn Board.apply(edit self, change: Change) {
-  claim if fails { identical(self, old self) }
-
   // Nobody is turned away without a cause or kept from leaving, and an open day can be closed.
   claim match change {
     :arrive(details) => succeeds == may_arrive(old self, details)
@@ -160,7 +161,10 @@ pub fn Board.apply(edit self, change: Change) {
     :open_day(date, now, closes) => @open_day(date, now, closes)
   }
 
-  prove if old @adds_up() { @adds_up() }
+  // The change has kept these by itself, so it's only left to show that a release does.
+  prove spares_the_rest(old self, change, self) and if old @adds_up() { @adds_up() }
+  prove keeps_the_rest(old @day, change, @day) and asks_only_as_proposed(old @day, change, @day)
+  prove if change is :shorten(proposal) { day.is_needed(@day, @day.tables[proposal.table]) }
   @release_tables()
 }
 
@@ -168,11 +172,7 @@ fn Board.release_tables(edit self) {
   claim day.releases(old @day, @day) and day.hurries_nobody_in_vain(@day)
   claim identical(self, Board { ..old self, day: @day, record: @record })
 
-  reprieved = @day.release_tables()
-  spec released = @day
-  for party in reprieved {
-    invariant identical(self, Board { ..old self, day: released, record: @record })
-
+  for party in @day.release_tables() {
     @note(:reprieve, party, "May stay after all, since the table is no longer needed.")
   }
 }
@@ -219,6 +219,11 @@ fn Board.check(edit self, ticket: Int) {
 }
 
 fn Board.amend(edit self, ticket: Int, details: Details) {
+  claim if succeeds {
+    keeps_the_rest(old @day, :amend(ticket, details), @day)
+      and asks_only_as_proposed(old @day, :amend(ticket, details), @day)
+  }
+
   named = @with_free_name(details, ticket)
   @day.amend(ticket, named, @register.history_of(named.name))
   @note(:arrival, @party(ticket), "Details changed: {wording.details(details)}.")
@@ -234,6 +239,13 @@ fn Board.seat(edit self, place: Place) {
 }
 
 fn Board.shorten(edit self, proposal: Proposal) {
+  claim succeeds == (shortening.propose(old @day) == proposal)
+  claim if succeeds {
+    keeps_the_rest(old @day, :shorten(proposal), @day)
+      and asks_only_as_proposed(old @day, :shorten(proposal), @day)
+      and day.is_needed(@day, @day.tables[proposal.table])
+  }
+
   @day.shorten(proposal)
   end = clock.time(@day.now + @day.policy.goodbye)
   request = "Asked to finish at {end}, so that ticket {proposal.for_ticket} can have {table.name(proposal.table)}."
@@ -279,6 +291,8 @@ fn Board.remove_last_table(edit self) {
 }
 
 fn Board.forget(edit self, name: Str) {
+  claim register.only_changes(key(name), old @register, @register) and identical(@day, old @day)
+
   family = key(name)
   on_board = @day.present() + @day.outcomes.map(outcome => outcome.party)
   if on_board.any(party => key(party.details.name) == family) { fail Refusal.on_board }
@@ -289,7 +303,6 @@ fn Board.forget(edit self, name: Str) {
 
 fn Board.close_day(edit self) {
   claim succeeds == old @is_open and not @is_open
-  claim if fails { identical(self, old self) }
   claim if succeeds and old @adds_up() { settles_leavers(old self, :close_day, self) }
   claim spares_the_rest(old self, :close_day, self)
   claim @day.tables.size == old @day.tables.size

@@ -121,6 +121,7 @@ fn Day.place_of(self, ticket: Int) -> Size {
 
 pub fn Day.check(edit self, ticket: Int) {
   claim succeeds == any party in old @waiting { party.ticket == ticket and not party.is_checked }
+  claim if fails { identical(self, old self) }
   claim identical(self, Day { ..old self, waiting: @waiting })
     and @waiting.size == old @waiting.size
   claim every place, party in old @waiting {
@@ -248,8 +249,6 @@ pub fn Day.release_tables(edit self) -> List<Party> {
 
   var reprieved = List<Party>()
   for position in 0..@tables.size {
-    invariant identical(self, Day { ..old self, tables: @tables })
-    invariant @tables.size == old @tables.size
     invariant every at in 0..position { is_released(old self, old @tables[at], @tables[at]) }
     invariant every at in position..@tables.size { @tables[at] == old @tables[at] }
     invariant reprieved

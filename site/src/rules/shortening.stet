@@ -59,7 +59,7 @@ pub fn propose(day: Day) -> Proposal? {
     every candidate in candidates(day) { candidate.visit.party.history.was_shortened_last }
   }
 
-  // There's a proposal whenever a visit could make room, unless that would break the rule above.
+  // There's a proposal whenever a visit could make room, unless it's protected and another isn't.
   claim (result is not none) == any table in day.tables {
     would_help(day, table)
       and (not is_protected_at(table) or every other in day.tables {

@@ -37,7 +37,7 @@ pub fn Table.set_visit(edit self, take visit: Visit?) {
 // Returns false, and changes nothing, if the table would no longer suit the party that's at it.
 pub fn Table.refit(edit self, seats: Headcount, features: [Need]) -> Bool {
   claim if result { @seats == seats and @features == features } else { identical(self, old self) }
-  claim @visit == old @visit
+  claim @visit == old @visit and @held_for == old @held_for
 
   var refitted = Table(seats, features)
   if @visit is some(visit) {
