@@ -41,22 +41,50 @@ The brief leaves the rest open, and these are the choices made here.
 
 ## What's proved
 
-These hold for every input, in calls that return. The claims are in site/src/rules/.
+These hold for every input, in calls that return. The claims are in site/src/rules/. Start with those on `Board.apply`, which makes every change that the coordinator asks for.
 
-- **Rules 1, 2 and 3** hold for every proposal, and only the current proposal can be taken up (shortening.stet, day.stet).
-- **Rule 4** holds for every table, however it's changed, and the table also meets its party's access needs (table.stet).
-- If an unprotected, eligible visit could make room for a party that has no table coming, there is a proposal. No other visit that could make room ranks before the chosen one. Finding who has a table coming, and working out the ranks from the priorities, are only tested.
+**Shortening: rules 1, 2 and 3**
+- All three hold for every proposal, and a family is only asked to finish when the current proposal is taken up. It's then given the whole of its goodbyes, and the table is held for the waiting party.
+- Rule 2 goes on holding afterwards. Whatever changes, and as time passes, a family is only saying goodbye while its table is held for a waiting party that can use it. Nobody else can be seated at a held table.
+- There's a proposal just when an eligible visit that isn't about to end could make room for a party with no table coming, and rule 3 allows it. The proposal is among the steps for **Do now**. No other visit that could make room comes before the chosen one by the room's priorities.
+- A visit counts as shortened, once, just when the family was asked to finish or staff stopped it early. One that had all of its time never does.
+
+**Tables: rule 4**
+- No table has more visitors than seats, however it's changed, and it meets its party's access needs.
+- A table that's coming to a party is one that it can use, that's free or due free soon, and that isn't held for another or coming to another.
+- A checked party has no table coming only if there's no way to give it one along with the parties ahead of it that have one. A later arrival is ahead of it only if that one has a table held or a close bus.
+- Seating or finishing one party leaves the other tables and the rest of the queue alone, apart from releasing any table that's no longer needed.
+
+**Carrying minutes: rule 5**
+- Every visit that ends, and every party that's sent home, reaches the register. Closing the day does that for everyone who is still here. A party leaves the board in no other way, unless it's taken off.
+- The family is then owed what it was owed before, plus a usual visit, less the minutes that it had up to when it was due to finish. If it chose to leave, the usual minutes that were on offer count as had. If it had no table, its protection is as it was.
+- Nothing else changes a family's entry, not even opening the next day, unless that family is erased.
+- Whoever is here has their own family's history, after a correction too, and no family is here twice. Their visit and guarantee are longer by what they're owed, up to the room's limit, and those lengths don't change once they sit down.
 - A visit is due to end early only for a notice, the last bus or closing time, and no time is planned for after the family has to leave.
-- **Rule 5, step by step.** Unless a family chooses to leave, it ends a visit owed what it was owed before, plus a usual visit, less the minutes that it had. That's what goes in the register, a party arrives with what the register says, and its visit and guarantee are longer by that much, up to the room's limit. Joining those steps up across days, corrections and closing is only tested.
+
+**Refusals**
+- A refused change leaves the board as it was. Arriving, sitting down, taking up a proposal, leaving and closing the day are refused only for the reasons that the claims list.
+
+### Where the proofs stop
+
+- They know a family by the key that's made from its name. That two spellings get the same key, and that a new family starts with nothing owed, are only tested.
+- They're about a board that began as a new one. Undo, a backup and the browser's storage put a whole board in place, which is only tested. A file that's edited by hand can say anything about what's owed.
+- They take the time and the coordinator's entries as given. That each button makes the right change is only tested.
+
+## What's checked as it runs
+
+A saved board or a backup isn't read if it overfills a table or doesn't meet its party's needs, has a notice that's inside the guarantee or that shortens nothing, gives one ticket to two parties, or has anyone on a closed day.
 
 ## What's only tested
 
-- Matching parties to tables, against a search of every arrangement in small rooms.
-- The queue's order, held tables, expected times, the reasons given, the slips and the record. Generated days check that following the advice gives the times that were forecast.
+- Which of several suitable tables a party gets, and which waiting party a visit is shortened for.
+- The rest of the queue's order, and when a bus counts as close.
+- When a correction, or a change to the tables or the rules, is accepted.
+- Expected times, the reasons given, the slips and the record. Generated days check that following the advice gives the times that were forecast, and that the saved board reads back the same.
 - All that the page shows, and its forms, saving, backups, Undo and use from two windows. Printing isn't tested.
 
 ## The code
 
-site/src/rules/ has the rules, with no state or views. site/src/desk.stet has the state, and site/src/views/ has the screens. saved/ records the layout of what's kept in the browser.
+site/src/rules/ has the rules, with no state or views, and promises.stet there defines the terms in the board's claims. site/src/desk.stet has the state, and site/src/views/ has the screens. saved/ records the layout of what's kept in the browser, and proofs/ keeps the proofs that took long to find.
 
 The page uses Stet's look, icons, dialog, toasts, tabs, tooltips, combobox, uploads, data_table, sortable and undo. It leaves out sortable's board for moving parties, since the rules set the queue's order and dragging would suggest otherwise. It leaves out MultiSelect, since three access needs are quicker to tick, and menus, since each way of leaving needs its consequence written beside it.
