@@ -157,3 +157,14 @@ test "minutes are carried through several days, until all of them are made up" {
 
   expect owed == [25, 85, 55, 25, 0]
 }
+
+test "a family keeps its protection if the day is closed just as it sits down" {
+  var board = board_after_a_shortening()
+  board.apply(:close_day)
+  board.apply(:open_day(next_saturday, one, 16 * 60))
+  board.welcome("Ames")
+  board.follow_advice(one)
+  board.apply(:close_day)
+  expect board.register.history_of("Ames")
+    == History { owed: 85, times_shortened: 1, was_shortened_last: true }
+}
