@@ -110,9 +110,12 @@ pub fn Visit.end(self, now: Minute, policy: Policy, if_early: EarlyEnding) -> Ou
 
   // A visit counts as shortened, and counts once, just when the family was asked or made to go.
   claim (result.ending is :shortened | :stopped) == was_told_to_go
-  claim result.history.was_shortened_last == was_told_to_go
   claim result.history.times_shortened
     == before.times_shortened + if was_told_to_go { 1 } else { 0 }
+
+  // It's then protected, and stays so until it has had a visit, which is at least ten minutes.
+  claim result.history.was_shortened_last
+    == (was_told_to_go or (before.was_shortened_last and result.ended - @started < 10))
 
   // A family that had all of its time is never marked, and one that didn't is never told that it
   // did.
