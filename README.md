@@ -35,7 +35,7 @@ The brief leaves the rest open, and these are the choices made here.
 - The queue is in order of arrival, after parties that a table is held for and those whose last bus is close. An earlier party may wait for a table that's due free soon, if that gets a later one a table too.
 - Minutes are owed when a visit is shortened, stopped by staff, or cut by the bus or closing time. A party that gets no table is owed a whole visit. One that chooses to leave gives up the usual minutes that were on offer. Time after a visit was due to end isn't counted against the family.
 - Owed minutes lengthen both the next visit and its guarantee, up to a limit for each visit. The rest stays owed.
-- Only being asked to finish, or being stopped by staff, counts as shortened. Going home without a visit doesn't use up that protection.
+- Only being asked to finish, or being stopped by staff, counts as shortened. Going home without a visit, or with less than 10 minutes at a table, doesn't use up that protection.
 - A family is known by its name, ignoring capitals. A day can't run past midnight.
 - Expected times suppose that nobody else arrives, that a check takes 10 minutes, and that the board's advice is followed.
 
@@ -57,7 +57,7 @@ These hold for every input, in calls that return. The claims are in site/src/rul
 
 **Carrying minutes: rule 5**
 - Every visit that ends, and every party that's sent home, reaches the register. Closing the day does that for everyone who is still here. A party leaves the board in no other way, unless it's taken off.
-- The family is then owed what it was owed before, plus a usual visit, less the minutes that it had up to when it was due to finish. If it chose to leave, the usual minutes that were on offer count as had. If it had no table, its protection is as it was.
+- The family is then owed what it was owed before, plus a usual visit, less the minutes that it had up to when it was due to finish. If it chose to leave, the usual minutes that were on offer count as had. If it had less than 10 minutes and wasn't told to go, its protection is as it was.
 - Nothing else changes a family's entry, not even opening the next day, unless that family is erased.
 - Whoever is here has their own family's history, after a correction too, and no family is here twice. Their visit and guarantee are longer by what they're owed, up to the room's limit, and those lengths don't change once they sit down.
 - A visit is due to end early only for a notice, the last bus or closing time, and no time is planned for after the family has to leave.

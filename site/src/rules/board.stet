@@ -6,6 +6,7 @@ import unicode
 import ./advice { Step }
 import ./clock { Minute, span }
 import ./day { Day }
+import ./history { shortest_visit }
 import ./line_up { Place }
 import ./party { Details, Headcount, Need, Party }
 import ./policy { Policy }
@@ -352,7 +353,7 @@ fn Board.close_day(edit self) {
 
 fn Board.open_day(edit self, date: Date, now: Minute, closes: Minute) {
   if @is_open { fail Refusal.out_of_date }
-  if now + day.shortest_visit > closes { fail Refusal.too_late }
+  if now + shortest_visit > closes { fail Refusal.too_late }
   @day = Day(now, Policy { ..@day.policy, closes }, @day.tables)
   (@date, @is_open) = (date, true)
   @note_of_room("The day was opened. {wording.policy(@day.policy)}")

@@ -1,16 +1,13 @@
 // One visiting day: who is waiting, who is at each table, and who has gone home.
 import json { Json }
 import ./clock { Minute }
-import ./history { History }
+import ./history { History, shortest_visit }
 import ./party { Details, Headcount, Need, Party }
 import ./policy { Policy }
 import ./refusal { Refusal }
 import ./shortening { Proposal }
 import ./table { Table }
 import ./visit { EarlyEnding, Notice, Outcome, Visit }
-
-// Nobody is seated, and so nobody's visit is shortened, for fewer minutes than this.
-pub const shortest_visit = 10
 
 pub type Day {
   pub readonly now: Minute,

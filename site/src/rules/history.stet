@@ -1,5 +1,9 @@
 // What a family takes from one visit to the next.
 
+// Fewer minutes than this aren't a visit. Nobody is seated for them, so nobody's visit is shortened
+// for them, and they don't use up a family's protection.
+pub const shortest_visit = 10
+
 pub table Ending | label: Str {
   full           | "Full visit"
   shortened      | "Shortened"
@@ -16,26 +20,24 @@ pub fn Ending.is_shortening(self) -> Bool { self is :shortened | :stopped }
 pub data History { owed: Size = 0, times_shortened: Size = 0, was_shortened_last: Bool = false }
 
 // Returns the history after a visit that should have lasted `usual` minutes, plus any that were
-// being made up, and of which `counted` minutes count as given.
-pub fn History.after(self, ending: Ending, usual: Size, counted: Size) -> History {
-  require counted <= usual + @owed
+// being made up. The family had `had` minutes, and chose to go without `given_up`.
+pub fn History.after(self, ending: Ending, usual: Size, had: Size, given_up: Size = 0) -> History {
+  require had + given_up <= usual + @owed
 
   // No minute is lost from the account, and none is invented.
-  claim result.owed + counted == @owed + usual
+  claim result.owed + had + given_up == @owed + usual
   claim if ending is :shortened | :stopped {
     result.was_shortened_last and result.times_shortened == @times_shortened + 1
   } else {
-    result.times_shortened == @times_shortened
+    // Going home without a visit doesn't use up a family's protection.
+    result.was_shortened_last == (@was_shortened_last and had < 10)
+      and result.times_shortened == @times_shortened
   }
 
-  // Going home without a visit doesn't use up a family's protection.
-  claim if ending == :missed { result.was_shortened_last == @was_shortened_last }
-  claim if ending is :full | :bus | :closing | :own_choice { not result.was_shortened_last }
-
   History {
-    owed: @owed + usual - counted,
+    owed: @owed + usual - had - given_up,
     times_shortened: @times_shortened + if ending.is_shortening() { 1 } else { 0 },
-    was_shortened_last: ending.is_shortening() or (ending == :missed and @was_shortened_last),
+    was_shortened_last: ending.is_shortening() or (@was_shortened_last and had < shortest_visit),
   }
 }
 

@@ -146,8 +146,8 @@ pub fn Visit.end(self, now: Minute, policy: Policy, if_early: EarlyEnding) -> Ou
   had = ended - @started
 
   // A family that chooses to leave gives up what was on offer of its usual visit.
-  counted = if ending == :own_choice { max(had, min(due - @started, @usual)) } else { had }
-  history = @party.history.after(ending, @usual, counted)
+  given_up = if ending == :own_choice { max(min(due - @started, @usual) - had, 0) } else { 0 }
+  history = @party.history.after(ending, @usual, had, given_up: given_up)
   Outcome { party: @party, table: none, started: @started, ended, ending, history }
 }
 
