@@ -168,3 +168,21 @@ test "a family keeps its protection if the day is closed just as it sits down" {
   expect board.register.history_of("Ames")
     == History { owed: 85, times_shortened: 1, was_shortened_last: true }
 }
+
+test "a corrected time ends a visit now, and not before the minutes that it has had" {
+  late_news: List<Change> = [
+    :set_policy(Policy { closes: 4 * 60 }),
+    :amend(1, Details { name: "Ames", size: 2, last_bus: one + 56 }),
+  ]
+
+  for change in late_news {
+    var board = open_board()
+    board.welcome("Ames")
+    board.follow_advice(one)
+    board.advance(one + 55)
+    board.apply(change)
+    board.follow_advice(one + 58)
+    expect board.day.outcomes.map(outcome => outcome.minutes()) == [55]
+    expect board.register.history_of("Ames").owed == 5
+  }
+}
