@@ -12,7 +12,8 @@ import ./party { Details, Headcount, Need, Party }
 import ./policy { Policy }
 import ./promises {
   asks_only_as_proposed, carries_history, has_no_other, is_owed_a_visit, is_seated, is_settled,
-  is_waiting, keeps_the_rest, may_arrive, only_passes_time, settles_leavers, spares_the_rest,
+  is_waiting, keeps_the_rest, keeps_time_had, may_arrive, only_passes_time, settles_leavers,
+  spares_the_rest,
 }
 import ./refusal { Refusal }
 import ./register { Register, key }
@@ -130,6 +131,9 @@ pub fn Board.apply(edit self, change: Change) {
 
   // Nobody drops off the board in any other way, and no visit's terms change once it has begun.
   claim if succeeds { keeps_the_rest(old @day, change, @day) }
+
+  // No change moves the end of a visit into the past.
+  claim if succeeds { keeps_time_had(old @day, @day) }
 
   // A party that arrives or is corrected has its own family's history, and sits down with it.
   claim if succeeds and old @adds_up() { carries_history(old self, change, self) }

@@ -127,6 +127,15 @@ spec fn has_same_terms(a: Visit, b: Visit) -> Bool {
       == (b.started, b.usual, b.guaranteed, b.made_up)
 }
 
+// Every minute that a seated family has had so far still counts as had.
+pub spec fn keeps_time_had(before: Day, after: Day) -> Bool {
+  every position, table in before.tables {
+    if table.visit is some(seated) and after.tables.get(position)?.visit is some(still) {
+      still.due(after.policy) >= min(before.now, seated.due(before.policy))
+    }
+  }
+}
+
 pub spec fn carries_history(before: Board, change: Change, after: Board) -> Bool {
   match change {
     :arrive(details) =>
