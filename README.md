@@ -33,7 +33,7 @@ The brief leaves the rest open, and these are the choices made here.
 - A visit is shortened only for a party that has no table free or due free soon. The table is held for that party. If it stops needing the table during the goodbyes, the family may stay.
 - The room's priorities are compared in order. A full tie goes against the later arrival.
 - The queue is in order of arrival, after parties that a table is held for and those whose last bus is close. An earlier party may wait for a table that's due free soon, if that gets a later one a table too.
-- Minutes are owed when a visit is shortened, stopped by staff, or cut by the bus or closing time. A party that gets no table is owed a whole visit. One that chooses to leave gives up the usual minutes that were on offer. Time after a visit was due to end isn't counted against the family.
+- Minutes are owed when a visit is shortened, stopped by staff, or cut by the bus or closing time. A party that gets no table is owed a whole visit. One that chooses to leave gives up the usual minutes that were on offer. Time after a visit was due to end isn't counted against the family. An earlier bus or closing time that's entered late ends a visit then, and the minutes so far count as had.
 - Owed minutes lengthen both the next visit and its guarantee, up to a limit for each visit. The rest stays owed.
 - Only being asked to finish, or being stopped by staff, counts as shortened. Going home without a visit, or with less than 10 minutes at a table, doesn't use up that protection.
 - A family is known by its name, ignoring capitals. A day can't run past midnight.
@@ -60,7 +60,7 @@ These hold for every input, in calls that return. The claims are in site/src/rul
 - The family is then owed what it was owed before, plus a usual visit, less the minutes that it had up to when it was due to finish. If it chose to leave, the usual minutes that were on offer count as had. If it had less than 10 minutes and wasn't told to go, its protection is as it was.
 - Nothing else changes a family's entry, not even opening the next day, unless that family is erased.
 - Whoever is here has their own family's history, after a correction too, and no family is here twice. Their visit and guarantee are longer by what they're owed, up to the room's limit, and those lengths don't change once they sit down.
-- A visit is due to end early only for a notice, the last bus or closing time, and no time is planned for after the family has to leave.
+- A visit is due to end early only for a notice, the last bus or closing time, and no time is planned for after the family has to leave. No change moves its end into the past.
 
 **Refusals**
 - A refused change leaves the board as it was. Arriving, sitting down, taking up a proposal, leaving and closing the day are refused only for the reasons that the claims list.
@@ -73,7 +73,7 @@ These hold for every input, in calls that return. The claims are in site/src/rul
 
 ## What's checked as it runs
 
-A saved board or a backup isn't read if it overfills a table or doesn't meet its party's needs, has a notice that's inside the guarantee or that shortens nothing, gives one ticket to two parties, or has anyone on a closed day.
+A saved board or a backup isn't read if it overfills a table or doesn't meet its party's needs, has a notice that's inside the guarantee or that shortens nothing, counts time that hasn't passed, gives one ticket to two parties, or has anyone on a closed day.
 
 ## What's only tested
 

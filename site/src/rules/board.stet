@@ -169,6 +169,7 @@ pub fn Board.apply(edit self, change: Change) {
   // The change has kept these by itself, so it's only left to show that a release does.
   prove spares_the_rest(old self, change, self) and if old @adds_up() { @adds_up() }
   prove keeps_the_rest(old @day, change, @day) and asks_only_as_proposed(old @day, change, @day)
+  prove keeps_time_had(old @day, @day)
   prove if change is :shorten(proposal) { day.is_needed(@day, @day.tables[proposal.table]) }
   @release_tables()
 }
@@ -247,6 +248,7 @@ fn Board.shorten(edit self, proposal: Proposal) {
   claim succeeds == (shortening.propose(old @day) == proposal)
   claim if succeeds {
     keeps_the_rest(old @day, :shorten(proposal), @day)
+      and keeps_time_had(old @day, @day)
       and asks_only_as_proposed(old @day, :shorten(proposal), @day)
       and day.is_needed(@day, @day.tables[proposal.table])
   }

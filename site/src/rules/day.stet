@@ -31,6 +31,10 @@ pub type Day {
         and every other in 0..position { @tables[other].visit?.party.ticket != visit.party.ticket }
     }
   }
+  // No time is counted as had before it has passed.
+  claim every table in @tables {
+    if table.visit is some(visit) { visit.had_until <= @now }
+  }
 
 pub Day is Json
 
@@ -145,8 +149,8 @@ pub fn Day.amend(edit self, ticket: Int, take details: Details, history: History
     if succeeds and table.visit is some(visit) and visit.party.ticket == ticket {
       only_changes_at(position, old @tables, @tables)
         and @tables[position].held_for == table.held_for
-        and @tables[position].visit
-          == visit.with_details(Details { ..details, name: visit.party.details.name })
+        and @tables[position].visit == visit.as_of(@now, @policy)
+          .with_details(Details { ..details, name: visit.party.details.name })
     } else {
       @tables[position] == table
     }
@@ -159,7 +163,8 @@ pub fn Day.amend(edit self, ticket: Int, take details: Details, history: History
   if is_new_bus and details.last_bus is some(bus) and bus <= @now { fail Refusal.bus_too_soon }
 
   if @table_of(ticket) is some(position) and @tables[position].visit is some(visit) {
-    amended = visit.with_details(Details { ..details, name: visit.party.details.name })
+    amended =
+      visit.as_of(@now, @policy).with_details(Details { ..details, name: visit.party.details.name })
     if not @tables[position].suits(amended.party.details) { fail Refusal.table_unsuitable }
     @tables[position].set_visit(amended)
   } else {
@@ -326,7 +331,21 @@ pub fn Day.remove(edit self, ticket: Int) -> Party {
   @waiting.remove(@place_of(ticket))
 }
 
-pub fn Day.set_policy(edit self, take policy: Policy) { @policy = policy }
+pub fn Day.set_policy(edit self, take policy: Policy) {
+  claim identical(self, Day { ..old self, policy, tables: @tables })
+  claim @tables.size == old @tables.size
+  claim every position, table in old @tables { is_as_of(old self, table, @tables[position]) }
+
+  for position in 0..@tables.size {
+    invariant every at in 0..position { is_as_of(old self, old @tables[at], @tables[at]) }
+    invariant every at in position..@tables.size { @tables[at] == old @tables[at] }
+
+    visit = @tables[position].visit else continue
+    @tables[position].set_visit(visit.as_of(@now, @policy))
+  }
+
+  @policy = policy
+}
 
 pub fn Day.add_table(edit self) { @tables.push(Table(4)) }
 
@@ -355,6 +374,15 @@ pub spec fn only_changes_at(position: Int, before: [Table], after: [Table]) -> B
       and after[at].features == table.features
       and (at == position or after[at] == table)
   }
+}
+
+spec fn is_as_of(day: Day, before: Table, after: Table) -> Bool {
+  (after.seats, after.features, after.held_for) == (before.seats, before.features, before.held_for)
+    and if before.visit is some(visit) {
+      after.visit == visit.as_of(day.now, day.policy)
+    } else {
+      after.visit is none
+    }
 }
 
 // The party can use the table, which is free and isn't held for another.

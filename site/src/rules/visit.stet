@@ -20,6 +20,8 @@ pub type Visit {
   pub readonly guaranteed: VisitLength,
   pub readonly made_up: Allowance,
   pub readonly notice: Notice? = none,
+  // The visit had lasted until then when its details or the room's rules were last changed.
+  pub readonly had_until: Minute = 0,
 }
   claim @made_up <= @party.history.owed
   // Nobody is ever asked to finish before their guaranteed minutes are up.
@@ -44,6 +46,7 @@ pub type EarlyEnding = Ending where it is :own_choice | :stopped | :closing
 
 pub fn begin(party: Party, now: Minute, policy: Policy) -> Visit {
   claim result.party == party and result.started == now and result.notice is none
+  claim result.had_until == 0
   claim result.usual == policy.visit
   claim result.full_end() == now + policy.visit + min(party.history.owed, policy.make_up)
   claim result.guarantee_ends() == now + policy.guaranteed + min(party.history.owed, policy.make_up)
@@ -69,6 +72,7 @@ pub fn Visit.with_notice(self, notice: Notice?) -> Visit {
 
   claim result.notice == notice and result.party == @party and result.started == @started
   claim (result.usual, result.guaranteed, result.made_up) == (@usual, @guaranteed, @made_up)
+  claim result.had_until == @had_until
 
   Visit { ..self, notice }
 }
@@ -77,18 +81,28 @@ pub fn Visit.with_details(self, details: Details) -> Visit {
   Visit { ..self, party: Party { ..@party, details } }
 }
 
+// Counts the time so far as had, so that an earlier bus or closing time can't take it back.
+pub fn Visit.as_of(self, now: Minute, policy: Policy) -> Visit {
+  proved require @had_until <= now
+
+  // That doesn't lengthen a visit that was already over.
+  claim result.due(policy) == @due(policy)
+
+  Visit { ..self, had_until: min(now, @due(policy)) }
+}
+
 // Returns when the visit is due to end, whether by its length, a notice, the bus or closing time.
 pub fn Visit.due(self, policy: Policy) -> Int {
   claim @started <= result <= @full_end()
 
   // A family is never kept past the time to leave for its bus, and never sent off without a cause.
-  claim result <= max(@started, @party.leave_by(policy))
+  claim result <= max(max(@started, @had_until), @party.leave_by(policy))
   claim if @notice is some(notice) { result <= notice.given + notice.goodbye }
   claim result == @full_end()
     or result >= @party.leave_by(policy)
     or (@notice is some(notice) and result == notice.given + notice.goodbye)
 
-  var due = min(@full_end(), @party.leave_by(policy))
+  var due = min(@full_end(), max(@party.leave_by(policy), @had_until))
   if @notice is some(notice) { due = min(due, notice.given + notice.goodbye) }
   max(due, @started)
 }
