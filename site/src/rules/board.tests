@@ -186,3 +186,22 @@ test "a corrected time ends a visit now, and not before the minutes that it has 
     expect board.register.history_of("Ames").owed == 5
   }
 }
+
+test "nobody is asked to finish while an empty table is held for a party that's out of time" {
+  var board = open_board()
+  board.apply(:add_table)
+  for (name, minute) in [("Ames", one), ("Bell", one + 6)] {
+    board.welcome(name)
+    board.follow_advice(minute)
+  }
+
+  // Table 1 is cleared for the Coles, who have to sit down by 13:35 because of their bus.
+  board.apply(:arrive(Details { name: "Cole", size: 2, last_bus: one + 60 }))
+  board.apply(:check(3))
+  board.follow_advice(one + 30)
+  board.welcome("Diaz")
+  board.advance(one + 35)
+  board.apply(:finish(1, :own_choice))
+  board.advance(one + 36)
+  expect advice.steps(board.day) == [:send_home(3), :seat(Place { ticket: 4, table: 0 })]
+}
