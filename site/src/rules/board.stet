@@ -141,7 +141,7 @@ pub fn Board.apply(edit self, change: Change) {
   // A family is asked to finish just when a proposal about it is taken up. It's only left saying
   // goodbye while the table is held for a waiting party that can use it.
   claim if succeeds {
-    asks_only_as_proposed(old @day, change, @day) and day.hurries_nobody_in_vain(@day)
+    asks_only_as_proposed(old @day, change, @day) and day.takes_nothing_in_vain(@day)
   }
 
   match change {
@@ -175,7 +175,7 @@ pub fn Board.apply(edit self, change: Change) {
 }
 
 fn Board.release_tables(edit self) {
-  claim day.releases(old @day, @day) and day.hurries_nobody_in_vain(@day)
+  claim day.releases(old @day, @day) and day.takes_nothing_in_vain(@day)
   claim identical(self, Board { ..old self, day: @day, record: @record })
 
   for party in @day.release_tables() {

@@ -240,11 +240,7 @@ pub fn Day.shorten(edit self, proposal: Proposal) {
 // that's saying goodbye at a table that isn't held may stay. Returns those families.
 pub fn Day.release_tables(edit self) -> List<Party> {
   claim releases(old self, self)
-
-  // No table is kept, and no family is hurried out, for a party that can't use it.
-  claim every table in @tables {
-    if table.held_for is not none or is_saying_goodbye(self, table) { is_needed(self, table) }
-  }
+  claim takes_nothing_in_vain(self)
 
   // The coordinator hears of each family that may stay, and of no other.
   claim result == (old @tables).filter_map(table => family_to_tell(old self, table))
@@ -395,9 +391,10 @@ pub spec fn may_sit(day: Day, ticket: Int, position: Size) -> Bool {
     }
 }
 
-pub spec fn hurries_nobody_in_vain(day: Day) -> Bool {
+// No table is kept, and no family is hurried out, for a party that can't use it.
+pub spec fn takes_nothing_in_vain(day: Day) -> Bool {
   every table in day.tables {
-    if is_saying_goodbye(day, table) { is_needed(day, table) }
+    if table.held_for is not none or is_saying_goodbye(day, table) { is_needed(day, table) }
   }
 }
 
