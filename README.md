@@ -45,7 +45,7 @@ These hold for every input, in calls that return. The claims are in site/src/rul
 
 **Shortening: rules 1, 2 and 3**
 - All three hold for every proposal, and a family is only asked to finish when the current proposal is taken up. It's then given the whole of its goodbyes, and the table is held for the waiting party.
-- Rule 2 goes on holding afterwards. Whatever changes, and as time passes, a family is only saying goodbye while its table is held for a waiting party that can use it. Nobody else can be seated at a held table.
+- Rule 2 goes on holding afterwards. Whatever changes, and as time passes, a family is only saying goodbye while its table is held for a waiting party that can use it. Nobody else can be seated at a held table, and an empty one isn't held for a party that's out of time.
 - There's a proposal just when an eligible visit that isn't about to end could make room for a party with no table coming, and rule 3 allows it. The proposal is among the steps for **Do now**. No other visit that could make room comes before the chosen one by the room's priorities.
 - A visit counts as shortened, once, just when the family was asked to finish or staff stopped it early. One that had all of its time never does.
 

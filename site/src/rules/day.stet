@@ -45,8 +45,20 @@ pub fn Day.new(now: Minute, take policy: Policy, tables: [Table]) -> Day {
   Day { now, policy, tables: tables.map(table => Table(table.seats, features: table.features)) }
 }
 
-// The day's clock never goes back, even if the device's does.
-pub fn Day.advance(edit self, to: Minute) { @now = max(@now, to) }
+// The day's clock never goes back, even if the device's does. A table stops being held once its
+// party is out of time.
+pub fn Day.advance(edit self, to: Minute) {
+  claim identical(self, Day { ..old self, now: max(old @now, to), tables: @tables })
+  claim drops_idle_holds(self, old @tables, @tables)
+
+  @now = max(@now, to)
+  for position in 0..@tables.size {
+    invariant drops_idle_holds(self, (old @tables)[..position], @tables[..position])
+    invariant every at in position..@tables.size { @tables[at] == old @tables[at] }
+
+    if not @is_held_for_a_reason(@tables[position]) { @tables[position].held_for = none }
+  }
+}
 
 pub fn Day.visits(self) -> List<Visit> { @tables.filter_map(table => table.visit) }
 
@@ -407,6 +419,15 @@ pub spec fn is_needed(day: Day, table: Table) -> Bool {
   start = if table.visit is some(visit) { max(day.now, visit.due(day.policy)) } else { day.now }
   any party in day.waiting {
     table.held_for == party.ticket and day.can_use(party, table, start)
+  }
+}
+
+// The tables are as they were, except that only those that are needed are still held.
+pub spec fn drops_idle_holds(day: Day, before: [Table], after: [Table]) -> Bool {
+  after.size == before.size and every at, table in before {
+    (after[at].seats, after[at].features, after[at].visit)
+        == (table.seats, table.features, table.visit)
+      and after[at].held_for == if is_needed(day, table) { table.held_for } else { none }
   }
 }
 

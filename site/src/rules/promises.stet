@@ -192,7 +192,7 @@ pub spec fn asks_only_as_proposed(before: Day, change: Change, after: Day) -> Bo
 // The clock doesn't go back, nobody moves, and no goodbye or hold comes to be for nobody.
 pub spec fn only_passes_time(before: Day, after: Day) -> Bool {
   after.now >= before.now
-    and after.tables == before.tables
+    and (after == before or day.drops_idle_holds(after, before.tables, after.tables))
     and after.waiting == before.waiting
     and after.policy == before.policy
     and if day.takes_nothing_in_vain(before) { day.takes_nothing_in_vain(after) }
