@@ -205,3 +205,28 @@ test "nobody is asked to finish while an empty table is held for a party that's 
   board.advance(one + 36)
   expect advice.steps(board.day) == [:send_home(3), :seat(Place { ticket: 4, table: 0 })]
 }
+
+// The Coles are saying goodbye for the Diazes, with ticket 3. So are the Ameses, who were shortened
+// last week, for the Egans.
+fn board_with_two_goodbyes() -> Board {
+  var board = board_after_a_shortening()
+  board.apply(:close_day)
+  board.apply(:add_table)
+  board.apply(:open_day(next_saturday, one, 16 * 60))
+  for (name, minute) in [("Ames", 0), ("Cole", 20), ("Diaz", 55), ("Egan", 55)] {
+    board.welcome(name)
+    board.follow_advice(one + minute)
+  }
+
+  board
+}
+
+test "when only one of two families has to go after all, the one shortened last time stays" {
+  var board = board_with_two_goodbyes()
+  expect board.day.visits().map(visit => visit.due(board.day.policy)) == [one + 60, one + 60]
+  board.advance(one + 57)
+  board.apply(:remove(3))
+  expect board.day.visits().map(visit => visit.due(board.day.policy)) == [one + 85, one + 60]
+  board.follow_advice(one + 60)
+  expect board.day.visits().map(visit => visit.party.details.name) == ["Ames", "Egan"]
+}
