@@ -12,8 +12,8 @@ import ./party { Details, Headcount, Need, Party }
 import ./policy { Policy }
 import ./promises {
   asks_only_as_proposed, carries_history, has_no_other, is_owed_a_visit, is_seated, is_settled,
-  is_waiting, keeps_the_rest, keeps_time_had, may_arrive, only_passes_time, settles_leavers,
-  spares_the_rest,
+  is_waiting, keeps_the_rest, keeps_time_had, lets_protected_stay_first, may_arrive,
+  only_passes_time, settles_leavers, spares_the_rest,
 }
 import ./refusal { Refusal }
 import ./register { Register, key }
@@ -143,6 +143,9 @@ pub fn Board.apply(edit self, change: Change) {
   claim if succeeds {
     asks_only_as_proposed(old @day, change, @day) and day.takes_nothing_in_vain(@day)
   }
+
+  // Rule 3 also decides who may stay after all.
+  claim if succeeds { lets_protected_stay_first(old @day, @day) }
 
   match change {
     :arrive(details) => @arrive(details)

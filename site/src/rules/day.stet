@@ -422,6 +422,16 @@ pub spec fn is_needed(day: Day, table: Table) -> Bool {
   }
 }
 
+// A family that was shortened last time is saying goodbye at `table`, for a party that could sit at
+// `instead` from `start`.
+pub spec fn could_be_spared(day: Day, table: Table, instead: Table, start: Int) -> Bool {
+  is_saying_goodbye(day, table)
+    and table.visit?.party.history.was_shortened_last == true
+    and any party in day.waiting {
+      table.held_for == party.ticket and day.can_use(party, instead, start)
+    }
+}
+
 // The tables are as they were, except that only those that are needed are still held.
 pub spec fn drops_idle_holds(day: Day, before: [Table], after: [Table]) -> Bool {
   after.size == before.size and every at, table in before {

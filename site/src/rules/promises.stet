@@ -189,6 +189,20 @@ pub spec fn asks_only_as_proposed(before: Day, change: Change, after: Day) -> Bo
   }
 }
 
+// No unprotected family is let off while a protected one is left saying goodbye, for a party that
+// could have had the first one's table when its goodbyes were over.
+pub spec fn lets_protected_stay_first(before: Day, after: Day) -> Bool {
+  every position, table in after.tables {
+    if before.tables.get(position)?.visit?.notice is some(notice)
+        and table.visit is some(let_off)
+        and let_off.notice is none
+        and not let_off.party.history.was_shortened_last {
+      handover = min(notice.given + notice.goodbye, let_off.due(after.policy))
+      every other in after.tables { not day.could_be_spared(after, other, table, handover) }
+    }
+  }
+}
+
 // The clock doesn't go back, nobody moves, and no goodbye or hold comes to be for nobody.
 pub spec fn only_passes_time(before: Day, after: Day) -> Bool {
   after.now >= before.now
