@@ -30,7 +30,7 @@ The brief leaves the rest open, and these are the choices made here.
 
 - **Can use** means that the party has been checked, fits the table, has its access needs met there, and would get at least 10 minutes before closing time or its walk to the last bus.
 - **Eligible** means that rules 1 and 2 allow it, that the family hasn't been asked already, and that its visit would outlast the goodbyes. Rule 3 is kept strictly: while any unprotected visit is eligible, a protected family isn't asked, even if only its table would help. The waiting party then waits longer.
-- A visit is shortened only for a party that has no table free or due free soon. The table is held for that party. If it stops needing the table during the goodbyes, the family may stay.
+- A visit is shortened only for a party that has no table free or due free soon. The table is held for that party. If it stops needing the table during the goodbyes, the family may stay, unless its going would spare a protected family that's saying goodbye too. The protected one then stays.
 - The room's priorities are compared in order. A full tie goes against the later arrival.
 - The queue is in order of arrival, after parties that a table is held for and those whose last bus is close. An earlier party may wait for a table that's due free soon, if that gets a later one a table too.
 - Minutes are owed when a visit is shortened, stopped by staff, or cut by the bus or closing time. A party that gets no table is owed a whole visit. One that chooses to leave gives up the usual minutes that were on offer. Time after a visit was due to end isn't counted against the family. An earlier bus or closing time that's entered late ends a visit then, and the minutes so far count as had.
@@ -46,6 +46,7 @@ These hold for every input, in calls that return. The claims are in site/src/rul
 **Shortening: rules 1, 2 and 3**
 - All three hold for every proposal, and a family is only asked to finish when the current proposal is taken up. It's then given the whole of its goodbyes, and the table is held for the waiting party.
 - Rule 2 goes on holding afterwards. Whatever changes, and as time passes, a family is only saying goodbye while its table is held for a waiting party that can use it. Nobody else can be seated at a held table, and an empty one isn't held for a party that's out of time.
+- No unprotected family is told that it may stay while a protected one is left saying goodbye for a party that could have had its table.
 - There's a proposal just when an eligible visit that isn't about to end could make room for a party with no table coming, and rule 3 allows it. The proposal is among the steps for **Do now**. No other visit that could make room comes before the chosen one by the room's priorities.
 - A visit counts as shortened, once, just when the family was asked to finish or staff stopped it early. One that had all of its time never does.
 
@@ -53,7 +54,7 @@ These hold for every input, in calls that return. The claims are in site/src/rul
 - No table has more visitors than seats, however it's changed, and it meets its party's access needs.
 - A table that's coming to a party is one that it can use, that's free or due free soon, and that isn't held for another or coming to another.
 - A checked party has no table coming only if there's no way to give it one along with the parties ahead of it that have one. A later arrival is ahead of it only if that one has a table held or a close bus.
-- Seating or finishing one party leaves the other tables and the rest of the queue alone, apart from releasing any table that's no longer needed.
+- Seating or finishing one party leaves the other tables and the rest of the queue alone, apart from releasing any table that's no longer needed, or using it to spare a protected family.
 
 **Carrying minutes: rule 5**
 - Every visit that ends, and every party that's sent home, reaches the register. Closing the day does that for everyone who is still here. A party leaves the board in no other way, unless it's taken off.

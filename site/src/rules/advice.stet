@@ -97,5 +97,6 @@ fn follow(edit day: Day, step: Step) {
     :shorten(proposal) => day.shorten(proposal)
   }
 
+  _ = day.spare_protected()
   _ = day.release_tables()
 }

@@ -81,7 +81,7 @@ pub type Board {
 pub Board is Json
 
 pub fn Board.new(date: Date, take policy: Policy, tables: [table.Table]) -> Board {
-  claim result.adds_up()
+  claim result.adds_up() and day.takes_nothing_in_vain(result.day)
 
   Board { date, day: Day(0, policy, tables), register: Register() }
 }
@@ -140,8 +140,9 @@ pub fn Board.apply(edit self, change: Change) {
 
   // A family is asked to finish just when a proposal about it is taken up. It's only left saying
   // goodbye while the table is held for a waiting party that can use it.
-  claim if succeeds {
-    asks_only_as_proposed(old @day, change, @day) and day.takes_nothing_in_vain(@day)
+  claim if succeeds { day.takes_nothing_in_vain(@day) }
+  claim if succeeds and (change is not :shorten(_) or day.takes_nothing_in_vain(old @day)) {
+    asks_only_as_proposed(old @day, change, @day)
   }
 
   // Rule 3 also decides who may stay after all.
@@ -173,8 +174,28 @@ pub fn Board.apply(edit self, change: Change) {
   prove spares_the_rest(old self, change, self) and if old @adds_up() { @adds_up() }
   prove keeps_the_rest(old @day, change, @day) and asks_only_as_proposed(old @day, change, @day)
   prove keeps_time_had(old @day, @day)
-  prove if change is :shorten(proposal) { day.is_needed(@day, @day.tables[proposal.table]) }
+  prove if change is :shorten(_) and day.takes_nothing_in_vain(old @day) {
+    day.takes_nothing_in_vain(@day)
+  }
+
+  prove promises.keeps_notices(old @day, @day)
+  @spare_protected()
+  prove promises.keeps_notices(old @day, @day)
   @release_tables()
+}
+
+fn Board.spare_protected(edit self) {
+  claim identical(self, Board { ..old self, day: @day, record: @record })
+  claim day.passes_holds_on(old @day, @day)
+  claim every table in @day.tables { day.spares_all_it_can(@day, table) }
+  claim if day.takes_nothing_in_vain(old @day) { @day == old @day }
+
+  for position in @day.spare_protected() {
+    (some(asked), some(ticket)) = (@day.tables[position].visit, @day.tables[position].held_for)
+      else panic("a table only takes over a hold during its goodbyes")
+    request = "Still asked to finish, now so that ticket {ticket} can have {table.name(position)}."
+    @note(:shortening, asked.party, "{request} That spares a family that was shortened last time.")
+  }
 }
 
 fn Board.release_tables(edit self) {
@@ -252,8 +273,9 @@ fn Board.shorten(edit self, proposal: Proposal) {
   claim if succeeds {
     keeps_the_rest(old @day, :shorten(proposal), @day)
       and keeps_time_had(old @day, @day)
+      and promises.keeps_notices(old @day, @day)
       and asks_only_as_proposed(old @day, :shorten(proposal), @day)
-      and day.is_needed(@day, @day.tables[proposal.table])
+      and if day.takes_nothing_in_vain(old @day) { day.takes_nothing_in_vain(@day) }
   }
 
   @day.shorten(proposal)

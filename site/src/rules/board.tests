@@ -227,6 +227,25 @@ test "when only one of two families has to go after all, the one shortened last 
   board.advance(one + 57)
   board.apply(:remove(3))
   expect board.day.visits().map(visit => visit.due(board.day.policy)) == [one + 85, one + 60]
+  expect board.record[board.record.size - 2..].map(entry => entry.text) == [
+    "Ticket 2. Still asked to finish, now so that ticket 4 can have table 2. That spares a family that was shortened last time.",
+    "Ticket 1. May stay after all, since the table is no longer needed.",
+  ]
   board.follow_advice(one + 60)
   expect board.day.visits().map(visit => visit.party.details.name) == ["Ames", "Egan"]
+}
+
+test "the forecast knows who will stay once a table is added for one of two waiting parties" {
+  var board = board_with_two_goodbyes()
+  board.apply(:add_table)
+  shortened = advice.forecast(board.day).filter(outcome => outcome.ending == :shortened)
+  expect shortened.map(outcome => outcome.party.details.name) == ["Cole"]
+}
+
+test "a protected family still has to go if the other table wouldn't do" {
+  var board = board_with_two_goodbyes()
+  board.apply(:refit_table(0, 6, []))
+  board.apply(:amend(4, Details { name: "Egan", size: 6 }))
+  board.apply(:remove(3))
+  expect board.day.visits().map(visit => visit.due(board.day.policy)) == [one + 60, one + 80]
 }

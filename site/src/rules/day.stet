@@ -248,6 +248,53 @@ pub fn Day.shorten(edit self, proposal: Proposal) {
   table.held_for = proposal.for_ticket
 }
 
+// Before a family is told that it may stay, its table takes over the hold on that of a protected
+// family that's saying goodbye, if the waiting party can use it. Returns the tables that took one.
+pub fn Day.spare_protected(edit self) -> List<Size> {
+  claim passes_holds_on(old self, self)
+  claim every table in @tables { spares_all_it_can(self, table) }
+  claim if takes_nothing_in_vain(old self) { @tables == old @tables }
+
+  var standing_in = List<Size>()
+  for position in 0..@tables.size {
+    invariant passes_holds_on(old self, self)
+    invariant every at in 0..position { spares_all_it_can(self, @tables[at]) }
+    invariant if takes_nothing_in_vain(old self) { @tables == old @tables }
+
+    spared = @table_to_spare(@tables[position]) else continue
+    @tables[position].held_for = @tables[spared].held_for
+    @tables[spared].held_for = none
+    standing_in.push(position)
+  }
+
+  standing_in
+}
+
+fn Day.table_to_spare(self, instead: Table) -> Size? {
+  claim (result is none) == spares_all_it_can(self, instead)
+  claim if result is some(position) {
+    position < @tables.size
+      and could_stand_in(self, instead)
+      and could_be_spared(self, @tables[position], instead, @free_at(instead))
+  }
+
+  asked = try @visit_ending_at(instead)
+  if shortening.is_protected(asked) or @is_held_for_a_reason(instead) { return none }
+  @tables.find_where(table => {
+    visit = @visit_ending_at(table) else return false
+    party = @held_party(table) else return false
+    shortening.is_protected(visit) and @can_use(party, instead, @free_at(instead))
+  })
+}
+
+// Returns the table's visit, if its family is saying goodbye.
+fn Day.visit_ending_at(self, table: Table) -> Visit? {
+  visit = try table.visit
+  if visit.notice is not none and @now < visit.due(@policy) { visit } else { none }
+}
+
+fn Day.held_party(self, table: Table) -> Party? { @waiting_party(try table.held_for) }
+
 // Stops holding any table whose party has gone, has sat elsewhere or can no longer use it. A family
 // that's saying goodbye at a table that isn't held may stay. Returns those families.
 pub fn Day.release_tables(edit self) -> List<Party> {
@@ -279,8 +326,7 @@ pub fn Day.release_tables(edit self) -> List<Party> {
 fn Day.is_held_for_a_reason(self, table: Table) -> Bool {
   claim result == is_needed(self, table)
 
-  ticket = table.held_for else return false
-  party = @waiting_party(ticket) else return false
+  party = @held_party(table) else return false
   @can_use(party, table, @free_at(table))
 }
 
@@ -420,6 +466,36 @@ pub spec fn is_needed(day: Day, table: Table) -> Bool {
   any party in day.waiting {
     table.held_for == party.ticket and day.can_use(party, table, start)
   }
+}
+
+// An unprotected family is saying goodbye here, though its table is no longer needed.
+spec fn could_stand_in(day: Day, table: Table) -> Bool {
+  is_saying_goodbye(day, table)
+    and table.visit?.party.history.was_shortened_last == false
+    and not is_needed(day, table)
+}
+
+pub spec fn spares_all_it_can(day: Day, table: Table) -> Bool {
+  not could_stand_in(day, table)
+    or every other in day.tables { not could_be_spared(day, other, table, day.free_at(table)) }
+}
+
+// Only holds have changed. One that was needed stays where it was, unless it moves from a protected
+// family's table to another that its party can use.
+pub spec fn passes_holds_on(before: Day, after: Day) -> Bool {
+  identical(after, Day { ..before, tables: after.tables })
+    and after.tables.size == before.tables.size
+    and every at, table in before.tables {
+      later = after.tables[at]
+      (later.seats, later.features, later.visit) == (table.seats, table.features, table.visit)
+        and if is_needed(before, table) and later.held_for != table.held_for {
+          table.visit?.party.history.was_shortened_last == true and any other in after.tables {
+            other.held_for == table.held_for
+              and is_needed(after, other)
+              and other.visit?.party.history.was_shortened_last == false
+          }
+        }
+    }
 }
 
 // A family that was shortened last time is saying goodbye at `table`, for a party that could sit at

@@ -203,6 +203,15 @@ pub spec fn lets_protected_stay_first(before: Day, after: Day) -> Bool {
   }
 }
 
+// Every family that had been asked to finish, and is still at its table, has the same notice.
+pub spec fn keeps_notices(before: Day, after: Day) -> Bool {
+  every position, table in after.tables {
+    if before.tables.get(position)?.visit?.notice is some(notice) and table.visit is some(still) {
+      still.notice == notice
+    }
+  }
+}
+
 // The clock doesn't go back, nobody moves, and no goodbye or hold comes to be for nobody.
 pub spec fn only_passes_time(before: Day, after: Day) -> Bool {
   after.now >= before.now
