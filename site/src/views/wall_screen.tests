@@ -1,4 +1,5 @@
-import test_tabs { css, open_tab }
+import test_tabs { css, open_tab, wait }
+import ./driver { add_party, open_own_room }
 
 with test_tabs
 
@@ -16,4 +17,18 @@ test "the wall follows the desk's window, soonest first, and names nobody" {
   coordinator.click("Finish Rahman")
   expect wall.texts(css(".ready .ticket")) == ["10"]
   expect coordinator.screen().contains("Nguyen") and not wall.screen().contains("Nguyen")
+}
+
+test "a party is called to its empty table, and not to one that's still to be cleared" {
+  tab = open_own_room()
+  add_party(tab, "Ames")
+  tab.click("Check Ames")
+  tab.click("Seat Ames at table 2")
+  wait(61m)
+  add_party(tab, "Bell")
+  tab.click("Check Bell")
+  expect tab.texts(css(".step button")) == ["Finish Ames", "Seat Bell at table 7"]
+  queued = tab.texts(css(".expected"))
+  tab.click("Wall screen")
+  expect tab.texts(css(".call")) == ["2 Ready now Table 7"] and queued == ["Table 7, now"]
 }
