@@ -1,5 +1,6 @@
 import ./fixtures { join, one, room, shortened_last }
 import ./history { History }
+import ./line_up { Place }
 import ./shortening
 import ./table { Table }
 
@@ -71,4 +72,38 @@ test "a family that won't get a table is told so plainly" {
     "We're sorry that you had no visit today.",
     "You're owed 1 h. Up to 30 min will be added to each visit until it's all made up.",
   ]
+}
+
+type Few = Int where 1 <= it <= 4
+
+// A table's visit may be under way, nearly over, just over or long over.
+data Setting { seats: Few, began: Few? }
+
+test "a party is told that a table is ready just when Do now seats it there" (
+  settings: [Setting; 4],
+  sizes: [Few; 4],
+) {
+  var day = room(settings.map(setting => Table(setting.seats)))
+  for step, minute in [0, 5, 10, 30] {
+    day.advance(one + minute)
+    for position, setting in settings {
+      if setting.began == 4 - step { day.seat(join(edit day, size: 1), position) }
+    }
+  }
+
+  day.advance(one + 65)
+  for size in sizes { join(edit day, size: size) }
+  steps = advice.steps(day)
+
+  // The wall and the queue show the forecast's table, as the slip does.
+  for outcome in advice.forecast(day) {
+    for position in 0..settings.size {
+      is_called = steps.has(:seat(Place { ticket: outcome.party.ticket, table: position }))
+      is_told = write(day, outcome).headline == "Table {position + 1} is ready for you."
+      expect is_told == is_called
+      if is_called {
+        expect outcome.table == position and outcome.started == day.now
+      }
+    }
+  }
 }
