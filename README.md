@@ -37,7 +37,7 @@ The brief leaves the rest open, and these are the choices made here.
 - Owed minutes lengthen both the next visit and its guarantee, up to a limit for each visit. The rest stays owed.
 - Only being asked to finish, or being stopped by staff, counts as shortened. Going home without a visit, or with less than 10 minutes at a table, doesn't use up that protection.
 - A family is known by its name, ignoring capitals. A day can't run past midnight.
-- Expected times suppose that nobody else arrives, that a check takes 10 minutes, and that the board's advice is followed.
+- Expected times suppose that nobody else arrives, that a check takes 10 minutes, that those who are being called sit down first, and that the board's advice is followed.
 
 ## What's proved
 
@@ -81,7 +81,7 @@ A saved board or a backup isn't read if it overfills a table or doesn't meet its
 - Which of several suitable tables a party gets, and which waiting party a visit is shortened for.
 - The rest of the queue's order, and when a bus counts as close.
 - When a correction, or a change to the tables or the rules, is accepted.
-- Expected times, the reasons given, the slips and the record. Generated days check that following the advice gives the times that were forecast, and that the saved board reads back the same.
+- Expected times, the reasons given, the slips and the record. Generated days check that following the advice gives the times that were forecast, that a party is told of just the table that **Do now** calls it to, and that the saved board reads back the same.
 - All that the page shows, and its forms, saving, backups, Undo and use from two windows. Printing isn't tested.
 
 ## The code

@@ -81,6 +81,12 @@ pub fn forecast(day: Day) -> List<Outcome> {
 }
 
 fn play_out(edit day: Day) {
+  // Those who are being called go to the tables that they're called to, even if another that's
+  // about to be cleared would fit them better.
+  for step in steps(day) {
+    if step is :seat(_) { follow(edit day, step) }
+  }
+
   loop {
     while steps(day).first() is some(step) { follow(edit day, step) }
     if day.present().is_empty() or day.now == last_minute { return }

@@ -151,6 +151,10 @@ test "following the advice gives everyone the times that were forecast" (events:
   forecast = advice.forecast(room.day)
   expect forecast.size == room.day.outcomes.size + room.day.present().size
 
+  for step in advice.steps(room.day) {
+    if step is :seat(place) { room.apply(:seat(place)) }
+  }
+
   follow_advice(edit room)
   while not room.day.present().is_empty() {
     room.advance(room.day.now + 1)
