@@ -67,3 +67,16 @@ test "a party that no table suits is warned of, and isn't promised one" {
   add_party(tab, "Ames", size: 7)
   expect tab.texts(css(".arrived .expected")).last() == "No table expected today"
 }
+
+test "correcting a name from the suggestions keeps today's party as it was entered" {
+  tab = open_tab("/")
+  add_party(tab, "Whitlok", size: 5, journey: 200)
+  tab.click("Whitlok")
+  tab.click("Change details")
+  tab.type("Family name", "whit")
+  tab.click(role(:option, "Whitlock"))
+  tab.click("Save")
+  tab.click("Close")
+  expect tab.texts(css(".arrived li:last-child .tag"))
+    == ["5 people", "3 h 20 min journey", "Shortened last time", "Owed 25 min"]
+}
