@@ -80,3 +80,27 @@ test "correcting a name from the suggestions keeps today's party as it was enter
   expect tab.texts(css(".arrived li:last-child .tag"))
     == ["5 people", "3 h 20 min journey", "Shortened last time", "Owed 25 min"]
 }
+
+// Last time, Begum's party was 3 with a quiet corner, and Whitlock's was 2 with step-free access.
+test "a suggestion fills in just what wasn't entered, even after a wrong choice" (
+  is_size_entered: Bool,
+  is_journey_entered: Bool,
+  is_need_entered: Bool,
+  is_wrong_at_first: Bool,
+) {
+  tab = open_tab("/")
+  tab.click("New arrival")
+  if is_size_entered { tab.type("People", "3") }
+  if is_journey_entered { tab.type("Journey, in minutes", "200") }
+  if is_need_entered { tab.click("Hearing loop") }
+  names: List<Text> = if is_wrong_at_first { ["Begum", "Whitlock"] } else { ["Whitlock"] }
+  for name in names {
+    tab.type("Family name", name[..3])
+    tab.click(role(:option, name))
+  }
+
+  expect tab.value("People") == if is_size_entered { "3" } else { "2" }
+  expect tab.value("Journey, in minutes") == if is_journey_entered { "200" } else { "50" }
+  expect ["Step-free", "Hearing loop", "Quiet corner"].map(need => tab.is_checked(need))
+    == [not is_need_entered, is_need_entered, false]
+}
