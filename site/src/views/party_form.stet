@@ -20,6 +20,11 @@ pub view PartyForm(party: Party? = none, on.close) {
   var last_bus: TimeOfDay? = party?.details.last_bus.map(time_of)
   var problem: Text? = none
 
+  // What the coordinator has entered is about today, so last time's details never replace it.
+  var is_size_entered = party is not none
+  var is_journey_entered = party is not none
+  var are_needs_entered = party is not none
+
   live known = desk.board.register.families.get(register.key(@name))
   live is_seated = party is some(it) and desk.day.table_of(it.ticket) is not none
   live has_table = desk.day.tables.any(table => table.suits(Details {
@@ -32,7 +37,9 @@ pub view PartyForm(party: Party? = none, on.close) {
   fn fill_in(known_name: Str) {
     @name = known_name
     family = desk.board.register.families.get(register.key(known_name)) else return
-    (@size, @journey, @needs) = (family.details.size, family.details.journey, family.details.needs)
+    if not @is_size_entered { @size = family.details.size }
+    if not @is_journey_entered { @journey = family.details.journey }
+    if not @are_needs_entered { @needs = family.details.needs }
   }
 
   fn submit() {
@@ -88,11 +95,21 @@ pub view PartyForm(party: Party? = none, on.close) {
         }
       </div>
       <div class="field-row">
-        <label>"People" <input inputmode="numeric" value={edit @size}/></label>
-        <label>"Journey, in minutes" <input inputmode="numeric" value={edit @journey}/></label>
+        <label>
+          "People"
+          <input inputmode="numeric" value={edit @size} on.input={@is_size_entered = true}/>
+        </label>
+        <label>
+          "Journey, in minutes"
+          <input inputmode="numeric" value={edit @journey} on.input={@is_journey_entered = true}/>
+        </label>
         <label>"Last bus, if any" <input type="time" value={edit @last_bus}/></label>
       </div>
-      <NeedChoices legend="Access needs" needs={@needs} on.change={@needs = value}/>
+      <NeedChoices
+        legend="Access needs"
+        needs={@needs}
+        on.change={(@needs, @are_needs_entered) = (value, true)}
+      />
       if not @has_table {
         <p class="alert warning">"No table in the room suits this party."</p>
       }

@@ -82,12 +82,11 @@ test "correcting a name from the suggestions keeps today's party as it was enter
 }
 
 // Last time, Begum's party was 3 with a quiet corner, and Whitlock's was 2 with step-free access.
-test "a suggestion fills in just what wasn't entered, even after a wrong choice" (
-  is_size_entered: Bool,
-  is_journey_entered: Bool,
-  is_need_entered: Bool,
-  is_wrong_at_first: Bool,
-) {
+test "a suggestion fills in just what wasn't entered, even after a wrong choice" {
+  is_size_entered = each(false, true)
+  is_journey_entered = each(false, true)
+  is_need_entered = each(false, true)
+  is_wrong_at_first = each(false, true)
   tab = open_tab("/")
   tab.click("New arrival")
   if is_size_entered { tab.type("People", "3") }
