@@ -97,3 +97,13 @@ test "a slip says how many are ahead, and how many tables would do" {
   expect tab.texts(css(".slip p"))[..2]
     == ["You have 3 parties ahead of you.", "6 of our 8 tables have room for 3."]
 }
+
+test "a printed slip has no other family on it" {
+  tab = open_tab("/")
+  tab.resize(800, 1100)
+  tab.click("Mistry")
+  expect tab.is_visible("Begum")
+  tab.set_printing(true)
+  expect tab.is_visible("We expect to seat you at about 14:21, at table 4.")
+  expect not tab.is_visible("Begum")
+}
