@@ -1,4 +1,4 @@
-import test_tabs { css, open_tab }
+import test_tabs { BrowserTab, css, open_tab }
 
 with test_tabs
 
@@ -106,4 +106,26 @@ test "a printed slip has no other family on it" {
   tab.set_printing(true)
   expect tab.is_visible("We expect to seat you at about 14:21, at table 4.")
   expect not tab.is_visible("Begum")
+}
+
+test "whatever else is on the screen, all that's printed is the ticket, the name and the slip" {
+  tab = open_tab("/")
+  tab.resize(800, 1100)
+
+  // This leaves a notice about Santos on the screen.
+  tab.click("Gallagher")
+  tab.click("They gave up waiting")
+  for name in ["Mistry", "Price", "Llewellyn"] { expect_only_the_slip_is_printed(tab, name) }
+  tab.click("Close the day")
+  tab.click("Close it")
+  expect_only_the_slip_is_printed(tab, "Rahman")
+}
+
+fn expect_only_the_slip_is_printed(tab: BrowserTab, name: Str) {
+  tab.click(name)
+  for_the_family = tab.texts(css(".title .ticket, .title h2, .slip > *"))
+  tab.set_printing(true)
+  expect tab.texts(css("body :not(:has(*))")).filter(it => not it.is_blank()) == for_the_family
+  tab.set_printing(false)
+  tab.click("Close")
 }
