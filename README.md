@@ -82,7 +82,7 @@ A saved board or a backup isn't read if it overfills a table or doesn't meet its
 - The rest of the queue's order, and when a bus counts as close.
 - When a correction, or a change to the tables or the rules, is accepted.
 - Expected times, the reasons given, the slips and the record. Generated days check that following the advice gives the times that were forecast, that a party is told of just the table that **Do now** calls it to, and that the saved board reads back the same.
-- All that the page shows, and its forms, saving, backups, Undo and use from two windows. Printing isn't tested.
+- All that the page shows, and its forms, saving, backups, Undo, printing and use from two windows.
 
 ## The code
 

@@ -89,3 +89,8 @@ button:is(:not([class], [role]), .small:not(.primary), .icon:not(.ghost)) {
 }
 
 .ledger { --background: var(--sheet); grid-template-columns: minmax(0, 1fr); max-width: 76rem; margin-inline: auto }
+
+/* The look only covers the page behind a printed dialog, which would leave other families' names in a slip's PDF. */
+@media print {
+  body:has(dialog.party) :not(dialog.party, dialog.party *, :has(dialog.party)) { display: none !important }
+}
