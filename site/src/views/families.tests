@@ -1,4 +1,4 @@
-import test_tabs { css, open_tab }
+import test_tabs { css, open_tab, role, wait }
 
 with test_tabs
 
@@ -32,4 +32,14 @@ test "a new room has an empty register and record" {
   expect tab.is_visible("A family is listed here once its first visit is over.")
   tab.click("Record")
   expect tab.is_visible("Nothing has happened yet.")
+}
+
+test "the keyboard can find out when and how a family's recent visits ended" {
+  tab = open_tab("/")
+  tab.click("Families")
+  tab.focus("Erase Llewellyn")
+  tab.press("shift+tab")
+  wait(1s)
+  expect tab.texts(role(:tooltip))
+    == ["Jan 2, 2027: Full visit, 1 h · Jan 9, 2027: Shortened, 37 min"]
 }
