@@ -23,3 +23,13 @@ test "clicking and typing at random breaks nothing" {
   open_own_room().run_random_steps(60)
   open_tab("/", browser: "spare").run_random_steps(120)
 }
+
+test "the keyboard can reach every tooltip that says something of its own" {
+  // A table's features are also under Rules, and a party's shield and times are in its dialog.
+  said_elsewhere = ".corners *, .shield, .bar"
+  tab = open_tab("/")
+  for screen in Screen.all {
+    tab.click(role(:tab, screen.label))
+    expect tab.count(css("[data-tip]:not(button, [tabindex='0'], {said_elsewhere})")) == 0
+  }
+}
