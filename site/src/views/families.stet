@@ -72,17 +72,18 @@ view Cell(account: Account, field: Str) {
 }
 
 view Visits(visits: List<PastVisit>) {
-  <div class="tags">
+  summary = visits
+    .map(visit => "{locale.date(visit.date)}: {visit.ending.label}, {span(visit.minutes)}")
+    .join(" · ")
+
+  // One tooltip has them all, so that the keyboard stops here once for each family.
+  <div class="tags" role="img" tabindex="0" aria-label={summary} data-tip={summary}>
     for at, visit in visits key at {
-      summary = "{locale.date(visit.date)}: {visit.ending.label}, {span(visit.minutes)}"
       <span
         class="tag past-visit"
         class.teal={visit.ending == :full}
         class.amber={visit.ending.is_shortening()}
         class.red={visit.ending == :missed}
-        role="img"
-        aria-label={summary}
-        data-tip={summary}
       >
         "{visit.minutes}"
       </span>
