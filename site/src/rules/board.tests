@@ -249,3 +249,13 @@ test "a protected family still has to go if the other table wouldn't do" {
   board.apply(:remove(3))
   expect board.day.visits().map(visit => visit.due(board.day.policy)) == [one + 60, one + 80]
 }
+
+// The first build saved this at 14:05, with the Bells saying goodbye for the Coles.
+const old_backup: [u8] = embed "old_backup.json"
+
+test "a backup from the first build is read, and its day goes on" {
+  var board = json.decode<Board>(old_backup)
+  board.follow_advice(one + 70)
+  expect ["Ames", "Bell"].map(name => board.register.history_of(name).owed) == [25, 25]
+  expect board.day.visits().map(visit => visit.party.details.name) == ["Cole"]
+}
