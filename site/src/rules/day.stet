@@ -54,7 +54,6 @@ pub fn Day.advance(edit self, to: Minute) {
   @now = max(@now, to)
   for position in 0..@tables.size {
     invariant drops_idle_holds(self, (old @tables)[..position], @tables[..position])
-    invariant every at in position..@tables.size { @tables[at] == old @tables[at] }
 
     if not @is_held_for_a_reason(@tables[position]) { @tables[position].held_for = none }
   }
@@ -391,7 +390,6 @@ pub fn Day.set_policy(edit self, take policy: Policy) {
   claim every position, table in old @tables { is_as_of(old self, table, @tables[position]) }
 
   for position in 0..@tables.size {
-    invariant every at in 0..position { is_as_of(old self, old @tables[at], @tables[at]) }
     invariant every at in position..@tables.size { @tables[at] == old @tables[at] }
 
     visit = @tables[position].visit else continue
