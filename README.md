@@ -7,6 +7,18 @@ A board for a crowded prison visiting room. It seats waiting families, tells eac
     stet prove          # proves the claims
     stet release        # writes the site to site/dist
 
+## Questions for the owner
+
+The brief doesn't settle these. Each says what the board does today, and what it could do instead.
+
+1. **Does closing the day early count as shortening?** Those at tables are owed their minutes, but they gain no protection, and one that had it loses it after 10 minutes, even inside its guarantee. The same goes for a visit that's cut by the bus or closing time. They could all keep it, or count as stopped by staff.
+2. **Should rule 3 be looked at again during the goodbyes?** It is when another family is let off. It isn't when another's guarantee runs out, or when a later arrival takes a table that has come free, so a protected family still goes. The room's other priorities aren't looked at again either.
+3. **May a family come twice in a day?** It may, and each time counts, so one that gives up waiting twice is owed two visits. One that arrives too late to be entered is owed nothing. It could be one visit a day for both.
+4. **How alike must two names be?** O'Rourke with a curly apostrophe, a doubled space, or IŞIK for Işık makes a new family that's owed nothing. A name can't be corrected once the party is seated, and families can't be merged. Looser matching would mean merging what's saved.
+5. **Should Erase reach further?** It leaves the record's lines under a spelling that was corrected, and a party that was only ever taken off the board can't be erased. Both stay until the record drops them. Erasing could go by the record's names too.
+6. **Should the wall screen keep to the real room?** Going to the practice day switches every window, so waiting families would see made-up tickets, under a bar that says so. Its window also keeps the tabs that lead to names.
+7. **Should Undo expire?** It puts the board back however long ago the step was. Undoing the step that let a family stay brings back its notice, and it's then owed minutes that it has sat through.
+
 ## Using it
 
 The page opens on a practice day with made-up families. Move its clock yourself, or press **Watch it run**. **Use my own room** switches to a separate board that follows the device's clock.
@@ -36,7 +48,7 @@ The brief leaves the rest open, and these are the choices made here.
 - Minutes are owed when a visit is shortened, stopped by staff, or cut by the bus or closing time. A party that gets no table is owed a whole visit. One that chooses to leave gives up the usual minutes that were on offer. Time after a visit was due to end isn't counted against the family. An earlier bus or closing time that's entered late ends a visit then, and the minutes so far count as had.
 - Owed minutes lengthen both the next visit and its guarantee, up to a limit for each visit. The rest stays owed.
 - Only being asked to finish, or being stopped by staff, counts as shortened. Going home without a visit, or with less than 10 minutes at a table, doesn't use up that protection.
-- A family is known by its name, ignoring capitals. A day can't run past midnight.
+- A family is known by its name, ignoring capitals. Choosing a suggested name fills in last time's details, but never over any that were entered. A day can't run past midnight.
 - Expected times suppose that nobody else arrives, that a check takes 10 minutes, that those who are being called sit down first, and that the board's advice is followed.
 
 ## What's proved
@@ -45,8 +57,8 @@ These hold for every input, in calls that return. The claims are in site/src/rul
 
 **Shortening: rules 1, 2 and 3**
 - All three hold for every proposal, and a family is only asked to finish when the current proposal is taken up. It's then given the whole of its goodbyes, and the table is held for the waiting party.
-- Rule 2 goes on holding afterwards. Whatever changes, and as time passes, a family is only saying goodbye while its table is held for a waiting party that can use it. Nobody else can be seated at a held table, and an empty one isn't held for a party that's out of time.
-- No unprotected family is told that it may stay while a protected one is left saying goodbye for a party that could have had its table.
+- Rule 2 goes on holding afterwards. Whatever changes, and as time passes, a family is only saying goodbye while its table is held for a waiting party that can use it. Nobody else can be seated at a held table, and none is held for a party that's out of time.
+- No unprotected family is let off its goodbyes while a protected one is left saying goodbye for a party that could have had its table.
 - There's a proposal just when an eligible visit that isn't about to end could make room for a party with no table coming, and rule 3 allows it. The proposal is among the steps for **Do now**. No other visit that could make room comes before the chosen one by the room's priorities.
 - A visit counts as shortened, once, just when the family was asked to finish or staff stopped it early. One that had all of its time never does.
 

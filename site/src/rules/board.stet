@@ -170,7 +170,8 @@ pub fn Board.apply(edit self, change: Change) {
     :open_day(date, now, closes) => @open_day(date, now, closes)
   }
 
-  // The change has kept these by itself, so it's only left to show that a release does.
+  // The change has kept these by itself, so it's only left to show that moving holds and
+  // releasing tables do.
   prove spares_the_rest(old self, change, self) and if old @adds_up() { @adds_up() }
   prove keeps_the_rest(old @day, change, @day) and asks_only_as_proposed(old @day, change, @day)
   prove keeps_time_had(old @day, @day)

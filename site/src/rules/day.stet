@@ -247,8 +247,9 @@ pub fn Day.shorten(edit self, proposal: Proposal) {
   table.held_for = proposal.for_ticket
 }
 
-// Before a family is told that it may stay, its table takes over the hold on that of a protected
-// family that's saying goodbye, if the waiting party can use it. Returns the tables that took one.
+// When an unprotected family's table is no longer needed, but a protected family is saying goodbye
+// for a party that could use it, the hold moves over. `release_tables` then lets the protected one
+// stay. Returns the tables that a hold moved to.
 pub fn Day.spare_protected(edit self) -> List<Size> {
   claim passes_holds_on(old self, self)
   claim every table in @tables { spares_all_it_can(self, table) }
@@ -428,6 +429,7 @@ pub spec fn only_changes_at(position: Int, before: [Table], after: [Table]) -> B
   }
 }
 
+// The table is as it was, except that its visit's time so far counts as had.
 spec fn is_as_of(day: Day, before: Table, after: Table) -> Bool {
   (after.seats, after.features, after.held_for) == (before.seats, before.features, before.held_for)
     and if before.visit is some(visit) {
