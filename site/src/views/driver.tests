@@ -1,5 +1,5 @@
 // What a coordinator does again and again, for the page tests.
-import test_tabs { BrowserTab, open_tab }
+import test_tabs { BrowserTab, css, open_tab }
 
 pub fn add_party(tab: BrowserTab, name: Str, size: Int = 2, journey: Int = 30, last_bus: Str = "") {
   tab.click("New arrival")
@@ -16,4 +16,17 @@ pub fn open_own_room() -> BrowserTab {
   tab.click("Use my own room")
   tab.click("Open the day")
   tab
+}
+
+// Enters a party, checks it, and gives it the table that's advised.
+pub fn seat_party(tab: BrowserTab, name: Str) {
+  add_party(tab, name)
+  tab.click("Check {name}")
+  tab.click(css(".step button.primary"))
+}
+
+// Opens a waiting party's dialog, and presses one of its buttons.
+pub fn choose_for(tab: BrowserTab, name: Str, choice: Str) {
+  tab.click(css(".waiting .party-button", text: name))
+  tab.click(choice)
 }
