@@ -11,7 +11,7 @@ import ./line_up { Place }
 import ./party { Details, Headcount, Need, Party }
 import ./policy { Policy }
 import ./promises {
-  asks_only_as_proposed, carries_history, has_no_other, is_owed_a_visit, is_seated, is_settled,
+  asks_only_as_proposed, carries_history, counts_the_day_once, has_no_other, is_owed_a_visit, is_seated, is_settled,
   is_waiting, keeps_the_rest, keeps_time_had, lets_protected_stay_first, may_arrive,
   only_passes_time, settles_leavers, spares_the_rest,
 }
@@ -128,6 +128,15 @@ pub fn Board.apply(edit self, change: Change) {
 
   // Nothing else does, unless a family's details are erased.
   claim spares_the_rest(old self, change, self)
+
+  // One day never adds more than one usual visit to what a family is owed.
+  claim if succeeds and old @adds_up() {
+    match change {
+      :open_day(_, _, _) => @day.outcomes.is_empty()
+      :forget(_) => true
+      else => counts_the_day_once(old self, self)
+    }
+  }
 
   // Nobody drops off the board in any other way, and no visit's terms change once it has begun.
   claim if succeeds { keeps_the_rest(old @day, change, @day) }

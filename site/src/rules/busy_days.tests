@@ -27,6 +27,7 @@ type Event =
   | leave(who: Few)
   | stop(who: Few)
   | give_up(who: Few)
+  | come_back(who: Few)
   | take_off(who: Few)
   | erase(Surname)
   | mistype_closing
@@ -57,6 +58,11 @@ fn changes_for(event: Event, day: Day) -> List<Change> {
     :leave(who) => [:finish(ticket_of(day, who), :own_choice)]
     :stop(who) => [:finish(ticket_of(day, who), :stopped)]
     :give_up(who) => [:send_home(ticket_of(day, who))]
+    :come_back(who) => if day.outcomes.is_empty() {
+      []
+    } else {
+      [:arrive(day.outcomes[who % day.outcomes.size].party.details)]
+    }
     :take_off(who) => [:remove(ticket_of(day, who))]
     :erase(surname) => [:forget(surname.name)]
     :mistype_closing => [
@@ -135,6 +141,25 @@ test "nobody is harmed on a busy day" (events: List<Event>) {
   for event in events {
     play(edit room, event)
     expect_no_harm(room)
+  }
+}
+
+test "a day is worth one usual visit to a family, however often it comes" (events: List<Event>) {
+  var room = crowded_board(), at_opening = copy room.register
+  for event in events {
+    play(edit room, event)
+    if event is :next_day { at_opening = copy room.register }
+    if event is :erase(surname) and not room.register.families.has(surname.name) {
+      at_opening.forget(surname.name)
+    }
+
+    for name, family in room.register.families {
+      earlier = at_opening.families.get(name)
+      times_listed = room.day.outcomes.count(outcome => outcome.party.details.name == name)
+      expect family.history.owed <= (earlier?.history.owed else 0) + 60
+      expect times_listed <= 1
+      expect family.visits.size == min((earlier?.visits.size else 0) + times_listed, 8)
+    }
   }
 }
 

@@ -76,6 +76,38 @@ pub spec fn is_settled(day: Day, seated: Visit, if_early: EarlyEnding, known: Re
     == seated.end(day.now, day.policy, if_early).history
 }
 
+// What a family began the day with stays the measure all day. Whenever what it's owed changes, it
+// comes to at most one usual visit more than that.
+pub spec fn counts_the_day_once(before: Board, after: Board) -> Bool {
+  every family: Text {
+    every first: History {
+      if began_with(before.day, before.register, family, first) {
+        owed = after.register.history_at(family).owed
+        began_with(after.day, after.register, family, first)
+          and (owed == before.register.history_at(family).owed
+            or is_within_a_visit(owed - first.owed, before.day, family))
+      }
+    }
+  }
+}
+
+// The family had this history when the day opened. The register has it until the family goes home.
+spec fn began_with(day: Day, known: Register, family: Str, history: History) -> Bool {
+  (every outcome in day.outcomes {
+    if key(outcome.party.details.name) == family { outcome.party.history == history }
+  })
+    and (history == known.history_at(family)
+      or any outcome in day.outcomes { key(outcome.party.details.name) == family })
+}
+
+// A seated family's usual visit is the one that the room had when it sat down.
+spec fn is_within_a_visit(minutes: Int, day: Day, family: Str) -> Bool {
+  (minutes <= day.policy.visit and any party in day.waiting { key(party.details.name) == family })
+    or any table in day.tables {
+      table.visit is some(seated) and key(seated.party.details.name) == family and minutes <= seated.usual
+    }
+}
+
 // The register is as it was for every family that the change isn't about.
 pub spec fn spares_the_rest(before: Board, change: Change, after: Board) -> Bool {
   every family: Text {
