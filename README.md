@@ -13,11 +13,10 @@ The brief doesn't settle these. Each says what the board does today, and what it
 
 1. **Does closing the day early count as shortening?** Those at tables are owed their minutes, but they gain no protection, and one that had it loses it after 10 minutes, even inside its guarantee. The same goes for a visit that's cut by the bus or closing time. They could all keep it, or count as stopped by staff.
 2. **Should rule 3 be looked at again during the goodbyes?** It is when another family is let off. It isn't when another's guarantee runs out, or when a later arrival takes a table that has come free, so a protected family still goes. The room's other priorities aren't looked at again either.
-3. **May a family come twice in a day?** It may, and each time counts, so one that gives up waiting twice is owed two visits. One that arrives too late to be entered is owed nothing. It could be one visit a day for both.
-4. **How alike must two names be?** O'Rourke with a curly apostrophe, a doubled space, or IŞIK for Işık makes a new family that's owed nothing. A name can't be corrected once the party is seated, and families can't be merged. Looser matching would mean merging what's saved.
-5. **Should Erase reach further?** It leaves the record's lines under a spelling that was corrected, and a party that was only ever taken off the board can't be erased. Both stay until the record drops them. Erasing could go by the record's names too.
-6. **Should the wall screen keep to the real room?** Going to the practice day switches every window, so waiting families would see made-up tickets, under a bar that says so. Its window also keeps the tabs that lead to names.
-7. **Should Undo expire?** It puts the board back however long ago the step was. Undoing the step that let a family stay brings back its notice, and it's then owed minutes that it has sat through.
+3. **How alike must two names be?** O'Rourke with a curly apostrophe, a doubled space, or IŞIK for Işık makes a new family that's owed nothing. A name can't be corrected once the party is seated, and families can't be merged. Looser matching would mean merging what's saved.
+4. **Should Erase reach further?** It leaves the record's lines under a spelling that was corrected, and a party that was only ever taken off the board can't be erased. Both stay until the record drops them. Erasing could go by the record's names too.
+5. **Should the wall screen keep to the real room?** Going to the practice day switches every window, so waiting families would see made-up tickets, under a bar that says so. Its window also keeps the tabs that lead to names.
+6. **Should Undo expire?** It puts the board back however long ago the step was. Undoing the step that let a family stay brings back its notice, and it's then owed minutes that it has sat through.
 
 ## Using it
 
@@ -46,6 +45,7 @@ The brief leaves the rest open, and these are the choices made here.
 - The room's priorities are compared in order. A full tie goes against the later arrival.
 - The queue is in order of arrival, after parties that a table is held for and those whose last bus is close. An earlier party may wait for a table that's due free soon, if that gets a later one a table too.
 - Minutes are owed when a visit is shortened, stopped by staff, or cut by the bus or closing time. A party that gets no table is owed a whole visit. One that chooses to leave gives up the usual minutes that were on offer. Time after a visit was due to end isn't counted against the family. An earlier bus or closing time that's entered late ends a visit then, and the minutes so far count as had.
+- A day, from opening to closing, is worth one usual visit to a family. One that went without a table may be entered again, with a new ticket and the history that it first arrived with. How that ends replaces the giving up everywhere but in the record, unless it's taken off the board. One that has sat at a table and finished is refused. Correcting a waiting party's name follows the same rules, and it keeps its ticket. One that's too late to be entered is owed nothing.
 - Owed minutes lengthen both the next visit and its guarantee, up to a limit for each visit. The rest stays owed.
 - Only being asked to finish, or being stopped by staff, counts as shortened. Going home without a visit, or with less than 10 minutes at a table, doesn't use up that protection.
 - A family is known by its name, ignoring capitals. Choosing a suggested name fills in last time's details, but never over any that were entered. A day can't run past midnight.
@@ -70,9 +70,10 @@ These hold for every input, in calls that return. The claims are in site/src/rul
 
 **Carrying minutes: rule 5**
 - Every visit that ends, and every party that's sent home, reaches the register. Closing the day does that for everyone who is still here. A party leaves the board in no other way, unless it's taken off.
-- The family is then owed what it was owed before, plus a usual visit, less the minutes that it had up to when it was due to finish. If it chose to leave, the usual minutes that were on offer count as had. If it had less than 10 minutes and wasn't told to go, its protection is as it was.
+- One day never adds more than one usual visit to what a family is owed, however often it's entered. One that has had its visit isn't on the board again that day.
+- A family that leaves is owed what it was owed when the day opened, plus a usual visit, less the minutes that it had up to when it was due to finish. If it chose to leave, the usual minutes that were on offer count as had. If it had less than 10 minutes and wasn't told to go, its protection is as it was.
 - Nothing else changes a family's entry, not even opening the next day, unless that family is erased.
-- Whoever is here has their own family's history, after a correction too, and no family is here twice. Their visit and guarantee are longer by what they're owed, up to the room's limit, and those lengths don't change once they sit down.
+- Whoever is here has the history that their own family began the day with, after a correction too, and no family is here twice. Their visit and guarantee are longer by what they're owed, up to the room's limit, and those lengths don't change once they sit down.
 - A visit is due to end early only for a notice, the last bus or closing time, and no time is planned for after the family has to leave. No change moves its end into the past.
 
 **Refusals**
@@ -91,6 +92,8 @@ A saved board or a backup isn't read if it overfills a table or doesn't meet its
 ## What's only tested
 
 - Which of several suitable tables a party gets, and which waiting party a visit is shortened for.
+- That a second entry replaces the giving up in the recent visits, and in the day's list and figures.
+- Boards that an older build saved. If a family had already been entered twice, it's owed what it was, and the day is counted once when its latest entry ends.
 - The rest of the queue's order, and when a bus counts as close.
 - When a correction, or a change to the tables or the rules, is accepted.
 - Expected times, the reasons given, the slips and the record. Generated days check that following the advice gives the times that were forecast, that a party is told of just the table that **Do now** calls it to, and that the saved board reads back the same.

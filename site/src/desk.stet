@@ -116,9 +116,11 @@ pub fn undo_last() {
   if @history.undo(edit restored) { save(restored) }
 }
 
-// Returns how the party's day ended, or how it's expected to.
+// Returns how the party's day ended, or how it's expected to. The forecast leaves out one that gave
+// up, if its family is back.
 pub fn outcome_of(ticket: Int) -> Outcome? {
   @forecast.first_where(outcome => outcome.party.ticket == ticket)
+    else @day.outcomes.first_where(outcome => outcome.party.ticket == ticket)
 }
 
 // Moves the practice clock on. Families arrive, and the rest is left to the coordinator.

@@ -6,14 +6,14 @@ import unicode
 import ./advice { Step }
 import ./clock { Minute, span }
 import ./day { Day }
-import ./history { shortest_visit }
+import ./history { History, shortest_visit }
 import ./line_up { Place }
 import ./party { Details, Headcount, Need, Party }
 import ./policy { Policy }
 import ./promises {
-  asks_only_as_proposed, carries_history, counts_the_day_once, has_no_other, is_owed_a_visit, is_seated, is_settled,
-  is_waiting, keeps_the_rest, keeps_time_had, lets_protected_stay_first, may_arrive,
-  only_passes_time, settles_leavers, spares_the_rest,
+  asks_only_as_proposed, carries_history, counts_the_day_once, is_owed_a_visit, is_seated,
+  is_settled, is_waiting, keeps_the_rest, keeps_time_had, lets_protected_stay_first, may_arrive,
+  may_enter, only_passes_time, settles_leavers, spares_the_rest,
 }
 import ./refusal { Refusal }
 import ./register { Register, key }
@@ -184,6 +184,7 @@ pub fn Board.apply(edit self, change: Change) {
   prove spares_the_rest(old self, change, self) and if old @adds_up() { @adds_up() }
   prove keeps_the_rest(old @day, change, @day) and asks_only_as_proposed(old @day, change, @day)
   prove keeps_time_had(old @day, @day)
+  prove if old @adds_up() { carries_history(old self, change, self) }
   prove if change is :shorten(_) and day.takes_nothing_in_vain(old @day) {
     day.takes_nothing_in_vain(@day)
   }
@@ -220,30 +221,36 @@ fn Board.release_tables(edit self) {
 fn Board.arrive(edit self, details: Details) {
   claim succeeds == may_arrive(old self, details)
 
-  // A party arrives with just what its family took home last time.
+  // A party arrives with just what its family began the day with.
   claim if succeeds {
-    @day.waiting.last() is some(party) and party.history == @register.history_of(party.details.name)
+    @day.waiting.last() is some(party) and party.history == @entry_history(party.family())
   }
 
   if not @is_open { fail Refusal.not_open }
   named = @with_free_name(details, none)
-  ticket = @day.admit(named, @register.history_of(named.name))
+  ticket = @day.admit(named, @entry_history(key(named.name)))
   @note(:arrival, @party(ticket), "Arrived: {wording.details(details)}.")
 }
 
-// Two parties of one family can't be here at once, or each would be paid the same minutes.
+// Returns the history that a party of this family is entered with. Giving up today doesn't count.
+pub fn Board.entry_history(self, family: Str) -> History {
+  if @day.has_visited(family) { return @register.history_at(family) }
+  @day.first_outcome(family)?.party.history else @register.history_at(family)
+}
+
+// A family can't be here twice at once, or come back after its visit, or it would be paid the same
+// minutes again.
 fn Board.with_free_name(self, details: Details, own_ticket: Int?) -> Details {
   spec trimmed = unicode.trim(details.name)
-  claim succeeds == (trimmed.size > 0 and has_no_other(@day, key(trimmed), own_ticket))
+  claim succeeds == (trimmed.size > 0 and may_enter(@day, key(trimmed), own_ticket))
   claim if succeeds { result == Details { ..details, name: trimmed } }
 
   name = unicode.trim(details.name)
   if name.is_empty() { fail Refusal.no_name }
-  for party in @day.present() {
-    is_same = key(party.details.name) == key(name)
-    if is_same and own_ticket != party.ticket { fail Refusal.already_here }
-  }
-
+  family = key(name)
+  here = @day.present().filter(party => party.family() == family)
+  if here.any(party => own_ticket != party.ticket) { fail Refusal.already_here }
+  if here.is_empty() and @day.has_visited(family) { fail Refusal.had_visit }
   Details { ..details, name }
 }
 
@@ -262,14 +269,17 @@ fn Board.amend(edit self, ticket: Int, details: Details) {
   claim if succeeds {
     keeps_the_rest(old @day, :amend(ticket, details), @day)
       and asks_only_as_proposed(old @day, :amend(ticket, details), @day)
+      and if old @adds_up() { carries_history(old self, :amend(ticket, details), self) }
   }
 
   named = @with_free_name(details, ticket)
-  @day.amend(ticket, named, @register.history_of(named.name))
+  @day.amend(ticket, named, @entry_history(key(named.name)))
   @note(:arrival, @party(ticket), "Details changed: {wording.details(details)}.")
 }
 
 fn Board.seat(edit self, place: Place) {
+  claim if succeeds and old @adds_up() { carries_history(old self, :seat(place), self) }
+
   by_whom = if line_up.places(@day).has(place) { "" } else { " by the coordinator's own choice" }
   @day.seat(place.ticket, place.table)
   seated = @day.tables[place.table].visit else panic("the party has just sat down")
@@ -295,20 +305,34 @@ fn Board.shorten(edit self, proposal: Proposal) {
 }
 
 fn Board.finish(edit self, ticket: Int, if_early: EarlyEnding) {
-  claim if succeeds { settles_leavers(old self, :finish(ticket, if_early), self) }
+  claim if succeeds and old @adds_up() { counts_the_day_once(old self, self) }
+  claim if succeeds and old @adds_up() {
+    settles_leavers(old self, :finish(ticket, if_early), self)
+  }
+
   claim spares_the_rest(old self, :finish(ticket, if_early), self)
 
+  times_missed = @day.times_missed(@party(ticket).family())
   outcome = @day.finish(ticket, if_early)
-  @register.settle(outcome, @date)
+  prove if old @adds_up() { day.starts_afresh(old @day, outcome.party) }
+  @register.settle(outcome, @date, times_missed)
+  proof promises.leaving_adds_up(old @day, old @register, outcome, @day, @register)
+  prove if old @adds_up() { promises.has_no_other(@day, outcome.party.family(), none) }
   @note(:departure, outcome.party, wording.outcome(outcome))
 }
 
 fn Board.send_home(edit self, ticket: Int) {
-  claim if succeeds { settles_leavers(old self, :send_home(ticket), self) }
+  claim if succeeds and old @adds_up() { counts_the_day_once(old self, self) }
+  claim if succeeds and old @adds_up() { settles_leavers(old self, :send_home(ticket), self) }
   claim spares_the_rest(old self, :send_home(ticket), self)
 
+  times_missed = @day.times_missed(@party(ticket).family())
   outcome = @day.send_home(ticket)
-  @register.settle(outcome, @date)
+  prove every party in @day.waiting { (old @day.waiting).has(party) }
+  prove if old @adds_up() { day.starts_afresh(old @day, outcome.party) }
+  @register.settle(outcome, @date, times_missed)
+  proof promises.leaving_adds_up(old @day, old @register, outcome, @day, @register)
+  prove if old @adds_up() { promises.has_no_other(@day, outcome.party.family(), none) }
   @note(:departure, outcome.party, wording.outcome(outcome))
 }
 
@@ -337,7 +361,7 @@ fn Board.forget(edit self, name: Str) {
 
   family = key(name)
   on_board = @day.present() + @day.outcomes.map(outcome => outcome.party)
-  if on_board.any(party => key(party.details.name) == family) { fail Refusal.on_board }
+  if on_board.any(party => party.family() == family) { fail Refusal.on_board }
   @register.forget(name)
   @record.retain(entry => key(entry.family) != family)
   @note_of_room("A family's details were erased.")
@@ -346,6 +370,7 @@ fn Board.forget(edit self, name: Str) {
 fn Board.close_day(edit self) {
   claim succeeds == old @is_open and not @is_open
   claim if succeeds and old @adds_up() { settles_leavers(old self, :close_day, self) }
+  claim if succeeds and old @adds_up() { counts_the_day_once(old self, self) }
   claim spares_the_rest(old self, :close_day, self)
   claim @day.tables.size == old @day.tables.size
 
@@ -354,7 +379,7 @@ fn Board.close_day(edit self) {
     invariant @is_open and @day.tables == old @day.tables
     invariant @day.waiting == (old @day.waiting)[turn..]
     invariant @day.now == old @day.now and @day.policy == old @day.policy
-    invariant if old @adds_up() { @adds_up() }
+    invariant if old @adds_up() { @adds_up() and counts_the_day_once(old self, self) }
     invariant if old @adds_up() {
       every gone in (old @day.waiting)[..turn] { is_owed_a_visit(old @day, gone, @register) }
     }
@@ -369,7 +394,7 @@ fn Board.close_day(edit self) {
     invariant every at in 0..position { @day.tables[at].visit is none }
     invariant every at in position..@day.tables.size { @day.tables[at] == old @day.tables[at] }
     invariant @day.now == old @day.now and @day.policy == old @day.policy
-    invariant if old @adds_up() { @adds_up() }
+    invariant if old @adds_up() { @adds_up() and counts_the_day_once(old self, self) }
     invariant if old @adds_up() {
       every gone in old @day.waiting { is_owed_a_visit(old @day, gone, @register) }
     }

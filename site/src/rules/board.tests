@@ -54,10 +54,13 @@ test "lost minutes and protection reach the next visit, however the name is type
 
 test "correcting a misspelled name finds the family's history" {
   var board = board_after_a_shortening()
+  board.apply(:close_day)
+  board.apply(:open_day(next_saturday, one, 16 * 60))
   board.welcome("Amse")
-  board.apply(:amend(3, Details { name: "Ames", size: 2 }))
+  board.welcome("Bell")
+  board.apply(:amend(1, Details { name: "Ames", size: 2 }))
   expect board.day.waiting[0].history.owed == 25
-  expect board.apply(:amend(3, Details { name: "bell", size: 2 })) fails Refusal.already_here
+  expect board.apply(:amend(1, Details { name: "bell", size: 2 })) fails Refusal.already_here
 }
 
 test "closing the day settles with everyone who is still there" {
@@ -111,7 +114,9 @@ test "a family's latest eight visits are kept" {
     board.welcome("Ames")
     board.follow_advice(board.day.now)
     board.advance(board.day.now + minutes)
-    board.apply(:finish(minutes, :own_choice))
+    board.apply(:finish(1, :own_choice))
+    board.apply(:close_day)
+    board.apply(:open_day(saturday, one, 16 * 60))
   }
 
   expect board.register.families.get("ames")?.visits.map(visit => visit.minutes)
@@ -258,4 +263,39 @@ test "a backup from the first build is read, and its day goes on" {
   board.follow_advice(one + 70)
   expect ["Ames", "Bell"].map(name => board.register.history_of(name).owed) == [25, 25]
   expect board.day.visits().map(visit => visit.party.details.name) == ["Cole"]
+}
+
+test "a name that's corrected to a family that gave up takes its place, and only today's" {
+  var board = open_board()
+  for _ in 0..2 {
+    board.apply(:close_day)
+    board.apply(:open_day(saturday, one, 16 * 60))
+    board.welcome("Ames")
+    board.apply(:send_home(1))
+  }
+
+  board.welcome("Amse")
+  board.apply(:amend(2, Details { name: "Ames", size: 2 }))
+  expect board.day.waiting[0].history.owed == 60
+  for minute in [one, one + 90] { board.follow_advice(minute) }
+  expect board.register.history_of("Ames").owed == 30
+  expect board.register.families.get("ames")?.visits.map(visit => visit.minutes) == [0, 90]
+}
+
+// A build that counted each entry saved this at 13:35. Ames gave up and is waiting again, Bell gave
+// up and has just sat down, Cole gave up twice, and Diaz had 35 minutes and is waiting again.
+const old_second_entries: [u8] = embed "old_second_entries.json"
+
+test "a saved day with second entries opens as it was, and counts the day once as they end" {
+  (bell_stays, bell_is_owed) = each((10, 50), (90, 0))
+  names = ["Ames", "Bell", "Cole", "Diaz"]
+  var board = json.decode<Board>(old_second_entries)
+  expect names.map(name => board.register.history_of(name).owed) == [60, 60, 120, 25]
+  board.welcome("Cole")
+  board.apply(:amend(8, Details { name: "Diaz", size: 3 }))
+  board.advance(one + 35 + bell_stays)
+  board.apply(:close_day)
+  expect names.map(name => board.register.history_of(name).owed) == [60, bell_is_owed, 60, 25]
+  expect board.day.outcomes.sum(outcome => outcome.carried()) == 145 + bell_is_owed
+  expect board.register.families.get("cole")?.visits.size == 1
 }

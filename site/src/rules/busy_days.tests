@@ -5,6 +5,7 @@ import ./advice
 import ./board { Board, Change, change_for }
 import ./day { Day }
 import ./fixtures { one }
+import ./history { History }
 import ./line_up { Place }
 import ./party { Details, Need }
 import ./policy { Policy }
@@ -118,9 +119,11 @@ fn expect_no_harm(room: Board) {
   everyone = day.present() + day.outcomes.map(outcome => outcome.party)
   expect Set.of(everyone.map(party => party.ticket)).size == everyone.size
 
-  // Whoever is here is owed just what the register says.
+  // Whoever is here is owed just what the register says, apart from a visit for giving up today.
   for party in day.present() {
-    expect party.history == room.register.history_of(party.details.name)
+    has_given_up = day.outcomes.any(outcome => outcome.party.details.name == party.details.name)
+    owed = party.history.owed + if has_given_up { 60 } else { 0 }
+    expect History { ..party.history, owed } == room.register.history_of(party.details.name)
   }
 
   // A family is only ever saying goodbye for a party that's still waiting and that fits.
@@ -174,7 +177,8 @@ test "following the advice gives everyone the times that were forecast" (events:
   var room = crowded_board()
   for event in events { play(edit room, event) }
   forecast = advice.forecast(room.day)
-  expect forecast.size == room.day.outcomes.size + room.day.present().size
+  everyone = room.day.present() + room.day.outcomes.map(outcome => outcome.party)
+  expect forecast.size == Set.of(everyone.map(party => party.details.name)).size
 
   for step in advice.steps(room.day) {
     if step is :seat(place) { room.apply(:seat(place)) }

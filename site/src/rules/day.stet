@@ -83,6 +83,19 @@ pub fn Day.table_of(self, ticket: Int) -> Size? {
   @tables.find_where(table => table.visit?.party.ticket == ticket)
 }
 
+pub fn Day.first_outcome(self, family: Str) -> Outcome? {
+  @outcomes.first_where(outcome => outcome.party.family() == family)
+}
+
+// Says whether the family has sat at a table today, and finished.
+pub fn Day.has_visited(self, family: Str) -> Bool {
+  @outcomes.any(outcome => outcome.ending != :missed and outcome.party.family() == family)
+}
+
+pub fn Day.times_missed(self, family: Str) -> Int {
+  @outcomes.count(outcome => outcome.is_missed_by(family))
+}
+
 pub fn Day.has_time(self, party: Party, start: Int) -> Bool {
   start + shortest_visit <= party.leave_by(@policy)
 }
@@ -336,7 +349,10 @@ pub fn Day.finish(edit self, ticket: Int, if_early: EarlyEnding) -> Outcome {
   claim if succeeds {
     old @table_of(ticket) is some(at)
       and (old @tables[at]).visit is some(ended)
-      and result == Outcome { ..ended.end(@now, @policy, if_early), table: at }
+      and result.party.family() == ended.party.family()
+      and if starts_afresh(old self, ended.party) {
+        result == Outcome { ..ended.end(@now, @policy, if_early), table: at }
+      }
       and @tables[at].visit is none
   }
 
@@ -345,14 +361,15 @@ pub fn Day.finish(edit self, ticket: Int, if_early: EarlyEnding) -> Outcome {
     old @table_of(ticket) is some(at)
       and @tables[at].held_for == (old @tables[at]).held_for
       and only_changes_at(at, old @tables, @tables)
-      and identical(self, Day { ..old self, tables: @tables, outcomes: old @outcomes + [result] })
+      and identical(self, Day { ..old self, tables: @tables, outcomes: @outcomes })
+      and @outcomes == with_outcome(result, old @outcomes)
   }
 
   position = @table_of(ticket) else fail Refusal.out_of_date
   ending = @tables[position].visit else fail Refusal.out_of_date
-  outcome = Outcome { ..ending.end(@now, @policy, if_early), table: position }
+  outcome = @counted_once(Outcome { ..ending.end(@now, @policy, if_early), table: position })
   @tables[position].set_visit(none)
-  @outcomes.push(outcome)
+  @add_outcome(outcome)
   outcome
 }
 
@@ -362,14 +379,43 @@ pub fn Day.send_home(edit self, ticket: Int) -> Outcome {
   claim if fails { identical(self, old self) }
   claim if succeeds {
     old @waiting_party(ticket) is some(party)
-      and result == visit.missed(party, @now, @policy)
+      and result.party.family() == party.family()
+      and if starts_afresh(old self, party) { result == visit.missed(party, @now, @policy) }
       and @waiting == without(ticket, old @waiting)
-      and identical(self, Day { ..old self, waiting: @waiting, outcomes: old @outcomes + [result] })
+      and identical(self, Day { ..old self, waiting: @waiting, outcomes: @outcomes })
+      and @outcomes == with_outcome(result, old @outcomes)
   }
 
-  outcome = visit.missed(@remove(ticket), @now, @policy)
-  @outcomes.push(outcome)
+  leaving = @remove(ticket)
+  outcome = @counted_once(visit.missed(leaving, @now, @policy))
+  @add_outcome(outcome)
   outcome
+}
+
+// If the family gave up earlier today, this takes the place of that.
+fn Day.add_outcome(edit self, outcome: Outcome) {
+  family = outcome.party.family()
+  @outcomes.retain(earlier => not earlier.is_missed_by(family))
+  @outcomes.push(outcome)
+}
+
+// A day that an older build saved may have a party that came back with today's visit already in
+// what it's owed. That isn't added again.
+fn Day.counted_once(self, outcome: Outcome) -> Outcome {
+  claim (result.party.family(), result.ending) == (outcome.party.family(), outcome.ending)
+  claim if starts_afresh(self, outcome.party) { result == outcome }
+
+  var counted = outcome
+  first = @first_outcome(outcome.party.family()) else return counted
+  var added_already: Int = @policy.visit
+  if first.ending == :missed {
+    added_already = outcome.party.history.owed - first.party.history.owed
+    counted.party.history = first.party.history
+  }
+
+  // It may have sat for longer than it was due, and a family never owes the room.
+  counted.history.owed = max(outcome.history.owed - added_already, 0)
+  counted
 }
 
 // Takes a waiting party off the board, with nothing owed.
@@ -418,6 +464,19 @@ pub fn Day.remove_last_table(edit self) {
 
 pub spec fn without(ticket: Int, waiting: [Party]) -> [Party] {
   waiting.filter(party => party.ticket != ticket)
+}
+
+// The party's family has at most given up today, and the party has the history that it had then.
+pub spec fn starts_afresh(day: Day, party: Party) -> Bool {
+  every earlier in day.outcomes {
+    if earlier.party.family() == party.family() {
+      earlier.ending == :missed and earlier.party.history == party.history
+    }
+  }
+}
+
+pub spec fn with_outcome(latest: Outcome, outcomes: [Outcome]) -> [Outcome] {
+  outcomes.filter(earlier => not earlier.is_missed_by(latest.party.family())) + [latest]
 }
 
 // No table is added, removed or refitted, and all but the one at `position` are just as they were.

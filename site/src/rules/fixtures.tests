@@ -21,7 +21,8 @@ pub fn join(
   last_bus: Minute? = none,
   history: History = History {},
 ) -> ignorable Int {
-  ticket = day.admit(Details { name: "Family", size, needs, journey, last_bus }, history)
+  name = "Family {day.present().size + day.outcomes.size + 1}"
+  ticket = day.admit(Details { name, size, needs, journey, last_bus }, history)
   day.check(ticket)
   ticket
 }

@@ -3,6 +3,7 @@ import json { Json }
 import ./clock { Minute }
 import ./history { History }
 import ./policy { Policy }
+import ./register
 
 // Something that a party may need, and that a table may offer.
 pub table Need | label: Str     | phrase: Str {
@@ -25,7 +26,7 @@ pub data Details {
   last_bus: Minute? = none,
 }
 
-// Tickets count up from 1 each day. `history` is the family's as it stood when they arrived.
+// Tickets count up from 1 each day. `history` is the family's as it stood when the day opened.
 pub data Party {
   ticket: Int,
   details: Details,
@@ -35,6 +36,9 @@ pub data Party {
 }
 
 pub Party is Json
+
+// Returns the key that the party's family has in the register.
+pub fn Party.family(self) -> Text { register.key(@details.name) }
 
 // Returns the time by which the party has to be out of the room.
 pub fn Party.leave_by(self, policy: Policy) -> Int {

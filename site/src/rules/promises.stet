@@ -5,31 +5,75 @@ import ./day { Day }
 import ./history { History }
 import ./party { Details, Party }
 import ./register { Register, key }
-import ./visit { EarlyEnding, Visit }
+import ./visit { EarlyEnding, Outcome, Visit }
 
-// Whoever is here has the history that the register has for their family. No family is here twice,
-// so no minute is made up twice. This isn't a claim on the fields, since a saved board's reader
-// would have to test it, and `key` isn't proved never to panic.
+// Whoever is here has the history that their family began the day with. No family is here twice, or
+// back after its visit, so no minute is made up twice. This isn't a claim on the fields, since a
+// saved board's reader would have to test it, and an older build's board may not meet it.
 pub spec fn adds_up(day: Day, known: Register) -> Bool {
-  (every party in day.waiting { is_accounted_for(party, day, known) })
+  (every outcome in day.outcomes {
+    began_with(day, known, outcome.party.family(), outcome.party.history)
+  })
+    and (every party in day.waiting { is_accounted_for(party, day, known) })
     and every table in day.tables {
       if table.visit is some(visit) { is_accounted_for(visit.party, day, known) }
     }
 }
 
 spec fn is_accounted_for(party: Party, day: Day, known: Register) -> Bool {
-  party.history == known.history_at(key(party.details.name))
-    and has_no_other(day, key(party.details.name), party.ticket)
+  began_with(day, known, party.family(), party.history)
+    and has_had_no_visit(day, party.family())
+    and has_no_other(day, party.family(), party.ticket)
+}
+
+// When one party goes home, everyone else is still accounted for.
+pub proof fn leaving_adds_up(
+  before: Day,
+  known: Register,
+  gone: Outcome,
+  after: Day,
+  settled: Register,
+) {
+  require register.only_changes(gone.party.family(), known, settled)
+  require after.outcomes == day.with_outcome(gone, before.outcomes)
+  require every party in after.waiting { before.waiting.has(party) }
+  require after.tables.size == before.tables.size and every at, table in after.tables {
+    table.visit is none or table.visit == before.tables[at].visit
+  }
+
+  spec is_in_order = adds_up(before, known)
+    and day.starts_afresh(before, gone.party)
+    and has_no_other(after, gone.party.family(), none)
+  claim if is_in_order { adds_up(after, settled) }
+
+  if not is_in_order { return }
+  prove every party: Party {
+    if party.family() != gone.party.family() and is_accounted_for(party, before, known) {
+      is_accounted_for(party, after, settled)
+    }
+  }
 }
 
 // No party of this family is here, unless it has this ticket.
 pub spec fn has_no_other(day: Day, family: Str, ticket: Int?) -> Bool {
-  (every party in day.waiting { ticket == party.ticket or key(party.details.name) != family })
+  (every party in day.waiting { ticket == party.ticket or party.family() != family })
     and every table in day.tables {
       if table.visit is some(visit) {
-        ticket == visit.party.ticket or key(visit.party.details.name) != family
+        ticket == visit.party.ticket or visit.party.family() != family
       }
     }
+}
+
+spec fn has_had_no_visit(day: Day, family: Str) -> Bool {
+  every outcome in day.outcomes {
+    outcome.party.family() != family or outcome.ending == :missed
+  }
+}
+
+// The party with this ticket, or a new one, can be of this family. It can always stay as it is.
+pub spec fn may_enter(day: Day, family: Str, ticket: Int?) -> Bool {
+  has_no_other(day, family, ticket)
+    and (has_had_no_visit(day, family) or not has_no_other(day, family, none))
 }
 
 pub spec fn is_waiting(day: Day, ticket: Int) -> Bool {
@@ -65,15 +109,14 @@ pub spec fn settles_leavers(before: Board, change: Change, after: Board) -> Bool
 }
 
 pub spec fn is_owed_a_visit(day: Day, party: Party, known: Register) -> Bool {
-  history = known.history_at(key(party.details.name))
+  history = known.history_at(party.family())
   history.owed == party.history.owed + day.policy.visit
     and history.times_shortened == party.history.times_shortened
     and history.was_shortened_last == party.history.was_shortened_last
 }
 
 pub spec fn is_settled(day: Day, seated: Visit, if_early: EarlyEnding, known: Register) -> Bool {
-  known.history_at(key(seated.party.details.name))
-    == seated.end(day.now, day.policy, if_early).history
+  known.history_at(seated.party.family()) == seated.end(day.now, day.policy, if_early).history
 }
 
 // What a family began the day with stays the measure all day. Whenever what it's owed changes, it
@@ -94,17 +137,17 @@ pub spec fn counts_the_day_once(before: Board, after: Board) -> Bool {
 // The family had this history when the day opened. The register has it until the family goes home.
 spec fn began_with(day: Day, known: Register, family: Str, history: History) -> Bool {
   (every outcome in day.outcomes {
-    if key(outcome.party.details.name) == family { outcome.party.history == history }
+    if outcome.party.family() == family { outcome.party.history == history }
   })
     and (history == known.history_at(family)
-      or any outcome in day.outcomes { key(outcome.party.details.name) == family })
+      or any outcome in day.outcomes { outcome.party.family() == family })
 }
 
 // A seated family's usual visit is the one that the room had when it sat down.
 spec fn is_within_a_visit(minutes: Int, day: Day, family: Str) -> Bool {
-  (minutes <= day.policy.visit and any party in day.waiting { key(party.details.name) == family })
+  (minutes <= day.policy.visit and any party in day.waiting { party.family() == family })
     or any table in day.tables {
-      table.visit is some(seated) and key(seated.party.details.name) == family and minutes <= seated.usual
+      table.visit is some(seated) and seated.party.family() == family and minutes <= seated.usual
     }
 }
 
@@ -119,13 +162,11 @@ pub spec fn spares_the_rest(before: Board, change: Change, after: Board) -> Bool
 // The change erases this family, or is its departure.
 spec fn concerns(day: Day, change: Change, family: Str) -> Bool {
   (change is :forget(name) and key(name) == family)
-    or (any party in day.waiting {
-      sends_home(change, party) and key(party.details.name) == family
-    })
+    or (any party in day.waiting { sends_home(change, party) and party.family() == family })
     or any table in day.tables {
       table.visit?.party is some(party)
         and ending_for(change, party) is not none
-        and key(party.details.name) == family
+        and party.family() == family
     }
 }
 
@@ -171,38 +212,40 @@ pub spec fn keeps_time_had(before: Day, after: Day) -> Bool {
 pub spec fn carries_history(before: Board, change: Change, after: Board) -> Bool {
   match change {
     :arrive(details) =>
-      after.day.waiting.last() is some(party) and is_entered_as(details, party, before.register)
+      after.day.waiting.last() is some(party) and is_entered_as(details, party, before)
     :amend(ticket, details) => every party in after.day.waiting {
-      if party.ticket == ticket { is_entered_as(details, party, before.register) }
+      if party.ticket == ticket { is_entered_as(details, party, before) }
     }
     :seat(place) => after.day.tables.get(place.table)?.visit is some(seated)
       and seated.party.ticket == place.ticket
-      and makes_up(seated, before.day, before.register.history_at(key(seated.party.details.name)))
+      and began_with(before.day, before.register, seated.party.family(), seated.party.history)
+      and makes_up(seated, before.day)
     else => true
   }
 }
 
-spec fn is_entered_as(details: Details, party: Party, known: Register) -> Bool {
+spec fn is_entered_as(details: Details, party: Party, board: Board) -> Bool {
   party.details == Details { ..details, name: unicode.trim(details.name) }
-    and party.history == known.history_at(key(party.details.name))
+    and began_with(board.day, board.register, party.family(), party.history)
 }
 
 // The visit and its guarantee are both longer by what the family is owed, up to the room's limit.
-spec fn makes_up(seated: Visit, day: Day, history: History) -> Bool {
-  extra = min(history.owed, day.policy.make_up)
-  seated.party.history == history
-    and seated.started == day.now
+spec fn makes_up(seated: Visit, day: Day) -> Bool {
+  extra = min(seated.party.history.owed, day.policy.make_up)
+  seated.started == day.now
     and seated.usual == day.policy.visit
     and seated.guaranteed == day.policy.guaranteed
     and seated.made_up == extra
 }
 
-// The day is open, the party has a name, its family isn't here yet, and there's time for a visit.
+// The day is open, the party has a name, its family isn't here and hasn't had its visit, and
+// there's time for one.
 pub spec fn may_arrive(board: Board, details: Details) -> Bool {
   (now, policy, name) = (board.day.now, board.day.policy, unicode.trim(details.name))
   board.is_open
     and name.size > 0
     and has_no_other(board.day, key(name), none)
+    and has_had_no_visit(board.day, key(name))
     and now + 10 <= policy.closes
     and if details.last_bus is some(bus) { now + 10 + policy.walk <= bus }
 }

@@ -2,6 +2,7 @@
 pub table Refusal  | message: Str {
   no_name          | "Enter the family's name."
   already_here     | "That family is already here today."
+  had_visit        | "That family has had its visit today."
   too_late         | "The room closes too soon for another visit."
   bus_too_soon     | "That bus leaves too soon for a visit. If it's after midnight, leave it blank."
   not_checked      | "Check the party before seating it."

@@ -29,15 +29,22 @@ pub fn Register.history_at(self, family: Str) -> History {
   @families.get(family)?.history else History {}
 }
 
-pub fn Register.settle(edit self, outcome: Outcome, date: Date) {
-  claim @history_of(outcome.party.details.name) == outcome.history
-  claim only_changes(key(outcome.party.details.name), old self, self)
+// The outcome takes the place of the times that the family has already given up today.
+pub fn Register.settle(edit self, outcome: Outcome, date: Date, times_missed: Int) {
+  claim @history_at(outcome.party.family()) == outcome.history
+  claim only_changes(outcome.party.family(), old self, self)
 
-  details = outcome.party.details
-  var visits = @families.get(key(details.name))?.visits else List<PastVisit>()
+  family = outcome.party.family()
+  var visits = copy @families.get(family)?.visits else List<PastVisit>()
+  for _ in 0..times_missed {
+    if visits.find_last_where(visit => visit.ending == :missed) is some(at) {
+      _ = visits.remove(at)
+    }
+  }
+
   visits.push(PastVisit { date, minutes: outcome.minutes(), ending: outcome.ending })
   if visits.size > visits_kept { _ = visits.remove(0) }
-  @families[key(details.name)] = Family { details, history: outcome.history, visits }
+  @families[family] = Family { details: outcome.party.details, history: outcome.history, visits }
 }
 
 pub fn Register.forget(edit self, name: Str) {

@@ -180,6 +180,10 @@ pub fn missed(party: Party, now: Minute, policy: Policy) -> Outcome {
 
 pub fn Outcome.minutes(self) -> Int { @ended - @started }
 
+pub fn Outcome.is_missed_by(self, family: Str) -> Bool {
+  @ending == :missed and @party.family() == family
+}
+
 // Returns how many more minutes the family is owed than when it arrived.
 pub fn Outcome.carried(self) -> Int { max(@history.owed - @party.history.owed, 0) }
 

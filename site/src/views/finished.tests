@@ -51,3 +51,18 @@ test "a family that gives up and comes back has one usual visit, and no more tha
   add_party(tab, "Ames")
   expect tab.texts(css(".waiting .name")) == ["Ames"]
 }
+
+test "a giving up stands, and its slip opens, while the family is waiting again" {
+  tab = open_own_room()
+  add_party(tab, "Ames")
+  choose_for(tab, "Ames", "They gave up waiting")
+  tab.click("New arrival")
+  tab.type("Family name", "Ames")
+  expect tab.texts(css(".recognition .tag")) == ["Has been before"]
+  tab.reload()
+  add_party(tab, "Ames")
+  expect tab.texts(css(".finished .tag")) == ["Owed 1 h"]
+    and tab.count(css(".waiting .violet")) == 0
+  tab.click(css(".finished .party-button"))
+  expect tab.texts(css(".slip h3")) == ["We're sorry that you had no visit today."]
+}

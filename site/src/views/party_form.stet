@@ -87,9 +87,9 @@ pub view PartyForm(party: Party? = none, on.close) {
         </combobox.Combobox>
       </label>
       <div class="tags recognition">
-        if @known is some(family) {
+        if @known is not none {
           <span class="tag teal">"Has been before"</span>
-          <HistoryTags history={family.history}/>
+          <HistoryTags history={desk.board.entry_history(register.key(@name))}/>
         } else {
           <small class="muted">"If two families share a name, add an initial to one."</small>
         }
