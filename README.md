@@ -13,10 +13,9 @@ The brief doesn't settle these. Each says what the board does today, and what it
 
 1. **Does closing the day early count as shortening?** Those at tables are owed their minutes, but they gain no protection, and one that had it loses it after 10 minutes, even inside its guarantee. The same goes for a visit that's cut by the bus or closing time. They could all keep it, or count as stopped by staff.
 2. **Should rule 3 be looked at again during the goodbyes?** It is when another family is let off. It isn't when another's guarantee runs out, or when a later arrival takes a table that has come free, so a protected family still goes. The room's other priorities aren't looked at again either.
-3. **How alike must two names be?** O'Rourke with a curly apostrophe, a doubled space, or IŞIK for Işık makes a new family that's owed nothing. A name can't be corrected once the party is seated, and families can't be merged. Looser matching would mean merging what's saved.
-4. **Should Erase reach further?** It leaves the record's lines under a spelling that was corrected, and a party that was only ever taken off the board can't be erased. Both stay until the record drops them. Erasing could go by the record's names too.
-5. **Should the wall screen keep to the real room?** Going to the practice day switches every window, so waiting families would see made-up tickets, under a bar that says so. Its window also keeps the tabs that lead to names.
-6. **Should Undo expire?** It puts the board back however long ago the step was. Undoing the step that let a family stay brings back its notice, and it's then owed minutes that it has sat through.
+3. **Should Erase reach further?** It leaves the record's lines under a spelling that was corrected, and a party that was only ever taken off the board can't be erased. Both stay until the record drops them. Erasing could go by the record's names too.
+4. **Should the wall screen keep to the real room?** Going to the practice day switches every window, so waiting families would see made-up tickets, under a bar that says so. Its window also keeps the tabs that lead to names.
+5. **Should Undo expire?** It puts the board back however long ago the step was. Undoing the step that let a family stay brings back its notice, and it's then owed minutes that it has sat through.
 
 ## Using it
 
@@ -48,7 +47,9 @@ The brief leaves the rest open, and these are the choices made here.
 - A day, from opening to closing, is worth one usual visit to a family. One that went without a table may be entered again, with a new ticket and the history that it first arrived with. How that ends replaces the giving up everywhere but in the record, unless it's taken off the board. One that has sat at a table and finished is refused. Correcting a waiting party's name follows the same rules, and it keeps its ticket. One that's too late to be entered is owed nothing.
 - Owed minutes lengthen both the next visit and its guarantee, up to a limit for each visit. The rest stays owed.
 - Only being asked to finish, or being stopped by staff, counts as shortened. Going home without a visit, or with less than 10 minutes at a table, doesn't use up that protection.
-- A family is known by its name, ignoring capitals. Choosing a suggested name fills in last time's details, but never over any that were entered. A day can't run past midnight.
+- A family is known by its name. Names are the same if they differ only in capitals, in the apostrophes ' ’ and ‘, or in how many spaces are between words. **Any other difference makes another family,** as with ONeil for O'Neil, a hyphen, an accent, or the Turkish IŞIK for Işık. Families can't be merged, and a seated party's name can't be corrected.
+- Two families of the same name that an older build saved apart stay apart, each found by its own spelling. A third spelling finds the one that sorts first.
+- Choosing a suggested name fills in last time's details, but never over any that were entered. A day can't run past midnight.
 - Expected times suppose that nobody else arrives, that a check takes 10 minutes, that those who are being called sit down first, and that the board's advice is followed.
 
 ## What's proved
@@ -81,7 +82,7 @@ These hold for every input, in calls that return. The claims are in site/src/rul
 
 ### Where the proofs stop
 
-- They know a family by the key that's made from its name. That two spellings get the same key, and that a new family starts with nothing owed, are only tested.
+- They know a family by the key that its name leads to. Which spellings lead to the same key, and that a new family starts with nothing owed, are only tested.
 - They're about a board that began as a new one. Undo, a backup and the browser's storage put a whole board in place, which is only tested. A file that's edited by hand can say anything about what's owed.
 - They take the time and the coordinator's entries as given. That each button makes the right change is only tested.
 

@@ -16,7 +16,7 @@ import ./promises {
   may_enter, only_passes_time, settles_leavers, spares_the_rest,
 }
 import ./refusal { Refusal }
-import ./register { Register, key }
+import ./register { Register, key_among, plain }
 import ./shortening { Proposal }
 import ./table
 import ./visit { EarlyEnding }
@@ -228,8 +228,17 @@ fn Board.arrive(edit self, details: Details) {
 
   if not @is_open { fail Refusal.not_open }
   named = @with_free_name(details, none)
-  ticket = @day.admit(named, @entry_history(key(named.name)))
+  family = @family_of(named.name)
+  ticket = @day.admit(named, @entry_history(family), family_key: family)
   @note(:arrival, @party(ticket), "Arrived: {wording.details(details)}.")
+}
+
+// Returns the key of the family that a name stands for, which may be a new one.
+pub fn Board.family_of(self, name: Str) -> Text { key_among(@namesakes(name), name) }
+
+fn Board.namesakes(self, name: Str) -> List<Text> {
+  wanted = plain(name)
+  (@register.families.keys() + @day.families()).filter(family => plain(family) == wanted)
 }
 
 // Returns the history that a party of this family is entered with. Giving up today doesn't count.
@@ -242,12 +251,12 @@ pub fn Board.entry_history(self, family: Str) -> History {
 // minutes again.
 fn Board.with_free_name(self, details: Details, own_ticket: Int?) -> Details {
   spec trimmed = unicode.trim(details.name)
-  claim succeeds == (trimmed.size > 0 and may_enter(@day, key(trimmed), own_ticket))
+  claim succeeds == (trimmed.size > 0 and may_enter(@day, @family_of(trimmed), own_ticket))
   claim if succeeds { result == Details { ..details, name: trimmed } }
 
   name = unicode.trim(details.name)
   if name.is_empty() { fail Refusal.no_name }
-  family = key(name)
+  family = @family_of(name)
   here = @day.present().filter(party => party.family() == family)
   if here.any(party => own_ticket != party.ticket) { fail Refusal.already_here }
   if here.is_empty() and @day.has_visited(family) { fail Refusal.had_visit }
@@ -273,7 +282,8 @@ fn Board.amend(edit self, ticket: Int, details: Details) {
   }
 
   named = @with_free_name(details, ticket)
-  @day.amend(ticket, named, @entry_history(key(named.name)))
+  family = @family_of(named.name)
+  @day.amend(ticket, named, @entry_history(family), family_key: family)
   @note(:arrival, @party(ticket), "Details changed: {wording.details(details)}.")
 }
 
@@ -357,13 +367,17 @@ fn Board.remove_last_table(edit self) {
 }
 
 fn Board.forget(edit self, name: Str) {
-  claim register.only_changes(key(name), old @register, @register) and identical(@day, old @day)
+  claim register.only_changes(old @family_of(name), old @register, @register)
+  claim identical(@day, old @day)
 
-  family = key(name)
-  on_board = @day.present() + @day.outcomes.map(outcome => outcome.party)
-  if on_board.any(party => party.family() == family) { fail Refusal.on_board }
-  @register.forget(name)
-  @record.retain(entry => key(entry.family) != family)
+  namesakes = @namesakes(name)
+  family = key_among(namesakes, name)
+  if @day.families().has(family) { fail Refusal.on_board }
+  @register.forget(family)
+  erased = plain(name)
+  @record.retain(
+    entry => plain(entry.family) != erased or key_among(namesakes, entry.family) != family
+  )
   @note_of_room("A family's details were erased.")
 }
 

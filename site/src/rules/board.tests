@@ -1,4 +1,4 @@
-import ./fixtures { one }
+import ./fixtures { history_of, one }
 import ./history { History }
 import ./table { Table }
 
@@ -70,7 +70,7 @@ test "closing the day settles with everyone who is still there" {
   board.follow_advice(one)
   board.advance(one + 20)
   board.apply(:close_day)
-  expect ["Ames", "Bell"].map(name => board.register.history_of(name).owed) == [40, 60]
+  expect ["Ames", "Bell"].map(name => history_of(board, name).owed) == [40, 60]
   expect board.welcome("Cole") fails Refusal.not_open
 }
 
@@ -142,7 +142,7 @@ test "a day can't be opened over another, closed twice, or left with no table" {
   expect board.apply(:remove_last_table) fails Refusal.last_table
   board.apply(:close_day)
   expect board.apply(:close_day) fails Refusal.not_open
-  expect board.register.history_of("Ames").owed == 60
+  expect history_of(board, "Ames").owed == 60
 }
 
 test "minutes are carried through several days, until all of them are made up" {
@@ -150,7 +150,7 @@ test "minutes are carried through several days, until all of them are made up" {
   var owed = List<Int>()
   for week in 1..=5 {
     board.apply(:close_day)
-    owed.push(board.register.history_of("Ames").owed)
+    owed.push(history_of(board, "Ames").owed)
     board.apply(:open_day(saturday.plus_days(7 * week) else saturday, one, 16 * 60))
     board.welcome("Ames")
 
@@ -170,7 +170,7 @@ test "a family keeps its protection if the day is closed just as it sits down" {
   board.welcome("Ames")
   board.follow_advice(one)
   board.apply(:close_day)
-  expect board.register.history_of("Ames")
+  expect history_of(board, "Ames")
     == History { owed: 85, times_shortened: 1, was_shortened_last: true }
 }
 
@@ -188,7 +188,7 @@ test "a corrected time ends a visit now, and not before the minutes that it has 
     board.apply(change)
     board.follow_advice(one + 58)
     expect board.day.outcomes.map(outcome => outcome.minutes()) == [55]
-    expect board.register.history_of("Ames").owed == 5
+    expect history_of(board, "Ames").owed == 5
   }
 }
 
@@ -261,7 +261,7 @@ const old_backup: [u8] = embed "old_backup.json"
 test "a backup from the first build is read, and its day goes on" {
   var board = json.decode<Board>(old_backup)
   board.follow_advice(one + 70)
-  expect ["Ames", "Bell"].map(name => board.register.history_of(name).owed) == [25, 25]
+  expect ["Ames", "Bell"].map(name => history_of(board, name).owed) == [25, 25]
   expect board.day.visits().map(visit => visit.party.details.name) == ["Cole"]
 }
 
@@ -278,7 +278,7 @@ test "a name that's corrected to a family that gave up takes its place, and only
   board.apply(:amend(2, Details { name: "Ames", size: 2 }))
   expect board.day.waiting[0].history.owed == 60
   for minute in [one, one + 90] { board.follow_advice(minute) }
-  expect board.register.history_of("Ames").owed == 30
+  expect history_of(board, "Ames").owed == 30
   expect board.register.families.get("ames")?.visits.map(visit => visit.minutes) == [0, 90]
 }
 
@@ -290,12 +290,12 @@ test "a saved day with second entries opens as it was, and counts the day once a
   (bell_stays, bell_is_owed) = each((10, 50), (90, 0))
   names = ["Ames", "Bell", "Cole", "Diaz"]
   var board = json.decode<Board>(old_second_entries)
-  expect names.map(name => board.register.history_of(name).owed) == [60, 60, 120, 25]
+  expect names.map(name => history_of(board, name).owed) == [60, 60, 120, 25]
   board.welcome("Cole")
   board.apply(:amend(8, Details { name: "Diaz", size: 3 }))
   board.advance(one + 35 + bell_stays)
   board.apply(:close_day)
-  expect names.map(name => board.register.history_of(name).owed) == [60, bell_is_owed, 60, 25]
+  expect names.map(name => history_of(board, name).owed) == [60, bell_is_owed, 60, 25]
   expect board.day.outcomes.sum(outcome => outcome.carried()) == 145 + bell_is_owed
   expect board.register.families.get("cole")?.visits.size == 1
 }

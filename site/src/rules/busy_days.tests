@@ -4,7 +4,7 @@ import time { Date }
 import ./advice
 import ./board { Board, Change, change_for }
 import ./day { Day }
-import ./fixtures { one }
+import ./fixtures { history_of, one }
 import ./history { History }
 import ./line_up { Place }
 import ./party { Details, Need }
@@ -123,7 +123,7 @@ fn expect_no_harm(room: Board) {
   for party in day.present() {
     has_given_up = day.outcomes.any(outcome => outcome.party.details.name == party.details.name)
     owed = party.history.owed + if has_given_up { 60 } else { 0 }
-    expect History { ..party.history, owed } == room.register.history_of(party.details.name)
+    expect History { ..party.history, owed } == history_of(room, party.details.name)
   }
 
   // A family is only ever saying goodbye for a party that's still waiting and that fits.

@@ -75,6 +75,11 @@ pub fn Day.present(self) -> List<Party> {
   @waiting + @visits().map(visit => visit.party)
 }
 
+// Lists the key of each party's family, whether the party is here or has gone home.
+pub fn Day.families(self) -> List<Text> {
+  @present().map(party => party.family()) + @outcomes.map(outcome => outcome.party.family())
+}
+
 pub fn Day.waiting_party(self, ticket: Int) -> Party? {
   @waiting.first_where(party => party.ticket == ticket)
 }
@@ -122,17 +127,23 @@ pub fn Day.free_at(self, table: Table) -> Int {
 }
 
 // Adds a party to the end of the queue, and returns its ticket.
-pub fn Day.admit(edit self, take details: Details, history: History) -> Int {
+pub fn Day.admit(
+  edit self,
+  take details: Details,
+  history: History,
+  family_key: Text? = none,
+) -> Int {
   claim succeeds
     == (@now + 10 <= @policy.closes
       and if details.last_bus is some(bus) { @now + 10 + @policy.walk <= bus })
   claim if fails { identical(self, old self) }
   claim if succeeds {
-    @waiting == old @waiting + [Party { ticket: result, details, history, arrived: @now }]
+    @waiting
+        == old @waiting + [Party { ticket: result, details, history, arrived: @now, family_key }]
       and identical(self, Day { ..old self, waiting: @waiting, next_ticket: @next_ticket })
   }
 
-  party = Party { ticket: @next_ticket, details, history, arrived: @now }
+  party = Party { ticket: @next_ticket, details, history, arrived: @now, family_key }
   if @now + shortest_visit > @policy.closes { fail Refusal.too_late }
   if not @has_time(party, @now) { fail Refusal.bus_too_soon }
   @waiting.push(party)
@@ -159,13 +170,20 @@ pub fn Day.check(edit self, ticket: Int) {
 }
 
 // Corrects a party's details. `history` goes with the name, which only a waiting party may change.
-pub fn Day.amend(edit self, ticket: Int, take details: Details, history: History) {
+pub fn Day.amend(
+  edit self,
+  ticket: Int,
+  take details: Details,
+  history: History,
+  family_key: Text? = none,
+) {
   claim if fails { identical(self, old self) }
   claim identical(self, Day { ..old self, waiting: @waiting, tables: @tables })
   claim @waiting.size == old @waiting.size and @tables.size == old @tables.size
   claim every place, party in old @waiting {
     is_amended = succeeds and party.ticket == ticket
-    @waiting[place] == if is_amended { Party { ..party, details, history } } else { party }
+    @waiting[place]
+      == if is_amended { Party { ..party, details, history, family_key } } else { party }
   }
 
   // A seated party keeps its name, its history and the terms of its visit.
@@ -193,7 +211,7 @@ pub fn Day.amend(edit self, ticket: Int, take details: Details, history: History
     @tables[position].set_visit(amended)
   } else {
     place = @place_of(ticket)
-    @waiting[place] = Party { ..@waiting[place], details, history }
+    @waiting[place] = Party { ..@waiting[place], details, history, family_key }
   }
 }
 

@@ -1,4 +1,5 @@
 // Small rooms for the tests of the rules.
+import ./board { Board }
 import ./clock { Minute }
 import ./day { Day }
 import ./history { History }
@@ -25,4 +26,9 @@ pub fn join(
   ticket = day.admit(Details { name, size, needs, journey, last_bus }, history)
   day.check(ticket)
   ticket
+}
+
+// Returns what the register has for the family with this name.
+pub fn history_of(board: Board, name: Str) -> History {
+  board.register.history_at(board.family_of(name))
 }

@@ -33,12 +33,14 @@ pub data Party {
   history: History,
   arrived: Minute,
   is_checked: Bool = false,
+  // A party that an older build saved has none, and goes by its spelling.
+  family_key: Text? = none,
 }
 
 pub Party is Json
 
 // Returns the key that the party's family has in the register.
-pub fn Party.family(self) -> Text { register.key(@details.name) }
+pub fn Party.family(self) -> Text { @family_key else register.spelling(@details.name) }
 
 // Returns the time by which the party has to be out of the room.
 pub fn Party.leave_by(self, policy: Policy) -> Int {

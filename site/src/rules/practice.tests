@@ -1,3 +1,4 @@
+import ./fixtures { history_of }
 import ./shortening
 
 test "the first look has a decision to make, in which a protected family is passed over" {
@@ -19,5 +20,5 @@ test "over a season, every minute is either had or still owed" {
     }
   }
 
-  for name, balance in balances { expect room.register.history_of(name).owed == balance }
+  for name, balance in balances { expect history_of(room, name).owed == balance }
 }

@@ -4,7 +4,7 @@ import ./board { Board, Change }
 import ./day { Day }
 import ./history { History }
 import ./party { Details, Party }
-import ./register { Register, key }
+import ./register { Register }
 import ./visit { EarlyEnding, Outcome, Visit }
 
 // Whoever is here has the history that their family began the day with. No family is here twice, or
@@ -154,16 +154,16 @@ spec fn is_within_a_visit(minutes: Int, day: Day, family: Str) -> Bool {
 // The register is as it was for every family that the change isn't about.
 pub spec fn spares_the_rest(before: Board, change: Change, after: Board) -> Bool {
   every family: Text {
-    concerns(before.day, change, family)
+    concerns(before, change, family)
       or after.register.families.get(family) == before.register.families.get(family)
   }
 }
 
 // The change erases this family, or is its departure.
-spec fn concerns(day: Day, change: Change, family: Str) -> Bool {
-  (change is :forget(name) and key(name) == family)
-    or (any party in day.waiting { sends_home(change, party) and party.family() == family })
-    or any table in day.tables {
+spec fn concerns(board: Board, change: Change, family: Str) -> Bool {
+  (change is :forget(name) and board.family_of(name) == family)
+    or (any party in board.day.waiting { sends_home(change, party) and party.family() == family })
+    or any table in board.day.tables {
       table.visit?.party is some(party)
         and ending_for(change, party) is not none
         and party.family() == family
@@ -226,6 +226,7 @@ pub spec fn carries_history(before: Board, change: Change, after: Board) -> Bool
 
 spec fn is_entered_as(details: Details, party: Party, board: Board) -> Bool {
   party.details == Details { ..details, name: unicode.trim(details.name) }
+    and party.family() == board.family_of(party.details.name)
     and began_with(board.day, board.register, party.family(), party.history)
 }
 
@@ -244,8 +245,8 @@ pub spec fn may_arrive(board: Board, details: Details) -> Bool {
   (now, policy, name) = (board.day.now, board.day.policy, unicode.trim(details.name))
   board.is_open
     and name.size > 0
-    and has_no_other(board.day, key(name), none)
-    and has_had_no_visit(board.day, key(name))
+    and has_no_other(board.day, board.family_of(name), none)
+    and has_had_no_visit(board.day, board.family_of(name))
     and now + 10 <= policy.closes
     and if details.last_bus is some(bus) { now + 10 + policy.walk <= bus }
 }

@@ -19,10 +19,25 @@ pub Register is Json
 
 pub fn Register.new() -> Register { Register {} }
 
-// A family is known by its name, whatever capitals it's typed with.
-pub fn key(name: Str) -> Text { unicode.name_key(name) }
+// A name as it's spelled, whatever capitals it's typed with. Older builds made this the family's
+// key.
+pub fn spelling(name: Str) -> Text { unicode.name_key(name) }
 
-pub fn Register.history_of(self, name: Str) -> History { @history_at(key(name)) }
+// Two names are the same if they have the same plain form.
+pub fn plain(name: Str) -> Text {
+  straightened = spelling(name).replace("’", "'").replace("‘", "'")
+  straightened.split(' ').list().filter(word => not word.is_empty()).join(" ")
+}
+
+// Returns the key of the family that a name stands for, given the keys of those with the same name.
+// There are only several if an older build saved them apart, and each keeps its own spelling.
+pub fn key_among(namesakes: [Text], name: Str) -> Text {
+  claim namesakes.is_empty() or namesakes.has(result)
+  claim if namesakes.has(spelling(name)) { result == spelling(name) }
+
+  own = spelling(name)
+  if namesakes.has(own) { own } else { namesakes.min() else plain(name) }
+}
 
 // A family that hasn't been before is owed nothing, and isn't protected.
 pub fn Register.history_at(self, family: Str) -> History {
@@ -47,10 +62,10 @@ pub fn Register.settle(edit self, outcome: Outcome, date: Date, times_missed: In
   @families[family] = Family { details: outcome.party.details, history: outcome.history, visits }
 }
 
-pub fn Register.forget(edit self, name: Str) {
-  claim not @families.has(key(name)) and only_changes(key(name), old self, self)
+pub fn Register.forget(edit self, family: Str) {
+  claim not @families.has(family) and only_changes(family, old self, self)
 
-  _ = @families.swap_remove(key(name))
+  _ = @families.swap_remove(family)
 }
 
 // No other family's entry is added, changed or removed.

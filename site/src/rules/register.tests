@@ -1,5 +1,6 @@
+import json
 import ./board { Board }
-import ./fixtures { one }
+import ./fixtures { history_of, one }
 import ./practice
 import ./refusal { Refusal }
 
@@ -60,4 +61,34 @@ test "two names are one family just when they differ only in capitals, apostroph
     expect room.register.families.size == if is_same { 0 } else { 1 }
     expect room.record.any(entry => entry.family == name) == not is_same
   }
+}
+
+// A build that told spellings apart saved this. The register has both D'Arcy and D’Arcy, and Le
+// Roux with two spaces. Le Roux with one, N'Dour and N’Dour are waiting, each as a new family.
+const old_spellings: [u8] = embed "old_spellings.json"
+
+test "a family that was saved with an odd spelling is found by the plain one" {
+  var room = json.decode<Board>(old_spellings)
+  room.apply(arrival("O'Shea"))
+  room.apply(:send_home(4))
+  expect history_of(room, "O’Shea").owed == 120 and room.register.families.size == 5
+}
+
+test "families that were saved apart stay apart, whether in the register or in the queue" {
+  names = ["D'ARCY", "D’ARCY", "Le  Roux", "Le Roux", "N'Dour", "N’Dour"]
+  var room = json.decode<Board>(old_spellings)
+  expect names.map(name => history_of(room, name).owed) == [60, 40, 60, 0, 0, 0]
+  room.apply(:amend(3, Details { name: "N’Dour", size: 3 }))
+  for name in names[..3] { room.apply(arrival(name)) }
+  open_next_day(edit room)
+  expect names.map(name => history_of(room, name).owed) == [120, 100, 120, 60, 60, 60]
+  expect room.register.families.size == 8
+
+  // A third spelling goes to one of them, and doesn't start another family.
+  expect history_of(room, "D‘Arcy").owed == 120
+
+  room.apply(:forget("D'Arcy"))
+  expect history_of(room, "D’Arcy").owed == 100
+  expect ["D'", "D’"].map(start => room.record.count(entry => entry.family.starts_with(start)))
+    == [0, 6]
 }

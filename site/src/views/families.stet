@@ -8,11 +8,20 @@ import ../desk
 import ../rules/clock { span }
 import ../rules/register { Family, PastVisit }
 
-data Account { name: Text, owed: Int, is_protected: Bool, times_shortened: Int, last_seen: Date? }
+data Account {
+  family_key: Text,
+  name: Text,
+  owed: Int,
+  is_protected: Bool,
+  times_shortened: Int,
+  last_seen: Date?,
+}
+
 pub Account is fields.Fields
 
-fn account_of(family: Family) -> Account {
+fn account_of(family_key: Str, family: Family) -> Account {
   Account {
+    family_key,
     name: family.details.name,
     owed: family.history.owed,
     is_protected: family.history.was_shortened_last,
@@ -22,7 +31,7 @@ fn account_of(family: Family) -> Account {
 }
 
 pub view Families() {
-  live accounts = desk.board.register.families.values().map(account_of)
+  live accounts = desk.board.register.families.map((key, family) => account_of(key, family))
   live columns = [
     data_table.column("name", "Family"),
     data_table.column("owed", "Owed", numeric: true, searchable: false),
@@ -63,7 +72,7 @@ view Cell(account: Account, field: Str) {
     }
     "last_seen" => if account.last_seen is some(date) { {locale.date(date)} }
     "visits" => <Visits
-      visits={desk.board.register.families.get(register.key(account.name))?.visits else []}
+      visits={desk.board.register.families.get(account.family_key)?.visits else []}
     />
     else => <button class="ghost small" aria-label="Erase {account.name}" on.click={erase(account)}>
       "Erase"

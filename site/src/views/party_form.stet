@@ -25,7 +25,7 @@ pub view PartyForm(party: Party? = none, on.close) {
   var is_journey_entered = party is not none
   var are_needs_entered = party is not none
 
-  live known = desk.board.register.families.get(register.key(@name))
+  live family_key = desk.board.family_of(@name)
   live is_seated = party is some(it) and desk.day.table_of(it.ticket) is not none
   live has_table = desk.day.tables.any(table => table.suits(Details {
     name: "",
@@ -36,7 +36,7 @@ pub view PartyForm(party: Party? = none, on.close) {
   // The bus is left out, since an old time would quietly cut the visit short.
   fn fill_in(known_name: Str) {
     @name = known_name
-    family = desk.board.register.families.get(register.key(known_name)) else return
+    family = desk.board.register.families.get(desk.board.family_of(known_name)) else return
     if not @is_size_entered { @size = family.details.size }
     if not @is_journey_entered { @journey = family.details.journey }
     if not @are_needs_entered { @needs = family.details.needs }
@@ -87,9 +87,9 @@ pub view PartyForm(party: Party? = none, on.close) {
         </combobox.Combobox>
       </label>
       <div class="tags recognition">
-        if @known is not none {
+        if desk.board.register.families.has(@family_key) {
           <span class="tag teal">"Has been before"</span>
-          <HistoryTags history={desk.board.entry_history(register.key(@name))}/>
+          <HistoryTags history={desk.board.entry_history(@family_key)}/>
         } else {
           <small class="muted">"If two families share a name, add an initial to one."</small>
         }
@@ -126,7 +126,8 @@ pub view PartyForm(party: Party? = none, on.close) {
 
 fn suggestions(known: register.Register, typed: Str) -> List<Text> {
   var names = known.families.values().map(family => family.details.name)
-  names.retain(name => not typed.is_blank() and text_search.contains(name, typed.trim()))
+  wanted = register.plain(typed)
+  names.retain(name => not wanted.is_empty() and text_search.contains(register.plain(name), wanted))
   locale.sort_by(edit names, name => name)
   names.truncate(max_suggestions)
   names

@@ -103,3 +103,14 @@ test "a suggestion fills in just what wasn't entered, even after a wrong choice"
   expect ["Step-free", "Hearing loop", "Quiet corner"].map(need => tab.is_checked(need))
     == [not is_need_entered, is_need_entered, false]
 }
+
+test "a family is suggested and recognized with either apostrophe" {
+  tab = open_tab("/")
+  for label in ["Close the day", "Close it", "Open next Saturday", "New arrival"] {
+    tab.click(label)
+  }
+
+  tab.type("Family name", "o’rourke")
+  expect tab.texts(role(:option)) == ["O'Rourke"]
+  expect tab.texts(css(".recognition .tag")) == ["Has been before", "Owed 54 min"]
+}
