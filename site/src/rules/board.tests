@@ -299,3 +299,36 @@ test "a saved day with second entries opens as it was, and counts the day once a
   expect board.day.outcomes.sum(outcome => outcome.carried()) == 145 + bell_is_owed
   expect board.register.families.get("cole")?.visits.size == 1
 }
+
+// Ames was shortened once, is owed 30 minutes, and has just sat down, guaranteed for an hour.
+fn board_with_a_protected_visit(last_bus: Minute? = none) -> Board {
+  var board = open_board()
+  board.welcome("Ames")
+  board.follow_advice(one)
+  board.advance(one + 30)
+  board.apply(:finish(1, :stopped))
+  board.apply(:close_day)
+  board.apply(:open_day(next_saturday, one, 16 * 60))
+  board.apply(:arrive(Details { name: "Ames", size: 2, last_bus }))
+  board.apply(:check(1))
+  board.follow_advice(one)
+  board
+}
+
+// Returns what Ames takes home, if this change ends that visit after so many minutes.
+fn protected_visit_ends(minutes: Int, change: Change, last_bus: Minute? = none) -> History {
+  var board = board_with_a_protected_visit(last_bus: last_bus)
+  board.advance(one + minutes)
+  board.apply(change)
+  history_of(board, "Ames")
+}
+
+test "closing or the bus doesn't use up a family's protection inside its guarantee" {
+  used_up = History { owed: 30, times_shortened: 1 }
+  kept = History { ..used_up, was_shortened_last: true }
+  expect protected_visit_ends(12, :close_day) == History { ..kept, owed: 78 }
+  expect protected_visit_ends(59, :finish(1, :own_choice), last_bus: one + 74)
+    == History { ..kept, owed: 31 }
+  expect protected_visit_ends(60, :close_day) == used_up
+  expect protected_visit_ends(12, :finish(1, :own_choice)) == used_up
+}
