@@ -131,6 +131,11 @@ pub fn Visit.end(self, now: Minute, policy: Policy, if_early: EarlyEnding) -> Ou
   claim result.history.was_shortened_last
     == (was_told_to_go or (before.was_shortened_last and result.ended - @started < 10))
 
+  // No family loses its protection before it has had its guaranteed minutes, unless it chose to go.
+  claim if before.was_shortened_last and not result.history.was_shortened_last {
+    result.ended >= @started + @guaranteed + @made_up or result.ending is :own_choice | :full
+  }
+
   // A family that had all of its time is never marked, and one that didn't is never told that it
   // did.
   claim if result.history.was_shortened_last { result.ended < @full_end() }
