@@ -11,11 +11,10 @@ A board for a crowded prison visiting room. It seats waiting families, tells eac
 
 The brief doesn't settle these. Each says what the board does today, and what it could do instead.
 
-1. **Does closing the day early count as shortening?** Those at tables are owed their minutes, but they gain no protection, and one that had it loses it after 10 minutes, even inside its guarantee. The same goes for a visit that's cut by the bus or closing time. They could all keep it, or count as stopped by staff.
-2. **Should rule 3 be looked at again during the goodbyes?** It is when another family is let off. It isn't when another's guarantee runs out, or when a later arrival takes a table that has come free, so a protected family still goes. The room's other priorities aren't looked at again either.
-3. **Should Erase reach further?** It leaves the record's lines under a spelling that was corrected, and a party that was only ever taken off the board can't be erased. Both stay until the record drops them. Erasing could go by the record's names too.
-4. **Should the wall screen keep to the real room?** Going to the practice day switches every window, so waiting families would see made-up tickets, under a bar that says so. Its window also keeps the tabs that lead to names.
-5. **Should Undo expire?** It puts the board back however long ago the step was. Undoing the step that let a family stay brings back its notice, and it's then owed minutes that it has sat through.
+1. **Should rule 3 be looked at again during the goodbyes?** It is when another family is let off. It isn't when another's guarantee runs out, or when a later arrival takes a table that has come free, so a protected family still goes. The room's other priorities aren't looked at again either.
+2. **Should Erase reach further?** It leaves the record's lines under a spelling that was corrected, and a party that was only ever taken off the board can't be erased. Both stay until the record drops them. Erasing could go by the record's names too.
+3. **Should the wall screen keep to the real room?** Going to the practice day switches every window, so waiting families would see made-up tickets, under a bar that says so. Its window also keeps the tabs that lead to names.
+4. **Should Undo expire?** It puts the board back however long ago the step was. Undoing the step that let a family stay brings back its notice, and it's then owed minutes that it has sat through.
 
 ## Using it
 
@@ -46,7 +45,7 @@ The brief leaves the rest open, and these are the choices made here.
 - Minutes are owed when a visit is shortened, stopped by staff, or cut by the bus or closing time. A party that gets no table is owed a whole visit. One that chooses to leave gives up the usual minutes that were on offer. Time after a visit was due to end isn't counted against the family. An earlier bus or closing time that's entered late ends a visit then, and the minutes so far count as had.
 - A day, from opening to closing, is worth one usual visit to a family. One that went without a table may be entered again, with a new ticket and the history that it first arrived with. How that ends replaces the giving up everywhere but in the record, unless it's taken off the board. One that has sat at a table and finished is refused. Correcting a waiting party's name follows the same rules, and it keeps its ticket. One that's too late to be entered is owed nothing.
 - Owed minutes lengthen both the next visit and its guarantee, up to a limit for each visit. The rest stays owed.
-- Only being asked to finish, or being stopped by staff, counts as shortened. Going home without a visit, or with less than 10 minutes at a table, doesn't use up that protection.
+- Only being asked to finish, or being stopped by staff, counts as shortened. Going home without a visit, or with less than 10 minutes at a table, doesn't use up that protection. Nor does a visit that closing or the bus ends before its guaranteed minutes are up, counting those being made up.
 - A family is known by its name. Names are the same if they differ only in capitals, in the apostrophes ' ’ and ‘, or in how many spaces are between words. **Any other difference makes another family,** as with ONeil for O'Neil, a hyphen, an accent, or the Turkish IŞIK for Işık. Families can't be merged, and a seated party's name can't be corrected.
 - Two families of the same name that an older build saved apart stay apart, each found by its own spelling. A third spelling finds the one that sorts first.
 - Choosing a suggested name fills in last time's details, but never over any that were entered. A day can't run past midnight.
@@ -72,7 +71,7 @@ These hold for every input, in calls that return. The claims are in site/src/rul
 **Carrying minutes: rule 5**
 - Every visit that ends, and every party that's sent home, reaches the register. Closing the day does that for everyone who is still here. A party leaves the board in no other way, unless it's taken off.
 - One day never adds more than one usual visit to what a family is owed, however often it's entered. One that has had its visit isn't on the board again that day.
-- A family that leaves is owed what it was owed when the day opened, plus a usual visit, less the minutes that it had up to when it was due to finish. If it chose to leave, the usual minutes that were on offer count as had. If it had less than 10 minutes and wasn't told to go, its protection is as it was.
+- A family that leaves is owed what it was owed when the day opened, plus a usual visit, less the minutes that it had up to when it was due to finish. If it chose to leave, the usual minutes that were on offer count as had. If it wasn't told to go, it gains no protection, and keeps any that it had just when it had less than 10 minutes, or closing or the bus ended the visit inside its guarantee.
 - Nothing else changes a family's entry, not even opening the next day, unless that family is erased.
 - Whoever is here has the history that their own family began the day with, after a correction too, and no family is here twice. Their visit and guarantee are longer by what they're owed, up to the room's limit, and those lengths don't change once they sit down.
 - A visit is due to end early only for a notice, the last bus or closing time, and no time is planned for after the family has to leave. No change moves its end into the past.

@@ -127,9 +127,14 @@ pub fn Visit.end(self, now: Minute, policy: Policy, if_early: EarlyEnding) -> Ou
   claim result.history.times_shortened
     == before.times_shortened + if was_told_to_go { 1 } else { 0 }
 
-  // It's then protected, and stays so until it has had a visit, which is at least ten minutes.
+  // It's then protected, and stays so until it has had a visit. That's at least ten minutes, and
+  // the whole guarantee if closing or the bus ends it.
   claim result.history.was_shortened_last
-    == (was_told_to_go or (before.was_shortened_last and result.ended - @started < 10))
+    == (was_told_to_go
+      or (before.was_shortened_last
+        and (result.ended - @started < 10
+          or ((result.ending is :closing | :bus)
+            and result.ended < @started + @guaranteed + @made_up))))
 
   // No family loses its protection before it has had its guaranteed minutes, unless it chose to go.
   claim if before.was_shortened_last and not result.history.was_shortened_last {
@@ -166,7 +171,8 @@ pub fn Visit.end(self, now: Minute, policy: Policy, if_early: EarlyEnding) -> Ou
 
   // A family that chooses to leave gives up what was on offer of its usual visit.
   given_up = if ending == :own_choice { max(min(due - @started, @usual) - had, 0) } else { 0 }
-  history = @party.history.after(ending, @usual, had, given_up: given_up)
+  is_cut_off = (ending is :closing | :bus) and ended < @guarantee_ends()
+  history = @party.history.after(ending, @usual, had, given_up: given_up, is_cut_off: is_cut_off)
   Outcome { party: @party, table: none, started: @started, ended, ending, history }
 }
 
