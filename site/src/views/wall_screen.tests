@@ -32,3 +32,27 @@ test "a party is called to its empty table, and not to one that's still to be cl
   tab.click("Wall screen")
   expect tab.texts(css(".call")) == ["2 Ready now Table 7"] and queued == ["Table 7, now"]
 }
+
+const controls = "a, button, input, select, summary, textarea, [role=tab], [tabindex]"
+
+test "a locked wall keeps to the real room while the desk practises" {
+  coordinator = open_own_room()
+  add_party(coordinator, "Ames")
+  coordinator.click("Check Ames")
+  wall = open_tab("/")
+  wall.click("Wall screen")
+  wall.click("Lock this window")
+  expect wall.texts(css(".call")) == ["1 Ready now Table 2"]
+
+  coordinator.click("Go to the practice day")
+  for _ in 0..2 {
+    expect wall.texts(css(".call")) == ["1 Ready now Table 2"] and wall.count(css(controls)) == 0
+    wall.reload()
+  }
+
+  coordinator.click("Use my own room")
+  coordinator.click("Seat Ames at table 2")
+  expect wall.is_visible("Nobody is waiting.")
+  wall.close()
+  expect open_tab("/").is_visible("Undo")
+}
