@@ -1,5 +1,6 @@
-import test_tabs { css, open_tab, wait }
-import ./driver { add_party, open_own_room }
+import sim { always }
+import test_tabs { BrowserTab, css, open_tab, wait }
+import ./driver { add_party, choose_for, open_own_room }
 
 with test_tabs
 
@@ -55,4 +56,49 @@ test "a locked wall keeps to the real room while the desk practises" {
   expect wall.is_visible("Nobody is waiting.")
   wall.close()
   expect open_tab("/").is_visible("Undo")
+}
+
+const all_that_a_wall_says = """
+  Your table Nobody is waiting. The visiting room is closed. Ready now About Table Please ask At the desk
+  Times are estimates. Nobody can take your table in your first h h, min, and if your visit is shortened,
+  the minutes are carried forward. A practice day. The families are made up, and you move the clock.
+  Saturday, January Monday, March
+  """
+
+// Lists the words on the page that are neither numbers nor the wall's own.
+fn stray_words(wall: BrowserTab) -> List<Text> {
+  known = all_that_a_wall_says.words().list()
+  var stray = List<Text>()
+  for word in wall.texts(css("body"))[0].words() {
+    if not word[0].is_digit() and not known.has(word) { stray.push(word) }
+  }
+
+  stray
+}
+
+test "whatever the desk does, a locked window has no names or controls, and keeps its board" {
+  set_time_limit(120s)
+  is_practice = each(false, true)
+  wall = open_own_room()
+  add_party(wall, "Ames")
+
+  // This leaves a notice with a name in it on the screen.
+  wall.click("Go to the practice day")
+  choose_for(wall, "Gallagher", "They gave up waiting")
+  if not is_practice { wall.click("Use my own room") }
+  wall.click("Wall screen")
+  expect stray_words(wall).has("Santos") and wall.count(css(controls)) > 0
+  wall.click("Lock this window")
+
+  coordinator = open_tab("/")
+  always(
+    () => stray_words(wall).is_empty()
+      and wall.count(css(controls)) == 0
+      and wall.is_visible("A practice day.") == is_practice,
+    () => {
+      coordinator.click(if is_practice { "Use my own room" } else { "Go to the practice day" })
+      coordinator.run_random_steps(20)
+      wall.reload()
+    },
+  )
 }
