@@ -13,15 +13,14 @@ The brief doesn't settle these. Each says what the board does today, and what it
 
 1. **Should rule 3 be looked at again during the goodbyes?** It is when another family is let off. It isn't when another's guarantee runs out, or when a later arrival takes a table that has come free, so a protected family still goes. The room's other priorities aren't looked at again either.
 2. **Should Erase reach further?** It leaves the record's lines under a spelling that was corrected, and a party that was only ever taken off the board can't be erased. Both stay until the record drops them. Erasing could go by the record's names too.
-3. **Should the wall screen keep to the real room?** Going to the practice day switches every window, so waiting families would see made-up tickets, under a bar that says so. Its window also keeps the tabs that lead to names.
-4. **Should Undo expire?** It puts the board back however long ago the step was. Undoing the step that let a family stay brings back its notice, and it's then owed minutes that it has sat through.
+3. **Should Undo expire?** It puts the board back however long ago the step was. Undoing the step that let a family stay brings back its notice, and it's then owed minutes that it has sat through.
 
 ## Using it
 
 The page opens on a practice day with made-up families. Move its clock yourself, or press **Watch it run**. **Use my own room** switches to a separate board that follows the device's clock.
 
 - **Today** is the coordinator's screen. Add each arrival, check it, and take the steps under **Do now**. Choose a family to read or print its slip, correct its details, seat it by hand or record that it left. Close the day at the end.
-- **Wall screen** is for the waiting area. Open it in a second window of the same browser. It shows tickets, and no names.
+- **Wall screen** is for the waiting area. Open it in a second window of the same browser, and press **Lock this window**. That window then shows only the tickets, the clock and any practice notice, with no names or controls. It keeps to the board that it was locked on, after a reload too, until it's closed.
 - **Families** lists what each family is owed. **Record** has each decision with its reason.
 - **Rules** sets the times, the order of priorities and the tables, and backs up your own room.
 
@@ -97,7 +96,7 @@ A saved board or a backup isn't read if it overfills a table or doesn't meet its
 - The rest of the queue's order, and when a bus counts as close.
 - When a correction, or a change to the tables or the rules, is accepted.
 - Expected times, the reasons given, the slips and the record. Generated days check that following the advice gives the times that were forecast, that a party is told of just the table that **Do now** calls it to, and that the saved board reads back the same.
-- All that the page shows, and its forms, saving, backups, Undo, printing and use from two windows.
+- All that the page shows, and its forms, saving, backups, Undo, printing and use from two windows. That includes that a locked window never shows a name: a test allows it only the wall's own words, while another window is used at random.
 
 ## The code
 

@@ -11,11 +11,11 @@ import widgets/tooltips
 import ./desk
 import ./rules/clock
 import ./views/families { Families }
-import ./views/practice_bar { PracticeBar }
+import ./views/practice_bar { PracticeBar, PracticeControls }
 import ./views/record { Record }
 import ./views/room_rules { RoomRules }
 import ./views/today { Today }
-import ./views/wall_screen { WallScreen }
+import ./views/wall_screen { Wall, WallScreen }
 import ./wall_clock
 
 table Screen | label: Str {
@@ -29,13 +29,19 @@ table Screen | label: Str {
 Screen is Json
 
 view Page() {
+  if desk.is_locked { <LockedWall/> } else { <Desk/> }
+}
+
+// Anyone may see this or touch it, so it has no controls, and none of the desk's dialogs or notices.
+view LockedWall() {
+  <header class="masthead"><DateAndTime/></header>
+  if desk.is_practice { <PracticeBar/> }
+  <main><Wall/></main>
+}
+
+view Desk() {
   // A window keeps its screen, or a reload would put families' names on the wall.
   live screen = storage.slot("screen", Screen.today, area: :session)
-  live now = if desk.is_practice {
-    wall_clock.WallTime { date: desk.board.date, minute: desk.day.now }
-  } else {
-    wall_clock.shown
-  }
 
   <header class="masthead">
     <h1><img src="/icon.svg" alt=""/>"Visiting Room"</h1>
@@ -48,15 +54,12 @@ view Page() {
     >
       view label(item) { {item.label} }
     </tabs.Tabs>
-    <p class="clock">
-      <small>{locale.date(@now.date, :full)}</small>
-      <time>{clock.time(@now.minute)}</time>
-    </p>
+    <DateAndTime/>
     <button class="ghost" disabled={not desk.can_undo} on.click={desk.undo_last()}>
       <Icon name={icons.undo_2}/>"Undo"
     </button>
   </header>
-  if desk.is_practice { <PracticeBar/> }
+  if desk.is_practice { <PracticeBar><PracticeControls/></PracticeBar> }
 
   // The key closes any form that was open, if another tab switches to the other board.
   <main key={desk.is_practice}>
@@ -84,4 +87,17 @@ view Page() {
   <dialog.ConfirmDialog/>
   <toasts.ToastList/>
   <tooltips.Tooltips/>
+}
+
+view DateAndTime() {
+  live now = if desk.is_practice {
+    wall_clock.WallTime { date: desk.board.date, minute: desk.day.now }
+  } else {
+    wall_clock.shown
+  }
+
+  <p class="clock">
+    <small>{locale.date(@now.date, :full)}</small>
+    <time>{clock.time(@now.minute)}</time>
+  </p>
 }

@@ -29,7 +29,11 @@ live real_room = storage.slot(
   on.outside_change: forget_steps(),
 )
 
-pub live is_practice = @practising.value
+// A locked window remembers, until it's closed, whether it was locked on the practice board.
+live locked_on_practice = storage.slot("locked-on-practice", false, area: :session)
+
+pub live is_locked = @locked_on_practice.found is not none
+pub live is_practice = @locked_on_practice.found else @practising.value
 
 pub live board = if @is_practice {
   @practice_room.value
@@ -56,6 +60,11 @@ fn forget_steps() {
 pub fn set_practice(is_wanted: Bool) {
   forget_steps()
   @practising.set(is_wanted)
+}
+
+pub fn lock_window() {
+  forget_steps()
+  @locked_on_practice.set(@is_practice)
 }
 
 // Makes a change, as one step for Undo.

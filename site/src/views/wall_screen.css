@@ -18,4 +18,3 @@ h2 { font-size: clamp(1.8rem, 3.5vw, 3rem) }
 
 .quiet { font-size: 1.8rem }
 .promise { font-size: 1.2rem }
-.hint { margin-top: .6rem; text-align: center }

@@ -1,10 +1,21 @@
 // A screen for the waiting area's wall. Anyone may see it, so it shows tickets and never names.
+import icons { Icon }
 import ../desk
 import ../rules/clock { span, time }
 import ../rules/table
 import ../rules/visit { Outcome }
 
 pub view WallScreen() {
+  <div class="heading">
+    <p class="muted">
+      "Open this page in a second window for the waiting area, and lock it. It then shows only the wall, until it's closed."
+    </p>
+    <button on.click={desk.lock_window()}><Icon name={icons.lock}/>"Lock this window"</button>
+  </div>
+  <Wall/>
+}
+
+pub view Wall() {
   live calls = desk.forecast
     .filter(outcome => desk.day.waiting_party(outcome.party.ticket) is not none)
     .sorted_by(outcome => (outcome.table is none, outcome.started, outcome.party.ticket))
@@ -23,9 +34,6 @@ pub view WallScreen() {
       "Times are estimates. Nobody can take your table in your first {span(desk.day.policy.guaranteed)}, and if your visit is shortened, the minutes are carried forward."
     </p>
   </section>
-  <p class="muted hint">
-    "Open this page in a second window for the waiting area. It follows the board, and shows no names."
-  </p>
 }
 
 view Call(outcome: Outcome) {

@@ -102,3 +102,22 @@ test "whatever the desk does, a locked window has no names or controls, and keep
     },
   )
 }
+
+test "locking a window stops the practice day that it was running, and the desk moves it on" {
+  wall = open_tab("/")
+  wall.click("Wall screen")
+  wall.click("Watch it run")
+  wall.click("Lock this window")
+  wait(5s)
+  expect wall.texts(css(".clock time")) == ["14:00"]
+  open_tab("/").click("+5 min")
+  expect wall.texts(css(".clock time")) == ["14:05"]
+}
+
+test "a window is locked even if the browser's storage is full" {
+  wall = open_own_room()
+  wall.click("Wall screen")
+  wall.set_storage_full(true)
+  wall.click("Lock this window")
+  expect wall.is_visible("Nobody is waiting.") and not wall.is_visible("Families")
+}
