@@ -1,11 +1,11 @@
 import json
-import test_tabs { css, open_blank_tab, open_tab, wait }
+import test_tabs { BrowserTab, css, open_blank_tab, open_tab, wait }
 import time
 import ./rules/board { lines_kept }
 import ./rules/party { Details }
 import ./rules/policy { Policy }
 import ./rules/table { Table }
-import ./views/driver { add_party, open_own_room }
+import ./views/driver { add_party, choose_for, open_own_room, seat_party }
 
 with test_tabs
 
@@ -126,4 +126,57 @@ test "the clock is the device's own, and not UTC" {
   tab.visit("/")
   tab.click("Use my own room")
   expect tab.texts(css(".clock time")) == ["14:30"]
+}
+
+// Ames was asked to finish at 09:35 for Bell. It's 09:32, and Bell has been taken off the board.
+fn room_after_a_reprieve() -> BrowserTab {
+  tab = open_tab("/")
+  tab.click("Use my own room")
+  tab.store(:unsent, "room", json.encode(Board(time.date(Clock.now()), Policy {}, [Table(4)])))
+  tab.click("Open the day")
+  seat_party(tab, "Ames")
+  wait(30m)
+  add_party(tab, "Bell")
+  tab.click("Check Bell")
+  tab.click("Ask Ames to finish at 09:35")
+  wait(2m)
+  choose_for(tab, "Bell", "Take off the board")
+  tab
+}
+
+test "Undo brings back a notice that hasn't run out" {
+  tab = room_after_a_reprieve()
+  wait(2m)
+  tab.click("Undo")
+  expect tab.texts(css(".waiting .name")) == ["Bell"]
+  expect tab.texts(css(".tile .state")) == ["Goodbyes to 09:35"]
+}
+
+test "Undo doesn't owe a family minutes that it sat through" {
+  tab = room_after_a_reprieve()
+  wait(23m)
+  saved = tab.stored(:unsent, "room")
+
+  // The step stays where it is, so a second try doesn't reach the one before it.
+  for _ in 0..2 {
+    tab.click("Undo")
+    expect tab.stored(:unsent, "room") == saved
+  }
+
+  expect tab.screen().contains(
+    "That can't be undone now, because minutes that a seated family has had would stop counting."
+  )
+  wait(5m + 1s)
+  tab.click("Finish Ames")
+  tab.click("Families")
+  expect tab.texts(css(".owed, .past-visit")) == ["–", "60"] and tab.count(css(".violet")) == 0
+}
+
+test "an old step can still be undone, even one that seated a family" {
+  tab = open_own_room()
+  seat_party(tab, "Ames")
+  add_party(tab, "Bell")
+  wait(20m)
+  for _ in 0..2 { tab.click("Undo") }
+  expect tab.texts(css(".waiting .name")) == ["Ames"]
 }
