@@ -1,7 +1,7 @@
 import json
 import test_tabs { BrowserTab, css, open_blank_tab, open_tab, wait }
 import time
-import ./rules/board { lines_kept }
+import ./rules/board { change_for, lines_kept }
 import ./rules/party { Details }
 import ./rules/policy { Policy }
 import ./rules/table { Table }
@@ -179,4 +179,59 @@ test "an old step can still be undone, even one that seated a family" {
   wait(20m)
   for _ in 0..2 { tab.click("Undo") }
   expect tab.texts(css(".waiting .name")) == ["Ames"]
+}
+
+type Cut = notice | bus | closing
+
+// Ames sat down at 08:28, and is due to finish at 09:03 for this cause.
+fn room_with_a_cut_visit(cut: Cut) -> Board {
+  today = time.date(Clock.now())
+  ames = Details { name: "Ames", size: 2 }
+  var room = Board(today, Policy {}, [Table(4)])
+  room.apply(:open_day(today, 8 * 60 + 28, 16 * 60))
+  room.apply(:arrive(ames))
+  room.apply(:check(1))
+  room.apply(change_for(advice.steps(room.day)[0]))
+  room.advance(8 * 60 + 58)
+  match cut {
+    :notice => {
+      room.apply(:arrive(Details { name: "Bell", size: 2 }))
+      room.apply(:check(2))
+      room.apply(change_for(advice.steps(room.day)[0]))
+    }
+    :bus => room.apply(:amend(1, Details { ..ames, last_bus: 9 * 60 + 18 }))
+    :closing => room.apply(:set_policy(Policy { closes: 9 * 60 + 3 }))
+  }
+
+  room
+}
+
+fn lift(tab: BrowserTab, cut: Cut) {
+  match cut {
+    :notice => choose_for(tab, "Bell", "They gave up waiting")
+    :bus => {
+      for label in ["Ames", "Change details"] { tab.click(label) }
+      tab.type("Last bus, if any", "12:00")
+      for label in ["Save", "Close"] { tab.click(label) }
+    }
+    :closing => {
+      tab.click("Rules")
+      tab.type("Closing time", "12:00")
+      for label in ["Save the times", "Today"] { tab.click(label) }
+    }
+  }
+}
+
+test "whatever let a family stay, it can be undone just until the extra time begins" {
+  (cut, minutes) = (each(Cut.notice, :bus, :closing), each(2, 3, 4))
+  tab = open_own_room()
+  tab.store(:unsent, "room", json.encode(room_with_a_cut_visit(cut)))
+  lift(tab, cut)
+  wait(1m * minutes)
+  tab.click("Undo")
+
+  saved = json.decode<Board>(tab.stored(:unsent, "room") else panic("the board wasn't saved")).day
+  ames = saved.visits()[0]
+  expect ames.end(9 * 60 + minutes, saved.policy, :own_choice).minutes() == 32 + minutes
+  expect ames.due(saved.policy) == 9 * 60 + if minutes <= 3 { 3 } else { 28 }
 }
