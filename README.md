@@ -13,7 +13,6 @@ The brief doesn't settle these. Each says what the board does today, and what it
 
 1. **Should rule 3 be looked at again during the goodbyes?** It is when another family is let off. It isn't when another's guarantee runs out, or when a later arrival takes a table that has come free, so a protected family still goes. The room's other priorities aren't looked at again either.
 2. **Should Erase reach further?** It leaves the record's lines under a spelling that was corrected, and a party that was only ever taken off the board can't be erased. Both stay until the record drops them. Erasing could go by the record's names too.
-3. **Should Undo expire?** It puts the board back however long ago the step was. Undoing the step that let a family stay brings back its notice, and it's then owed minutes that it has sat through.
 
 ## Using it
 
@@ -24,7 +23,7 @@ The page opens on a practice day with made-up families. Move its clock yourself,
 - **Families** lists what each family is owed. **Record** has each decision with its reason.
 - **Rules** sets the times, the order of priorities and the tables, and backs up your own room.
 
-Everything stays in the browser, unencrypted, and anyone who can use that browser can read it. Undo takes a step's lines out of the record too, so the record isn't proof against tampering.
+Everything stays in the browser, unencrypted, and anyone who can use that browser can read it. Undo takes a step's lines out of the record too, so the record isn't proof against tampering. It doesn't expire, but it's refused if it would leave a seated family at its table with fewer minutes counted as had. On the practice day Undo can also put the clock back, and those minutes then never passed.
 
 ## The rules it keeps
 
@@ -77,6 +76,7 @@ These hold for every input, in calls that return. The claims are in site/src/rul
 
 **Refusals**
 - A refused change leaves the board as it was. Arriving, sitting down, taking up a proposal, leaving and closing the day are refused only for the reasons that the claims list.
+- The check that Undo makes objects just when a visit would go on at its table with fewer minutes counted as had. That Undo heeds it is only tested.
 
 ### Where the proofs stop
 

@@ -122,7 +122,18 @@ pub fn replace_board(room: Board) {
 
 pub fn undo_last() {
   var restored = copy @board
-  if @history.undo(edit restored) { save(restored) }
+  if not @history.undo(edit restored) { return }
+  if up_to_date(@board).loses_time_in(up_to_date(restored)) {
+    // The step is put back, so that a refusal changes nothing.
+    @history.redo(edit restored)
+    toasts.show(Refusal.time_had.message, kind: :error)
+  } else {
+    save(restored)
+  }
+}
+
+fn up_to_date(take room: Board) -> Board {
+  if @is_practice { room } else { at_wall_time(room, wall_clock.now()) }
 }
 
 // Returns how the party's day ended, or how it's expected to. The forecast leaves out one that gave

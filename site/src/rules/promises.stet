@@ -209,6 +209,11 @@ pub spec fn keeps_time_had(before: Day, after: Day) -> Bool {
   }
 }
 
+// The minutes of this visit that count as had, leaving out any after `until`.
+pub spec fn minutes_had(seated: Visit, day: Day, until: Int) -> Int {
+  max(min(min(day.now, until), seated.due(day.policy)) - seated.started, 0)
+}
+
 pub spec fn carries_history(before: Board, change: Change, after: Board) -> Bool {
   match change {
     :arrive(details) =>

@@ -13,5 +13,6 @@ pub table Refusal  | message: Str {
   last_table       | "The room needs at least one table."
   not_open         | "Open the day first."
   on_board         | "That family is on the day's board. It can be erased once the next day is open."
+  time_had         | "That can't be undone now, because minutes that a seated family has had would stop counting."
   out_of_date      | "The board has changed since then, so nothing was done."
 }
