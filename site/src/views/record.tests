@@ -1,4 +1,5 @@
-import test_tabs { css, open_tab }
+import test_tabs { BrowserTab, css, in_row, open_tab }
+import ./driver { add_party, choose_for, open_own_room, seat_party }
 
 with test_tabs
 
@@ -12,4 +13,50 @@ test "the latest decision is first on the screen, and last in the download" {
   tab.click("Download as a spreadsheet")
   rows = tab.downloads()[0].text().lines()
   expect rows.last()?.contains("Adeyemi") == true and rows.last()?.contains(request) == true
+}
+
+fn correct_name(tab: BrowserTab, name: Str, corrected: Str) {
+  choose_for(tab, name, "Change details")
+  tab.type("Family name", corrected)
+  for label in ["Save", "Close"] { tab.click(label) }
+}
+
+// Presses Erase on the record's line about Bell's being taken off the board.
+fn erase_bell(tab: BrowserTab) {
+  tab.click("Record")
+  tab.click(
+    in_row("Ticket 2. Taken off the board, with nothing added to what's owed.", "Erase Bell")
+  )
+  expect tab.is_visible("Erase the Bell family?")
+  tab.click(css("dialog button.danger"))
+}
+
+test "erasing leaves no corrected spelling, and reaches a party that was only taken off" {
+  tab = open_own_room()
+  add_party(tab, "Amse")
+  tab.click("Check Amse")
+  correct_name(tab, "Amse", "Ames")
+  choose_for(tab, "Ames", "They gave up waiting")
+  add_party(tab, "Bell")
+  choose_for(tab, "Bell", "Take off the board")
+  for label in ["Close the day", "Open the day", "Families", "Erase Ames"] { tab.click(label) }
+  tab.click(css("dialog button.danger"))
+  tab.click("Record")
+  expect not tab.screen().contains("Amse")
+  erase_bell(tab)
+  record = tab.screen()
+  for label in ["Rules", "Download a backup"] { tab.click(label) }
+  kept = "{record} {tab.downloads()[0].text()}".lower_ascii()
+  expect ["amse", "ames", "bell", "were erased"].filter(it => kept.contains(it)) == ["were erased"]
+}
+
+test "a correction moves today's lines for that ticket, and not the other family's earlier ones" {
+  tab = open_own_room()
+  seat_party(tab, "Cole")
+  for label in ["Close the day", "Close it", "Open the day"] { tab.click(label) }
+  add_party(tab, "Cole")
+  correct_name(tab, "Cole", "Dunn")
+  tab.click("Record")
+  expect tab.texts(css("td strong")).filter(name => name != "")
+    == ["Dunn", "Dunn", "Cole", "Cole", "Cole", "Cole"]
 }
