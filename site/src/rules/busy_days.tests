@@ -2,7 +2,7 @@
 import json
 import time { Date }
 import ./advice
-import ./board { Board, Change, change_for }
+import ./board { Board, Change, Entry, change_for }
 import ./day { Day }
 import ./fixtures { history_of, one }
 import ./history { History }
@@ -162,6 +162,25 @@ test "a day is worth one usual visit to a family, however often it comes" (event
       expect family.history.owed <= (earlier?.history.owed else 0) + 60
       expect times_listed <= 1
       expect family.visits.size == min((earlier?.visits.size else 0) + times_listed, 8)
+    }
+  }
+}
+
+fn ticket_in(line: Entry) -> Int? { (try line.text.strip_prefix("Ticket ")).cut('.').0.to_int() }
+
+test "today's lines go by their party's present name, and no other line changes" (
+  events: List<Event>,
+) {
+  var room = crowded_board()
+  for event in events {
+    before = copy room.record
+    play(edit room, event)
+    if event is :erase(_) { continue }
+    last_closing = before.find_last_where(line => line.text == "The day was closed.") else -1
+    for at, line in before {
+      owner = room.day.present()
+        .first_where(party => at > last_closing and ticket_in(line) == party.ticket)
+      expect room.record[at] == Entry { ..line, family: owner?.details.name else line.family }
     }
   }
 }
