@@ -7,20 +7,13 @@ A board for a crowded prison visiting room. It seats waiting families, tells eac
     stet prove          # proves the claims
     stet release        # writes the site to site/dist
 
-## Questions for the owner
-
-The brief doesn't settle these. Each says what the board does today, and what it could do instead.
-
-1. **Should rule 3 be looked at again during the goodbyes?** It is when another family is let off. It isn't when another's guarantee runs out, or when a later arrival takes a table that has come free, so a protected family still goes. The room's other priorities aren't looked at again either.
-2. **Should Erase reach further?** It leaves the record's lines under a spelling that was corrected, and a party that was only ever taken off the board can't be erased. Both stay until the record drops them. Erasing could go by the record's names too.
-
 ## Using it
 
 The page opens on a practice day with made-up families. Move its clock yourself, or press **Watch it run**. **Use my own room** switches to a separate board that follows the device's clock.
 
 - **Today** is the coordinator's screen. Add each arrival, check it, and take the steps under **Do now**. Choose a family to read or print its slip, correct its details, seat it by hand or record that it left. Close the day at the end.
 - **Wall screen** is for the waiting area. Open it in a second window of the same browser, and press **Lock this window**. That window then shows only the tickets, the clock and any practice notice, with no names or controls. It keeps to the board that it was locked on, after a reload too, until it's closed.
-- **Families** lists what each family is owed. **Record** has each decision with its reason.
+- **Families** lists what each family is owed. **Record** has each decision with its reason. Any name in either can be erased, unless its family is on the day's board. Correcting a name moves that party's lines for the day to the new name. Lines that an older build left under a corrected spelling are erased by that spelling.
 - **Rules** sets the times, the order of priorities and the tables, and backs up your own room.
 
 Everything stays in the browser, unencrypted, and anyone who can use that browser can read it. Undo takes a step's lines out of the record too, so the record isn't proof against tampering. It doesn't expire, but it's refused if it would leave a seated family at its table with fewer minutes counted as had. On the practice day Undo can also put the clock back, and those minutes then never passed.
@@ -37,7 +30,7 @@ The brief leaves the rest open, and these are the choices made here.
 
 - **Can use** means that the party has been checked, fits the table, has its access needs met there, and would get at least 10 minutes before closing time or its walk to the last bus.
 - **Eligible** means that rules 1 and 2 allow it, that the family hasn't been asked already, and that its visit would outlast the goodbyes. Rule 3 is kept strictly: while any unprotected visit is eligible, a protected family isn't asked, even if only its table would help. The waiting party then waits longer.
-- A visit is shortened only for a party that has no table free or due free soon. The table is held for that party. If it stops needing the table during the goodbyes, the family may stay, unless its going would spare a protected family that's saying goodbye too. The protected one then stays.
+- A visit is shortened only for a party that has no table free or due free soon. The table is held for that party. If it stops needing the table during the goodbyes, the family may stay, unless its going would spare a protected family that's saying goodbye too. The protected one then stays. Rule 3 and the room's priorities aren't otherwise weighed again during the goodbyes.
 - The room's priorities are compared in order. A full tie goes against the later arrival.
 - The queue is in order of arrival, after parties that a table is held for and those whose last bus is close. An earlier party may wait for a table that's due free soon, if that gets a later one a table too.
 - Minutes are owed when a visit is shortened, stopped by staff, or cut by the bus or closing time. A party that gets no table is owed a whole visit. One that chooses to leave gives up the usual minutes that were on offer. Time after a visit was due to end isn't counted against the family. An earlier bus or closing time that's entered late ends a visit then, and the minutes so far count as had.
@@ -93,6 +86,7 @@ A saved board or a backup isn't read if it overfills a table or doesn't meet its
 - Which of several suitable tables a party gets, and which waiting party a visit is shortened for.
 - That a second entry replaces the giving up in the recent visits, and in the day's list and figures.
 - Boards that an older build saved. If a family had already been entered twice, it's owed what it was, and the day is counted once when its latest entry ends.
+- Which lines of the record a correction moves, and which ones Erase removes.
 - The rest of the queue's order, and when a bus counts as close.
 - When a correction, or a change to the tables or the rules, is accepted.
 - Expected times, the reasons given, the slips and the record. Generated days check that following the advice gives the times that were forecast, that a party is told of just the table that **Do now** calls it to, and that the saved board reads back the same.

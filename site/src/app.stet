@@ -32,7 +32,8 @@ view Page() {
   if desk.is_locked { <LockedWall/> } else { <Desk/> }
 }
 
-// Anyone may see this or touch it, so it has no controls, and none of the desk's dialogs or notices.
+// Anyone may see this or touch it, so it has no controls, and none of the desk's dialogs or
+// notices.
 view LockedWall() {
   <header class="masthead"><DateAndTime/></header>
   if desk.is_practice { <PracticeBar/> }

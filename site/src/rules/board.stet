@@ -37,6 +37,11 @@ pub table Topic | label: Str {
 // A line of the record. Its text refers to any other party by ticket, and never by name.
 pub data Entry { date: Date, at: Minute, topic: Topic, family: Text, text: Text }
 
+// Saved lines are recognized by how they begin, so these two can't be reworded.
+const opening_label = "The day was opened."
+
+fn ticket_label(ticket: Int) -> Text { "Ticket {ticket}." }
+
 pub type Change =
   | arrive(Details)
   | check(ticket: Int)
@@ -114,12 +119,14 @@ pub fn Board.catch_up(edit self, date: Date, now: Minute) {
 // Says whether going back to an earlier board would leave a family at its table, with fewer of its
 // minutes counted as had. The practice clock goes back too, so only the time up to then matters.
 pub fn Board.loses_time_in(self, earlier: Board) -> Bool {
-  claim result == (@date == earlier.date and any position, table in @day.tables {
-    table.visit is some(seated)
-      and earlier.day.tables.get(position)?.visit is some(restored)
-      and (restored.party.ticket, restored.started) == (seated.party.ticket, seated.started)
-      and promises.minutes_had(restored, earlier.day, @day.now) < promises.minutes_had(seated, @day, earlier.day.now)
-  })
+  claim result
+    == (@date == earlier.date and any position, table in @day.tables {
+      table.visit is some(seated)
+        and earlier.day.tables.get(position)?.visit is some(restored)
+        and (restored.party.ticket, restored.started) == (seated.party.ticket, seated.started)
+        and promises.minutes_had(restored, earlier.day, @day.now)
+          < promises.minutes_had(seated, @day, earlier.day.now)
+    })
 
   if @date != earlier.date { return false }
   now = min(@day.now, earlier.day.now)
@@ -129,7 +136,9 @@ pub fn Board.loses_time_in(self, earlier: Board) -> Bool {
 
     // A backup may have put a different visit at this table.
     is_same = restored.party.ticket == seated.party.ticket and restored.started == seated.started
-    if is_same and restored.due(earlier.day.policy) < min(now, seated.due(@day.policy)) { return true }
+    if is_same and restored.due(earlier.day.policy) < min(now, seated.due(@day.policy)) {
+      return true
+    }
   }
 
   false
@@ -308,7 +317,21 @@ fn Board.amend(edit self, ticket: Int, details: Details) {
   named = @with_free_name(details, ticket)
   family = @family_of(named.name)
   @day.amend(ticket, named, @entry_history(family), family_key: family)
-  @note(:arrival, @party(ticket), "Details changed: {wording.details(details)}.")
+  amended = @party(ticket)
+  @move_lines(amended)
+  @note(:arrival, amended, "Details changed: {wording.details(details)}.")
+}
+
+// Puts the party's lines under the name that it has now. Tickets start again at each opening, even
+// on the same date.
+fn Board.move_lines(edit self, party: Party) {
+  claim identical(self, Board { ..old self, record: @record })
+
+  label = ticket_label(party.ticket)
+  for at in reverse 0..@record.size {
+    if @record[at].text.starts_with(opening_label) { return }
+    if @record[at].text.starts_with(label) { @record[at].family = party.details.name }
+  }
 }
 
 fn Board.seat(edit self, place: Place) {
@@ -460,11 +483,11 @@ fn Board.open_day(edit self, date: Date, now: Minute, closes: Minute) {
   if now + shortest_visit > closes { fail Refusal.too_late }
   @day = Day(now, Policy { ..@day.policy, closes }, @day.tables)
   (@date, @is_open) = (date, true)
-  @note_of_room("The day was opened. {wording.policy(@day.policy)}")
+  @note_of_room("{opening_label} {wording.policy(@day.policy)}")
 }
 
 fn Board.note(edit self, topic: Topic, party: Party, text: Str) {
-  @write(topic, party.details.name, "Ticket {party.ticket}. {text}")
+  @write(topic, party.details.name, "{ticket_label(party.ticket)} {text}")
 }
 
 fn Board.note_of_room(edit self, text: Str) { @write(:room, "", text) }

@@ -332,3 +332,15 @@ test "closing or the bus doesn't use up a family's protection inside its guarant
   expect protected_visit_ends(60, :close_day) == used_up
   expect protected_visit_ends(12, :finish(1, :own_choice)) == used_up
 }
+
+test "a correction moves neither a longer ticket's lines, nor those of the family's giving up" {
+  var board = open_board()
+  board.welcome("Ames")
+  board.apply(:send_home(1))
+  board.welcome("Ames")
+  for ticket in 3..=20 { board.welcome("Family {ticket}") }
+  board.apply(:amend(2, Details { name: "Dunn", size: 2 }))
+  expect ["Ames", "Dunn", "Family 20"].map(
+    name => board.record.count(entry => entry.family == name)
+  ) == [3, 3, 2]
+}

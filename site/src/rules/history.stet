@@ -20,9 +20,16 @@ pub fn Ending.is_shortening(self) -> Bool { self is :shortened | :stopped }
 pub data History { owed: Size = 0, times_shortened: Size = 0, was_shortened_last: Bool = false }
 
 // Returns the history after a visit that should have lasted `usual` minutes, plus any that were
-// being made up. The family had `had` minutes, and chose to go without `given_up`. `is_cut_off` says
-// that closing or the bus ended the visit inside its guarantee.
-pub fn History.after(self, ending: Ending, usual: Size, had: Size, given_up: Size = 0, is_cut_off: Bool = false) -> History {
+// being made up. The family had `had` minutes, and chose to go without `given_up`. `is_cut_off`
+// says that closing or the bus ended the visit inside its guarantee.
+pub fn History.after(
+  self,
+  ending: Ending,
+  usual: Size,
+  had: Size,
+  given_up: Size = 0,
+  is_cut_off: Bool = false,
+) -> History {
   require had + given_up <= usual + @owed
 
   // No minute is lost from the account, and none is invented.
@@ -38,7 +45,8 @@ pub fn History.after(self, ending: Ending, usual: Size, had: Size, given_up: Siz
   History {
     owed: @owed + usual - had - given_up,
     times_shortened: @times_shortened + if ending.is_shortening() { 1 } else { 0 },
-    was_shortened_last: ending.is_shortening() or (@was_shortened_last and (had < shortest_visit or is_cut_off)),
+    was_shortened_last: ending.is_shortening()
+      or (@was_shortened_last and (had < shortest_visit or is_cut_off)),
   }
 }
 

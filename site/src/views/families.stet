@@ -74,9 +74,7 @@ view Cell(account: Account, field: Str) {
     "visits" => <Visits
       visits={desk.board.register.families.get(account.family_key)?.visits else []}
     />
-    else => <button class="ghost small" aria-label="Erase {account.name}" on.click={erase(account)}>
-      "Erase"
-    </button>
+    else => <EraseButton name={account.name}/>
   }
 }
 
@@ -100,7 +98,11 @@ view Visits(visits: List<PastVisit>) {
   </div>
 }
 
-fn erase(account: Account) {
+pub view EraseButton(name: Str) {
+  <button class="ghost small" aria-label="Erase {name}" on.click={erase(name)}>"Erase"</button>
+}
+
+fn erase(name: Str) {
   detail = "Its lines in the record go too, and so do any minutes that it's owed."
-  desk.attempt_if_sure(:forget(account.name), "Erase the {account.name} family?", detail, "Erase")
+  desk.attempt_if_sure(:forget(name), "Erase the {name} family?", detail, "Erase")
 }

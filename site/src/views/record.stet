@@ -7,6 +7,7 @@ import extra/data_table { DataTable }
 import ../desk
 import ../rules/board { Entry, Topic, lines_kept }
 import ../rules/clock
+import ./families { EraseButton }
 
 data Line { number: Int, when: Text, topic: Text, family: Text, text: Text }
 pub Line is fields.Fields
@@ -45,6 +46,7 @@ pub view Record() {
     data_table.column("topic", "Topic", filter: true),
     data_table.column("family", "Family"),
     data_table.column("text", "What happened", sortable: false),
+    data_table.actions_column("Erase", 90),
   ]
   live table = data_table.table(@lines, line => "{line.number}", @columns)
 
@@ -66,7 +68,8 @@ pub view Record() {
             {line.topic}
           </span>
           "family" => <strong>{line.family}</strong>
-          else => <span class="what">{line.text}</span>
+          "text" => <span class="what">{line.text}</span>
+          else => if not line.family.is_empty() { <EraseButton name={line.family}/> }
         }
       }
     </DataTable>

@@ -60,3 +60,12 @@ test "a correction moves today's lines for that ticket, and not the other family
   expect tab.texts(css("td strong")).filter(name => name != "")
     == ["Dunn", "Dunn", "Cole", "Cole", "Cole", "Cole"]
 }
+
+test "a name can't be erased from the record while its family is on the board" {
+  tab = open_own_room()
+  add_party(tab, "Ames")
+  for label in ["Record", "Erase Ames"] { tab.click(label) }
+  tab.click(css("dialog button.danger"))
+  expect tab.has_text(css(".toast"), "That family is on the day's board.")
+    and tab.is_visible("Ames")
+}
