@@ -455,8 +455,6 @@ pub fn Day.set_policy(edit self, take policy: Policy) {
   claim every position, table in old @tables { is_as_of(old self, table, @tables[position]) }
 
   for position in 0..@tables.size {
-    invariant every at in position..@tables.size { @tables[at] == old @tables[at] }
-
     visit = @tables[position].visit else continue
     @tables[position].set_visit(visit.as_of(@now, @policy))
   }
