@@ -16,7 +16,9 @@ The page opens on a practice day with made-up families. Move its clock yourself,
 - **Families** lists what each family is owed. **Record** has each decision with its reason. Any name in either can be erased, unless its family is on the day's board. Correcting a name moves that party's lines for the day to the new name. Lines that an older build left under a corrected spelling are erased by that spelling.
 - **Rules** sets the times, the order of priorities and the tables, and backs up your own room.
 
-Everything stays in the browser, unencrypted, and anyone who can use that browser can read it. Undo takes a step's lines out of the record too, so the record isn't proof against tampering. It doesn't expire, but it's refused if it would leave a seated family at its table with fewer minutes counted as had. On the practice day Undo can also put the clock back, and those minutes then never passed.
+Everything stays in the browser, unencrypted, and anyone who can use that browser can read it. Undo takes a step's lines out of the record too, so the record isn't proof against tampering.
+
+Undo doesn't expire, but it's refused if it would leave a seated family at its table with fewer minutes counted as had. On the practice day Undo can also put the clock back, and those minutes then never passed.
 
 ## The rules it keeps
 
@@ -69,7 +71,7 @@ These hold for every input, in calls that return. The claims are in site/src/rul
 
 **Refusals**
 - A refused change leaves the board as it was. Arriving, sitting down, taking up a proposal, leaving and closing the day are refused only for the reasons that the claims list.
-- The check that Undo makes objects just when a visit would go on at its table with fewer minutes counted as had. That Undo heeds it is only tested.
+- Undo's check fails just when the same visit would go on at its table with fewer minutes counted as had. That the button obeys the check is only tested.
 
 ### Where the proofs stop
 

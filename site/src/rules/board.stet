@@ -292,6 +292,8 @@ fn Board.with_free_name(self, details: Details, own_ticket: Int?) -> Details {
   family = @family_of(name)
   here = @day.present().filter(party => party.family() == family)
   if here.any(party => own_ticket != party.ticket) { fail Refusal.already_here }
+
+  // A party's other details can always be corrected, even if an older build let it come back.
   if here.is_empty() and @day.has_visited(family) { fail Refusal.had_visit }
   Details { ..details, name }
 }

@@ -169,7 +169,8 @@ pub fn Day.check(edit self, ticket: Int) {
   @waiting[place].is_checked = true
 }
 
-// Corrects a party's details. `history` goes with the name, which only a waiting party may change.
+// Corrects a party's details. `history` and `family_key` go with the name, which only a waiting
+// party may change.
 pub fn Day.amend(
   edit self,
   ticket: Int,

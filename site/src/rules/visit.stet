@@ -122,6 +122,9 @@ pub fn Visit.end(self, now: Minute, policy: Policy, if_early: EarlyEnding) -> Ou
   claim result.party == @party and result.started == @started
   claim result.ended == now.clamp(@started, @due(policy))
 
+  // A family that sat down has had its visit, however short, so it can't come back today.
+  claim result.ending != :missed
+
   // A visit counts as shortened, and counts once, just when the family was asked or made to go.
   claim (result.ending is :shortened | :stopped) == was_told_to_go
   claim result.history.times_shortened
