@@ -61,14 +61,18 @@ view OpenToday() {
 
 view Summary() {
   outcomes = desk.day.outcomes
+  full = outcomes.count(it => it.ending == :full)
+  shortened = outcomes.count(it => it.ending.is_shortening())
+  missed = outcomes.count(it => it.ending == :missed)
 
   <section>
     <div class="heading"><h2>{locale.date(desk.board.date, :full)}</h2></div>
     <dl class="figures">
       <Figure label="Parties" figure="{outcomes.size}"/>
-      <Figure label="Full visits" figure="{outcomes.count(it => it.ending == :full)}"/>
-      <Figure label="Shortened" figure="{outcomes.count(it => it.ending.is_shortening())}"/>
-      <Figure label="No visit" figure="{outcomes.count(it => it.ending == :missed)}"/>
+      <Figure label="Full visits" figure="{full}"/>
+      <Figure label="Shortened" figure="{shortened}"/>
+      <Figure label="No visit" figure="{missed}"/>
+      <Figure label="Ended otherwise" figure="{outcomes.size - full - shortened - missed}"/>
       <Figure label="Newly owed" figure={span(outcomes.sum(it => it.carried()))}/>
       <Figure label="Made up" figure={span(outcomes.sum(it => it.repaid()))}/>
     </dl>

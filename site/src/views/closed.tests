@@ -1,5 +1,5 @@
-import test_tabs { css, open_tab }
-import ./driver { add_party }
+import test_tabs { css, open_tab, wait }
+import ./driver { add_party, choose_for, open_own_room, seat_party }
 
 with test_tabs
 
@@ -14,7 +14,7 @@ test "closing early asks first, and then adds up the day" {
 
   // Five were waiting, and lose 300 minutes. The two who had finished lost 48. The eight at tables
   // had 34, 47, 40, 13, 6, 37, 45 and 48 of their 60, which loses another 210.
-  expect tab.texts(css(".figures dd")) == ["15", "0", "4", "5", "9 h 18 min", "0 min"]
+  expect tab.texts(css(".figures dd")) == ["15", "0", "4", "5", "6", "9 h 18 min", "0 min"]
 }
 
 test "minutes lost one week lengthen and protect the next week's visit" {
@@ -38,4 +38,26 @@ test "minutes that are given back are counted as made up" {
 
   // By 14:39, Price has had the 25 minutes that were owed, and Begum the 18.
   expect tab.texts(css(".figures dd")).last() == "43 min"
+}
+
+test "each ending is counted once in the closed day's figures" {
+  tab = open_own_room()
+  for name in ["Ames", "Bell", "Cole"] { seat_party(tab, name) }
+  add_party(tab, "Dunn", last_bus: "09:45")
+  tab.click("Check Dunn")
+  tab.click(css(".step button.primary"))
+  add_party(tab, "Egan")
+  choose_for(tab, "Egan", "They gave up waiting")
+  for label in ["Bell", "Staff stopped the visit", "Cole", "They chose to leave"] {
+    tab.click(label)
+  }
+
+  wait(61m)
+  seat_party(tab, "Fox")
+  for label in ["Close the day", "Close it"] { tab.click(label) }
+
+  // Cole chose to leave, Dunn left for the bus, and the room closed on Fox.
+  expect tab.texts(css(".figures dt"))[..5]
+    == ["Parties", "Full visits", "Shortened", "No visit", "Ended otherwise"]
+  expect tab.texts(css(".figures dd"))[..5] == ["6", "1", "1", "1", "3"]
 }

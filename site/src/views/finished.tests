@@ -13,7 +13,7 @@ test "a family that gives up and comes back in vain is owed one visit" {
   expect tab.texts(css(".waiting .ticket")) == ["2"]
   choose_for(tab, "Ames", second_ending)
   tab.click("Close the day")
-  expect tab.texts(css(".figures dd")) == ["1", "0", "0", "1", "1 h", "0 min"]
+  expect tab.texts(css(".figures dd")) == ["1", "0", "0", "1", "0", "1 h", "0 min"]
   expect tab.texts(css(".finished small")) == ["No visit"]
   tab.click("Families")
   expect tab.texts(css(".owed")) == ["1 h"]
