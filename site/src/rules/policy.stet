@@ -15,6 +15,7 @@ pub type VisitLength = Int where 10 <= it <= 240, "Enter 10 to 240 minutes."
 // A room has to make up something, or lost minutes would never be given back.
 pub type MakeUp = Int where 5 <= it <= 120, "Enter 5 to 120 minutes."
 pub type Allowance = Int where 0 <= it <= 120, "Enter 0 to 120 minutes."
+pub type LongestWait = Int where 0 <= it <= 240, "Enter 0 to 240 minutes."
 
 // Every length is in minutes.
 pub data Policy {
@@ -29,6 +30,8 @@ pub data Policy {
   patience: Allowance = 10,
   // How long it takes to get from a table to the bus stop.
   walk: Allowance = 15,
+  // A party that would be seated more than this long after it arrived can't wait.
+  longest_wait: LongestWait = 90,
   // The first of these counts the most.
   priorities: List<Priority> = [:earlier_cuts, :journey, :access, :time_had],
 } where guaranteed <= visit and names_each_once(priorities)

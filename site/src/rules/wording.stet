@@ -61,6 +61,7 @@ pub fn policy(rules: Policy) -> Text {
     "Closing at {time(rules.closes)}.",
     "Visits of {span(rules.visit)}, with {span(rules.guaranteed)} guaranteed and up to {span(rules.make_up)} made up.",
     "{span(rules.goodbye)} for goodbyes, {span(rules.patience)} to wait for a table and {span(rules.walk)} to the bus.",
+    "The longest wait is {span(rules.longest_wait)}.",
     "Spared by {order}.",
   ].join(" ")
 }

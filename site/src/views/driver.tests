@@ -30,3 +30,11 @@ pub fn choose_for(tab: BrowserTab, name: Str, choice: Str) {
   tab.click(css(".waiting .party-button", text: name))
   tab.click(choice)
 }
+
+pub const longest_wait = "Longest wait A visit may be shortened for a party that would wait longer."
+
+pub fn set_longest_wait(tab: BrowserTab, minutes: Int) {
+  tab.click("Rules")
+  tab.type(longest_wait, "{minutes}")
+  tab.click("Save the times")
+}

@@ -3,7 +3,7 @@ import time { TimeOfDay }
 import extra/sortable { Sortable }
 import widgets/toasts
 import ../desk
-import ../rules/policy { Allowance, MakeUp, Policy, Priority, VisitLength }
+import ../rules/policy { Allowance, LongestWait, MakeUp, Policy, Priority, VisitLength }
 import ./backup { Backup }
 import ./form_parts { minute_of, time_of }
 import ./table_setup { TableSetup }
@@ -71,6 +71,7 @@ view Timings(policy: Policy) {
   var goodbye: Allowance? = policy.goodbye
   var patience: Allowance? = policy.patience
   var walk: Allowance? = policy.walk
+  var longest_wait: LongestWait? = policy.longest_wait
   var problem: Text? = none
 
   // Returns none if a field is blank, or if the guarantee is longer than the visit.
@@ -84,6 +85,7 @@ view Timings(policy: Policy) {
       goodbye: try @goodbye,
       patience: try @patience,
       walk: try @walk,
+      longest_wait: try @longest_wait,
       priorities: desk.day.policy.priorities,
     }
   }
@@ -135,6 +137,11 @@ view Timings(policy: Policy) {
         "Walk to the bus"
         <input inputmode="numeric" value={edit @walk}/>
         <small>"From the table to the stop."</small>
+      </label>
+      <label>
+        "Longest wait"
+        <input inputmode="numeric" value={edit @longest_wait}/>
+        <small>"A visit may be shortened for a party that would wait longer."</small>
       </label>
       <label>"Closing time" <input type="time" value={edit @closes}/></label>
     </div>

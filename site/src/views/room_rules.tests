@@ -1,4 +1,5 @@
 import test_tabs { css, open_tab }
+import ./driver { longest_wait, open_own_room, set_longest_wait }
 
 with test_tabs
 
@@ -71,13 +72,51 @@ test "an extra table spares the family that would have been asked" {
 test "each time is saved as itself, and recorded" {
   tab = open_tab("/")
   tab.click("Rules")
-  for at, typed in ["50", "25", "20", "3", "8", "12", "17:30"] {
+  for at, typed in ["50", "25", "20", "3", "8", "12", "75", "17:30"] {
     tab.type(css(".times label:nth-child({at + 1}) input"), typed)
   }
 
   tab.click("Save the times")
   tab.click("Record")
   expect tab.texts(css(".what"))[0].starts_with(
-    "Rules changed. Closing at 17:30. Visits of 50 min, with 25 min guaranteed and up to 20 min made up. 3 min for goodbyes, 8 min to wait for a table and 12 min to the bus."
+    "Rules changed. Closing at 17:30. Visits of 50 min, with 25 min guaranteed and up to 20 min made up. 3 min for goodbyes, 8 min to wait for a table and 12 min to the bus. The longest wait is 1 h 15 min."
   )
+}
+
+// The build before Longest wait saved this at 09:30, with Ames saying goodbye for Bell.
+const old_goodbye: Str = embed "../rules/old_goodbye.json"
+
+test "an older board opens with a longest wait of 90, and its notice and held table stand" {
+  tab = open_own_room()
+  tab.store(:unsent, "room", old_goodbye)
+  tab.click("Rules")
+  expect tab.value(longest_wait) == "90"
+  set_longest_wait(tab, 240)
+  tab.click("Today")
+  expect tab.texts(css(".tile .state, .tile .next")) == ["Goodbyes to 09:35", "Next: Bell"]
+  tab.click("Bell")
+  expect tab.is_visible("A table is being held for you.")
+}
+
+test "a longest wait is refused outside 0 to 240, and is otherwise kept and recorded" {
+  tab = open_own_room()
+  saved = tab.stored(:unsent, "room")
+  for minutes in [241, -1] {
+    set_longest_wait(tab, minutes)
+    expect tab.stored(:unsent, "room") == saved
+  }
+
+  set_longest_wait(tab, 45)
+  tab.reload()
+  expect tab.value(longest_wait) == "45"
+  tab.click("Download a backup")
+
+  other = open_tab("/", browser: "spare")
+  for label in ["Use my own room", "Rules"] { other.click(label) }
+  other.add_file("room.json", "application/json", tab.downloads()[0].body)
+  other.type(css("input[type=file]"), "room.json")
+  other.click("Restore")
+  expect other.value(longest_wait) == "45"
+  other.click("Record")
+  expect other.texts(css(".what"))[0].contains("The longest wait is 45 min.")
 }
