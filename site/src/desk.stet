@@ -5,7 +5,7 @@ import extra/undo
 import widgets/dialog
 import widgets/toasts
 import ./rules/advice
-import ./rules/board { Board, Change }
+import ./rules/board { Board, Change, read }
 import ./rules/practice
 import ./rules/refusal { Refusal }
 import ./rules/visit { Outcome }
@@ -19,12 +19,17 @@ var history = undo.History<Board>.new(max_steps: 50)
 // Undo would erase another tab's work, so it stops at any change from there.
 live practising = storage.slot("practising", true, on.outside_change: forget_steps())
 
-live practice_room =
-  storage.slot("practice", practice.first_board(), on.outside_change: forget_steps())
+live practice_room = storage.slot(
+  "practice",
+  practice.first_board(),
+  from_text: read,
+  on.outside_change: forget_steps(),
+)
 
 live real_room = storage.slot(
   "room",
   practice.empty_room(wall_clock.shown.date),
+  from_text: read,
   area: :unsent,
   on.outside_change: forget_steps(),
 )

@@ -91,6 +91,19 @@ pub fn Board.new(date: Date, take policy: Policy, tables: [table.Table]) -> Boar
   Board { date, day: Day(0, policy, tables), register: Register() }
 }
 
+// Reads a saved board or a backup. An older build didn't mark who had no visit last time, so that's
+// looked up for those who are waiting.
+pub fn read(text: Str) -> Board? {
+  var board = try json.try_decode<Board>(text)
+  board.mark_no_visit_last()
+  board
+}
+
+fn Board.mark_no_visit_last(edit self) {
+  marked = @day.waiting.filter(party => @had_no_visit_last(party.family()))
+  @day.mark_no_visit_last(marked.map(party => party.ticket))
+}
+
 pub fn change_for(step: Step) -> Change {
   match step {
     :finish(ticket) => :finish(ticket, :own_choice)
@@ -262,7 +275,12 @@ fn Board.arrive(edit self, details: Details) {
   if not @is_open { fail Refusal.not_open }
   named = @with_free_name(details, none)
   family = @family_of(named.name)
-  ticket = @day.admit(named, @entry_history(family), family_key: family)
+  ticket = @day.admit(
+    named,
+    @entry_history(family),
+    family_key: family,
+    had_no_visit_last: @had_no_visit_last(family),
+  )
   @note(:arrival, @party(ticket), "Arrived: {wording.details(details)}.")
 }
 
@@ -278,6 +296,14 @@ fn Board.namesakes(self, name: Str) -> List<Text> {
 pub fn Board.entry_history(self, family: Str) -> History {
   if @day.has_visited(family) { return @register.history_at(family) }
   @day.first_outcome(family)?.party.history else @register.history_at(family)
+}
+
+// Says whether the family's latest day before this one ended with no visit. The register's last
+// lines for a family are today's, one for each of its outcomes.
+pub fn Board.had_no_visit_last(self, family: Str) -> Bool {
+  visits = @register.families.get(family)?.visits else return false
+  today = @day.outcomes.count(outcome => outcome.party.family() == family)
+  visits.get(visits.size - today - 1)?.ending == :missed
 }
 
 // A family can't be here twice at once, or come back after its visit, or it would be paid the same
@@ -318,7 +344,13 @@ fn Board.amend(edit self, ticket: Int, details: Details) {
 
   named = @with_free_name(details, ticket)
   family = @family_of(named.name)
-  @day.amend(ticket, named, @entry_history(family), family_key: family)
+  @day.amend(
+    ticket,
+    named,
+    @entry_history(family),
+    family_key: family,
+    had_no_visit_last: @had_no_visit_last(family),
+  )
   amended = @party(ticket)
   @move_lines(amended)
   @note(:arrival, amended, "Details changed: {wording.details(details)}.")

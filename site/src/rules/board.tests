@@ -344,3 +344,60 @@ test "a correction moves neither a longer ticket's lines, nor those of the famil
     name => board.record.count(entry => entry.family == name)
   ) == [3, 3, 2]
 }
+
+fn Board.names_in_turn(self) -> Text {
+  line_up.queue(@day).map(party => party.details.name).join(", ")
+}
+
+// Opens a day after one on which this family had no visit.
+fn board_after_no_visit(name: Str) -> Board {
+  var board = open_board()
+  board.welcome(name)
+  board.apply(:close_day)
+  board.apply(:open_day(next_saturday, one, 16 * 60))
+  board
+}
+
+test "giving up today, or being taken off, neither earns the first place nor loses it" {
+  (went_without, in_turn) = each(("Cole", "Egan, Bell"), ("Bell", "Bell, Egan"))
+  var board = board_after_no_visit(went_without)
+  board.advance(one + 5)
+  board.welcome("Bell")
+  board.apply(each(Change.send_home(1), Change.remove(1)))
+  for (name, minute) in [("Egan", one + 6), ("Bell", one + 7)] {
+    board.advance(minute)
+    board.welcome(name)
+  }
+
+  expect board.names_in_turn() == in_turn
+}
+
+test "a corrected name brings its own family's place in the queue" {
+  var board = board_after_no_visit("Cole")
+  for name in ["Bell", "Coel"] { board.welcome(name) }
+  board.apply(:amend(2, Details { name: "Cole", size: 2 }))
+  expect board.names_in_turn() == "Cole, Bell"
+  board.apply(:amend(2, Details { name: "Dunn", size: 2 }))
+  expect board.names_in_turn() == "Bell, Dunn"
+}
+
+// The build before Longest wait saved this, after a day on which Cole had no visit.
+const old_no_visit: Str = embed "old_no_visit.json"
+
+test "a family that was saved with no visit goes first, and on just its next day" {
+  var board = read(old_no_visit) else panic("the board wasn't read")
+  board.apply(:set_policy(Policy { longest_wait: 240 }))
+  for (cole_is_owed, in_turn) in [(60, "Cole, Bell"), (30, "Bell, Cole")] {
+    board.apply(:open_day(saturday, 9 * 60, 16 * 60))
+    expect history_of(board, "Cole").owed == cole_is_owed
+    for (name, minute) in [("Ames", 0), ("Bell", 5), ("Cole", 10)] {
+      board.advance(9 * 60 + minute)
+      board.welcome(name)
+      board.follow_advice(9 * 60 + minute)
+    }
+
+    expect board.names_in_turn() == in_turn
+    for minute in [10 * 60, 11 * 60 + 30, 12 * 60 + 30] { board.follow_advice(minute) }
+    board.apply(:close_day)
+  }
+}

@@ -166,6 +166,35 @@ test "a day is worth one usual visit to a family, however often it comes" (event
   }
 }
 
+test "a party goes first just when its family's latest earlier day ended with no visit" (
+  events: List<Event>,
+) {
+  var room = crowded_board(), went_without = Map<Text, Bool>()
+  for event in events {
+    if event is :next_day {
+      for party in room.day.present() {
+        went_without[party.details.name] = room.day.waiting.has(party)
+      }
+
+      for outcome in room.day.outcomes {
+        name = outcome.party.details.name
+        if room.day.present().all(party => party.details.name != name) {
+          went_without[name] = outcome.table is none
+        }
+      }
+    }
+
+    play(edit room, event)
+    if event is :erase(surname) and not room.register.families.has(surname.name) {
+      went_without[surname.name] = false
+    }
+
+    for party in room.day.waiting {
+      expect party.had_no_visit_last == (went_without.get(party.details.name) else false)
+    }
+  }
+}
+
 fn ticket_in(line: Entry) -> Int? { (try line.text.strip_prefix("Ticket ")).cut('.').0.to_int() }
 
 test "today's lines go by their party's present name, and no other line changes" (
@@ -189,7 +218,7 @@ test "today's lines go by their party's present name, and no other line changes"
 test "whatever has happened, the saved board reads back the same" (events: List<Event>) {
   var room = crowded_board()
   for event in events { play(edit room, event) }
-  expect json.try_decode<Board>(json.encode(room)) == room
+  expect board.read(json.encode(room)) == room
 }
 
 test "following the advice gives everyone the times that were forecast" (events: List<Event>) {

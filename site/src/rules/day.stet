@@ -132,6 +132,7 @@ pub fn Day.admit(
   take details: Details,
   history: History,
   family_key: Text? = none,
+  had_no_visit_last: Bool = false,
 ) -> Int {
   claim succeeds
     == (@now + 10 <= @policy.closes
@@ -139,11 +140,21 @@ pub fn Day.admit(
   claim if fails { identical(self, old self) }
   claim if succeeds {
     @waiting
-        == old @waiting + [Party { ticket: result, details, history, arrived: @now, family_key }]
+        == old @waiting + [
+          Party { ticket: result, details, history, arrived: @now, family_key, had_no_visit_last },
+        ]
       and identical(self, Day { ..old self, waiting: @waiting, next_ticket: @next_ticket })
   }
 
-  party = Party { ticket: @next_ticket, details, history, arrived: @now, family_key }
+  party = Party {
+    ticket: @next_ticket,
+    details,
+    history,
+    arrived: @now,
+    family_key,
+    had_no_visit_last,
+  }
+
   if @now + shortest_visit > @policy.closes { fail Refusal.too_late }
   if not @has_time(party, @now) { fail Refusal.bus_too_soon }
   @waiting.push(party)
@@ -169,7 +180,7 @@ pub fn Day.check(edit self, ticket: Int) {
   @waiting[place].is_checked = true
 }
 
-// Corrects a party's details. `history` and `family_key` go with the name, which only a waiting
+// Corrects a party's details. The parameters after them go with the name, which only a waiting
 // party may change.
 pub fn Day.amend(
   edit self,
@@ -177,6 +188,7 @@ pub fn Day.amend(
   take details: Details,
   history: History,
   family_key: Text? = none,
+  had_no_visit_last: Bool = false,
 ) {
   claim if fails { identical(self, old self) }
   claim identical(self, Day { ..old self, waiting: @waiting, tables: @tables })
@@ -184,7 +196,11 @@ pub fn Day.amend(
   claim every place, party in old @waiting {
     is_amended = succeeds and party.ticket == ticket
     @waiting[place]
-      == if is_amended { Party { ..party, details, history, family_key } } else { party }
+      == if is_amended {
+        Party { ..party, details, history, family_key, had_no_visit_last }
+      } else {
+        party
+      }
   }
 
   // A seated party keeps its name, its history and the terms of its visit.
@@ -212,8 +228,17 @@ pub fn Day.amend(
     @tables[position].set_visit(amended)
   } else {
     place = @place_of(ticket)
-    @waiting[place] = Party { ..@waiting[place], details, history, family_key }
+    @waiting[place] = Party { ..@waiting[place], details, history, family_key, had_no_visit_last }
   }
+}
+
+// Marks just the waiting parties with these tickets as having had no visit last time.
+pub fn Day.mark_no_visit_last(edit self, tickets: [Int]) {
+  claim identical(self, Day { ..old self, waiting: @waiting })
+  claim @waiting
+    == (old @waiting).map(party => Party { ..party, had_no_visit_last: tickets.has(party.ticket) })
+
+  @waiting = @waiting.map(party => Party { ..party, had_no_visit_last: tickets.has(party.ticket) })
 }
 
 // Returns why the party can't sit at this table now, or none if it can.

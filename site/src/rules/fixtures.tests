@@ -21,9 +21,14 @@ pub fn join(
   journey: Int = 0,
   last_bus: Minute? = none,
   history: History = History {},
+  had_no_visit_last: Bool = false,
 ) -> ignorable Int {
   name = "Family {day.present().size + day.outcomes.size + 1}"
-  ticket = day.admit(Details { name, size, needs, journey, last_bus }, history)
+  ticket = day.admit(
+    Details { name, size, needs, journey, last_bus },
+    history,
+    had_no_visit_last: had_no_visit_last,
+  )
   day.check(ticket)
   ticket
 }

@@ -19,29 +19,34 @@ pub fn held_table(day: Day, ticket: Int) -> Size? {
 }
 
 // Lists the checked parties in turn: any that a table is held for, then those in a hurry for a bus,
-// with the earliest bus first, and then the rest in order of arrival.
+// with the earliest bus first, then those who had no visit last time, and then the rest. Each of
+// those is otherwise in order of arrival.
 pub fn queue(day: Day) -> List<Party> {
   claim is_permutation(result, day.waiting.filter(party => party.is_checked))
   claim result.all_distinct(party => party.ticket)
 
-  // Nobody is passed by a later arrival, unless that one has a table held or a bus that's close.
+  // Held tables and close buses come first. After those, whoever had no visit last time is ahead of
+  // whoever didn't, and nobody is otherwise passed by a later arrival.
   claim every turn, party in result {
     every ahead in result[..turn] {
-      ahead.ticket < party.ticket
-        or (any table in day.tables { table.held_for == ahead.ticket })
-        or (ahead.details.last_bus is not none and is_hurried(day, ahead))
+      is_urgent(day, ahead)
+        or (not is_urgent(day, party)
+          and if ahead.had_no_visit_last == party.had_no_visit_last {
+            ahead.ticket < party.ticket
+          } else {
+            ahead.had_no_visit_last
+          })
     }
   }
 
-  day.waiting
-    .filter(party => party.is_checked)
-    .sorted_by(
-      party => (
-        held_table(day, party.ticket) is none,
-        if is_hurried(day, party) { party.leave_by(day.policy) } else { day.policy.closes },
-        party.ticket,
-      )
-    )
+  day.waiting.filter(party => party.is_checked).sorted_by(party => turn_of(day, party))
+}
+
+fn turn_of(day: Day, party: Party) -> (Bool, Int, Bool, Int) {
+  (is_held, has_close_bus) = (held_table(day, party.ticket) is not none, is_hurried(day, party))
+  leave_by = if has_close_bus { party.leave_by(day.policy) } else { day.policy.closes }
+  goes_first = party.had_no_visit_last and not is_held and not has_close_bus
+  (not is_held, leave_by, not goes_first, party.ticket)
 }
 
 // Says whether the table is free, or is due free so soon that it's worth waiting for.
@@ -142,6 +147,11 @@ fn tables_for(day: Day, party: Party) -> List<Size> {
 }
 
 // The rest of this file is for the claims.
+
+spec fn is_urgent(day: Day, party: Party) -> Bool {
+  (any table in day.tables { table.held_for == party.ticket })
+    or (party.details.last_bus is not none and is_hurried(day, party))
+}
 
 // The table is empty, or its family has been asked to finish, or will finish in the time that the
 // room waits for a table or that goodbyes would take.

@@ -27,6 +27,17 @@ test "a close bus goes first, and a distant one waits its turn" {
   expect queue(day).map(party => party.ticket) == [closest, close, first, distant]
 }
 
+test "no visit last time goes after close buses, which keep their own order, and before the rest" {
+  var day = room([Table(4)])
+  first = join(edit day)
+  went_without = join(edit day, had_no_visit_last: true)
+  close = join(edit day, last_bus: one + 50)
+  also_without = join(edit day, last_bus: one + 86, had_no_visit_last: true)
+  as_close = join(edit day, last_bus: one + 50, had_no_visit_last: true)
+  expect queue(day).map(party => party.ticket)
+    == [close, as_close, went_without, also_without, first]
+}
+
 test "a table is waited for once it's due free within ten minutes" {
   var day = room([Table(4)])
   day.seat(join(edit day), 0)

@@ -35,6 +35,8 @@ pub data Party {
   is_checked: Bool = false,
   // A party that an older build saved has none, and goes by its spelling.
   family_key: Text? = none,
+  // The family's latest day before this one ended with no visit.
+  had_no_visit_last: Bool = false,
 }
 
 pub Party is Json

@@ -233,6 +233,7 @@ spec fn is_entered_as(details: Details, party: Party, board: Board) -> Bool {
   party.details == Details { ..details, name: unicode.trim(details.name) }
     and party.family() == board.family_of(party.details.name)
     and began_with(board.day, board.register, party.family(), party.history)
+    and party.had_no_visit_last == board.had_no_visit_last(party.family())
 }
 
 // The visit and its guarantee are both longer by what the family is owed, up to the room's limit.

@@ -13,6 +13,7 @@ pub data Slip { headline: Text, lines: List<Text> }
 
 const carry_promise = "Any minutes that you lose are carried forward."
 const protection = "Your last visit was shortened, so if room is needed, we first ask families whose last visit wasn't."
+const first_place = "You had no visit last time, so you go ahead of other families. Only those with a table held or a bus soon, and earlier arrivals who had no visit either, come before you."
 
 // `outcome` is the party's own, from the forecast.
 pub fn write(day: Day, outcome: Outcome) -> Slip {
@@ -35,7 +36,7 @@ fn while_waiting(day: Day, party: Party, outcome: Outcome) -> Slip {
     "We expect to seat you at about {time(outcome.started)}, at {table.name(position)}."
   }
 
-  var lines: List<Text> = [place_in_queue(day, party)]
+  var lines: List<Text> = [place_in_queue(day, party)] + marks(party)
   if day.tables.any(it => not it.suits(party.details)) { lines.push(suitable_tables(day, party)) }
   lines.append(terms(visit.begin(party, day.now, day.policy)))
   lines.push(prospect(day.policy, outcome))
@@ -52,8 +53,14 @@ fn without_a_table(day: Day, party: Party) -> Slip {
 
   Slip {
     headline: "We're sorry. We don't expect to have a table for you today.",
-    lines: [why, "If you go without a visit, {span(day.policy.visit)} will be carried forward."],
+    lines: [why, "If you go without a visit, {span(day.policy.visit)} will be carried forward."]
+      + marks(party),
   }
+}
+
+// Explains what the queue marks the party with.
+fn marks(party: Party) -> List<Text> {
+  if party.had_no_visit_last { [first_place] } else { [] }
 }
 
 fn place_in_queue(day: Day, party: Party) -> Text {

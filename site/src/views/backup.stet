@@ -7,7 +7,7 @@ import uploads
 import widgets/dialog
 import widgets/toasts
 import ../desk
-import ../rules/board { Board }
+import ../rules/board
 
 fn download() {
   Files.download(File([json.encode(desk.board)], "visiting-room-{desk.board.date}.json"))
@@ -17,7 +17,7 @@ action restore(file: File) {
   skip if running
 
   text = await Files.read_text(file) else ""
-  saved = json.try_decode<Board>(text) else {
+  saved = board.read(text) else {
     toasts.show("That isn't a backup of this board, so nothing was changed.", kind: :error)
     return
   }

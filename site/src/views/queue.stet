@@ -64,7 +64,11 @@ view Card(party: Party) {
       </button>
     }
     <div class="facts">
-      <PartyTags party={party} is_hurried={line_up.is_hurried(desk.day, party)}/>
+      <PartyTags
+        party={party}
+        is_hurried={line_up.is_hurried(desk.day, party)}
+        had_no_visit_last={party.had_no_visit_last}
+      />
     </div>
   </li>
 }

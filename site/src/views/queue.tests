@@ -1,5 +1,5 @@
 import test_tabs { css, open_tab, role }
-import ./driver { add_party }
+import ./driver { add_party, open_own_room }
 
 with test_tabs
 
@@ -113,4 +113,30 @@ test "a family is suggested and recognized with either apostrophe" {
   tab.type("Family name", "o’rourke")
   expect tab.texts(role(:option)) == ["O'Rourke"]
   expect tab.texts(css(".recognition .tag")) == ["Has been before", "Owed 54 min"]
+}
+
+// The build before Longest wait saved this, with Dunn, Bell, Cole and Egan waiting in that order.
+// Cole and Egan had no visit the week before, and Bell and Egan have each given up once today.
+const old_queue: Str = embed "../rules/old_queue.json"
+
+test "those who had no visit last time go first and are told why, even in a saved queue" {
+  tab = open_own_room()
+  match each("room", "practice", "backup") {
+    "room" => tab.store(:unsent, "room", old_queue)
+    "practice" => {
+      tab.store(:local, "practice", old_queue)
+      tab.click("Go to the practice day")
+    }
+    else => {
+      tab.click("Rules")
+      tab.add_file("room.json", "application/json", old_queue.bytes)
+      tab.type(css("input[type=file]"), "room.json")
+      for label in ["Restore", "Today"] { tab.click(label) }
+    }
+  }
+
+  expect tab.texts(css(".checked .name, .checked .amber"))
+    == ["Cole", "No visit last time", "Egan", "No visit last time", "Dunn", "Bell"]
+  tab.click(css(".waiting .party-button", text: "Cole"))
+  expect tab.texts(css(".slip p"))[1].starts_with("You had no visit last time, so you go ahead")
 }

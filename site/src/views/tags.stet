@@ -13,7 +13,7 @@ pub view NeedIcon(need: Need) {
   }
 }
 
-pub view PartyTags(party: Party, is_hurried: Bool = false) {
+pub view PartyTags(party: Party, is_hurried: Bool = false, had_no_visit_last: Bool = false) {
   details = party.details
 
   <div class="tags">
@@ -27,6 +27,7 @@ pub view PartyTags(party: Party, is_hurried: Bool = false) {
     if details.last_bus is some(bus) {
       <span class="tag" class.red={is_hurried}><Icon name={icons.bus}/>"Last bus {time(bus)}"</span>
     }
+    if had_no_visit_last { <span class="tag amber">"No visit last time"</span> }
     <HistoryTags history={party.history}/>
   </div>
 }
