@@ -3,6 +3,7 @@ import ./advice
 import ./clock { span, time }
 import ./day { Day }
 import ./line_up
+import ./look_ahead
 import ./party { Party }
 import ./policy { Policy }
 import ./table
@@ -36,7 +37,7 @@ fn while_waiting(day: Day, party: Party, outcome: Outcome) -> Slip {
     "We expect to seat you at about {time(outcome.started)}, at {table.name(position)}."
   }
 
-  var lines: List<Text> = [place_in_queue(day, party)] + marks(party)
+  var lines: List<Text> = [place_in_queue(day, party)] + marks(day, party)
   if day.tables.any(it => not it.suits(party.details)) { lines.push(suitable_tables(day, party)) }
   lines.append(terms(visit.begin(party, day.now, day.policy)))
   lines.push(prospect(day.policy, outcome))
@@ -54,13 +55,21 @@ fn without_a_table(day: Day, party: Party) -> Slip {
   Slip {
     headline: "We're sorry. We don't expect to have a table for you today.",
     lines: [why, "If you go without a visit, {span(day.policy.visit)} will be carried forward."]
-      + marks(party),
+      + marks(day, party),
   }
 }
 
 // Explains what the queue marks the party with.
-fn marks(party: Party) -> List<Text> {
-  if party.had_no_visit_last { [first_place] } else { [] }
+fn marks(day: Day, party: Party) -> List<Text> {
+  var lines = List<Text>()
+  if party.had_no_visit_last { lines.push(first_place) }
+  if look_ahead.hardship_for(party.ticket, look_ahead.prospects(day)) is some(faced) {
+    lines.push(
+      "You're marked as unable to wait: if no more visits were shortened, you would {wording.hardship(faced)}. We only shorten a visit when someone can't wait."
+    )
+  }
+
+  lines
 }
 
 fn place_in_queue(day: Day, party: Party) -> Text {

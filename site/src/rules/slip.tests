@@ -22,6 +22,7 @@ test "a waiting family is told when, where and why" {
   expect told(day, ticket) == [
     "We expect to seat you at about 13:35, at table 1.",
     "You're first in the queue. You're given priority because your last bus is soon.",
+    "You're marked as unable to wait: if no more visits were shortened, you would get 15 min. We only shorten a visit when someone can't wait.",
     "Only one of our tables has room for 3 and a quiet corner.",
     "A full visit for you is 1 h 20 min, including 20 min that you were owed. Nobody can take your table in the first 50 min.",
     protection,
@@ -71,6 +72,15 @@ test "a family that won't get a table is told so plainly" {
   expect told(day, hurried) == [
     "We're sorry that you had no visit today.",
     "You're owed 1 h. Up to 30 min will be added to each visit until it's all made up.",
+  ]
+}
+
+test "a family that's expected to get no table is still told what the queue marks it with" {
+  var day = room([Table(4)])
+  large = join(edit day, size: 5, had_no_visit_last: true)
+  expect told(day, large)[3..] == [
+    first_place,
+    "You're marked as unable to wait: if no more visits were shortened, you would get no visit. We only shorten a visit when someone can't wait.",
   ]
 }
 

@@ -1,5 +1,6 @@
 // Sentences that are shared by the record, the board and the families' slips.
 import ./clock { span, time }
+import ./look_ahead { Hardship }
 import ./party { Details, Need }
 import ./policy { Policy, Priority }
 import ./table { Table }
@@ -44,6 +45,15 @@ table weaker_case(priority: Priority) -> Str {
   :journey      => "has the shorter journey"
   :access       => "has no access needs"
   :time_had     => "has had longer at the table"
+}
+
+// Completes a sentence such as "Bell would …".
+pub fn hardship(faced: Hardship) -> Text {
+  match faced {
+    :no_visit => "get no visit"
+    :few_minutes(minutes) => "get {span(minutes)}"
+    :long_wait(minutes) => "wait {span(minutes)}"
+  }
 }
 
 pub fn owed(minutes: Int) -> Text {

@@ -1,5 +1,11 @@
 // What a coordinator does again and again, for the page tests.
+import json
 import test_tabs { BrowserTab, css, open_tab }
+import time
+import ../rules/board { Board }
+import ../rules/clock
+import ../rules/policy { Policy }
+import ../rules/table { Table }
 
 pub fn add_party(tab: BrowserTab, name: Str, size: Int = 2, journey: Int = 30, last_bus: Str = "") {
   tab.click("New arrival")
@@ -16,6 +22,22 @@ pub fn open_own_room() -> BrowserTab {
   tab.click("Use my own room")
   tab.click("Open the day")
   tab
+}
+
+// Opens a real day in a room with one table, at which Ames sits down at 09:00.
+pub fn open_room_with_ames(policy: Policy = Policy {}) -> BrowserTab {
+  tab = open_tab("/")
+  tab.click("Use my own room")
+  tab.store(:unsent, "room", json.encode(Board(time.date(Clock.now()), policy, [Table(4)])))
+  tab.type("The room closes at", clock.time(policy.closes))
+  tab.click("Open the day")
+  seat_party(tab, "Ames")
+  tab
+}
+
+pub fn queue_party(tab: BrowserTab, name: Str, last_bus: Str = "") {
+  add_party(tab, name, last_bus: last_bus)
+  tab.click("Check {name}")
 }
 
 // Enters a party, checks it, and gives it the table that's advised.

@@ -1,5 +1,6 @@
 import test_tabs { css, open_tab, role }
-import ./driver { add_party, open_own_room }
+import ../rules/policy { Policy }
+import ./driver { add_party, open_own_room, open_room_with_ames, queue_party }
 
 with test_tabs
 
@@ -139,4 +140,12 @@ test "those who had no visit last time go first and are told why, even in a save
     == ["Cole", "No visit last time", "Egan", "No visit last time", "Dunn", "Bell"]
   tab.click(css(".waiting .party-button", text: "Cole"))
   expect tab.texts(css(".slip p"))[1].starts_with("You had no visit last time, so you go ahead")
+}
+
+test "the queue marks who can't wait, and the wall gives no reason" {
+  tab = open_room_with_ames(policy: Policy { closes: 11 * 60 })
+  for name in ["Bell", "Cole"] { queue_party(tab, name) }
+  expect tab.texts(css(".checked .name, .cannot-wait")) == ["Bell", "Cole", "Can't wait"]
+  tab.click("Wall screen")
+  expect tab.texts(css(".call")) == ["2 About 09:35 Table 1", "3 About 10:10 Table 1"]
 }

@@ -13,7 +13,12 @@ pub view NeedIcon(need: Need) {
   }
 }
 
-pub view PartyTags(party: Party, is_hurried: Bool = false, had_no_visit_last: Bool = false) {
+pub view PartyTags(
+  party: Party,
+  is_hurried: Bool = false,
+  cannot_wait: Bool = false,
+  had_no_visit_last: Bool = false,
+) {
   details = party.details
 
   <div class="tags">
@@ -27,6 +32,7 @@ pub view PartyTags(party: Party, is_hurried: Bool = false, had_no_visit_last: Bo
     if details.last_bus is some(bus) {
       <span class="tag" class.red={is_hurried}><Icon name={icons.bus}/>"Last bus {time(bus)}"</span>
     }
+    if cannot_wait { <span class="tag red cannot-wait">"Can't wait"</span> }
     if had_no_visit_last { <span class="tag amber">"No visit last time"</span> }
     <HistoryTags history={party.history}/>
   </div>
