@@ -5,7 +5,8 @@ with test_tabs
 
 test "the first screen shows a practice day under way" {
   tab = open_tab("/")
-  expect tab.texts(css(".clock time")) == ["13:59"]
+  expect tab.texts(css(".clock time")) == ["14:14"]
+  expect tab.count(css(".steps .proposal")) == 1 and tab.count(css(".step")) == 1
 }
 
 test "every screen fits a phone, even with a long name" {

@@ -5,13 +5,17 @@ import ./rules/board { change_for, lines_kept }
 import ./rules/party { Details }
 import ./rules/policy { Policy }
 import ./rules/table { Table }
-import ./views/driver { add_party, choose_for, open_own_room, seat_party }
+import ./views/driver {
+  add_party, choose_for, open_own_room, open_room_with_ames, seat_party, set_longest_wait,
+}
 
 with test_tabs
 
 test "a real day follows the device's clock, and outlasts a reload" {
   tab = open_own_room()
   expect tab.is_visible("Nobody is waiting. Add each family as it comes in.")
+  set_longest_wait(tab, 59)
+  tab.click("Today")
   add_party(tab, "Ames", size: 6)
   add_party(tab, "Bell", size: 5)
   for name in ["Ames", "Bell"] { tab.click("Check {name}") }
@@ -28,7 +32,7 @@ test "the real room and the practice one are kept apart" {
   add_party(tab, "Price")
   expect tab.texts(css(".waiting .violet")) == []
   tab.click("Go to the practice day")
-  expect tab.is_disabled("Undo") and tab.count(css(".waiting")) == 5
+  expect tab.is_disabled("Undo") and tab.count(css(".waiting")) == 6
   tab.click("Start again")
   tab.click("Use my own room")
   expect tab.texts(css(".waiting .name")) == ["Price"]
@@ -130,11 +134,7 @@ test "the clock is the device's own, and not UTC" {
 
 // Ames was asked to finish at 09:35 for Bell. It's 09:32, and Bell has been taken off the board.
 fn room_after_a_reprieve() -> BrowserTab {
-  tab = open_tab("/")
-  tab.click("Use my own room")
-  tab.store(:unsent, "room", json.encode(Board(time.date(Clock.now()), Policy {}, [Table(4)])))
-  tab.click("Open the day")
-  seat_party(tab, "Ames")
+  tab = open_room_with_ames(policy: Policy { longest_wait: 0 })
   wait(30m)
   add_party(tab, "Bell")
   tab.click("Check Bell")
@@ -187,7 +187,7 @@ type Cut = notice | bus | closing
 fn room_with_a_cut_visit(cut: Cut) -> Board {
   today = time.date(Clock.now())
   ames = Details { name: "Ames", size: 2 }
-  var room = Board(today, Policy {}, [Table(4)])
+  var room = Board(today, Policy { longest_wait: 0 }, [Table(4)])
   room.apply(:open_day(today, 8 * 60 + 28, 16 * 60))
   room.apply(:arrive(ames))
   room.apply(:check(1))

@@ -1,4 +1,4 @@
-import ./fixtures { history_of, one }
+import ./fixtures { history_of, no_waiting, one }
 import ./history { History }
 import ./table { Table }
 
@@ -6,7 +6,7 @@ const saturday = Date { year: 2027, month: 1, day: 9 }
 const next_saturday = Date { year: 2027, month: 1, day: 16 }
 
 fn open_board() -> Board {
-  var board = Board(saturday, Policy {}, [Table(4)])
+  var board = Board(saturday, no_waiting, [Table(4)])
   board.apply(:open_day(saturday, one, 16 * 60))
   board
 }

@@ -33,7 +33,7 @@ type Event =
   | erase(Surname)
   | mistype_closing
   | refit(table: Few, seats: Few)
-  | change_rules(guaranteed: Few, goodbye: Few, patience: Few)
+  | change_rules(guaranteed: Few, goodbye: Few, patience: Few, longest_wait: Few)
   | next_day
 
 fn Arrival.details(self, now: Int) -> Details {
@@ -71,11 +71,12 @@ fn changes_for(event: Event, day: Day) -> List<Change> {
       :set_policy(day.policy),
     ]
     :refit(table, seats) => [:refit_table(table, seats + 1, [])]
-    :change_rules(guaranteed, goodbye, patience) => [
+    :change_rules(guaranteed, goodbye, patience, longest_wait) => [
       :set_policy(Policy {
         guaranteed: 10 + 10 * guaranteed,
         goodbye: 3 * goodbye,
         patience: 3 * patience,
+        longest_wait: 9 * longest_wait * longest_wait,
       }),
     ]
     :next_day => [:close_day, :open_day(date, one, 16 * 60)]
@@ -103,7 +104,7 @@ fn play(edit room: Board, event: Event) {
 
 // Starts with full tables and a queue, so that even a short run has visits to shorten.
 fn crowded_board() -> Board {
-  var room = Board(date, Policy {}, [Table(6, features: [:step_free]), Table(3)])
+  var room = Board(date, Policy { longest_wait: 20 }, [Table(6, features: [:step_free]), Table(3)])
   room.apply(:open_day(date, one, 16 * 60))
   for surname in [Surname.ames, :bell, :cole] {
     play(edit room, :arrive(Arrival { surname, size: 1, is_step_free: false, bus_in: none }, true))

@@ -297,6 +297,21 @@ pub fn Day.shorten(edit self, proposal: Proposal) {
   claim identical(self, Day { ..old self, tables: @tables })
 
   if shortening.propose(self) != proposal { fail Refusal.out_of_date }
+  @give_notice(proposal)
+}
+
+// Returns the day as it would be if the family were asked, to look ahead from.
+pub fn Day.supposing(self, proposal: Proposal) -> Day {
+  proved require shortening.is_justified(self, proposal)
+
+  var supposed = self
+  supposed.give_notice(proposal)
+  supposed
+}
+
+fn Day.give_notice(edit self, proposal: Proposal) {
+  proved require shortening.is_justified(self, proposal)
+
   edit table = @tables[proposal.table]
   asked = table.visit else panic("a proposal is always about a visit")
   notice = Notice { given: @now, goodbye: @policy.goodbye, reason: proposal.reason }

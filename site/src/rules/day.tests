@@ -1,4 +1,4 @@
-import ./fixtures { join, one, room }
+import ./fixtures { hasty_room, join, one, room }
 
 test "a party goes from arrived to checked, seated and finished" {
   var day = room([Table(2)])
@@ -63,13 +63,21 @@ test "the clock never goes back" {
   expect day.now == one
 }
 
+const first_proposal = Proposal {
+  table: 0,
+  ticket: 1,
+  for_ticket: 2,
+  reason: :only_one,
+  plea: shortening.Plea { ticket: 2, hardship: :long_wait(60) },
+}
+
 // Ticket 1 has been asked to finish at 13:35, for ticket 2.
 fn day_with_a_notice() -> Day {
-  var day = room([Table(4)])
+  var day = hasty_room([Table(4)])
   day.seat(join(edit day), 0)
   join(edit day)
   day.advance(one + 30)
-  day.shorten(Proposal { table: 0, ticket: 1, for_ticket: 2, reason: :only_one })
+  day.shorten(first_proposal)
   day
 }
 
@@ -87,8 +95,7 @@ test "a shortened visit's table is held for the party that it was shortened for"
 
 test "only the current proposal can be taken up" {
   var day = day_with_a_notice()
-  again = Proposal { table: 0, ticket: 1, for_ticket: 2, reason: :only_one }
-  expect day.shorten(again) fails Refusal.out_of_date
+  expect day.shorten(first_proposal) fails Refusal.out_of_date
 }
 
 test "a family may stay if its table is no longer needed before its goodbyes are over" {

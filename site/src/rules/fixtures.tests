@@ -13,6 +13,11 @@ pub const shortened_last = History { times_shortened: 1, was_shortened_last: tru
 // Opens a room at 13:00, under the usual policy.
 pub fn room(tables: [Table]) -> Day { Day(one, Policy {}, tables) }
 
+// Nobody without a table coming can wait here, so a visit is shortened whenever it may be.
+pub const no_waiting = Policy { longest_wait: 0 }
+
+pub fn hasty_room(tables: [Table]) -> Day { Day(one, no_waiting, tables) }
+
 // Admits and checks a party, and returns its ticket.
 pub fn join(
   edit day: Day,

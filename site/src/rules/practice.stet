@@ -10,43 +10,40 @@ import ./table { Table }
 
 const first_saturday = Date { year: 2027, month: 1, day: 2 }
 const opens = 13 * 60
-const closes = 16 * 60
+const closes = 15 * 60
 
 // The page first shows the second Saturday at this time, when there's a decision to make.
-const first_look = 13 * 60 + 59
+const first_look = 14 * 60 + 14
 
 const families: List<Details> = [
   family("Okafor", 3, 95),
   family("Brennan", 2, 25),
-  family("Haddad", 4, 140, last_bus: 16 * 60 + 5),
+  family("Haddad", 4, 140, last_bus: 15 * 60 + 5),
   family("Whitlock", 2, 50, needs: [:step_free]),
   family("Nowak", 1, 35),
   family("Campbell", 5, 70),
   family("Begum", 3, 110, needs: [:quiet]),
   family("Price", 2, 15),
-  family("Adeyemi", 2, 165, last_bus: 15 * 60 + 50),
+  family("Adeyemi", 2, 165, last_bus: 14 * 60 + 50),
   family("Llewellyn", 2, 80, needs: [:hearing_loop]),
   family("Santos", 4, 40),
-  family("Docherty", 1, 200, last_bus: 16 * 60 + 10),
+  family("Docherty", 1, 200, last_bus: 15 * 60 + 10),
   family("Rahman", 3, 55),
   family("Fairley", 2, 20),
   family("Nguyen", 4, 65, needs: [:step_free]),
-  family("O'Rourke", 2, 125, last_bus: 15 * 60 + 40),
+  family("O'Rourke", 2, 125, last_bus: 14 * 60 + 40),
   family("Mistry", 6, 45),
   family("Gallagher", 2, 30),
   family("Yilmaz", 3, 85),
   family("Sutton", 1, 60, needs: [:quiet]),
   family("Mensah", 2, 100),
   family("Kaur", 4, 35),
-  family("Lindqvist", 2, 150, last_bus: 16 * 60 + 20),
+  family("Lindqvist", 2, 150, last_bus: 15 * 60 + 20),
   family("Baptiste", 3, 75),
 ]
 
-// The first Saturday is quieter, so that only some families start with minutes owed.
-const first_week_size = 14
-
-// Each arrival, in minutes after opening.
-const arrivals = [1, 1, 2, 4, 6, 9, 12, 15, 24, 31, 38, 43, 46, 49, 52, 70, 70, 84, 95, 110]
+// Each arrival, in minutes after opening. There are too many for everyone to have a full visit.
+const arrivals = [1, 1, 2, 4, 6, 9, 12, 15, 24, 31, 38, 43, 46, 49, 52, 64, 70, 70, 73, 75]
 
 fn family(
   name: Str,
@@ -98,7 +95,7 @@ pub fn pass_minute(edit room: Board) {
   room.advance(room.day.now + 1)
   week = time.days_between(first_saturday, room.date) / 7
   for turn, after_opening in arrivals {
-    if opens + after_opening != room.day.now or (week == 0 and turn >= first_week_size) { continue }
+    if opens + after_opening != room.day.now { continue }
 
     // A family that's turned away, perhaps because it was already entered by hand, just goes.
     room.apply(:arrive(families[(turn + 5 * week).floor_mod(families.size)])) catch _ { continue }

@@ -1,16 +1,21 @@
-// Chooses which visit to shorten, when a waiting party has no other way to get a table.
+// Chooses which visit to shorten, when a party has no table coming and can't wait for one.
 import ./day { Day }
 import ./line_up
+import ./look_ahead { Hardship, Prospect }
 import ./party { Party }
 import ./policy { Priority }
 import ./table { Table }
 import ./visit { Reason, Visit }
 
-// A visit that could be shortened, and the first party in the queue that would gain by it.
-pub data Candidate { table: Size, visit: Visit, gainer: Party }
+// The ticket of a party that has no table coming and can't wait, and what it faces.
+pub data Plea { ticket: Int, hardship: Hardship }
+
+// A visit that could be shortened, and the plea of the first party in turn that can use its table.
+pub data Candidate { table: Size, visit: Visit, plea: Plea }
 
 // The party with `ticket` is asked to finish, so that the one with `for_ticket` can have its table.
-pub data Proposal { table: Size, ticket: Int, for_ticket: Int, reason: Reason }
+// That's the party with the plea, unless one that's ahead of it would then be unable to wait.
+pub data Proposal { table: Size, ticket: Int, for_ticket: Int, reason: Reason, plea: Plea }
 
 pub fn propose(day: Day) -> Proposal? {
   // The visit has had its guaranteed minutes, and the party it's shortened for can use the table.
@@ -77,15 +82,36 @@ pub fn propose(day: Day) -> Proposal? {
   // family isn't asked while there is one.
   if is_protected(chosen.visit) and has_unprotected_eligible(day) { return none }
 
-  Proposal {
+  proposal = Proposal {
     table: chosen.table,
     ticket: chosen.visit.party.ticket,
-    for_ticket: chosen.gainer.ticket,
+    for_ticket: chosen.plea.ticket,
     reason: reason_for(day, chosen, all),
+    plea: chosen.plea,
   }
+
+  Proposal { ..proposal, for_ticket: first_set_back(day, proposal) else proposal.for_ticket }
 }
 
-// Lists the eligible visits whose tables would go to a party that has none coming.
+// Finds the first party that the proposal would pass over for its table, and leave unable to wait.
+fn first_set_back(day: Day, proposal: Proposal) -> Int? {
+  wanting = wanting(day, day.tables[proposal.table], look_ahead.prospects(day))
+  ahead = wanting[..try wanting.find_where(it => it.party.ticket == proposal.for_ticket)]
+  if ahead.is_empty() { return none }
+  afterwards = look_ahead.prospects(day.supposing(proposal))
+  ahead.first_where(
+    it => look_ahead.hardship_for(it.party.ticket, afterwards) is not none
+  )?.party.ticket
+}
+
+// Lists, in turn, the parties that have no table coming and could use this one after the goodbyes.
+pub fn wanting(day: Day, table: Table, outlook: [Prospect]) -> List<Prospect> {
+  handover = day.now + day.policy.goodbye
+  outlook.filter(it => not it.has_table_coming and day.can_use(it.party, table, handover))
+}
+
+// Lists the eligible visits whose tables can be used by a party that has none coming and can't
+// wait.
 pub fn candidates(day: Day) -> List<Candidate> {
   claim every candidate in result { is_sound(day, candidate) }
   claim every position, table in day.tables {
@@ -94,8 +120,7 @@ pub fn candidates(day: Day) -> List<Candidate> {
     }
   }
 
-  unplaced = line_up.unplaced(day)
-  handover = day.now + day.policy.goodbye
+  outlook = look_ahead.prospects(day)
   var found = List<Candidate>()
   for position, table in day.tables {
     invariant every earlier in 0..position {
@@ -106,8 +131,13 @@ pub fn candidates(day: Day) -> List<Candidate> {
 
     visit = table.visit else continue
     if not is_eligible(day, table) or line_up.is_coming_free(day, table) { continue }
-    gainer = unplaced.first_where(party => day.can_use(party, table, handover)) else continue
-    found.push(Candidate { table: position, visit, gainer })
+    first = wanting(day, table, outlook).first_where(it => it.hardship is not none) else continue
+    hardship = first.hardship else continue
+    found.push(Candidate {
+      table: position,
+      visit,
+      plea: Plea { ticket: first.party.ticket, hardship },
+    })
   }
 
   found
@@ -196,13 +226,18 @@ spec fn could_be_asked(day: Day, table: Table) -> Bool {
 
 spec fn would_help(day: Day, table: Table) -> Bool {
   could_be_asked(day, table) and not line_up.is_free_soon(day, table) and any party in day.waiting {
-    has_no_table_coming(day, party) and could_take(day, party, table)
+    has_no_table_coming(day, party) and cannot_wait(day, party) and could_take(day, party, table)
   }
 }
 
 // The claims on `line_up.places` say when that may be.
 spec fn has_no_table_coming(day: Day, party: Party) -> Bool {
   not line_up.is_placed(party, line_up.places(day))
+}
+
+// The claims on `look_ahead.prospects` say when that is.
+spec fn cannot_wait(day: Day, party: Party) -> Bool {
+  any it in look_ahead.prospects(day) { it.party == party and it.hardship is not none }
 }
 
 spec fn is_called_for(day: Day, proposal: Proposal) -> Bool {
@@ -220,9 +255,11 @@ spec fn is_sound(day: Day, candidate: Candidate) -> Bool {
     and table.visit == candidate.visit
     and could_be_asked(day, table)
     and not line_up.is_free_soon(day, table)
-    and day.waiting.has(candidate.gainer)
-    and has_no_table_coming(day, candidate.gainer)
-    and could_take(day, candidate.gainer, table)
+    and any party in day.waiting {
+      party.ticket == candidate.plea.ticket
+        and has_no_table_coming(day, party)
+        and could_take(day, party, table)
+    }
 }
 
 pub spec fn is_justified(day: Day, proposal: Proposal) -> Bool {

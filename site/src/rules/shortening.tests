@@ -1,21 +1,28 @@
-import ./fixtures { join, one, room, shortened_last }
+import ./advice
+import ./fixtures { hasty_room, join, one, room, shortened_last }
 import ./history { History }
 import ./policy { Policy }
 
 fn chosen(day: Day) -> (Size, Reason)? { propose(day).map(it => (it.table, it.reason)) }
 
 test "nothing is proposed until the guaranteed minutes are up, with those being made up" {
-  var day = room([Table(4)])
+  var day = hasty_room([Table(4)])
   day.seat(join(edit day, history: History { owed: 10 }), 0)
   join(edit day)
   day.advance(one + 39)
   expect chosen(day) is none
   day.advance(one + 40)
-  expect propose(day) == Proposal { table: 0, ticket: 1, for_ticket: 2, reason: :only_one }
+  expect propose(day) == Proposal {
+    table: 0,
+    ticket: 1,
+    for_ticket: 2,
+    reason: :only_one,
+    plea: Plea { ticket: 2, hardship: :long_wait(70) },
+  }
 }
 
 test "nothing is proposed unless a waiting party can use the table" {
-  var day = room([Table(4)])
+  var day = hasty_room([Table(4)])
   day.seat(join(edit day), 0)
   day.advance(one + 30)
   join(edit day, size: 5)
@@ -27,7 +34,7 @@ test "nothing is proposed unless a waiting party can use the table" {
 }
 
 test "nothing is proposed for a party that has a table coming" {
-  var day = room([Table(4), Table(4)])
+  var day = hasty_room([Table(4), Table(4)])
   day.seat(join(edit day), 0)
   day.advance(one + 15)
   day.seat(join(edit day), 1)
@@ -39,7 +46,7 @@ test "nothing is proposed for a party that has a table coming" {
 }
 
 test "a family shortened last time is spared, whatever the priorities say" {
-  var day = room([Table(4), Table(4)])
+  var day = hasty_room([Table(4), Table(4)])
   day.seat(join(edit day, history: shortened_last), 0)
   day.seat(join(edit day, journey: 300, history: History { times_shortened: 5 }), 1)
   join(edit day)
@@ -48,7 +55,7 @@ test "a family shortened last time is spared, whatever the priorities say" {
 }
 
 test "a family shortened last time is asked when no other table will do" {
-  var day = room([Table(6), Table(2)])
+  var day = hasty_room([Table(6), Table(2)])
   day.seat(join(edit day, history: shortened_last), 0)
   day.seat(join(edit day), 1)
   join(edit day, size: 5)
@@ -57,7 +64,7 @@ test "a family shortened last time is asked when no other table will do" {
 }
 
 test "a family shortened last time isn't asked while another is eligible, even to no purpose" {
-  var day = room([Table(6), Table(2), Table(2)])
+  var day = hasty_room([Table(6), Table(2), Table(2)])
   day.seat(join(edit day, history: shortened_last), 0)
   day.seat(join(edit day), 1)
   day.advance(one + 30)
@@ -70,7 +77,7 @@ test "a family shortened last time isn't asked while another is eligible, even t
 
 test "the first of the room's priorities decides" {
   // Each table is the weakest on just one priority.
-  var day = room([Table(4, features: [:quiet]); 4])
+  var day = hasty_room([Table(4, features: [:quiet]); 4])
   once = History { times_shortened: 1 }
   day.seat(join(edit day, needs: [:quiet], journey: 90, history: once), 3)
   day.advance(one + 1)
@@ -80,16 +87,50 @@ test "the first of the room's priorities decides" {
   join(edit day)
   day.advance(one + 31)
   for table, first in Priority.all {
-    day.set_policy(Policy { priorities: [first] + Priority.all.filter(other => other != first) })
+    day.set_policy(Policy {
+      ..day.policy,
+      priorities: [first] + Priority.all.filter(other => other != first),
+    })
+
     expect chosen(day) == (table, :priority(first))
   }
 }
 
 test "journeys in the same half hour are level, and a full tie goes to the later arrival" {
-  var day = room([Table(4), Table(4)])
+  var day = hasty_room([Table(4), Table(4)])
   day.seat(join(edit day, journey: 30), 0)
   day.seat(join(edit day, journey: 59), 1)
   join(edit day)
   day.advance(one + 30)
   expect chosen(day) == (1, :latest_arrival)
+}
+
+test "an unprotected visit shields a protected one, though it's only of use to one that can wait" {
+  var day = room([Table(2), Table(6)])
+  day.seat(join(edit day), 0)
+  day.seat(join(edit day, size: 6, history: shortened_last), 1)
+  day.advance(one + 30)
+  dunn = join(edit day, size: 6, last_bus: one + 90)
+  expect propose(day) == Proposal {
+    table: 1,
+    ticket: 2,
+    for_ticket: dunn,
+    reason: :last_resort,
+    plea: Plea { ticket: dunn, hardship: :few_minutes(15) },
+  }
+
+  join(edit day)
+  expect propose(day) is none
+  expect advice.forecast(day).first_where(it => it.party.ticket == dunn)?.started == one + 60
+}
+
+test "the priorities choose only among the visits that a party who can't wait could use" {
+  var day = room([Table(2), Table(6)])
+  day.seat(join(edit day), 0)
+  day.seat(join(edit day, journey: 300), 1)
+  day.advance(one + 30)
+  join(edit day)
+  expect chosen(day) is none
+  join(edit day, size: 6, last_bus: one + 90)
+  expect chosen(day) == (1, :only_one)
 }

@@ -1,4 +1,4 @@
-import ./fixtures { join, one, room, shortened_last }
+import ./fixtures { hasty_room, join, one, room, shortened_last }
 import ./history { History }
 import ./line_up { Place }
 import ./shortening
@@ -32,7 +32,7 @@ test "a waiting family is told when, where and why" {
 }
 
 test "a seated family is warned, then asked, then told what it's owed" {
-  var day = room([Table(4)])
+  var day = hasty_room([Table(4)])
   day.seat(join(edit day), 0)
   expect told(day, 1).last() == "As things stand, you'll have your full visit."
   join(edit day)

@@ -1,10 +1,10 @@
-import test_tabs { css, open_tab, wait }
-import ./driver { add_party, choose_for, open_own_room, seat_party }
+import test_tabs { css, wait }
+import ./driver { add_party, choose_for, open_busy_room, open_own_room, seat_party }
 
 with test_tabs
 
 test "closing early asks first, and then adds up the day" {
-  tab = open_tab("/")
+  tab = open_busy_room()
   tab.click("Close the day")
   expect tab.has_text(css("dialog"), "13 parties are still here.")
   tab.click("Cancel")
@@ -18,7 +18,7 @@ test "closing early asks first, and then adds up the day" {
 }
 
 test "minutes lost one week lengthen and protect the next week's visit" {
-  tab = open_tab("/")
+  tab = open_busy_room()
   tab.click("Close the day")
   tab.click("Close it")
   tab.click("Open next Saturday")
@@ -31,7 +31,7 @@ test "minutes lost one week lengthen and protect the next week's visit" {
 }
 
 test "minutes that are given back are counted as made up" {
-  tab = open_tab("/")
+  tab = open_busy_room()
   for _ in 0..8 { tab.click("+5 min") }
   tab.click("Close the day")
   tab.click("Close it")

@@ -1,6 +1,6 @@
 // What a coordinator does again and again, for the page tests.
 import json
-import test_tabs { BrowserTab, css, open_tab }
+import test_tabs { BrowserTab, css, open_blank_tab, open_tab }
 import time
 import ../rules/board { Board }
 import ../rules/clock
@@ -14,6 +14,21 @@ pub fn add_party(tab: BrowserTab, name: Str, size: Int = 2, journey: Int = 30, l
   tab.type("Journey, in minutes", "{journey}")
   tab.type("Last bus, if any", last_bus)
   tab.click("Add to the queue")
+}
+
+// The practice board at 13:59, as the build before Longest wait saved it, less its record.
+const old_practice: Str = embed "old_practice.json"
+
+// Gives that board a longest wait of 0, under which it goes on just as it did in that build.
+pub fn store_busy_room(tab: BrowserTab) {
+  tab.store(:local, "practice", old_practice.replace(`"walk":15`, `"walk":15,"longest_wait":0`))
+}
+
+pub fn open_busy_room() -> BrowserTab {
+  tab = open_blank_tab()
+  store_busy_room(tab)
+  tab.visit("/")
+  tab
 }
 
 // Opens a real day, with no families yet. A test's clock starts at 09:00.

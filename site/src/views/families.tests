@@ -1,10 +1,10 @@
 import test_tabs { css, open_tab, role, wait }
-import ./driver { add_party, open_own_room, seat_party }
+import ./driver { add_party, open_busy_room, open_own_room, seat_party }
 
 with test_tabs
 
 test "the register lists who is owed the most first, with the total" {
-  tab = open_tab("/")
+  tab = open_busy_room()
   tab.click("Families")
   owed = tab.texts(css(".owed")).filter(it => it != "–")
   expect owed == ["25 min", "25 min", "25 min", "23 min", "23 min", "18 min", "13 min", "10 min"]
@@ -13,7 +13,7 @@ test "the register lists who is owed the most first, with the total" {
 }
 
 test "erasing a family asks first, and is refused while it's on the board" {
-  tab = open_tab("/")
+  tab = open_busy_room()
   tab.click("Families")
   tab.click("Erase Price")
   tab.click(css("dialog button.danger"))
@@ -36,7 +36,7 @@ test "a new room has an empty register and record" {
 }
 
 test "the keyboard can find out when and how a family's recent visits ended" {
-  tab = open_tab("/")
+  tab = open_busy_room()
   tab.click("Families")
   tab.focus("Erase Llewellyn")
   tab.press("shift+tab")

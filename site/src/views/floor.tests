@@ -1,9 +1,10 @@
-import test_tabs { css, open_tab }
+import test_tabs { css }
+import ./driver { open_busy_room }
 
 with test_tabs
 
 test "each table shows who is there, and how long they have" {
-  tab = open_tab("/")
+  tab = open_busy_room()
   expect tab.texts(css(".occupancy")) == ["8 of 8 tables in use"]
   expect tab.texts(css(".tile .who"))
     == ["Rahman", "Price", "Santos", "Fairley", "O'Rourke", "Docherty", "Adeyemi", "Begum"]
@@ -16,7 +17,7 @@ test "each table shows who is there, and how long they have" {
 }
 
 test "a table is drawn with its chairs, and a ring for the visit so far" {
-  tab = open_tab("/")
+  tab = open_busy_room()
   expect tab.count(css(".floor li:nth-child(4) .chair")) == 6
   expect tab.count(css(".floor li:nth-child(4) .chair.taken")) == 2
 

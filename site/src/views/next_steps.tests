@@ -1,10 +1,10 @@
 import test_tabs { css, open_tab }
-import ./driver { add_party }
+import ./driver { add_party, open_busy_room }
 
 with test_tabs
 
 test "a proposal says who, why and at what cost" {
-  tab = open_tab("/")
+  tab = open_busy_room()
   expect tab.texts(css(".proposal h3")) == ["Yilmaz needs table 7"]
   expect tab.texts(css(".proposal p")) == [
     "Adeyemi has had 45 min there, so the guarantee is met. Compared with the next in line, this family has the shorter journey.",
@@ -13,7 +13,7 @@ test "a proposal says who, why and at what cost" {
 }
 
 test "every visit's standing is explained" {
-  tab = open_tab("/")
+  tab = open_busy_room()
   expect tab.texts(css(".in-line li")) == [
     "Adeyemi 0 shortened before · 2 h 45 min journey · no access needs · 45 min so far",
     "Docherty 0 shortened before · 3 h 20 min journey · no access needs · 37 min so far",
@@ -28,7 +28,7 @@ test "every visit's standing is explained" {
 }
 
 test "a visit is shortened and finished, and its table goes to the party it was for" {
-  tab = open_tab("/")
+  tab = open_busy_room()
   tab.click("Ask Adeyemi to finish at 14:04")
   expect tab.texts(css(".idle")) == ["Check the parties that have arrived."]
   tab.click("Check Sutton")
@@ -43,7 +43,7 @@ test "a visit is shortened and finished, and its table goes to the party it was 
 }
 
 test "Undo takes back a request, but not another tab's work" {
-  tab = open_tab("/")
+  tab = open_busy_room()
   expect tab.is_disabled("Undo")
   tab.click("Ask Adeyemi to finish at 14:04")
   tab.click("Undo")
@@ -53,14 +53,14 @@ test "Undo takes back a request, but not another tab's work" {
 }
 
 test "a double click takes one step, and not the next one too" {
-  tab = open_tab("/")
+  tab = open_busy_room()
   tab.click("+5 min")
   tab.double_click("Finish Rahman")
   expect tab.texts(css(".occupancy")) == ["7 of 8 tables in use"]
 }
 
 test "the board says why it won't yet ask a family that was shortened last time" {
-  tab = open_tab("/")
+  tab = open_busy_room()
   tab.click("Ask Adeyemi to finish at 14:04")
   tab.click("Check Sutton")
 
@@ -75,7 +75,7 @@ test "the board says why it won't yet ask a family that was shortened last time"
 }
 
 test "a party that runs out of time is sent home, and is owed its visit" {
-  tab = open_tab("/")
+  tab = open_busy_room()
   add_party(tab, "Ames", last_bus: "14:25")
   tab.click("+5 min")
   expect tab.is_visible("There's no time left for a visit. 1 h will be carried forward.")

@@ -1,9 +1,10 @@
 import test_tabs { BrowserTab, css, open_tab }
+import ./driver { open_busy_room }
 
 with test_tabs
 
 test "a party's slip opens from its card, its table or the finished list" {
-  tab = open_tab("/")
+  tab = open_busy_room()
   for (name, headline) in [
     ("Mistry", "We expect to seat you at about 14:21, at table 4."),
     ("Price", "Your visit is due to end at 14:37."),
@@ -17,13 +18,13 @@ test "a party's slip opens from its card, its table or the finished list" {
 }
 
 test "a family that has finished is tagged with what it takes home" {
-  tab = open_tab("/")
+  tab = open_busy_room()
   tab.click("Llewellyn")
   expect tab.texts(css("dialog .violet")) == ["Shortened last time", "Owed 23 min"]
 }
 
 test "a late relative can't overfill a table" {
-  tab = open_tab("/")
+  tab = open_busy_room()
   tab.click("Adeyemi")
   tab.click("Change details")
   tab.type("People", "4")
@@ -36,7 +37,7 @@ test "a late relative can't overfill a table" {
 }
 
 test "each way of leaving carries what it says it will" {
-  tab = open_tab("/")
+  tab = open_busy_room()
   for (name, choice) in [
     ("Docherty", "They chose to leave"),
     ("Fairley", "Staff stopped the visit"),
@@ -56,7 +57,7 @@ test "each way of leaving carries what it says it will" {
 }
 
 test "a party can be seated by hand, but only at a free table that suits it and isn't held" {
-  tab = open_tab("/")
+  tab = open_busy_room()
   for (name, choice) in [
     ("O'Rourke", "They chose to leave"),
     ("Docherty", "They chose to leave"),
@@ -73,7 +74,7 @@ test "a party can be seated by hand, but only at a free table that suits it and 
 }
 
 test "the coordinator is told when a family may stay after all" {
-  tab = open_tab("/")
+  tab = open_busy_room()
   tab.click("Gallagher")
   tab.click("They gave up waiting")
   expect tab.has_text(css(".toast"), "Tell Santos that they may stay.")
@@ -81,7 +82,7 @@ test "the coordinator is told when a family may stay after all" {
 }
 
 test "a dialog closes if another tab takes its party off the board" {
-  tab = open_tab("/")
+  tab = open_busy_room()
   tab.click("Sutton")
   expect tab.is_visible(css("dialog"))
   other = open_tab("/")
@@ -92,14 +93,17 @@ test "a dialog closes if another tab takes its party off the board" {
 }
 
 test "a slip says how many are ahead, and how many tables would do" {
-  tab = open_tab("/")
+  tab = open_busy_room()
   tab.click("Yilmaz")
-  expect tab.texts(css(".slip p"))[..2]
-    == ["You have 3 parties ahead of you.", "6 of our 8 tables have room for 3."]
+  expect tab.texts(css(".slip p"))[..3] == [
+    "You have 3 parties ahead of you.",
+    "You're marked as unable to wait: if no more visits were shortened, you would wait 25 min. We only shorten a visit when someone can't wait.",
+    "6 of our 8 tables have room for 3.",
+  ]
 }
 
 test "a printed slip has no other family on it" {
-  tab = open_tab("/")
+  tab = open_busy_room()
   tab.resize(800, 1100)
   tab.click("Mistry")
   expect tab.is_visible("Begum")
@@ -109,7 +113,7 @@ test "a printed slip has no other family on it" {
 }
 
 test "whatever else is on the screen, all that's printed is the ticket, the name and the slip" {
-  tab = open_tab("/")
+  tab = open_busy_room()
   tab.resize(800, 1100)
 
   // This leaves a notice about Santos on the screen.

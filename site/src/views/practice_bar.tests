@@ -8,10 +8,10 @@ test "the practice day runs, pauses and can be taken back" {
   wait(2200ms)
   tab.click("Pause")
   wait(5s)
-  expect tab.texts(css(".clock time")) == ["14:04"]
+  expect tab.texts(css(".clock time")) == ["14:19"]
   expect tab.texts(css(".tile .who"))[0] == "Nguyen"
   tab.click("Undo")
-  expect tab.texts(css(".clock time")) == ["13:59"]
+  expect tab.texts(css(".clock time")) == ["14:14"]
 }
 
 test "left to run, the day closes by itself, and can be started again" {
@@ -19,7 +19,7 @@ test "left to run, the day closes by itself, and can be started again" {
   tab = open_tab("/")
   tab.click("Watch it run")
   wait(70s)
-  expect tab.is_visible("The day is closed") and tab.texts(css(".clock time")) == ["16:00"]
+  expect tab.is_visible("The day is closed") and tab.texts(css(".clock time")) == ["15:00"]
   tab.click("Start again")
-  expect tab.is_visible("Watch it run") and tab.texts(css(".clock time")) == ["13:59"]
+  expect tab.is_visible("Watch it run") and tab.texts(css(".clock time")) == ["14:14"]
 }

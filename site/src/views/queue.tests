@@ -1,11 +1,11 @@
-import test_tabs { css, open_tab, role }
+import test_tabs { css, role }
 import ../rules/policy { Policy }
-import ./driver { add_party, open_own_room, open_room_with_ames, queue_party }
+import ./driver { add_party, open_busy_room, open_own_room, open_room_with_ames, queue_party }
 
 with test_tabs
 
 test "each waiting party has an expected table and time" {
-  tab = open_tab("/")
+  tab = open_busy_room()
   expect tab.texts(css(".checked .name")) == ["Nguyen", "Gallagher", "Mistry", "Yilmaz"]
 
   // Only table 4 seats the six Mistrys, and the visit there is guaranteed until 14:16.
@@ -18,7 +18,7 @@ test "each waiting party has an expected table and time" {
 }
 
 test "a new arrival is checked, and goes ahead if its bus is close" {
-  tab = open_tab("/")
+  tab = open_busy_room()
   add_party(tab, "Ames", size: 1, journey: 70, last_bus: "15:00")
   expect tab.texts(css(".arrived li:last-child .tag"))
     == ["1 person", "1 h 10 min journey", "Last bus 15:00"]
@@ -29,7 +29,7 @@ test "a new arrival is checked, and goes ahead if its bus is close" {
 }
 
 test "a family that has been before is suggested, with its details and what it's owed" {
-  tab = open_tab("/")
+  tab = open_busy_room()
   tab.click("New arrival")
   tab.type("Family name", "whit")
   tab.click(role(:option, "Whitlock"))
@@ -40,7 +40,7 @@ test "a family that has been before is suggested, with its details and what it's
 }
 
 test "the form says what's wrong, and keeps what was typed" {
-  tab = open_tab("/")
+  tab = open_busy_room()
   add_party(tab, " ")
   expect tab.is_visible("Enter the family's name.")
   tab.type("Family name", "price")
@@ -58,7 +58,7 @@ test "the form says what's wrong, and keeps what was typed" {
 }
 
 test "a party that no table suits is warned of, and isn't promised one" {
-  tab = open_tab("/")
+  tab = open_busy_room()
   tab.click("New arrival")
   tab.type("People", "5")
   expect not tab.is_visible("No table in the room suits this party.")
@@ -70,7 +70,7 @@ test "a party that no table suits is warned of, and isn't promised one" {
 }
 
 test "correcting a name from the suggestions keeps today's party as it was entered" {
-  tab = open_tab("/")
+  tab = open_busy_room()
   add_party(tab, "Whitlok", size: 5, journey: 200)
   tab.click("Whitlok")
   tab.click("Change details")
@@ -88,7 +88,7 @@ test "a suggestion fills in just what wasn't entered, even after a wrong choice"
   is_journey_entered = each(false, true)
   is_need_entered = each(false, true)
   is_wrong_at_first = each(false, true)
-  tab = open_tab("/")
+  tab = open_busy_room()
   tab.click("New arrival")
   if is_size_entered { tab.type("People", "3") }
   if is_journey_entered { tab.type("Journey, in minutes", "200") }
@@ -106,7 +106,7 @@ test "a suggestion fills in just what wasn't entered, even after a wrong choice"
 }
 
 test "a family is suggested and recognized with either apostrophe" {
-  tab = open_tab("/")
+  tab = open_busy_room()
   for label in ["Close the day", "Close it", "Open next Saturday", "New arrival"] {
     tab.click(label)
   }

@@ -1,12 +1,12 @@
-import test_tabs { BrowserTab, css, in_row, open_tab }
-import ./driver { add_party, choose_for, open_own_room, seat_party }
+import test_tabs { BrowserTab, css, in_row }
+import ./driver { add_party, choose_for, open_busy_room, open_own_room, seat_party }
 
 with test_tabs
 
 const request = "Ticket 4. Asked to finish at 14:04, so that ticket 14 can have table 7. Compared with the next in line, this family has the shorter journey."
 
 test "the latest decision is first on the screen, and last in the download" {
-  tab = open_tab("/")
+  tab = open_busy_room()
   tab.click("Ask Adeyemi to finish at 14:04")
   tab.click("Record")
   expect (tab.texts(css(".when"))[0], tab.texts(css(".what"))[0]) == ("2027-01-09 13:59", request)

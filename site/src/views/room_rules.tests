@@ -1,5 +1,5 @@
 import test_tabs { css, open_tab }
-import ./driver { longest_wait, open_own_room, set_longest_wait }
+import ./driver { longest_wait, open_busy_room, open_own_room, set_longest_wait }
 
 with test_tabs
 
@@ -7,7 +7,7 @@ const goodbyes = "Goodbyes The notice that a family is given."
 const guarantee = "Guaranteed No visit is shortened before this."
 
 test "putting a priority first changes the reason that's given" {
-  tab = open_tab("/")
+  tab = open_busy_room()
   tab.click("Rules")
   tab.type(goodbyes, "7")
   tab.drag(
@@ -21,7 +21,7 @@ test "putting a priority first changes the reason that's given" {
 }
 
 test "new times apply to the board, but a seated family keeps its guarantee" {
-  tab = open_tab("/")
+  tab = open_busy_room()
   tab.click("Rules")
   tab.type(guarantee, "10")
   tab.type(goodbyes, "8")
@@ -35,7 +35,7 @@ test "new times apply to the board, but a seated family keeps its guarantee" {
 }
 
 test "times that make no sense aren't saved" {
-  tab = open_tab("/")
+  tab = open_busy_room()
   tab.click("Rules")
   for guaranteed in ["61", ""] {
     tab.type(guarantee, guaranteed)
@@ -47,7 +47,7 @@ test "times that make no sense aren't saved" {
 }
 
 test "a table can't lose a seat or a feature that its party is using" {
-  tab = open_tab("/")
+  tab = open_busy_room()
   tab.click("Rules")
   tab.click("One seat fewer at table 2")
   expect tab.has_text(css(".toast"), "The table must have enough seats")
@@ -58,7 +58,7 @@ test "a table can't lose a seat or a feature that its party is using" {
 }
 
 test "an extra table spares the family that would have been asked" {
-  tab = open_tab("/")
+  tab = open_busy_room()
   tab.click("Rules")
   tab.click("Add a table")
   tab.click("One seat fewer at table 9")
@@ -70,7 +70,7 @@ test "an extra table spares the family that would have been asked" {
 }
 
 test "each time is saved as itself, and recorded" {
-  tab = open_tab("/")
+  tab = open_busy_room()
   tab.click("Rules")
   for at, typed in ["50", "25", "20", "3", "8", "12", "75", "17:30"] {
     tab.type(css(".times label:nth-child({at + 1}) input"), typed)

@@ -1,9 +1,10 @@
-import test_tabs { css, open_tab }
+import test_tabs { css }
+import ./driver { open_busy_room }
 
 with test_tabs
 
 test "a table's lane has its past, present and expected visits, to scale" {
-  tab = open_tab("/")
+  tab = open_busy_room()
   lane = `.lane[data-table="4"]`
   expect ["past", "present", "future"].map(
     it => tab.attribute(css("{lane} .{it}"), "aria-label") else ""

@@ -1,11 +1,11 @@
 import sim { always }
 import test_tabs { BrowserTab, css, open_tab, wait }
-import ./driver { add_party, choose_for, open_own_room }
+import ./driver { add_party, choose_for, open_busy_room, open_own_room, store_busy_room }
 
 with test_tabs
 
 test "the wall follows the desk's window, soonest first, and names nobody" {
-  wall = open_tab("/")
+  wall = open_busy_room()
   wall.click("Wall screen")
   expect wall.texts(css(".call .ticket")) == ["10", "13", "14", "15", "12"]
   expect wall.texts(css(".call strong"))
@@ -40,7 +40,7 @@ test "a locked wall keeps to the real room while the desk practises" {
   coordinator = open_own_room()
   add_party(coordinator, "Ames")
   coordinator.click("Check Ames")
-  wall = open_tab("/")
+  wall = open_busy_room()
   wall.click("Wall screen")
   wall.click("Lock this window")
   expect wall.texts(css(".call")) == ["1 Ready now Table 2"]
@@ -83,6 +83,7 @@ test "whatever the desk does, a locked window has no names or controls, and keep
   add_party(wall, "Ames")
 
   // This leaves a notice with a name in it on the screen.
+  store_busy_room(wall)
   wall.click("Go to the practice day")
   choose_for(wall, "Gallagher", "They gave up waiting")
   if not is_practice { wall.click("Use my own room") }
@@ -104,7 +105,7 @@ test "whatever the desk does, a locked window has no names or controls, and keep
 }
 
 test "locking a window stops the practice day that it was running, and the desk moves it on" {
-  wall = open_tab("/")
+  wall = open_busy_room()
   wall.click("Wall screen")
   wall.click("Watch it run")
   wall.click("Lock this window")

@@ -1,0 +1,149 @@
+// Plays small days in which a party can or can't wait, taking all of the board's advice.
+import time { Date }
+import ./advice
+import ./board { Board, change_for }
+import ./clock { Minute }
+import ./fixtures { history_of }
+import ./line_up
+import ./party { Details, Headcount }
+import ./policy { Policy }
+import ./shortening { Plea }
+import ./table { Table }
+
+const date = Date { year: 2027, month: 1, day: 9 }
+const nine = 9 * 60
+
+fn follow_advice(edit room: Board) {
+  while advice.steps(room.day).first() is some(step) { room.apply(change_for(step)) }
+}
+
+// Leaves the advice at the last minute still to be taken.
+fn run_until(edit room: Board, minute: Minute) {
+  while room.day.now < minute {
+    follow_advice(edit room)
+    room.advance(room.day.now + 1)
+  }
+}
+
+fn welcome(edit room: Board, name: Str, size: Headcount = 2, last_bus: Minute? = none) {
+  room.apply(:arrive(Details { name, size, last_bus }))
+  room.apply(:check(room.day.waiting[room.day.waiting.size - 1].ticket))
+}
+
+// Opens the room at 09:00, and seats Ames at table 1.
+fn open_day(edit room: Board) {
+  if room.is_open { room.apply(:close_day) }
+  room.apply(:open_day(date, nine, room.day.policy.closes))
+  welcome(edit room, "Ames")
+  follow_advice(edit room)
+}
+
+fn room_with_ames(policy: Policy = Policy {}, seats: List<Headcount> = [4]) -> Board {
+  var room = Board(date, policy, seats.map(count => Table(count)))
+  open_day(edit room)
+  room
+}
+
+// Plays the day out, which has to go as it was forecast.
+fn visits(take room: Board) -> List<Text> {
+  forecast = advice.forecast(room.day)
+  run_until(edit room, room.day.policy.closes + 1)
+  expect room.day.outcomes == forecast
+  forecast.map(
+    it => "{it.party.details.name} {clock.time(it.started)}-{clock.time(it.ended)}, owed {it.history.owed}"
+  )
+}
+
+// Returns the ticket that's asked to finish, the one that gets its table, and the plea.
+fn proposed(room: Board) -> (Int, Int, Plea)? {
+  shortening.propose(room.day).map(it => (it.ticket, it.for_ticket, it.plea))
+}
+
+test "no visit is shortened for a party that can wait" {
+  var room = room_with_ames(policy: each(Policy {}, Policy { longest_wait: 30 }))
+  run_until(edit room, nine + 30)
+  welcome(edit room, "Bell")
+  expect proposed(room) is none
+  expect visits(room) == ["Ames 09:00-10:00, owed 0", "Bell 10:00-11:00, owed 0"]
+}
+
+test "a visit is shortened for a party that would wait a minute too long" {
+  var room = room_with_ames(policy: Policy { longest_wait: 29 })
+  run_until(edit room, nine + 30)
+  welcome(edit room, "Bell")
+  expect proposed(room) == (1, 2, Plea { ticket: 2, hardship: :long_wait(30) })
+  expect visits(room) == ["Ames 09:00-09:35, owed 25", "Bell 09:35-10:35, owed 0"]
+  run_until(edit room, nine + 36)
+  expect history_of(room, "Ames").was_shortened_last
+}
+
+test "a party that would get the room's guaranteed minutes can wait, even if it's owed more" {
+  owed = each(0, 30)
+  var room = room_with_ames()
+  if owed > 0 {
+    room.apply(:finish(1, :own_choice))
+    welcome(edit room, "Bell", last_bus: nine + 45)
+    run_until(edit room, nine + 31)
+    open_day(edit room)
+  }
+
+  run_until(edit room, nine + 30)
+  welcome(edit room, "Bell", last_bus: 10 * 60 + 45)
+  expect room.day.waiting[0].history.owed == owed and proposed(room) is none
+  expect visits(room) == ["Ames 09:00-10:00, owed 0", "Bell 10:00-10:30, owed {owed + 30}"]
+}
+
+test "a visit is shortened for a party that would get less, and isn't let off by the look ahead" {
+  var room = room_with_ames()
+  run_until(edit room, nine + 30)
+  welcome(edit room, "Bell", last_bus: 10 * 60 + 44)
+  expect proposed(room) == (1, 2, Plea { ticket: 2, hardship: :few_minutes(29) })
+  expect visits(room) == ["Ames 09:00-09:35, owed 25", "Bell 09:35-10:29, owed 6"]
+  run_until(edit room, nine + 32)
+  room.apply(:amend(2, Details { name: "Bell", size: 2 }))
+  expect visits(room) == ["Ames 09:00-09:35, owed 25", "Bell 09:35-10:35, owed 0"]
+}
+
+test "the table goes to an earlier party that would otherwise be left unable to wait" {
+  var room = room_with_ames(policy: Policy { closes: 11 * 60 })
+  run_until(edit room, nine + 30)
+  for name in ["Bell", "Cole"] { welcome(edit room, name) }
+  expect proposed(room) == (1, 2, Plea { ticket: 3, hardship: :no_visit })
+  run_until(edit room, 10 * 60 + 5)
+  expect proposed(room) == (2, 3, Plea { ticket: 3, hardship: :few_minutes(25) })
+  expect visits(room)
+    == ["Ames 09:00-09:35, owed 25", "Bell 09:35-10:10, owed 25", "Cole 10:10-11:00, owed 10"]
+}
+
+test "the table doesn't go to an earlier party that could still wait" {
+  var room = room_with_ames(policy: Policy { closes: 10 * 60 + 30 }, seats: [2, 6])
+  run_until(edit room, nine + 5)
+  welcome(edit room, "Bell", size: 6)
+  run_until(edit room, nine + 35)
+  welcome(edit room, "Cole")
+  welcome(edit room, "Dunn", size: 6)
+  expect proposed(room) == (2, 4, Plea { ticket: 4, hardship: :few_minutes(25) })
+  expect visits(room) == [
+    "Bell 09:05-09:40, owed 25",
+    "Ames 09:00-10:00, owed 0",
+    "Cole 10:00-10:30, owed 30",
+    "Dunn 09:40-10:30, owed 10",
+  ]
+}
+
+test "no visit last time goes after a close bus, and sits down before an earlier arrival" {
+  var room = room_with_ames(policy: Policy { longest_wait: 240 })
+  welcome(edit room, "Cole")
+  room.apply(:finish(1, :own_choice))
+  open_day(edit room)
+  for (name, minute) in [("Bell", nine + 5), ("Cole", nine + 10)] {
+    run_until(edit room, minute)
+    welcome(edit room, name)
+  }
+
+  expect visits(room)
+    == ["Ames 09:00-10:00, owed 0", "Cole 10:00-11:30, owed 30", "Bell 11:30-12:30, owed 0"]
+  run_until(edit room, nine + 15)
+  welcome(edit room, "Dunn", last_bus: 10 * 60 + 30)
+  expect line_up.queue(room.day).map(party => party.details.name) == ["Dunn", "Cole", "Bell"]
+}
