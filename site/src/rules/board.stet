@@ -392,7 +392,8 @@ fn Board.shorten(edit self, proposal: Proposal) {
   @day.shorten(proposal)
   end = clock.time(@day.now + @day.policy.goodbye)
   request = "Asked to finish at {end}, so that ticket {proposal.for_ticket} can have {table.name(proposal.table)}."
-  @note(:shortening, @party(proposal.ticket), "{request} {wording.reason(proposal.reason)}")
+  plea = wording.plea(proposal, "ticket {proposal.plea.ticket}", "ticket {proposal.for_ticket}")
+  @note(:shortening, @party(proposal.ticket), "{request} {plea} {wording.reason(proposal.reason)}")
 }
 
 fn Board.finish(edit self, ticket: Int, if_early: EarlyEnding) {

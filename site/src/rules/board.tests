@@ -36,7 +36,7 @@ test "each decision is recorded, with its reason" {
     "13:00 Ticket 1. Arrived: 2 people, 45 min journey.",
     "13:00 Ticket 1. Checked, and waiting for a table.",
     "13:00 Ticket 1. Seated at table 1, guaranteed until 13:30.",
-    "13:30 Ticket 1. Asked to finish at 13:35, so that ticket 2 can have table 1. No other visit could make room.",
+    "13:30 Ticket 1. Asked to finish at 13:35, so that ticket 2 can have table 1. As things stand, ticket 2 would wait 1 h, and so can't wait. No other visit could make room.",
     "13:35 Ticket 1. Shortened, after 35 min. 25 min carried forward.",
   ]
 }

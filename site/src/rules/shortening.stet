@@ -78,9 +78,7 @@ pub fn propose(day: Day) -> Proposal? {
     ranks_by_priorities(day, chosen.visit, other.visit)
   }
 
-  // The other eligible visit may be no use to those who still need a table. Even so, the protected
-  // family isn't asked while there is one.
-  if is_protected(chosen.visit) and has_unprotected_eligible(day) { return none }
+  if is_shielded(day, chosen.visit) { return none }
 
   proposal = Proposal {
     table: chosen.table,
@@ -156,10 +154,13 @@ pub fn is_eligible(day: Day, table: Table) -> Bool {
 
 pub fn is_protected(visit: Visit) -> Bool { visit.party.history.was_shortened_last }
 
-fn has_unprotected_eligible(day: Day) -> Bool {
-  day.tables.any(
-    table => table.visit is some(visit) and not is_protected(visit) and is_eligible(day, table)
-  )
+// The other eligible visit may be no use to those who can't wait. Even so, the protected family
+// isn't asked while there is one.
+pub fn is_shielded(day: Day, visit: Visit) -> Bool {
+  is_protected(visit)
+    and day.tables.any(
+      table => table.visit is some(other) and not is_protected(other) and is_eligible(day, table)
+    )
 }
 
 // The visit with the lowest rank is asked first. A tie goes to the party that arrived later.

@@ -2,9 +2,11 @@
 import ./clock { span, time }
 import ./day { Day }
 import ./line_up
+import ./look_ahead { Prospect }
 import ./shortening
 import ./table { Table }
 import ./visit { Visit }
+import ./wording
 
 pub data Standing { key ticket: Int, name: Text, note: Text }
 
@@ -17,13 +19,35 @@ pub fn in_line(day: Day) -> List<Standing> {
 // Lists the other visits, each with the reason that it can't be asked.
 pub fn out_of_line(day: Day) -> List<Standing> {
   asked = shortening.candidates(day).map(candidate => candidate.table)
+  outlook = look_ahead.prospects(day)
   var found = List<Standing>()
   for position, table in day.tables {
     visit = table.visit else continue
-    if not asked.has(position) { found.push(standing(visit, excuse(day, table, visit))) }
+    if not asked.has(position) {
+      found.push(standing(visit, excuse(day, table, visit, outlook)))
+    }
   }
 
   found
+}
+
+// Says which visits are left alone only because those waiting can wait, if there are any.
+pub fn left_alone(day: Day, outlook: [Prospect]) -> Text? {
+  var spared = List<Text>(), tickets = Set<Int>()
+  for table in day.tables {
+    visit = table.visit else continue
+    if not shortening.is_eligible(day, table) or line_up.is_coming_free(day, table) { continue }
+    wanting = shortening.wanting(day, table, outlook)
+    if wanting.is_empty() or wanting.any(it => it.hardship is not none) { continue }
+    if shortening.is_shielded(day, visit) { continue }
+    spared.push(visit.party.details.name)
+    for it in wanting { tickets.add(it.party.ticket) }
+  }
+
+  if spared.is_empty() { return none }
+  patient = names(outlook.filter(it => tickets.has(it.party.ticket)))
+  verb = if spared.size == 1 { "isn't" } else { "aren't" }
+  "{patient} can wait, so {wording.some_of(spared)} {verb} asked to finish early."
 }
 
 fn standing(visit: Visit, take note: Text) -> Standing {
@@ -44,7 +68,7 @@ fn facts(day: Day, visit: Visit) -> Text {
   phrases.join(" · ")
 }
 
-fn excuse(day: Day, table: Table, visit: Visit) -> Text {
+fn excuse(day: Day, table: Table, visit: Visit, outlook: [Prospect]) -> Text {
   due = visit.due(day.policy)
   if visit.notice is not none { return "Already asked" }
   if line_up.is_coming_free(day, table) { return "Ends at {time(due)} anyway" }
@@ -52,6 +76,10 @@ fn excuse(day: Day, table: Table, visit: Visit) -> Text {
     return "Guaranteed to {time(min(visit.guarantee_ends(), due))}"
   }
 
-  if shortening.is_eligible(day, table) { return "Eligible, but those it suits have tables coming" }
-  "Nobody waiting can use this table"
+  if not shortening.is_eligible(day, table) { return "Nobody waiting can use this table" }
+  wanting = shortening.wanting(day, table, outlook)
+  if wanting.is_empty() { return "Eligible, but those it suits have tables coming" }
+  "Eligible, but {names(wanting)} can wait"
 }
+
+fn names(parties: [Prospect]) -> Text { wording.some_of(parties.map(it => it.party.details.name)) }

@@ -3,6 +3,7 @@ import ./clock { span, time }
 import ./look_ahead { Hardship }
 import ./party { Details, Need }
 import ./policy { Policy, Priority }
+import ./shortening { Proposal }
 import ./table { Table }
 import ./visit { Outcome, Reason }
 
@@ -10,6 +11,11 @@ import ./visit { Outcome, Reason }
 pub fn listed(phrases: [Text]) -> Text {
   last = phrases.last() else return ""
   if phrases.size == 1 { last } else { "{phrases[..phrases.size - 1].join(", ")} and {last}" }
+}
+
+// Lists a few names in full, and counts the rest of a longer list.
+pub fn some_of(names: [Text]) -> Text {
+  if names.size <= 3 { listed(names) } else { listed(names[..2] + ["{names.size - 2} others"]) }
 }
 
 pub fn people(count: Int) -> Text { count.with_noun("person", "people") }
@@ -56,6 +62,14 @@ pub fn hardship(faced: Hardship) -> Text {
   }
 }
 
+// Says who can't wait. `pleader` and `holder` are what to call that party and the one that the
+// table is held for.
+pub fn plea(proposal: Proposal, pleader: Str, holder: Str) -> Text {
+  faced = "As things stand, {pleader} would {hardship(proposal.plea.hardship)}, and so can't wait."
+  if proposal.for_ticket == proposal.plea.ticket { return faced }
+  "{faced} The table goes to {holder}, who is ahead and couldn't wait if {pleader} had it."
+}
+
 pub fn owed(minutes: Int) -> Text {
   if minutes == 0 { "Nothing is owed." } else { "{span(minutes)} carried forward." }
 }
@@ -77,3 +91,6 @@ pub fn policy(rules: Policy) -> Text {
 }
 
 expect listed([]) == "" and listed(["a"]) == "a" and listed(["a", "b", "c"]) == "a, b and c"
+
+expect some_of(["a", "b", "c"]) == "a, b and c"
+  and some_of(["a", "b", "c", "d"]) == "a, b and 2 others"

@@ -5,7 +5,6 @@ import ../rules/advice { Step }
 import ../rules/board { change_for }
 import ../rules/clock { span, time }
 import ../rules/day { Day }
-import ../rules/line_up
 import ../rules/shortening { Proposal }
 import ../rules/standings
 import ../rules/table
@@ -22,8 +21,13 @@ pub view NextSteps() {
       if desk.steps.is_empty() {
         <li class="panel idle"><Icon name={icons.coffee}/>{idle_text(desk.day)}</li>
       }
+      if standings.left_alone(desk.day, desk.prospects) is some(text) {
+        <li class="panel can-wait"><Icon name={icons.hourglass}/>{text}</li>
+      }
     </ul>
-    if line_up.unplaced(desk.day).size > 0 and desk.day.visits().size > 0 { <Standings/> }
+    if desk.prospects.any(it => not it.has_table_coming) and desk.day.visits().size > 0 {
+      <Standings/>
+    }
   </section>
 }
 
@@ -86,6 +90,7 @@ view ProposalCard(proposal: Proposal, on.accept) {
 
   <li class="panel step proposal">
     <h3>"{gainer.details.name} needs {table.name(proposal.table)}"</h3>
+    <p>{wording.plea(proposal, name_of(day, proposal.plea.ticket), gainer.details.name)}</p>
     <p>
       "{name} has had {span(day.now - visit.started)} there, so the guarantee is met. "
       {wording.reason(proposal.reason)}

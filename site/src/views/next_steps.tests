@@ -1,5 +1,6 @@
-import test_tabs { css, open_tab }
-import ./driver { add_party, open_busy_room }
+import test_tabs { css, open_tab, wait }
+import ../rules/policy { Policy }
+import ./driver { add_party, open_busy_room, open_room_with_ames, queue_party }
 
 with test_tabs
 
@@ -7,6 +8,7 @@ test "a proposal says who, why and at what cost" {
   tab = open_busy_room()
   expect tab.texts(css(".proposal h3")) == ["Yilmaz needs table 7"]
   expect tab.texts(css(".proposal p")) == [
+    "As things stand, Yilmaz would wait 25 min, and so can't wait.",
     "Adeyemi has had 45 min there, so the guarantee is met. Compared with the next in line, this family has the shorter journey.",
     "Adeyemi would lose 10 min, which is carried forward.",
   ]
@@ -81,4 +83,43 @@ test "a party that runs out of time is sent home, and is owed its visit" {
   expect tab.is_visible("There's no time left for a visit. 1 h will be carried forward.")
   tab.click("Send Ames home")
   expect tab.texts(css(".finished .tag"))[0] == "Owed 1 h"
+}
+
+test "the board says when a visit is left alone because a party can wait" {
+  tab = open_room_with_ames()
+  wait(30m)
+  expect tab.count(css(".can-wait")) == 0
+  queue_party(tab, "Bell")
+  expect tab.count(css(".proposal, .cannot-wait")) == 0
+  expect tab.texts(css(".can-wait")) == ["Bell can wait, so Ames isn't asked to finish early."]
+  expect tab.texts(css(".expected")) == ["Table 1, about 10:00"]
+  tab.click("Why not the others?")
+  expect tab.texts(css(".out-of-line li")) == ["Ames Eligible, but Bell can wait"]
+}
+
+test "a proposal and the record say who can't wait, and when the table goes to an earlier party" {
+  tab = open_room_with_ames(policy: Policy { closes: 11 * 60 })
+  wait(30m)
+  for name in ["Bell", "Cole"] { queue_party(tab, name) }
+  expect tab.texts(css(".proposal h3, .proposal p"))[..2] == [
+    "Bell needs table 1",
+    "As things stand, Cole would get no visit, and so can't wait. The table goes to Bell, who is ahead and couldn't wait if Cole had it.",
+  ]
+  expect tab.count(css(".can-wait")) == 0
+  tab.click("Ask Ames to finish at 09:35")
+  wait(5m)
+  for label in ["Finish Ames", "Seat Bell at table 1"] { tab.click(label) }
+  wait(30m)
+  expect tab.is_visible("As things stand, Cole would get 25 min, and so can't wait.")
+  tab.click("Ask Bell to finish at 10:10")
+  wait(5m)
+  for label in ["Finish Bell", "Seat Cole at table 1"] { tab.click(label) }
+  wait(50m)
+  for label in ["Finish Cole", "Close the day"] { tab.click(label) }
+  expect tab.texts(css(".figures dd")) == ["3", "0", "2", "0", "1", "1 h", "0 min"]
+  tab.click("Record")
+  expect tab.texts(css(".what")).filter(line => line.contains("Asked")) == [
+    "Ticket 2. Asked to finish at 10:10, so that ticket 3 can have table 1. As things stand, ticket 3 would get 25 min, and so can't wait. No other visit could make room.",
+    "Ticket 1. Asked to finish at 09:35, so that ticket 2 can have table 1. As things stand, ticket 3 would get no visit, and so can't wait. The table goes to ticket 2, who is ahead and couldn't wait if ticket 3 had it. No other visit could make room.",
+  ]
 }

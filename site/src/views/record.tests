@@ -3,7 +3,7 @@ import ./driver { add_party, choose_for, open_busy_room, open_own_room, seat_par
 
 with test_tabs
 
-const request = "Ticket 4. Asked to finish at 14:04, so that ticket 14 can have table 7. Compared with the next in line, this family has the shorter journey."
+const request = "Ticket 4. Asked to finish at 14:04, so that ticket 14 can have table 7. As things stand, ticket 14 would wait 25 min, and so can't wait. Compared with the next in line, this family has the shorter journey."
 
 test "the latest decision is first on the screen, and last in the download" {
   tab = open_busy_room()

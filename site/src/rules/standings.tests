@@ -1,0 +1,20 @@
+import ./fixtures { join, one, room, shortened_last }
+
+fn note(day: Day) -> Text? { left_alone(day, look_ahead.prospects(day)) }
+
+test "only a visit that could otherwise be asked is said to be left alone for those who can wait" {
+  var day = room([Table(2), Table(2), Table(6), Table(2)])
+  for position in 0..2 { day.seat(join(edit day), position) }
+  day.seat(join(edit day, history: shortened_last), 2)
+  day.advance(one + 29)
+  day.seat(join(edit day), 3)
+  join(edit day)
+  join(edit day, size: 6)
+  expect note(day) is none
+
+  // Rule 3 spares the third family anyway, and the fourth is inside its guarantee.
+  day.advance(one + 30)
+  expect note(day) == "Family 5 can wait, so Family 1 and Family 2 aren't asked to finish early."
+  join(edit day, last_bus: one + 90)
+  expect note(day) is none
+}
