@@ -48,9 +48,11 @@ pub fn steps(day: Day) -> List<Step> {
     if not day.has_time(party, day.now) { found.push(:send_home(party.ticket)) }
   }
 
-  for at, place in line_up.places(day) {
+  // The forecast asks at every minute, and in a full room nobody can be called.
+  placed = if day.tables.any(table => table.visit is none) { line_up.places(day) } else { [] }
+  for at, place in placed {
     // Without this, the proof needs a long search.
-    invariant every done in line_up.places(day)[..at] {
+    invariant every done in placed[..at] {
       day.tables[done.table].visit is not none or found.has(:seat(done))
     }
 

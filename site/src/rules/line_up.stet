@@ -39,7 +39,9 @@ pub fn queue(day: Day) -> List<Party> {
     }
   }
 
-  day.waiting.filter(party => party.is_checked).sorted_by(party => turn_of(day, party))
+  var checked = day.waiting.filter(party => party.is_checked)
+  checked.sort_by(party => turn_of(day, party))
+  checked
 }
 
 fn turn_of(day: Day, party: Party) -> (Bool, Int, Bool, Int) {
@@ -57,8 +59,12 @@ pub fn is_coming_free(day: Day, table: Table) -> Bool {
     or day.free_at(table) <= day.now + max(day.policy.patience, day.policy.goodbye)
 }
 
+pub fn places(day: Day) -> List<Place> { places_among(day, queue(day)) }
+
 // Gives a table to as many parties as it can, and never to a later one in place of an earlier one.
-pub fn places(day: Day) -> List<Place> {
+pub fn places_among(day: Day, parties: [Party]) -> List<Place> {
+  proved require parties == queue(day)
+
   // Each place is one that a waiting party could have, and no table or party is in two.
   claim every place in result {
     place.table < day.tables.size and any party in day.waiting {
@@ -80,7 +86,6 @@ pub fn places(day: Day) -> List<Place> {
       or every plan: List<Size> { not makes_room(plan, queue(day)[..turn + 1], result, day) }
   }
 
-  parties = queue(day)
   choices = parties.map(party => tables_for(day, party))
   takers = matching.share_out(choices, day.tables.size)
   var found = List<Place>()
@@ -112,17 +117,6 @@ pub fn places(day: Day) -> List<Place> {
   }
 
   found
-}
-
-// Lists the checked parties that have no table coming, in turn.
-pub fn unplaced(day: Day) -> List<Party> {
-  claim every party in result { day.waiting.has(party) }
-  claim every party in day.waiting {
-    result.has(party) == (party.is_checked and not is_placed(party, places(day)))
-  }
-
-  placed = places(day)
-  queue(day).filter(party => not placed.any(place => place.ticket == party.ticket))
 }
 
 // Lists the tables that the party could have, with the soonest first. Among those it prefers the

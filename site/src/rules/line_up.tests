@@ -1,4 +1,5 @@
 import ./fixtures { join, one, room }
+import ./look_ahead
 import ./party { Need }
 
 fn pairs(day: Day) -> List<(Int, Size)> { places(day).map(place => (place.ticket, place.table)) }
@@ -15,7 +16,8 @@ test "a party that fits nowhere doesn't hold up the queue" {
   large = join(edit day, size: 5)
   small = join(edit day)
   expect pairs(day) == [(small, 0)]
-  expect unplaced(day).map(party => party.ticket) == [large]
+  expect look_ahead.prospects(day).filter(it => not it.has_table_coming).map(it => it.party.ticket)
+    == [large]
 }
 
 test "a close bus goes first, and a distant one waits its turn" {

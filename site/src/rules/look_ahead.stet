@@ -14,13 +14,12 @@ pub data Prospect { party: Party, has_table_coming: Bool, stay: Stay?, hardship:
 // Lists the checked parties as they take their tables: those with one coming, and then the rest in
 // turn.
 pub fn prospects(day: Day) -> List<Prospect> {
-  placed = line_up.places(day)
-  queue = line_up.queue(day)
-  in_order = queue.filter(party => placed.any(place => place.ticket == party.ticket))
-    + queue.filter(party => not placed.any(place => place.ticket == party.ticket))
+  var in_order = line_up.queue(day)
+  placed = line_up.places_among(day, in_order)
+  in_order.sort_by(party => not placed.any(place => place.ticket == party.ticket))
 
   var free_from = day.tables.map(table => day.free_at(table)), found = List<Prospect>()
-  for party in in_order {
+  for party in take in_order {
     coming = placed.first_where(place => place.ticket == party.ticket)?.table
     position = if coming is none { soonest_table(day, party, free_from) } else { coming }
     stay = position.map(table => stay_at(day, party, table, free_from[table]))
@@ -41,20 +40,17 @@ pub fn hardship_for(ticket: Int, outlook: [Prospect]) -> Hardship? {
 fn soonest_table(day: Day, party: Party, free_from: [Int]) -> Size? {
   var best: Size? = none
   for position, table in day.tables {
-    if not day.can_use(party, table, free_from[position]) { continue }
-    if best is some(other) and merit(day, other, free_from) <= merit(day, position, free_from) {
-      continue
-    }
-
-    best = position
+    if best is some(other) and not is_better(day, position, other, free_from) { continue }
+    if day.can_use(party, table, free_from[position]) { best = position }
   }
 
   best
 }
 
-// The table for which this is least is taken.
-fn merit(day: Day, position: Size, free_from: [Int]) -> (Int, Int, Int) {
-  (free_from[position], day.tables[position].features.size, day.tables[position].seats)
+fn is_better(day: Day, position: Size, other: Size, free_from: [Int]) -> Bool {
+  if free_from[position] != free_from[other] { return free_from[position] < free_from[other] }
+  (ours, theirs) = (day.tables[position], day.tables[other])
+  (ours.features.size, ours.seats) < (theirs.features.size, theirs.seats)
 }
 
 fn stay_at(day: Day, party: Party, table: Size, start: Int) -> Stay {

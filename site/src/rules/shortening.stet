@@ -11,7 +11,8 @@ import ./visit { Reason, Visit }
 pub data Plea { ticket: Int, hardship: Hardship }
 
 // A visit that could be shortened, and the plea of the first party in turn that can use its table.
-pub data Candidate { table: Size, visit: Visit, plea: Plea }
+// `passed_over` has the tickets of those ahead of that party that want the table too, but can wait.
+pub data Candidate { table: Size, visit: Visit, plea: Plea, passed_over: List<Int> }
 
 // The party with `ticket` is asked to finish, so that the one with `for_ticket` can have its table.
 // That's the party with the plea, unless one that's ahead of it would then be unable to wait.
@@ -88,24 +89,26 @@ pub fn propose(day: Day) -> Proposal? {
     plea: chosen.plea,
   }
 
-  Proposal { ..proposal, for_ticket: first_set_back(day, proposal) else proposal.for_ticket }
+  for_ticket = first_set_back(day, proposal, chosen.passed_over) else return proposal
+  Proposal { ..proposal, for_ticket }
 }
 
-// Finds the first party that the proposal would pass over for its table, and leave unable to wait.
-fn first_set_back(day: Day, proposal: Proposal) -> Int? {
-  wanting = wanting(day, day.tables[proposal.table], look_ahead.prospects(day))
-  ahead = wanting[..try wanting.find_where(it => it.party.ticket == proposal.for_ticket)]
-  if ahead.is_empty() { return none }
+// Finds the first of the parties passed over that the proposal would leave unable to wait.
+fn first_set_back(day: Day, proposal: Proposal, passed_over: [Int]) -> Int? {
+  proved require is_justified(day, proposal)
+
+  if passed_over.is_empty() { return none }
   afterwards = look_ahead.prospects(day.supposing(proposal))
-  ahead.first_where(
-    it => look_ahead.hardship_for(it.party.ticket, afterwards) is not none
-  )?.party.ticket
+  passed_over.first_where(ticket => look_ahead.hardship_for(ticket, afterwards) is not none)
 }
 
 // Lists, in turn, the parties that have no table coming and could use this one after the goodbyes.
 pub fn wanting(day: Day, table: Table, outlook: [Prospect]) -> List<Prospect> {
-  handover = day.now + day.policy.goodbye
-  outlook.filter(it => not it.has_table_coming and day.can_use(it.party, table, handover))
+  outlook.filter(it => wants(day, it, table))
+}
+
+fn wants(day: Day, prospect: Prospect, table: Table) -> Bool {
+  not prospect.has_table_coming and day.can_use(prospect.party, table, day.now + day.policy.goodbye)
 }
 
 // Lists the eligible visits whose tables can be used by a party that has none coming and can't
@@ -118,6 +121,8 @@ pub fn candidates(day: Day) -> List<Candidate> {
     }
   }
 
+  // The forecast asks at every minute, and there's often no visit to look ahead for.
+  if not day.tables.any(table => is_worth_asking(day, table)) { return [] }
   outlook = look_ahead.prospects(day)
   var found = List<Candidate>()
   for position, table in day.tables {
@@ -128,17 +133,19 @@ pub fn candidates(day: Day) -> List<Candidate> {
     }
 
     visit = table.visit else continue
-    if not is_eligible(day, table) or line_up.is_coming_free(day, table) { continue }
-    first = wanting(day, table, outlook).first_where(it => it.hardship is not none) else continue
-    hardship = first.hardship else continue
-    found.push(Candidate {
-      table: position,
-      visit,
-      plea: Plea { ticket: first.party.ticket, hardship },
-    })
+    if not is_worth_asking(day, table) { continue }
+    turn = outlook.find_where(it => it.hardship is not none and wants(day, it, table)) else continue
+    hardship = outlook[turn].hardship else continue
+    plea = Plea { ticket: outlook[turn].party.ticket, hardship }
+    passed_over = wanting(day, table, outlook[..turn]).map(it => it.party.ticket)
+    found.push(Candidate { table: position, visit, plea, passed_over })
   }
 
   found
+}
+
+pub fn is_worth_asking(day: Day, table: Table) -> Bool {
+  not line_up.is_coming_free(day, table) and is_eligible(day, table)
 }
 
 pub fn is_eligible(day: Day, table: Table) -> Bool {

@@ -36,7 +36,7 @@ pub fn left_alone(day: Day, outlook: [Prospect]) -> Text? {
   var spared = List<Text>(), tickets = Set<Int>()
   for table in day.tables {
     visit = table.visit else continue
-    if not shortening.is_eligible(day, table) or line_up.is_coming_free(day, table) { continue }
+    if not shortening.is_worth_asking(day, table) { continue }
     wanting = shortening.wanting(day, table, outlook)
     if wanting.is_empty() or wanting.any(it => it.hardship is not none) { continue }
     if shortening.is_shielded(day, visit) { continue }
