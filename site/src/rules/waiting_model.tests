@@ -1,0 +1,176 @@
+// Compares the look ahead and the proposals with a slow model, written from the rules in README.md.
+import ./advice
+import ./day { Day }
+import ./fixtures { one }
+import ./history { History }
+import ./line_up
+import ./look_ahead { Hardship }
+import ./party { Details, Need, Party }
+import ./policy { Policy }
+import ./shortening { Plea, Proposal }
+import ./table { Table }
+
+type Few = Int where 0 <= it <= 3
+
+data Furniture { seats: Few, is_quiet: Bool }
+
+data Arrival {
+  after: Few,
+  size: Few,
+  needs_quiet: (Bool, Bool),
+  bus_in: Few?,
+  owed: Few,
+  is_protected: Bool,
+  had_no_visit_last: Bool,
+}
+
+fn quiet_if(is_wanted: Bool) -> List<Need> {
+  if is_wanted { [:quiet] } else { [] }
+}
+
+fn Arrival.enter(self, edit day: Day) {
+  last_bus = @bus_in.map(bus => day.now + 55 + 25 * bus)
+  needs = quiet_if(@needs_quiet == (true, true))
+  details = Details {
+    name: "{day.now} {day.families().size}",
+    size: 1 + @size / 2,
+    needs,
+    last_bus,
+  }
+
+  history = History { owed: 10 * @owed, was_shortened_last: @is_protected }
+  _ = day.admit(details, history, had_no_visit_last: @had_no_visit_last) catch _ { return }
+}
+
+fn must_leave(day: Day, party: Party) -> Int {
+  min(day.policy.closes, (party.details.last_bus else 9999) - day.policy.walk)
+}
+
+fn could_use(day: Day, party: Party, table: Table, start: Int) -> Bool {
+  party.is_checked
+    and party.details.size <= table.seats
+    and party.details.needs.all(need => table.features.has(need))
+    and must_leave(day, party) - start >= 10
+}
+
+fn without_a_table(day: Day) -> List<Party> {
+  line_up.queue(day).filter(party => line_up.places(day).all(place => place.ticket != party.ticket))
+}
+
+// Returns what each party that can't wait would face, by its ticket.
+fn hardships(day: Day) -> Map<Int, Hardship> {
+  var taken_until = day.tables.map(table => max(day.now, table.visit?.due(day.policy) else 0))
+  var faced = Map<Int, Hardship>()
+  coming = line_up.places(day)
+  for party in coming.filter_map(place => day.waiting_party(place.ticket)) + without_a_table(day) {
+    own = coming.first_where(place => place.ticket == party.ticket)?.table
+    var offers = List<(Int, Int, Int, Int)>()
+    for position, table in day.tables {
+      if (own else position) == position and could_use(day, party, table, taken_until[position]) {
+        offers.push((taken_until[position], table.features.size, table.seats, position))
+      }
+    }
+
+    (start, _, _, position) = offers.min() else {
+      faced[party.ticket] = :no_visit
+      continue
+    }
+
+    whole = day.policy.visit + min(party.history.owed, day.policy.make_up)
+    minutes = min(whole, must_leave(day, party) - start)
+    taken_until[position] = start + minutes
+    if minutes < day.policy.guaranteed {
+      faced[party.ticket] = :few_minutes(minutes)
+    } else if start - party.arrived > day.policy.longest_wait
+        or (day.policy.longest_wait == 0 and own is none) {
+      faced[party.ticket] = :long_wait(start - party.arrived)
+    }
+  }
+
+  faced
+}
+
+// Returns the table that's to be cleared, the ticket that it's to be held for, and the plea.
+fn model_proposal(day: Day) -> (Int, Int, Plea)? {
+  (faced, waiting, handover) = (hardships(day), without_a_table(day), day.now + day.policy.goodbye)
+  seated = day.visits().sorted_by(visit => shortening.rank(day, visit))
+  for visit in seated {
+    position = day.table_of(visit.party.ticket) else panic("a visit has a table")
+    table = day.tables[position]
+    if not shortening.is_eligible(day, table) or line_up.is_coming_free(day, table) { continue }
+    able = waiting.filter(party => could_use(day, party, table, handover))
+    turn = able.find_where(party => faced.has(party.ticket)) else continue
+    if visit.party.history.was_shortened_last
+        and day.tables.any(
+          other => shortening.is_eligible(day, other)
+            and other.visit?.party.history.was_shortened_last == false
+        ) {
+      return none
+    }
+
+    first = able[turn].ticket
+    plea = Plea { ticket: first, hardship: try faced.get(first) }
+    ticket = visit.party.ticket
+    done = day.supposing(Proposal {
+      table: position,
+      ticket,
+      for_ticket: first,
+      reason: :only_one,
+      plea,
+    })
+
+    set_back = able[..turn].first_where(party => hardships(done).has(party.ticket))
+    return (position, set_back?.ticket else first, plea)
+  }
+
+  none
+}
+
+fn expect_as_modelled(day: Day) {
+  faced = hardships(day)
+  outlook = look_ahead.prospects(day)
+  for party in day.waiting {
+    expect look_ahead.hardship_for(party.ticket, outlook) == faced.get(party.ticket)
+  }
+
+  expect shortening.propose(day).map(it => (Int(it.table), it.for_ticket, it.plea))
+    == model_proposal(day)
+}
+
+fn pass_minutes(edit day: Day, minutes: Int) {
+  for _ in 0..minutes {
+    for ticket in advice.checks_due(day) { day.check(ticket) }
+    while advice.steps(day).first() is some(step) {
+      expect_as_modelled(day)
+      match step {
+        :finish(ticket) => _ = day.finish(ticket, :own_choice)
+        :send_home(ticket) => _ = day.send_home(ticket)
+        :seat(place) => day.seat(place.ticket, place.table)
+        :shorten(proposal) => day.shorten(proposal)
+      }
+
+      _ = day.spare_protected()
+      _ = day.release_tables()
+    }
+
+    expect_as_modelled(day)
+    day.advance(day.now + 1)
+  }
+}
+
+test "all through a crowded day, the board agrees with the model" (
+  tables: [Furniture; 3],
+  arrivals: [Arrival; 9],
+  longest_wait: Few,
+  length: Few,
+) {
+  policy = Policy { closes: one + 110 + 25 * length, longest_wait: [90, 45, 240, 0][longest_wait] }
+  var day = Day(one, policy, tables.map(it => Table(1 + it.seats, features: quiet_if(it.is_quiet))))
+  for arrival in arrivals {
+    pass_minutes(edit day, 3 * arrival.after)
+    arrival.enter(edit day)
+  }
+
+  pass_minutes(edit day, policy.closes + 1 - day.now)
+  expect day.present().is_empty()
+}
