@@ -14,17 +14,58 @@ pub data Prospect { party: Party, has_table_coming: Bool, stay: Stay?, hardship:
 // Lists the checked parties as they take their tables: those with one coming, and then the rest in
 // turn.
 pub fn prospects(day: Day) -> List<Prospect> {
+  // It counts each checked party once, and no other.
+  claim every it in result { day.waiting.has(it.party) and it.party.is_checked }
+  claim every party in day.waiting {
+    if party.is_checked {
+      any it in result { it.party == party }
+    }
+  }
+
+  claim result.all_distinct(it => it.party.ticket)
+  claim every it in result {
+    it.has_table_coming == line_up.is_placed(it.party, line_up.places(day))
+  }
+
+  // Those with a table coming are first.
+  claim every turn, it in result {
+    if it.has_table_coming {
+      every ahead in result[..turn] { ahead.has_table_coming }
+    }
+  }
+
+  // The claims on proposals speak of the places, so they need to know that finding them ends.
+  claim line_up.places(day) returns _
+
+  // Each takes the table that's coming to it, or else the best of those that it can use.
+  claim every turn, it in result { takes_its_table(day, it, result[..turn]) }
+
+  // A party can't wait just when the room's rules say so, and it's told what it would really face.
+  claim every it in result { is_judged_rightly(day, it) }
+
   var in_order = line_up.queue(day)
   placed = line_up.places_among(day, in_order)
   in_order.sort_by(party => not placed.any(place => place.ticket == party.ticket))
 
   var free_from = day.tables.map(table => day.free_at(table)), found = List<Prospect>()
-  for party in take in_order {
-    coming = placed.first_where(place => place.ticket == party.ticket)?.table
-    position = if coming is none { soonest_table(day, party, free_from) } else { coming }
+  for turn, party in in_order {
+    invariant free_from.size == day.tables.size
+    invariant every position in 0..day.tables.size {
+      free_from[position] == free_after(day, position, found)
+    }
+
+    invariant found.size == turn and every at, it in found { it.party == in_order[at] }
+    invariant every it in found {
+      it.has_table_coming == line_up.is_placed(it.party, placed) and is_judged_rightly(day, it)
+    }
+
+    invariant every at, it in found { takes_its_table(day, it, found[..at]) }
+
+    own = placed.first_where(place => place.ticket == party.ticket)?.table
+    position = if own is none { soonest_table(day, party, free_from) } else { own }
     stay = position.map(table => stay_at(day, party, table, free_from[table]))
     if stay is some(it) { free_from[it.table] = it.end }
-    has_table_coming = coming is not none
+    has_table_coming = own is not none
     hardship = hardship_of(day, party, stay, has_table_coming)
     found.push(Prospect { party, has_table_coming, stay, hardship })
   }
@@ -38,8 +79,14 @@ pub fn hardship_for(ticket: Int, outlook: [Prospect]) -> Hardship? {
 }
 
 fn soonest_table(day: Day, party: Party, free_from: [Int]) -> Size? {
+  proved require free_from.size == day.tables.size
+
+  claim is_best_of(day.tables.size, result, day, party, free_from)
+
   var best: Size? = none
   for position, table in day.tables {
+    invariant is_best_of(position, best, day, party, free_from)
+
     if best is some(other) and not is_better(day, position, other, free_from) { continue }
     if day.can_use(party, table, free_from[position]) { best = position }
   }
@@ -67,4 +114,76 @@ fn hardship_of(day: Day, party: Party, stay: Stay?, has_table_coming: Bool) -> H
   is_too_long =
     wait > day.policy.longest_wait or (day.policy.longest_wait == 0 and not has_table_coming)
   if is_too_long { :long_wait(wait) } else { none }
+}
+
+// The rest of this file is for the claims.
+
+// When the table is free, once these parties have had their stays.
+spec fn free_after(day: Day, position: Int, earlier: [Prospect]) -> Int {
+  require 0 <= position < day.tables.size
+
+  last = earlier.last() else return day.free_at(day.tables[position])
+  if last.stay is some(stay) and stay.table == position { return stay.end }
+  free_after(day, position, earlier[..earlier.size - 1])
+}
+
+spec fn is_usable(day: Day, party: Party, position: Int, earlier: [Prospect]) -> Bool {
+  party.is_checked
+    and day.tables[position].suits(party.details)
+    and free_after(day, position, earlier) + 10 <= party.leave_by(day.policy)
+}
+
+spec fn takes_its_table(day: Day, it: Prospect, earlier: [Prospect]) -> Bool {
+  stay = it.stay
+    else return not it.has_table_coming
+      and every position in 0..day.tables.size { not is_usable(day, it.party, position, earlier) }
+
+  whole = day.policy.visit + min(it.party.history.owed, day.policy.make_up)
+  stay.table < day.tables.size
+    and stay.start == free_after(day, stay.table, earlier)
+    and stay.end == min(stay.start + whole, it.party.leave_by(day.policy))
+    and if it.has_table_coming {
+      line_up.places(day).has(line_up.Place { ticket: it.party.ticket, table: stay.table })
+    } else {
+      is_usable(day, it.party, stay.table, earlier) and every position in 0..day.tables.size {
+        if is_usable(day, it.party, position, earlier) {
+          merit(day, stay.table, earlier) <= merit(day, position, earlier)
+        }
+      }
+    }
+}
+
+// The least is the best: the soonest, then the fewest features, the fewest seats and the lowest
+// number.
+spec fn merit(day: Day, position: Int, earlier: [Prospect]) -> (Int, Int, Int, Int) {
+  table = day.tables[position]
+  (free_after(day, position, earlier), table.features.size, table.seats, position)
+}
+
+spec fn is_judged_rightly(day: Day, it: Prospect) -> Bool {
+  stay = it.stay else return it.hardship == :no_visit
+  (minutes, wait) = (stay.end - stay.start, stay.start - it.party.arrived)
+  is_enough = minutes >= day.policy.guaranteed
+  is_in_time =
+    wait <= day.policy.longest_wait and (day.policy.longest_wait > 0 or it.has_table_coming)
+  match it.hardship {
+    none => is_enough and is_in_time
+    some(:no_visit) => false
+    some(:few_minutes(told)) => not is_enough and told == minutes
+    some(:long_wait(told)) => is_enough and not is_in_time and told == wait
+  }
+}
+
+// Of the first `count` tables, the party can use none, or can use none that's better than `best`.
+spec fn is_best_of(count: Int, best: Size?, day: Day, party: Party, free_from: [Int]) -> Bool {
+  (if best is some(at) {
+    at < count and day.can_use(party, day.tables[at], free_from[at])
+  })
+    and every other in 0..count {
+      if day.can_use(party, day.tables[other], free_from[other]) {
+        best is some(at)
+          and (free_from[at], day.tables[at].features.size, day.tables[at].seats, Int(at))
+            <= (free_from[other], day.tables[other].features.size, day.tables[other].seats, other)
+      }
+    }
 }

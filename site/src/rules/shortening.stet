@@ -23,7 +23,17 @@ pub fn propose(day: Day) -> Proposal? {
   claim if result is some(proposal) { is_justified(day, proposal) }
 
   // That party has no table coming, and the visit wasn't about to end anyway.
-  claim if result is some(proposal) { is_called_for(day, proposal) }
+  claim if result is some(proposal) {
+    not line_up.is_free_soon(day, day.tables[proposal.table]) and every party in day.waiting {
+      if party.ticket == proposal.for_ticket {
+        has_no_table_coming(day, party) and line_up.is_crowded_out(day, party, line_up.places(day))
+      }
+    }
+  }
+
+  // The table can be used by a party that has none coming and can't wait, and the proposal says
+  // what that party faces.
+  claim if result is some(proposal) { is_true_plea(day, proposal.plea, day.tables[proposal.table]) }
 
   // No second visit is shortened for a party that a table is already held for.
   claim if result is some(proposal) {
@@ -75,6 +85,7 @@ pub fn propose(day: Day) -> Proposal? {
 
   all = candidates(day)
   chosen = try all.min_by(candidate => rank(day, candidate.visit))
+  prove all.has(chosen) and every other in all { rank(day, chosen.visit) <= rank(day, other.visit) }
   prove every other in all { not is_spared_before(day, chosen.visit, other.visit) } by {
     ranks_by_priorities(day, chosen.visit, other.visit)
   }
@@ -97,6 +108,8 @@ pub fn propose(day: Day) -> Proposal? {
 fn first_set_back(day: Day, proposal: Proposal, passed_over: [Int]) -> Int? {
   proved require is_justified(day, proposal)
 
+  claim if result is some(ticket) { passed_over.has(ticket) }
+
   if passed_over.is_empty() { return none }
   afterwards = look_ahead.prospects(day.supposing(proposal))
   passed_over.first_where(ticket => look_ahead.hardship_for(ticket, afterwards) is not none)
@@ -108,6 +121,8 @@ pub fn wanting(day: Day, table: Table, outlook: [Prospect]) -> List<Prospect> {
 }
 
 fn wants(day: Day, prospect: Prospect, table: Table) -> Bool {
+  claim result == (not prospect.has_table_coming and could_take(day, prospect.party, table))
+
   not prospect.has_table_coming and day.can_use(prospect.party, table, day.now + day.policy.goodbye)
 }
 
@@ -125,23 +140,33 @@ pub fn candidates(day: Day) -> List<Candidate> {
   if not day.tables.any(table => is_worth_asking(day, table)) { return [] }
   outlook = look_ahead.prospects(day)
   var found = List<Candidate>()
-  for position, table in day.tables {
+  for position in 0..day.tables.size {
+    invariant every candidate in found { is_sound(day, candidate) }
     invariant every earlier in 0..position {
       if would_help(day, day.tables[earlier]) {
         any candidate in found { candidate.table == earlier }
       }
     }
 
-    visit = table.visit else continue
-    if not is_worth_asking(day, table) { continue }
-    turn = outlook.find_where(it => it.hardship is not none and wants(day, it, table)) else continue
-    hardship = outlook[turn].hardship else continue
-    plea = Plea { ticket: outlook[turn].party.ticket, hardship }
-    passed_over = wanting(day, table, outlook[..turn]).map(it => it.party.ticket)
-    found.push(Candidate { table: position, visit, plea, passed_over })
+    if candidate_at(day, position, outlook) is some(candidate) { found.push(candidate) }
   }
 
   found
+}
+
+fn candidate_at(day: Day, position: Size, outlook: [Prospect]) -> Candidate? {
+  proved require position < day.tables.size and outlook == look_ahead.prospects(day)
+
+  claim (result is not none) == would_help(day, day.tables[position])
+  claim if result is some(candidate) { candidate.table == position and is_sound(day, candidate) }
+
+  table = day.tables[position]
+  visit = try table.visit
+  if not is_worth_asking(day, table) { return none }
+  turn = try outlook.find_where(it => it.hardship is not none and wants(day, it, table))
+  plea = Plea { ticket: outlook[turn].party.ticket, hardship: try outlook[turn].hardship }
+  passed_over = wanting(day, table, outlook[..turn]).map(it => it.party.ticket)
+  Candidate { table: position, visit, plea, passed_over }
 }
 
 pub fn is_worth_asking(day: Day, table: Table) -> Bool {
@@ -248,26 +273,27 @@ spec fn cannot_wait(day: Day, party: Party) -> Bool {
   any it in look_ahead.prospects(day) { it.party == party and it.hardship is not none }
 }
 
-spec fn is_called_for(day: Day, proposal: Proposal) -> Bool {
-  day.tables.get(proposal.table) is some(table)
-    and not line_up.is_free_soon(day, table)
-    and any party in day.waiting {
-      party.ticket == proposal.for_ticket
-        and has_no_table_coming(day, party)
-        and line_up.is_crowded_out(day, party, line_up.places(day))
-    }
-}
-
 spec fn is_sound(day: Day, candidate: Candidate) -> Bool {
   day.tables.get(candidate.table) is some(table)
     and table.visit == candidate.visit
     and could_be_asked(day, table)
     and not line_up.is_free_soon(day, table)
-    and any party in day.waiting {
-      party.ticket == candidate.plea.ticket
-        and has_no_table_coming(day, party)
-        and could_take(day, party, table)
+    and line_up.places(day) returns _
+    and is_true_plea(day, candidate.plea, table)
+    and every ticket in candidate.passed_over {
+      any party in day.waiting {
+        party.ticket == ticket and has_no_table_coming(day, party) and could_take(day, party, table)
+      }
     }
+}
+
+spec fn is_true_plea(day: Day, plea: Plea, table: Table) -> Bool {
+  any party in day.waiting {
+    party.ticket == plea.ticket
+      and has_no_table_coming(day, party)
+      and could_take(day, party, table)
+      and any it in look_ahead.prospects(day) { it.party == party and it.hardship == plea.hardship }
+  }
 }
 
 pub spec fn is_justified(day: Day, proposal: Proposal) -> Bool {
