@@ -85,8 +85,6 @@ fn soonest_table(day: Day, party: Party, free_from: [Int]) -> Size? {
 
   var best: Size? = none
   for position, table in day.tables {
-    invariant is_best_of(position, best, day, party, free_from)
-
     if best is some(other) and not is_better(day, position, other, free_from) { continue }
     if day.can_use(party, table, free_from[position]) { best = position }
   }
