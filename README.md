@@ -11,7 +11,7 @@ A board for a crowded prison visiting room. It seats waiting families, tells eac
 
 The page opens on a practice day with made-up families. Move its clock yourself, or press **Watch it run**. **Use my own room** switches to a separate board that follows the device's clock.
 
-- **Today** is the coordinator's screen. Add each arrival, check it, and take the steps under **Do now**. Choose a family to read or print its slip, correct its details, seat it by hand or record that it left. Close the day at the end.
+- **Today** is the coordinator's screen. Add each arrival, check it, and take the steps under **Do now**. Choose a family to read or print its slip, correct its details, seat it by hand or record that it left. Close the day at the end. Its figures count a visit that the bus, closing or the family's own choice ended as **Ended otherwise**.
 - **Wall screen** is for the waiting area. Open it in a second window of the same browser, and press **Lock this window**. That window then shows only the tickets, the clock and any practice notice, with no names or controls. It keeps to the board that it was locked on, after a reload too, until it's closed.
 - **Families** lists what each family is owed. **Record** has each decision with its reason. Any name in either can be erased, unless its family is on the day's board. Correcting a name moves that party's lines for the day to the new name. Lines that an older build left under a corrected spelling are erased by that spelling.
 - **Rules** sets the times, the order of priorities and the tables, and backs up your own room.
@@ -43,8 +43,8 @@ The brief leaves the rest open, and these are the choices made here.
 - A party has a **table coming** if one that's free or due free soon is going to it. If the party that a table is held for stops needing it during the goodbyes, the family may stay, unless its going would spare a protected family that's saying goodbye too. The protected one then stays. Rule 3 and the room's priorities aren't otherwise weighed again during the goodbyes.
 - The room's priorities are compared in order. A full tie goes against the later arrival.
 - An earlier party may wait for a table that's due free soon, if that gets a later one a table too.
-- The queue marks every checked party that can't wait, even one that has a table coming or that no table suits. A party that faces both too few minutes and too long a wait is said to face the first.
-- A day that ended with a family's giving up ended with "No visit", so the family goes first on its next day.
+- The queue marks every checked party that can't wait, even one that has a table coming or that no table suits. A party that faces both too few minutes and too long a wait is said to face the first. If the table goes to an earlier party, the proposal says that it couldn't wait otherwise, but not what it would face.
+- A day that ended with a family's giving up ended with "No visit", so the family goes first on its next day. That place doesn't change the order among held tables or close buses.
 - Minutes are owed when a visit is shortened, stopped by staff, or cut by the bus or closing time. A party that gets no table is owed a whole visit. One that chooses to leave gives up the usual minutes that were on offer. Time after a visit was due to end isn't counted against the family. An earlier bus or closing time that's entered late ends a visit then, and the minutes so far count as had.
 - A day, from opening to closing, is worth one usual visit to a family. One that went without a table may be entered again, with a new ticket and the history that it first arrived with. How that ends replaces the giving up everywhere but in the record, unless it's taken off the board. One that has sat at a table and finished is refused. Correcting a waiting party's name follows the same rules, and it keeps its ticket. One that's too late to be entered is owed nothing.
 - Owed minutes lengthen both the next visit and its guarantee, up to a limit for each visit. The rest stays owed.
@@ -62,13 +62,18 @@ These hold for every input, in calls that return. The claims are in site/src/rul
 - All three hold for every proposal, and a family is only asked to finish when the current proposal is taken up. It's then given the whole of its goodbyes, and the table is held for the waiting party.
 - Rule 2 goes on holding afterwards. Whatever changes, and as time passes, a family is only saying goodbye while its table is held for a waiting party that can use it. Nobody else can be seated at a held table, and none is held for a party that's out of time.
 - No unprotected family is let off its goodbyes while a protected one is left saying goodbye for a party that could have had its table.
-- There's a proposal just when an eligible visit that isn't about to end could make room for a party with no table coming, and rule 3 allows it. The proposal is among the steps for **Do now**. No other visit that could make room comes before the chosen one by the room's priorities.
+- There's a proposal just when an eligible visit that isn't about to end could make room for a party that has no table coming and can't wait, and rule 3 allows it. It names such a party, with what the look ahead gives it, and the table goes to a party that has none coming. The proposal is among the steps for **Do now**. No other visit that could make room comes before the chosen one by the room's priorities.
 - A visit counts as shortened, once, just when the family was asked to finish or staff stopped it early. One that had all of its time never does.
+
+**The look ahead**
+- It counts each checked party once, and no other. Those with a table coming take it first. Each of the others takes the table that it can use soonest, with ties as stated, and gets no visit only if there's none. Each stays for its whole visit, or until it must leave. That those others go in the queue's order is only tested.
+- A party can't wait just when the rule above says so.
 
 **Tables: rule 4**
 - No table has more visitors than seats, however it's changed, and it meets its party's access needs.
 - A table that's coming to a party is one that it can use, that's free or due free soon, and that isn't held for another or coming to another.
-- A checked party has no table coming only if there's no way to give it one along with the parties ahead of it that have one. A later arrival is ahead of it only if that one has a table held or a close bus.
+- A checked party has no table coming only if there's no way to give it one along with the parties ahead of it that have one.
+- Parties with a table held or a close bus are first in the queue. Then come those marked as having had no visit last time, and then the rest, each in order of arrival. Which families get that mark is only tested.
 - Seating or finishing one party leaves the other tables and the rest of the queue alone, apart from releasing any table that's no longer needed, or using it to spare a protected family.
 
 **Carrying minutes: rule 5**
@@ -95,11 +100,13 @@ A saved board or a backup isn't read if it overfills a table or doesn't meet its
 
 ## What's only tested
 
-- Which of several suitable tables a party gets, and which waiting party a visit is shortened for.
+- Which of several suitable tables a party is called to.
+- That a proposal is for the first party in turn that can't wait, and when its table goes to an earlier one. Generated days compare that, and the look ahead, with a slow model at every minute.
+- Who had no visit last time, which is looked up again for those waiting whenever a board or a backup is read.
 - That a second entry replaces the giving up in the recent visits, and in the day's list and figures.
 - Boards that an older build saved. If a family had already been entered twice, it's owed what it was, and the day is counted once when its latest entry ends.
 - Which lines of the record a correction moves, and which ones Erase removes.
-- The rest of the queue's order, and when a bus counts as close.
+- The order among held tables and close buses, and when a bus counts as close.
 - When a correction, or a change to the tables or the rules, is accepted.
 - Expected times, the reasons given, the slips and the record. Generated days check that following the advice gives the times that were forecast, that a party is told of just the table that **Do now** calls it to, and that the saved board reads back the same.
 - All that the page shows, and its forms, saving, backups, Undo, printing and use from two windows. That includes that a locked window never shows a name: a test allows it only the wall's own words, while another window is used at random.
