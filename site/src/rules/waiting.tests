@@ -147,3 +147,20 @@ test "no visit last time goes after a close bus, and sits down before an earlier
   welcome(edit room, "Dunn", last_bus: 10 * 60 + 30)
   expect line_up.queue(room.day).map(party => party.details.name) == ["Dunn", "Cole", "Bell"]
 }
+
+test "a visit isn't cut if the party that can't wait would sit down no sooner" {
+  var room = room_with_ames(policy: Policy { closes: 10 * 60 + 40 }, seats: [4, 4])
+  run_until(edit room, nine + 20)
+  welcome(edit room, "Bell")
+  run_until(edit room, nine + 30)
+  for name in ["Cole", "Dunn"] { welcome(edit room, name) }
+  expect proposed(room) is none
+  run_until(edit room, nine + 50)
+  expect proposed(room) == (2, 4, Plea { ticket: 4, hardship: :few_minutes(20) })
+  expect visits(room) == [
+    "Bell 09:20-09:55, owed 25",
+    "Ames 09:00-10:00, owed 0",
+    "Cole 10:00-10:40, owed 20",
+    "Dunn 09:55-10:40, owed 15",
+  ]
+}
