@@ -7,7 +7,7 @@ import ./policy { Policy }
 import ./refusal { Refusal }
 import ./shortening { Proposal }
 import ./table { Table }
-import ./visit { EarlyEnding, Notice, Outcome, Visit }
+import ./visit { EarlyEnding, Notice, Outcome, Reason, Visit }
 
 pub type Day {
   pub readonly now: Minute,
@@ -297,26 +297,26 @@ pub fn Day.shorten(edit self, proposal: Proposal) {
   claim identical(self, Day { ..old self, tables: @tables })
 
   if shortening.propose(self) != proposal { fail Refusal.out_of_date }
-  @give_notice(proposal)
+  @give_notice(proposal.table, proposal.for_ticket, proposal.reason)
 }
 
-// Returns the day as it would be if the family were asked, to look ahead from.
-pub fn Day.supposing(self, proposal: Proposal) -> Day {
-  proved require shortening.is_justified(self, proposal)
+// Returns the day as it would be if the family at this table were asked, to look ahead from. The
+// reason that it's given makes no difference to that.
+pub fn Day.supposing(self, position: Size, for_ticket: Int) -> Day {
+  proved require position < @tables.size and shortening.could_be_asked(self, @tables[position])
 
   var supposed = self
-  supposed.give_notice(proposal)
+  supposed.give_notice(position, for_ticket, :only_one)
   supposed
 }
 
-fn Day.give_notice(edit self, proposal: Proposal) {
-  proved require shortening.is_justified(self, proposal)
+fn Day.give_notice(edit self, position: Size, for_ticket: Int, reason: Reason) {
+  proved require position < @tables.size and shortening.could_be_asked(self, @tables[position])
 
-  edit table = @tables[proposal.table]
+  edit table = @tables[position]
   asked = table.visit else panic("a proposal is always about a visit")
-  notice = Notice { given: @now, goodbye: @policy.goodbye, reason: proposal.reason }
-  table.set_visit(asked.with_notice(notice))
-  table.held_for = proposal.for_ticket
+  table.set_visit(asked.with_notice(Notice { given: @now, goodbye: @policy.goodbye, reason }))
+  table.held_for = for_ticket
 }
 
 // When an unprotected family's table is no longer needed, but a protected family is saying goodbye

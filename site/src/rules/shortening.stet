@@ -35,6 +35,12 @@ pub fn propose(day: Day) -> Proposal? {
   // what that party faces.
   claim if result is some(proposal) { is_true_plea(day, proposal.plea, day.tables[proposal.table]) }
 
+  // No family loses minutes for nothing. With the table held as proposed, that party would sit down
+  // sooner, unless it faces no visit, which it can take a second cut to mend.
+  claim if result is some(proposal) {
+    is_worth_it(day, proposal.plea, proposal.table, proposal.for_ticket)
+  }
+
   // No second visit is shortened for a party that a table is already held for.
   claim if result is some(proposal) {
     every party in day.waiting {
@@ -111,7 +117,7 @@ fn first_set_back(day: Day, proposal: Proposal, passed_over: [Int]) -> Int? {
   claim if result is some(ticket) { passed_over.has(ticket) }
 
   if passed_over.is_empty() { return none }
-  afterwards = look_ahead.prospects(day.supposing(proposal))
+  afterwards = look_ahead.prospects(day.supposing(proposal.table, proposal.for_ticket))
   passed_over.first_where(ticket => look_ahead.hardship_for(ticket, afterwards) is not none)
 }
 
@@ -249,7 +255,7 @@ spec fn could_take(day: Day, party: Party, table: Table) -> Bool {
 
 // This is what the brief calls eligible. A visit that would be over before the goodbyes were can't
 // be shortened, and nor can one that has been already.
-spec fn could_be_asked(day: Day, table: Table) -> Bool {
+pub spec fn could_be_asked(day: Day, table: Table) -> Bool {
   table.visit is some(visit)
     and visit.notice is none
     and has_had_guarantee(day, visit)
@@ -296,7 +302,21 @@ spec fn is_true_plea(day: Day, plea: Plea, table: Table) -> Bool {
   }
 }
 
-pub spec fn is_justified(day: Day, proposal: Proposal) -> Bool {
+spec fn is_worth_it(day: Day, plea: Plea, position: Size, for_ticket: Int) -> Bool {
+  plea.hardship == :no_visit or any before in look_ahead.prospects(day) {
+    before.party.ticket == plea.ticket
+      and any after in look_ahead.prospects(day.supposing(position, for_ticket)) {
+        after.party.ticket == plea.ticket and sits_later(before, after)
+      }
+  }
+}
+
+// No visit counts as later than any time, but not as later than no visit.
+spec fn sits_later(it: Prospect, other: Prospect) -> Bool {
+  other.stay is some(sooner) and if it.stay is some(stay) { stay.start > sooner.start }
+}
+
+spec fn is_justified(day: Day, proposal: Proposal) -> Bool {
   day.tables.get(proposal.table) is some(table)
     and table.visit is some(visit)
     and visit.party.ticket == proposal.ticket

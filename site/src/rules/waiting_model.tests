@@ -7,7 +7,7 @@ import ./line_up
 import ./look_ahead { Hardship }
 import ./party { Details, Need, Party }
 import ./policy { Policy }
-import ./shortening { Plea, Proposal }
+import ./shortening { Plea }
 import ./table { Table }
 
 type Few = Int where 0 <= it <= 3
@@ -110,15 +110,7 @@ fn model_proposal(day: Day) -> (Int, Int, Plea)? {
 
     first = able[turn].ticket
     plea = Plea { ticket: first, hardship: try faced.get(first) }
-    ticket = visit.party.ticket
-    done = day.supposing(Proposal {
-      table: position,
-      ticket,
-      for_ticket: first,
-      reason: :only_one,
-      plea,
-    })
-
+    done = day.supposing(position, first)
     set_back = able[..turn].first_where(party => hardships(done).has(party.ticket))
     return (position, set_back?.ticket else first, plea)
   }
