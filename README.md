@@ -28,18 +28,20 @@ Undo doesn't expire, but it's refused if it would leave a seated family at its t
 4. A table never has more visitors than seats.
 5. Lost minutes are carried forward to the family's next visits.
 
-A visit is also never proposed for shortening unless a party that can't wait can use that table.
+A visit is also never proposed for shortening unless a party that can't wait, and can use that table, would sit down sooner for it or faces no visit.
 
 - **The look ahead** supposes that no more visits are shortened, and counts only checked parties. Those with a table coming take it. Then each of the others, in turn, takes the table that it can use soonest. A tie goes to the fewest features, then the fewest seats, then the lowest number. Each stays for its whole visit, made-up minutes included, or until it must leave. A party with no table that it can use gets no visit.
 - **A party can't wait** if the look ahead gives it no visit, or fewer than the room's guaranteed minutes, not counting any being made up, or seats it more than the **Longest wait** after it arrived. That's from 0 to 240 minutes, and starts at 90, in saved rooms too. At 0, nobody without a table coming can wait.
-- A visit is proposed only if its table can be used by a party that has none coming and can't wait. The table is held for the first such party in turn, with one exception. If a party ahead of it, with none coming and able to use this table, then couldn't wait, the first of those has the table instead.
+- A visit is proposed only if its table can be used by a party that has none coming and can't wait. The proposal names the first such party in turn.
+- **The neediest party** for that table is the one that's named, with one exception. If its having the table would leave a party ahead of it unable to wait, which has none coming and can use this one, the first of those is the neediest instead. The table is held for the neediest party.
+- **A cut has to help.** Looking ahead as if the neediest party had the table, the named party has to sit down sooner. If it faces no visit, the visit may be proposed anyway, since it can take two cuts to seat it. The room's priorities choose among the visits that are left, and **Who could make room** lists only those.
 - Once a family has been asked, the look ahead doesn't let it off.
 - **No visit last time goes first.** The queue has the parties that a table is held for, then those whose last bus is close, then the families whose latest earlier day ended with "No visit", and then the rest. The last two are each in order of arrival. Giving up today neither earns that place for today nor loses it, and nor does being taken off the board. A corrected name brings its own family's standing.
 
 The brief leaves the rest open, and these are the choices made here.
 
 - **Can use** means that the party has been checked, fits the table, has its access needs met there, and would get at least 10 minutes before closing time or its walk to the last bus.
-- **Eligible** means that rules 1 and 2 allow it, that the family hasn't been asked already, and that its visit would outlast the goodbyes. Rule 3 is kept strictly: while any unprotected visit is eligible, a protected family isn't asked, even if only its table would help, and the other is only of use to parties that can wait. The waiting party then waits longer.
+- **Eligible** means that rules 1 and 2 allow it, that the family hasn't been asked already, and that its visit would outlast the goodbyes. Rule 3 is kept strictly: while any unprotected visit is eligible, a protected family isn't asked, even if only its table would help, and the other is only of use to parties that can wait, or cutting it wouldn't help. The waiting party then waits longer.
 - A party has a **table coming** if one that's free or due free soon is going to it. If the party that a table is held for stops needing it during the goodbyes, the family may stay, unless its going would spare a protected family that's saying goodbye too. The protected one then stays. Rule 3 and the room's priorities aren't otherwise weighed again during the goodbyes.
 - The room's priorities are compared in order. A full tie goes against the later arrival.
 - An earlier party may wait for a table that's due free soon, if that gets a later one a table too.

@@ -32,7 +32,7 @@ test "the real room and the practice one are kept apart" {
   add_party(tab, "Price")
   expect tab.texts(css(".waiting .violet")) == []
   tab.click("Go to the practice day")
-  expect tab.is_disabled("Undo") and tab.count(css(".waiting")) == 6
+  expect tab.is_disabled("Undo") and tab.count(css(".waiting")) == 5
   tab.click("Start again")
   tab.click("Use my own room")
   expect tab.texts(css(".waiting .name")) == ["Price"]

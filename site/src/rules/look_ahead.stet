@@ -78,6 +78,11 @@ pub fn hardship_for(ticket: Int, outlook: [Prospect]) -> Hardship? {
   outlook.first_where(it => it.party.ticket == ticket)?.hardship
 }
 
+// Returns when the party with this ticket would sit down, if it would.
+pub fn start_for(ticket: Int, outlook: [Prospect]) -> Int? {
+  outlook.first_where(it => it.party.ticket == ticket)?.stay?.start
+}
+
 fn soonest_table(day: Day, party: Party, free_from: [Int]) -> Size? {
   proved require free_from.size == day.tables.size
 

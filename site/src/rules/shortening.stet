@@ -10,9 +10,9 @@ import ./visit { Reason, Visit }
 // The ticket of a party that has no table coming and can't wait, and what it faces.
 pub data Plea { ticket: Int, hardship: Hardship }
 
-// A visit that could be shortened, and the plea of the first party in turn that can use its table.
-// `passed_over` has the tickets of those ahead of that party that want the table too, but can wait.
-pub data Candidate { table: Size, visit: Visit, plea: Plea, passed_over: List<Int> }
+// A visit that it would help to shorten, and the plea of the first party in turn that can use its
+// table.
+pub data Candidate { table: Size, visit: Visit, plea: Plea }
 
 // The party with `ticket` is asked to finish, so that the one with `for_ticket` can have its table.
 // That's the party with the plea, unless one that's ahead of it would then be unable to wait.
@@ -98,27 +98,37 @@ pub fn propose(day: Day) -> Proposal? {
 
   if is_shielded(day, chosen.visit) { return none }
 
-  proposal = Proposal {
+  Proposal {
     table: chosen.table,
     ticket: chosen.visit.party.ticket,
-    for_ticket: chosen.plea.ticket,
+    for_ticket: neediest(day, chosen, look_ahead.prospects(day)),
     reason: reason_for(day, chosen, all),
     plea: chosen.plea,
   }
-
-  for_ticket = first_set_back(day, proposal, chosen.passed_over) else return proposal
-  Proposal { ..proposal, for_ticket }
 }
 
-// Finds the first of the parties passed over that the proposal would leave unable to wait.
-fn first_set_back(day: Day, proposal: Proposal, passed_over: [Int]) -> Int? {
-  proved require is_justified(day, proposal)
-
-  claim if result is some(ticket) { passed_over.has(ticket) }
-
-  if passed_over.is_empty() { return none }
-  afterwards = look_ahead.prospects(day.supposing(proposal.table, proposal.for_ticket))
+// Returns the ticket of the party that needs the table most. That's the one with the plea, unless
+// its having the table would leave one that's ahead of it unable to wait.
+fn neediest(day: Day, cut: Candidate, outlook: [Prospect]) -> Int {
+  passed_over = wanting_before(cut.plea.ticket, day, day.tables[cut.table], outlook)
+  if passed_over.is_empty() { return cut.plea.ticket }
+  afterwards = look_ahead.prospects(day.supposing(cut.table, cut.plea.ticket))
   passed_over.first_where(ticket => look_ahead.hardship_for(ticket, afterwards) is not none)
+    else cut.plea.ticket
+}
+
+// Says whether the party with the plea would sit down sooner. One that faces no visit needn't,
+// since it can take two cuts to seat it.
+fn helps(day: Day, cut: Candidate, outlook: [Prospect]) -> Bool {
+  start = look_ahead.start_for(cut.plea.ticket, outlook) else return true
+  afterwards = look_ahead.prospects(day.supposing(cut.table, neediest(day, cut, outlook)))
+  look_ahead.start_for(cut.plea.ticket, afterwards) is some(sooner) and sooner < start
+}
+
+// Lists the tickets of those that want the table, and are ahead of the party with this one.
+fn wanting_before(ticket: Int, day: Day, table: Table, outlook: [Prospect]) -> List<Int> {
+  turn = outlook.find_where(it => it.party.ticket == ticket) else panic("the party is waiting")
+  wanting(day, table, outlook[..turn]).map(it => it.party.ticket)
 }
 
 // Lists, in turn, the parties that have no table coming and could use this one after the goodbyes.
@@ -169,10 +179,10 @@ fn candidate_at(day: Day, position: Size, outlook: [Prospect]) -> Candidate? {
   table = day.tables[position]
   visit = try table.visit
   if not is_worth_asking(day, table) { return none }
-  turn = try outlook.find_where(it => it.hardship is not none and wants(day, it, table))
-  plea = Plea { ticket: outlook[turn].party.ticket, hardship: try outlook[turn].hardship }
-  passed_over = wanting(day, table, outlook[..turn]).map(it => it.party.ticket)
-  Candidate { table: position, visit, plea, passed_over }
+  first = try outlook.first_where(it => it.hardship is not none and wants(day, it, table))
+  plea = Plea { ticket: first.party.ticket, hardship: try first.hardship }
+  cut = Candidate { table: position, visit, plea }
+  if helps(day, cut, outlook) { cut } else { none }
 }
 
 pub fn is_worth_asking(day: Day, table: Table) -> Bool {
@@ -286,11 +296,6 @@ spec fn is_sound(day: Day, candidate: Candidate) -> Bool {
     and not line_up.is_free_soon(day, table)
     and line_up.places(day) returns _
     and is_true_plea(day, candidate.plea, table)
-    and every ticket in candidate.passed_over {
-      any party in day.waiting {
-        party.ticket == ticket and has_no_table_coming(day, party) and could_take(day, party, table)
-      }
-    }
 }
 
 spec fn is_true_plea(day: Day, plea: Plea, table: Table) -> Bool {

@@ -134,3 +134,15 @@ test "the priorities choose only among the visits that a party who can't wait co
   join(edit day, size: 6, last_bus: one + 90)
   expect chosen(day) == (1, :only_one)
 }
+
+test "an unprotected visit shields a protected one, though cutting it wouldn't help" {
+  var day = Day(one, Policy { closes: one + 90 }, [Table(2), Table(6)])
+  day.seat(join(edit day), 0)
+  day.advance(one + 5)
+  day.seat(join(edit day, size: 6, history: shortened_last), 1)
+  day.advance(one + 40)
+  for _ in 0..2 { join(edit day) }
+  expect candidates(day).map(it => it.table) == [1] and propose(day) is none
+  expect advice.forecast(day).map(it => (it.started - one, it.ended - one))
+    == [(0, 60), (5, 65), (60, 90), (65, 90)]
+}

@@ -5,6 +5,7 @@ import ./board { Board, change_for }
 import ./clock { Minute }
 import ./fixtures { history_of }
 import ./line_up
+import ./look_ahead
 import ./party { Details, Headcount }
 import ./policy { Policy }
 import ./shortening { Plea }
@@ -163,4 +164,15 @@ test "a visit isn't cut if the party that can't wait would sit down no sooner" {
     "Cole 10:00-10:40, owed 20",
     "Dunn 09:55-10:40, owed 15",
   ]
+}
+
+test "a visit is cut for a party that faces no visit, though it takes a second cut to seat it" {
+  var room = room_with_ames(policy: Policy { closes: 10 * 60 + 40 })
+  run_until(edit room, nine + 30)
+  for name in ["Bell", "Cole"] { welcome(edit room, name) }
+  expect proposed(room) == (1, 2, Plea { ticket: 3, hardship: :no_visit })
+  follow_advice(edit room)
+  expect look_ahead.hardship_for(3, look_ahead.prospects(room.day)) == :no_visit
+  expect visits(room)
+    == ["Ames 09:00-09:35, owed 25", "Bell 09:35-10:10, owed 25", "Cole 10:10-10:40, owed 30"]
 }

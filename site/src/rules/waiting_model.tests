@@ -57,10 +57,14 @@ fn without_a_table(day: Day) -> List<Party> {
   line_up.queue(day).filter(party => line_up.places(day).all(place => place.ticket != party.ticket))
 }
 
-// Returns what each party that can't wait would face, by its ticket.
-fn hardships(day: Day) -> Map<Int, Hardship> {
+// When each party would sit down, and what each one that can't wait would face, by their tickets.
+data Future { starts: Map<Int, Int>, faced: Map<Int, Hardship> }
+
+fn Future.start(self, ticket: Int) -> Int { @starts.get(ticket) else 9999 }
+
+fn future_of(day: Day) -> Future {
   var taken_until = day.tables.map(table => max(day.now, table.visit?.due(day.policy) else 0))
-  var faced = Map<Int, Hardship>()
+  var starts = Map<Int, Int>(), faced = Map<Int, Hardship>()
   coming = line_up.places(day)
   for party in coming.filter_map(place => day.waiting_party(place.ticket)) + without_a_table(day) {
     own = coming.first_where(place => place.ticket == party.ticket)?.table
@@ -79,6 +83,7 @@ fn hardships(day: Day) -> Map<Int, Hardship> {
     whole = day.policy.visit + min(party.history.owed, day.policy.make_up)
     minutes = min(whole, must_leave(day, party) - start)
     taken_until[position] = start + minutes
+    starts[party.ticket] = start
     if minutes < day.policy.guaranteed {
       faced[party.ticket] = :few_minutes(minutes)
     } else if start - party.arrived > day.policy.longest_wait
@@ -87,45 +92,52 @@ fn hardships(day: Day) -> Map<Int, Hardship> {
     }
   }
 
-  faced
+  Future { starts, faced }
 }
 
-// Returns the table that's to be cleared, the ticket that it's to be held for, and the plea.
-fn model_proposal(day: Day) -> (Int, Int, Plea)? {
-  (faced, waiting, handover) = (hardships(day), without_a_table(day), day.now + day.policy.goodbye)
-  seated = day.visits().sorted_by(visit => shortening.rank(day, visit))
-  for visit in seated {
+// Lists each table that it would help to clear, in the order of the room's priorities, with the
+// ticket that it would be held for and the plea.
+fn model_cuts(day: Day) -> List<(Size, Int, Plea)> {
+  (uncut, waiting, handover) = (future_of(day), without_a_table(day), day.now + day.policy.goodbye)
+  var cuts = List<(Size, Int, Plea)>()
+  for visit in day.visits().sorted_by(visit => shortening.rank(day, visit)) {
     position = day.table_of(visit.party.ticket) else panic("a visit has a table")
     table = day.tables[position]
     if not shortening.is_eligible(day, table) or line_up.is_coming_free(day, table) { continue }
-    able = waiting.filter(party => could_use(day, party, table, handover))
-    turn = able.find_where(party => faced.has(party.ticket)) else continue
-    if visit.party.history.was_shortened_last
-        and day.tables.any(
-          other => shortening.is_eligible(day, other)
-            and other.visit?.party.history.was_shortened_last == false
-        ) {
-      return none
+    able = waiting.filter(party => could_use(day, party, table, handover)).map(it => it.ticket)
+    turn = able.find_where(ticket => uncut.faced.has(ticket)) else continue
+    first = able[turn]
+    hardship = uncut.faced.get(first) else continue
+    with_first = future_of(day.supposing(position, first))
+    holder = able[..turn].first_where(ticket => with_first.faced.has(ticket)) else first
+    with_holder = future_of(day.supposing(position, holder))
+    if hardship == :no_visit or with_holder.start(first) < uncut.start(first) {
+      cuts.push((position, holder, Plea { ticket: first, hardship }))
     }
-
-    first = able[turn].ticket
-    plea = Plea { ticket: first, hardship: try faced.get(first) }
-    done = day.supposing(position, first)
-    set_back = able[..turn].first_where(party => hardships(done).has(party.ticket))
-    return (position, set_back?.ticket else first, plea)
   }
 
-  none
+  cuts
+}
+
+fn model_proposal(day: Day) -> (Size, Int, Plea)? {
+  cut = try model_cuts(day).first()
+  is_shielded = day.tables[cut.0].visit?.party.history.was_shortened_last == true
+    and day.tables.any(
+      other => shortening.is_eligible(day, other)
+        and other.visit?.party.history.was_shortened_last == false
+    )
+  if is_shielded { none } else { cut }
 }
 
 fn expect_as_modelled(day: Day) {
-  faced = hardships(day)
+  faced = future_of(day).faced
   outlook = look_ahead.prospects(day)
   for party in day.waiting {
     expect look_ahead.hardship_for(party.ticket, outlook) == faced.get(party.ticket)
   }
 
-  expect shortening.propose(day).map(it => (Int(it.table), it.for_ticket, it.plea))
+  expect shortening.candidates(day).map(it => it.table) == model_cuts(day).map(it => it.0).sorted()
+  expect shortening.propose(day).map(it => (it.table, it.for_ticket, it.plea))
     == model_proposal(day)
 }
 

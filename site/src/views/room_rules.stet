@@ -25,7 +25,9 @@ view Promises() {
     <h2>"What never changes"</h2>
     <ol>
       <li>"Nobody is asked to finish before their guaranteed minutes are up."</li>
-      <li>"Nobody is asked to finish unless a party that can't wait can use their table."</li>
+      <li>
+        "Nobody is asked to finish unless a party that can't wait can use their table, and would sit down sooner or faces no visit."
+      </li>
       <li>"A family that was shortened last time is asked only when no other is eligible."</li>
       <li>"A table never has more visitors than seats."</li>
       <li>"Lost minutes are carried forward, and are guaranteed when they're made up."</li>
