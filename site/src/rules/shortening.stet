@@ -179,10 +179,14 @@ fn candidate_at(day: Day, position: Size, outlook: [Prospect]) -> Candidate? {
   table = day.tables[position]
   visit = try table.visit
   if not is_worth_asking(day, table) { return none }
-  first = try outlook.first_where(it => it.hardship is not none and wants(day, it, table))
-  plea = Plea { ticket: first.party.ticket, hardship: try first.hardship }
-  cut = Candidate { table: position, visit, plea }
+  cut = Candidate { table: position, visit, plea: try plea_for(day, table, outlook) }
   if helps(day, cut, outlook) { cut } else { none }
+}
+
+// Finds the first party in turn that wants the table and can't wait.
+pub fn plea_for(day: Day, table: Table, outlook: [Prospect]) -> Plea? {
+  first = try outlook.first_where(it => it.hardship is not none and wants(day, it, table))
+  Plea { ticket: first.party.ticket, hardship: try first.hardship }
 }
 
 pub fn is_worth_asking(day: Day, table: Table) -> Bool {

@@ -50,6 +50,24 @@ pub fn left_alone(day: Day, outlook: [Prospect]) -> Text? {
   "{patient} can wait, so {wording.some_of(spared)} {verb} asked to finish early."
 }
 
+// Says which visits are left alone only because cutting them wouldn't help, if there are any.
+pub fn no_help(day: Day, outlook: [Prospect]) -> Text? {
+  helpful = shortening.candidates(day).map(candidate => candidate.table)
+  var spared = List<Text>(), tickets = Set<Int>()
+  for position, table in day.tables {
+    visit = table.visit else continue
+    if helpful.has(position) or not shortening.is_worth_asking(day, table) { continue }
+    plea = shortening.plea_for(day, table, outlook) else continue
+    if shortening.is_shielded(day, visit) { continue }
+    spared.push(visit.party.details.name)
+    tickets.add(plea.ticket)
+  }
+
+  if spared.is_empty() { return none }
+  pleaders = names(outlook.filter(it => tickets.has(it.party.ticket)))
+  "Shortening {wording.some_of(spared)} wouldn't help {pleaders}, who would sit down no sooner."
+}
+
 fn standing(visit: Visit, take note: Text) -> Standing {
   Standing { ticket: visit.party.ticket, name: visit.party.details.name, note }
 }
@@ -79,7 +97,9 @@ fn excuse(day: Day, table: Table, visit: Visit, outlook: [Prospect]) -> Text {
   if not shortening.is_eligible(day, table) { return "Nobody waiting can use this table" }
   wanting = shortening.wanting(day, table, outlook)
   if wanting.is_empty() { return "Eligible, but those it suits have tables coming" }
-  "Eligible, but {names(wanting)} can wait"
+  pleader = wanting.first_where(it => it.hardship is not none)
+    else return "Eligible, but {names(wanting)} can wait"
+  "Eligible, but shortening it wouldn't help {pleader.party.details.name}"
 }
 
 fn names(parties: [Prospect]) -> Text { wording.some_of(parties.map(it => it.party.details.name)) }

@@ -1,4 +1,6 @@
 import ./fixtures { join, one, room, shortened_last }
+import ./history { History }
+import ./policy { Policy }
 
 fn note(day: Day) -> Text? { left_alone(day, look_ahead.prospects(day)) }
 
@@ -17,4 +19,22 @@ test "only a visit that could otherwise be asked is said to be left alone for th
   expect note(day) == "Family 5 can wait, so Family 1 and Family 2 aren't asked to finish early."
   join(edit day, last_bus: one + 90)
   expect note(day) is none
+}
+
+test "only a visit that could otherwise be asked is said to be left alone as no help" {
+  history = each(History {}, shortened_last)
+  var day = Day(one, Policy { closes: one + 100 }, [Table(4); 3])
+  day.seat(join(edit day), 0)
+  day.seat(join(edit day, history: history), 1)
+  day.advance(one + 20)
+  day.seat(join(edit day), 2)
+  for _ in 0..3 { join(edit day) }
+  expect no_help(day, look_ahead.prospects(day)) is none
+
+  // Rule 3 spares a protected family anyway, and the third is inside its guarantee.
+  day.advance(one + 30)
+  spared = if history.was_shortened_last { "Family 1" } else { "Family 1 and Family 2" }
+  expect no_help(day, look_ahead.prospects(day))
+    == "Shortening {spared} wouldn't help Family 6, who would sit down no sooner."
+  expect note(day) is none and in_line(day).is_empty()
 }

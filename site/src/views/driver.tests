@@ -4,6 +4,7 @@ import test_tabs { BrowserTab, css, open_blank_tab, open_tab }
 import time
 import ../rules/board { Board }
 import ../rules/clock
+import ../rules/party { Headcount }
 import ../rules/policy { Policy }
 import ../rules/table { Table }
 
@@ -39,11 +40,12 @@ pub fn open_own_room() -> BrowserTab {
   tab
 }
 
-// Opens a real day in a room with one table, at which Ames sits down at 09:00.
-pub fn open_room_with_ames(policy: Policy = Policy {}) -> BrowserTab {
+// Opens a real day in a small room, in which Ames sits down at table 1 at 09:00.
+pub fn open_room_with_ames(policy: Policy = Policy {}, seats: List<Headcount> = [4]) -> BrowserTab {
   tab = open_tab("/")
   tab.click("Use my own room")
-  tab.store(:unsent, "room", json.encode(Board(time.date(Clock.now()), policy, [Table(4)])))
+  tables = seats.map(count => Table(count))
+  tab.store(:unsent, "room", json.encode(Board(time.date(Clock.now()), policy, tables)))
   tab.type("The room closes at", clock.time(policy.closes))
   tab.click("Open the day")
   seat_party(tab, "Ames")

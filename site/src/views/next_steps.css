@@ -6,8 +6,8 @@
 .proposal { border-color: var(--amber); background: color-mix(in srgb, var(--amber-wash) 45%, var(--sheet)) }
 .proposal button { background: var(--amber); border-color: var(--amber); color: var(--sheet) }
 .cost { font-weight: 600 }
-.idle, .can-wait { display: flex; gap: .6rem; align-items: center; color: var(--muted-foreground) }
-.can-wait { overflow-wrap: anywhere }
+.idle, .can-wait, .no-help { display: flex; gap: .6rem; align-items: center; color: var(--muted-foreground) }
+.can-wait, .no-help { overflow-wrap: anywhere }
 
 h3 { font-size: 1rem }
 small { color: var(--muted-foreground) }

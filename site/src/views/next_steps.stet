@@ -24,6 +24,9 @@ pub view NextSteps() {
       if standings.left_alone(desk.day, desk.prospects) is some(text) {
         <li class="panel can-wait"><Icon name={icons.hourglass}/>{text}</li>
       }
+      if standings.no_help(desk.day, desk.prospects) is some(text) {
+        <li class="panel no-help"><Icon name={icons.info}/>{text}</li>
+      }
     </ul>
     if desk.prospects.any(it => not it.has_table_coming) and desk.day.visits().size > 0 {
       <Standings/>

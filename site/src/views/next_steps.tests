@@ -1,6 +1,6 @@
 import test_tabs { css, open_tab, wait }
 import ../rules/policy { Policy }
-import ./driver { add_party, open_busy_room, open_room_with_ames, queue_party }
+import ./driver { add_party, open_busy_room, open_room_with_ames, queue_party, seat_party }
 
 with test_tabs
 
@@ -122,4 +122,24 @@ test "a proposal and the record say who can't wait, and when the table goes to a
     "Ticket 2. Asked to finish at 10:10, so that ticket 3 can have table 1. As things stand, ticket 3 would get 25 min, and so can't wait. No other visit could make room.",
     "Ticket 1. Asked to finish at 09:35, so that ticket 2 can have table 1. As things stand, ticket 3 would get no visit, and so can't wait. The table goes to ticket 2, who is ahead and couldn't wait if ticket 3 had it. No other visit could make room.",
   ]
+}
+
+test "the board says when a visit is left alone because cutting it wouldn't help" {
+  tab = open_room_with_ames(policy: Policy { closes: 10 * 60 + 40 }, seats: [4, 4])
+  wait(20m)
+  seat_party(tab, "Bell")
+  wait(10m)
+  for name in ["Cole", "Dunn"] { queue_party(tab, name) }
+  expect tab.count(css(".proposal, .can-wait, .in-line li")) == 0
+  expect tab.texts(css(".waiting:has(.cannot-wait) .name")) == ["Dunn"]
+  expect tab.texts(css(".no-help"))
+    == ["Shortening Ames wouldn't help Dunn, who would sit down no sooner."]
+  expect tab.texts(css(".expected")) == ["Table 1, about 10:00", "Table 2, about 09:55"]
+  tab.click("Why not the others?")
+  expect tab.texts(css(".out-of-line li"))
+    == ["Ames Eligible, but shortening it wouldn't help Dunn", "Bell Guaranteed to 09:50"]
+
+  wait(20m)
+  expect tab.is_visible("Ask Bell to finish at 09:55") and tab.count(css(".no-help")) == 0
+  expect tab.texts(css(".in-line strong")) == ["Bell"]
 }
