@@ -8,6 +8,7 @@ import ./line_up
 import ./look_ahead
 import ./party { Details, Headcount }
 import ./policy { Policy }
+import ./practice
 import ./shortening { Plea }
 import ./table { Table }
 
@@ -175,4 +176,15 @@ test "a visit is cut for a party that faces no visit, though it takes a second c
   expect look_ahead.hardship_for(3, look_ahead.prospects(room.day)) == :no_visit
   expect visits(room)
     == ["Ames 09:00-09:35, owed 25", "Bell 09:35-10:10, owed 25", "Cole 10:10-10:40, owed 30"]
+}
+
+test "among parties that are all alike, a table is held for the first in the queue" {
+  var room = practice.empty_room(date)
+  room.apply(:open_day(date, nine, 16 * 60))
+  for ticket in 1..=8 { welcome(edit room, "Family {ticket}") }
+  run_until(edit room, nine + 30)
+  for ticket in 9..=25 { welcome(edit room, "Family {ticket}") }
+  expect proposed(room) == (8, 9, Plea { ticket: 25, hardship: :long_wait(150) })
+  follow_advice(edit room)
+  expect room.day.tables.filter_map(table => table.held_for) == [9]
 }
