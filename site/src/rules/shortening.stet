@@ -41,6 +41,10 @@ pub fn propose(day: Day) -> Proposal? {
     is_worth_it(day, proposal.plea, proposal.table, proposal.for_ticket)
   }
 
+  // Nobody is passed over without a cause. The party that gets the table sets nobody back, and each
+  // one ahead of it that wants the table would.
+  claim if result is some(proposal) { keeps_to_the_queue(day, proposal) }
+
   // No second visit is shortened for a party that a table is already held for.
   claim if result is some(proposal) {
     every party in day.waiting {
@@ -101,7 +105,7 @@ pub fn propose(day: Day) -> Proposal? {
   Proposal {
     table: chosen.table,
     ticket: chosen.visit.party.ticket,
-    for_ticket: neediest(day, chosen, look_ahead.prospects(day)),
+    for_ticket: neediest(day, chosen.table, chosen.plea.ticket, look_ahead.prospects(day)),
     reason: reason_for(day, chosen, all),
     plea: chosen.plea,
   }
@@ -109,19 +113,20 @@ pub fn propose(day: Day) -> Proposal? {
 
 // Returns the ticket of the party that needs the table most. That's the one with the plea, unless
 // its having the table would leave one that's ahead of it unable to wait.
-fn neediest(day: Day, cut: Candidate, outlook: [Prospect]) -> Int {
-  passed_over = wanting_before(cut.plea.ticket, day, day.tables[cut.table], outlook)
-  if passed_over.is_empty() { return cut.plea.ticket }
-  afterwards = look_ahead.prospects(day.supposing(cut.table, cut.plea.ticket))
+fn neediest(day: Day, position: Size, pleader: Int, outlook: [Prospect]) -> Int {
+  passed_over = wanting_before(pleader, day, day.tables[position], outlook)
+  if passed_over.is_empty() { return pleader }
+  afterwards = look_ahead.prospects(day.supposing(position, pleader))
   passed_over.first_where(ticket => look_ahead.hardship_for(ticket, afterwards) is not none)
-    else cut.plea.ticket
+    else pleader
 }
 
 // Says whether the party with the plea would sit down sooner. One that faces no visit needn't,
 // since it can take two cuts to seat it.
 fn helps(day: Day, cut: Candidate, outlook: [Prospect]) -> Bool {
   start = look_ahead.start_for(cut.plea.ticket, outlook) else return true
-  afterwards = look_ahead.prospects(day.supposing(cut.table, neediest(day, cut, outlook)))
+  holder = neediest(day, cut.table, cut.plea.ticket, outlook)
+  afterwards = look_ahead.prospects(day.supposing(cut.table, holder))
   look_ahead.start_for(cut.plea.ticket, afterwards) is some(sooner) and sooner < start
 }
 
@@ -316,6 +321,32 @@ spec fn is_worth_it(day: Day, plea: Plea, position: Size, for_ticket: Int) -> Bo
     before.party.ticket == plea.ticket
       and any after in look_ahead.prospects(day.supposing(position, for_ticket)) {
         after.party.ticket == plea.ticket and sits_later(before, after)
+      }
+  }
+}
+
+spec fn keeps_to_the_queue(day: Day, proposal: Proposal) -> Bool {
+  (outlook, position) = (look_ahead.prospects(day), proposal.table)
+  instead_of = neediest(day, position, proposal.plea.ticket, outlook)
+  not sets_someone_back(day, position, proposal.for_ticket, instead_of)
+    and every turn, it in outlook {
+      if it.party.ticket == proposal.for_ticket {
+        every ahead in outlook[..turn] {
+          if not ahead.has_table_coming and could_take(day, ahead.party, day.tables[position]) {
+            sets_someone_back(day, position, ahead.party.ticket, instead_of)
+          }
+        }
+      }
+    }
+}
+
+// With the table held for this party instead of that one, somebody would sit down later, and would
+// be unable to wait.
+spec fn sets_someone_back(day: Day, position: Size, for_ticket: Int, instead_of: Int) -> Bool {
+  any it in look_ahead.prospects(day.supposing(position, for_ticket)) {
+    it.hardship is not none
+      and any other in look_ahead.prospects(day.supposing(position, instead_of)) {
+        other.party.ticket == it.party.ticket and sits_later(it, other)
       }
   }
 }
