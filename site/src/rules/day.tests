@@ -69,6 +69,7 @@ const first_proposal = Proposal {
   for_ticket: 2,
   reason: :only_one,
   plea: shortening.Plea { ticket: 2, hardship: :long_wait(60) },
+  neediest: 2,
 }
 
 // Ticket 1 has been asked to finish at 13:35, for ticket 2.

@@ -15,8 +15,16 @@ pub data Plea { ticket: Int, hardship: Hardship }
 pub data Candidate { table: Size, visit: Visit, plea: Plea }
 
 // The party with `ticket` is asked to finish, so that the one with `for_ticket` can have its table.
-// That's the party with the plea, unless one that's ahead of it would then be unable to wait.
-pub data Proposal { table: Size, ticket: Int, for_ticket: Int, reason: Reason, plea: Plea }
+// That's the `neediest` party, unless one that's ahead of it can have the table and set nobody
+// back.
+pub data Proposal {
+  table: Size,
+  ticket: Int,
+  for_ticket: Int,
+  reason: Reason,
+  plea: Plea,
+  neediest: Int,
+}
 
 pub fn propose(day: Day) -> Proposal? {
   // The visit has had its guaranteed minutes, and the party it's shortened for can use the table.
@@ -102,18 +110,39 @@ pub fn propose(day: Day) -> Proposal? {
 
   if is_shielded(day, chosen.visit) { return none }
 
+  outlook = look_ahead.prospects(day)
+  neediest = neediest_for(day, chosen.table, chosen.plea.ticket, outlook)
   Proposal {
     table: chosen.table,
     ticket: chosen.visit.party.ticket,
-    for_ticket: neediest(day, chosen.table, chosen.plea.ticket, look_ahead.prospects(day)),
+    for_ticket: first_in_turn(day, chosen.table, neediest, outlook),
     reason: reason_for(day, chosen, all),
     plea: chosen.plea,
+    neediest,
   }
+}
+
+// Finds the first party that can have the table in place of the neediest, and set nobody back.
+fn first_in_turn(day: Day, position: Size, neediest: Int, outlook: [Prospect]) -> Int {
+  ahead = wanting_before(neediest, day, day.tables[position], outlook)
+  if ahead.is_empty() { return neediest }
+  otherwise = look_ahead.prospects(day.supposing(position, neediest))
+  ahead.first_where(ticket => {
+    afterwards = look_ahead.prospects(day.supposing(position, ticket))
+    not afterwards.any(it => is_set_back(it, otherwise))
+  }) else neediest
+}
+
+fn is_set_back(it: Prospect, otherwise: [Prospect]) -> Bool {
+  if it.hardship is none { return false }
+  start = look_ahead.start_for(it.party.ticket, otherwise) else return false
+  stay = it.stay else return true
+  stay.start > start
 }
 
 // Returns the ticket of the party that needs the table most. That's the one with the plea, unless
 // its having the table would leave one that's ahead of it unable to wait.
-fn neediest(day: Day, position: Size, pleader: Int, outlook: [Prospect]) -> Int {
+fn neediest_for(day: Day, position: Size, pleader: Int, outlook: [Prospect]) -> Int {
   passed_over = wanting_before(pleader, day, day.tables[position], outlook)
   if passed_over.is_empty() { return pleader }
   afterwards = look_ahead.prospects(day.supposing(position, pleader))
@@ -125,8 +154,8 @@ fn neediest(day: Day, position: Size, pleader: Int, outlook: [Prospect]) -> Int 
 // since it can take two cuts to seat it.
 fn helps(day: Day, cut: Candidate, outlook: [Prospect]) -> Bool {
   start = look_ahead.start_for(cut.plea.ticket, outlook) else return true
-  holder = neediest(day, cut.table, cut.plea.ticket, outlook)
-  afterwards = look_ahead.prospects(day.supposing(cut.table, holder))
+  neediest = neediest_for(day, cut.table, cut.plea.ticket, outlook)
+  afterwards = look_ahead.prospects(day.supposing(cut.table, neediest))
   look_ahead.start_for(cut.plea.ticket, afterwards) is some(sooner) and sooner < start
 }
 
@@ -327,13 +356,12 @@ spec fn is_worth_it(day: Day, plea: Plea, position: Size, for_ticket: Int) -> Bo
 
 spec fn keeps_to_the_queue(day: Day, proposal: Proposal) -> Bool {
   (outlook, position) = (look_ahead.prospects(day), proposal.table)
-  instead_of = neediest(day, position, proposal.plea.ticket, outlook)
-  not sets_someone_back(day, position, proposal.for_ticket, instead_of)
+  not sets_someone_back(day, position, proposal.for_ticket, proposal.neediest)
     and every turn, it in outlook {
       if it.party.ticket == proposal.for_ticket {
         every ahead in outlook[..turn] {
           if not ahead.has_table_coming and could_take(day, ahead.party, day.tables[position]) {
-            sets_someone_back(day, position, ahead.party.ticket, instead_of)
+            sets_someone_back(day, position, ahead.party.ticket, proposal.neediest)
           }
         }
       }

@@ -18,6 +18,7 @@ test "nothing is proposed until the guaranteed minutes are up, with those being 
     for_ticket: 2,
     reason: :only_one,
     plea: Plea { ticket: 2, hardship: :long_wait(70) },
+    neediest: 2,
   }
 }
 
@@ -117,6 +118,7 @@ test "an unprotected visit shields a protected one, though it's only of use to o
     for_ticket: dunn,
     reason: :last_resort,
     plea: Plea { ticket: dunn, hardship: :few_minutes(15) },
+    neediest: dunn,
   }
 
   join(edit day)

@@ -188,3 +188,75 @@ test "among parties that are all alike, a table is held for the first in the que
   follow_advice(edit room)
   expect room.day.tables.filter_map(table => table.held_for) == [9]
 }
+
+test "the first in the queue has the table, though the next would then sit down later" {
+  var room = room_with_ames()
+  run_until(edit room, nine + 30)
+  for name in ["Bell", "Cole", "Dunn"] { welcome(edit room, name) }
+  expect proposed(room) == (1, 2, Plea { ticket: 4, hardship: :long_wait(150) })
+  expect visits(room) == [
+    "Ames 09:00-09:35, owed 25",
+    "Bell 09:35-10:10, owed 25",
+    "Cole 10:10-10:45, owed 25",
+    "Dunn 10:45-11:45, owed 0",
+  ]
+}
+
+test "a second cut waits until it would help" {
+  var room = room_with_ames(policy: Policy { closes: 11 * 60 }, seats: [4, 4])
+  welcome(edit room, "Bell")
+  run_until(edit room, nine + 30)
+  for name in ["Cole", "Dunn", "Egan"] { welcome(edit room, name) }
+  expect proposed(room) == (2, 3, Plea { ticket: 5, hardship: :no_visit })
+  room.apply(change_for(advice.steps(room.day)[0]))
+  expect proposed(room) is none
+  expect look_ahead.hardship_for(5, look_ahead.prospects(room.day)) == :few_minutes(25)
+  run_until(edit room, 10 * 60 + 5)
+  expect proposed(room) == (3, 5, Plea { ticket: 5, hardship: :few_minutes(25) })
+  expect visits(room) == [
+    "Bell 09:00-09:35, owed 25",
+    "Ames 09:00-10:00, owed 0",
+    "Cole 09:35-10:10, owed 25",
+    "Dunn 10:00-11:00, owed 0",
+    "Egan 10:10-11:00, owed 10",
+  ]
+}
+
+test "a party is passed over if its having the table would set others back" {
+  var room = room_with_ames(seats: [2, 6])
+  welcome(edit room, "Bell", size: 6)
+  run_until(edit room, nine + 30)
+  welcome(edit room, "Cole")
+  for name in ["Dunn", "Egan", "Fox"] { welcome(edit room, name, size: 6) }
+  expect proposed(room) == (2, 4, Plea { ticket: 6, hardship: :long_wait(150) })
+  expect shortening.propose(room.day)?.neediest == 5
+  expect advice.forecast(room.day)
+      .filter(it => it.party.ticket == 3)
+      .map(it => (it.table, it.started))
+    == [(some(0), 10 * 60)]
+}
+
+test "the priorities choose only among the visits that it would help to cut" {
+  var room = room_with_ames(policy: Policy { closes: 10 * 60 + 30 }, seats: [2, 6])
+  run_until(edit room, nine + 5)
+  welcome(edit room, "Bell", size: 6)
+  run_until(edit room, nine + 40)
+  for name in ["Cole", "Dunn"] { welcome(edit room, name) }
+  expect proposed(room) == (2, 3, Plea { ticket: 4, hardship: :few_minutes(25) })
+  expect visits(room) == [
+    "Bell 09:05-09:45, owed 20",
+    "Ames 09:00-10:00, owed 0",
+    "Dunn 10:00-10:30, owed 30",
+    "Cole 09:45-10:30, owed 15",
+  ]
+}
+
+// The build before tables kept to the queue saved this at 09:30. Ames is saying goodbye for Cole,
+// with Bell and Dunn also waiting.
+const old_held_table: Str = embed "old_held_table.json"
+
+test "a table that an older build held for a later arrival stays held for it" {
+  room = board.read(old_held_table) else panic("the board wasn't read")
+  expect room.day.tables[0].visit?.notice?.given == nine + 30 and room.day.tables[0].held_for == 3
+  expect visits(room)[..2] == ["Ames 09:00-09:35, owed 25", "Cole 09:35-10:10, owed 25"]
+}

@@ -111,9 +111,13 @@ fn model_cuts(day: Day) -> List<(Size, Int, Plea)> {
     with_first = future_of(day.supposing(position, first))
     holder = able[..turn].first_where(ticket => with_first.faced.has(ticket)) else first
     with_holder = future_of(day.supposing(position, holder))
-    if hardship == :no_visit or with_holder.start(first) < uncut.start(first) {
-      cuts.push((position, holder, Plea { ticket: first, hardship }))
-    }
+    if hardship != :no_visit and with_holder.start(first) >= uncut.start(first) { continue }
+    harmless = able[..able.find(holder) else 0].first_where(ticket => {
+      instead = future_of(day.supposing(position, ticket))
+      instead.faced.all((other, _) => instead.start(other) <= with_holder.start(other))
+    })
+
+    cuts.push((position, harmless else holder, Plea { ticket: first, hardship }))
   }
 
   cuts

@@ -67,7 +67,15 @@ pub fn hardship(faced: Hardship) -> Text {
 pub fn plea(proposal: Proposal, pleader: Str, holder: Str) -> Text {
   faced = "As things stand, {pleader} would {hardship(proposal.plea.hardship)}, and so can't wait."
   if proposal.for_ticket == proposal.plea.ticket { return faced }
-  "{faced} The table goes to {holder}, who is ahead and couldn't wait if {pleader} had it."
+  why = if proposal.for_ticket == proposal.neediest {
+    "who is ahead and couldn't wait if {pleader} had it"
+  } else if proposal.plea.hardship == :no_visit {
+    "who is ahead in the queue"
+  } else {
+    "who is ahead in the queue, and {pleader} would still sit down sooner"
+  }
+
+  "{faced} The table goes to {holder}, {why}."
 }
 
 pub fn owed(minutes: Int) -> Text {

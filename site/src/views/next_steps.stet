@@ -90,9 +90,10 @@ view ProposalCard(proposal: Proposal, on.accept) {
   gainer = day.waiting_party(proposal.for_ticket) else return
   end = day.now + day.policy.goodbye
   name = visit.party.details.name
+  verb = if proposal.for_ticket == proposal.neediest { "needs" } else { "is next for" }
 
   <li class="panel step proposal">
-    <h3>"{gainer.details.name} needs {table.name(proposal.table)}"</h3>
+    <h3>"{gainer.details.name} {verb} {table.name(proposal.table)}"</h3>
     <p>{wording.plea(proposal, name_of(day, proposal.plea.ticket), gainer.details.name)}</p>
     <p>
       "{name} has had {span(day.now - visit.started)} there, so the guarantee is met. "

@@ -143,3 +143,29 @@ test "the board says when a visit is left alone because cutting it wouldn't help
   expect tab.is_visible("Ask Bell to finish at 09:55") and tab.count(css(".no-help")) == 0
   expect tab.texts(css(".in-line strong")) == ["Bell"]
 }
+
+test "a proposal and the record give the queue as the reason, when that's what decided" {
+  tab = open_room_with_ames()
+  wait(30m)
+  for name in ["Bell", "Cole", "Dunn"] { queue_party(tab, name) }
+  expect tab.texts(css(".proposal h3, .proposal p"))[..2] == [
+    "Bell is next for table 1",
+    "As things stand, Dunn would wait 2 h 30 min, and so can't wait. The table goes to Bell, who is ahead in the queue, and Dunn would still sit down sooner.",
+  ]
+  expect tab.texts(css(".expected"))
+    == ["Table 1, about 09:35", "Table 1, about 10:10", "Table 1, about 10:45"]
+  tab.click("Ask Ames to finish at 09:35")
+  expect tab.texts(css(".tile .next")) == ["Next: Bell"]
+  tab.click("Record")
+  expect tab.texts(css(".what"))[0]
+    == "Ticket 1. Asked to finish at 09:35, so that ticket 2 can have table 1. As things stand, ticket 4 would wait 2 h 30 min, and so can't wait. The table goes to ticket 2, who is ahead in the queue, and ticket 4 would still sit down sooner. No other visit could make room."
+}
+
+test "a party that faces no visit isn't said to sit down sooner" {
+  tab = open_room_with_ames(policy: Policy { closes: 11 * 60 }, seats: [4, 4])
+  seat_party(tab, "Bell")
+  wait(30m)
+  for name in ["Cole", "Dunn", "Egan"] { queue_party(tab, name) }
+  expect tab.texts(css(".proposal p"))[0]
+    == "As things stand, Egan would get no visit, and so can't wait. The table goes to Cole, who is ahead in the queue."
+}
