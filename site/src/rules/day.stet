@@ -301,11 +301,11 @@ pub fn Day.shorten(edit self, proposal: Proposal) {
 }
 
 // Returns the day as it would be if the family at this table were asked, to look ahead from. The
-// reason that it's given makes no difference to that.
+// reason that it's given makes no difference to that, and nor do those who have gone home.
 pub fn Day.supposing(self, position: Size, for_ticket: Int) -> Day {
   proved require position < @tables.size and shortening.could_be_asked(self, @tables[position])
 
-  var supposed = self
+  var supposed = Day { ..self, outcomes: [] }
   supposed.give_notice(position, for_ticket, :only_one)
   supposed
 }

@@ -39,16 +39,26 @@ pub fn queue(day: Day) -> List<Party> {
     }
   }
 
-  var checked = day.waiting.filter(party => party.is_checked)
-  checked.sort_by(party => turn_of(day, party))
-  checked
-}
+  // The forecast asks thousands of times, so only the few that aren't in order already are sorted.
+  held = day.tables.filter_map(table => table.held_for)
+  var urgent = List<Party>(), unvisited = List<Party>(), others = List<Party>()
+  for party in day.waiting {
+    if not party.is_checked { continue }
+    if held.has(party.ticket) or is_hurried(day, party) {
+      urgent.push(party)
+    } else if party.had_no_visit_last {
+      unvisited.push(party)
+    } else {
+      others.push(party)
+    }
+  }
 
-fn turn_of(day: Day, party: Party) -> (Bool, Int, Bool, Int) {
-  (is_held, has_close_bus) = (held_table(day, party.ticket) is not none, is_hurried(day, party))
-  leave_by = if has_close_bus { party.leave_by(day.policy) } else { day.policy.closes }
-  goes_first = party.had_no_visit_last and not is_held and not has_close_bus
-  (not is_held, leave_by, not goes_first, party.ticket)
+  urgent.sort_by(party => {
+    leave_by = if is_hurried(day, party) { party.leave_by(day.policy) } else { day.policy.closes }
+    (not held.has(party.ticket), leave_by)
+  })
+
+  urgent + unvisited + others
 }
 
 // Says whether the table is free, or is due free so soon that it's worth waiting for.
@@ -86,7 +96,8 @@ pub fn places_among(day: Day, parties: [Party]) -> List<Place> {
       or every plan: List<Size> { not makes_room(plan, queue(day)[..turn + 1], result, day) }
   }
 
-  choices = parties.map(party => tables_for(day, party))
+  open = open_tables(day)
+  choices = parties.map(party => tables_for(day, party, open))
   takers = matching.share_out(choices, day.tables.size)
   var found = List<Place>()
   for turn, party in parties {
@@ -104,6 +115,7 @@ pub fn places_among(day: Day, parties: [Party]) -> List<Place> {
 
     invariant are_apart(found)
 
+    if choices[turn].is_empty() { continue }
     if takers.find(some(turn)) is some(table) { found.push(Place { ticket: party.ticket, table }) }
   }
 
@@ -119,24 +131,37 @@ pub fn places_among(day: Day, parties: [Party]) -> List<Place> {
   found
 }
 
-// Lists the tables that the party could have, with the soonest first. Among those it prefers the
-// plainest and the smallest, which keeps the others for parties that need them.
-fn tables_for(day: Day, party: Party) -> List<Size> {
+// Lists the tables that are free or soon will be, with the soonest first. Among those it prefers
+// the plainest and the smallest, which keeps the others for parties that need them.
+fn open_tables(day: Day) -> List<Size> {
+  claim every position in result { position < day.tables.size }
+  claim every position, table in day.tables { result.has(position) == is_free_soon(day, table) }
+
+  var open = List<Size>()
+  for position, table in day.tables {
+    if is_coming_free(day, table) { open.push(position) }
+  }
+
+  open.sorted_by(position => {
+    table = day.tables[position]
+    is_taken = table.visit is not none
+    (day.free_at(table), is_taken, table.held_for is none, table.features.size, table.seats)
+  })
+}
+
+// Lists those of the open tables that the party could have.
+fn tables_for(day: Day, party: Party, open: [Size]) -> List<Size> {
+  proved require open == open_tables(day)
+
   claim every position in result { position < day.tables.size }
   claim every position, table in day.tables {
     result.has(position) == could_have(day, party, table)
   }
 
-  var usable = List<Size>()
-  for position, table in day.tables {
-    is_open = is_coming_free(day, table) and (table.held_for else party.ticket) == party.ticket
-    if is_open and day.can_use(party, table, day.free_at(table)) { usable.push(position) }
-  }
-
-  usable.sorted_by(position => {
+  open.filter(position => {
     table = day.tables[position]
-    is_taken = table.visit is not none
-    (day.free_at(table), is_taken, table.held_for is none, table.features.size, table.seats)
+    (table.held_for else party.ticket) == party.ticket
+      and day.can_use(party, table, day.free_at(table))
   })
 }
 

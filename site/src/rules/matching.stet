@@ -26,6 +26,7 @@ pub fn share_out(choices: [List<Size>], table_count: Size) -> List<Size?> {
     invariant every ahead in 0..turn { takers.has(ahead) or are_taken(choices[ahead], takers) }
     invariant every ahead in 0..turn { takers.has(ahead) or cannot_join(ahead, choices, takers) }
 
+    if choices[turn].is_empty() { continue }
     spec before = takers
     var tried = Set<Size>()
     is_found = find_table(turn, choices, edit takers, edit tried)
