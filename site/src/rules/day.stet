@@ -35,6 +35,10 @@ pub type Day {
   claim every table in @tables {
     if table.visit is some(visit) { visit.had_until <= @now }
   }
+  // A new day has no arrival in the future, and no change makes one.
+  claim every method {
+    if old @has_no_future_arrivals() { @has_no_future_arrivals() }
+  }
 
 pub Day is Json
 
@@ -303,7 +307,9 @@ pub fn Day.shorten(edit self, proposal: Proposal) {
 // Returns the day as it would be if the family at this table were asked, to look ahead from. The
 // reason that it's given makes no difference to that, and nor do those who have gone home.
 pub fn Day.supposing(self, position: Size, for_ticket: Int) -> Day {
-  proved require position < @tables.size and shortening.could_be_asked(self, @tables[position])
+  proved require shortening.may_suppose(self, position)
+
+  claim (result.now, result.policy, result.waiting) == (@now, @policy, @waiting)
 
   var supposed = Day { ..self, outcomes: [] }
   supposed.give_notice(position, for_ticket, :only_one)
@@ -311,7 +317,7 @@ pub fn Day.supposing(self, position: Size, for_ticket: Int) -> Day {
 }
 
 fn Day.give_notice(edit self, position: Size, for_ticket: Int, reason: Reason) {
-  proved require position < @tables.size and shortening.could_be_asked(self, @tables[position])
+  proved require shortening.may_suppose(self, position)
 
   edit table = @tables[position]
   asked = table.visit else panic("a proposal is always about a visit")
@@ -518,6 +524,10 @@ pub fn Day.remove_last_table(edit self) {
 }
 
 // The rest of this file is for the claims.
+
+pub spec fn Day.has_no_future_arrivals(self) -> Bool {
+  every party in @waiting { party.arrived <= @now }
+}
 
 pub spec fn without(ticket: Int, waiting: [Party]) -> [Party] {
   waiting.filter(party => party.ticket != ticket)

@@ -42,7 +42,14 @@ pub fn queue(day: Day) -> List<Party> {
   // The forecast asks thousands of times, so only the few that aren't in order already are sorted.
   held = day.tables.filter_map(table => table.held_for)
   var urgent = List<Party>(), unvisited = List<Party>(), others = List<Party>()
-  for party in day.waiting {
+  for at, party in day.waiting {
+    invariant is_permutation(
+      urgent + unvisited + others,
+      day.waiting[..at].filter(it => it.is_checked),
+    )
+    invariant every it in urgent { is_urgent(day, it) }
+    invariant is_group(day, unvisited, true, at) and is_group(day, others, false, at)
+
     if not party.is_checked { continue }
     if held.has(party.ticket) or is_hurried(day, party) {
       urgent.push(party)
@@ -134,11 +141,15 @@ pub fn places_among(day: Day, parties: [Party]) -> List<Place> {
 // Lists the tables that are free or soon will be, with the soonest first. Among those it prefers
 // the plainest and the smallest, which keeps the others for parties that need them.
 fn open_tables(day: Day) -> List<Size> {
-  claim every position in result { position < day.tables.size }
-  claim every position, table in day.tables { result.has(position) == is_free_soon(day, table) }
+  claim are_the_open_tables(day, result)
 
   var open = List<Size>()
   for position, table in day.tables {
+    invariant every found in open { found < position and is_free_soon(day, day.tables[found]) }
+    invariant every earlier in 0..position {
+      if is_free_soon(day, day.tables[earlier]) { open.has(earlier) }
+    }
+
     if is_coming_free(day, table) { open.push(position) }
   }
 
@@ -151,11 +162,9 @@ fn open_tables(day: Day) -> List<Size> {
 
 // Lists those of the open tables that the party could have.
 fn tables_for(day: Day, party: Party, open: [Size]) -> List<Size> {
-  proved require open == open_tables(day)
-
-  claim every position in result { position < day.tables.size }
-  claim every position, table in day.tables {
-    result.has(position) == could_have(day, party, table)
+  claim every position in result { open.has(position) }
+  claim if are_the_open_tables(day, open) {
+    every position, table in day.tables { result.has(position) == could_have(day, party, table) }
   }
 
   open.filter(position => {
@@ -170,6 +179,21 @@ fn tables_for(day: Day, party: Party, open: [Size]) -> List<Size> {
 spec fn is_urgent(day: Day, party: Party) -> Bool {
   (any table in day.tables { table.held_for == party.ticket })
     or (party.details.last_bus is not none and is_hurried(day, party))
+}
+
+// These parties are among the first `count` that are waiting, in order of arrival. None is urgent.
+spec fn is_group(day: Day, parties: [Party], had_no_visit_last: Bool, count: Int) -> Bool {
+  every turn, party in parties {
+    not is_urgent(day, party)
+      and party.had_no_visit_last == had_no_visit_last
+      and (every later in count..day.waiting.size { party.ticket < day.waiting[later].ticket })
+      and every ahead in parties[..turn] { ahead.ticket < party.ticket }
+  }
+}
+
+spec fn are_the_open_tables(day: Day, open: [Size]) -> Bool {
+  (every position in open { position < day.tables.size })
+    and every position, table in day.tables { open.has(position) == is_free_soon(day, table) }
 }
 
 // The table is empty, or its family has been asked to finish, or will finish in the time that the

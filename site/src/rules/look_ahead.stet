@@ -43,6 +43,9 @@ pub fn prospects(day: Day) -> List<Prospect> {
   // A party can't wait just when the room's rules say so, and it's told what it would really face.
   claim every it in result { is_judged_rightly(day, it) }
 
+  // Each stays for its whole visit, or until it must leave, and none sits down in the past.
+  claim every it in result { stays_its_time(day, it) }
+
   var in_order = line_up.queue(day)
   placed = line_up.places_among(day, in_order)
   in_order.sort_by(party => not placed.any(place => place.ticket == party.ticket))
@@ -54,6 +57,8 @@ pub fn prospects(day: Day) -> List<Prospect> {
       free_from[position] == free_after(day, position, found)
     }
 
+    invariant every start in free_from { start >= day.now }
+    invariant every it in found { stays_its_time(day, it) }
     invariant found.size == turn and every at, it in found { it.party == in_order[at] }
     invariant every it in found {
       it.has_table_coming == line_up.is_placed(it.party, placed) and is_judged_rightly(day, it)
@@ -141,10 +146,8 @@ spec fn takes_its_table(day: Day, it: Prospect, earlier: [Prospect]) -> Bool {
     else return not it.has_table_coming
       and every position in 0..day.tables.size { not is_usable(day, it.party, position, earlier) }
 
-  whole = day.policy.visit + min(it.party.history.owed, day.policy.make_up)
   stay.table < day.tables.size
     and stay.start == free_after(day, stay.table, earlier)
-    and stay.end == min(stay.start + whole, it.party.leave_by(day.policy))
     and if it.has_table_coming {
       line_up.places(day).has(line_up.Place { ticket: it.party.ticket, table: stay.table })
     } else {
@@ -156,6 +159,12 @@ spec fn takes_its_table(day: Day, it: Prospect, earlier: [Prospect]) -> Bool {
     }
 }
 
+pub spec fn stays_its_time(day: Day, it: Prospect) -> Bool {
+  stay = it.stay else return true
+  whole = day.policy.visit + min(it.party.history.owed, day.policy.make_up)
+  stay.start >= day.now and stay.end == min(stay.start + whole, it.party.leave_by(day.policy))
+}
+
 // The least is the best: the soonest, then the fewest features, the fewest seats and the lowest
 // number.
 spec fn merit(day: Day, position: Int, earlier: [Prospect]) -> (Int, Int, Int, Int) {
@@ -163,7 +172,7 @@ spec fn merit(day: Day, position: Int, earlier: [Prospect]) -> (Int, Int, Int, I
   (free_after(day, position, earlier), table.features.size, table.seats, position)
 }
 
-spec fn is_judged_rightly(day: Day, it: Prospect) -> Bool {
+pub spec fn is_judged_rightly(day: Day, it: Prospect) -> Bool {
   stay = it.stay else return it.hardship == :no_visit
   (minutes, wait) = (stay.end - stay.start, stay.start - it.party.arrived)
   is_enough = minutes >= day.policy.guaranteed

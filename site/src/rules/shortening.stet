@@ -10,9 +10,9 @@ import ./visit { Reason, Visit }
 // The ticket of a party that has no table coming and can't wait, and what it faces.
 pub data Plea { ticket: Int, hardship: Hardship }
 
-// A visit that it would help to shorten, and the plea of the first party in turn that can use its
-// table.
-pub data Candidate { table: Size, visit: Visit, plea: Plea }
+// A visit that it would help to shorten. `pleader` is the turn, in the look ahead, of the first
+// party that wants its table and can't wait.
+pub data Candidate { table: Size, visit: Visit, pleader: Size }
 
 // The party with `ticket` is asked to finish, so that the one with `for_ticket` can have its table.
 // That's the `neediest` party, unless one that's ahead of it can have the table and set nobody
@@ -43,15 +43,24 @@ pub fn propose(day: Day) -> Proposal? {
   // what that party faces.
   claim if result is some(proposal) { is_true_plea(day, proposal.plea, day.tables[proposal.table]) }
 
+  // It's the first such party in turn, and the neediest party is the one that the rules say.
+  claim if result is some(proposal) { names_the_right_parties(day, proposal) }
+
   // No family loses minutes for nothing. With the table held as proposed, that party would sit down
   // sooner, unless it faces no visit, which it can take a second cut to mend.
-  claim if result is some(proposal) {
-    is_worth_it(day, proposal.plea, proposal.table, proposal.for_ticket)
+  claim if result is some(proposal) and day.has_no_future_arrivals() {
+    any it in look_ahead.prospects(day) {
+      it.party.ticket == proposal.plea.ticket
+        and is_worth_it(day, proposal.table, it, proposal.for_ticket)
+    }
   }
 
   // Nobody is passed over without a cause. The party that gets the table sets nobody back, and each
   // one ahead of it that wants the table would.
   claim if result is some(proposal) { keeps_to_the_queue(day, proposal) }
+
+  // If the table goes to another party than the one that's named, the reason that's given is true.
+  claim if result is some(proposal) { has_true_grounds(day, proposal) }
 
   // No second visit is shortened for a party that a table is already held for.
   claim if result is some(proposal) {
@@ -81,8 +90,8 @@ pub fn propose(day: Day) -> Proposal? {
 
   // In the room's own words, no visit that could make room should have been asked first.
   claim if result is some(proposal) and day.tables[proposal.table].visit is some(chosen) {
-    every table in day.tables {
-      if would_help(day, table) and table.visit is some(other) {
+    every position, table in day.tables {
+      if would_help(day, position) and table.visit is some(other) {
         not is_spared_before(day, chosen, other)
       }
     }
@@ -94,8 +103,8 @@ pub fn propose(day: Day) -> Proposal? {
   }
 
   // There's a proposal whenever a visit could make room, unless it's protected and another isn't.
-  claim (result is not none) == any table in day.tables {
-    would_help(day, table)
+  claim (result is not none) == any position, table in day.tables {
+    would_help(day, position)
       and (not is_protected_at(table) or every other in day.tables {
         if could_be_asked(day, other) { is_protected_at(other) }
       })
@@ -111,58 +120,103 @@ pub fn propose(day: Day) -> Proposal? {
   if is_shielded(day, chosen.visit) { return none }
 
   outlook = look_ahead.prospects(day)
-  neediest = neediest_for(day, chosen.table, chosen.plea.ticket, outlook)
+  pleader = outlook[chosen.pleader]
+  neediest = neediest_for(day, chosen.table, chosen.pleader, outlook)
+  holder = first_harmless(day, chosen.table, neediest, outlook)
+  proof still_helps(day, chosen.table, chosen.pleader, neediest, holder, outlook)
   Proposal {
     table: chosen.table,
     ticket: chosen.visit.party.ticket,
-    for_ticket: first_in_turn(day, chosen.table, neediest, outlook),
+    for_ticket: outlook[holder].party.ticket,
     reason: reason_for(day, chosen, all),
-    plea: chosen.plea,
-    neediest,
+    plea: Plea { ticket: pleader.party.ticket, hardship: try pleader.hardship },
+    neediest: outlook[neediest].party.ticket,
   }
 }
 
-// Finds the first party that can have the table in place of the neediest, and set nobody back.
-fn first_in_turn(day: Day, position: Size, neediest: Int, outlook: [Prospect]) -> Int {
-  ahead = wanting_before(neediest, day, day.tables[position], outlook)
-  if ahead.is_empty() { return neediest }
-  otherwise = look_ahead.prospects(day.supposing(position, neediest))
-  ahead.first_where(ticket => {
-    afterwards = look_ahead.prospects(day.supposing(position, ticket))
-    not afterwards.any(it => is_set_back(it, otherwise))
-  }) else neediest
+// Returns the turn of the first party that wants the table and can't wait.
+pub fn pleader_for(day: Day, table: Table, outlook: [Prospect]) -> Size? {
+  claim match result {
+    some(turn) => is_pleader(day, table, turn, outlook)
+    none => every it in outlook { not could_plead(day, it, table) }
+  }
+
+  outlook.find_where(it => it.hardship is not none and wants(day, it, table))
 }
 
-fn is_set_back(it: Prospect, otherwise: [Prospect]) -> Bool {
-  if it.hardship is none { return false }
-  start = look_ahead.start_for(it.party.ticket, otherwise) else return false
-  stay = it.stay else return true
-  stay.start > start
+// Returns the turn of the party that needs the table most. That's the pleader, unless its having
+// the table would leave one that's ahead of it unable to wait.
+fn neediest_for(day: Day, position: Size, pleader: Size, outlook: [Prospect]) -> Size {
+  proved require may_suppose(day, position) and pleader < outlook.size
+
+  claim is_neediest(day, position, pleader, result, outlook)
+
+  (table, ahead) = (day.tables[position], outlook[..pleader])
+  if not ahead.any(it => wants(day, it, table)) { return pleader }
+  afterwards = outlook_if(day, position, outlook[pleader].party.ticket)
+  ahead.find_where(
+    it => wants(day, it, table) and look_ahead.hardship_for(it.party.ticket, afterwards) is not none
+  ) else pleader
 }
 
-// Returns the ticket of the party that needs the table most. That's the one with the plea, unless
-// its having the table would leave one that's ahead of it unable to wait.
-fn neediest_for(day: Day, position: Size, pleader: Int, outlook: [Prospect]) -> Int {
-  passed_over = wanting_before(pleader, day, day.tables[position], outlook)
-  if passed_over.is_empty() { return pleader }
-  afterwards = look_ahead.prospects(day.supposing(position, pleader))
-  passed_over.first_where(ticket => look_ahead.hardship_for(ticket, afterwards) is not none)
-    else pleader
+// Says whether the pleader would sit down sooner. One that faces no visit needn't, since it can
+// take two cuts to seat it.
+fn helps(day: Day, position: Size, pleader: Size, outlook: [Prospect]) -> Bool {
+  proved require may_suppose(day, position) and pleader < outlook.size
+
+  claim result == helps_pleader(day, position, pleader, outlook)
+
+  stay = outlook[pleader].stay else return true
+  neediest = outlook[neediest_for(day, position, pleader, outlook)]
+  afterwards = outlook_if(day, position, neediest.party.ticket)
+  look_ahead.start_for(outlook[pleader].party.ticket, afterwards) is some(start)
+    and start < stay.start
 }
 
-// Says whether the party with the plea would sit down sooner. One that faces no visit needn't,
-// since it can take two cuts to seat it.
-fn helps(day: Day, cut: Candidate, outlook: [Prospect]) -> Bool {
-  start = look_ahead.start_for(cut.plea.ticket, outlook) else return true
-  neediest = neediest_for(day, cut.table, cut.plea.ticket, outlook)
-  afterwards = look_ahead.prospects(day.supposing(cut.table, neediest))
-  look_ahead.start_for(cut.plea.ticket, afterwards) is some(sooner) and sooner < start
+// Returns the turn of the first party that can have the table in place of the neediest, and set
+// nobody back, or else the neediest's own.
+fn first_harmless(day: Day, position: Size, neediest: Size, outlook: [Prospect]) -> Size {
+  proved require may_suppose(day, position) and neediest < outlook.size
+
+  spec instead_of = outlook[neediest].party.ticket
+  claim result <= neediest
+  claim result == neediest or is_harmless(day, position, outlook[result], instead_of)
+  claim every it in outlook[..result] { not is_harmless(day, position, it, instead_of) }
+
+  (table, ahead) = (day.tables[position], outlook[..neediest])
+  if not ahead.any(it => wants(day, it, table)) { return neediest }
+  otherwise = outlook_if(day, position, outlook[neediest].party.ticket)
+  for turn, it in ahead {
+    invariant every earlier in outlook[..turn] {
+      not is_harmless(day, position, earlier, instead_of)
+    }
+
+    if not wants(day, it, table) { continue }
+    afterwards = outlook_if(day, position, it.party.ticket)
+    if not sets_back(afterwards, otherwise) { return turn }
+  }
+
+  neediest
 }
 
-// Lists the tickets of those that want the table, and are ahead of the party with this one.
-fn wanting_before(ticket: Int, day: Day, table: Table, outlook: [Prospect]) -> List<Int> {
-  turn = outlook.find_where(it => it.party.ticket == ticket) else panic("the party is waiting")
-  wanting(day, table, outlook[..turn]).map(it => it.party.ticket)
+// Looks ahead as if the visit at this table were cut, and the table held for this ticket.
+fn outlook_if(day: Day, position: Size, for_ticket: Int) -> List<Prospect> {
+  proved require may_suppose(day, position)
+
+  look_ahead.prospects(day.supposing(position, for_ticket))
+}
+
+fn sets_back(afterwards: [Prospect], otherwise: [Prospect]) -> Bool {
+  proved require otherwise.all_distinct(it => it.party.ticket)
+
+  claim result == is_anyone_set_back(afterwards, otherwise)
+
+  afterwards.any(it => {
+    if it.hardship is none { return false }
+    start = look_ahead.start_for(it.party.ticket, otherwise) else return false
+    stay = it.stay else return true
+    stay.start > start
+  })
 }
 
 // Lists, in turn, the parties that have no table coming and could use this one after the goodbyes.
@@ -177,11 +231,11 @@ fn wants(day: Day, prospect: Prospect, table: Table) -> Bool {
 }
 
 // Lists the eligible visits whose tables can be used by a party that has none coming and can't
-// wait.
+// wait, and that it would help to cut.
 pub fn candidates(day: Day) -> List<Candidate> {
   claim every candidate in result { is_sound(day, candidate) }
-  claim every position, table in day.tables {
-    if would_help(day, table) {
+  claim every position in 0..day.tables.size {
+    if would_help(day, position) {
       any candidate in result { candidate.table == position }
     }
   }
@@ -193,7 +247,7 @@ pub fn candidates(day: Day) -> List<Candidate> {
   for position in 0..day.tables.size {
     invariant every candidate in found { is_sound(day, candidate) }
     invariant every earlier in 0..position {
-      if would_help(day, day.tables[earlier]) {
+      if would_help(day, earlier) {
         any candidate in found { candidate.table == earlier }
       }
     }
@@ -207,20 +261,15 @@ pub fn candidates(day: Day) -> List<Candidate> {
 fn candidate_at(day: Day, position: Size, outlook: [Prospect]) -> Candidate? {
   proved require position < day.tables.size and outlook == look_ahead.prospects(day)
 
-  claim (result is not none) == would_help(day, day.tables[position])
+  claim (result is not none) == would_help(day, position)
   claim if result is some(candidate) { candidate.table == position and is_sound(day, candidate) }
 
   table = day.tables[position]
   visit = try table.visit
   if not is_worth_asking(day, table) { return none }
-  cut = Candidate { table: position, visit, plea: try plea_for(day, table, outlook) }
-  if helps(day, cut, outlook) { cut } else { none }
-}
-
-// Finds the first party in turn that wants the table and can't wait.
-pub fn plea_for(day: Day, table: Table, outlook: [Prospect]) -> Plea? {
-  first = try outlook.first_where(it => it.hardship is not none and wants(day, it, table))
-  Plea { ticket: first.party.ticket, hardship: try first.hardship }
+  pleader = try pleader_for(day, table, outlook)
+  if not helps(day, position, pleader, outlook) { return none }
+  Candidate { table: position, visit, pleader }
 }
 
 pub fn is_worth_asking(day: Day, table: Table) -> Bool {
@@ -303,7 +352,7 @@ spec fn could_take(day: Day, party: Party, table: Table) -> Bool {
 
 // This is what the brief calls eligible. A visit that would be over before the goodbyes were can't
 // be shortened, and nor can one that has been already.
-pub spec fn could_be_asked(day: Day, table: Table) -> Bool {
+spec fn could_be_asked(day: Day, table: Table) -> Bool {
   table.visit is some(visit)
     and visit.notice is none
     and has_had_guarantee(day, visit)
@@ -311,20 +360,56 @@ pub spec fn could_be_asked(day: Day, table: Table) -> Bool {
     and any party in day.waiting { could_take(day, party, table) }
 }
 
-spec fn would_help(day: Day, table: Table) -> Bool {
-  could_be_asked(day, table) and not line_up.is_free_soon(day, table) and any party in day.waiting {
-    has_no_table_coming(day, party) and cannot_wait(day, party) and could_take(day, party, table)
+pub spec fn may_suppose(day: Day, position: Int) -> Bool {
+  0 <= position < day.tables.size and could_be_asked(day, day.tables[position])
+}
+
+spec fn could_want(day: Day, it: Prospect, table: Table) -> Bool {
+  not it.has_table_coming and could_take(day, it.party, table)
+}
+
+spec fn could_plead(day: Day, it: Prospect, table: Table) -> Bool {
+  could_want(day, it, table) and it.hardship is not none
+}
+
+spec fn is_pleader(day: Day, table: Table, turn: Int, outlook: [Prospect]) -> Bool {
+  0 <= turn < outlook.size
+    and could_plead(day, outlook[turn], table)
+    and every ahead in 0..turn { not could_plead(day, outlook[ahead], table) }
+}
+
+spec fn is_neediest(
+  day: Day,
+  position: Size,
+  pleader: Int,
+  turn: Int,
+  outlook: [Prospect],
+) -> Bool {
+  ticket = outlook[pleader].party.ticket
+  0 <= turn <= pleader
+    and (turn == pleader or is_left_unable(day, position, ticket, outlook[turn]))
+    and every ahead in 0..turn { not is_left_unable(day, position, ticket, outlook[ahead]) }
+}
+
+spec fn helps_pleader(day: Day, position: Size, pleader: Int, outlook: [Prospect]) -> Bool {
+  outlook[pleader].stay is none or any turn, it in outlook {
+    is_neediest(day, position, pleader, turn, outlook)
+      and is_worth_it(day, position, outlook[pleader], it.party.ticket)
   }
+}
+
+spec fn would_help(day: Day, position: Size) -> Bool {
+  may_suppose(day, position)
+    and not line_up.is_free_soon(day, day.tables[position])
+    and any turn in 0..look_ahead.prospects(day).size {
+      is_pleader(day, day.tables[position], turn, look_ahead.prospects(day))
+        and helps_pleader(day, position, turn, look_ahead.prospects(day))
+    }
 }
 
 // The claims on `line_up.places` say when that may be.
 spec fn has_no_table_coming(day: Day, party: Party) -> Bool {
   not line_up.is_placed(party, line_up.places(day))
-}
-
-// The claims on `look_ahead.prospects` say when that is.
-spec fn cannot_wait(day: Day, party: Party) -> Bool {
-  any it in look_ahead.prospects(day) { it.party == party and it.hardship is not none }
 }
 
 spec fn is_sound(day: Day, candidate: Candidate) -> Bool {
@@ -333,7 +418,8 @@ spec fn is_sound(day: Day, candidate: Candidate) -> Bool {
     and could_be_asked(day, table)
     and not line_up.is_free_soon(day, table)
     and line_up.places(day) returns _
-    and is_true_plea(day, candidate.plea, table)
+    and is_pleader(day, table, candidate.pleader, look_ahead.prospects(day))
+    and helps_pleader(day, candidate.table, candidate.pleader, look_ahead.prospects(day))
 }
 
 spec fn is_true_plea(day: Day, plea: Plea, table: Table) -> Bool {
@@ -345,37 +431,75 @@ spec fn is_true_plea(day: Day, plea: Plea, table: Table) -> Bool {
   }
 }
 
-spec fn is_worth_it(day: Day, plea: Plea, position: Size, for_ticket: Int) -> Bool {
-  plea.hardship == :no_visit or any before in look_ahead.prospects(day) {
-    before.party.ticket == plea.ticket
-      and any after in look_ahead.prospects(day.supposing(position, for_ticket)) {
-        after.party.ticket == plea.ticket and sits_later(before, after)
+// The party faces no visit, or would sit down sooner with the table held for this ticket.
+spec fn is_worth_it(day: Day, position: Size, it: Prospect, for_ticket: Int) -> Bool {
+  it.stay is none or any after in outlook_if(day, position, for_ticket) {
+    after.party.ticket == it.party.ticket and sits_later(it, after)
+  }
+}
+
+// The party wants the table, and couldn't wait if it were held for this ticket.
+spec fn is_left_unable(day: Day, position: Size, for_ticket: Int, it: Prospect) -> Bool {
+  could_want(day, it, day.tables[position]) and any after in outlook_if(day, position, for_ticket) {
+    after.party.ticket == it.party.ticket and after.hardship is not none
+  }
+}
+
+// The party wants the table, and sets nobody back by having it instead of this ticket.
+spec fn is_harmless(day: Day, position: Size, it: Prospect, instead_of: Int) -> Bool {
+  could_want(day, it, day.tables[position])
+    and outlook_if(day, position, it.party.ticket) returns _
+    and outlook_if(day, position, instead_of) returns _
+    and not is_anyone_set_back(
+      outlook_if(day, position, it.party.ticket),
+      outlook_if(day, position, instead_of),
+    )
+}
+
+spec fn names_the_right_parties(day: Day, proposal: Proposal) -> Bool {
+  outlook = look_ahead.prospects(day)
+  any pleader, it in outlook {
+    it.party.ticket == proposal.plea.ticket
+      and is_pleader(day, day.tables[proposal.table], pleader, outlook)
+      and any turn, neediest in outlook {
+        neediest.party.ticket == proposal.neediest
+          and is_neediest(day, proposal.table, pleader, turn, outlook)
       }
   }
 }
 
 spec fn keeps_to_the_queue(day: Day, proposal: Proposal) -> Bool {
-  (outlook, position) = (look_ahead.prospects(day), proposal.table)
-  not sets_someone_back(day, position, proposal.for_ticket, proposal.neediest)
-    and every turn, it in outlook {
-      if it.party.ticket == proposal.for_ticket {
-        every ahead in outlook[..turn] {
-          if not ahead.has_table_coming and could_take(day, ahead.party, day.tables[position]) {
-            sets_someone_back(day, position, ahead.party.ticket, proposal.neediest)
-          }
-        }
+  outlook = look_ahead.prospects(day)
+  any turn, it in outlook {
+    it.party.ticket == proposal.for_ticket
+      and (it.party.ticket == proposal.neediest
+        or is_harmless(day, proposal.table, it, proposal.neediest))
+      and every ahead in outlook[..turn] {
+        not is_harmless(day, proposal.table, ahead, proposal.neediest)
       }
-    }
+  }
 }
 
-// With the table held for this party instead of that one, somebody would sit down later, and would
-// be unable to wait.
-spec fn sets_someone_back(day: Day, position: Size, for_ticket: Int, instead_of: Int) -> Bool {
-  any it in look_ahead.prospects(day.supposing(position, for_ticket)) {
-    it.hardship is not none
-      and any other in look_ahead.prospects(day.supposing(position, instead_of)) {
-        other.party.ticket == it.party.ticket and sits_later(it, other)
-      }
+// The party that gets the table is ahead of the pleader. If it's the neediest, it couldn't wait
+// otherwise.
+spec fn has_true_grounds(day: Day, proposal: Proposal) -> Bool {
+  (outlook, pleader) = (look_ahead.prospects(day), proposal.plea.ticket)
+  proposal.for_ticket == pleader or any turn, it in outlook {
+    it.party.ticket == pleader and any ahead in outlook[..turn] {
+      ahead.party.ticket == proposal.for_ticket
+        and if proposal.for_ticket == proposal.neediest {
+          is_left_unable(day, proposal.table, pleader, ahead)
+        }
+    }
+  }
+}
+
+// Somebody would sit down later, and would also be unable to wait.
+spec fn is_anyone_set_back(afterwards: [Prospect], otherwise: [Prospect]) -> Bool {
+  any it in afterwards {
+    it.hardship is not none and any other in otherwise {
+      other.party.ticket == it.party.ticket and sits_later(it, other)
+    }
   }
 }
 
@@ -421,5 +545,54 @@ spec fn is_spared_before(day: Day, visit: Visit, other: Visit) -> Bool {
 proof fn ranks_by_priorities(day: Day, visit: Visit, other: Visit) {
   claim if rank(day, visit) returns ours and rank(day, other) returns theirs {
     if is_spared_before(day, visit, other) { theirs < ours }
+  }
+}
+
+// A cut that helps with the table held for the neediest party still does with it held for another
+// that sets nobody back. The pleader either sits down no later, or can now wait, which it couldn't
+// if it sat down as late as before.
+proof fn still_helps(
+  day: Day,
+  position: Size,
+  pleader: Size,
+  neediest: Size,
+  holder: Size,
+  outlook: [Prospect],
+) {
+  require may_suppose(day, position) and outlook == look_ahead.prospects(day)
+  require holder <= neediest <= pleader < outlook.size and outlook[pleader].hardship is not none
+  require is_worth_it(day, position, outlook[pleader], outlook[neediest].party.ticket)
+  require holder == neediest
+    or is_harmless(day, position, outlook[holder], outlook[neediest].party.ticket)
+
+  claim if day.has_no_future_arrivals() {
+    is_worth_it(day, position, outlook[pleader], outlook[holder].party.ticket)
+  }
+
+  before = outlook[pleader]
+  if holder != neediest
+      and before.stay is not none
+      and day.has_no_future_arrivals()
+      and outlook_if(day, position, outlook[holder].party.ticket) returns afterwards
+      and outlook_if(day, position, outlook[neediest].party.ticket) returns otherwise {
+    prove day.waiting.has(before.party) and before.party.is_checked
+    prove any other in otherwise {
+      other.party.ticket == before.party.ticket and sits_later(before, other)
+    }
+
+    prove every other in otherwise {
+      if other.stay is some(stay) { stay.start >= day.now }
+    }
+
+    prove before.stay is some(stay) and stay.start > before.party.arrived
+    prove any after in afterwards { after.party == before.party }
+    prove look_ahead.is_judged_rightly(day, before) and look_ahead.stays_its_time(day, before)
+    prove every after in afterwards {
+      if after.party == before.party and after.hardship is none { sits_later(before, after) }
+    }
+
+    prove every after in afterwards {
+      if after.party == before.party { sits_later(before, after) }
+    }
   }
 }

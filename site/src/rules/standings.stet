@@ -57,10 +57,10 @@ pub fn no_help(day: Day, outlook: [Prospect]) -> Text? {
   for position, table in day.tables {
     visit = table.visit else continue
     if helpful.has(position) or not shortening.is_worth_asking(day, table) { continue }
-    plea = shortening.plea_for(day, table, outlook) else continue
+    pleader = shortening.pleader_for(day, table, outlook) else continue
     if shortening.is_shielded(day, visit) { continue }
     spared.push(visit.party.details.name)
-    tickets.add(plea.ticket)
+    tickets.add(outlook[pleader].party.ticket)
   }
 
   if spared.is_empty() { return none }
