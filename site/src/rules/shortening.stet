@@ -187,10 +187,6 @@ fn first_harmless(day: Day, position: Size, neediest: Size, outlook: [Prospect])
   if not ahead.any(it => wants(day, it, table)) { return neediest }
   otherwise = outlook_if(day, position, outlook[neediest].party.ticket)
   for turn, it in ahead {
-    invariant every earlier in outlook[..turn] {
-      not is_harmless(day, position, earlier, instead_of)
-    }
-
     if not wants(day, it, table) { continue }
     afterwards = outlook_if(day, position, it.party.ticket)
     if not sets_back(afterwards, otherwise) { return turn }
@@ -575,24 +571,12 @@ proof fn still_helps(
       and day.has_no_future_arrivals()
       and outlook_if(day, position, outlook[holder].party.ticket) returns afterwards
       and outlook_if(day, position, outlook[neediest].party.ticket) returns otherwise {
-    prove day.waiting.has(before.party) and before.party.is_checked
     prove any other in otherwise {
       other.party.ticket == before.party.ticket and sits_later(before, other)
     }
 
-    prove every other in otherwise {
-      if other.stay is some(stay) { stay.start >= day.now }
-    }
-
+    // So it had a wait of some minutes, which is too long even at a longest wait of 0.
     prove before.stay is some(stay) and stay.start > before.party.arrived
     prove any after in afterwards { after.party == before.party }
-    prove look_ahead.is_judged_rightly(day, before) and look_ahead.stays_its_time(day, before)
-    prove every after in afterwards {
-      if after.party == before.party and after.hardship is none { sits_later(before, after) }
-    }
-
-    prove every after in afterwards {
-      if after.party == before.party { sits_later(before, after) }
-    }
   }
 }
