@@ -309,6 +309,10 @@ pub fn Day.shorten(edit self, proposal: Proposal) {
 pub fn Day.supposing(self, position: Size, for_ticket: Int) -> Day {
   proved require shortening.may_suppose(self, position)
 
+  // The table is free after the goodbyes, and held for that ticket. The rest is as it was.
+  claim result.free_at(result.tables[position]) == @now + @policy.goodbye
+  claim result.tables[position].held_for == for_ticket
+  claim only_changes_at(position, @tables, result.tables)
   claim (result.now, result.policy, result.waiting) == (@now, @policy, @waiting)
 
   var supposed = Day { ..self, outcomes: [] }

@@ -159,7 +159,7 @@ spec fn takes_its_table(day: Day, it: Prospect, earlier: [Prospect]) -> Bool {
     }
 }
 
-pub spec fn stays_its_time(day: Day, it: Prospect) -> Bool {
+spec fn stays_its_time(day: Day, it: Prospect) -> Bool {
   stay = it.stay else return true
   whole = day.policy.visit + min(it.party.history.owed, day.policy.make_up)
   stay.start >= day.now and stay.end == min(stay.start + whole, it.party.leave_by(day.policy))
@@ -172,7 +172,7 @@ spec fn merit(day: Day, position: Int, earlier: [Prospect]) -> (Int, Int, Int, I
   (free_after(day, position, earlier), table.features.size, table.seats, position)
 }
 
-pub spec fn is_judged_rightly(day: Day, it: Prospect) -> Bool {
+spec fn is_judged_rightly(day: Day, it: Prospect) -> Bool {
   stay = it.stay else return it.hardship == :no_visit
   (minutes, wait) = (stay.end - stay.start, stay.start - it.party.arrived)
   is_enough = minutes >= day.policy.guaranteed

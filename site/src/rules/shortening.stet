@@ -575,7 +575,7 @@ proof fn still_helps(
       other.party.ticket == before.party.ticket and sits_later(before, other)
     }
 
-    // So it had a wait of some minutes, which is too long even at a longest wait of 0.
+    // So the pleader faced a wait of some minutes, which matters at a longest wait of 0.
     prove before.stay is some(stay) and stay.start > before.party.arrived
     prove any after in afterwards { after.party == before.party }
   }
