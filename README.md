@@ -66,7 +66,9 @@ These hold for every input, in calls that return. The claims are in site/src/rul
 - All three hold for every proposal, and a family is only asked to finish when the current proposal is taken up. It's then given the whole of its goodbyes, and the table is held for the waiting party.
 - Rule 2 goes on holding afterwards. Whatever changes, and as time passes, a family is only saying goodbye while its table is held for a waiting party that can use it. Nobody else can be seated at a held table, and none is held for a party that's out of time.
 - No unprotected family is let off its goodbyes while a protected one is left saying goodbye for a party that could have had its table.
-- There's a proposal just when an eligible visit that isn't about to end could make room for a party that has no table coming and can't wait, and rule 3 allows it. It names such a party, with what the look ahead gives it, and the table goes to a party that has none coming. The proposal is among the steps for **Do now**. No other visit that could make room comes before the chosen one by the room's priorities.
+- There's a proposal just when it would help to cut an eligible visit that isn't about to end, and rule 3 allows it. The proposal is among the steps for **Do now**. No other visit that it would help to cut comes before the chosen one by the room's priorities.
+- It names the first party in the look ahead that has no table coming, can use this one and can't wait, with what it faces. With the table held as proposed, the look ahead seats that party sooner, unless it faces no visit.
+- The table goes to a party that has none coming. That party sets nobody back, compared with the neediest, and each one ahead of it in the look ahead that has none coming and can use the table would. If it isn't the named party, it's ahead of it, and if it's the neediest, it couldn't wait otherwise. Which sentence the page then shows is only tested.
 - A visit counts as shortened, once, just when the family was asked to finish or staff stopped it early. One that had all of its time never does.
 
 **The look ahead**
@@ -105,7 +107,7 @@ A saved board or a backup isn't read if it overfills a table or doesn't meet its
 ## What's only tested
 
 - Which of several suitable tables a party is called to.
-- That a proposal is for the first party in turn that can't wait, and when its table goes to an earlier one. Generated days compare that, and the look ahead, with a slow model at every minute.
+- That the look ahead, and so a proposal, takes the parties in the queue's order. Generated days compare the look ahead, the visits that could make room and the proposal with a slow model at every minute.
 - Who had no visit last time, which is looked up again for those waiting whenever a board or a backup is read.
 - That a second entry replaces the giving up in the recent visits, and in the day's list and figures.
 - Boards that an older build saved. If a family had already been entered twice, it's owed what it was, and the day is counted once when its latest entry ends.
