@@ -11,14 +11,14 @@ A board for a crowded prison visiting room. It seats waiting families, tells eac
 
 The page opens on a practice day with made-up families. Move its clock yourself, or press **Watch it run**. **Use my own room** switches to a separate board that follows the device's clock.
 
-- **Today** is the coordinator's screen. Add each arrival, check it, and take the steps under **Do now**. Choose a family to read or print its slip, correct its details, seat it by hand or record that it left. Close the day at the end. Its figures count a visit that the bus, closing or the family's own choice ended as **Ended otherwise**.
+- **Today** is the coordinator's screen. Add each arrival, check it, and take the steps under **Do now**. Choose a family to read or print its slip, correct its details, seat it by hand, move it to another table or record that it left. Close the day at the end. Its figures count a visit that the bus, closing or the family's own choice ended as **Ended otherwise**.
 - **Wall screen** is for the waiting area. Open it in a second window of the same browser, and press **Lock this window**. That window then shows only the tickets, the clock and any practice notice, with no names or controls. It keeps to the board that it was locked on, after a reload too, until it's closed.
 - **Families** lists what each family is owed. **Record** has each decision with its reason. Any name in either can be erased, unless its family is on the day's board. Correcting a name moves that party's lines for the day to the new name. Lines that an older build left under a corrected spelling are erased by that spelling.
 - **Rules** sets the times, the order of priorities and the tables, and backs up your own room.
 
 Everything stays in the browser, unencrypted, and anyone who can use that browser can read it. Undo takes a step's lines out of the record too, so the record isn't proof against tampering.
 
-Undo doesn't expire, but it's refused if it would leave a seated family at its table with fewer minutes counted as had. On the practice day Undo can also put the clock back, and those minutes then never passed.
+Undo doesn't expire, but it's refused if it would leave a family seated, at any table, with fewer minutes counted as had. On the practice day Undo can also put the clock back, and those minutes then never passed.
 
 ## The rules it keeps
 
@@ -36,14 +36,22 @@ A visit is also never proposed for shortening unless a party that can't wait, an
 - **The neediest party** for that table is the one that's named, with one exception. If its having the table would leave a party ahead of it unable to wait, which has none coming and can use this one, the first of those is the neediest instead.
 - **A cut has to help.** Looking ahead as if the neediest party had the table, the named party has to sit down sooner. If it faces no visit, the visit may be proposed anyway, since it can take two cuts to seat it. The room's priorities choose among the visits that are left, and **Who could make room** lists only those.
 - **The table keeps to the queue where that sets nobody back.** Each party ahead of the neediest that has no table coming and can use this one is tried in turn, by looking ahead as if the table were held for it. It's held for the first that sets nobody back, or else for the neediest. A party is **set back** if it would sit down later than if the neediest had the table, and would also be unable to wait. No visit counts as later than any time, but not as later than no visit.
-- Once a family has been asked, the look ahead doesn't let it off.
+- Once a family has been asked, the look ahead doesn't let it off. The notice also stands if the party that can't wait leaves, while the party that the table is held for still needs it.
 - **No visit last time goes first.** The queue has the parties that a table is held for, then those whose last bus is close, then the families whose latest earlier day ended with "No visit", and then the rest. The last two are each in order of arrival. Giving up today neither earns that place for today nor loses it, and nor does being taken off the board. A corrected name brings its own family's standing.
 
-The brief leaves the rest open, and these are the choices made here.
+A seated family can be **moved** to an empty table, any number of times, until its time is up. However often it moves, it has one visit, and moving never costs it a minute that it has coming or is owed. Every other seated family stays at its own table.
+
+- The visit keeps its ticket, start, end, guarantee and made-up minutes, and the old table is free at once.
+- The new table may be one that a waiting party was expected at, or was being called to. The board never suggests a move, and neither the look ahead nor the expected times suppose one.
+- The record has a line for each move, and **Through the day** shows each part of the visit on its own table's row.
+
+The brief and the tickets leave the rest open, and these are the choices made here.
 
 - **Can use** means that the party has been checked, fits the table, has its access needs met there, and would get at least 10 minutes before closing time or its walk to the last bus.
 - **Eligible** means that rules 1 and 2 allow it, that the family hasn't been asked already, and that its visit would outlast the goodbyes. Rule 3 is kept strictly: while any unprotected visit is eligible, a protected family isn't asked, even if only its table would help, and the other is only of use to parties that can wait, or cutting it wouldn't help. The waiting party then waits longer.
 - A party has a **table coming** if one that's free or due free soon is going to it. If the party that a table is held for stops needing it during the goodbyes, the family may stay, unless its going would spare a protected family that's saying goodbye too. The protected one then stays. Rule 3 and the room's priorities aren't otherwise weighed again during the goodbyes.
+- **Nobody can move to a table that's held** for a waiting party, even while that party is being called to it, since a visit was shortened to free it. A move is also refused if the table has too few seats or doesn't meet the family's needs. Every empty table is offered, and the page says why if it won't do.
+- **A family that moves during its goodbyes may stay,** by rule 2, so its end goes back to what it was before it was asked. The old table stays held for the waiting party. The exception is as above: if its going from the new table would spare a protected family that's saying goodbye, its notice stands. At its new table a family can be asked to finish like any other.
 - The room's priorities are compared in order. A full tie goes against the later arrival.
 - An earlier party may wait for a table that's due free soon, if that gets a later one a table too.
 - The queue marks every checked party that can't wait, even one that has a table coming or that no table suits. A party that faces both too few minutes and too long a wait is said to face the first. If the table goes to an earlier party that's the neediest, the proposal says that it couldn't wait otherwise, but not what it would face. Of any other, it says that it's ahead in the queue.
