@@ -47,6 +47,7 @@ pub type Change =
   | check(ticket: Int)
   | amend(ticket: Int, details: Details)
   | seat(Place)
+  | move(Place)
   | shorten(Proposal)
   | finish(ticket: Int, if_early: EarlyEnding)
   | send_home(ticket: Int)
@@ -162,6 +163,7 @@ pub fn Board.apply(edit self, change: Change) {
   claim match change {
     :arrive(details) => succeeds == may_arrive(old self, details)
     :seat(place) => succeeds == day.may_sit(old @day, place.ticket, place.table)
+    :move(place) => succeeds == day.may_move(old @day, place.ticket, place.table)
     :shorten(proposal) => succeeds == (shortening.propose(old @day) == proposal)
     :finish(ticket, _) => succeeds == is_seated(old @day, ticket)
     :send_home(ticket) | :remove(ticket) => succeeds == is_waiting(old @day, ticket)
@@ -208,6 +210,7 @@ pub fn Board.apply(edit self, change: Change) {
     :check(ticket) => @check(ticket)
     :amend(ticket, details) => @amend(ticket, details)
     :seat(place) => @seat(place)
+    :move(place) => @move(place)
     :shorten(proposal) => @shorten(proposal)
     :finish(ticket, if_early) => @finish(ticket, if_early)
     :send_home(ticket) => @send_home(ticket)
@@ -377,6 +380,13 @@ fn Board.seat(edit self, place: Place) {
   guarantee = "guaranteed until {clock.time(min(seated.guarantee_ends(), seated.due(@day.policy)))}"
   extra = if seated.made_up == 0 { "" } else { ", with {span(seated.made_up)} made up" }
   @note(:seating, seated.party, "Seated at {table.name(place.table)}{by_whom}, {guarantee}{extra}.")
+}
+
+fn Board.move(edit self, place: Place) {
+  from = @day.table_of(place.ticket) else fail Refusal.out_of_date
+  @day.move(place.ticket, place.table)
+  text = "Moved from {table.name(from)} to {table.name(place.table)}."
+  @note(:seating, @party(place.ticket), text)
 }
 
 fn Board.shorten(edit self, proposal: Proposal) {

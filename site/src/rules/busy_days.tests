@@ -24,6 +24,8 @@ type Event =
   | pass_time(Few)
   | follow_advice
   | seat_by_hand(who: Few, table: Few)
+  | move(who: Few, table: Few)
+  | add_table
   | amend(who: Few, Arrival)
   | leave(who: Few)
   | stop(who: Few)
@@ -55,6 +57,12 @@ fn changes_for(event: Event, day: Day) -> List<Change> {
   match event {
     :arrive(arrival, _) => [:arrive(arrival.details(day.now))]
     :seat_by_hand(who, table) => [:seat(Place { ticket: ticket_of(day, who), table })]
+    :move(who, table) => {
+      seated = day.visits()
+      ticket = if seated.is_empty() { 0 } else { seated[who % seated.size].party.ticket }
+      [:move(Place { ticket, table: table % day.tables.size })]
+    }
+    :add_table => [:add_table]
     :amend(who, arrival) => [:amend(ticket_of(day, who), arrival.details(day.now))]
     :leave(who) => [:finish(ticket_of(day, who), :own_choice)]
     :stop(who) => [:finish(ticket_of(day, who), :stopped)]

@@ -281,6 +281,39 @@ pub fn Day.seat(edit self, ticket: Int, position: Size) {
   @tables[position].held_for = none
 }
 
+// Moves a seated party to an empty table. Any notice goes with it, and any hold stays behind, so
+// `release_tables` may then let it stay.
+pub fn Day.move(edit self, ticket: Int, position: Size) {
+  claim if fails { identical(self, old self) }
+  claim succeeds == may_move(old self, ticket, position)
+
+  // The visit goes on at the new table, and the old one is empty. Nothing else changes.
+  claim identical(self, Day { ..old self, tables: @tables }) and @tables.size == old @tables.size
+  claim if succeeds {
+    old @table_of(ticket) is some(from) and every at, table in old @tables {
+      later = @tables[at]
+      (later.seats, later.features, later.held_for) == (table.seats, table.features, table.held_for)
+        and if at == position {
+          later.visit == (old @tables[from]).visit
+        } else if at == from {
+          later.visit is none
+        } else {
+          later.visit == table.visit
+        }
+    }
+  }
+
+  from = @table_of(ticket) else fail Refusal.out_of_date
+  moving = @tables[from].visit else fail Refusal.out_of_date
+  table = @tables.get(position) else fail Refusal.out_of_date
+  if @now >= moving.due(@policy) { fail Refusal.time_up }
+  if table.visit is not none { fail Refusal.table_taken }
+  if table.held_for is not none { fail Refusal.table_held }
+  if not table.suits(moving.party.details) { fail Refusal.table_unsuitable }
+  @tables[position].set_visit(moving)
+  @tables[from].set_visit(none)
+}
+
 // Asks a family to finish early. This is the only way to, and it takes only the current proposal.
 pub fn Day.shorten(edit self, proposal: Proposal) {
   claim succeeds == (shortening.propose(old self) == proposal)
@@ -576,6 +609,19 @@ pub spec fn may_sit(day: Day, ticket: Int, position: Size) -> Bool {
     and (table.held_for is none or table.held_for == ticket)
     and any party in day.waiting {
       party.ticket == ticket and day.can_use(party, table, day.now)
+    }
+}
+
+// The party is seated and has time left. The table is empty, isn't held, and suits it.
+pub spec fn may_move(day: Day, ticket: Int, position: Size) -> Bool {
+  day.tables.get(position) is some(table)
+    and table.visit is none
+    and table.held_for is none
+    and any own in day.tables {
+      own.visit is some(seated)
+        and seated.party.ticket == ticket
+        and day.now < seated.due(day.policy)
+        and table.suits(seated.party.details)
     }
 }
 

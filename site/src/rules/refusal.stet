@@ -10,6 +10,7 @@ pub table Refusal  | message: Str {
   table_held       | "That table is held for another party."
   table_unsuitable | "The table must have enough seats and meet the party's needs."
   out_of_time      | "The party has too little time left for a visit."
+  time_up          | "A family can't be moved once its time is up."
   last_table       | "The room needs at least one table."
   not_open         | "Open the day first."
   on_board         | "That family is on the day's board. It can be erased once the next day is open."
