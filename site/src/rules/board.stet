@@ -130,26 +130,28 @@ pub fn Board.catch_up(edit self, date: Date, now: Minute) {
   @advance(if date == @date { now } else { clock.last_minute })
 }
 
-// Says whether going back to an earlier board would leave a family at its table, with fewer of its
-// minutes counted as had. The practice clock goes back too, so only the time up to then matters.
+// Says whether going back to an earlier board would leave a family seated, at any table, with fewer
+// of its minutes counted as had. The practice clock goes back too, so only the time up to then
+// matters.
 pub fn Board.loses_time_in(self, earlier: Board) -> Bool {
   claim result
-    == (@date == earlier.date and any position, table in @day.tables {
-      table.visit is some(seated)
-        and earlier.day.tables.get(position)?.visit is some(restored)
-        and (restored.party.ticket, restored.started) == (seated.party.ticket, seated.started)
-        and promises.minutes_had(restored, earlier.day, @day.now)
-          < promises.minutes_had(seated, @day, earlier.day.now)
+    == (@date == earlier.date and any table in @day.tables {
+      table.visit is some(seated) and any other in earlier.day.tables {
+        other.visit is some(restored)
+          and (restored.party.ticket, restored.started) == (seated.party.ticket, seated.started)
+          and promises.minutes_had(restored, earlier.day, @day.now)
+            < promises.minutes_had(seated, @day, earlier.day.now)
+      }
     })
 
   if @date != earlier.date { return false }
   now = min(@day.now, earlier.day.now)
-  for position, table in @day.tables {
+  for table in @day.tables {
     seated = table.visit else continue
-    restored = earlier.day.tables.get(position)?.visit else continue
+    restored = earlier.day.visit_of(seated.party.ticket) else continue
 
-    // A backup may have put a different visit at this table.
-    is_same = restored.party.ticket == seated.party.ticket and restored.started == seated.started
+    // A backup may have given this ticket to a different visit.
+    is_same = restored.started == seated.started
     if is_same and restored.due(earlier.day.policy) < min(now, seated.due(@day.policy)) {
       return true
     }

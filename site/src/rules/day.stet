@@ -92,6 +92,8 @@ pub fn Day.table_of(self, ticket: Int) -> Size? {
   @tables.find_where(table => table.visit?.party.ticket == ticket)
 }
 
+pub fn Day.visit_of(self, ticket: Int) -> Visit? { @tables[try @table_of(ticket)].visit }
+
 pub fn Day.first_outcome(self, family: Str) -> Outcome? {
   @outcomes.first_where(outcome => outcome.party.family() == family)
 }

@@ -6,6 +6,7 @@ import ../rules/board { Change }
 import ../rules/clock
 import ../rules/line_up { Place }
 import ../rules/party { Party }
+import ../rules/refusal { Refusal }
 import ../rules/slip
 import ../rules/table
 import ../rules/visit { Outcome }
@@ -71,6 +72,7 @@ view Contents(outcome: Outcome, on.close) {
       if desk.day.waiting_party(outcome.party.ticket) is some(waiting) {
         <WaitingActions party={waiting} on.choose={change_and_close(value)}/>
       } else if @party is some(seated) {
+        <Moves ticket={seated.ticket} on.move={on.close()}/>
         <SeatedActions ticket={seated.ticket} on.choose={change_and_close(value)}/>
       }
     </div>
@@ -107,8 +109,37 @@ view WaitingActions(party: Party, on.choose: Change) {
   </Choice>
 }
 
+// A refusal is shown here, and the dialog stays open, so that another table can be chosen.
+view Moves(ticket: Int, on.move) {
+  var problem: Text? = none
+
+  fn move_to(position: Size) {
+    desk.apply(:move(Place { ticket, table: position })) catch refusal {
+      @problem = "Not moved to {table.name(position)}. {refusal.message}"
+      return
+    }
+
+    on.move()
+  }
+
+  seated = desk.day.visit_of(ticket) else return
+
+  if desk.day.now >= seated.due(desk.day.policy) {
+    <p class="muted">{Refusal.time_up.message}</p>
+    return
+  }
+
+  <div class="row moves">
+    for position, it in desk.day.tables key position {
+      if it.visit is not none { continue }
+      <button on.click={move_to(position)}>"Move to {table.name(position)}"</button>
+    }
+  </div>
+  if @problem is some(message) { <p class="alert danger" role="alert">{message}</p> }
+}
+
 view SeatedActions(ticket: Int, on.choose: Change) {
-  seated = desk.day.visits().first_where(it => it.party.ticket == ticket) else return
+  seated = desk.day.visit_of(ticket) else return
 
   if seated.notice is not none or desk.day.now >= seated.due(desk.day.policy) {
     <Choice label="Finish the visit" on.click={on.choose(:finish(ticket, :own_choice))}>

@@ -1,0 +1,189 @@
+// Moves a family from its dialog, and reads back each screen that has to follow.
+import json
+import test_tabs { BrowserTab, css, open_tab, wait }
+import time
+import ../rules/board { Board }
+import ../rules/policy { Policy }
+import ../rules/table { Table }
+import ./driver { choose_for, queue_party }
+
+with test_tabs
+
+// Opens a real day at 09:00, with a quiet table and a plain one.
+fn open_two_tables(policy: Policy = Policy {}) -> BrowserTab {
+  tab = open_tab("/")
+  tab.click("Use my own room")
+  tables = [Table(4, features: [:quiet]), Table(4)]
+  tab.store(:unsent, "room", json.encode(Board(time.date(Clock.now()), policy, tables)))
+  tab.click("Open the day")
+  tab
+}
+
+fn seat_ames(tab: BrowserTab, last_bus: Str = "") {
+  queue_party(tab, "Ames", last_bus: last_bus)
+  choose_for(tab, "Ames", "Seat at table 1")
+}
+
+fn room_with_ames(policy: Policy = Policy {}, last_bus: Str = "") -> BrowserTab {
+  tab = open_two_tables(policy: policy)
+  seat_ames(tab, last_bus: last_bus)
+  tab
+}
+
+fn queue_quiet_bell(tab: BrowserTab, last_bus: Str = "") {
+  queue_party(tab, "Bell", last_bus: last_bus)
+  choose_for(tab, "Bell", "Change details")
+  for label in ["Quiet corner", "Save", "Close"] { tab.click(label) }
+}
+
+fn move(tab: BrowserTab, name: Str, number: Int) {
+  tab.click(name)
+  tab.click("Move to table {number}")
+}
+
+// Returns the texts that match in a party's dialog.
+fn in_dialog(tab: BrowserTab, name: Str, selector: Str) -> List<Text> {
+  tab.click(name)
+  found = tab.texts(css("dialog {selector}"))
+  tab.click("Close")
+  found
+}
+
+fn on_screen(tab: BrowserTab, screen: Str, selector: Str) -> List<Text> {
+  tab.click(screen)
+  found = tab.texts(css(selector))
+  tab.click("Today")
+  found
+}
+
+// Ames has been at table 1 since 09:00, which is the time now.
+fn expect_one_visit_at_two_tables(tab: BrowserTab) {
+  wait(20m + 1s)
+  expect in_dialog(tab, "Ames", ".moves button") == ["Move to table 2"]
+  move(tab, "Ames", 2)
+  expect tab.texts(css(".tile .who")) == ["Free", "Ames"]
+  expect tab.texts(css(".tile .state")) == ["4 seats", "Guaranteed to 09:30"]
+  expect in_dialog(tab, "Ames", "h3") == ["Your visit is due to end at 10:00."]
+  expect on_screen(tab, "Record", ".when")[0] == "2027-03-01 09:20"
+  expect on_screen(tab, "Record", "td strong")[0] == "Ames"
+  expect on_screen(tab, "Record", ".what")[0].ends_with(". Moved from table 1 to table 2.")
+  wait(40m)
+  tab.click("Finish Ames")
+  expect tab.texts(css(".finished small"))[0] == "Full visit"
+  row = "tbody tr:has([aria-label='Erase Ames'])"
+  expect on_screen(tab, "Families", "{row} .owed, {row} .past-visit") == ["–", "60"]
+}
+
+test "a family that moves has one visit, on the same terms" {
+  expect_one_visit_at_two_tables(room_with_ames())
+}
+
+test "a move frees the only quiet table, though the board doesn't suggest it" {
+  tab = room_with_ames()
+  wait(10m + 1s)
+  queue_quiet_bell(tab)
+  expect tab.texts(css(".expected")) == ["Table 1, about 10:00"] and tab.count(css(".step")) == 0
+  expect not tab.screen().lower_ascii().contains("move")
+  move(tab, "Ames", 2)
+  expect on_screen(tab, "Wall screen", ".call") == ["2 Ready now Table 1"]
+  tab.click("Seat Bell at table 1")
+  expect in_dialog(tab, "Bell", "h3") == ["Your visit is due to end at 10:10."]
+  for name in ["Ames", "Bell"] { expect in_dialog(tab, name, ".moves button") == [] }
+}
+
+test "a proposal goes when its family is moved instead" {
+  tab = room_with_ames()
+  wait(30m + 1s)
+  queue_quiet_bell(tab, last_bus: "10:30")
+  expect tab.texts(css(".step button")) == ["Ask Ames to finish at 09:35"]
+  move(tab, "Ames", 2)
+  expect tab.texts(css(".step button")) == ["Seat Bell at table 1"]
+}
+
+test "a party that was being called to the new table is called to the old one" {
+  tab = room_with_ames()
+  wait(20m + 1s)
+  queue_party(tab, "Cole")
+  expect tab.texts(css(".step button")) == ["Seat Cole at table 2"]
+  move(tab, "Ames", 2)
+  expect tab.texts(css(".step button")) == ["Seat Cole at table 1"]
+  expect on_screen(tab, "Wall screen", ".call") == ["2 Ready now Table 1"]
+  expect in_dialog(tab, "Cole", "h3") == ["Table 1 is ready for you."]
+}
+
+test "the offer goes when the family's time is up, and the dialog says why" {
+  tab = room_with_ames(last_bus: "10:00")
+  wait(44m + 1s)
+  tab.click("Ames")
+  expect tab.is_visible("Move to table 2")
+  wait(1m)
+  expect not tab.is_visible("Move to table 2")
+  expect tab.is_visible("A family can't be moved once its time is up.")
+}
+
+test "a table that won't do is refused with the reason, and nothing changes" {
+  tab = room_with_ames()
+  for label in ["Ames", "Change details", "Quiet corner", "Save", "Close"] { tab.click(label) }
+  saved = tab.stored(:unsent, "room")
+  move(tab, "Ames", 2)
+  expect tab.texts(css("dialog .alert"))
+    == ["Not moved to table 2. The table must have enough seats and meet the party's needs."]
+  expect tab.stored(:unsent, "room") == saved
+}
+
+// Ames was asked to finish at 09:35 for Bell. It's 09:32, and Ames has moved to table 2.
+fn room_after_a_move_in_goodbyes() -> BrowserTab {
+  tab = room_with_ames(policy: Policy { longest_wait: 0 })
+  wait(30m + 1s)
+  queue_quiet_bell(tab)
+  tab.click("Ask Ames to finish at 09:35")
+  wait(2m)
+  move(tab, "Ames", 2)
+  tab
+}
+
+test "a family that moves in its goodbyes is told that it may stay, and can't take the held table" {
+  tab = room_after_a_move_in_goodbyes()
+  expect tab.has_text(css(".toast"), "Tell Ames that they may stay.")
+  expect tab.texts(css(".tile .state")) == ["4 seats", "Until 10:00"]
+  move(tab, "Ames", 1)
+  expect tab.texts(css("dialog .alert"))
+    == ["Not moved to table 1. That table is held for another party."]
+}
+
+test "two desks that are about to move two families to one table can't both do it" {
+  first = open_two_tables()
+  for label in ["Rules", "Add a table", "Today"] { first.click(label) }
+  seat_ames(first)
+  queue_party(first, "Bell")
+  choose_for(first, "Bell", "Seat at table 2")
+  second = open_tab("/")
+  second.click("Bell")
+  expect second.texts(css(".moves button")) == ["Move to table 3"]
+  move(first, "Ames", 3)
+  expect second.texts(css(".moves button")) == ["Move to table 1"]
+  second.click("Move to table 1")
+  expect first.texts(css(".tile .who")) == ["Bell", "Free", "Ames"]
+}
+
+test "Undo takes a move back, and the minutes since then still count" {
+  tab = room_with_ames()
+  wait(20m + 1s)
+  move(tab, "Ames", 2)
+  wait(5m)
+  tab.click("Undo")
+  expect tab.texts(css(".tile .who")) == ["Ames", "Free"]
+    and tab.texts(css(".tile .left")) == ["35"]
+  expect in_dialog(tab, "Ames", "h3") == ["Your visit is due to end at 10:00."]
+  expect not on_screen(tab, "Record", ".what").any(line => line.contains("Moved"))
+}
+
+test "a move that let a family stay can be undone just until the extra time begins" {
+  minutes = each(3, 4)
+  tab = room_after_a_move_in_goodbyes()
+  wait(1m * minutes)
+  tab.click("Undo")
+  expect tab.texts(css(".tile .who")).join(", ")
+    == if minutes == 3 { "Ames, Free" } else { "Free, Ames" }
+  expect tab.screen().contains("That can't be undone now") == (minutes == 4)
+}
