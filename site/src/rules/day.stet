@@ -7,7 +7,7 @@ import ./policy { Policy }
 import ./refusal { Refusal }
 import ./shortening { Proposal }
 import ./table { Table }
-import ./visit { EarlyEnding, Notice, Outcome, Reason, Visit }
+import ./visit { EarlyEnding, Move, Notice, Outcome, Reason, Visit }
 
 pub type Day {
   pub readonly now: Minute,
@@ -296,7 +296,7 @@ pub fn Day.move(edit self, ticket: Int, position: Size) {
       later = @tables[at]
       (later.seats, later.features, later.held_for) == (table.seats, table.features, table.held_for)
         and if at == position {
-          later.visit == (old @tables[from]).visit
+          later.visit == (old @tables[from]).visit?.with_move(Move { from, at: @now })
         } else if at == from {
           later.visit is none
         } else {
@@ -312,7 +312,7 @@ pub fn Day.move(edit self, ticket: Int, position: Size) {
   if table.visit is not none { fail Refusal.table_taken }
   if table.held_for is not none { fail Refusal.table_held }
   if not table.suits(moving.party.details) { fail Refusal.table_unsuitable }
-  @tables[position].set_visit(moving)
+  @tables[position].set_visit(moving.with_move(Move { from, at: @now }))
   @tables[from].set_visit(none)
 }
 

@@ -1,7 +1,7 @@
 // Moves seated families between tables, in small rooms.
 import time { Date }
 import ./advice
-import ./board { Board, change_for }
+import ./board { Board, Change, change_for }
 import ./clock { Minute }
 import ./fixtures { history_of, no_waiting }
 import ./history { History }
@@ -207,4 +207,38 @@ test "of two families in their goodbyes, the one shortened last time stays, whic
   )
   move(edit room, mover, 3)
   expect floor(room).join("; ") == expected
+}
+
+type Few = Int where 0 <= it <= 3
+
+// One family is moved at random, or its room's closing time is changed. Another room has the same
+// changes but no moves, and a list keeps the table that the family had at each minute.
+test "moves change nothing but where each minute of a visit was spent" (
+  turns: List<(Few, Few, Few?)>,
+  is_stopped: Bool,
+) {
+  var room = room_with_protected_ames(), tables = List<Int>()
+  room.apply(:add_table)
+  var unmoved = copy room
+  for (pause, target, closes_in) in turns {
+    position = room.day.table_of(1) else panic("Ames has gone")
+    tables.grow_by(4 * pause, position)
+    now = min(room.day.now + 4 * pause, clock.last_minute)
+    room.advance(now)
+    unmoved.advance(now)
+    _ = move(edit room, "Ames", target + 1) catch _ {}
+    if closes_in is some(length) {
+      change = Change.set_policy(Policy { closes: nine + 45 * length })
+      room.apply(change)
+      unmoved.apply(change)
+    }
+  }
+
+  ending = Change.finish(1, if is_stopped { :stopped } else { :own_choice })
+  room.apply(ending)
+  unmoved.apply(ending)
+  expect endings(room) == endings(unmoved) and room.register == unmoved.register
+  outcome = room.day.outcomes[0]
+  expect outcome.parts().flat_map(it => List.filled(it.ended - it.started, Int(it.table)))
+    == tables[..outcome.minutes()]
 }

@@ -11,6 +11,9 @@ pub type Reason = only_one | others_protected | last_resort | priority(Priority)
 // A request to finish early, which was made at `given`.
 pub data Notice { given: Minute, goodbye: Allowance, reason: Reason }
 
+// The party left the table at position `from` for another.
+pub data Move { from: Size, at: Minute }
+
 // The lengths are fixed as the party sits down, so that a later change of policy can't take back
 // what the family was told.
 pub type Visit {
@@ -22,6 +25,7 @@ pub type Visit {
   pub readonly notice: Notice? = none,
   // The visit had lasted until then when its details or the room's rules were last changed.
   pub readonly had_until: Minute = 0,
+  pub readonly moves: List<Move> = [],
 }
   claim @made_up <= @party.history.owed
   // Nobody is ever asked to finish before their guaranteed minutes are up.
@@ -31,7 +35,8 @@ pub type Visit {
 
 pub Visit is Json
 
-// How a party's day ended. `history` is what the family takes home.
+// How a party's day ended. `table` is the last that it had, and `history` is what the family takes
+// home.
 pub data Outcome {
   party: Party,
   table: Size?,
@@ -39,14 +44,18 @@ pub data Outcome {
   ended: Int,
   ending: Ending,
   history: History,
+  moves: List<Move> = [],
 }
+
+// The time that a visit spent at one table.
+pub data Part { table: Size, started: Int, ended: Int }
 
 // The ways that a visit can end before it's due to, other than by a notice.
 pub type EarlyEnding = Ending where it is :own_choice | :stopped | :closing
 
 pub fn begin(party: Party, now: Minute, policy: Policy) -> Visit {
   claim result.party == party and result.started == now and result.notice is none
-  claim result.had_until == 0
+  claim result.had_until == 0 and result.moves.is_empty()
   claim result.usual == policy.visit
   claim result.full_end() == now + policy.visit + min(party.history.owed, policy.make_up)
   claim result.guarantee_ends() == now + policy.guaranteed + min(party.history.owed, policy.make_up)
@@ -72,7 +81,7 @@ pub fn Visit.with_notice(self, notice: Notice?) -> Visit {
 
   claim result.notice == notice and result.party == @party and result.started == @started
   claim (result.usual, result.guaranteed, result.made_up) == (@usual, @guaranteed, @made_up)
-  claim result.had_until == @had_until
+  claim result.had_until == @had_until and result.moves == @moves
 
   Visit { ..self, notice }
 }
@@ -80,6 +89,8 @@ pub fn Visit.with_notice(self, notice: Notice?) -> Visit {
 pub fn Visit.with_details(self, details: Details) -> Visit {
   Visit { ..self, party: Party { ..@party, details } }
 }
+
+pub fn Visit.with_move(self, move: Move) -> Visit { Visit { ..self, moves: @moves + [move] } }
 
 // Counts the time so far as had, so that an earlier bus or closing time can't take it back.
 pub fn Visit.as_of(self, now: Minute, policy: Policy) -> Visit {
@@ -119,7 +130,7 @@ pub fn Visit.end(self, now: Minute, policy: Policy, if_early: EarlyEnding) -> Ou
   spec is_early = now < @due(policy) and @notice is none
   spec was_told_to_go = @notice is not none or (is_early and if_early == :stopped)
   spec before = @party.history
-  claim result.party == @party and result.started == @started
+  claim result.party == @party and result.started == @started and result.moves == @moves
   claim result.ended == now.clamp(@started, @due(policy))
 
   // A family that sat down has had its visit, however short, so it can't come back today.
@@ -176,7 +187,7 @@ pub fn Visit.end(self, now: Minute, policy: Policy, if_early: EarlyEnding) -> Ou
   given_up = if ending == :own_choice { max(min(due - @started, @usual) - had, 0) } else { 0 }
   is_cut_off = (ending is :closing | :bus) and ended < @guarantee_ends()
   history = @party.history.after(ending, @usual, had, given_up: given_up, is_cut_off: is_cut_off)
-  Outcome { party: @party, table: none, started: @started, ended, ending, history }
+  Outcome { party: @party, table: none, started: @started, ended, ending, history, moves: @moves }
 }
 
 // Returns the outcome for a party that goes home without having had a table.
@@ -193,6 +204,19 @@ pub fn missed(party: Party, now: Minute, policy: Policy) -> Outcome {
 }
 
 pub fn Outcome.minutes(self) -> Int { @ended - @started }
+
+// Cuts the visit at each move. A party that had no table has no parts.
+pub fn Outcome.parts(self) -> List<Part> {
+  last_table = @table else return []
+  var parts = List<Part>(), started = @started
+  for move in @moves {
+    parts.push(Part { table: move.from, started, ended: move.at })
+    started = move.at
+  }
+
+  parts.push(Part { table: last_table, started, ended: @ended })
+  parts
+}
 
 pub fn Outcome.is_missed_by(self, family: Str) -> Bool {
   @ending == :missed and @party.family() == family

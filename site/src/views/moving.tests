@@ -3,18 +3,21 @@ import json
 import test_tabs { BrowserTab, css, open_tab, wait }
 import time
 import ../rules/board { Board }
+import ../rules/line_up { Place }
+import ../rules/party { Details }
 import ../rules/policy { Policy }
 import ../rules/table { Table }
 import ./driver { choose_for, queue_party }
 
 with test_tabs
 
-// Opens a real day at 09:00, with a quiet table and a plain one.
+const two_tables: List<Table> = [Table(4, features: [:quiet]), Table(4)]
+
+// Opens a real day at 09:00.
 fn open_two_tables(policy: Policy = Policy {}) -> BrowserTab {
   tab = open_tab("/")
   tab.click("Use my own room")
-  tables = [Table(4, features: [:quiet]), Table(4)]
-  tab.store(:unsent, "room", json.encode(Board(time.date(Clock.now()), policy, tables)))
+  tab.store(:unsent, "room", json.encode(Board(time.date(Clock.now()), policy, two_tables)))
   tab.click("Open the day")
   tab
 }
@@ -56,6 +59,20 @@ fn on_screen(tab: BrowserTab, screen: Str, selector: Str) -> List<Text> {
   found
 }
 
+// Reads Through the day's bars for Ames, each with the number of its row.
+fn parts(tab: BrowserTab) -> List<Text> {
+  var found = List<Text>()
+  for row in 1..=2 {
+    bars = `.lane[data-table="` + "{row}" + `"] .bar`
+    for nth in 1..=tab.count(css(bars)) {
+      label = tab.attribute(css("{bars}:nth-child({nth})"), "aria-label") else panic("no label")
+      if label.strip_prefix("Ames, ") is some(times) { found.push("{row}: {times}") }
+    }
+  }
+
+  found
+}
+
 // Ames has been at table 1 since 09:00, which is the time now.
 fn expect_one_visit_at_two_tables(tab: BrowserTab) {
   wait(20m + 1s)
@@ -67,8 +84,13 @@ fn expect_one_visit_at_two_tables(tab: BrowserTab) {
   expect on_screen(tab, "Record", ".when")[0] == "2027-03-01 09:20"
   expect on_screen(tab, "Record", "td strong")[0] == "Ames"
   expect on_screen(tab, "Record", ".what")[0].ends_with(". Moved from table 1 to table 2.")
+  two_parts: List<Text> = ["1: 09:00 to 09:20, then moved", "2: 09:20 to 10:00"]
+  expect parts(tab) == two_parts and tab.count(css(".bar.present")) == 1
   wait(40m)
   tab.click("Finish Ames")
+  expect parts(tab) == two_parts
+  tab.reload()
+  expect parts(tab) == two_parts
   expect tab.texts(css(".finished small"))[0] == "Full visit"
   row = "tbody tr:has([aria-label='Erase Ames'])"
   expect on_screen(tab, "Families", "{row} .owed, {row} .past-visit") == ["–", "60"]
@@ -76,6 +98,62 @@ fn expect_one_visit_at_two_tables(tab: BrowserTab) {
 
 test "a family that moves has one visit, on the same terms" {
   expect_one_visit_at_two_tables(room_with_ames())
+}
+
+// The build before moves saved this at 09:00. Dunn had been stopped after 35 minutes at table 2.
+const old_seated: Str = embed "old_seated.json"
+
+test "a board that was saved before there were moves opens as it was, and its family can move" {
+  tab = open_two_tables()
+  tab.store(:unsent, "room", old_seated)
+  expect tab.texts(css(".tile .who")) == ["Ames", "Free"] and parts(tab) == ["1: 09:00 to 10:00"]
+  expect tab.attribute(css(".bar.past"), "aria-label") == "Dunn, 08:00 to 08:35, shortened"
+  expect_one_visit_at_two_tables(tab)
+  expect on_screen(tab, "Families", ".total") == ["The room owes 25 min to 1 family."]
+}
+
+test "a visit that goes there and back has three parts, and counts once in the day's figures" {
+  tab = open_two_tables()
+  tab.store(:unsent, "room", json.encode(room_that_owes_ames()))
+  tab.click("Open the day")
+  seat_ames(tab)
+  wait(1s)
+  for (pause, number) in [(10m, 2), (30m, 1)] {
+    wait(pause)
+    move(tab, "Ames", number)
+    expect tab.count(css(".tile .shield")) == 1 and tab.is_visible("Guaranteed to 09:55")
+    expect in_dialog(tab, "Ames", "h3") == ["Your visit is due to end at 10:25."]
+  }
+
+  wait(45m)
+  for label in ["Finish Ames", "Close the day"] { tab.click(label) }
+  expect parts(tab)
+    == ["1: 09:00 to 09:10, then moved", "1: 09:40 to 10:25", "2: 09:10 to 09:40, then moved"]
+  expect tab.texts(css(".figures dd")) == ["1", "1", "0", "0", "0", "0 min", "25 min"]
+}
+
+// On the day before, Ames was stopped after 35 minutes.
+fn room_that_owes_ames() -> Board {
+  yesterday = time.Date { year: 2027, month: 2, day: 28 }
+  var room = Board(yesterday, Policy {}, two_tables)
+  room.apply(:open_day(yesterday, 9 * 60, 16 * 60))
+  room.apply(:arrive(Details { name: "Ames", size: 2 }))
+  room.apply(:check(1))
+  room.apply(:seat(Place { ticket: 1, table: 0 }))
+  room.advance(9 * 60 + 35)
+  room.apply(:finish(1, :stopped))
+  room.apply(:close_day)
+  room
+}
+
+test "only the last part of a shortened visit is marked as shortened" {
+  tab = room_with_ames()
+  wait(20m + 1s)
+  move(tab, "Ames", 2)
+  wait(5m)
+  for label in ["Ames", "Staff stopped the visit"] { tab.click(label) }
+  expect parts(tab) == ["1: 09:00 to 09:20, then moved", "2: 09:20 to 09:25, shortened"]
+  expect tab.count(css(".bar.cut")) == 1
 }
 
 test "a move frees the only quiet table, though the board doesn't suggest it" {
@@ -176,6 +254,7 @@ test "Undo takes a move back, and the minutes since then still count" {
     and tab.texts(css(".tile .left")) == ["35"]
   expect in_dialog(tab, "Ames", "h3") == ["Your visit is due to end at 10:00."]
   expect not on_screen(tab, "Record", ".what").any(line => line.contains("Moved"))
+  expect parts(tab) == ["1: 09:00 to 10:00"]
 }
 
 test "a move that let a family stay can be undone just until the extra time begins" {

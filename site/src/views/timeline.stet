@@ -2,10 +2,13 @@
 import ../desk
 import ../rules/clock { time }
 import ../rules/day { Day }
-import ../rules/visit { Outcome }
+import ../rules/visit { Outcome, Part }
 
 // The minutes at each end of the chart, and between its labels.
 data Scale { start: Int, end: Int, step: Int } where start < end and step > 0
+
+// A part of a visit, which is the whole of it unless the family has moved. `turn` counts from 0.
+data Stretch { visit: Outcome, turn: Size, part: Part }
 
 type Tense = past | present | future
 
@@ -26,8 +29,18 @@ fn tense_of(day: Day, ticket: Int) -> Tense {
   if day.table_of(ticket) is not none { :present } else { :past }
 }
 
+fn stretches_of(visits: [Outcome]) -> List<Stretch> {
+  var found = List<Stretch>()
+  for visit in visits {
+    for turn, part in visit.parts() { found.push(Stretch { visit, turn, part }) }
+  }
+
+  found.sorted_by(it => it.part.started)
+}
+
 pub view Timeline() {
   live visits = desk.forecast.filter(outcome => outcome.table is not none)
+  live stretches = stretches_of(@visits)
   live scale = scale_for(desk.day.now, @visits)
 
   if @visits.is_empty() { return }
@@ -57,8 +70,8 @@ pub view Timeline() {
           aria-label="Visits at table {position + 1}"
           data-table={position + 1}
         >
-          for visit in @visits key visit.party.ticket {
-            if visit.table == position { <Bar visit={visit} scale={@scale}/> }
+          for it in @stretches key (it.visit.party.ticket, it.turn) {
+            if it.part.table == position { <Bar stretch={it} scale={@scale}/> }
           }
         </div>
       }
@@ -66,17 +79,21 @@ pub view Timeline() {
   </section>
 }
 
-view Bar(visit: Outcome, scale: Scale) {
+// A part that the family has moved on from is over, however the rest of its visit goes.
+view Bar(stretch: Stretch, scale: Scale) {
+  (visit, part) = (stretch.visit, stretch.part)
+  is_last = stretch.turn == visit.moves.size
   name = visit.party.details.name
-  is_cut = visit.ending.is_shortening()
-  summary =
-    "{name}, {time(visit.started)} to {time(visit.ended)}{if is_cut { ", shortened" } else { "" }}"
+  tense = if is_last { tense_of(desk.day, visit.party.ticket) } else { Tense.past }
+  is_cut = is_last and visit.ending.is_shortening()
+  remark = if is_cut { ", shortened" } else if is_last { "" } else { ", then moved" }
+  summary = "{name}, {time(part.started)} to {time(part.ended)}{remark}"
 
   <span
-    class="bar {tense_of(desk.day, visit.party.ticket).name}"
+    class="bar {tense.name}"
     class.cut={is_cut}
-    style.left="{scale.offset(visit.started)}%"
-    style.width="{scale.percent(visit.minutes())}%"
+    style.left="{scale.offset(part.started)}%"
+    style.width="{scale.percent(part.ended - part.started)}%"
     role="img"
     aria-label={summary}
     data-tip={summary}
