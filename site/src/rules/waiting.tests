@@ -202,6 +202,15 @@ test "the first in the queue has the table, though the next would then sit down 
   ]
 }
 
+test "a notice stands if the party that can't wait leaves, while the table is still needed" {
+  var room = room_with_ames()
+  run_until(edit room, nine + 30)
+  for name in ["Bell", "Cole", "Dunn"] { welcome(edit room, name) }
+  run_until(edit room, nine + 32)
+  room.apply(:remove(4))
+  expect visits(room)[..2] == ["Ames 09:00-09:35, owed 25", "Bell 09:35-10:35, owed 0"]
+}
+
 test "a second cut waits until it would help" {
   var room = room_with_ames(policy: Policy { closes: 11 * 60 }, seats: [4, 4])
   welcome(edit room, "Bell")

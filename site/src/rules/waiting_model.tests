@@ -166,17 +166,27 @@ fn pass_minutes(edit day: Day, minutes: Int) {
   }
 }
 
+// The board has to agree with the model after a move too, though neither looks ahead to one.
+fn try_move(edit day: Day, from: Few, to: Few) {
+  ticket = day.tables.get(from)?.visit?.party.ticket else return
+  day.move(ticket, to) catch _ { return }
+  _ = day.spare_protected()
+  _ = day.release_tables()
+}
+
 test "all through a crowded day, the board agrees with the model" (
   tables: [Furniture; 3],
   arrivals: [Arrival; 9],
+  moves: [(Few, Few); 9],
   longest_wait: Few,
   length: Few,
 ) {
   policy = Policy { closes: one + 110 + 25 * length, longest_wait: [90, 45, 240, 0][longest_wait] }
   var day = Day(one, policy, tables.map(it => Table(1 + it.seats, features: quiet_if(it.is_quiet))))
-  for arrival in arrivals {
+  for turn, arrival in arrivals {
     pass_minutes(edit day, 3 * arrival.after)
     arrival.enter(edit day)
+    try_move(edit day, moves[turn].0, moves[turn].1)
   }
 
   pass_minutes(edit day, policy.closes + 1 - day.now)
