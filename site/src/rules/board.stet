@@ -13,7 +13,7 @@ import ./policy { Policy }
 import ./promises {
   asks_only_as_proposed, carries_history, counts_the_day_once, is_owed_a_visit, is_seated,
   is_settled, is_waiting, keeps_the_rest, keeps_time_had, lets_protected_stay_first, may_arrive,
-  may_enter, only_passes_time, settles_leavers, spares_the_rest,
+  may_enter, moves_at_no_cost, moves_one_party, only_passes_time, settles_leavers, spares_the_rest,
 }
 import ./refusal { Refusal }
 import ./register { Register, key_among, plain }
@@ -191,8 +191,13 @@ pub fn Board.apply(edit self, change: Change) {
   // Nobody drops off the board in any other way, and no visit's terms change once it has begun.
   claim if succeeds { keeps_the_rest(old @day, change, @day) }
 
+  // A family that moves still has one visit, loses no minute by it, and unseats nobody.
+  claim if succeeds and change is :move(place) {
+    moves_one_party(old @day, place, @day) and moves_at_no_cost(old @day, place, @day)
+  }
+
   // No change moves the end of a visit into the past.
-  claim if succeeds { keeps_time_had(old @day, @day) }
+  claim if succeeds { keeps_time_had(old @day, change, @day) }
 
   // A party that arrives or is corrected has its own family's history, and sits down with it.
   claim if succeeds and old @adds_up() { carries_history(old self, change, self) }
@@ -205,7 +210,7 @@ pub fn Board.apply(edit self, change: Change) {
   }
 
   // Rule 3 also decides who may stay after all.
-  claim if succeeds { lets_protected_stay_first(old @day, @day) }
+  claim if succeeds { lets_protected_stay_first(old @day, change, @day) }
 
   match change {
     :arrive(details) => @arrive(details)
@@ -234,15 +239,20 @@ pub fn Board.apply(edit self, change: Change) {
   // releasing tables do.
   prove spares_the_rest(old self, change, self) and if old @adds_up() { @adds_up() }
   prove keeps_the_rest(old @day, change, @day) and asks_only_as_proposed(old @day, change, @day)
-  prove keeps_time_had(old @day, @day)
+  prove keeps_time_had(old @day, change, @day)
   prove if old @adds_up() { carries_history(old self, change, self) }
   prove if change is :shorten(_) and day.takes_nothing_in_vain(old @day) {
     day.takes_nothing_in_vain(@day)
   }
 
-  prove promises.keeps_notices(old @day, @day)
+  prove if change is :move(place) { moves_one_party(old @day, place, @day) }
+  prove if change is :move(place) { moves_at_no_cost(old @day, place, @day) }
+
+  prove promises.keeps_notices(old @day, change, @day)
   @spare_protected()
-  prove promises.keeps_notices(old @day, @day)
+  prove if change is :move(place) { moves_one_party(old @day, place, @day) }
+  prove if change is :move(place) { moves_at_no_cost(old @day, place, @day) }
+  prove promises.keeps_notices(old @day, change, @day)
   @release_tables()
 }
 
@@ -385,6 +395,9 @@ fn Board.seat(edit self, place: Place) {
 }
 
 fn Board.move(edit self, place: Place) {
+  claim if succeeds { moves_one_party(old @day, place, @day) }
+  claim if succeeds { moves_at_no_cost(old @day, place, @day) }
+
   from = @day.table_of(place.ticket) else fail Refusal.out_of_date
   @day.move(place.ticket, place.table)
   text = "Moved from {table.name(from)} to {table.name(place.table)}."
@@ -395,8 +408,8 @@ fn Board.shorten(edit self, proposal: Proposal) {
   claim succeeds == (shortening.propose(old @day) == proposal)
   claim if succeeds {
     keeps_the_rest(old @day, :shorten(proposal), @day)
-      and keeps_time_had(old @day, @day)
-      and promises.keeps_notices(old @day, @day)
+      and keeps_time_had(old @day, :shorten(proposal), @day)
+      and promises.keeps_notices(old @day, :shorten(proposal), @day)
       and asks_only_as_proposed(old @day, :shorten(proposal), @day)
       and if day.takes_nothing_in_vain(old @day) { day.takes_nothing_in_vain(@day) }
   }

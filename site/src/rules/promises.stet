@@ -1,9 +1,12 @@
 // What the claims in board.stet mean. Nothing here is ever run.
 import unicode
 import ./board { Board, Change }
+import ./clock { Minute }
 import ./day { Day }
 import ./history { History }
+import ./line_up { Place }
 import ./party { Details, Party }
+import ./policy { Policy }
 import ./register { Register }
 import ./visit { EarlyEnding, Outcome, Visit }
 
@@ -170,7 +173,7 @@ spec fn concerns(board: Board, change: Change, family: Str) -> Bool {
     }
 }
 
-// A party stops waiting, or leaves its table, just when the change says so.
+// A party stops waiting, or moves or leaves its table, just when the change says so.
 pub spec fn keeps_the_rest(before: Day, change: Change, after: Day) -> Bool {
   (every party in before.waiting {
     goes = sends_home(change, party)
@@ -182,7 +185,7 @@ pub spec fn keeps_the_rest(before: Day, change: Change, after: Day) -> Bool {
   })
     and every position, table in before.tables {
       if table.visit is some(seated) {
-        after.tables.get(position) is some(later)
+        after.tables.get(table_after(change, seated.party, position)) is some(later)
           and if ending_for(change, seated.party) is none {
             later.visit is some(still) and has_same_terms(seated, still)
           } else {
@@ -190,6 +193,81 @@ pub spec fn keeps_the_rest(before: Day, change: Change, after: Day) -> Bool {
           }
       }
     }
+}
+
+// Returns where the change leaves a party that was seated at `position`.
+spec fn table_after(change: Change, party: Party, position: Size) -> Size {
+  if change is :move(place) and place.ticket == party.ticket { place.table } else { position }
+}
+
+// Returns the visit that the change leaves at `position`, as it was beforehand.
+spec fn visit_before(before: Day, change: Change, position: Size) -> Visit? {
+  if change is :move(place) and place.table == position { return before.visit_of(place.ticket) }
+  before.tables.get(position)?.visit
+}
+
+// The party is at the new table, its old one is empty, and every other table has whoever it had. No
+// visit begins or ends.
+pub spec fn moves_one_party(before: Day, place: Place, after: Day) -> Bool {
+  (after.now, after.policy, after.waiting, after.outcomes)
+      == (before.now, before.policy, before.waiting, before.outcomes)
+    and after.tables.size == before.tables.size
+    and every position, table in before.tables {
+      later = after.tables[position]
+      if position == place.table {
+        table.visit is none and later.visit?.party.ticket == place.ticket
+      } else if table.visit?.party.ticket == place.ticket {
+        later.visit is none
+      } else {
+        later.visit?.party == table.visit?.party
+      }
+    }
+}
+
+pub spec fn moves_at_no_cost(before: Day, place: Place, after: Day) -> Bool {
+  every table in before.tables {
+    if table.visit is some(seated) and seated.party.ticket == place.ticket {
+      after.tables.get(place.table)?.visit is some(moved)
+        and is_no_worse_off(seated, moved, before.policy)
+    }
+  }
+}
+
+// The visit is due to end when it was, unless a notice has been lifted, and is never due sooner.
+spec fn is_no_worse_off(seated: Visit, moved: Visit, policy: Policy) -> Bool {
+  moved.party == seated.party
+    and has_same_terms(seated, moved)
+    and moved.due(policy) >= seated.due(policy)
+    and if moved.notice == seated.notice {
+      moved.due(policy) == seated.due(policy)
+    } else {
+      moved.notice is none
+    }
+}
+
+// What that means for the family, if it leaves at `now` in this way.
+pub proof fn moving_loses_no_minutes(
+  seated: Visit,
+  moved: Visit,
+  policy: Policy,
+  now: Minute,
+  if_early: EarlyEnding,
+) {
+  require is_no_worse_off(seated, moved, policy)
+
+  claim if seated.end(now, policy, if_early) returns unmoved
+      and moved.end(now, policy, if_early) returns after {
+    // It has had at least as long, and is owed just what it would have been.
+    after.minutes() >= unmoved.minutes()
+      and if moved.notice == seated.notice {
+        after.history.owed == unmoved.history.owed
+      } else {
+        // If it was let off its goodbyes, each minute is still had or owed, unless it chooses to
+        // go.
+        after.ending == :own_choice
+          or after.minutes() + after.history.owed == unmoved.minutes() + unmoved.history.owed
+      }
+  }
 }
 
 spec fn has_same_terms(a: Visit, b: Visit) -> Bool {
@@ -201,9 +279,9 @@ spec fn has_same_terms(a: Visit, b: Visit) -> Bool {
 }
 
 // Every minute that a seated family has had so far still counts as had.
-pub spec fn keeps_time_had(before: Day, after: Day) -> Bool {
-  every position, table in before.tables {
-    if table.visit is some(seated) and after.tables.get(position)?.visit is some(still) {
+pub spec fn keeps_time_had(before: Day, change: Change, after: Day) -> Bool {
+  every position, table in after.tables {
+    if visit_before(before, change, position) is some(seated) and table.visit is some(still) {
       still.due(after.policy) >= min(before.now, seated.due(before.policy))
     }
   }
@@ -266,16 +344,16 @@ pub spec fn asks_only_as_proposed(before: Day, change: Change, after: Day) -> Bo
         and asked.notice is not none
         and asked.due(after.policy) == before.now + before.policy.goodbye
     } else if table.visit?.notice is some(notice) {
-      before.tables.get(position)?.visit?.notice == notice
+      visit_before(before, change, position)?.notice == notice
     }
   }
 }
 
 // No unprotected family is let off while a protected one is left saying goodbye, for a party that
 // could have had the first one's table when its goodbyes were over.
-pub spec fn lets_protected_stay_first(before: Day, after: Day) -> Bool {
+pub spec fn lets_protected_stay_first(before: Day, change: Change, after: Day) -> Bool {
   every position, table in after.tables {
-    if before.tables.get(position)?.visit?.notice is some(notice)
+    if visit_before(before, change, position)?.notice is some(notice)
         and table.visit is some(let_off)
         and let_off.notice is none
         and not let_off.party.history.was_shortened_last {
@@ -285,10 +363,11 @@ pub spec fn lets_protected_stay_first(before: Day, after: Day) -> Bool {
   }
 }
 
-// Every family that had been asked to finish, and is still at its table, has the same notice.
-pub spec fn keeps_notices(before: Day, after: Day) -> Bool {
+// Every family that had been asked to finish, and is still seated, has the same notice.
+pub spec fn keeps_notices(before: Day, change: Change, after: Day) -> Bool {
   every position, table in after.tables {
-    if before.tables.get(position)?.visit?.notice is some(notice) and table.visit is some(still) {
+    if visit_before(before, change, position)?.notice is some(notice)
+        and table.visit is some(still) {
       still.notice == notice
     }
   }

@@ -207,6 +207,9 @@ pub fn Outcome.minutes(self) -> Int { @ended - @started }
 
 // Cuts the visit at each move. A party that had no table has no parts.
 pub fn Outcome.parts(self) -> List<Part> {
+  // The parts add up to the whole visit.
+  claim if @table is not none { result.sum(it => it.ended - it.started) == @ended - @started }
+
   last_table = @table else return []
   var parts = List<Part>(), started = @started
   for move in @moves {
