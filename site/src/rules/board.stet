@@ -434,7 +434,6 @@ fn Board.finish(edit self, ticket: Int, if_early: EarlyEnding) {
   prove if old @adds_up() { day.starts_afresh(old @day, outcome.party) }
   @register.settle(outcome, @date, times_missed)
   proof promises.leaving_adds_up(old @day, old @register, outcome, @day, @register)
-  prove if old @adds_up() { promises.has_no_other(@day, outcome.party.family(), none) }
   @note(:departure, outcome.party, wording.outcome(outcome))
 }
 

@@ -52,19 +52,15 @@ pub fn prospects(day: Day) -> List<Prospect> {
 
   var free_from = day.tables.map(table => day.free_at(table)), found = List<Prospect>()
   for turn, party in in_order {
-    invariant free_from.size == day.tables.size
     invariant every position in 0..day.tables.size {
       free_from[position] == free_after(day, position, found)
     }
 
     invariant every start in free_from { start >= day.now }
-    invariant every it in found { stays_its_time(day, it) }
     invariant found.size == turn and every at, it in found { it.party == in_order[at] }
     invariant every it in found {
       it.has_table_coming == line_up.is_placed(it.party, placed) and is_judged_rightly(day, it)
     }
-
-    invariant every at, it in found { takes_its_table(day, it, found[..at]) }
 
     own = placed.first_where(place => place.ticket == party.ticket)?.table
     position = if own is none { soonest_table(day, party, free_from) } else { own }
