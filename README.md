@@ -51,7 +51,8 @@ The brief and the tickets leave the rest open, and these are the choices made he
 - **Eligible** means that rules 1 and 2 allow it, that the family hasn't been asked already, and that its visit would outlast the goodbyes. Rule 3 is kept strictly: while any unprotected visit is eligible, a protected family isn't asked, even if only its table would help, and the other is only of use to parties that can wait, or cutting it wouldn't help. The waiting party then waits longer.
 - A party has a **table coming** if one that's free or due free soon is going to it. If the party that a table is held for stops needing it during the goodbyes, the family may stay, unless its going would spare a protected family that's saying goodbye too. The protected one then stays. Rule 3 and the room's priorities aren't otherwise weighed again during the goodbyes.
 - **Nobody can move to a table that's held** for a waiting party, even while that party is being called to it, since a visit was shortened to free it. A move is also refused if the table has too few seats or doesn't meet the family's needs. Every empty table is offered, and the page says why if it won't do.
-- **A family that moves during its goodbyes may stay,** by rule 2, so its end goes back to what it was before it was asked. The old table stays held for the waiting party. The exception is as above: if its going from the new table would spare a protected family that's saying goodbye, its notice stands. At its new table a family can be asked to finish like any other.
+- **A family that moves during its goodbyes may stay,** by rule 2, so its end goes back to what it was before it was asked, and it doesn't count as shortened. The old table stays held for the waiting party. The exception is as above: if its going from the new table would spare a protected family that's saying goodbye, its notice stands. At its new table a family can be asked to finish like any other.
+- In **Through the day**, a part that a family has moved on from is drawn as finished, and only the last part is marked as shortened.
 - The room's priorities are compared in order. A full tie goes against the later arrival.
 - An earlier party may wait for a table that's due free soon, if that gets a later one a table too.
 - The queue marks every checked party that can't wait, even one that has a table coming or that no table suits. A party that faces both too few minutes and too long a wait is said to face the first. If the table goes to an earlier party that's the neediest, the proposal says that it couldn't wait otherwise, but not what it would face. Of any other, it says that it's ahead in the queue.
@@ -72,7 +73,7 @@ These hold for every input, in calls that return. The claims are in site/src/rul
 
 **Shortening: rules 1, 2 and 3**
 - All three hold for every proposal, and a family is only asked to finish when the current proposal is taken up. It's then given the whole of its goodbyes, and the table is held for the waiting party.
-- Rule 2 goes on holding afterwards. Whatever changes, and as time passes, a family is only saying goodbye while its table is held for a waiting party that can use it. Nobody else can be seated at a held table, and none is held for a party that's out of time.
+- Rule 2 goes on holding afterwards. Whatever changes, and as time passes, a family is only saying goodbye while its table is held for a waiting party that can use it. Nobody else can be seated at a held table or moved to it, and none is held for a party that's out of time.
 - No unprotected family is let off its goodbyes while a protected one is left saying goodbye for a party that could have had its table.
 - There's a proposal just when it would help to cut an eligible visit that isn't about to end, and rule 3 allows it. The proposal is among the steps for **Do now**. No other visit that it would help to cut comes before the chosen one by the room's priorities.
 - It names the first party in the look ahead that has no table coming, can use this one and can't wait, with what it faces. With the table held as proposed, the look ahead seats that party sooner, unless it faces no visit.
@@ -90,6 +91,12 @@ These hold for every input, in calls that return. The claims are in site/src/rul
 - Parties with a table held or a close bus are first in the queue. Then come those marked as having had no visit last time, and then the rest, each in order of arrival. Which families get that mark is only tested.
 - Seating or finishing one party leaves the other tables and the rest of the queue alone, apart from releasing any table that's no longer needed, or using it to spare a protected family.
 
+**Moving**
+- A move is made just when the family is seated and has time left, and the table is empty, isn't held and suits it.
+- The family is then at the new table and no other, and every other seated family is where it was. No visit begins or ends, and the queue and the register don't change. No other change moves a family.
+- The visit keeps its ticket, start, guarantee and made-up minutes. It's due to end when it was, and whenever and however the family leaves, it's owed just what it would have been. The one exception is a notice that's lifted. The visit then ends no sooner, and each minute is still had or owed, unless the family chooses to leave.
+- A visit's parts add up to its length. Which table and times each part has is only tested.
+
 **Carrying minutes: rule 5**
 - Every visit that ends, and every party that's sent home, reaches the register. Closing the day does that for everyone who is still here. A party leaves the board in no other way, unless it's taken off.
 - One day never adds more than one usual visit to what a family is owed, however often it's entered. One that has had its visit isn't on the board again that day.
@@ -99,8 +106,8 @@ These hold for every input, in calls that return. The claims are in site/src/rul
 - A visit is due to end early only for a notice, the last bus or closing time, and no time is planned for after the family has to leave. No change moves its end into the past.
 
 **Refusals**
-- A refused change leaves the board as it was. Arriving, sitting down, taking up a proposal, leaving and closing the day are refused only for the reasons that the claims list.
-- Undo's check fails just when the same visit would go on at its table with fewer minutes counted as had. That the button obeys the check is only tested.
+- A refused change leaves the board as it was. Arriving, sitting down, moving, taking up a proposal, leaving and closing the day are refused only for the reasons that the claims list.
+- Undo's check fails just when the same visit would go on, at any table, with fewer minutes counted as had. That the button obeys the check is only tested.
 
 ### Where the proofs stop
 
@@ -122,6 +129,7 @@ A saved board or a backup isn't read if it overfills a table or doesn't meet its
 - Which lines of the record a correction moves, and which ones Erase removes.
 - The order among held tables and close buses, and when a bus counts as close.
 - When a correction, or a change to the tables or the rules, is accepted.
+- That a move's line is in the record, and that the expected times, the slips, the wall and **Through the day** follow it.
 - Expected times, the reasons given, the slips and the record. Generated days check that following the advice gives the times that were forecast, that a party is told of just the table that **Do now** calls it to, and that the saved board reads back the same.
 - All that the page shows, and its forms, saving, backups, Undo, printing and use from two windows. That includes that a locked window never shows a name: a test allows it only the wall's own words, while another window is used at random.
 
