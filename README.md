@@ -69,49 +69,56 @@ The brief and the tickets leave the rest open, and these are the choices made he
 
 ## What's proved
 
-These hold for every input, in calls that return. The claims are in site/src/rules/. Start with those on `Board.apply`, which makes every change that the coordinator asks for.
+These hold for every input, unless the code stops with an error or never finishes. The claims are in site/src/rules/. Start with those on `Board.apply`, which makes every change that the coordinator asks for.
 
 **Shortening: rules 1, 2 and 3**
 - All three hold for every proposal, and a family is only asked to finish when the current proposal is taken up. It's then given the whole of its goodbyes, and the table is held for the waiting party.
 - Rule 2 goes on holding afterwards. Whatever changes, and as time passes, a family is only saying goodbye while its table is held for a waiting party that can use it. Nobody else can be seated at a held table or moved to it, and none is held for a party that's out of time.
 - No unprotected family is let off its goodbyes while a protected one is left saying goodbye for a party that could have had its table.
-- There's a proposal just when it would help to cut an eligible visit that isn't about to end, and rule 3 allows it. The proposal is among the steps for **Do now**. No other visit that it would help to cut comes before the chosen one by the room's priorities.
-- It names the first party in the look ahead that has no table coming, can use this one and can't wait, with what it faces. With the table held as proposed, the look ahead seats that party sooner, unless it faces no visit.
-- The table goes to a party that has none coming. That party sets nobody back, compared with the neediest, and each one ahead of it in the look ahead that has none coming and can use the table would. If it isn't the named party, it's ahead of it, and if it's the neediest, it couldn't wait otherwise. Which sentence the page then shows is only tested.
+- **Do now** has a proposal just when it would help to cut an eligible visit that isn't about to end, and rule 3 allows it. Of the visits that it would help to cut, it's the first by the room's priorities.
+- A proposal names the first party in the look ahead that can't wait, has no table coming and can use this one, and says what it faces. The look ahead seats that party sooner for the cut. If it faces no visit, it may still get none.
+- The table is held for the first party in the look ahead that has none coming, can use this one and sets nobody back. That's the named party or one ahead of it. If it's ahead and is the neediest, it couldn't wait if the named party had the table. Which reason the page then shows is only tested.
 - A visit counts as shortened, once, just when the family was asked to finish or staff stopped it early. One that had all of its time never does.
 
 **The look ahead**
 - It counts each checked party once, and no other. Those with a table coming take it first. Each of the others takes the table that it can use soonest, with ties as stated, and gets no visit only if there's none. Each stays for its whole visit, or until it must leave. That those others go in the queue's order is only tested.
-- A party can't wait just when the rule above says so.
+- A party is judged unable to wait just when the look ahead gives it no visit, too few minutes or too long a wait.
 
-**Tables: rule 4**
+**Tables and the queue: rule 4**
 - No table has more visitors than seats, however it's changed, and it meets its party's access needs.
-- A table that's coming to a party is one that it can use, that's free or due free soon, and that isn't held for another or coming to another.
-- A checked party has no table coming only if there's no way to give it one along with the parties ahead of it that have one.
 - Parties with a table held or a close bus are first in the queue. Then come those marked as having had no visit last time, and then the rest, each in order of arrival. Which families get that mark is only tested.
-- Seating or finishing one party leaves the other tables and the rest of the queue alone, apart from releasing any table that's no longer needed, or using it to spare a protected family.
+- A table that's coming to a party is one that it can use, that's free or due free soon, and that isn't held for another or coming to another.
+- A checked party has no table coming only if there's no such table for it, or if giving it one would leave a party ahead of it without.
+- So the queue is proved to decide who has a table coming, but **not who sits down first.** A later party can be called to an empty table while an earlier one waits for no reason (bug 1 in REVIEWS.md).
+- Seating or finishing one party leaves the other tables and the rest of the queue alone. It may only release a table that's no longer needed, or use that table to spare a protected family.
 
 **Moving**
 - A move is made just when the family is seated and has time left, and the table is empty, isn't held and suits it.
-- The family is then at the new table and no other, and every other seated family is where it was. No visit begins or ends, and the queue and the register don't change. No other change moves a family.
-- The visit keeps its ticket, start, guarantee and made-up minutes. It's due to end when it was, and whenever and however the family leaves, it's owed just what it would have been. The one exception is a notice that's lifted. The visit then ends no sooner, and each minute is still had or owed, unless the family chooses to leave.
+- The family is then at the new table and no other, and every other seated family is where it was. No visit begins or ends, and nothing changes in who is waiting or in **Families**. No other change moves a family.
+- The move itself costs no minute. The visit keeps its ticket, start, end, guarantee and made-up minutes, and however the family leaves, it's owed just what it would have been.
+- A family that's let off its goodbyes by moving ends no sooner, and each minute is still had or owed. But if it then chooses to leave, it can be owed less than if it hadn't moved.
+- The proof doesn't cover what's proposed next. At its new table, a family may be asked to finish early when it wouldn't have been at the old one.
 - A visit's parts add up to its length. Which table and times each part has is only tested.
 
 **Carrying minutes: rule 5**
-- Every visit that ends, and every party that's sent home, reaches the register. Closing the day does that for everyone who is still here. A party leaves the board in no other way, unless it's taken off.
-- One day never adds more than one usual visit to what a family is owed, however often it's entered. One that has had its visit isn't on the board again that day.
-- A family that leaves is owed what it was owed when the day opened, plus a usual visit, less the minutes that it had up to when it was due to finish. If it chose to leave, the usual minutes that were on offer count as had. If it wasn't told to go, it gains no protection, and keeps any that it had just when it had less than 10 minutes, or closing or the bus ended the visit inside its guarantee.
+- Every visit that ends, and every party that's sent home, is entered in **Families**. Closing the day does that for everyone who is still here. A party leaves the board in no other way, unless it's taken off.
 - Nothing else changes a family's entry, not even opening the next day, unless that family is erased.
+- One day, from opening to closing, never adds more than one usual visit to what a family is owed, however often it's entered. One that has had its visit isn't on the board again that day.
+- A family that leaves is owed what it was owed when the day opened, plus a usual visit, less the minutes that it had up to when it was due to finish. If it chose to leave, the usual minutes that were on offer count as had.
+- A family gains protection just when it's asked to finish or stopped by staff. It stays protected if it has less than 10 minutes, or if closing or the bus ends the visit inside its guarantee. Any other ending uses the protection up.
 - Whoever is here has the history that their own family began the day with, after a correction too, and no family is here twice. Their visit and guarantee are longer by what they're owed, up to the room's limit, and those lengths don't change once they sit down.
 - A visit is due to end early only for a notice, the last bus or closing time, and no time is planned for after the family has to leave. No change moves its end into the past.
+- A change can still move an end later after it has passed, until **Finish** is pressed. The minutes in between then count as had, even if the family had gone (bug 2 in REVIEWS.md).
 
 **Refusals**
-- A refused change leaves the board as it was. Arriving, sitting down, moving, taking up a proposal, leaving and closing the day are refused only for the reasons that the claims list.
-- Undo's check fails just when the same visit would go on, at any table, with fewer minutes counted as had. That the button obeys the check is only tested.
+- A refused change leaves the board as it was.
+- An arrival is refused only if the day isn't open, it has no name, its family is here or has had its visit, or it has no time for one.
+- A waiting party can sit at any empty table that it can use, unless that's held for another. The current proposal can always be taken up, any party can leave, and an open day can be closed.
+- Undo's check fails just when a family would stay seated, at any table, with fewer minutes counted as had. That the button obeys the check is only tested. The check doesn't stop Undo from unseating a family, and a backup isn't put through it when it's restored.
 
 ### Where the proofs stop
 
-- They know a family by the key that its name leads to. Which spellings lead to the same key, and that a new family starts with nothing owed, are only tested.
+- They don't say which spellings are the same family, or that a new family starts with nothing owed. Those are only tested.
 - They're about a board that began as a new one. Undo, a backup and the browser's storage put a whole board in place, which is only tested. A file that's edited by hand can say anything about what's owed.
 - They take the time and the coordinator's entries as given. That each button makes the right change is only tested.
 
@@ -121,7 +128,7 @@ A saved board or a backup isn't read if it overfills a table or doesn't meet its
 
 ## What's only tested
 
-- Which of several suitable tables a party is called to.
+- Which of several suitable tables a party is called to, and so how soon it sits down.
 - That the look ahead, and so a proposal, takes the parties in the queue's order. Generated days compare the look ahead, the visits that could make room and the proposal with a slow model at every minute.
 - Who had no visit last time, which is looked up again for those waiting whenever a board or a backup is read.
 - That a second entry replaces the giving up in the recent visits, and in the day's list and figures.
