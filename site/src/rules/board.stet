@@ -12,8 +12,9 @@ import ./party { Details, Headcount, Need, Party }
 import ./policy { Policy }
 import ./promises {
   asks_only_as_proposed, carries_history, counts_the_day_once, is_owed_a_visit, is_seated,
-  is_settled, is_waiting, keeps_the_rest, keeps_time_had, lets_protected_stay_first, may_arrive,
-  may_enter, moves_at_no_cost, moves_one_party, only_passes_time, settles_leavers, spares_the_rest,
+  is_settled, is_waiting, keeps_past_ends, keeps_the_rest, keeps_time_had,
+  lets_protected_stay_first, may_arrive, may_enter, moves_at_no_cost, moves_one_party,
+  only_passes_time, settles_leavers, spares_the_rest,
 }
 import ./refusal { Refusal }
 import ./register { Register, key_among, plain }
@@ -199,6 +200,9 @@ pub fn Board.apply(edit self, change: Change) {
   // No change moves the end of a visit into the past.
   claim if succeeds { keeps_time_had(old @day, change, @day) }
 
+  // Once a visit's end has passed, no change moves it, or alters why it ended.
+  claim if succeeds { keeps_past_ends(old @day, change, @day) }
+
   // A party that arrives or is corrected has its own family's history, and sits down with it.
   claim if succeeds and old @adds_up() { carries_history(old self, change, self) }
 
@@ -240,6 +244,7 @@ pub fn Board.apply(edit self, change: Change) {
   prove spares_the_rest(old self, change, self) and if old @adds_up() { @adds_up() }
   prove keeps_the_rest(old @day, change, @day) and asks_only_as_proposed(old @day, change, @day)
   prove keeps_time_had(old @day, change, @day)
+  prove keeps_past_ends(old @day, change, @day)
   prove if old @adds_up() { carries_history(old self, change, self) }
   prove if change is :shorten(_) and day.takes_nothing_in_vain(old @day) {
     day.takes_nothing_in_vain(@day)

@@ -287,6 +287,18 @@ pub spec fn keeps_time_had(before: Day, change: Change, after: Day) -> Bool {
   }
 }
 
+// A visit whose time was already up ends when it did, and for the same reason.
+pub spec fn keeps_past_ends(before: Day, change: Change, after: Day) -> Bool {
+  every position, table in after.tables {
+    if visit_before(before, change, position) is some(seated)
+        and seated.due(before.policy) < before.now
+        and table.visit is some(still) {
+      still.due(after.policy) == seated.due(before.policy)
+        and still.due_ending(after.policy) == seated.due_ending(before.policy)
+    }
+  }
+}
+
 // The minutes of this visit that count as had, leaving out any after `until`.
 pub spec fn minutes_had(seated: Visit, day: Day, until: Int) -> Int {
   max(min(min(day.now, until), seated.due(day.policy)) - seated.started, 0)
