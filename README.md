@@ -59,6 +59,7 @@ The brief and the tickets leave the rest open, and these are the choices made he
 - **Do now** names each visit that's left alone as no help, even while another is proposed, but not a protected one that rule 3 spares anyway. A protected visit that would help is still listed under **Who could make room**, after the rest.
 - A day that ended with a family's giving up ended with "No visit", so the family goes first on its next day. That place doesn't change the order among held tables or close buses.
 - Minutes are owed when a visit is shortened, stopped by staff, or cut by the bus or closing time. A party that gets no table is owed a whole visit. One that chooses to leave gives up the usual minutes that were on offer. Time after a visit was due to end isn't counted against the family. An earlier bus or closing time that's entered late ends a visit then, and the minutes so far count as had.
+- A visit can be lengthened up to the minute that it's due to end. After that, no change of rules or details moves its end, or why it ended. Only Undo takes back a mistaken time that has ended a visit.
 - A day, from opening to closing, is worth one usual visit to a family. One that went without a table may be entered again, with a new ticket and the history that it first arrived with. How that ends replaces the giving up everywhere but in the record, unless it's taken off the board. One that has sat at a table and finished is refused. Correcting a waiting party's name follows the same rules, and it keeps its ticket. One that's too late to be entered is owed nothing.
 - Owed minutes lengthen both the next visit and its guarantee, up to a limit for each visit. The rest stays owed.
 - Only being asked to finish, or being stopped by staff, counts as shortened. Going home without a visit, or with less than 10 minutes at a table, doesn't use up that protection. Nor does a visit that closing or the bus ends before its guaranteed minutes are up, counting those being made up.
@@ -108,7 +109,7 @@ These hold for every input, unless the code stops with an error or never finishe
 - A family gains protection just when it's asked to finish or stopped by staff. It stays protected if it has less than 10 minutes, or if closing or the bus ends the visit inside its guarantee. Any other ending uses the protection up.
 - Whoever is here has the history that their own family began the day with, after a correction too, and no family is here twice. Their visit and guarantee are longer by what they're owed, up to the room's limit, and those lengths don't change once they sit down.
 - A visit is due to end early only for a notice, the last bus or closing time, and no time is planned for after the family has to leave. No change moves its end into the past.
-- A change can still move an end later after it has passed, until **Finish** is pressed. The minutes in between then count as had, even if the family had gone (bug 2 in REVIEWS.md).
+- Once a visit's end has passed, no change moves it, or alters why it ended.
 
 **Refusals**
 - A refused change leaves the board as it was.

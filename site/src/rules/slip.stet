@@ -114,6 +114,8 @@ fn prospect(policy: Policy, outcome: Outcome) -> Text {
   match outcome.ending {
     :shortened => "The room is busy, so you may be asked to finish at about {end}. {carry_promise}"
     :bus => "You'll need to leave at {end} to catch your last bus. {carry_promise}"
+    // The room's closing time may have been changed since it ended this visit.
+    :closing if outcome.ended < policy.closes => "The room closed at {end}. {carry_promise}"
     :closing => "The room closes at {time(policy.closes)}. {carry_promise}"
     else => "As things stand, you'll have your full visit."
   }

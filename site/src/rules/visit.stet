@@ -14,6 +14,9 @@ pub data Notice { given: Minute, goodbye: Allowance, reason: Reason }
 // The party left the table at position `from` for another.
 pub data Move { from: Size, at: Minute }
 
+// What a party has to be out of the room for.
+pub type Deadline = Ending where it is :bus | :closing
+
 // The lengths are fixed as the party sits down, so that a later change of policy can't take back
 // what the family was told.
 pub type Visit {
@@ -25,6 +28,9 @@ pub type Visit {
   pub readonly notice: Notice? = none,
   // The visit had lasted until then when its details or the room's rules were last changed.
   pub readonly had_until: Minute = 0,
+  // If it was already over at such a change, it keeps the deadline that it had, and `had_until` is
+  // its end for good.
+  pub readonly final_deadline: Deadline? = none,
   pub readonly moves: List<Move> = [],
 }
   claim @made_up <= @party.history.owed
@@ -55,7 +61,7 @@ pub type EarlyEnding = Ending where it is :own_choice | :stopped | :closing
 
 pub fn begin(party: Party, now: Minute, policy: Policy) -> Visit {
   claim result.party == party and result.started == now and result.notice is none
-  claim result.had_until == 0 and result.moves.is_empty()
+  claim result.had_until == 0 and result.final_deadline is none and result.moves.is_empty()
   claim result.usual == policy.visit
   claim result.full_end() == now + policy.visit + min(party.history.owed, policy.make_up)
   claim result.guarantee_ends() == now + policy.guaranteed + min(party.history.owed, policy.make_up)
@@ -81,7 +87,8 @@ pub fn Visit.with_notice(self, notice: Notice?) -> Visit {
 
   claim result.notice == notice and result.party == @party and result.started == @started
   claim (result.usual, result.guaranteed, result.made_up) == (@usual, @guaranteed, @made_up)
-  claim result.had_until == @had_until and result.moves == @moves
+  claim (result.had_until, result.final_deadline) == (@had_until, @final_deadline)
+  claim result.moves == @moves
 
   Visit { ..self, notice }
 }
@@ -92,14 +99,24 @@ pub fn Visit.with_details(self, details: Details) -> Visit {
 
 pub fn Visit.with_move(self, move: Move) -> Visit { Visit { ..self, moves: @moves + [move] } }
 
-// Counts the time so far as had, so that an earlier bus or closing time can't take it back.
+// Counts the time so far as had, so that an earlier bus or closing time can't take it back. If the
+// visit is over, a later one can't add to it either.
 pub fn Visit.as_of(self, now: Minute, policy: Policy) -> Visit {
   proved require @had_until <= now
 
   // That doesn't lengthen a visit that was already over.
   claim result.due(policy) == @due(policy)
 
-  Visit { ..self, had_until: min(now, @due(policy)) }
+  // It can still be lengthened in the minute that it's due to end.
+  claim if now <= @due(policy) { result.final_deadline == @final_deadline }
+
+  due = @due(policy)
+  if now <= due { return Visit { ..self, had_until: now } }
+  Visit { ..self, had_until: due, final_deadline: @deadline(policy) }
+}
+
+fn Visit.deadline(self, policy: Policy) -> Deadline {
+  @final_deadline else if @party.leave_by(policy) < policy.closes { :bus } else { :closing }
 }
 
 // Returns when the visit is due to end, whether by its length, a notice, the bus or closing time.
@@ -112,8 +129,15 @@ pub fn Visit.due(self, policy: Policy) -> Int {
   claim result == @full_end()
     or result >= @party.leave_by(policy)
     or (@notice is some(notice) and result == notice.given + notice.goodbye)
+    or (@final_deadline is not none and result == max(@started, @had_until))
 
-  var due = min(@full_end(), max(@party.leave_by(policy), @had_until))
+  leaves = if @final_deadline is none {
+    max(@party.leave_by(policy), @had_until)
+  } else {
+    @had_until
+  }
+
+  var due = min(@full_end(), leaves)
   if @notice is some(notice) { due = min(due, notice.given + notice.goodbye) }
   max(due, @started)
 }
@@ -122,7 +146,7 @@ pub fn Visit.due(self, policy: Policy) -> Int {
 pub fn Visit.due_ending(self, policy: Policy) -> Ending {
   if @notice is not none { return :shortened }
   if @due(policy) == @full_end() { return :full }
-  if @party.leave_by(policy) < policy.closes { :bus } else { :closing }
+  @deadline(policy)
 }
 
 // Time after the visit was due isn't counted, so a slow press of Finish costs the family nothing.

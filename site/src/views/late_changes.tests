@@ -49,6 +49,10 @@ test "a later closing time doesn't lengthen a visit that closing has ended" {
   save_time(tab, "Closing time", "17:00")
   if is_reloaded { tab.reload() }
   expect tab.texts(css(".tile .state")) == ["Time is up"]
+  tab.click("Ames")
+  expect tab.texts(css(".slip p")).last()
+    == "The room closed at 09:20. Any minutes that you lose are carried forward."
+  tab.click("Close")
   expect finish_ames(tab) == "Ticket 1. Room closed, after 20 min. 40 min carried forward."
 }
 
