@@ -1,0 +1,56 @@
+import json
+import test_tabs { BrowserTab, css, wait }
+import time
+import ../rules/board { Board }
+import ../rules/clock { Minute }
+import ../rules/policy { Policy }
+import ../rules/table { Table }
+import ./driver { add_party, open_own_room }
+
+with test_tabs
+
+// A test's clock starts at 09:00, and can't be put back. So the day is opened in its future.
+fn board_opened_at(minute: Minute, days_ahead: Int = 0) -> Text {
+  date = time.date(Clock.now()).plus_days(days_ahead) else panic("the date is in range")
+  var room = Board(date, Policy {}, [Table(4)])
+  room.apply(:open_day(date, minute, 16 * 60))
+  json.encode(room)
+}
+
+fn room_put_back_an_hour() -> BrowserTab {
+  tab = open_own_room()
+  tab.store(:unsent, "room", board_opened_at(10 * 60))
+  tab
+}
+
+test "Today warns while the device's clock is behind the board's, and until it catches up" {
+  tab = room_put_back_an_hour()
+  warning = "The board's time is 10:00, but this device's is 09:00. Visits aren't being timed until the device catches up."
+  expect tab.texts(css(".clock-behind")) == [warning]
+  tab.reload()
+  expect tab.texts(css(".clock-behind")) == [warning]
+  wait(59m + 30s)
+  expect tab.texts(css(".clock-behind")) == [warning.replace("09:00", "09:59")]
+  wait(32s)
+  expect tab.count(css(".clock-behind")) == 0
+}
+
+test "a day that's closed and opened again follows the corrected clock" {
+  tab = room_put_back_an_hour()
+  wait(1m + 1s)
+  expect tab.count(css(".clock-behind")) == 1
+  for label in ["Close the day", "Open the day"] {
+    tab.click(label)
+    expect tab.count(css(".clock-behind")) == 0
+  }
+
+  add_party(tab, "Bell", last_bus: "10:20")
+  expect tab.texts(css(".waiting .name")) == ["Bell"]
+}
+
+test "the practice day has its own clock, and never warns of the device's" {
+  tab = room_put_back_an_hour()
+  expect tab.count(css(".clock-behind")) == 1
+  tab.click("Go to the practice day")
+  expect tab.texts(css(".clock time")) == ["14:14"] and tab.count(css(".clock-behind")) == 0
+}
