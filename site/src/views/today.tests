@@ -1,5 +1,5 @@
 import json
-import test_tabs { BrowserTab, css, wait }
+import test_tabs { BrowserTab, css, open_tab, wait }
 import time
 import ../rules/board { Board }
 import ../rules/clock { Minute }
@@ -33,6 +33,34 @@ test "Today warns while the device's clock is behind the board's, and until it c
   expect tab.texts(css(".clock-behind")) == [warning.replace("09:00", "09:59")]
   wait(32s)
   expect tab.count(css(".clock-behind")) == 0
+}
+
+test "whatever the two clocks say, an open day keeps the device's time or Today says why not" {
+  tab = open_own_room()
+  for days_ahead in -1..=1 {
+    for opened in [0, 8 * 60 + 59, 9 * 60, 9 * 60 + 1, 15 * 60] {
+      tab.store(:unsent, "room", board_opened_at(opened, days_ahead: days_ahead))
+      is_behind = days_ahead > 0 or (days_ahead == 0 and opened > 9 * 60)
+      expect tab.count(css(".clock-behind")) == if is_behind { 1 } else { 0 }
+      expect tab.count(css(".stale")) == days_ahead.abs()
+      if not is_behind { continue }
+      for shown in [clock.time(opened), "09:00"] {
+        expect tab.has_text(css(".clock-behind"), shown)
+      }
+    }
+  }
+}
+
+// Each window reads the device's clock once a second, and these two do so on the half second.
+test "a change just as the minute turns isn't taken for a clock that was put back" {
+  wait(500ms)
+  (desk, other) = (open_own_room(), open_tab("/"))
+  add_party(desk, "Ames")
+  wait(Duration.from_ms(60_100 - Clock.now().ms() % 60_000))
+  always(
+    () => desk.count(css(".clock-behind")) + other.count(css(".clock-behind")) == 0,
+    () => desk.click("Check Ames"),
+  )
 }
 
 test "a day that's closed and opened again follows the corrected clock" {
