@@ -18,6 +18,8 @@ The page opens on a practice day with made-up families. Move its clock yourself,
 
 Everything stays in the browser, unencrypted, and anyone who can use that browser can read it. Undo takes a step's lines out of the record too, so the record isn't proof against tampering.
 
+An open day's time never goes back past its latest change. **If the device's clock is put back further, visits aren't timed until it catches up,** and buses and closing are judged by the board's time. Today warns of that, and gives both times. Closing the day and opening it again starts from the device's time.
+
 Undo doesn't expire, but it's refused if it would leave a family seated, at any table, with fewer minutes counted as had. On the practice day Undo can also put the clock back, and those minutes then never passed.
 
 ## The rules it keeps

@@ -32,7 +32,7 @@ live real_room = storage.slot(
   practice.empty_room(wall_clock.shown.date),
   from_text: read,
   area: :unsent,
-  on.outside_change: forget_steps(),
+  on.outside_change: follow_other_tab(),
 )
 
 // A locked window remembers, until it's closed, whether it was locked on the practice board.
@@ -64,6 +64,13 @@ fn forget_steps() {
   @is_playing = false
 }
 
+// Its change may be from a minute that this tab hasn't shown yet, which would look as if the clock
+// had been put back.
+fn follow_other_tab() {
+  forget_steps()
+  wall_clock.refresh()
+}
+
 pub fn set_practice(is_wanted: Bool) {
   forget_steps()
   @practising.set(is_wanted)
@@ -80,7 +87,8 @@ pub fn apply(change: Change) fails Refusal {
   if @is_practice {
     @practice_room.change(it => it.apply(change))
   } else {
-    wall = wall_clock.now()
+    wall_clock.refresh()
+    wall = wall_clock.shown
     @real_room.change(it => {
       it.catch_up(wall.date, wall.minute)
       it.apply(change)

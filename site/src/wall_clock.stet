@@ -14,10 +14,14 @@ pub fn now() -> WallTime {
   WallTime { date: time.date(local), minute: Int(of_day.hour) * 60 + of_day.minute }
 }
 
+pub fn refresh() {
+  latest = now()
+  if latest != @shown { @shown = latest }
+}
+
 task keep_time {
   loop {
     await sleep(1s)
-    latest = now()
-    if latest != @shown { @shown = latest }
+    refresh()
   }
 }

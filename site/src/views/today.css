@@ -4,7 +4,7 @@
   gap: 1rem 1.1rem;
 }
 
-.stale { margin-bottom: .75rem }
+.stale, .clock-behind { margin-bottom: .75rem }
 .steps-area { grid-area: steps }
 .queue-area { grid-area: queue }
 .floor-area { grid-area: floor; display: grid; grid-template-columns: minmax(0, 1fr); align-content: start; gap: .7rem }

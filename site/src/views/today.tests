@@ -51,16 +51,19 @@ test "whatever the two clocks say, an open day keeps the device's time or Today 
   }
 }
 
-// Each window reads the device's clock once a second, and these two do so on the half second.
+// A window only reads the device's clock once a second.
 test "a change just as the minute turns isn't taken for a clock that was put back" {
-  wait(500ms)
+  wait(300ms)
   (desk, other) = (open_own_room(), open_tab("/"))
-  add_party(desk, "Ames")
-  wait(Duration.from_ms(60_100 - Clock.now().ms() % 60_000))
-  always(
-    () => desk.count(css(".clock-behind")) + other.count(css(".clock-behind")) == 0,
-    () => desk.click("Check Ames"),
-  )
+  wait(57s + 900ms)
+  expect desk.texts(css(".clock time")) == ["09:00"]
+  for quarter in 0..10 {
+    wait(250ms)
+    add_party(desk, "Family {quarter}")
+    expect desk.count(css(".clock-behind")) == 0 and other.count(css(".clock-behind")) == 0
+  }
+
+  expect desk.texts(css(".clock time")) == ["09:01"]
 }
 
 test "a day that's closed and opened again follows the corrected clock" {
