@@ -4,7 +4,7 @@ import ./advice
 import ./board { Board, change_for }
 import ./clock { Minute }
 import ./fixtures { history_of }
-import ./line_up
+import ./line_up { Place }
 import ./look_ahead
 import ./party { Details, Headcount }
 import ./policy { Policy }
@@ -44,6 +44,26 @@ fn room_with_ames(policy: Policy = Policy {}, seats: List<Headcount> = [4]) -> B
   var room = Board(date, policy, seats.map(count => Table(count)))
   open_day(edit room)
   room
+}
+
+// Opens the room at 09:00, with nobody in it.
+fn open_room(policy: Policy = Policy {}, seats: List<Headcount> = [4]) -> Board {
+  var room = Board(date, policy, seats.map(count => Table(count)))
+  room.apply(:open_day(date, nine, policy.closes))
+  room
+}
+
+fn seat_by_hand(edit room: Board, name: Str, table: Size) {
+  welcome(edit room, name)
+  room.apply(:seat(Place { ticket: room.day.waiting[room.day.waiting.size - 1].ticket, table }))
+}
+
+// Lists where and when each waiting party is expected to sit down, in order of arrival.
+fn seatings(room: Board) -> List<Text> {
+  forecast = advice.forecast(room.day)
+  room.day.waiting
+    .flat_map(party => forecast.filter(it => it.party.ticket == party.ticket))
+    .map(it => "{it.party.details.name} {(it.table else -1) + 1} {clock.time(it.started)}")
 }
 
 // Plays the day out, which has to go as it was forecast.
@@ -258,6 +278,37 @@ test "the priorities choose only among the visits that it would help to cut" {
     "Dunn 10:00-10:30, owed 30",
     "Cole 09:45-10:30, owed 15",
   ]
+}
+
+test "a later arrival isn't called to the empty table, if one that's ahead could have it" {
+  (coles_bus, dunns_bus) = each((some(10 * 60 + 30), some(10 * 60 + 35)), (none, none))
+  var room = open_room(seats: [4, 4, 2])
+  for (name, table) in [("Ames", 1), ("Bell", 2)] { seat_by_hand(edit room, name, table) }
+  run_until(edit room, nine + 50)
+  welcome(edit room, "Cole", last_bus: coles_bus)
+  welcome(edit room, "Dunn", size: 4, last_bus: dunns_bus)
+  welcome(edit room, "Egan", size: 4)
+  expect advice.steps(room.day) == [:seat(Place { ticket: 4, table: 0 })]
+  expect look_ahead.hardship_for(4, look_ahead.prospects(room.day)) is none
+  expect seatings(room) == ["Cole 3 10:00", "Dunn 1 09:50", "Egan 2 10:00"]
+  expect visits(room)
+    .has(if dunns_bus is none { "Dunn 09:50-10:50, owed 0" } else { "Dunn 09:50-10:20, owed 30" })
+}
+
+test "a table that's left early goes to the first in turn that doesn't have one held" {
+  var room = room_with_ames(seats: [4, 4, 4])
+  run_until(edit room, nine + 15)
+  for name in ["Bell", "Cole"] { welcome(edit room, name) }
+  run_until(edit room, nine + 53)
+  welcome(edit room, "Dunn", last_bus: 10 * 60 + 40)
+  welcome(edit room, "Egan", last_bus: 10 * 60 + 45)
+  expect proposed(room) == (3, 5, Plea { ticket: 5, hardship: :few_minutes(15) })
+  follow_advice(edit room)
+  welcome(edit room, "Fox")
+  room.apply(:finish(2, :own_choice))
+  expect advice.steps(room.day) == [:seat(Place { ticket: 4, table: 1 })]
+  expect seatings(room) == ["Dunn 2 09:53", "Egan 3 09:58", "Fox 1 10:00"]
+  expect visits(room).has("Cole 09:15-09:58, owed 17")
 }
 
 // The build before tables kept to the queue saved this at 09:30. Ames is saying goodbye for Cole,
