@@ -103,6 +103,12 @@ pub fn places_among(day: Day, parties: [Party]) -> List<Place> {
       or every plan: List<Size> { not makes_room(plan, queue(day)[..turn + 1], result, day) }
   }
 
+  // Nor could one that has a table sit down sooner, unless another lost its own or one ahead of it
+  // sat down later.
+  claim every turn in 0..queue(day).size {
+    every plan: List<Size> { not seats_sooner(plan, turn, queue(day), result, day) }
+  }
+
   open = open_tables(day)
   choices = parties.map(party => tables_for(day, party, open))
   takers = matching.share_out(choices, day.tables.size)
@@ -243,4 +249,28 @@ pub spec fn makes_room(plan: [Size], parties: [Party], placed: [Place], day: Day
         }
     }
   }
+}
+
+// This plan gives a different table, which it could have, to each party that's placed. The one
+// whose turn it is sits down sooner, and none that's ahead of it sits down later.
+spec fn seats_sooner(plan: [Size], turn: Int, parties: [Party], placed: [Place], day: Day) -> Bool {
+  plan.size >= parties.size and is_placed(parties[turn], placed) and every at, party in parties {
+    every place in placed {
+      if place.ticket == party.ticket {
+        plan[at] < day.tables.size
+          and could_have(day, party, day.tables[plan[at]])
+          and (every ahead in 0..at {
+            if is_placed(parties[ahead], placed) { plan[ahead] != plan[at] }
+          })
+          and (at != turn or is_sooner(day, plan[at], place.table))
+          and (at >= turn or not is_sooner(day, place.table, plan[at]))
+      }
+    }
+  }
+}
+
+// An empty table is sooner than one that's still to be cleared.
+spec fn is_sooner(day: Day, position: Size, other: Size) -> Bool {
+  (ours, theirs) = (day.tables[position], day.tables[other])
+  day.free_at(ours) < day.free_at(theirs) or (ours.visit is none and theirs.visit is not none)
 }

@@ -92,3 +92,42 @@ test "a party is placed just when it and all those placed before it can sit" (
   expect places(day).map(place => place.ticket) == expected
   for place in places(day) { day.seat(place.ticket, place.table) }
 }
+
+// A table's visit may be just over, or have some minutes left.
+type Left = Int where 0 <= it <= 3
+
+// The least is the soonest, and an empty table is sooner than one that's still to be cleared.
+fn wait_for(left: Left?) -> Int { left else -1 }
+
+// Tries every way of giving these parties a table each, and returns the waits that are least in
+// turn.
+fn least_waits(parties: [Shape], tables: [(Shape, Left?)]) -> List<Int>? {
+  party = parties.first() else return []
+  var ways = List<List<Int>>()
+  for at, (table, left) in tables {
+    if not can_all_sit([party], [table]) { continue }
+    rest = least_waits(parties[1..], tables[..at] + tables[at + 1..]) else continue
+    ways.push([wait_for(left)] + rest)
+  }
+
+  ways.min()
+}
+
+test "each party with a table coming, in turn, has the soonest that leaves the others theirs" (
+  tables: [(Shape, Left?); 5],
+  parties: [Shape; 6],
+) {
+  var day = room(tables.map(((shape, _)) => Table(shape.size, features: shape.needs())))
+  for minute in 0..=3 {
+    day.advance(one + minute)
+    for position, (_, left) in tables {
+      if left == minute { day.seat(join(edit day, size: 1), position) }
+    }
+  }
+
+  day.advance(one + 60)
+  shapes = Map.of(parties, shape => (join(edit day, size: shape.size, needs: shape.needs()), shape))
+  placed = places(day)
+  expect least_waits(placed.filter_map(place => shapes.get(place.ticket)), tables)
+    == placed.map(place => wait_for(tables[place.table].1))
+}
