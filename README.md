@@ -56,7 +56,7 @@ The brief and the tickets leave the rest open, and these are the choices made he
 - **A family that moves during its goodbyes may stay,** by rule 2, so its end goes back to what it was before it was asked, and it doesn't count as shortened. The old table stays held for the waiting party. The exception is as above: if its going from the new table would spare a protected family that's saying goodbye, its notice stands. At its new table a family can be asked to finish like any other.
 - In **Through the day**, a part that a family has moved on from is drawn as finished, and only the last part is marked as shortened.
 - The room's priorities are compared in order. A full tie goes against the later arrival.
-- An earlier party may wait for a table that's due free soon, if that gets a later one a table too.
+- An earlier party may wait for a table that's due free soon, if that gets a later one a table too. Each party with a table coming, in turn, sits down as soon as it can without costing any of them a table, or one ahead of it any time. An empty table is sooner than one that's still to be cleared.
 - The queue marks every checked party that can't wait, even one that has a table coming or that no table suits. A party that faces both too few minutes and too long a wait is said to face the first. If the table goes to an earlier party that's the neediest, the proposal says that it couldn't wait otherwise, but not what it would face. Of any other, it says that it's ahead in the queue.
 - **Do now** names each visit that's left alone as no help, even while another is proposed, but not a protected one that rule 3 spares anyway. A protected visit that would help is still listed under **Who could make room**, after the rest.
 - A day that ended with a family's giving up ended with "No visit", so the family goes first on its next day. That place doesn't change the order among held tables or close buses.
@@ -92,7 +92,7 @@ These hold for every input, unless the code stops with an error or never finishe
 - Parties with a table held or a close bus are first in the queue. Then come those marked as having had no visit last time, and then the rest, each in order of arrival. Which families get that mark is only tested.
 - A table that's coming to a party is one that it can use, that's free or due free soon, and that isn't held for another or coming to another.
 - A checked party has no table coming only if there's no such table for it, or if giving it one would leave a party ahead of it without.
-- So the queue is proved to decide who has a table coming, but **not who sits down first.** A later party can be called to an empty table while an earlier one waits for no reason (bug 1 in REVIEWS.md).
+- No party with a table coming could have a sooner one, unless another lost its table or one ahead of it had a later one.
 - Seating or finishing one party leaves the other tables and the rest of the queue alone. It may only release a table that's no longer needed, or use that table to spare a protected family.
 
 **Moving**
@@ -131,7 +131,7 @@ A saved board or a backup isn't read if it overfills a table or doesn't meet its
 
 ## What's only tested
 
-- Which of several suitable tables a party is called to, and so how soon it sits down.
+- Which of several tables that are equally soon a party is called to.
 - That the look ahead, and so a proposal, takes the parties in the queue's order. Generated days compare the look ahead, the visits that could make room and the proposal with a slow model at every minute.
 - Who had no visit last time, which is looked up again for those waiting whenever a board or a backup is read.
 - That a second entry replaces the giving up in the recent visits, and in the day's list and figures.

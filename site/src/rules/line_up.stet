@@ -79,6 +79,7 @@ pub fn is_coming_free(day: Day, table: Table) -> Bool {
 pub fn places(day: Day) -> List<Place> { places_among(day, queue(day)) }
 
 // Gives a table to as many parties as it can, and never to a later one in place of an earlier one.
+// Each of them, in turn, then has the soonest that it can.
 pub fn places_among(day: Day, parties: [Party]) -> List<Place> {
   proved require parties == queue(day)
 
@@ -111,7 +112,8 @@ pub fn places_among(day: Day, parties: [Party]) -> List<Place> {
 
   open = open_tables(day)
   choices = parties.map(party => tables_for(day, party, open))
-  takers = matching.share_out(choices, day.tables.size)
+  var takers = matching.share_out(choices, day.tables.size)
+  matching.bring_forward(choices, day.tables.map(table => readiness(day, table)), edit takers)
   var found = List<Place>()
   for turn, party in parties {
     invariant every place in found {
@@ -161,9 +163,13 @@ fn open_tables(day: Day) -> List<Size> {
 
   open.sorted_by(position => {
     table = day.tables[position]
-    is_taken = table.visit is not none
-    (day.free_at(table), is_taken, table.held_for is none, table.features.size, table.seats)
+    (readiness(day, table), table.held_for is none, table.features.size, table.seats)
   })
+}
+
+// The least is the soonest. A table that's still to be cleared comes just after an empty one.
+fn readiness(day: Day, table: Table) -> Int {
+  if table.visit is none { day.now - 1 } else { day.free_at(table) }
 }
 
 // Lists those of the open tables that the party could have.

@@ -41,6 +41,33 @@ pub fn share_out(choices: [List<Size>], table_count: Size) -> List<Size?> {
   takers
 }
 
+// Gives each party that has a table, in turn, the soonest that it can have. `ready` says how soon
+// each table is, and the least is the soonest.
+pub fn bring_forward(choices: [List<Size>], ready: [Int], edit takers: List<Size?>) {
+  proved require ready.size == takers.size and are_in_range(choices, takers.size)
+  proved require are_chosen(choices, takers)
+  proved require every turn: Size { tables_of(turn, takers) <= 1 }
+
+  // The same parties have a table.
+  claim takers.size == old takers.size and are_chosen(choices, takers)
+  claim every turn: Size { tables_of(turn, takers) == tables_of(turn, old takers) }
+
+  var allowed: List<List<Size>> = choices
+  for turn in 0..choices.size {
+    while takers.find(some(turn)) is some(own) {
+      allowed[turn] = choices[turn].filter(table => ready[table] < ready[own])
+      takers[own] = none
+      var tried = Set<Size>()
+      if find_table(turn, allowed, edit takers, edit tried) { continue }
+
+      // From now on it may be moved for a later party, but only to a table that's as soon.
+      allowed[turn] = choices[turn].filter(table => ready[table] <= ready[own])
+      takers[own] = turn
+      break
+    }
+  }
+}
+
 // Finds a table for the party whose turn it is. If all of its choices have takers, one of those
 // moves to another choice of its own, which may in turn move a third.
 fn find_table(
