@@ -414,6 +414,7 @@ fn Board.shorten(edit self, proposal: Proposal) {
   claim if succeeds {
     keeps_the_rest(old @day, :shorten(proposal), @day)
       and keeps_time_had(old @day, :shorten(proposal), @day)
+      and keeps_past_ends(old @day, :shorten(proposal), @day)
       and promises.keeps_notices(old @day, :shorten(proposal), @day)
       and asks_only_as_proposed(old @day, :shorten(proposal), @day)
       and if day.takes_nothing_in_vain(old @day) { day.takes_nothing_in_vain(@day) }
