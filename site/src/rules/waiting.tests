@@ -5,7 +5,7 @@ import ./board { Board, change_for }
 import ./clock { Minute }
 import ./fixtures { history_of }
 import ./line_up { Place }
-import ./look_ahead
+import ./look_ahead { Hardship }
 import ./party { Details, Headcount }
 import ./policy { Policy }
 import ./practice
@@ -79,6 +79,12 @@ fn visits(take room: Board) -> List<Text> {
 // Returns the ticket that's asked to finish, the one that gets its table, and the plea.
 fn proposed(room: Board) -> (Int, Int, Plea)? {
   shortening.propose(room.day).map(it => (it.ticket, it.for_ticket, it.plea))
+}
+
+// Lists what each waiting party is told that it would face, in order of arrival.
+fn hardships(room: Board) -> List<Hardship?> {
+  outlook = look_ahead.prospects(room.day)
+  room.day.waiting.map(party => look_ahead.hardship_for(party.ticket, outlook))
 }
 
 test "no visit is shortened for a party that can wait" {
@@ -309,6 +315,62 @@ test "a table that's left early goes to the first in turn that doesn't have one 
   expect advice.steps(room.day) == [:seat(Place { ticket: 4, table: 1 })]
   expect seatings(room) == ["Dunn 2 09:53", "Egan 3 09:58", "Fox 1 10:00"]
   expect visits(room).has("Cole 09:15-09:58, owed 17")
+}
+
+test "no visit is shortened for a party that would go first once its bus was close" {
+  var room = room_with_ames()
+  run_until(edit room, nine + 30)
+  welcome(edit room, "Bell")
+  welcome(edit room, "Cole", last_bus: 11 * 60 + 15)
+  expect proposed(room) is none and hardships(room) == [none, none]
+  expect seatings(room) == ["Bell 1 11:00", "Cole 1 10:00"]
+  expect visits(room)
+    == ["Ames 09:00-10:00, owed 0", "Cole 10:00-11:00, owed 0", "Bell 11:00-12:00, owed 0"]
+}
+
+test "a visit is still shortened for a party that would get too little, even by going first" {
+  var room = room_with_ames()
+  run_until(edit room, nine + 30)
+  welcome(edit room, "Bell")
+  welcome(edit room, "Cole", last_bus: 10 * 60 + 44)
+  expect proposed(room) == (1, 3, Plea { ticket: 3, hardship: :few_minutes(29) })
+  expect visits(room)[0] == "Ames 09:00-09:35, owed 25"
+}
+
+test "a party is marked if one with a bus would go ahead of it, and take the last visit" {
+  var room = open_room(policy: Policy { closes: 11 * 60 })
+  run_until(edit room, nine + 15)
+  welcome(edit room, "Ames")
+  run_until(edit room, nine + 35)
+  welcome(edit room, "Bell", last_bus: 10 * 60 + 30)
+  welcome(edit room, "Cole")
+  welcome(edit room, "Dunn", last_bus: 11 * 60 + 10)
+  expect hardships(room) == [some(:no_visit), some(:no_visit), none]
+}
+
+// Ames sits at the table of four at `start`, and Bell at the table of two five minutes later.
+fn room_of_four_and_two(closes: Minute, start: Minute) -> Board {
+  var room = open_room(policy: Policy { closes }, seats: [4, 2])
+  for table, name in ["Ames", "Bell"] {
+    run_until(edit room, start + 5 * table)
+    seat_by_hand(edit room, name, table)
+  }
+
+  room
+}
+
+test "no visit is shortened for a party that an earlier one would leave its table to" {
+  var room = room_of_four_and_two(11 * 60 + 30, nine + 15)
+  run_until(edit room, nine + 50)
+  welcome(edit room, "Cole")
+  welcome(edit room, "Dunn", size: 4)
+  expect proposed(room) is none and hardships(room) == [none, none]
+  expect visits(room) == [
+    "Ames 09:15-10:15, owed 0",
+    "Bell 09:20-10:20, owed 0",
+    "Dunn 10:15-11:15, owed 0",
+    "Cole 10:20-11:20, owed 0",
+  ]
 }
 
 // The build before tables kept to the queue saved this at 09:30. Ames is saying goodbye for Cole,
