@@ -7,6 +7,7 @@ import ./day { Day }
 import ./fixtures { history_of, one }
 import ./history { History }
 import ./line_up { Place }
+import ./look_ahead { Stay }
 import ./party { Details, Need }
 import ./policy { Policy }
 import ./shortening
@@ -249,4 +250,38 @@ test "following the advice gives everyone the times that were forecast" (events:
   }
 
   expect room.day.outcomes == forecast
+}
+
+// Takes all of the advice but the proposals, and checks nobody, until everyone has gone.
+fn leave_visits_alone(edit room: Board) {
+  for step in advice.steps(room.day) {
+    if step is :seat(_) { room.apply(change_for(step)) }
+  }
+
+  while not room.day.present().is_empty() {
+    match advice.steps(room.day).first() {
+      none | some(:shorten(_)) => room.advance(room.day.now + 1)
+      some(step) => room.apply(change_for(step))
+    }
+  }
+}
+
+test "what a party is told that it would face, if no visit were shortened, is what happens" (
+  events: List<Event>,
+  last_in: [Arrival; 3],
+) {
+  var room = crowded_board()
+  for event in events + last_in.map(arrival => Event.arrive(arrival, true)) {
+    play(edit room, event)
+  }
+
+  outlook = look_ahead.prospects(room.day)
+  expect outlook.size == room.day.waiting.count(party => party.is_checked)
+  leave_visits_alone(edit room)
+  for it in outlook {
+    outcome = room.day.outcomes.first_where(outcome => outcome.party.ticket == it.party.ticket)
+      else panic("every party has gone home")
+    expect it.stay
+      == outcome.table.map(table => Stay { table, start: outcome.started, end: outcome.ended })
+  }
 }

@@ -1,5 +1,5 @@
 // Compares the look ahead and the proposals with a slow model, written from the rules in README.md.
-import ./advice
+import ./advice { Step }
 import ./day { Day }
 import ./fixtures { one }
 import ./history { History }
@@ -62,33 +62,60 @@ data Future { starts: Map<Int, Int>, faced: Map<Int, Hardship> }
 
 fn Future.start(self, ticket: Int) -> Int { @starts.get(ticket) else 9999 }
 
-fn future_of(day: Day) -> Future {
-  var taken_until = day.tables.map(table => max(day.now, table.visit?.due(day.policy) else 0))
-  var starts = Map<Int, Int>(), faced = Map<Int, Hardship>()
-  coming = line_up.places(day)
-  for party in coming.filter_map(place => day.waiting_party(place.ticket)) + without_a_table(day) {
-    own = coming.first_where(place => place.ticket == party.ticket)?.table
-    var offers = List<(Int, Int, Int, Int)>()
-    for position, table in day.tables {
-      if (own else position) == position and could_use(day, party, table, taken_until[position]) {
-        offers.push((taken_until[position], table.features.size, table.seats, position))
-      }
-    }
+fn take_step(edit day: Day, step: Step) {
+  match step {
+    :finish(ticket) => _ = day.finish(ticket, :own_choice)
+    :send_home(ticket) => _ = day.send_home(ticket)
+    :seat(place) => day.seat(place.ticket, place.table)
+    :shorten(proposal) => day.shorten(proposal)
+  }
 
-    (start, _, _, position) = offers.min() else {
+  _ = day.spare_protected()
+  _ = day.release_tables()
+}
+
+fn calls(day: Day) -> List<Step> {
+  if day.tables.all(table => table.visit is not none) { return [] }
+  called = line_up.places(day).filter(place => day.tables[place.table].visit is none)
+  called.map(place => Step.seat(place))
+}
+
+// Plays every minute that's left, in which nobody arrives, is checked or is asked to finish.
+fn played_out(take day: Day) -> Day {
+  for call in calls(day) { take_step(edit day, call) }
+  while not day.present().is_empty() {
+    if day.visits().first_where(visit => visit.due(day.policy) <= day.now) is some(over) {
+      take_step(edit day, :finish(over.party.ticket))
+    } else if day.waiting.first_where(party => must_leave(day, party) - day.now < 10)
+        is some(late) {
+      take_step(edit day, :send_home(late.ticket))
+    } else if calls(day).first() is some(call) {
+      take_step(edit day, call)
+    } else {
+      day.advance(day.now + 1)
+    }
+  }
+
+  day
+}
+
+fn future_of(day: Day) -> Future {
+  var starts = Map<Int, Int>(), faced = Map<Int, Hardship>()
+  without = without_a_table(day).map(party => party.ticket)
+  for outcome in played_out(day).outcomes {
+    party = day.waiting_party(outcome.party.ticket) else continue
+    if not party.is_checked { continue }
+    if outcome.table is none {
       faced[party.ticket] = :no_visit
       continue
     }
 
-    whole = day.policy.visit + min(party.history.owed, day.policy.make_up)
-    minutes = min(whole, must_leave(day, party) - start)
-    taken_until[position] = start + minutes
-    starts[party.ticket] = start
-    if minutes < day.policy.guaranteed {
-      faced[party.ticket] = :few_minutes(minutes)
-    } else if start - party.arrived > day.policy.longest_wait
-        or (day.policy.longest_wait == 0 and own is none) {
-      faced[party.ticket] = :long_wait(start - party.arrived)
+    starts[party.ticket] = outcome.started
+    if outcome.minutes() < day.policy.guaranteed {
+      faced[party.ticket] = :few_minutes(outcome.minutes())
+    } else if outcome.started - party.arrived > day.policy.longest_wait
+        or (day.policy.longest_wait == 0 and without.has(party.ticket)) {
+      faced[party.ticket] = :long_wait(outcome.started - party.arrived)
     }
   }
 
@@ -150,15 +177,7 @@ fn pass_minutes(edit day: Day, minutes: Int) {
     for ticket in advice.checks_due(day) { day.check(ticket) }
     while advice.steps(day).first() is some(step) {
       expect_as_modelled(day)
-      match step {
-        :finish(ticket) => _ = day.finish(ticket, :own_choice)
-        :send_home(ticket) => _ = day.send_home(ticket)
-        :seat(place) => day.seat(place.ticket, place.table)
-        :shorten(proposal) => day.shorten(proposal)
-      }
-
-      _ = day.spare_protected()
-      _ = day.release_tables()
+      take_step(edit day, step)
     }
 
     expect_as_modelled(day)
