@@ -32,13 +32,13 @@ Undo doesn't expire, but it's refused if it would leave a family seated, at any 
 
 A visit is also never proposed for shortening unless a party that can't wait, and can use that table, would sit down sooner for it or faces no visit.
 
-- **The look ahead** supposes that no more visits are shortened, and counts only checked parties. Those with a table coming take it. Then each of the others, in turn, takes the table that it can use soonest. A tie goes to the fewest features, then the fewest seats, then the lowest number. Each stays for its whole visit, made-up minutes included, or until it must leave. A party with no table that it can use gets no visit.
+- **The look ahead** is what the board would really do if nobody else arrived or were checked, no more visits were shortened, and all other advice were taken on time. So a party goes first in it once its bus is close, and waits for another table if that gets a later party one.
 - **A party can't wait** if the look ahead gives it no visit, or fewer than the room's guaranteed minutes, not counting any being made up, or seats it more than the **Longest wait** after it arrived. That's from 0 to 240 minutes, and starts at 90, in saved rooms too. At 0, nobody without a table coming can wait.
 - A visit is proposed only if its table can be used by a party that has none coming and can't wait. The proposal names the first such party in turn.
 - **The neediest party** for that table is the one that's named, with one exception. If its having the table would leave a party ahead of it unable to wait, which has none coming and can use this one, the first of those is the neediest instead.
 - **A cut has to help.** Looking ahead as if the neediest party had the table, the named party has to sit down sooner. If it faces no visit, the visit may be proposed anyway, since it can take two cuts to seat it. The room's priorities choose among the visits that are left, and **Who could make room** lists only those.
 - **The table keeps to the queue where that sets nobody back.** Each party ahead of the neediest that has no table coming and can use this one is tried in turn, by looking ahead as if the table were held for it. It's held for the first that sets nobody back, or else for the neediest. A party is **set back** if it would sit down later than if the neediest had the table, and would also be unable to wait. No visit counts as later than any time, but not as later than no visit.
-- Once a family has been asked, the look ahead doesn't let it off. The notice also stands if the party that can't wait leaves, while the party that the table is held for still needs it.
+- Once a family has been asked, it isn't let off because the look ahead changes. The notice also stands if the party that can't wait leaves, while the party that the table is held for still needs it.
 - **No visit last time goes first.** The queue has the parties that a table is held for, then those whose last bus is close, then the families whose latest earlier day ended with "No visit", and then the rest. The last two are each in order of arrival. Giving up today neither earns that place for today nor loses it, and nor does being taken off the board. A corrected name brings its own family's standing.
 
 A seated family can be **moved** to an empty table, any number of times, until its time is up. However often it moves, it has one visit, and moving never costs it a minute that it has coming or is owed. Every other seated family stays at its own table.
@@ -68,7 +68,7 @@ The brief and the tickets leave the rest open, and these are the choices made he
 - A family is known by its name. Names are the same if they differ only in capitals, in the apostrophes ' ’ and ‘, or in how many spaces are between words. **Any other difference makes another family,** as with ONeil for O'Neil, a hyphen, an accent, or the Turkish IŞIK for Işık. Families can't be merged, and a seated party's name can't be corrected.
 - Two families of the same name that an older build saved apart stay apart, each found by its own spelling. A third spelling finds the one that sorts first.
 - Choosing a suggested name fills in last time's details, but never over any that were entered. A day can't run past midnight.
-- Expected times suppose that nobody else arrives, that a check takes 10 minutes, that those who are being called sit down first, and that the board's advice is followed.
+- Expected times suppose that nobody else arrives, that a check takes 10 minutes, and that the board's advice is followed. They and the look ahead both suppose that those who are being called now sit down first, and that later steps are taken in the order that **Do now** lists them. Another order can give a party a different table.
 
 ## What's proved
 

@@ -30,14 +30,17 @@ pub fn steps(day: Day) -> List<Step> {
 
   // Nobody is told that their time is up before it is.
   claim every step in result {
-    if step is :finish(ticket) {
-      any table in day.tables {
-        table.visit is some(visit)
-          and visit.party.ticket == ticket
-          and visit.due(day.policy) <= day.now
-      }
-    }
+    if step is :finish(_) { is_due_to_go(day, step) }
   }
+
+  var found = departures(day) + calls(day).map(place => Step.seat(place))
+  if shortening.propose(day) is some(proposal) { found.push(:shorten(proposal)) }
+  found
+}
+
+// Lists the visits whose time is up, and then the parties that have no time left for one.
+fn departures(day: Day) -> List<Step> {
+  claim every step in result { is_due_to_go(day, step) }
 
   var found = List<Step>()
   for visit in day.visits() {
@@ -48,19 +51,14 @@ pub fn steps(day: Day) -> List<Step> {
     if not day.has_time(party, day.now) { found.push(:send_home(party.ticket)) }
   }
 
-  // The forecast asks at every minute, and in a full room nobody can be called.
-  placed = if day.tables.any(table => table.visit is none) { line_up.places(day) } else { [] }
-  for at, place in placed {
-    // Without this, the proof needs a long search.
-    invariant every done in placed[..at] {
-      day.tables[done.table].visit is not none or found.has(:seat(done))
-    }
-
-    if day.tables[place.table].visit is none { found.push(:seat(place)) }
-  }
-
-  if shortening.propose(day) is some(proposal) { found.push(:shorten(proposal)) }
   found
+}
+
+// Lists the parties whose tables are empty.
+pub fn calls(day: Day) -> List<Place> {
+  // The look ahead asks after each seating, and in a full room nobody can be called.
+  if day.tables.all(table => table.visit is not none) { return [] }
+  line_up.places(day).filter(place => day.tables[place.table].visit is none)
 }
 
 // Lists the tickets of the unchecked parties whose checks should be over by now.
@@ -85,9 +83,7 @@ pub fn forecast(day: Day) -> List<Outcome> {
 fn play_out(edit day: Day) {
   // Those who are being called go to the tables that they're called to, even if another that's
   // about to be cleared would fit them better.
-  for step in steps(day) {
-    if step is :seat(_) { follow(edit day, step) }
-  }
+  for place in calls(day) { follow(edit day, :seat(place)) }
 
   loop {
     while steps(day).first() is some(step) { follow(edit day, step) }
@@ -97,7 +93,11 @@ fn play_out(edit day: Day) {
   }
 }
 
-fn follow(edit day: Day, step: Step) {
+pub fn see_off(edit day: Day) {
+  for step in departures(day) { follow(edit day, step) }
+}
+
+pub fn follow(edit day: Day, step: Step) {
   match step {
     :finish(ticket) => _ = day.finish(ticket, :own_choice)
     :send_home(ticket) => _ = day.send_home(ticket)
@@ -107,4 +107,18 @@ fn follow(edit day: Day, step: Step) {
 
   _ = day.spare_protected()
   _ = day.release_tables()
+}
+
+// The rest of this file is for the claims.
+
+spec fn is_due_to_go(day: Day, step: Step) -> Bool {
+  match step {
+    :finish(ticket) => any table in day.tables {
+      table.visit is some(visit)
+        and visit.party.ticket == ticket
+        and visit.due(day.policy) <= day.now
+    }
+    :send_home(_) => true
+    else => false
+  }
 }

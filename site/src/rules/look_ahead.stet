@@ -1,6 +1,7 @@
 // What each checked party would get if no more visits were shortened, and so who can't wait.
+import ./advice
 import ./day { Day }
-import ./line_up
+import ./line_up { Place }
 import ./party { Party }
 
 pub data Stay { table: Size, start: Int, end: Int }
@@ -11,8 +12,7 @@ pub type Hardship = no_visit | few_minutes(minutes: Int) | long_wait(minutes: In
 // A party that can wait has no hardship.
 pub data Prospect { party: Party, has_table_coming: Bool, stay: Stay?, hardship: Hardship? }
 
-// Lists the checked parties as they take their tables: those with one coming, and then the rest in
-// turn.
+// Lists the checked parties: those with a table coming, and then the rest in turn.
 pub fn prospects(day: Day) -> List<Prospect> {
   // It counts each checked party once, and no other.
   claim every it in result { day.waiting.has(it.party) and it.party.is_checked }
@@ -37,8 +37,16 @@ pub fn prospects(day: Day) -> List<Prospect> {
   // The claims on proposals speak of the places, so they need to know that finding them ends.
   claim line_up.places(day) returns _
 
-  // Each takes the table that's coming to it, or else the best of those that it can use.
-  claim every turn, it in result { takes_its_table(day, it, result[..turn]) }
+  // Each sits at a table that it can use, once that's free, and no two have one at the same time.
+  claim every it in result {
+    if it.stay is some(stay) { could_sit(day, it.party, stay) }
+  }
+
+  claim every turn, it in result {
+    every ahead in result[..turn] {
+      if it.stay is some(ours) and ahead.stay is some(theirs) { are_apart(ours, theirs) }
+    }
+  }
 
   // A party can't wait just when the room's rules say so, and it's told what it would really face.
   claim every it in result { is_judged_rightly(day, it) }
@@ -50,28 +58,20 @@ pub fn prospects(day: Day) -> List<Prospect> {
   placed = line_up.places_among(day, in_order)
   in_order.sort_by(party => not placed.any(place => place.ticket == party.ticket))
 
-  var free_from = day.tables.map(table => day.free_at(table)), found = List<Prospect>()
-  for turn, party in in_order {
-    invariant every position in 0..day.tables.size {
-      free_from[position] == free_after(day, position, found)
-    }
-
-    invariant every start in free_from { start >= day.now }
-    invariant found.size == turn and every at, it in found { it.party == in_order[at] }
-    invariant every it in found {
-      it.has_table_coming == line_up.is_placed(it.party, placed) and is_judged_rightly(day, it)
-    }
-
-    own = placed.first_where(place => place.ticket == party.ticket)?.table
-    position = if own is none { soonest_table(day, party, free_from) } else { own }
-    stay = position.map(table => stay_at(day, party, table, free_from[table]))
-    if stay is some(it) { free_from[it.table] = it.end }
-    has_table_coming = own is not none
-    hardship = hardship_of(day, party, stay, has_table_coming)
-    found.push(Prospect { party, has_table_coming, stay, hardship })
+  stays = stays_without_cuts(day) catch refusal {
+    panic("the board refused its own advice: {refusal.message}")
   }
 
-  found
+  in_order.map(party => {
+    stay = stays.get(party.ticket)
+    has_table_coming = placed.any(place => place.ticket == party.ticket)
+    Prospect {
+      party,
+      has_table_coming,
+      stay,
+      hardship: hardship_of(day, party, stay, has_table_coming),
+    }
+  })
 }
 
 // Returns what the party with this ticket would face, if it can't wait.
@@ -84,29 +84,28 @@ pub fn start_for(ticket: Int, outlook: [Prospect]) -> Int? {
   outlook.first_where(it => it.party.ticket == ticket)?.stay?.start
 }
 
-fn soonest_table(day: Day, party: Party, free_from: [Int]) -> Size? {
-  proved require free_from.size == day.tables.size
+// Plays the day on as the forecast does, but nobody is checked and no visit is shortened. Returns
+// the stay of each party that sits down, by its ticket.
+fn stays_without_cuts(day: Day) -> Map<Int, Stay> {
+  var future = day, stays = Map<Int, Stay>()
+  for place in advice.calls(day) { seat(edit future, place, edit stays) }
+  loop {
+    advice.see_off(edit future)
+    while advice.calls(future).first() is some(place) { seat(edit future, place, edit stays) }
+    if future.waiting.is_empty() { return stays }
 
-  claim is_best_of(day.tables.size, result, day, party, free_from)
-
-  var best: Size? = none
-  for position, table in day.tables {
-    if best is some(other) and not is_better(day, position, other, free_from) { continue }
-    if day.can_use(party, table, free_from[position]) { best = position }
+    // Those who are left can't use a table that's still empty, so the next call is at a visit's
+    // end.
+    next_end =
+      future.tables.filter_map(table => table.visit?.due(day.policy)).min() else return stays
+    future.advance(next_end)
   }
-
-  best
 }
 
-fn is_better(day: Day, position: Size, other: Size, free_from: [Int]) -> Bool {
-  if free_from[position] != free_from[other] { return free_from[position] < free_from[other] }
-  (ours, theirs) = (day.tables[position], day.tables[other])
-  (ours.features.size, ours.seats) < (theirs.features.size, theirs.seats)
-}
-
-fn stay_at(day: Day, party: Party, table: Size, start: Int) -> Stay {
-  full_end = start + day.policy.visit + party.made_up(day.policy)
-  Stay { table, start, end: min(full_end, party.leave_by(day.policy)) }
+fn seat(edit future: Day, place: Place, edit stays: Map<Int, Stay>) {
+  advice.follow(edit future, :seat(place))
+  end = future.free_at(future.tables[place.table])
+  stays[place.ticket] = Stay { table: place.table, start: future.now, end }
 }
 
 fn hardship_of(day: Day, party: Party, stay: Stay?, has_table_coming: Bool) -> Hardship? {
@@ -122,50 +121,20 @@ fn hardship_of(day: Day, party: Party, stay: Stay?, has_table_coming: Bool) -> H
 
 // The rest of this file is for the claims.
 
-// When the table is free, once these parties have had their stays.
-spec fn free_after(day: Day, position: Int, earlier: [Prospect]) -> Int {
-  require 0 <= position < day.tables.size
-
-  last = earlier.last() else return day.free_at(day.tables[position])
-  if last.stay is some(stay) and stay.table == position { return stay.end }
-  free_after(day, position, earlier[..earlier.size - 1])
+spec fn could_sit(day: Day, party: Party, stay: Stay) -> Bool {
+  day.tables.get(stay.table) is some(table)
+    and stay.start >= day.free_at(table)
+    and day.can_use(party, table, stay.start)
 }
 
-spec fn is_usable(day: Day, party: Party, position: Int, earlier: [Prospect]) -> Bool {
-  party.is_checked
-    and day.tables[position].suits(party.details)
-    and free_after(day, position, earlier) + 10 <= party.leave_by(day.policy)
-}
-
-spec fn takes_its_table(day: Day, it: Prospect, earlier: [Prospect]) -> Bool {
-  stay = it.stay
-    else return not it.has_table_coming
-      and every position in 0..day.tables.size { not is_usable(day, it.party, position, earlier) }
-
-  stay.table < day.tables.size
-    and stay.start == free_after(day, stay.table, earlier)
-    and if it.has_table_coming {
-      line_up.places(day).has(line_up.Place { ticket: it.party.ticket, table: stay.table })
-    } else {
-      is_usable(day, it.party, stay.table, earlier) and every position in 0..day.tables.size {
-        if is_usable(day, it.party, position, earlier) {
-          merit(day, stay.table, earlier) <= merit(day, position, earlier)
-        }
-      }
-    }
+spec fn are_apart(a: Stay, b: Stay) -> Bool {
+  a.table != b.table or a.end <= b.start or b.end <= a.start
 }
 
 spec fn stays_its_time(day: Day, it: Prospect) -> Bool {
   stay = it.stay else return true
   whole = day.policy.visit + min(it.party.history.owed, day.policy.make_up)
   stay.start >= day.now and stay.end == min(stay.start + whole, it.party.leave_by(day.policy))
-}
-
-// The least is the best: the soonest, then the fewest features, the fewest seats and the lowest
-// number.
-spec fn merit(day: Day, position: Int, earlier: [Prospect]) -> (Int, Int, Int, Int) {
-  table = day.tables[position]
-  (free_after(day, position, earlier), table.features.size, table.seats, position)
 }
 
 spec fn is_judged_rightly(day: Day, it: Prospect) -> Bool {
@@ -180,18 +149,4 @@ spec fn is_judged_rightly(day: Day, it: Prospect) -> Bool {
     some(:few_minutes(told)) => not is_enough and told == minutes
     some(:long_wait(told)) => is_enough and not is_in_time and told == wait
   }
-}
-
-// Of the first `count` tables, the party can use none, or can use none that's better than `best`.
-spec fn is_best_of(count: Int, best: Size?, day: Day, party: Party, free_from: [Int]) -> Bool {
-  (if best is some(at) {
-    at < count and day.can_use(party, day.tables[at], free_from[at])
-  })
-    and every other in 0..count {
-      if day.can_use(party, day.tables[other], free_from[other]) {
-        best is some(at)
-          and (free_from[at], day.tables[at].features.size, day.tables[at].seats, Int(at))
-            <= (free_from[other], day.tables[other].features.size, day.tables[other].seats, other)
-      }
-    }
 }
