@@ -373,6 +373,34 @@ test "no visit is shortened for a party that an earlier one would leave its tabl
   ]
 }
 
+test "a visit isn't cut if that would leave another party with none" {
+  var room = room_of_four_and_two(10 * 60 + 30, nine)
+  run_until(edit room, nine + 45)
+  welcome(edit room, "Cole")
+  welcome(edit room, "Dunn", size: 4)
+  expect hardships(room) == [some(:few_minutes(25)), none]
+  expect proposed(room) == (2, 3, Plea { ticket: 3, hardship: :few_minutes(25) })
+  expect seatings(room) == ["Cole 2 09:50", "Dunn 1 10:00"]
+  expect visits(room) == [
+    "Bell 09:05-09:50, owed 15",
+    "Ames 09:00-10:00, owed 0",
+    "Dunn 10:00-10:30, owed 30",
+    "Cole 09:50-10:30, owed 20",
+  ]
+}
+
+test "nor is it cut for a party that faces no visit, if another would then have none" {
+  // Cole would have the table until 10:05, and Bell needs ten minutes after that.
+  (closes, is_cut) = each((10 * 60 + 15, true), (10 * 60 + 14, false))
+  var room = room_with_ames(policy: Policy { closes })
+  run_until(edit room, nine + 40)
+  welcome(edit room, "Bell")
+  welcome(edit room, "Cole", last_bus: 10 * 60 + 20)
+  expect hardships(room) == [some(:few_minutes(closes - 10 * 60)), some(:no_visit)]
+  expect (proposed(room) is not none) == is_cut
+  expect seatings(room)[0] == if is_cut { "Bell 1 10:05" } else { "Bell 1 10:00" }
+}
+
 // The build before tables kept to the queue saved this at 09:30. Ames is saying goodbye for Cole,
 // with Bell and Dunn also waiting.
 const old_held_table: Str = embed "old_held_table.json"
