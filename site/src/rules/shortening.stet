@@ -55,6 +55,11 @@ pub fn propose(day: Day) -> Proposal? {
     }
   }
 
+  // With the table held as proposed, whoever would have had a visit still gets one.
+  claim if result is some(proposal) {
+    keeps_every_visit(day, proposal.table, proposal.for_ticket, look_ahead.prospects(day))
+  }
+
   // Nobody is passed over without a cause. The party that gets the table sets nobody back, and each
   // one ahead of it that wants the table would.
   claim if result is some(proposal) { keeps_to_the_queue(day, proposal) }
@@ -431,6 +436,15 @@ spec fn is_true_plea(day: Day, plea: Plea, table: Table) -> Bool {
 spec fn is_worth_it(day: Day, position: Size, it: Prospect, for_ticket: Int) -> Bool {
   it.stay is none or any after in outlook_if(day, position, for_ticket) {
     after.party.ticket == it.party.ticket and sits_later(it, after)
+  }
+}
+
+// Each party that has a visit in this outlook still has one if the table is held for this ticket.
+spec fn keeps_every_visit(day: Day, position: Size, for_ticket: Int, outlook: [Prospect]) -> Bool {
+  every it in outlook {
+    it.stay is none or any after in outlook_if(day, position, for_ticket) {
+      after.party.ticket == it.party.ticket and after.stay is not none
+    }
   }
 }
 

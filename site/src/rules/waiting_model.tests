@@ -7,7 +7,7 @@ import ./line_up
 import ./look_ahead { Hardship }
 import ./party { Details, Need, Party }
 import ./policy { Policy }
-import ./shortening { Plea }
+import ./shortening { Plea, Proposal }
 import ./table { Table }
 
 type Few = Int where 0 <= it <= 3
@@ -172,11 +172,20 @@ fn expect_as_modelled(day: Day) {
     == model_proposal(day)
 }
 
+// This asks only what becomes of everyone, so it doesn't share a slip in the rule with the model.
+fn expect_no_visit_lost(day: Day, proposal: Proposal) {
+  var cut = day
+  take_step(edit cut, :shorten(proposal))
+  with_cut = future_of(cut).starts
+  expect future_of(day).starts.keys().filter(ticket => not with_cut.has(ticket)) == []
+}
+
 fn pass_minutes(edit day: Day, minutes: Int) {
   for _ in 0..minutes {
     for ticket in advice.checks_due(day) { day.check(ticket) }
     while advice.steps(day).first() is some(step) {
       expect_as_modelled(day)
+      if step is :shorten(proposal) { expect_no_visit_lost(day, proposal) }
       take_step(edit day, step)
     }
 
