@@ -36,7 +36,7 @@ A visit is also never proposed for shortening unless a party that can't wait, an
 - **A party can't wait** if the look ahead gives it no visit, or fewer than the room's guaranteed minutes, not counting any being made up, or seats it more than the **Longest wait** after it arrived. That's from 0 to 240 minutes, and starts at 90, in saved rooms too. At 0, nobody without a table coming can wait.
 - A visit is proposed only if its table can be used by a party that has none coming and can't wait. The proposal names the first such party in turn.
 - **The neediest party** for that table is the one that's named, with one exception. If its having the table would leave a party ahead of it unable to wait, which has none coming and can use this one, the first of those is the neediest instead.
-- **A cut has to help.** Looking ahead as if the neediest party had the table, the named party has to sit down sooner. If it faces no visit, the visit may be proposed anyway, since it can take two cuts to seat it. The room's priorities choose among the visits that are left, and **Who could make room** lists only those.
+- **A cut has to help.** Looking ahead as if the neediest party had the table, the named party has to sit down sooner. If it faces no visit, the visit may be proposed anyway, since it can take two cuts to seat it. Either way, **nobody may be left with no visit who would get one without the cut.** The room's priorities choose among the visits that are left, and **Who could make room** lists only those.
 - **The table keeps to the queue where that sets nobody back.** Each party ahead of the neediest that has no table coming and can use this one is tried in turn, by looking ahead as if the table were held for it. It's held for the first that sets nobody back, or else for the neediest. A party is **set back** if it would sit down later than if the neediest had the table, and would also be unable to wait. No visit counts as later than any time, but not as later than no visit.
 - Once a family has been asked, it isn't let off because the look ahead changes. The notice also stands if the party that can't wait leaves, while the party that the table is held for still needs it.
 - **No visit last time goes first.** The queue has the parties that a table is held for, then those whose last bus is close, then the families whose latest earlier day ended with "No visit", and then the rest. The last two are each in order of arrival. Giving up today neither earns that place for today nor loses it, and nor does being taken off the board. A corrected name brings its own family's standing.
@@ -58,7 +58,7 @@ The brief and the tickets leave the rest open, and these are the choices made he
 - The room's priorities are compared in order. A full tie goes against the later arrival.
 - An earlier party may wait for a table that's due free soon, if that gets a later one a table too. Each party with a table coming, in turn, sits down as soon as it can without costing any of them a table, or one ahead of it any time. An empty table is sooner than one that's still to be cleared.
 - The queue marks every checked party that can't wait, even one that has a table coming or that no table suits. A party that faces both too few minutes and too long a wait is said to face the first. If the table goes to an earlier party that's the neediest, the proposal says that it couldn't wait otherwise, but not what it would face. Of any other, it says that it's ahead in the queue.
-- **Do now** names each visit that's left alone as no help, even while another is proposed, but not a protected one that rule 3 spares anyway. A protected visit that would help is still listed under **Who could make room**, after the rest.
+- **Do now** names each visit that's left alone as no help, and says who would sit down no sooner or be left with no visit. It does so even while another is proposed, but not a protected one that rule 3 spares anyway. A protected visit that would help is still listed under **Who could make room**, after the rest.
 - A day that ended with a family's giving up ended with "No visit", so the family goes first on its next day. That place doesn't change the order among held tables or close buses.
 - Minutes are owed when a visit is shortened, stopped by staff, or cut by the bus or closing time. A party that gets no table is owed a whole visit. One that chooses to leave gives up the usual minutes that were on offer. Time after a visit was due to end isn't counted against the family. An earlier bus or closing time that's entered late ends a visit then, and the minutes so far count as had.
 - A visit can be lengthened up to the minute that it's due to end. After that, no change of rules or details moves its end, or why it ended. Only Undo takes back a mistaken time that has ended a visit.

@@ -14,6 +14,9 @@ pub data Plea { ticket: Int, hardship: Hardship }
 // party that wants its table and can't wait.
 pub data Candidate { table: Size, visit: Visit, pleader: Size }
 
+// What a cut would do. It `strands` the parties that it would leave with no visit.
+pub type Effect = helps | no_sooner | strands(List<Prospect>)
+
 // The party with `ticket` is asked to finish, so that the one with `for_ticket` can have its table.
 // That's the `neediest` party, unless one that's ahead of it can have the table and set nobody
 // back.
@@ -164,18 +167,24 @@ fn neediest_for(day: Day, position: Size, pleader: Size, outlook: [Prospect]) ->
   ) else pleader
 }
 
-// Says whether the pleader would sit down sooner. One that faces no visit needn't, since it can
-// take two cuts to seat it.
-fn helps(day: Day, position: Size, pleader: Size, outlook: [Prospect]) -> Bool {
+// Looks ahead as if the neediest party had the table. The pleader has to sit down sooner, unless it
+// faces no visit, since it can take two cuts to seat it. Either way, nobody may lose a visit.
+pub fn effect_of(day: Day, position: Size, pleader: Size, outlook: [Prospect]) -> Effect {
   proved require may_suppose(day, position) and pleader < outlook.size
 
-  claim result == helps_pleader(day, position, pleader, outlook)
+  claim (result is :helps) == helps_pleader(day, position, pleader, outlook)
 
-  stay = outlook[pleader].stay else return true
   neediest = outlook[neediest_for(day, position, pleader, outlook)]
   afterwards = outlook_if(day, position, neediest.party.ticket)
-  look_ahead.start_for(outlook[pleader].party.ticket, afterwards) is some(start)
-    and start < stay.start
+  if outlook[pleader].stay is some(stay) {
+    start = look_ahead.start_for(outlook[pleader].party.ticket, afterwards) else return :no_sooner
+    if start >= stay.start { return :no_sooner }
+  }
+
+  stranded = outlook.filter(
+    it => it.stay is not none and look_ahead.start_for(it.party.ticket, afterwards) is none
+  )
+  if stranded.is_empty() { :helps } else { :strands(stranded) }
 }
 
 // Returns the turn of the first party that can have the table in place of the neediest, and set
@@ -269,7 +278,7 @@ fn candidate_at(day: Day, position: Size, outlook: [Prospect]) -> Candidate? {
   visit = try table.visit
   if not is_worth_asking(day, table) { return none }
   pleader = try pleader_for(day, table, outlook)
-  if not helps(day, position, pleader, outlook) { return none }
+  if effect_of(day, position, pleader, outlook) is not :helps { return none }
   Candidate { table: position, visit, pleader }
 }
 
@@ -393,9 +402,10 @@ spec fn is_neediest(
 }
 
 spec fn helps_pleader(day: Day, position: Size, pleader: Int, outlook: [Prospect]) -> Bool {
-  outlook[pleader].stay is none or any turn, it in outlook {
+  any turn, it in outlook {
     is_neediest(day, position, pleader, turn, outlook)
       and is_worth_it(day, position, outlook[pleader], it.party.ticket)
+      and keeps_every_visit(day, position, it.party.ticket, outlook)
   }
 }
 

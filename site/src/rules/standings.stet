@@ -4,7 +4,6 @@ import ./day { Day }
 import ./line_up
 import ./look_ahead { Prospect }
 import ./shortening
-import ./table { Table }
 import ./visit { Visit }
 import ./wording
 
@@ -24,7 +23,7 @@ pub fn out_of_line(day: Day) -> List<Standing> {
   for position, table in day.tables {
     visit = table.visit else continue
     if not asked.has(position) {
-      found.push(standing(visit, excuse(day, table, visit, outlook)))
+      found.push(standing(visit, excuse(day, position, visit, outlook)))
     }
   }
 
@@ -52,20 +51,35 @@ pub fn left_alone(day: Day, outlook: [Prospect]) -> Text? {
 
 // Says which visits are left alone only because cutting them wouldn't help, if there are any.
 pub fn no_help(day: Day, outlook: [Prospect]) -> Text? {
-  helpful = shortening.candidates(day).map(candidate => candidate.table)
-  var spared = List<Text>(), tickets = Set<Int>()
+  var spared = List<Text>(), tickets = Set<Int>(), by_harm = Map<Text, List<Text>>()
   for position, table in day.tables {
     visit = table.visit else continue
-    if helpful.has(position) or not shortening.is_worth_asking(day, table) { continue }
+    if not shortening.is_worth_asking(day, table) { continue }
     pleader = shortening.pleader_for(day, table, outlook) else continue
     if shortening.is_shielded(day, visit) { continue }
-    spared.push(visit.party.details.name)
-    tickets.add(outlook[pleader].party.ticket)
+    match shortening.effect_of(day, position, pleader, outlook) {
+      :helps => {}
+      :no_sooner => {
+        spared.push(visit.party.details.name)
+        tickets.add(outlook[pleader].party.ticket)
+      }
+      :strands(parties) => by_harm.get_or_insert(harm(parties), []).push(visit.party.details.name)
+    }
   }
 
-  if spared.is_empty() { return none }
-  pleaders = names(outlook.filter(it => tickets.has(it.party.ticket)))
-  "Shortening {wording.some_of(spared)} wouldn't help {pleaders}, who would sit down no sooner."
+  var sentences = by_harm.map((why, whose) => "Shortening {wording.some_of(whose)} {why}.")
+  if not spared.is_empty() {
+    pleaders = names(outlook.filter(it => tickets.has(it.party.ticket)))
+    sentences.push(
+      "Shortening {wording.some_of(spared)} wouldn't help {pleaders}, who would sit down no sooner."
+    )
+  }
+
+  if sentences.is_empty() { none } else { sentences.join(" ") }
+}
+
+fn harm(stranded: [Prospect]) -> Text {
+  "wouldn't help, since it would leave {names(stranded)} with no visit"
 }
 
 fn standing(visit: Visit, take note: Text) -> Standing {
@@ -86,8 +100,8 @@ fn facts(day: Day, visit: Visit) -> Text {
   phrases.join(" · ")
 }
 
-fn excuse(day: Day, table: Table, visit: Visit, outlook: [Prospect]) -> Text {
-  due = visit.due(day.policy)
+fn excuse(day: Day, position: Size, visit: Visit, outlook: [Prospect]) -> Text {
+  (table, due) = (day.tables[position], visit.due(day.policy))
   if visit.notice is not none { return "Already asked" }
   if line_up.is_coming_free(day, table) { return "Ends at {time(due)} anyway" }
   if day.now < visit.guarantee_ends() {
@@ -97,9 +111,13 @@ fn excuse(day: Day, table: Table, visit: Visit, outlook: [Prospect]) -> Text {
   if not shortening.is_eligible(day, table) { return "Nobody waiting can use this table" }
   wanting = shortening.wanting(day, table, outlook)
   if wanting.is_empty() { return "Eligible, but those it suits have tables coming" }
-  pleader = wanting.first_where(it => it.hardship is not none)
+  pleader = shortening.pleader_for(day, table, outlook)
     else return "Eligible, but {names(wanting)} can wait"
-  "Eligible, but shortening it wouldn't help {pleader.party.details.name}"
+  if shortening.effect_of(day, position, pleader, outlook) is :strands(parties) {
+    return "Eligible, but shortening it {harm(parties)}"
+  }
+
+  "Eligible, but shortening it wouldn't help {outlook[pleader].party.details.name}"
 }
 
 fn names(parties: [Prospect]) -> Text { wording.some_of(parties.map(it => it.party.details.name)) }

@@ -1,6 +1,7 @@
 import ./fixtures { join, one, room, shortened_last }
 import ./history { History }
 import ./policy { Policy }
+import ./table { Table }
 
 fn note(day: Day) -> Text? { left_alone(day, look_ahead.prospects(day)) }
 

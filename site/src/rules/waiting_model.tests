@@ -139,6 +139,7 @@ fn model_cuts(day: Day) -> List<(Size, Int, Plea)> {
     holder = able[..turn].first_where(ticket => with_first.faced.has(ticket)) else first
     with_holder = future_of(day.supposing(position, holder))
     if hardship != :no_visit and with_holder.start(first) >= uncut.start(first) { continue }
+    if uncut.starts.any((ticket, _) => not with_holder.starts.has(ticket)) { continue }
     harmless = able[..able.find(holder) else 0].first_where(ticket => {
       instead = future_of(day.supposing(position, ticket))
       instead.faced.all((other, _) => instead.start(other) <= with_holder.start(other))

@@ -144,6 +144,30 @@ test "the board says when a visit is left alone because cutting it wouldn't help
   expect tab.texts(css(".in-line strong")) == ["Bell"]
 }
 
+test "the board says whom a cut would leave with no visit, while it proposes another" {
+  tab = open_room_with_ames(policy: Policy { closes: 10 * 60 + 30 }, seats: [4, 2])
+
+  // Ames was called to the smaller table.
+  for label in ["Ames", "Move to table 1"] { tab.click(label) }
+  wait(5m)
+  seat_party(tab, "Bell")
+  wait(40m)
+  queue_party(tab, "Cole")
+  add_party(tab, "Dunn", size: 4)
+  tab.click("Check Dunn")
+  expect tab.texts(css(".waiting:has(.cannot-wait) .name")) == ["Cole"]
+  expect tab.texts(css(".no-help"))
+    == ["Shortening Ames wouldn't help, since it would leave Dunn with no visit."]
+  expect tab.texts(css(".proposal p"))[0]
+    == "As things stand, Cole would get 25 min, and so can't wait."
+  expect tab.is_visible("Ask Bell to finish at 09:50")
+    and tab.texts(css(".in-line strong")) == ["Bell"]
+  expect tab.texts(css(".expected")) == ["Table 2, about 09:50", "Table 1, about 10:00"]
+  tab.click("Why not the others?")
+  expect tab.texts(css(".out-of-line li"))
+    == ["Ames Eligible, but shortening it wouldn't help, since it would leave Dunn with no visit"]
+}
+
 test "a proposal and the record give the queue as the reason, when that's what decided" {
   tab = open_room_with_ames()
   wait(30m)

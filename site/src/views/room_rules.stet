@@ -26,7 +26,7 @@ view Promises() {
     <ol>
       <li>"Nobody is asked to finish before their guaranteed minutes are up."</li>
       <li>
-        "Nobody is asked to finish unless a party that can't wait can use their table, and would sit down sooner or faces no visit."
+        "Nobody is asked to finish unless a party that can't wait can use their table, and would sit down sooner or faces no visit. Nor is anyone asked if that would leave another party with no visit."
       </li>
       <li>"A family that was shortened last time is asked only when no other is eligible."</li>
       <li>"A table never has more visitors than seats."</li>
