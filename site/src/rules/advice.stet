@@ -86,7 +86,15 @@ fn play_out(edit day: Day) {
   for place in calls(day) { follow(edit day, :seat(place)) }
 
   loop {
-    while steps(day).first() is some(step) { follow(edit day, step) }
+    see_off(edit day)
+    while calls(day).first() is some(place) { follow(edit day, :seat(place)) }
+
+    // A proposal is the last of the steps, and takes by far the longest to find.
+    if shortening.propose(day) is some(proposal) {
+      follow(edit day, :shorten(proposal))
+      continue
+    }
+
     if day.present().is_empty() or day.now == last_minute { return }
     day.advance(day.now + 1)
     for ticket in checks_due(day) { day.check(ticket) }

@@ -129,8 +129,8 @@ pub fn propose(day: Day) -> Proposal? {
 
   outlook = look_ahead.prospects(day)
   pleader = outlook[chosen.pleader]
-  neediest = neediest_for(day, chosen.table, chosen.pleader, outlook)
-  holder = first_harmless(day, chosen.table, neediest, outlook)
+  (neediest, otherwise) = neediest_for(day, chosen.table, chosen.pleader, outlook)
+  holder = first_harmless(day, chosen.table, neediest, outlook, otherwise)
   proof still_helps(day, chosen.table, chosen.pleader, neediest, holder, outlook)
   Proposal {
     table: chosen.table,
@@ -152,19 +152,25 @@ pub fn pleader_for(day: Day, table: Table, outlook: [Prospect]) -> Size? {
   outlook.find_where(it => it.hardship is not none and wants(day, it, table))
 }
 
-// Returns the turn of the party that needs the table most. That's the pleader, unless its having
-// the table would leave one that's ahead of it unable to wait.
-fn neediest_for(day: Day, position: Size, pleader: Size, outlook: [Prospect]) -> Size {
+// Returns the turn of the party that needs the table most, and the look ahead if it had it. That's
+// the pleader, unless its having the table would leave one that's ahead of it unable to wait.
+fn neediest_for(
+  day: Day,
+  position: Size,
+  pleader: Size,
+  outlook: [Prospect],
+) -> (Size, List<Prospect>) {
   proved require may_suppose(day, position) and pleader < outlook.size
 
-  claim is_neediest(day, position, pleader, result, outlook)
+  claim is_neediest(day, position, pleader, result.0, outlook)
+  claim result.1 == outlook_if(day, position, outlook[result.0].party.ticket)
 
   (table, ahead) = (day.tables[position], outlook[..pleader])
-  if not ahead.any(it => wants(day, it, table)) { return pleader }
   afterwards = outlook_if(day, position, outlook[pleader].party.ticket)
-  ahead.find_where(
+  turn = ahead.find_where(
     it => wants(day, it, table) and look_ahead.hardship_for(it.party.ticket, afterwards) is not none
-  ) else pleader
+  ) else return (pleader, afterwards)
+  (turn, outlook_if(day, position, outlook[turn].party.ticket))
 }
 
 // Looks ahead as if the neediest party had the table. The pleader has to sit down sooner, unless it
@@ -174,8 +180,7 @@ pub fn effect_of(day: Day, position: Size, pleader: Size, outlook: [Prospect]) -
 
   claim (result is :helps) == helps_pleader(day, position, pleader, outlook)
 
-  neediest = outlook[neediest_for(day, position, pleader, outlook)]
-  afterwards = outlook_if(day, position, neediest.party.ticket)
+  (_, afterwards) = neediest_for(day, position, pleader, outlook)
   if outlook[pleader].stay is some(stay) {
     start = look_ahead.start_for(outlook[pleader].party.ticket, afterwards) else return :no_sooner
     if start >= stay.start { return :no_sooner }
@@ -189,19 +194,23 @@ pub fn effect_of(day: Day, position: Size, pleader: Size, outlook: [Prospect]) -
 
 // Returns the turn of the first party that can have the table in place of the neediest, and set
 // nobody back, or else the neediest's own.
-fn first_harmless(day: Day, position: Size, neediest: Size, outlook: [Prospect]) -> Size {
+fn first_harmless(
+  day: Day,
+  position: Size,
+  neediest: Size,
+  outlook: [Prospect],
+  otherwise: [Prospect],
+) -> Size {
   proved require may_suppose(day, position) and neediest < outlook.size
+  proved require otherwise == outlook_if(day, position, outlook[neediest].party.ticket)
 
   spec instead_of = outlook[neediest].party.ticket
   claim result <= neediest
   claim result == neediest or is_harmless(day, position, outlook[result], instead_of)
   claim every it in outlook[..result] { not is_harmless(day, position, it, instead_of) }
 
-  (table, ahead) = (day.tables[position], outlook[..neediest])
-  if not ahead.any(it => wants(day, it, table)) { return neediest }
-  otherwise = outlook_if(day, position, outlook[neediest].party.ticket)
-  for turn, it in ahead {
-    if not wants(day, it, table) { continue }
+  for turn, it in outlook[..neediest] {
+    if not wants(day, it, day.tables[position]) { continue }
     afterwards = outlook_if(day, position, it.party.ticket)
     if not sets_back(afterwards, otherwise) { return turn }
   }
