@@ -124,6 +124,33 @@ test "a large room gives every party an expected time" {
   expect expected.size == 60 and expected.count(it => it == "No table expected today") == 1
 }
 
+// Each of the usual eight tables has had its guarantee, and the last two arrivals aren't checked.
+fn crowded_room(waiting: Int) -> Board {
+  today = time.date(Clock.now())
+  var room = practice.empty_room(today)
+  room.apply(:open_day(today, 8 * 60 + 30, 17 * 60))
+  for ticket in 1..=8 + waiting {
+    size = if ticket <= 8 { 2 } else { 1 + ticket % 5 }
+    last_bus = if ticket % 3 == 0 { some(11 * 60 + 5 * ticket) } else { none }
+    room.apply(:arrive(Details { name: "Family {ticket}", size, journey: 3 * ticket, last_bus }))
+    if ticket <= 6 + waiting { room.apply(:check(ticket)) }
+    if ticket <= 8 { room.apply(change_for(advice.steps(room.day)[0])) }
+  }
+
+  room
+}
+
+// `stet profile` times these clicks, which may take half a second and two seconds.
+test "a crowded room of eight tables has a forecast for thirty who are waiting, and for sixty" {
+  set_time_limit(120s)
+  tab = open_own_room()
+  for waiting in [30, 60] {
+    tab.store(:unsent, "room", json.encode(crowded_room(waiting)))
+    for ticket in 7 + waiting..=8 + waiting { tab.click("Check Family {ticket}") }
+    expect tab.count(css(".checked .expected")) == waiting and tab.count(css(".proposal")) == 1
+  }
+}
+
 test "the clock is the device's own, and not UTC" {
   tab = open_blank_tab()
   tab.set_time_zone("Asia/Kolkata")

@@ -86,7 +86,7 @@ fn play_out(edit day: Day) {
   for place in calls(day) { follow(edit day, :seat(place)) }
 
   loop {
-    see_off(edit day)
+    for step in departures(day) { follow(edit day, step) }
     while calls(day).first() is some(place) { follow(edit day, :seat(place)) }
 
     // A proposal is the last of the steps, and takes by far the longest to find.
@@ -99,10 +99,6 @@ fn play_out(edit day: Day) {
     day.advance(day.now + 1)
     for ticket in checks_due(day) { day.check(ticket) }
   }
-}
-
-pub fn see_off(edit day: Day) {
-  for step in departures(day) { follow(edit day, step) }
 }
 
 pub fn follow(edit day: Day, step: Step) {

@@ -355,6 +355,21 @@ pub fn Day.supposing(self, position: Size, for_ticket: Int) -> Day {
   supposed
 }
 
+// For looking ahead. Those whose time is up, or who have none left for a visit, go without an
+// outcome.
+pub fn Day.skip_departures(edit self) {
+  claim identical(self, Day { ..old self, waiting: @waiting, tables: @tables })
+  claim @waiting == (old @waiting).filter(party => @has_time(party, @now))
+  claim @tables.size == old @tables.size
+    and every at, table in old @tables { is_cleared_if_over(old self, table, @tables[at]) }
+
+  (now, policy) = (@now, @policy)
+  @waiting.retain(party => now + shortest_visit <= party.leave_by(policy))
+  for position in 0..@tables.size {
+    if @free_at(@tables[position]) == @now { @tables[position].set_visit(none) }
+  }
+}
+
 fn Day.give_notice(edit self, position: Size, for_ticket: Int, reason: Reason) {
   proved require shortening.may_suppose(self, position)
 
@@ -602,6 +617,11 @@ spec fn is_as_of(day: Day, before: Table, after: Table) -> Bool {
     } else {
       after.visit is none
     }
+}
+
+spec fn is_cleared_if_over(day: Day, before: Table, after: Table) -> Bool {
+  (after.seats, after.features, after.held_for) == (before.seats, before.features, before.held_for)
+    and after.visit == if day.free_at(before) > day.now { before.visit } else { none }
 }
 
 // The party can use the table, which is free and isn't held for another.

@@ -21,7 +21,7 @@ pub fn held_table(day: Day, ticket: Int) -> Size? {
 // Lists the checked parties in turn: any that a table is held for, then those in a hurry for a bus,
 // with the earliest bus first, then those who had no visit last time, and then the rest. Each of
 // those is otherwise in order of arrival.
-pub fn queue(day: Day) -> List<Party> {
+pub fn queue(day: Day) -> List<read Party> {
   claim is_permutation(result, day.waiting.filter(party => party.is_checked))
   claim result.all_distinct(party => party.ticket)
 
@@ -39,9 +39,10 @@ pub fn queue(day: Day) -> List<Party> {
     }
   }
 
-  // The forecast asks thousands of times, so only the few that aren't in order already are sorted.
+  // The forecast asks thousands of times, so the parties are borrowed, and only the few that aren't
+  // in order already are sorted.
   held = day.tables.filter_map(table => table.held_for)
-  var urgent = List<Party>(), unvisited = List<Party>(), others = List<Party>()
+  var urgent = List<read Party>(), unvisited = List<read Party>(), others = List<read Party>()
   for at, party in day.waiting {
     invariant is_permutation(
       urgent + unvisited + others,
@@ -80,7 +81,7 @@ pub fn places(day: Day) -> List<Place> { places_among(day, queue(day)) }
 
 // Gives a table to as many parties as it can, and never to a later one in place of an earlier one.
 // Each of them, in turn, then has the soonest that it can.
-pub fn places_among(day: Day, parties: [Party]) -> List<Place> {
+pub fn places_among(day: Day, parties: [read Party]) -> List<Place> {
   proved require parties == queue(day)
 
   // Each place is one that a waiting party could have, and no table or party is in two.
@@ -111,11 +112,16 @@ pub fn places_among(day: Day, parties: [Party]) -> List<Place> {
   }
 
   open = open_tables(day)
-  choices = parties.map(party => tables_for(day, party, open))
-  var takers = matching.share_out(choices, day.tables.size)
+  var choices = List<List<Size>>(), takers = List<Size?>.filled(day.tables.size, none)
+  for party in parties {
+    // The look ahead asks after each seating, and the first few in turn usually take every table.
+    if open.all(position => takers[position] is not none) { break }
+    matching.add_party(tables_for(day, party, open), edit choices, edit takers)
+  }
+
   matching.bring_forward(choices, day.tables.map(table => readiness(day, table)), edit takers)
   var found = List<Place>()
-  for turn, party in parties {
+  for turn, party in parties[..choices.size] {
     invariant every place in found {
       takers.get(place.table) is some(some(taker))
         and taker < turn

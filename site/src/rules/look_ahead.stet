@@ -90,7 +90,7 @@ fn stays_without_cuts(day: Day) -> Map<Int, Stay> {
   var future = day, stays = Map<Int, Stay>()
   for place in advice.calls(day) { seat(edit future, place, edit stays) }
   loop {
-    advice.see_off(edit future)
+    future.skip_departures()
     while advice.calls(future).first() is some(place) { seat(edit future, place, edit stays) }
     if future.waiting.is_empty() { return stays }
 

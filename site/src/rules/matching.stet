@@ -1,44 +1,29 @@
 // Shares tables out among parties, each of which will take any from a list of its own. A party is
 // known here by its turn in the queue, and a table by its position.
 
-// Returns who gets each table.
-pub fn share_out(choices: [List<Size>], table_count: Size) -> List<Size?> {
-  proved require are_in_range(choices, table_count)
+// Puts a party that will take any of `tables` behind the others, and finds it one if it can.
+// `takers` says who gets each table.
+pub fn add_party(
+  take tables: List<Size>,
+  edit choices: List<List<Size>>,
+  edit takers: List<Size?>,
+) {
+  proved require is_shared_out(choices, takers) and every table in tables { table < takers.size }
 
-  // A party gets at most one table, which is among its choices.
-  claim result.size == table_count and are_chosen(choices, result)
-  claim every turn in 0..choices.size { tables_of(turn, result) <= 1 }
+  claim choices == old choices + [old tables] and takers.size == old takers.size
+  claim is_shared_out(choices, takers)
 
-  // A party only goes without if all of its choices are taken.
-  claim every turn in 0..choices.size { result.has(turn) or are_taken(choices[turn], result) }
-
-  // Nor is there any other plan that has room for it, as well as those ahead of it that got a
-  // table.
-  claim every turn in 0..choices.size { result.has(turn) or cannot_join(turn, choices, result) }
-
-  var takers = List<Size?>.filled(table_count, none)
-  for turn in 0..choices.size {
-    invariant takers.size == table_count and are_chosen(choices, takers)
-    invariant every other: Size {
-      tables_of(other, takers) <= if other < turn { 1 } else { 0 }
-    }
-
-    invariant every ahead in 0..turn { takers.has(ahead) or are_taken(choices[ahead], takers) }
-    invariant every ahead in 0..turn { takers.has(ahead) or cannot_join(ahead, choices, takers) }
-
-    if choices[turn].is_empty() { continue }
-    spec before = takers
-    var tried = Set<Size>()
-    is_found = find_table(turn, choices, edit takers, edit tried)
-    prove every ahead in 0..turn { takers.has(ahead) == before.has(ahead) }
-    prove every plan: List<Size> {
-      if not is_found { not makes_room(plan, turn, choices, takers) }
-    } by {
-      too_few_tables(plan, turn, choices, takers, tried)
-    }
+  (turn, has_choices) = (choices.size, not tables.is_empty())
+  choices.push(tables)
+  if not has_choices { return }
+  var tried = Set<Size>()
+  is_found = find_table(turn, choices, edit takers, edit tried)
+  prove every ahead in 0..turn { takers.has(ahead) == (old takers).has(ahead) }
+  prove every plan: List<Size> {
+    if not is_found { not makes_room(plan, turn, choices, takers) }
+  } by {
+    too_few_tables(plan, turn, choices, takers, tried)
   }
-
-  takers
 }
 
 // Gives each party that has a table, in turn, the soonest that it can have. `ready` says how soon
@@ -126,6 +111,17 @@ fn find_table(
 }
 
 // The rest of this file is for the claims.
+
+// A party has at most one table, which is among its choices. It only goes without if all of those
+// are taken, and no other plan has room for it as well as those ahead of it that have a table.
+pub spec fn is_shared_out(choices: [List<Size>], takers: [Size?]) -> Bool {
+  are_in_range(choices, takers.size)
+    and are_chosen(choices, takers)
+    and (every turn: Size { tables_of(turn, takers) <= 1 })
+    and every turn in 0..choices.size {
+      takers.has(turn) or (are_taken(choices[turn], takers) and cannot_join(turn, choices, takers))
+    }
+}
 
 pub spec fn are_in_range(choices: [List<Size>], table_count: Int) -> Bool {
   every tables in choices {

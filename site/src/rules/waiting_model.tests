@@ -53,7 +53,7 @@ fn could_use(day: Day, party: Party, table: Table, start: Int) -> Bool {
     and must_leave(day, party) - start >= 10
 }
 
-fn without_a_table(day: Day) -> List<Party> {
+fn without_a_table(day: Day) -> List<read Party> {
   line_up.queue(day).filter(party => line_up.places(day).all(place => place.ticket != party.ticket))
 }
 

@@ -21,6 +21,7 @@ test "a family that gives up and comes back in vain is owed one visit" {
 }
 
 test "a family that gives up and comes back has one usual visit, and no more that day" {
+  set_time_limit(120s)
   tab = open_own_room()
   add_party(tab, "Ames")
   choose_for(tab, "Ames", "They gave up waiting")

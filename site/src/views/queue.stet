@@ -13,7 +13,7 @@ import ./tags { PartyTags }
 
 pub view Queue() {
   var is_adding = false
-  live checked = line_up.queue(desk.day)
+  live checked: List<Party> = line_up.queue(desk.day).map(party => copy party)
   live arrived = desk.day.waiting.filter(party => not party.is_checked)
 
   <section aria-labelledby="queue-title">
