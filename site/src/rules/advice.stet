@@ -33,7 +33,7 @@ pub fn steps(day: Day) -> List<Step> {
     if step is :finish(_) { is_due_to_go(day, step) }
   }
 
-  var found = departures(day) + calls(day).map(place => Step.seat(place))
+  var found = departures(day) + line_up.calls(day).map(place => Step.seat(place))
   if shortening.propose(day) is some(proposal) { found.push(:shorten(proposal)) }
   found
 }
@@ -52,13 +52,6 @@ fn departures(day: Day) -> List<Step> {
   }
 
   found
-}
-
-// Lists the parties whose tables are empty.
-pub fn calls(day: Day) -> List<Place> {
-  // The look ahead asks after each seating, and in a full room nobody can be called.
-  if day.tables.all(table => table.visit is not none) { return [] }
-  line_up.places(day).filter(place => day.tables[place.table].visit is none)
 }
 
 // Lists the tickets of the unchecked parties whose checks should be over by now.
@@ -83,11 +76,11 @@ pub fn forecast(day: Day) -> List<Outcome> {
 fn play_out(edit day: Day) {
   // Those who are being called go to the tables that they're called to, even if another that's
   // about to be cleared would fit them better.
-  for place in calls(day) { follow(edit day, :seat(place)) }
+  for place in line_up.calls(day) { follow(edit day, :seat(place)) }
 
   loop {
     for step in departures(day) { follow(edit day, step) }
-    while calls(day).first() is some(place) { follow(edit day, :seat(place)) }
+    while line_up.calls(day).first() is some(place) { follow(edit day, :seat(place)) }
 
     // A proposal is the last of the steps, and takes by far the longest to find.
     if shortening.propose(day) is some(proposal) {
@@ -101,7 +94,7 @@ fn play_out(edit day: Day) {
   }
 }
 
-pub fn follow(edit day: Day, step: Step) {
+fn follow(edit day: Day, step: Step) {
   match step {
     :finish(ticket) => _ = day.finish(ticket, :own_choice)
     :send_home(ticket) => _ = day.send_home(ticket)

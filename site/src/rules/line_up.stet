@@ -1,6 +1,6 @@
 // Matches waiting parties to the tables that are free, or soon will be. This only suggests places.
 // `Day.seat` has the last word on who may sit where.
-import ./day { Day }
+import ./day { Day, may_sit }
 import ./matching
 import ./party { Party }
 import ./table { Table }
@@ -51,6 +51,7 @@ pub fn queue(day: Day) -> List<read Party> {
     invariant every it in urgent { is_urgent(day, it) }
     invariant is_group(day, unvisited, true, at) and is_group(day, others, false, at)
 
+    prove day.waiting[..at + 1] == day.waiting[..at] + [party]
     if not party.is_checked { continue }
     if held.has(party.ticket) or is_hurried(day, party) {
       urgent.push(party)
@@ -78,6 +79,19 @@ pub fn is_coming_free(day: Day, table: Table) -> Bool {
 }
 
 pub fn places(day: Day) -> List<Place> { places_among(day, queue(day)) }
+
+// Lists the places whose tables are empty.
+pub fn calls(day: Day) -> List<Place> {
+  claim every place in places(day) {
+    day.tables[place.table].visit is not none or result.has(place)
+  }
+
+  claim every place in result { may_sit(day, place.ticket, place.table) }
+
+  // The look ahead asks after each seating, and in a full room nobody can be called.
+  if day.tables.all(table => table.visit is not none) { return [] }
+  places(day).filter(place => day.tables[place.table].visit is none)
+}
 
 // Gives a table to as many parties as it can, and never to a later one in place of an earlier one.
 // Each of them, in turn, then has the soonest that it can.
@@ -113,40 +127,63 @@ pub fn places_among(day: Day, parties: [read Party]) -> List<Place> {
 
   open = open_tables(day)
   var choices = List<List<Size>>(), takers = List<Size?>.filled(day.tables.size, none)
-  for party in parties {
+  for turn, party in parties {
+    invariant choices.size == turn and takers.size == day.tables.size
+    invariant matching.is_shared_out(choices, takers) and are_their_choices(day, parties, choices)
+
     // The look ahead asks after each seating, and the first few in turn usually take every table.
     if open.all(position => takers[position] is not none) { break }
     matching.add_party(tables_for(day, party, open), edit choices, edit takers)
   }
 
-  matching.bring_forward(choices, day.tables.map(table => readiness(day, table)), edit takers)
-  var found = List<Place>()
-  for turn, party in parties[..choices.size] {
-    invariant every place in found {
-      takers.get(place.table) is some(some(taker))
-        and taker < turn
-        and parties[taker].ticket == place.ticket
+  spec before = takers
+  ready = day.tables.map(table => readiness(day, table))
+  matching.bring_forward(choices, ready, edit takers)
+  found = places_of(parties, choices.size, takers)
+  prove every turn, party in parties { is_placed(party, found) == takers.has(turn) }
+  prove every turn, party in parties { is_placed(party, found) == before.has(turn) }
+  prove every place in found {
+    place.table < day.tables.size and any party in parties {
+      party.ticket == place.ticket and could_have(day, party, day.tables[place.table])
     }
-
-    invariant every table, taker in takers {
-      if taker is some(ahead) and ahead < turn {
-        found.has(Place { ticket: parties[ahead].ticket, table })
-      }
-    }
-
-    invariant are_apart(found)
-
-    if choices[turn].is_empty() { continue }
-    if takers.find(some(turn)) is some(table) { found.push(Place { ticket: party.ticket, table }) }
   }
 
-  prove every turn, party in parties { is_placed(party, found) == takers.has(turn) }
-  prove every turn in 0..parties.size {
+  prove every turn, party in parties {
     every plan: List<Size> {
-      if makes_room(plan, parties[..turn + 1], found, day) {
-        matching.makes_room(plan, turn, choices, takers)
-      }
+      is_placed(party, found) or not makes_room(plan, parties[..turn + 1], found, day)
     }
+  } by {
+    has_no_room(turn, day, parties, open, choices, before, found)
+  }
+
+  prove every turn, party in parties {
+    is_placed(party, found) or is_crowded_out(day, party, found)
+  } by {
+    leaves_none_free(turn, day, parties, found)
+  }
+
+  prove every turn in 0..parties.size {
+    every plan: List<Size> { not seats_sooner(plan, turn, parties, found, day) }
+  } by {
+    has_none_sooner(turn, day, parties, choices, ready, takers, found)
+  }
+
+  found
+}
+
+// Lists the places in turn. Only the first `count` parties can have one.
+fn places_of(parties: [read Party], count: Size, takers: [Size?]) -> List<Place> {
+  proved require count <= parties.size and parties.all_distinct(party => party.ticket)
+  proved require every taker in takers { (taker else -1) < count }
+  proved require every turn: Size { matching.tables_of(turn, takers) <= 1 }
+
+  claim are_the_places(result, parties, count, takers) and are_apart(result)
+
+  var found = List<Place>()
+  for turn, party in parties[..count] {
+    invariant are_the_places(found, parties, turn, takers) and are_apart(found)
+
+    if takers.find(some(turn)) is some(table) { found.push(Place { ticket: party.ticket, table }) }
   }
 
   found
@@ -212,6 +249,29 @@ spec fn is_group(day: Day, parties: [Party], had_no_visit_last: Bool, count: Int
 spec fn are_the_open_tables(day: Day, open: [Size]) -> Bool {
   (every position in open { position < day.tables.size })
     and every position, table in day.tables { open.has(position) == is_free_soon(day, table) }
+}
+
+// These are the tables that each of the first few parties could have.
+spec fn are_their_choices(day: Day, parties: [read Party], choices: [List<Size>]) -> Bool {
+  choices.size <= parties.size and every turn, tables in choices {
+    every position, table in day.tables {
+      tables.has(position) == could_have(day, parties[turn], table)
+    }
+  }
+}
+
+// These are the places that `takers` gives to the first `count` parties.
+spec fn are_the_places(found: [Place], parties: [read Party], count: Int, takers: [Size?]) -> Bool {
+  (every place in found {
+    takers.get(place.table) is some(some(taker))
+      and taker < count
+      and parties[taker].ticket == place.ticket
+  })
+    and every table, taker in takers {
+      if taker is some(turn) and turn < count {
+        found.has(Place { ticket: parties[turn].ticket, table })
+      }
+    }
 }
 
 // The table is empty, or its family has been asked to finish, or will finish in the time that the
@@ -285,4 +345,128 @@ spec fn seats_sooner(plan: [Size], turn: Int, parties: [Party], placed: [Place],
 spec fn is_sooner(day: Day, position: Size, other: Size) -> Bool {
   (ours, theirs) = (day.tables[position], day.tables[other])
   day.free_at(ours) < day.free_at(theirs) or (ours.visit is none and theirs.visit is not none)
+}
+
+// A party that has no place was either tried, or came after every open table had been taken.
+proof fn has_no_room(
+  turn: Size,
+  day: Day,
+  parties: [read Party],
+  open: [Size],
+  choices: [List<Size>],
+  takers: [Size?],
+  placed: [Place],
+) {
+  require turn < parties.size and takers.size == day.tables.size
+  require matching.is_shared_out(choices, takers) and are_their_choices(day, parties, choices)
+  require every at, party in parties { is_placed(party, placed) == takers.has(at) }
+  require are_the_open_tables(day, open)
+  require choices.size == parties.size or every position in open { takers[position] is not none }
+
+  claim every plan: List<Size> {
+    takers.has(turn) or not makes_room(plan, parties[..turn + 1], placed, day)
+  }
+
+  if turn < choices.size {
+    prove every plan: List<Size> {
+      if makes_room(plan, parties[..turn + 1], placed, day) {
+        matching.makes_room(plan, turn, choices, takers)
+      }
+    }
+  } else {
+    prove every position in open {
+      0 <= position < takers.size
+        and takers[position] is some(rival)
+        and rival < turn
+        and is_placed(parties[rival], placed)
+    }
+
+    prove every plan: List<Size> {
+      if makes_room(plan, parties[..turn + 1], placed, day) {
+        matching.crowds_in(plan, turn, takers, open)
+      }
+    }
+
+    prove every plan: List<Size> { not matching.crowds_in(plan, turn, takers, open) } by {
+      matching.too_few_tables(plan, turn, takers, open)
+    }
+  }
+}
+
+// If a table that the party could have were going to nobody, there'd be a plan with room for it.
+proof fn leaves_none_free(turn: Size, day: Day, parties: [read Party], placed: [Place]) {
+  require turn < parties.size and parties.all_distinct(party => party.ticket) and are_apart(placed)
+  require every place in placed {
+    place.table < day.tables.size and any party in parties {
+      party.ticket == place.ticket and could_have(day, party, day.tables[place.table])
+    }
+  }
+
+  require every plan: List<Size> {
+    is_placed(parties[turn], placed) or not makes_room(plan, parties[..turn + 1], placed, day)
+  }
+
+  claim is_placed(parties[turn], placed) or is_crowded_out(day, parties[turn], placed)
+
+  spare = range_list(0, day.tables.size).first_where(
+    position => could_have(day, parties[turn], day.tables[position])
+      and placed.all(place => place.table != position)
+  )
+  prove every position in 0..day.tables.size {
+    range_list(0, day.tables.size)[position] == position
+  }
+
+  if spare is some(position) and not is_placed(parties[turn], placed) {
+    plan: List<Size> = parties.map(
+      party => placed.first_where(place => place.ticket == party.ticket)?.table else position
+    )
+    prove every at, party in parties {
+      if is_placed(party, placed) {
+        placed.has(Place { ticket: party.ticket, table: plan[at] })
+      } else {
+        plan[at] == position
+      }
+    }
+
+    prove makes_room(plan, parties[..turn + 1], placed, day)
+  }
+}
+
+proof fn has_none_sooner(
+  turn: Size,
+  day: Day,
+  parties: [read Party],
+  choices: [List<Size>],
+  ready: [Int],
+  takers: [Size?],
+  placed: [Place],
+) {
+  require turn < parties.size and takers.size == day.tables.size and ready.size == takers.size
+  require matching.is_shared_out(choices, takers) and are_their_choices(day, parties, choices)
+  require are_the_places(placed, parties, choices.size, takers)
+  require every at, party in parties { is_placed(party, placed) == takers.has(at) }
+  require every position, table in day.tables { ready[position] == readiness(day, table) }
+  require every at in 0..choices.size {
+    every plan: List<Size> {
+      not matching.is_sooner_plan(plan, at, choices, ready, takers)
+    }
+  }
+
+  claim every plan: List<Size> { not seats_sooner(plan, turn, parties, placed, day) }
+
+  prove every a in 0..ready.size {
+    every b in 0..ready.size { is_sooner(day, a, b) == (ready[a] < ready[b]) }
+  }
+
+  prove every plan: List<Size> {
+    if seats_sooner(plan, turn, parties, placed, day) {
+      turn < choices.size and matching.seats_the_same(plan, choices, takers)
+    }
+  }
+
+  prove every plan: List<Size> {
+    if seats_sooner(plan, turn, parties, placed, day) {
+      matching.is_sooner_plan(plan, turn, choices, ready, takers)
+    }
+  }
 }

@@ -1,5 +1,4 @@
 // What each checked party would get if no more visits were shortened, and so who can't wait.
-import ./advice
 import ./day { Day }
 import ./line_up { Place }
 import ./party { Party }
@@ -52,7 +51,9 @@ pub fn prospects(day: Day) -> List<Prospect> {
   claim every it in result { is_judged_rightly(day, it) }
 
   // Each stays for its whole visit, or until it must leave, and none sits down in the past.
-  claim every it in result { stays_its_time(day, it) }
+  claim every it in result {
+    if it.stay is some(stay) { stays_its_time(day, it.party, stay) }
+  }
 
   var in_order = line_up.queue(day)
   placed = line_up.places_among(day, in_order)
@@ -87,11 +88,25 @@ pub fn start_for(ticket: Int, outlook: [Prospect]) -> Int? {
 // Plays the day on as the forecast does, but nobody is checked and no visit is shortened. Returns
 // the stay of each party that sits down, by its ticket.
 fn stays_without_cuts(day: Day) -> Map<Int, Stay> {
+  claim if succeeds { are_possible(day, result) }
+
   var future = day, stays = Map<Int, Stay>()
-  for place in advice.calls(day) { seat(edit future, place, edit stays) }
+  for place in line_up.calls(day) {
+    invariant has_led_to(day, future, stays)
+
+    seat(place, edit future, edit stays)
+  }
+
   loop {
+    invariant has_led_to(day, future, stays)
+
     future.skip_departures()
-    while advice.calls(future).first() is some(place) { seat(edit future, place, edit stays) }
+    while line_up.calls(future).first() is some(place) {
+      invariant has_led_to(day, future, stays)
+
+      seat(place, edit future, edit stays)
+    }
+
     if future.waiting.is_empty() { return stays }
 
     // Those who are left can't use a table that's still empty, so the next call is at a visit's
@@ -102,10 +117,24 @@ fn stays_without_cuts(day: Day) -> Map<Int, Stay> {
   }
 }
 
-fn seat(edit future: Day, place: Place, edit stays: Map<Int, Stay>) {
-  advice.follow(edit future, :seat(place))
+fn seat(place: Place, edit future: Day, edit stays: Map<Int, Stay>) {
+  claim every day: Day {
+    if succeeds and has_led_to(day, old future, old stays) { has_led_to(day, future, stays) }
+  }
+
+  future.seat(place.ticket, place.table)
   end = future.free_at(future.tables[place.table])
   stays[place.ticket] = Stay { table: place.table, start: future.now, end }
+  prove every day: Day {
+    if has_led_to(day, old future, old stays) { has_led_to(day, future, stays) }
+  }
+
+  _ = future.spare_protected()
+  prove every day: Day {
+    if has_led_to(day, old future, old stays) { has_led_to(day, future, stays) }
+  }
+
+  _ = future.release_tables()
 }
 
 fn hardship_of(day: Day, party: Party, stay: Stay?, has_table_coming: Bool) -> Hardship? {
@@ -124,17 +153,41 @@ fn hardship_of(day: Day, party: Party, stay: Stay?, has_table_coming: Bool) -> H
 spec fn could_sit(day: Day, party: Party, stay: Stay) -> Bool {
   day.tables.get(stay.table) is some(table)
     and stay.start >= day.free_at(table)
-    and day.can_use(party, table, stay.start)
+    and table.suits(party.details)
+    and stay.start + 10 <= party.leave_by(day.policy)
 }
 
 spec fn are_apart(a: Stay, b: Stay) -> Bool {
   a.table != b.table or a.end <= b.start or b.end <= a.start
 }
 
-spec fn stays_its_time(day: Day, it: Prospect) -> Bool {
-  stay = it.stay else return true
-  whole = day.policy.visit + min(it.party.history.owed, day.policy.make_up)
-  stay.start >= day.now and stay.end == min(stay.start + whole, it.party.leave_by(day.policy))
+spec fn stays_its_time(day: Day, party: Party, stay: Stay) -> Bool {
+  whole = day.policy.visit + min(party.history.owed, day.policy.make_up)
+  stay.start >= day.now and stay.end == min(stay.start + whole, party.leave_by(day.policy))
+}
+
+spec fn are_possible(day: Day, stays: Map<Int, Stay>) -> Bool {
+  every ticket, stay in stays {
+    (any party in day.waiting {
+      party.ticket == ticket and could_sit(day, party, stay) and stays_its_time(day, party, stay)
+    }) and every other_ticket, other in stays { other_ticket == ticket or are_apart(stay, other) }
+  }
+}
+
+// It's the same room later on, with nobody new. No table is free before it was due to be, or before
+// the end of a stay there.
+spec fn has_led_to(day: Day, future: Day, stays: Map<Int, Stay>) -> Bool {
+  future.policy == day.policy
+    and future.now >= day.now
+    and (every party in future.waiting { day.waiting.has(party) })
+    and future.tables.size == day.tables.size
+    and (every position, table in day.tables {
+      later = future.tables[position]
+      (later.seats, later.features) == (table.seats, table.features)
+        and future.free_at(later) >= day.free_at(table)
+    })
+    and are_possible(day, stays)
+    and every _, stay in stays { stay.end <= future.free_at(future.tables[stay.table]) }
 }
 
 spec fn is_judged_rightly(day: Day, it: Prospect) -> Bool {

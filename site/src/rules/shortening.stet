@@ -132,6 +132,7 @@ pub fn propose(day: Day) -> Proposal? {
   (neediest, otherwise) = neediest_for(day, chosen.table, chosen.pleader, outlook)
   holder = first_harmless(day, chosen.table, neediest, outlook, otherwise)
   proof still_helps(day, chosen.table, chosen.pleader, neediest, holder, outlook)
+  proof still_keeps_visits(day, chosen.table, neediest, holder, outlook)
   Proposal {
     table: chosen.table,
     ticket: chosen.visit.party.ticket,
@@ -163,6 +164,7 @@ fn neediest_for(
   proved require may_suppose(day, position) and pleader < outlook.size
 
   claim is_neediest(day, position, pleader, result.0, outlook)
+  claim outlook_if(day, position, outlook[result.0].party.ticket) returns _
   claim result.1 == outlook_if(day, position, outlook[result.0].party.ticket)
 
   (table, ahead) = (day.tables[position], outlook[..pleader])
@@ -202,6 +204,7 @@ fn first_harmless(
   otherwise: [Prospect],
 ) -> Size {
   proved require may_suppose(day, position) and neediest < outlook.size
+  proved require outlook_if(day, position, outlook[neediest].party.ticket) returns _
   proved require otherwise == outlook_if(day, position, outlook[neediest].party.ticket)
 
   spec instead_of = outlook[neediest].party.ticket
@@ -611,5 +614,31 @@ proof fn still_helps(
     // So the pleader faced a wait of some minutes, which matters at a longest wait of 0.
     prove before.stay is some(stay) and stay.start > before.party.arrived
     prove any after in afterwards { after.party == before.party }
+  }
+}
+
+// To lose a visit is to be set back, so a party that sets nobody back costs nobody one.
+proof fn still_keeps_visits(
+  day: Day,
+  position: Size,
+  neediest: Size,
+  holder: Size,
+  outlook: [Prospect],
+) {
+  require may_suppose(day, position) and holder <= neediest < outlook.size
+  require keeps_every_visit(day, position, outlook[neediest].party.ticket, outlook)
+  require holder == neediest
+    or is_harmless(day, position, outlook[holder], outlook[neediest].party.ticket)
+
+  claim keeps_every_visit(day, position, outlook[holder].party.ticket, outlook)
+
+  if holder != neediest
+      and outlook_if(day, position, outlook[holder].party.ticket) returns afterwards
+      and outlook_if(day, position, outlook[neediest].party.ticket) returns otherwise {
+    prove every other in otherwise {
+      any after in afterwards { after.party == other.party }
+    }
+
+    prove every after in afterwards { after.stay is not none or after.hardship is not none }
   }
 }
