@@ -68,7 +68,7 @@ The brief and the tickets leave the rest open, and these are the choices made he
 - A family is known by its name. Names are the same if they differ only in capitals, in the apostrophes ' ’ and ‘, or in how many spaces are between words. **Any other difference makes another family,** as with ONeil for O'Neil, a hyphen, an accent, or the Turkish IŞIK for Işık. Families can't be merged, and a seated party's name can't be corrected.
 - Two families of the same name that an older build saved apart stay apart, each found by its own spelling. A third spelling finds the one that sorts first.
 - Choosing a suggested name fills in last time's details, but never over any that were entered. A day can't run past midnight.
-- Expected times suppose that nobody else arrives, that a check takes 10 minutes, and that the board's advice is followed. They and the look ahead both suppose that those who are being called now sit down first, and that later steps are taken in the order that **Do now** lists them. Another order can give a party a different table.
+- Expected times suppose that nobody else arrives, that a check takes 10 minutes, and that the board's advice is followed. They and the look ahead both suppose that those who are being called now sit down first, and that the other steps are taken in the order that **Do now** lists them. Another order can give a party a different table, and so change a later party's time. Seating one party can also change the next one's call. The look ahead follows that, while expected times give each the table that it's being called to now.
 
 ## What's proved
 

@@ -254,8 +254,8 @@ test "following the advice gives everyone the times that were forecast" (events:
 
 // Takes all of the advice but the proposals, and checks nobody, until everyone has gone.
 fn leave_visits_alone(edit room: Board) {
-  for step in advice.steps(room.day) {
-    if step is :seat(_) { room.apply(change_for(step)) }
+  while advice.steps(room.day).first_where(step => step is :seat(_)) is some(call) {
+    room.apply(change_for(call))
   }
 
   while not room.day.present().is_empty() {

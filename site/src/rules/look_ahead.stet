@@ -85,22 +85,17 @@ pub fn start_for(ticket: Int, outlook: [Prospect]) -> Int? {
   outlook.first_where(it => it.party.ticket == ticket)?.stay?.start
 }
 
-// Plays the day on as the forecast does, but nobody is checked and no visit is shortened. Returns
-// the stay of each party that sits down, by its ticket.
+// Plays the day on by the board's own advice, but nobody is checked and no visit is shortened.
+// Those who are being called now sit down first. Returns the stay of each party that sits, by its
+// ticket.
 fn stays_without_cuts(day: Day) -> Map<Int, Stay> {
   claim if succeeds { are_possible(day, result) }
 
   var future = day, stays = Map<Int, Stay>()
-  for place in line_up.calls(day) {
-    invariant has_led_to(day, future, stays)
-
-    seat(place, edit future, edit stays)
-  }
-
   loop {
     invariant has_led_to(day, future, stays)
 
-    future.skip_departures()
+    // Each seating can change the other calls.
     while line_up.calls(future).first() is some(place) {
       invariant has_led_to(day, future, stays)
 
@@ -109,11 +104,12 @@ fn stays_without_cuts(day: Day) -> Map<Int, Stay> {
 
     if future.waiting.is_empty() { return stays }
 
-    // Those who are left can't use a table that's still empty, so the next call is at a visit's
-    // end.
+    // Those who are left can't use a table that's still empty, so nobody is called until a visit
+    // ends.
     next_end =
       future.tables.filter_map(table => table.visit?.due(day.policy)).min() else return stays
     future.advance(next_end)
+    future.skip_departures()
   }
 }
 

@@ -1,7 +1,8 @@
+import ./advice
 import ./clock { time }
 import ./fixtures { join, one, room }
 import ./history { History }
-import ./party { Details }
+import ./party { Details, Need }
 import ./policy { Policy }
 import ./shortening
 import ./table { Table }
@@ -78,4 +79,34 @@ test "at a longest wait of 0, not even a party that would be seated at once can 
   _ = day.finish(2, :own_choice)
   ticket = join(edit day, size: 4)
   expect faces(day, ticket) == :long_wait(0)
+}
+
+type Few = Int where 1 <= it <= 3
+
+fn expect_seated_as_called(tables: [(Few, Bool)], parties: [(Few, Bool)]) {
+  var day = room(tables.map(((seats, is_quiet)) => Table(seats, features: quiet_if(is_quiet))))
+  for (size, needs_quiet) in parties { join(edit day, size: size, needs: quiet_if(needs_quiet)) }
+  outlook = prospects(day)
+  while advice.steps(day).first() is some(:seat(place)) {
+    expect outlook.first_where(it => it.party.ticket == place.ticket)?.stay?.table == place.table
+    day.seat(place.ticket, place.table)
+  }
+}
+
+fn quiet_if(is_wanted: Bool) -> List<Need> {
+  if is_wanted { [:quiet] } else { [] }
+}
+
+test "seating one party can change the next one's table, and the look ahead follows that" {
+  expect_seated_as_called(
+    [(2, false), (1, true), (2, false), (1, true)],
+    [(1, false), (1, false), (2, false), (1, false)],
+  )
+}
+
+test "parties that are called together take their tables as Do now calls them, one by one" (
+  tables: [(Few, Bool); 4],
+  parties: [(Few, Bool); 4],
+) {
+  expect_seated_as_called(tables, parties)
 }

@@ -82,7 +82,7 @@ fn calls(day: Day) -> List<Step> {
 
 // Plays every minute that's left, in which nobody arrives, is checked or is asked to finish.
 fn played_out(take day: Day) -> Day {
-  for call in calls(day) { take_step(edit day, call) }
+  while calls(day).first() is some(call) { take_step(edit day, call) }
   while not day.present().is_empty() {
     if day.visits().first_where(visit => visit.due(day.policy) <= day.now) is some(over) {
       take_step(edit day, :finish(over.party.ticket))
