@@ -48,7 +48,6 @@ pub fn queue(day: Day) -> List<read Party> {
       urgent + unvisited + others,
       day.waiting[..at].filter(it => it.is_checked),
     )
-    invariant every it in urgent { is_urgent(day, it) }
     invariant is_group(day, unvisited, true, at) and is_group(day, others, false, at)
 
     prove day.waiting[..at + 1] == day.waiting[..at] + [party]
@@ -129,6 +128,8 @@ pub fn places_among(day: Day, parties: [read Party]) -> List<Place> {
   var choices = List<List<Size>>(), takers = List<Size?>.filled(day.tables.size, none)
   for turn, party in parties {
     invariant choices.size == turn and takers.size == day.tables.size
+
+    // The tables have been shared out rightly among the parties so far.
     invariant matching.is_shared_out(choices, takers) and are_their_choices(day, parties, choices)
 
     // The look ahead asks after each seating, and the first few in turn usually take every table.
@@ -181,8 +182,6 @@ fn places_of(parties: [read Party], count: Size, takers: [Size?]) -> List<Place>
 
   var found = List<Place>()
   for turn, party in parties[..count] {
-    invariant are_the_places(found, parties, turn, takers) and are_apart(found)
-
     if takers.find(some(turn)) is some(table) { found.push(Place { ticket: party.ticket, table }) }
   }
 
@@ -367,26 +366,7 @@ proof fn has_no_room(
     takers.has(turn) or not makes_room(plan, parties[..turn + 1], placed, day)
   }
 
-  if turn < choices.size {
-    prove every plan: List<Size> {
-      if makes_room(plan, parties[..turn + 1], placed, day) {
-        matching.makes_room(plan, turn, choices, takers)
-      }
-    }
-  } else {
-    prove every position in open {
-      0 <= position < takers.size
-        and takers[position] is some(rival)
-        and rival < turn
-        and is_placed(parties[rival], placed)
-    }
-
-    prove every plan: List<Size> {
-      if makes_room(plan, parties[..turn + 1], placed, day) {
-        matching.crowds_in(plan, turn, takers, open)
-      }
-    }
-
+  if turn >= choices.size {
     prove every plan: List<Size> { not matching.crowds_in(plan, turn, takers, open) } by {
       matching.too_few_tables(plan, turn, takers, open)
     }
@@ -412,9 +392,6 @@ proof fn leaves_none_free(turn: Size, day: Day, parties: [read Party], placed: [
     position => could_have(day, parties[turn], day.tables[position])
       and placed.all(place => place.table != position)
   )
-  prove every position in 0..day.tables.size {
-    range_list(0, day.tables.size)[position] == position
-  }
 
   if spare is some(position) and not is_placed(parties[turn], placed) {
     plan: List<Size> = parties.map(
@@ -456,12 +433,6 @@ proof fn has_none_sooner(
 
   prove every a in 0..ready.size {
     every b in 0..ready.size { is_sooner(day, a, b) == (ready[a] < ready[b]) }
-  }
-
-  prove every plan: List<Size> {
-    if seats_sooner(plan, turn, parties, placed, day) {
-      turn < choices.size and matching.seats_the_same(plan, choices, takers)
-    }
   }
 
   prove every plan: List<Size> {

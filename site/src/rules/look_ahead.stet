@@ -96,11 +96,7 @@ fn stays_without_cuts(day: Day) -> Map<Int, Stay> {
     invariant has_led_to(day, future, stays)
 
     // Each seating can change the other calls.
-    while line_up.calls(future).first() is some(place) {
-      invariant has_led_to(day, future, stays)
-
-      seat(place, edit future, edit stays)
-    }
+    while line_up.calls(future).first() is some(place) { seat(place, edit future, edit stays) }
 
     if future.waiting.is_empty() { return stays }
 

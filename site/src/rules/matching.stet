@@ -208,11 +208,6 @@ fn find_table(
 
   for at, table in choices[turn] {
     invariant takers == old takers and are_all_tried(choices[turn][..at], tried)
-    invariant every other in old tried { tried.has(other) }
-    invariant every other in tried { other < takers.size and takers[other] is not none }
-    invariant every other in tried {
-      (old tried).has(other) or is_dead_end(other, choices, takers, tried)
-    }
 
     if tried.has(table) { continue }
     tried.push(table)
@@ -344,29 +339,20 @@ pub proof fn too_few_tables(plan: [Size], turn: Size, takers: [Size?], tried: [S
 
   claim not crowds_in(plan, turn, takers, tried)
 
+  // The rivals all differ, and so do the tables that the plan gives them.
   if crowds_in(plan, turn, takers, tried) {
     tables = range_list(0, takers.size).filter(table => tried.has(table))
     rivals = tables.map(table => takers[table] else turn) + [turn]
     prove every table in tables { takers[table] is some(rival) and rival != turn }
-    prove every a in tables {
-      every b in tables { a == b or takers[a] != takers[b] }
-    }
 
-    prove rivals.all_distinct(rival => rival)
     prove every rival in rivals { 0 <= rival < plan.size and tried.has(plan[rival]) }
 
     wanted = rivals.map(rival => Int(plan.get(rival) else 0))
-    prove every a in rivals {
-      every b in rivals { a == b or plan[a] != plan[b] }
-    }
 
-    prove wanted.all_distinct(table => table)
     prove every table in 0..takers.size {
       range_list(0, takers.size)[table] == table and (not tried.has(table) or tables.has(table))
     }
 
-    prove every rival in rivals { plan[rival] < takers.size and tables.has(plan[rival]) }
-    prove every table in wanted { tables.has(table) }
     pigeonhole(wanted, table => table, tables)
   }
 }

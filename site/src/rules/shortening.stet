@@ -638,7 +638,5 @@ proof fn still_keeps_visits(
     prove every other in otherwise {
       any after in afterwards { after.party == other.party }
     }
-
-    prove every after in afterwards { after.stay is not none or after.hardship is not none }
   }
 }
