@@ -30,7 +30,7 @@ Undo doesn't expire, but it's refused if it would leave a family seated, at any 
 4. A table never has more visitors than seats.
 5. Lost minutes are carried forward to the family's next visits.
 
-A visit is also never proposed for shortening unless a party that can't wait, and can use that table, would sit down sooner for it or faces no visit.
+A visit is also never proposed for shortening unless a party that can't wait, and can use that table, would sit down sooner for it or faces no visit. Nor is it proposed if that would leave another party with no visit.
 
 - **The look ahead** is what the board would really do if nobody else arrived or were checked, no more visits were shortened, and all other advice were taken on time. So a party goes first in it once its bus is close, and waits for another table if that gets a later party one.
 - **A party can't wait** if the look ahead gives it no visit, or fewer than the room's guaranteed minutes, not counting any being made up, or seats it more than the **Longest wait** after it arrived. That's from 0 to 240 minutes, and starts at 90, in saved rooms too. At 0, nobody without a table coming can wait.
@@ -58,7 +58,7 @@ The brief and the tickets leave the rest open, and these are the choices made he
 - The room's priorities are compared in order. A full tie goes against the later arrival.
 - An earlier party may wait for a table that's due free soon, if that gets a later one a table too. Each party with a table coming, in turn, sits down as soon as it can without costing any of them a table, or one ahead of it any time. An empty table is sooner than one that's still to be cleared.
 - The queue marks every checked party that can't wait, even one that has a table coming or that no table suits. A party that faces both too few minutes and too long a wait is said to face the first. If the table goes to an earlier party that's the neediest, the proposal says that it couldn't wait otherwise, but not what it would face. Of any other, it says that it's ahead in the queue.
-- **Do now** names each visit that's left alone as no help, and says who would sit down no sooner or be left with no visit. It does so even while another is proposed, but not a protected one that rule 3 spares anyway. A protected visit that would help is still listed under **Who could make room**, after the rest.
+- **Do now** names each visit that's left alone as no help, and says who would sit down no sooner or be left with no visit. It does so even while another is proposed, but leaves out a protected one that rule 3 spares anyway. A protected visit that would help is still listed under **Who could make room**, after the rest.
 - A day that ended with a family's giving up ended with "No visit", so the family goes first on its next day. That place doesn't change the order among held tables or close buses.
 - Minutes are owed when a visit is shortened, stopped by staff, or cut by the bus or closing time. A party that gets no table is owed a whole visit. One that chooses to leave gives up the usual minutes that were on offer. Time after a visit was due to end isn't counted against the family. An earlier bus or closing time that's entered late ends a visit then, and the minutes so far count as had.
 - A visit can be lengthened up to the minute that it's due to end. After that, no change of rules or details moves its end, or why it ended. Only Undo takes back a mistaken time that has ended a visit.
@@ -80,11 +80,13 @@ These hold for every input, unless the code stops with an error or never finishe
 - No unprotected family is let off its goodbyes while a protected one is left saying goodbye for a party that could have had its table.
 - **Do now** has a proposal just when it would help to cut an eligible visit that isn't about to end, and rule 3 allows it. Of the visits that it would help to cut, it's the first by the room's priorities.
 - A proposal names the first party in the look ahead that can't wait, has no table coming and can use this one, and says what it faces. The look ahead seats that party sooner for the cut. If it faces no visit, it may still get none.
+- With the table held as proposed, the look ahead still gives a visit to every party that it gave one without the cut.
 - The table is held for the first party in the look ahead that has none coming, can use this one and sets nobody back. That's the named party or one ahead of it. If it's ahead and is the neediest, it couldn't wait if the named party had the table. Which reason the page then shows is only tested.
 - A visit counts as shortened, once, just when the family was asked to finish or staff stopped it early. One that had all of its time never does.
 
 **The look ahead**
-- It counts each checked party once, and no other. Those with a table coming take it first. Each of the others takes the table that it can use soonest, with ties as stated, and gets no visit only if there's none. Each stays for its whole visit, or until it must leave. That those others go in the queue's order is only tested.
+- It counts each checked party once, and no other. Any visit that it gives is at a table that the party can use, once that's free, and no two share a table. Each stays for its whole visit, or until it must leave.
+- **That it's what the board would really do is only tested,** and so is who gets a visit in it, and when. It's worked out with the board's own calls and seating. What's proved about proposals takes its answers as given.
 - A party is judged unable to wait just when the look ahead gives it no visit, too few minutes or too long a wait.
 
 **Tables and the queue: rule 4**
@@ -110,7 +112,7 @@ These hold for every input, unless the code stops with an error or never finishe
 - A family that leaves is owed what it was owed when the day opened, plus a usual visit, less the minutes that it had up to when it was due to finish. If it chose to leave, the usual minutes that were on offer count as had.
 - A family gains protection just when it's asked to finish or stopped by staff. It stays protected if it has less than 10 minutes, or if closing or the bus ends the visit inside its guarantee. Any other ending uses the protection up.
 - Whoever is here has the history that their own family began the day with, after a correction too, and no family is here twice. Their visit and guarantee are longer by what they're owed, up to the room's limit, and those lengths don't change once they sit down.
-- A visit is due to end early only for a notice, the last bus or closing time, and no time is planned for after the family has to leave. No change moves its end into the past.
+- A visit is due to end early only for a notice, or for the last bus or closing time as they stood when its time was up, and no time is planned for after the family has to leave. No change moves its end into the past.
 - Once a visit's end has passed, no change moves it, or alters why it ended.
 
 **Refusals**
@@ -132,7 +134,8 @@ A saved board or a backup isn't read if it overfills a table or doesn't meet its
 ## What's only tested
 
 - Which of several tables that are equally soon a party is called to.
-- That the look ahead, and so a proposal, takes the parties in the queue's order. Generated days compare the look ahead, the visits that could make room and the proposal with a slow model at every minute.
+- That what a party is told it would face is what happens. Generated days are played out with no more cuts, and compared with the look ahead. Others compare the look ahead, the visits that could make room and the proposal with a slow model at every minute.
+- That a proposal takes the parties in the queue's order, and which reason is given for a visit that's no help.
 - Who had no visit last time, which is looked up again for those waiting whenever a board or a backup is read.
 - That a second entry replaces the giving up in the recent visits, and in the day's list and figures.
 - Boards that an older build saved. If a family had already been entered twice, it's owed what it was, and the day is counted once when its latest entry ends.
@@ -141,10 +144,12 @@ A saved board or a backup isn't read if it overfills a table or doesn't meet its
 - When a correction, or a change to the tables or the rules, is accepted.
 - That a move's line is in the record, and that the expected times, the slips, the wall and **Through the day** follow it.
 - Expected times, the reasons given, the slips and the record. Generated days check that following the advice gives the times that were forecast, that a party is told of just the table that **Do now** calls it to, and that the saved board reads back the same.
-- All that the page shows, and its forms, saving, backups, Undo, printing and use from two windows. That includes that a locked window never shows a name: a test allows it only the wall's own words, while another window is used at random.
+- All that the page shows, including the warning about the clock, and its forms, saving, backups, Undo, printing and use from two windows. That includes that a locked window never shows a name: a test allows it only the wall's own words, while another window is used at random.
 
 ## The code
 
 site/src/rules/ has the rules, with no state or views, and promises.stet there defines the terms in the board's claims. site/src/desk.stet has the state, and site/src/views/ has the screens. saved/ records the layout of what's kept in the browser, and proofs/ keeps the proofs that took long to find.
+
+Expected times look ahead for every cut that might be proposed later, so a click is slower in a crowded room. At eight tables it should take under half a second with 30 waiting, and two seconds with 60. No test enforces that, but `stet profile site/src/desk.tests --only "eight tables"` times it.
 
 The page uses Stet's look, icons, dialog, toasts, tabs, tooltips, combobox, uploads, data_table, sortable and undo. It leaves out sortable's board for moving parties, since the rules set the queue's order and dragging would suggest otherwise. It leaves out MultiSelect, since three access needs are quicker to tick, and menus, since each way of leaving needs its consequence written beside it.

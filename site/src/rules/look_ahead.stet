@@ -47,7 +47,7 @@ pub fn prospects(day: Day) -> List<Prospect> {
     }
   }
 
-  // A party can't wait just when the room's rules say so, and it's told what it would really face.
+  // A party can't wait just when the room's rules say so, and it's told what its stay comes to.
   claim every it in result { is_judged_rightly(day, it) }
 
   // Each stays for its whole visit, or until it must leave, and none sits down in the past.
