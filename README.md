@@ -150,6 +150,6 @@ A saved board or a backup isn't read if it overfills a table or doesn't meet its
 
 site/src/rules/ has the rules, with no state or views, and promises.stet there defines the terms in the board's claims. site/src/desk.stet has the state, and site/src/views/ has the screens. saved/ records the layout of what's kept in the browser, and proofs/ keeps the proofs that took long to find.
 
-Expected times look ahead for every cut that might be proposed later, so a click is slower in a crowded room. At eight tables it should take under half a second with 30 waiting, and two seconds with 60. No test enforces that, but `stet profile site/src/desk.tests --only "eight tables"` times it.
+Expected times look ahead for every cut that might be proposed later, so a click is slower in a crowded room. At eight tables it should take under half a second with 30 waiting, and two seconds with 60. The default lengths leave plenty to spare, but visits of four hours in a room that's open until 23:00 took from 0.3 to 0.6 s with 30. No test enforces those limits, but `stet profile site/src/desk.tests --only "eight tables"` times it.
 
 The page uses Stet's look, icons, dialog, toasts, tabs, tooltips, combobox, uploads, data_table, sortable and undo. It leaves out sortable's board for moving parties, since the rules set the queue's order and dragging would suggest otherwise. It leaves out MultiSelect, since three access needs are quicker to tick, and menus, since each way of leaving needs its consequence written beside it.
