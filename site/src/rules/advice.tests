@@ -1,5 +1,5 @@
 import ./clock { time }
-import ./fixtures { join, one, room, shortened_last }
+import ./day_fixtures { join, one, new_day, shortened_last }
 import ./history { History }
 import ./party { Details }
 import ./table { Table }
@@ -9,7 +9,7 @@ fn expected(day: Day) -> List<Text> {
 }
 
 test "a table is cleared before it's offered" {
-  var day = room([Table(4)])
+  var day = new_day([Table(4)])
   day.seat(join(edit day), 0)
   join(edit day)
   day.advance(one + 60)
@@ -19,7 +19,7 @@ test "a table is cleared before it's offered" {
 }
 
 test "the forecast allows for shortened visits, minutes owed and the last bus" {
-  var day = room([Table(4)])
+  var day = new_day([Table(4)])
   day.seat(join(edit day), 0)
   join(edit day, history: History { ..shortened_last, owed: 10 })
   join(edit day, last_bus: 15 * 60 + 15)
@@ -28,15 +28,15 @@ test "the forecast allows for shortened visits, minutes owed and the last bus" {
 }
 
 test "the forecast allows ten minutes for a check" {
-  var day = room([Table(4)])
+  var day = new_day([Table(4)])
   _ = day.admit(Details { name: "Ames", size: 2 }, History {})
   expect expected(day) == ["1: 13:10-14:10 full"]
 }
 
 test "a party that no table suits is forecast to go without" {
-  var day = room([Table(4)])
+  var day = new_day([Table(4)])
   join(edit day, size: 5)
   expect expected(day) == ["1: 15:51-15:51 missed"]
 }
 
-expect forecast(room([Table(4)])).is_empty()
+expect forecast(new_day([Table(4)])).is_empty()

@@ -1,162 +1,141 @@
-import ./fixtures { history_of, no_waiting, one }
+import ./board_fixtures {
+  follow_advice, history_of, next_saturday, nine, open_board, open_next_day, saturday, welcome,
+}
+import ./day_fixtures { no_waiting, one }
 import ./history { History }
-import ./table { Table }
 
-const saturday = Date { year: 2027, month: 1, day: 9 }
-const next_saturday = Date { year: 2027, month: 1, day: 16 }
-
-fn open_board() -> Board {
-  var board = Board(saturday, no_waiting, [Table(4)])
-  board.apply(:open_day(saturday, one, 16 * 60))
-  board
-}
-
-fn Board.welcome(edit self, name: Str) {
-  @apply(:arrive(Details { name, size: 2, journey: 45 }))
-  @apply(:check(@day.waiting[@day.waiting.size - 1].ticket))
-}
-
-fn Board.follow_advice(edit self, at: Minute) {
-  @advance(at)
-  while advice.steps(@day).first() is some(step) { @apply(change_for(step)) }
-}
-
-// The Ames family is shortened at 13:35 for the Bell family.
+// The Ames family is shortened at 09:35 for the Bell family.
 fn board_after_a_shortening() -> Board {
-  var board = open_board()
-  board.welcome("Ames")
-  board.welcome("Bell")
-  for minute in [one, one + 30, one + 35] { board.follow_advice(minute) }
-  board
+  var room = open_board(policy: no_waiting)
+  welcome(edit room, "Ames")
+  welcome(edit room, "Bell")
+  for minute in [nine, nine + 30, nine + 35] { follow_advice(edit room, at: minute) }
+  room
 }
 
 test "each decision is recorded, with its reason" {
   lines = board_after_a_shortening().record.filter(entry => entry.family == "Ames")
   expect lines.map(entry => "{clock.time(entry.at)} {entry.text}") == [
-    "13:00 Ticket 1. Arrived: 2 people, 45 min journey.",
-    "13:00 Ticket 1. Checked, and waiting for a table.",
-    "13:00 Ticket 1. Seated at table 1, guaranteed until 13:30.",
-    "13:30 Ticket 1. Asked to finish at 13:35, so that ticket 2 can have table 1. As things stand, ticket 2 would wait 1 h, and so can't wait. No other visit could make room.",
-    "13:35 Ticket 1. Shortened, after 35 min. 25 min carried forward.",
+    "09:00 Ticket 1. Arrived: 2 people, 30 min journey.",
+    "09:00 Ticket 1. Checked, and waiting for a table.",
+    "09:00 Ticket 1. Seated at table 1, guaranteed until 09:30.",
+    "09:30 Ticket 1. Asked to finish at 09:35, so that ticket 2 can have table 1. As things stand, ticket 2 would wait 1 h, and so can't wait. No other visit could make room.",
+    "09:35 Ticket 1. Shortened, after 35 min. 25 min carried forward.",
   ]
 }
 
 test "lost minutes and protection reach the next visit, however the name is typed" {
-  var board = board_after_a_shortening()
-  board.apply(:close_day)
-  board.apply(:open_day(next_saturday, one, 16 * 60))
-  board.welcome(" AMES ")
-  board.follow_advice(one)
-  seated = board.day.visits()[0]
+  var room = board_after_a_shortening()
+  open_next_day(edit room)
+  welcome(edit room, " AMES ")
+  follow_advice(edit room)
+  seated = room.day.visits()[0]
   expect seated.party.history == History { owed: 25, times_shortened: 1, was_shortened_last: true }
-  expect (seated.guarantee_ends(), seated.full_end()) == (one + 55, one + 85)
+  expect (seated.guarantee_ends(), seated.full_end()) == (nine + 55, nine + 85)
 }
 
 test "correcting a misspelled name finds the family's history" {
-  var board = board_after_a_shortening()
-  board.apply(:close_day)
-  board.apply(:open_day(next_saturday, one, 16 * 60))
-  board.welcome("Amse")
-  board.welcome("Bell")
-  board.apply(:amend(1, Details { name: "Ames", size: 2 }))
-  expect board.day.waiting[0].history.owed == 25
-  expect board.apply(:amend(1, Details { name: "bell", size: 2 })) fails Refusal.already_here
+  var room = board_after_a_shortening()
+  open_next_day(edit room)
+  welcome(edit room, "Amse")
+  welcome(edit room, "Bell")
+  room.apply(:amend(1, Details { name: "Ames", size: 2 }))
+  expect room.day.waiting[0].history.owed == 25
+  expect room.apply(:amend(1, Details { name: "bell", size: 2 })) fails Refusal.already_here
 }
 
 test "closing the day settles with everyone who is still there" {
-  var board = open_board()
-  board.welcome("Ames")
-  board.welcome("Bell")
-  board.follow_advice(one)
-  board.advance(one + 20)
-  board.apply(:close_day)
-  expect ["Ames", "Bell"].map(name => history_of(board, name).owed) == [40, 60]
-  expect board.welcome("Cole") fails Refusal.not_open
+  var room = open_board(policy: no_waiting)
+  welcome(edit room, "Ames")
+  welcome(edit room, "Bell")
+  follow_advice(edit room)
+  room.advance(nine + 20)
+  room.apply(:close_day)
+  expect ["Ames", "Bell"].map(name => history_of(room, name).owed) == [40, 60]
+  expect welcome(edit room, "Cole") fails Refusal.not_open
 }
 
 test "a seating that the board didn't advise is recorded as the coordinator's choice" {
-  var board = open_board()
-  board.welcome("Ames")
-  board.welcome("Bell")
-  board.apply(:seat(Place { ticket: 2, table: 0 }))
-  expect board.record.last()?.text
-    == "Ticket 2. Seated at table 1 by the coordinator's own choice, guaranteed until 13:30."
+  var room = open_board(policy: no_waiting)
+  welcome(edit room, "Ames")
+  welcome(edit room, "Bell")
+  room.apply(:seat(Place { ticket: 2, table: 0 }))
+  expect room.record.last()?.text
+    == "Ticket 2. Seated at table 1 by the coordinator's own choice, guaranteed until 09:30."
 }
 
 test "erasing a family leaves no trace of its name" {
-  var board = board_after_a_shortening()
-  expect board.apply(:forget("Ames")) fails Refusal.on_board
-  board.apply(:close_day)
-  board.apply(:open_day(next_saturday, one, 16 * 60))
-  board.apply(:forget("Ames"))
-  saved = json.encode(board).lower_ascii()
+  var room = board_after_a_shortening()
+  expect room.apply(:forget("Ames")) fails Refusal.on_board
+  open_next_day(edit room)
+  room.apply(:forget("Ames"))
+  saved = json.encode(room).lower_ascii()
   expect saved.contains("bell") and not saved.contains("ames")
 }
 
 test "the record keeps its latest lines" {
-  var board = open_board()
-  for _ in 0..lines_kept { board.apply(:refit_table(0, 4, [])) }
-  expect board.record.size == lines_kept and board.record[0].text == "Table 1 now has 4 seats."
+  var room = open_board(policy: no_waiting)
+  for _ in 0..lines_kept { room.apply(:refit_table(0, 4, [])) }
+  expect room.record.size == lines_kept and room.record[0].text == "Table 1 now has 4 seats."
 }
 
 test "a change between visiting days is recorded when it was made" {
-  var board = open_board()
-  board.apply(:close_day)
-  board.catch_up(next_saturday, 9 * 60)
-  board.apply(:add_table)
-  expect board.record.last()
+  var room = open_board(policy: no_waiting)
+  room.apply(:close_day)
+  room.catch_up(next_saturday, 9 * 60)
+  room.apply(:add_table)
+  expect room.record.last()
     == Entry { date: next_saturday, at: 9 * 60, topic: :room, family: "", text: "Table 2 added." }
 }
 
 test "a family's latest eight visits are kept" {
-  var board = open_board()
+  var room = open_board(policy: no_waiting)
   for minutes in 1..=9 {
-    board.welcome("Ames")
-    board.follow_advice(board.day.now)
-    board.advance(board.day.now + minutes)
-    board.apply(:finish(1, :own_choice))
-    board.apply(:close_day)
-    board.apply(:open_day(saturday, one, 16 * 60))
+    welcome(edit room, "Ames")
+    follow_advice(edit room)
+    room.advance(room.day.now + minutes)
+    room.apply(:finish(1, :own_choice))
+    open_next_day(edit room, date: saturday)
   }
 
-  expect board.register.families.get("ames")?.visits.map(visit => visit.minutes)
+  expect room.register.families.get("ames")?.visits.map(visit => visit.minutes)
     == [2, 3, 4, 5, 6, 7, 8, 9]
 }
 
 test "a family isn't left saying goodbye for nobody after a mistyped closing time" {
-  var board = open_board()
-  board.welcome("Ames")
-  board.welcome("Bell")
-  for minute in [one, one + 30] { board.follow_advice(minute) }
-  board.apply(:set_policy(Policy { closes: 4 * 60 }))
-  board.apply(:remove(2))
-  board.apply(:set_policy(Policy {}))
-  expect board.day.visits()[0].due(board.day.policy) == one + 60
-  expect board.record.last()?.topic == :reprieve
+  var room = open_board(policy: no_waiting)
+  welcome(edit room, "Ames")
+  welcome(edit room, "Bell")
+  for minute in [nine, nine + 30] { follow_advice(edit room, at: minute) }
+  room.apply(:set_policy(Policy { closes: 4 * 60 }))
+  room.apply(:remove(2))
+  room.apply(:set_policy(Policy {}))
+  expect room.day.visits()[0].due(room.day.policy) == nine + 60
+  expect room.record.last()?.topic == :reprieve
 }
 
 test "a day can't be opened over another, closed twice, or left with no table" {
-  var board = open_board()
-  board.welcome("Ames")
-  expect board.apply(:open_day(next_saturday, one, 16 * 60)) fails Refusal.out_of_date
-  expect board.apply(:remove_last_table) fails Refusal.last_table
-  board.apply(:close_day)
-  expect board.apply(:close_day) fails Refusal.not_open
-  expect history_of(board, "Ames").owed == 60
+  var room = open_board(policy: no_waiting)
+  welcome(edit room, "Ames")
+  expect room.apply(:open_day(next_saturday, nine, 16 * 60)) fails Refusal.out_of_date
+  expect room.apply(:remove_last_table) fails Refusal.last_table
+  room.apply(:close_day)
+  expect room.apply(:close_day) fails Refusal.not_open
+  expect history_of(room, "Ames").owed == 60
 }
 
 test "minutes are carried through several days, until all of them are made up" {
-  var board = board_after_a_shortening()
+  var room = board_after_a_shortening()
   var owed = List<Int>()
   for week in 1..=5 {
-    board.apply(:close_day)
-    owed.push(history_of(board, "Ames").owed)
-    board.apply(:open_day(saturday.plus_days(7 * week) else saturday, one, 16 * 60))
-    board.welcome("Ames")
+    room.apply(:close_day)
+    owed.push(history_of(room, "Ames").owed)
+    open_next_day(edit room, date: saturday.plus_days(7 * week) else saturday)
+    welcome(edit room, "Ames")
 
     // In the first of these weeks, the day is closed before they have a table.
     if week > 1 {
-      for minute in [one, one + 120] { board.follow_advice(minute) }
+      for minute in [nine, nine + 120] { follow_advice(edit room, at: minute) }
     }
   }
 
@@ -164,122 +143,119 @@ test "minutes are carried through several days, until all of them are made up" {
 }
 
 test "a family keeps its protection if the day is closed just as it sits down" {
-  var board = board_after_a_shortening()
-  board.apply(:close_day)
-  board.apply(:open_day(next_saturday, one, 16 * 60))
-  board.welcome("Ames")
-  board.follow_advice(one)
-  board.apply(:close_day)
-  expect history_of(board, "Ames")
+  var room = board_after_a_shortening()
+  open_next_day(edit room)
+  welcome(edit room, "Ames")
+  follow_advice(edit room)
+  room.apply(:close_day)
+  expect history_of(room, "Ames")
     == History { owed: 85, times_shortened: 1, was_shortened_last: true }
 }
 
 test "a corrected time ends a visit now, and not before the minutes that it has had" {
   late_news: List<Change> = [
     :set_policy(Policy { closes: 4 * 60 }),
-    :amend(1, Details { name: "Ames", size: 2, last_bus: one + 56 }),
+    :amend(1, Details { name: "Ames", size: 2, last_bus: nine + 56 }),
   ]
 
   for change in late_news {
-    var board = open_board()
-    board.welcome("Ames")
-    board.follow_advice(one)
-    board.advance(one + 55)
-    board.apply(change)
-    board.follow_advice(one + 58)
-    expect board.day.outcomes.map(outcome => outcome.minutes()) == [55]
-    expect history_of(board, "Ames").owed == 5
+    var room = open_board(policy: no_waiting)
+    welcome(edit room, "Ames")
+    follow_advice(edit room)
+    room.advance(nine + 55)
+    room.apply(change)
+    follow_advice(edit room, at: nine + 58)
+    expect room.day.outcomes.map(outcome => outcome.minutes()) == [55]
+    expect history_of(room, "Ames").owed == 5
   }
 }
 
 test "nobody is asked to finish while an empty table is held for a party that's out of time" {
-  var board = open_board()
-  board.apply(:add_table)
-  for (name, minute) in [("Ames", one), ("Bell", one + 6)] {
-    board.welcome(name)
-    board.follow_advice(minute)
+  var room = open_board(policy: no_waiting)
+  room.apply(:add_table)
+  for (name, minute) in [("Ames", nine), ("Bell", nine + 6)] {
+    welcome(edit room, name)
+    follow_advice(edit room, at: minute)
   }
 
-  // Table 1 is cleared for the Coles, who have to sit down by 13:35 because of their bus.
-  board.apply(:arrive(Details { name: "Cole", size: 2, last_bus: one + 60 }))
-  board.apply(:check(3))
-  board.follow_advice(one + 30)
-  board.welcome("Diaz")
-  board.advance(one + 35)
-  board.apply(:finish(1, :own_choice))
-  board.advance(one + 36)
-  expect advice.steps(board.day) == [:send_home(3), :seat(Place { ticket: 4, table: 0 })]
+  // Table 1 is cleared for the Coles, who have to sit down by 09:35 because of their bus.
+  welcome(edit room, "Cole", last_bus: nine + 60)
+  follow_advice(edit room, at: nine + 30)
+  welcome(edit room, "Diaz")
+  room.advance(nine + 35)
+  room.apply(:finish(1, :own_choice))
+  room.advance(nine + 36)
+  expect advice.steps(room.day) == [:send_home(3), :seat(Place { ticket: 4, table: 0 })]
 }
 
 // The Coles are saying goodbye for the Diazes, with ticket 3. So are the Ameses, who were shortened
 // last week, for the Egans.
 fn board_with_two_goodbyes() -> Board {
-  var board = board_after_a_shortening()
-  board.apply(:close_day)
-  board.apply(:add_table)
-  board.apply(:open_day(next_saturday, one, 16 * 60))
+  var room = board_after_a_shortening()
+  room.apply(:close_day)
+  room.apply(:add_table)
+  open_next_day(edit room)
   for (name, minute) in [("Ames", 0), ("Cole", 20), ("Diaz", 55), ("Egan", 55)] {
-    board.welcome(name)
-    board.follow_advice(one + minute)
+    welcome(edit room, name)
+    follow_advice(edit room, at: nine + minute)
   }
 
-  board
+  room
 }
 
 test "when only one of two families has to go after all, the one shortened last time stays" {
-  var board = board_with_two_goodbyes()
-  expect board.day.visits().map(visit => visit.due(board.day.policy)) == [one + 60, one + 60]
-  board.advance(one + 57)
-  board.apply(:remove(3))
-  expect board.day.visits().map(visit => visit.due(board.day.policy)) == [one + 85, one + 60]
-  expect board.record[board.record.size - 2..].map(entry => entry.text) == [
+  var room = board_with_two_goodbyes()
+  expect room.day.visits().map(visit => visit.due(room.day.policy)) == [nine + 60, nine + 60]
+  room.advance(nine + 57)
+  room.apply(:remove(3))
+  expect room.day.visits().map(visit => visit.due(room.day.policy)) == [nine + 85, nine + 60]
+  expect room.record[room.record.size - 2..].map(entry => entry.text) == [
     "Ticket 2. Still asked to finish, now so that ticket 4 can have table 2. That spares a family that was shortened last time.",
     "Ticket 1. May stay after all, since the table is no longer needed.",
   ]
-  board.follow_advice(one + 60)
-  expect board.day.visits().map(visit => visit.party.details.name) == ["Ames", "Egan"]
+  follow_advice(edit room, at: nine + 60)
+  expect room.day.visits().map(visit => visit.party.details.name) == ["Ames", "Egan"]
 }
 
 test "the forecast knows who will stay once a table is added for one of two waiting parties" {
-  var board = board_with_two_goodbyes()
-  board.apply(:add_table)
-  shortened = advice.forecast(board.day).filter(outcome => outcome.ending == :shortened)
+  var room = board_with_two_goodbyes()
+  room.apply(:add_table)
+  shortened = advice.forecast(room.day).filter(outcome => outcome.ending == :shortened)
   expect shortened.map(outcome => outcome.party.details.name) == ["Cole"]
 }
 
 test "a protected family still has to go if the other table wouldn't do" {
-  var board = board_with_two_goodbyes()
-  board.apply(:refit_table(0, 6, []))
-  board.apply(:amend(4, Details { name: "Egan", size: 6 }))
-  board.apply(:remove(3))
-  expect board.day.visits().map(visit => visit.due(board.day.policy)) == [one + 60, one + 80]
+  var room = board_with_two_goodbyes()
+  room.apply(:refit_table(0, 6, []))
+  room.apply(:amend(4, Details { name: "Egan", size: 6 }))
+  room.apply(:remove(3))
+  expect room.day.visits().map(visit => visit.due(room.day.policy)) == [nine + 60, nine + 80]
 }
 
 // The first build saved this at 14:05, with the Bells saying goodbye for the Coles.
 const old_backup: [u8] = embed "old_backup.json"
 
 test "a backup from the first build is read, and its day goes on" {
-  var board = json.decode<Board>(old_backup)
-  board.follow_advice(one + 70)
-  expect ["Ames", "Bell"].map(name => history_of(board, name).owed) == [25, 25]
-  expect board.day.visits().map(visit => visit.party.details.name) == ["Cole"]
+  var room = json.decode<Board>(old_backup)
+  follow_advice(edit room, at: one + 70)
+  expect ["Ames", "Bell"].map(name => history_of(room, name).owed) == [25, 25]
+  expect room.day.visits().map(visit => visit.party.details.name) == ["Cole"]
 }
 
 test "a name that's corrected to a family that gave up takes its place, and only today's" {
-  var board = open_board()
+  var room = open_board(policy: no_waiting)
   for _ in 0..2 {
-    board.apply(:close_day)
-    board.apply(:open_day(saturday, one, 16 * 60))
-    board.welcome("Ames")
-    board.apply(:send_home(1))
+    open_next_day(edit room, date: saturday)
+    welcome(edit room, "Ames")
+    room.apply(:send_home(1))
   }
 
-  board.welcome("Amse")
-  board.apply(:amend(2, Details { name: "Ames", size: 2 }))
-  expect board.day.waiting[0].history.owed == 60
-  for minute in [one, one + 90] { board.follow_advice(minute) }
-  expect history_of(board, "Ames").owed == 30
-  expect board.register.families.get("ames")?.visits.map(visit => visit.minutes) == [0, 90]
+  welcome(edit room, "Amse")
+  room.apply(:amend(2, Details { name: "Ames", size: 2 }))
+  expect room.day.waiting[0].history.owed == 60
+  for minute in [nine, nine + 90] { follow_advice(edit room, at: minute) }
+  expect history_of(room, "Ames").owed == 30
+  expect room.register.families.get("ames")?.visits.map(visit => visit.minutes) == [0, 90]
 }
 
 // A build that counted each entry saved this at 13:35. Ames gave up and is waiting again, Bell gave
@@ -289,60 +265,57 @@ const old_second_entries: [u8] = embed "old_second_entries.json"
 test "a saved day with second entries opens as it was, and counts the day once as they end" {
   (bell_stays, bell_is_owed) = each((10, 50), (90, 0))
   names = ["Ames", "Bell", "Cole", "Diaz"]
-  var board = json.decode<Board>(old_second_entries)
-  expect names.map(name => history_of(board, name).owed) == [60, 60, 120, 25]
-  board.welcome("Cole")
-  board.apply(:amend(8, Details { name: "Diaz", size: 3 }))
-  board.advance(one + 35 + bell_stays)
-  board.apply(:close_day)
-  expect names.map(name => history_of(board, name).owed) == [60, bell_is_owed, 60, 25]
-  expect board.day.outcomes.sum(outcome => outcome.carried()) == 145 + bell_is_owed
-  expect board.register.families.get("cole")?.visits.size == 1
+  var room = json.decode<Board>(old_second_entries)
+  expect names.map(name => history_of(room, name).owed) == [60, 60, 120, 25]
+  welcome(edit room, "Cole")
+  room.apply(:amend(8, Details { name: "Diaz", size: 3 }))
+  room.advance(one + 35 + bell_stays)
+  room.apply(:close_day)
+  expect names.map(name => history_of(room, name).owed) == [60, bell_is_owed, 60, 25]
+  expect room.day.outcomes.sum(outcome => outcome.carried()) == 145 + bell_is_owed
+  expect room.register.families.get("cole")?.visits.size == 1
 }
 
 // Ames was shortened once, is owed 30 minutes, and has just sat down, guaranteed for an hour.
 fn board_with_a_protected_visit(last_bus: Minute? = none) -> Board {
-  var board = open_board()
-  board.welcome("Ames")
-  board.follow_advice(one)
-  board.advance(one + 30)
-  board.apply(:finish(1, :stopped))
-  board.apply(:close_day)
-  board.apply(:open_day(next_saturday, one, 16 * 60))
-  board.apply(:arrive(Details { name: "Ames", size: 2, last_bus }))
-  board.apply(:check(1))
-  board.follow_advice(one)
-  board
+  var room = open_board(policy: no_waiting)
+  welcome(edit room, "Ames")
+  follow_advice(edit room)
+  room.advance(nine + 30)
+  room.apply(:finish(1, :stopped))
+  open_next_day(edit room)
+  welcome(edit room, "Ames", last_bus: last_bus)
+  follow_advice(edit room)
+  room
 }
 
 // Returns what Ames takes home, if this change ends that visit after so many minutes.
 fn protected_visit_ends(minutes: Int, change: Change, last_bus: Minute? = none) -> History {
-  var board = board_with_a_protected_visit(last_bus: last_bus)
-  board.advance(one + minutes)
-  board.apply(change)
-  history_of(board, "Ames")
+  var room = board_with_a_protected_visit(last_bus: last_bus)
+  room.advance(nine + minutes)
+  room.apply(change)
+  history_of(room, "Ames")
 }
 
 test "closing or the bus doesn't use up a family's protection inside its guarantee" {
   used_up = History { owed: 30, times_shortened: 1 }
   kept = History { ..used_up, was_shortened_last: true }
   expect protected_visit_ends(12, :close_day) == History { ..kept, owed: 78 }
-  expect protected_visit_ends(59, :finish(1, :own_choice), last_bus: one + 74)
+  expect protected_visit_ends(59, :finish(1, :own_choice), last_bus: nine + 74)
     == History { ..kept, owed: 31 }
   expect protected_visit_ends(60, :close_day) == used_up
   expect protected_visit_ends(12, :finish(1, :own_choice)) == used_up
 }
 
 test "a correction moves neither a longer ticket's lines, nor those of the family's giving up" {
-  var board = open_board()
-  board.welcome("Ames")
-  board.apply(:send_home(1))
-  board.welcome("Ames")
-  for ticket in 3..=20 { board.welcome("Family {ticket}") }
-  board.apply(:amend(2, Details { name: "Dunn", size: 2 }))
-  expect ["Ames", "Dunn", "Family 20"].map(
-    name => board.record.count(entry => entry.family == name)
-  ) == [3, 3, 2]
+  var room = open_board(policy: no_waiting)
+  welcome(edit room, "Ames")
+  room.apply(:send_home(1))
+  welcome(edit room, "Ames")
+  for ticket in 3..=20 { welcome(edit room, "Family {ticket}") }
+  room.apply(:amend(2, Details { name: "Dunn", size: 2 }))
+  expect ["Ames", "Dunn", "Family 20"].map(name => room.record.count(entry => entry.family == name))
+    == [3, 3, 2]
 }
 
 fn Board.names_in_turn(self) -> Text {
@@ -351,53 +324,52 @@ fn Board.names_in_turn(self) -> Text {
 
 // Opens a day after one on which this family had no visit.
 fn board_after_no_visit(name: Str) -> Board {
-  var board = open_board()
-  board.welcome(name)
-  board.apply(:close_day)
-  board.apply(:open_day(next_saturday, one, 16 * 60))
-  board
+  var room = open_board(policy: no_waiting)
+  welcome(edit room, name)
+  open_next_day(edit room)
+  room
 }
 
 test "giving up today, or being taken off, neither earns the first place nor loses it" {
   (went_without, in_turn) = each(("Cole", "Egan, Bell"), ("Bell", "Bell, Egan"))
-  var board = board_after_no_visit(went_without)
-  board.advance(one + 5)
-  board.welcome("Bell")
-  board.apply(each(Change.send_home(1), Change.remove(1)))
-  for (name, minute) in [("Egan", one + 6), ("Bell", one + 7)] {
-    board.advance(minute)
-    board.welcome(name)
+  var room = board_after_no_visit(went_without)
+  room.advance(nine + 5)
+  welcome(edit room, "Bell")
+  room.apply(each(Change.send_home(1), Change.remove(1)))
+  for (name, minute) in [("Egan", nine + 6), ("Bell", nine + 7)] {
+    room.advance(minute)
+    welcome(edit room, name)
   }
 
-  expect board.names_in_turn() == in_turn
+  expect room.names_in_turn() == in_turn
 }
 
 test "a corrected name brings its own family's place in the queue" {
-  var board = board_after_no_visit("Cole")
-  for name in ["Bell", "Coel"] { board.welcome(name) }
-  board.apply(:amend(2, Details { name: "Cole", size: 2 }))
-  expect board.names_in_turn() == "Cole, Bell"
-  board.apply(:amend(2, Details { name: "Dunn", size: 2 }))
-  expect board.names_in_turn() == "Bell, Dunn"
+  var room = board_after_no_visit("Cole")
+  for name in ["Bell", "Coel"] { welcome(edit room, name) }
+  room.apply(:amend(2, Details { name: "Cole", size: 2 }))
+  expect room.names_in_turn() == "Cole, Bell"
+  room.apply(:amend(2, Details { name: "Dunn", size: 2 }))
+  expect room.names_in_turn() == "Bell, Dunn"
 }
 
 // The build before Longest wait saved this, after a day on which Cole had no visit.
 const old_no_visit: Str = embed "old_no_visit.json"
 
 test "a family that was saved with no visit goes first, and on just its next day" {
-  var board = read(old_no_visit) else panic("the board wasn't read")
-  board.apply(:set_policy(Policy { longest_wait: 240 }))
+  var room = read(old_no_visit) else panic("the board wasn't read")
+  room.apply(:set_policy(Policy { longest_wait: 240 }))
   for (cole_is_owed, in_turn) in [(60, "Cole, Bell"), (30, "Bell, Cole")] {
-    board.apply(:open_day(saturday, 9 * 60, 16 * 60))
-    expect history_of(board, "Cole").owed == cole_is_owed
+    open_next_day(edit room, date: saturday)
+    expect history_of(room, "Cole").owed == cole_is_owed
     for (name, minute) in [("Ames", 0), ("Bell", 5), ("Cole", 10)] {
-      board.advance(9 * 60 + minute)
-      board.welcome(name)
-      board.follow_advice(9 * 60 + minute)
+      room.advance(nine + minute)
+      welcome(edit room, name)
+      follow_advice(edit room, at: nine + minute)
     }
 
-    expect board.names_in_turn() == in_turn
-    for minute in [10 * 60, 11 * 60 + 30, 12 * 60 + 30] { board.follow_advice(minute) }
-    board.apply(:close_day)
+    expect room.names_in_turn() == in_turn
+    for minute in [10 * 60, 11 * 60 + 30, 12 * 60 + 30] { follow_advice(edit room, at: minute) }
+    room.apply(:close_day)
   }
 }

@@ -1,10 +1,10 @@
 // Runs generated days, in which the coordinator does as they like, and watches for harm.
 import json
-import time { Date }
 import ./advice
 import ./board { Board, Change, Entry, change_for }
+import ./board_fixtures { follow_advice, history_of, open_board, saturday }
 import ./day { Day }
-import ./fixtures { history_of, one }
+import ./day_fixtures { one }
 import ./history { History }
 import ./line_up { Place }
 import ./look_ahead { Stay }
@@ -12,8 +12,6 @@ import ./party { Details, Need }
 import ./policy { Policy }
 import ./shortening
 import ./table { Table }
-
-const date = Date { year: 2027, month: 1, day: 9 }
 
 type Few = Int where 0 <= it <= 5
 type Surname = ames | bell | cole | diaz | egan | fox | gray
@@ -50,10 +48,6 @@ fn ticket_of(day: Day, who: Few) -> Int {
   if present.is_empty() { 0 } else { present[who % present.size].ticket }
 }
 
-fn follow_advice(edit room: Board) {
-  while advice.steps(room.day).first() is some(step) { room.apply(change_for(step)) }
-}
-
 fn changes_for(event: Event, day: Day) -> List<Change> {
   match event {
     :arrive(arrival, _) => [:arrive(arrival.details(day.now))]
@@ -88,7 +82,7 @@ fn changes_for(event: Event, day: Day) -> List<Change> {
         longest_wait: 9 * longest_wait * longest_wait,
       }),
     ]
-    :next_day => [:close_day, :open_day(date, one, 16 * 60)]
+    :next_day => [:close_day, :open_day(saturday, one, 16 * 60)]
     :pass_time(_) | :follow_advice => []
   }
 }
@@ -113,8 +107,8 @@ fn play(edit room: Board, event: Event) {
 
 // Starts with full tables and a queue, so that even a short run has visits to shorten.
 fn crowded_board() -> Board {
-  var room = Board(date, Policy { longest_wait: 20 }, [Table(6, features: [:step_free]), Table(3)])
-  room.apply(:open_day(date, one, 16 * 60))
+  tables: List<Table> = [Table(6, features: [:step_free]), Table(3)]
+  var room = open_board(policy: Policy { longest_wait: 20 }, tables: tables, opens: one)
   for surname in [Surname.ames, :bell, :cole] {
     play(edit room, :arrive(Arrival { surname, size: 1, is_step_free: false, bus_in: none }, true))
   }
@@ -252,7 +246,8 @@ test "following the advice gives everyone the times that were forecast" (events:
   expect room.day.outcomes == forecast
 }
 
-// Takes all of the advice but the proposals, and checks nobody, until everyone has gone.
+// Takes all of the advice but the proposals, and checks nobody, until everyone has gone. The look
+// ahead is checked against this, so the two mustn't share their way of playing a day.
 fn leave_visits_alone(edit room: Board) {
   while advice.steps(room.day).first_where(step => step is :seat(_)) is some(call) {
     room.apply(change_for(call))

@@ -1,7 +1,7 @@
-import ./fixtures { hasty_room, join, one, room }
+import ./day_fixtures { hasty_day, join, one, new_day }
 
 test "a party goes from arrived to checked, seated and finished" {
-  var day = room([Table(2)])
+  var day = new_day([Table(2)])
   ticket = day.admit(Details { name: "Ames", size: 2 }, History {})
   expect day.seat(ticket, 0) fails Refusal.not_checked
   day.check(ticket)
@@ -16,7 +16,7 @@ test "a party goes from arrived to checked, seated and finished" {
 }
 
 test "a party isn't seated where it doesn't fit, or at someone else's table" {
-  var day = room([Table(2), Table(4)])
+  var day = new_day([Table(2), Table(4)])
   three = join(edit day, size: 3)
   wheelchair = join(edit day, needs: [:step_free])
   expect day.seat(three, 0) fails Refusal.table_unsuitable
@@ -26,7 +26,7 @@ test "a party isn't seated where it doesn't fit, or at someone else's table" {
 }
 
 test "neither a late relative nor a change of furniture can overfill a table" {
-  var day = room([Table(4), Table(4)])
+  var day = new_day([Table(4), Table(4)])
   ticket = join(edit day, size: 3)
   day.seat(ticket, 1)
   day.amend(ticket, Details { name: "Family", size: 4 }, History {})
@@ -37,7 +37,7 @@ test "neither a late relative nor a change of furniture can overfill a table" {
 }
 
 test "a party needs ten minutes before its walk to the bus, or before closing" {
-  var day = room([Table(2)])
+  var day = new_day([Table(2)])
   expect join(edit day, last_bus: one + 24) fails Refusal.bus_too_soon
   ticket = join(edit day, last_bus: one + 25)
   day.advance(one + 1)
@@ -49,7 +49,7 @@ test "a party needs ten minutes before its walk to the bus, or before closing" {
 }
 
 test "a correction can't name a bus that has already gone" {
-  var day = room([Table(2)])
+  var day = new_day([Table(2)])
   day.seat(join(edit day), 0)
   mistyped = Details { name: "Family", size: 2, last_bus: 3 * 60 + 30 }
   expect day.amend(1, mistyped, History {}) fails Refusal.bus_too_soon
@@ -58,7 +58,7 @@ test "a correction can't name a bus that has already gone" {
 }
 
 test "the clock never goes back" {
-  var day = room([Table(2)])
+  var day = new_day([Table(2)])
   day.advance(one - 30)
   expect day.now == one
 }
@@ -74,7 +74,7 @@ const first_proposal = Proposal {
 
 // Ticket 1 has been asked to finish at 13:35, for ticket 2.
 fn day_with_a_notice() -> Day {
-  var day = hasty_room([Table(4)])
+  var day = hasty_day([Table(4)])
   day.seat(join(edit day), 0)
   join(edit day)
   day.advance(one + 30)
@@ -113,7 +113,7 @@ test "a family may stay if its table is no longer needed before its goodbyes are
 }
 
 test "a saved day that gives one ticket to two parties isn't read" {
-  var day = room([Table(4)])
+  var day = new_day([Table(4)])
   day.seat(join(edit day), 0)
   join(edit day)
   join(edit day)

@@ -1,18 +1,18 @@
-import ./fixtures { join, one, room }
+import ./day_fixtures { join, one, new_day }
 import ./look_ahead
 import ./party { Need }
 
 fn pairs(day: Day) -> List<(Int, Size)> { places(day).map(place => (place.ticket, place.table)) }
 
 test "a party gets the plainest, smallest table that suits it" {
-  var day = room([Table(2, features: [:step_free]), Table(6), Table(4)])
+  var day = new_day([Table(2, features: [:step_free]), Table(6), Table(4)])
   first = join(edit day)
   second = join(edit day)
   expect pairs(day) == [(first, 2), (second, 1)]
 }
 
 test "a party that fits nowhere doesn't hold up the queue" {
-  var day = room([Table(4)])
+  var day = new_day([Table(4)])
   large = join(edit day, size: 5)
   small = join(edit day)
   expect pairs(day) == [(small, 0)]
@@ -21,7 +21,7 @@ test "a party that fits nowhere doesn't hold up the queue" {
 }
 
 test "a close bus goes first, and a distant one waits its turn" {
-  var day = room([Table(4)])
+  var day = new_day([Table(4)])
   first = join(edit day)
   distant = join(edit day, last_bus: one + 86)
   close = join(edit day, last_bus: one + 85)
@@ -30,7 +30,7 @@ test "a close bus goes first, and a distant one waits its turn" {
 }
 
 test "no visit last time goes after close buses, which keep their own order, and before the rest" {
-  var day = room([Table(4)])
+  var day = new_day([Table(4)])
   first = join(edit day)
   went_without = join(edit day, had_no_visit_last: true)
   close = join(edit day, last_bus: one + 50)
@@ -41,7 +41,7 @@ test "no visit last time goes after close buses, which keep their own order, and
 }
 
 test "a table is waited for once it's due free within ten minutes" {
-  var day = room([Table(4)])
+  var day = new_day([Table(4)])
   day.seat(join(edit day), 0)
   next = join(edit day)
   day.advance(one + 49)
@@ -51,7 +51,7 @@ test "a table is waited for once it's due free within ten minutes" {
 }
 
 test "an earlier party moves over when that gives both a table" {
-  var day = room([Table(6), Table(2, features: [:quiet])])
+  var day = new_day([Table(6), Table(2, features: [:quiet])])
   pair = join(edit day)
   six = join(edit day, size: 6)
   expect pairs(day) == [(pair, 1), (six, 0)]
@@ -79,7 +79,7 @@ test "a party is placed just when it and all those placed before it can sit" (
   tables: [Shape; 4],
   parties: [Shape; 6],
 ) {
-  var day = room(tables.map(shape => Table(shape.size, features: shape.needs())))
+  var day = new_day(tables.map(shape => Table(shape.size, features: shape.needs())))
   var sitting = List<Shape>(), expected = List<Int>()
   for shape in parties {
     ticket = join(edit day, size: shape.size, needs: shape.needs())
@@ -117,7 +117,7 @@ test "each party with a table coming, in turn, has the soonest that leaves the o
   tables: [(Shape, Left?); 5],
   parties: [Shape; 6],
 ) {
-  var day = room(tables.map(((shape, _)) => Table(shape.size, features: shape.needs())))
+  var day = new_day(tables.map(((shape, _)) => Table(shape.size, features: shape.needs())))
   for minute in 0..=3 {
     day.advance(one + minute)
     for position, (_, left) in tables {

@@ -1,8 +1,8 @@
 import ./advice
 import ./clock { time }
-import ./fixtures { join, one, room }
+import ./day_fixtures { join, one, new_day, quiet_if }
 import ./history { History }
-import ./party { Details, Need }
+import ./party { Details }
 import ./policy { Policy }
 import ./shortening
 import ./table { Table }
@@ -17,7 +17,7 @@ fn stays(day: Day) -> List<Text> {
 fn faces(day: Day, ticket: Int) -> Hardship? { hardship_for(ticket, prospects(day)) }
 
 test "each checked party stays for its whole visit, or until it must leave" {
-  var day = room([Table(4)])
+  var day = new_day([Table(4)])
   day.seat(join(edit day), 0)
   _ = day.admit(Details { name: "Unchecked", size: 2 }, History {})
   join(edit day, history: History { owed: 45 })
@@ -29,7 +29,7 @@ test "each checked party stays for its whole visit, or until it must leave" {
 }
 
 test "a party with a table coming takes it before an earlier one is given any" {
-  var day = room([Table(4), Table(2)])
+  var day = new_day([Table(4), Table(2)])
   day.seat(join(edit day), 0)
   join(edit day, size: 4)
   join(edit day, last_bus: one + 100)
@@ -39,14 +39,14 @@ test "a party with a table coming takes it before an earlier one is given any" {
 }
 
 test "a tie goes to the fewest features, then the fewest seats, then the lowest number" {
-  var day = room([Table(2, features: [:quiet]), Table(6), Table(4), Table(4)])
+  var day = new_day([Table(2, features: [:quiet]), Table(6), Table(4), Table(4)])
   for position in 0..4 { day.seat(join(edit day), position) }
   for _ in 0..4 { join(edit day) }
   expect prospects(day).filter_map(it => it.stay?.table) == [2, 3, 1, 0]
 }
 
 test "a party can wait for just the room's guaranteed minutes, whatever it's owed" {
-  var day = room([Table(4)])
+  var day = new_day([Table(4)])
   day.seat(join(edit day), 0)
   (leaves_after, hardship) =
     each((90, none), (89, some(Hardship.few_minutes(29))), (69, some(Hardship.no_visit)))
@@ -55,7 +55,7 @@ test "a party can wait for just the room's guaranteed minutes, whatever it's owe
 }
 
 test "a party can wait for just the longest wait, counted from when it arrived" {
-  var day = room([Table(4)])
+  var day = new_day([Table(4)])
   day.seat(join(edit day), 0)
   day.advance(one + 30)
   ticket = join(edit day)
@@ -67,7 +67,7 @@ test "a party can wait for just the longest wait, counted from when it arrived" 
 }
 
 test "at a longest wait of 0, not even a party that would be seated at once can wait for its table" {
-  var day = room([Table(4), Table(2)])
+  var day = new_day([Table(4), Table(2)])
   day.set_policy(Policy { longest_wait: 0 })
   for position in 0..2 { day.seat(join(edit day, journey: 60 * position), position) }
   join(edit day)
@@ -84,17 +84,13 @@ test "at a longest wait of 0, not even a party that would be seated at once can 
 type Few = Int where 1 <= it <= 3
 
 fn expect_seated_as_called(tables: [(Few, Bool)], parties: [(Few, Bool)]) {
-  var day = room(tables.map(((seats, is_quiet)) => Table(seats, features: quiet_if(is_quiet))))
+  var day = new_day(tables.map(((seats, is_quiet)) => Table(seats, features: quiet_if(is_quiet))))
   for (size, needs_quiet) in parties { join(edit day, size: size, needs: quiet_if(needs_quiet)) }
   outlook = prospects(day)
   while advice.steps(day).first() is some(:seat(place)) {
     expect outlook.first_where(it => it.party.ticket == place.ticket)?.stay?.table == place.table
     day.seat(place.ticket, place.table)
   }
-}
-
-fn quiet_if(is_wanted: Bool) -> List<Need> {
-  if is_wanted { [:quiet] } else { [] }
 }
 
 test "seating one party can change the next one's table, and the look ahead follows that" {

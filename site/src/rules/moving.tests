@@ -1,70 +1,31 @@
 // Moves seated families between tables, in small rooms.
-import time { Date }
 import ./advice
-import ./board { Board, Change, change_for }
-import ./clock { Minute }
-import ./fixtures { history_of, no_waiting }
+import ./board { Board, Change }
+import ./board_fixtures {
+  board_with_ames, follow_advice, history_of, nine, open_next_day, place_for, welcome,
+}
+import ./clock
+import ./day_fixtures { no_waiting }
 import ./history { History }
-import ./line_up { Place }
-import ./party { Details, Headcount, Need }
+import ./party { Details }
 import ./policy { Policy }
 import ./refusal { Refusal }
 import ./shortening
 import ./table { Table }
 
-const date = Date { year: 2027, month: 1, day: 9 }
-const nine = 9 * 60
-
-fn welcome(
-  edit room: Board,
-  name: Str,
-  size: Headcount = 2,
-  needs: List<Need> = [],
-  last_bus: Minute? = none,
-) {
-  room.apply(:arrive(Details { name, size, needs, last_bus }))
-  room.apply(:check(room.day.waiting[room.day.waiting.size - 1].ticket))
-}
-
-// Tables are numbered from 1 here, as they are in the room.
-fn place_for(room: Board, name: Str, number: Int) -> Place {
-  party = room.day.present().first_where(it => it.details.name == name) else panic("who's that?")
-  Place { ticket: party.ticket, table: number - 1 }
-}
-
-fn seat(edit room: Board, name: Str, number: Int) {
-  room.apply(:seat(place_for(room, name, number)))
-}
+const two_tables: List<Table> = [Table(4, features: [:quiet]), Table(4)]
 
 fn move(edit room: Board, name: Str, number: Int) {
   room.apply(:move(place_for(room, name, number)))
 }
 
-fn follow_advice(edit room: Board, minute: Minute) {
-  room.advance(minute)
-  while advice.steps(room.day).first() is some(step) { room.apply(change_for(step)) }
-}
-
-// Opens the room at 09:00, and seats Ames at table 1, which is the only quiet one.
-fn room_with_ames(policy: Policy = Policy {}, last_bus: Minute? = none) -> Board {
-  var room = Board(date, policy, [Table(4, features: [:quiet]), Table(4)])
-  open_day(edit room, last_bus: last_bus)
-  room
-}
-
-fn open_day(edit room: Board, last_bus: Minute? = none) {
-  room.apply(:open_day(date, nine, 16 * 60))
-  welcome(edit room, "Ames", last_bus: last_bus)
-  seat(edit room, "Ames", 1)
-}
-
-// The same, but Ames was stopped after 35 minutes last time.
-fn room_with_protected_ames(policy: Policy = Policy {}) -> Board {
-  var room = room_with_ames(policy: policy)
+// Ames has just sat down at table 1, and was stopped after 35 minutes last time.
+fn board_with_protected_ames(policy: Policy = Policy {}) -> Board {
+  var room = board_with_ames(policy: policy, tables: two_tables)
   room.advance(nine + 35)
   room.apply(:finish(1, :stopped))
-  room.apply(:close_day)
-  open_day(edit room)
+  open_next_day(edit room)
+  welcome(edit room, "Ames", table: 1)
   room
 }
 
@@ -89,31 +50,31 @@ fn last_lines(room: Board, count: Int) -> List<Text> {
 }
 
 test "a family that moves has the same visit, and the record has both tables" {
-  var room = room_with_ames()
+  var room = board_with_ames(tables: two_tables)
   room.advance(nine + 20)
   move(edit room, "Ames", 2)
   expect floor(room) == ["Free", "Ames to 10:00"]
   expect room.day.visits()[0].guarantee_ends() == nine + 30
   expect last_lines(room, 1) == ["09:20 Ames: Ticket 1. Moved from table 1 to table 2."]
-  follow_advice(edit room, nine + 60)
+  follow_advice(edit room, at: nine + 60)
   expect endings(room) == ["Ames 09:00 to 10:00, full, owed 0"]
   expect room.register.families.get("ames")?.visits.map(it => it.minutes) == [60]
 }
 
 test "a move in place of a proposal shortens nobody" {
-  var room = room_with_ames()
+  var room = board_with_ames(tables: two_tables)
   room.advance(nine + 30)
   welcome(edit room, "Bell", needs: [:quiet], last_bus: nine + 90)
   expect shortening.propose(room.day)?.ticket == 1
   move(edit room, "Ames", 2)
   expect advice.steps(room.day) == [:seat(place_for(room, "Bell", 1))]
-  for minutes in 30..=75 { follow_advice(edit room, nine + minutes) }
+  for minutes in 30..=75 { follow_advice(edit room, at: nine + minutes) }
   expect endings(room) == ["Ames 09:00 to 10:00, full, owed 0", "Bell 09:30 to 10:15, bus, owed 15"]
   expect history_of(room, "Ames") == History {}
 }
 
 test "protection and made-up minutes go with a family, there and back" {
-  var room = room_with_protected_ames()
+  var room = board_with_protected_ames()
   for (minutes, number) in [(10, 2), (40, 1)] {
     room.advance(nine + minutes)
     move(edit room, "Ames", number)
@@ -122,13 +83,13 @@ test "protection and made-up minutes go with a family, there and back" {
     expect (ames.guarantee_ends(), ames.due(room.day.policy)) == (nine + 55, nine + 85)
   }
 
-  follow_advice(edit room, nine + 85)
+  follow_advice(edit room, at: nine + 85)
   expect endings(room) == ["Ames 09:00 to 10:25, full, owed 0"]
 }
 
 test "a family may move in its last ten minutes, until its time is up" {
   minutes = each(40, 44, 45, 46)
-  var room = room_with_ames(last_bus: nine + 60)
+  var room = board_with_ames(tables: two_tables, last_bus: nine + 60)
   room.advance(nine + minutes)
   if minutes < 45 {
     move(edit room, "Ames", 2)
@@ -137,17 +98,17 @@ test "a family may move in its last ten minutes, until its time is up" {
     expect move(edit room, "Ames", 2) fails Refusal.time_up
   }
 
-  follow_advice(edit room, nine + 46)
+  follow_advice(edit room, at: nine + 46)
   expect endings(room) == ["Ames 09:00 to 09:45, bus, owed 15"]
 }
 
 test "a move that can't be made gives its reason, and changes nothing" {
-  var room = room_with_ames()
+  var room = board_with_ames(tables: two_tables)
   for _ in 0..2 { room.apply(:add_table) }
   room.apply(:refit_table(3, 1, [:quiet]))
   room.apply(:amend(1, Details { name: "Ames", size: 2, needs: [:quiet] }))
-  for name in ["Bell", "Cole"] { welcome(edit room, name) }
-  seat(edit room, "Bell", 2)
+  welcome(edit room, "Bell", table: 2)
+  welcome(edit room, "Cole")
   before = copy room
   for number in [1, 2] {
     expect move(edit room, "Ames", number) fails Refusal.table_taken
@@ -163,16 +124,16 @@ test "a move that can't be made gives its reason, and changes nothing" {
 }
 
 // Ames was asked at 09:30 to finish for Bell, who needs the quiet table. It's now 09:32.
-fn room_in_goodbyes() -> Board {
-  var room = room_with_ames(policy: no_waiting)
+fn board_in_goodbyes() -> Board {
+  var room = board_with_ames(policy: no_waiting, tables: two_tables)
   welcome(edit room, "Bell", needs: [:quiet])
-  follow_advice(edit room, nine + 30)
+  follow_advice(edit room, at: nine + 30)
   room.advance(nine + 32)
   room
 }
 
 test "a family that moves during its goodbyes may stay, and its old table stays held" {
-  var room = room_in_goodbyes()
+  var room = board_in_goodbyes()
   expect floor(room) == ["Ames to 09:35, held for 2", "Free"]
   move(edit room, "Ames", 2)
   expect floor(room) == ["Free, held for 2", "Ames to 10:00"]
@@ -181,22 +142,22 @@ test "a family that moves during its goodbyes may stay, and its old table stays 
     "09:32 Ames: Ticket 1. May stay after all, since the table is no longer needed.",
   ]
   expect move(edit room, "Ames", 1) fails Refusal.table_held
-  for minutes in [32, 60] { follow_advice(edit room, nine + minutes) }
+  for minutes in [32, 60] { follow_advice(edit room, at: nine + minutes) }
   expect floor(room) == ["Bell to 10:32", "Free"] and history_of(room, "Ames") == History {}
 }
 
 test "a family can't be moved once its goodbyes are over" {
-  var room = room_in_goodbyes()
+  var room = board_in_goodbyes()
   room.advance(nine + 35)
   expect move(edit room, "Ames", 2) fails Refusal.time_up
 }
 
 test "of two families in their goodbyes, the one shortened last time stays, whichever moves" {
-  var room = room_with_protected_ames(policy: no_waiting)
+  var room = board_with_protected_ames(policy: no_waiting)
   for (name, minutes) in [("Bell", 20), ("Cole", 55), ("Dunn", 55)] {
     room.advance(nine + minutes)
     welcome(edit room, name)
-    follow_advice(edit room, nine + minutes)
+    follow_advice(edit room, at: nine + minutes)
   }
 
   room.apply(:add_table)
@@ -217,7 +178,7 @@ test "moves change nothing but where each minute of a visit was spent" (
   turns: List<(Few, Few, Few?)>,
   is_stopped: Bool,
 ) {
-  var room = room_with_protected_ames(), tables = List<Int>()
+  var room = board_with_protected_ames(), tables = List<Int>()
   room.apply(:add_table)
   var unmoved = copy room
   for (pause, target, closes_in) in turns {

@@ -1,4 +1,4 @@
-import ./fixtures { history_of }
+import ./board_fixtures { history_of }
 import ./shortening
 
 test "the first look has a decision to make, in which a protected family is passed over" {

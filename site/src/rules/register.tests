@@ -1,10 +1,7 @@
 import json
 import ./board { Board }
-import ./fixtures { history_of, one }
-import ./practice
+import ./board_fixtures { history_of, open_board, open_next_day }
 import ./refusal { Refusal }
-
-const saturday = Date { year: 2027, month: 1, day: 9 }
 
 // Each of these is another family, however it's typed.
 table Surname   | written: Str {
@@ -33,19 +30,13 @@ fn Typing.of(self, surname: Surname) -> Text {
 
 fn arrival(name: Str) -> board.Change { :arrive(Details { name, size: 2 }) }
 
-fn open_next_day(edit room: Board) {
-  if room.is_open { room.apply(:close_day) }
-  room.apply(:open_day(saturday, one, 16 * 60))
-}
-
 test "two names are one family just when they differ only in capitals, apostrophes and spacing" (
   first: Typing,
   second: Typing,
 ) {
   for surname in Surname.all {
     (name, other, is_same) = (first.of(:with_both), second.of(surname), surname == :with_both)
-    var room = practice.empty_room(saturday)
-    open_next_day(edit room)
+    var room = open_board()
     room.apply(arrival(name))
     if is_same { expect room.apply(arrival(other)) fails Refusal.already_here }
 

@@ -1,12 +1,12 @@
 import ./advice
-import ./fixtures { hasty_room, join, one, room, shortened_last }
+import ./day_fixtures { hasty_day, join, one, new_day, shortened_last }
 import ./history { History }
 import ./policy { Policy }
 
 fn chosen(day: Day) -> (Size, Reason)? { propose(day).map(it => (it.table, it.reason)) }
 
 test "nothing is proposed until the guaranteed minutes are up, with those being made up" {
-  var day = hasty_room([Table(4)])
+  var day = hasty_day([Table(4)])
   day.seat(join(edit day, history: History { owed: 10 }), 0)
   join(edit day)
   day.advance(one + 39)
@@ -23,7 +23,7 @@ test "nothing is proposed until the guaranteed minutes are up, with those being 
 }
 
 test "nothing is proposed unless a waiting party can use the table" {
-  var day = hasty_room([Table(4)])
+  var day = hasty_day([Table(4)])
   day.seat(join(edit day), 0)
   day.advance(one + 30)
   join(edit day, size: 5)
@@ -35,7 +35,7 @@ test "nothing is proposed unless a waiting party can use the table" {
 }
 
 test "nothing is proposed for a party that has a table coming" {
-  var day = hasty_room([Table(4), Table(4)])
+  var day = hasty_day([Table(4), Table(4)])
   day.seat(join(edit day), 0)
   day.advance(one + 15)
   day.seat(join(edit day), 1)
@@ -47,7 +47,7 @@ test "nothing is proposed for a party that has a table coming" {
 }
 
 test "a family shortened last time is spared, whatever the priorities say" {
-  var day = hasty_room([Table(4), Table(4)])
+  var day = hasty_day([Table(4), Table(4)])
   day.seat(join(edit day, history: shortened_last), 0)
   day.seat(join(edit day, journey: 300, history: History { times_shortened: 5 }), 1)
   join(edit day)
@@ -56,7 +56,7 @@ test "a family shortened last time is spared, whatever the priorities say" {
 }
 
 test "a family shortened last time is asked when no other table will do" {
-  var day = hasty_room([Table(6), Table(2)])
+  var day = hasty_day([Table(6), Table(2)])
   day.seat(join(edit day, history: shortened_last), 0)
   day.seat(join(edit day), 1)
   join(edit day, size: 5)
@@ -65,7 +65,7 @@ test "a family shortened last time is asked when no other table will do" {
 }
 
 test "a family shortened last time isn't asked while another is eligible, even to no purpose" {
-  var day = hasty_room([Table(6), Table(2), Table(2)])
+  var day = hasty_day([Table(6), Table(2), Table(2)])
   day.seat(join(edit day, history: shortened_last), 0)
   day.seat(join(edit day), 1)
   day.advance(one + 30)
@@ -78,7 +78,7 @@ test "a family shortened last time isn't asked while another is eligible, even t
 
 test "the first of the room's priorities decides" {
   // Each table is the weakest on just one priority.
-  var day = hasty_room([Table(4, features: [:quiet]); 4])
+  var day = hasty_day([Table(4, features: [:quiet]); 4])
   once = History { times_shortened: 1 }
   day.seat(join(edit day, needs: [:quiet], journey: 90, history: once), 3)
   day.advance(one + 1)
@@ -98,7 +98,7 @@ test "the first of the room's priorities decides" {
 }
 
 test "journeys in the same half hour are level, and a full tie goes to the later arrival" {
-  var day = hasty_room([Table(4), Table(4)])
+  var day = hasty_day([Table(4), Table(4)])
   day.seat(join(edit day, journey: 30), 0)
   day.seat(join(edit day, journey: 59), 1)
   join(edit day)
@@ -107,7 +107,7 @@ test "journeys in the same half hour are level, and a full tie goes to the later
 }
 
 test "an unprotected visit shields a protected one, though it's only of use to one that can wait" {
-  var day = room([Table(2), Table(6)])
+  var day = new_day([Table(2), Table(6)])
   day.seat(join(edit day), 0)
   day.seat(join(edit day, size: 6, history: shortened_last), 1)
   day.advance(one + 30)
@@ -127,7 +127,7 @@ test "an unprotected visit shields a protected one, though it's only of use to o
 }
 
 test "the priorities choose only among the visits that a party who can't wait could use" {
-  var day = room([Table(2), Table(6)])
+  var day = new_day([Table(2), Table(6)])
   day.seat(join(edit day), 0)
   day.seat(join(edit day, journey: 300), 1)
   day.advance(one + 30)

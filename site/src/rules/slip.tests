@@ -1,4 +1,4 @@
-import ./fixtures { hasty_room, join, one, room, shortened_last }
+import ./day_fixtures { hasty_day, join, one, new_day, shortened_last }
 import ./history { History }
 import ./line_up { Place }
 import ./shortening
@@ -12,7 +12,7 @@ fn told(day: Day, ticket: Int) -> List<Text> {
 }
 
 test "a waiting family is told when, where and why" {
-  var day = room([Table(4, features: [:quiet]), Table(2)])
+  var day = new_day([Table(4, features: [:quiet]), Table(2)])
   day.seat(join(edit day, size: 4), 0)
   ticket = join(edit day, size: 3, needs: [:quiet], last_bus: one + 90, history: History {
     ..shortened_last,
@@ -32,7 +32,7 @@ test "a waiting family is told when, where and why" {
 }
 
 test "a seated family is warned, then asked, then told what it's owed" {
-  var day = hasty_room([Table(4)])
+  var day = hasty_day([Table(4)])
   day.seat(join(edit day), 0)
   expect told(day, 1).last() == "As things stand, you'll have your full visit."
   join(edit day)
@@ -60,7 +60,7 @@ test "a seated family is warned, then asked, then told what it's owed" {
 }
 
 test "a family that won't get a table is told so plainly" {
-  var day = room([Table(4)])
+  var day = new_day([Table(4)])
   day.seat(join(edit day), 0)
   large = join(edit day, size: 5)
   expect told(day, large)[1] == "None of our tables has room for 5."
@@ -76,7 +76,7 @@ test "a family that won't get a table is told so plainly" {
 }
 
 test "a family that's expected to get no table is still told what the queue marks it with" {
-  var day = room([Table(4)])
+  var day = new_day([Table(4)])
   large = join(edit day, size: 5, had_no_visit_last: true)
   expect told(day, large)[3..] == [
     first_place,
@@ -93,7 +93,7 @@ test "a party is told that a table is ready just when Do now seats it there" (
   settings: [Setting; 4],
   sizes: [Few; 4],
 ) {
-  var day = room(settings.map(setting => Table(setting.seats)))
+  var day = new_day(settings.map(setting => Table(setting.seats)))
   for step, minute in [0, 5, 10, 30] {
     day.advance(one + minute)
     for position, setting in settings {

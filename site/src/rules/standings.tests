@@ -1,4 +1,4 @@
-import ./fixtures { join, one, room, shortened_last }
+import ./day_fixtures { join, one, new_day, shortened_last }
 import ./history { History }
 import ./policy { Policy }
 import ./table { Table }
@@ -6,7 +6,7 @@ import ./table { Table }
 fn note(day: Day) -> Text? { left_alone(day, look_ahead.prospects(day)) }
 
 test "only a visit that could otherwise be asked is said to be left alone for those who can wait" {
-  var day = room([Table(2), Table(2), Table(6), Table(2)])
+  var day = new_day([Table(2), Table(2), Table(6), Table(2)])
   for position in 0..2 { day.seat(join(edit day), position) }
   day.seat(join(edit day, history: shortened_last), 2)
   day.advance(one + 29)

@@ -1,62 +1,18 @@
 // Plays small days in which a party can or can't wait, taking all of the board's advice.
-import time { Date }
 import ./advice
 import ./board { Board, change_for }
+import ./board_fixtures {
+  board_with_ames, follow_advice, history_of, nine, open_board, open_next_day, run_until, saturday,
+  welcome,
+}
 import ./clock { Minute }
-import ./fixtures { history_of }
 import ./line_up { Place }
 import ./look_ahead { Hardship }
-import ./party { Details, Headcount }
+import ./party { Details }
 import ./policy { Policy }
 import ./practice
 import ./shortening { Plea }
 import ./table { Table }
-
-const date = Date { year: 2027, month: 1, day: 9 }
-const nine = 9 * 60
-
-fn follow_advice(edit room: Board) {
-  while advice.steps(room.day).first() is some(step) { room.apply(change_for(step)) }
-}
-
-// Leaves the advice at the last minute still to be taken.
-fn run_until(edit room: Board, minute: Minute) {
-  while room.day.now < minute {
-    follow_advice(edit room)
-    room.advance(room.day.now + 1)
-  }
-}
-
-fn welcome(edit room: Board, name: Str, size: Headcount = 2, last_bus: Minute? = none) {
-  room.apply(:arrive(Details { name, size, last_bus }))
-  room.apply(:check(room.day.waiting[room.day.waiting.size - 1].ticket))
-}
-
-// Opens the room at 09:00, and seats Ames at table 1.
-fn open_day(edit room: Board) {
-  if room.is_open { room.apply(:close_day) }
-  room.apply(:open_day(date, nine, room.day.policy.closes))
-  welcome(edit room, "Ames")
-  follow_advice(edit room)
-}
-
-fn room_with_ames(policy: Policy = Policy {}, seats: List<Headcount> = [4]) -> Board {
-  var room = Board(date, policy, seats.map(count => Table(count)))
-  open_day(edit room)
-  room
-}
-
-// Opens the room at 09:00, with nobody in it.
-fn open_room(policy: Policy = Policy {}, seats: List<Headcount> = [4]) -> Board {
-  var room = Board(date, policy, seats.map(count => Table(count)))
-  room.apply(:open_day(date, nine, policy.closes))
-  room
-}
-
-fn seat_by_hand(edit room: Board, name: Str, table: Size) {
-  welcome(edit room, name)
-  room.apply(:seat(Place { ticket: room.day.waiting[room.day.waiting.size - 1].ticket, table }))
-}
 
 // Lists where and when each waiting party is expected to sit down, in order of arrival.
 fn seatings(room: Board) -> List<Text> {
@@ -88,7 +44,7 @@ fn hardships(room: Board) -> List<Hardship?> {
 }
 
 test "no visit is shortened for a party that can wait" {
-  var room = room_with_ames(policy: each(Policy {}, Policy { longest_wait: 30 }))
+  var room = board_with_ames(policy: each(Policy {}, Policy { longest_wait: 30 }))
   run_until(edit room, nine + 30)
   welcome(edit room, "Bell")
   expect proposed(room) is none
@@ -96,7 +52,7 @@ test "no visit is shortened for a party that can wait" {
 }
 
 test "a visit is shortened for a party that would wait a minute too long" {
-  var room = room_with_ames(policy: Policy { longest_wait: 29 })
+  var room = board_with_ames(policy: Policy { longest_wait: 29 })
   run_until(edit room, nine + 30)
   welcome(edit room, "Bell")
   expect proposed(room) == (1, 2, Plea { ticket: 2, hardship: :long_wait(30) })
@@ -107,12 +63,13 @@ test "a visit is shortened for a party that would wait a minute too long" {
 
 test "a party that would get the room's guaranteed minutes can wait, even if it's owed more" {
   owed = each(0, 30)
-  var room = room_with_ames()
+  var room = board_with_ames()
   if owed > 0 {
     room.apply(:finish(1, :own_choice))
     welcome(edit room, "Bell", last_bus: nine + 45)
     run_until(edit room, nine + 31)
-    open_day(edit room)
+    open_next_day(edit room)
+    welcome(edit room, "Ames", table: 1)
   }
 
   run_until(edit room, nine + 30)
@@ -122,7 +79,7 @@ test "a party that would get the room's guaranteed minutes can wait, even if it'
 }
 
 test "a visit is shortened for a party that would get less, and isn't let off by the look ahead" {
-  var room = room_with_ames()
+  var room = board_with_ames()
   run_until(edit room, nine + 30)
   welcome(edit room, "Bell", last_bus: 10 * 60 + 44)
   expect proposed(room) == (1, 2, Plea { ticket: 2, hardship: :few_minutes(29) })
@@ -133,7 +90,7 @@ test "a visit is shortened for a party that would get less, and isn't let off by
 }
 
 test "the table goes to an earlier party that would otherwise be left unable to wait" {
-  var room = room_with_ames(policy: Policy { closes: 11 * 60 })
+  var room = board_with_ames(policy: Policy { closes: 11 * 60 })
   run_until(edit room, nine + 30)
   for name in ["Bell", "Cole"] { welcome(edit room, name) }
   expect proposed(room) == (1, 2, Plea { ticket: 3, hardship: :no_visit })
@@ -144,7 +101,7 @@ test "the table goes to an earlier party that would otherwise be left unable to 
 }
 
 test "the table doesn't go to an earlier party that could still wait" {
-  var room = room_with_ames(policy: Policy { closes: 10 * 60 + 30 }, seats: [2, 6])
+  var room = board_with_ames(policy: Policy { closes: 10 * 60 + 30 }, tables: [Table(2), Table(6)])
   run_until(edit room, nine + 5)
   welcome(edit room, "Bell", size: 6)
   run_until(edit room, nine + 35)
@@ -160,10 +117,11 @@ test "the table doesn't go to an earlier party that could still wait" {
 }
 
 test "no visit last time goes after a close bus, and sits down before an earlier arrival" {
-  var room = room_with_ames(policy: Policy { longest_wait: 240 })
+  var room = board_with_ames(policy: Policy { longest_wait: 240 })
   welcome(edit room, "Cole")
   room.apply(:finish(1, :own_choice))
-  open_day(edit room)
+  open_next_day(edit room)
+  welcome(edit room, "Ames", table: 1)
   for (name, minute) in [("Bell", nine + 5), ("Cole", nine + 10)] {
     run_until(edit room, minute)
     welcome(edit room, name)
@@ -177,7 +135,7 @@ test "no visit last time goes after a close bus, and sits down before an earlier
 }
 
 test "a visit isn't cut if the party that can't wait would sit down no sooner" {
-  var room = room_with_ames(policy: Policy { closes: 10 * 60 + 40 }, seats: [4, 4])
+  var room = board_with_ames(policy: Policy { closes: 10 * 60 + 40 }, tables: [Table(4), Table(4)])
   run_until(edit room, nine + 20)
   welcome(edit room, "Bell")
   run_until(edit room, nine + 30)
@@ -194,7 +152,7 @@ test "a visit isn't cut if the party that can't wait would sit down no sooner" {
 }
 
 test "a visit is cut for a party that faces no visit, though it takes a second cut to seat it" {
-  var room = room_with_ames(policy: Policy { closes: 10 * 60 + 40 })
+  var room = board_with_ames(policy: Policy { closes: 10 * 60 + 40 })
   run_until(edit room, nine + 30)
   for name in ["Bell", "Cole"] { welcome(edit room, name) }
   expect proposed(room) == (1, 2, Plea { ticket: 3, hardship: :no_visit })
@@ -205,8 +163,8 @@ test "a visit is cut for a party that faces no visit, though it takes a second c
 }
 
 test "among parties that are all alike, a table is held for the first in the queue" {
-  var room = practice.empty_room(date)
-  room.apply(:open_day(date, nine, 16 * 60))
+  var room = practice.empty_room(saturday)
+  open_next_day(edit room)
   for ticket in 1..=8 { welcome(edit room, "Family {ticket}") }
   run_until(edit room, nine + 30)
   for ticket in 9..=25 { welcome(edit room, "Family {ticket}") }
@@ -216,7 +174,7 @@ test "among parties that are all alike, a table is held for the first in the que
 }
 
 test "the first in the queue has the table, though the next would then sit down later" {
-  var room = room_with_ames()
+  var room = board_with_ames()
   run_until(edit room, nine + 30)
   for name in ["Bell", "Cole", "Dunn"] { welcome(edit room, name) }
   expect proposed(room) == (1, 2, Plea { ticket: 4, hardship: :long_wait(150) })
@@ -229,7 +187,7 @@ test "the first in the queue has the table, though the next would then sit down 
 }
 
 test "a notice stands if the party that can't wait leaves, while the table is still needed" {
-  var room = room_with_ames()
+  var room = board_with_ames()
   run_until(edit room, nine + 30)
   for name in ["Bell", "Cole", "Dunn"] { welcome(edit room, name) }
   run_until(edit room, nine + 32)
@@ -238,7 +196,7 @@ test "a notice stands if the party that can't wait leaves, while the table is st
 }
 
 test "a second cut waits until it would help" {
-  var room = room_with_ames(policy: Policy { closes: 11 * 60 }, seats: [4, 4])
+  var room = board_with_ames(policy: Policy { closes: 11 * 60 }, tables: [Table(4), Table(4)])
   welcome(edit room, "Bell")
   run_until(edit room, nine + 30)
   for name in ["Cole", "Dunn", "Egan"] { welcome(edit room, name) }
@@ -258,7 +216,7 @@ test "a second cut waits until it would help" {
 }
 
 test "a party is passed over if its having the table would set others back" {
-  var room = room_with_ames(seats: [2, 6])
+  var room = board_with_ames(tables: [Table(2), Table(6)])
   welcome(edit room, "Bell", size: 6)
   run_until(edit room, nine + 30)
   welcome(edit room, "Cole")
@@ -272,7 +230,7 @@ test "a party is passed over if its having the table would set others back" {
 }
 
 test "the priorities choose only among the visits that it would help to cut" {
-  var room = room_with_ames(policy: Policy { closes: 10 * 60 + 30 }, seats: [2, 6])
+  var room = board_with_ames(policy: Policy { closes: 10 * 60 + 30 }, tables: [Table(2), Table(6)])
   run_until(edit room, nine + 5)
   welcome(edit room, "Bell", size: 6)
   run_until(edit room, nine + 40)
@@ -288,8 +246,8 @@ test "the priorities choose only among the visits that it would help to cut" {
 
 test "a later arrival isn't called to the empty table, if one that's ahead could have it" {
   (coles_bus, dunns_bus) = each((some(10 * 60 + 30), some(10 * 60 + 35)), (none, none))
-  var room = open_room(seats: [4, 4, 2])
-  for (name, table) in [("Ames", 1), ("Bell", 2)] { seat_by_hand(edit room, name, table) }
+  var room = open_board(tables: [Table(4), Table(4), Table(2)])
+  for (name, table) in [("Ames", 2), ("Bell", 3)] { welcome(edit room, name, table: table) }
   run_until(edit room, nine + 50)
   welcome(edit room, "Cole", last_bus: coles_bus)
   welcome(edit room, "Dunn", size: 4, last_bus: dunns_bus)
@@ -302,7 +260,7 @@ test "a later arrival isn't called to the empty table, if one that's ahead could
 }
 
 test "a table that's left early goes to the first in turn that doesn't have one held" {
-  var room = room_with_ames(seats: [4, 4, 4])
+  var room = board_with_ames(tables: [Table(4), Table(4), Table(4)])
   run_until(edit room, nine + 15)
   for name in ["Bell", "Cole"] { welcome(edit room, name) }
   run_until(edit room, nine + 53)
@@ -318,7 +276,7 @@ test "a table that's left early goes to the first in turn that doesn't have one 
 }
 
 test "no visit is shortened for a party that would go first once its bus was close" {
-  var room = room_with_ames()
+  var room = board_with_ames()
   run_until(edit room, nine + 30)
   welcome(edit room, "Bell")
   welcome(edit room, "Cole", last_bus: 11 * 60 + 15)
@@ -329,7 +287,7 @@ test "no visit is shortened for a party that would go first once its bus was clo
 }
 
 test "a visit is still shortened for a party that would get too little, even by going first" {
-  var room = room_with_ames()
+  var room = board_with_ames()
   run_until(edit room, nine + 30)
   welcome(edit room, "Bell")
   welcome(edit room, "Cole", last_bus: 10 * 60 + 44)
@@ -338,7 +296,7 @@ test "a visit is still shortened for a party that would get too little, even by 
 }
 
 test "a party is marked if one with a bus would go ahead of it, and take the last visit" {
-  var room = open_room(policy: Policy { closes: 11 * 60 })
+  var room = open_board(policy: Policy { closes: 11 * 60 })
   run_until(edit room, nine + 15)
   welcome(edit room, "Ames")
   run_until(edit room, nine + 35)
@@ -349,18 +307,18 @@ test "a party is marked if one with a bus would go ahead of it, and take the las
 }
 
 // Ames sits at the table of four at `start`, and Bell at the table of two five minutes later.
-fn room_of_four_and_two(closes: Minute, start: Minute) -> Board {
-  var room = open_room(policy: Policy { closes }, seats: [4, 2])
-  for table, name in ["Ames", "Bell"] {
-    run_until(edit room, start + 5 * table)
-    seat_by_hand(edit room, name, table)
+fn board_of_four_and_two(closes: Minute, start: Minute) -> Board {
+  var room = open_board(policy: Policy { closes }, tables: [Table(4), Table(2)])
+  for (name, table, minute) in [("Ames", 1, start), ("Bell", 2, start + 5)] {
+    run_until(edit room, minute)
+    welcome(edit room, name, table: table)
   }
 
   room
 }
 
 test "no visit is shortened for a party that an earlier one would leave its table to" {
-  var room = room_of_four_and_two(11 * 60 + 30, nine + 15)
+  var room = board_of_four_and_two(11 * 60 + 30, nine + 15)
   run_until(edit room, nine + 50)
   welcome(edit room, "Cole")
   welcome(edit room, "Dunn", size: 4)
@@ -374,7 +332,7 @@ test "no visit is shortened for a party that an earlier one would leave its tabl
 }
 
 test "a visit isn't cut if that would leave another party with none" {
-  var room = room_of_four_and_two(10 * 60 + 30, nine)
+  var room = board_of_four_and_two(10 * 60 + 30, nine)
   run_until(edit room, nine + 45)
   welcome(edit room, "Cole")
   welcome(edit room, "Dunn", size: 4)
@@ -392,7 +350,7 @@ test "a visit isn't cut if that would leave another party with none" {
 test "nor is it cut for a party that faces no visit, if another would then have none" {
   // Cole would have the table until 10:05, and Bell needs ten minutes after that.
   (closes, is_cut) = each((10 * 60 + 15, true), (10 * 60 + 14, false))
-  var room = room_with_ames(policy: Policy { closes })
+  var room = board_with_ames(policy: Policy { closes })
   run_until(edit room, nine + 40)
   welcome(edit room, "Bell")
   welcome(edit room, "Cole", last_bus: 10 * 60 + 20)

@@ -1,11 +1,11 @@
 // Compares the look ahead and the proposals with a slow model, written from the rules in README.md.
 import ./advice { Step }
 import ./day { Day }
-import ./fixtures { one }
+import ./day_fixtures { one, quiet_if }
 import ./history { History }
 import ./line_up
 import ./look_ahead { Hardship }
-import ./party { Details, Need, Party }
+import ./party { Details, Party }
 import ./policy { Policy }
 import ./shortening { Plea, Proposal }
 import ./table { Table }
@@ -22,10 +22,6 @@ data Arrival {
   owed: Few,
   is_protected: Bool,
   had_no_visit_last: Bool,
-}
-
-fn quiet_if(is_wanted: Bool) -> List<Need> {
-  if is_wanted { [:quiet] } else { [] }
 }
 
 fn Arrival.enter(self, edit day: Day) {

@@ -1,5 +1,6 @@
-// Small rooms for the tests of the rules.
-import ./board { Board }
+// Helpers for tests that call `Day` directly, to try one rule. Parties go by ticket and can be
+// given any history, and a day opens at 13:00. These tests pass `Day` a table's position, which
+// counts from 0. For whole days and names, use board_fixtures.tests.
 import ./clock { Minute }
 import ./day { Day }
 import ./history { History }
@@ -10,13 +11,12 @@ import ./table { Table }
 pub const one = 13 * 60
 pub const shortened_last = History { times_shortened: 1, was_shortened_last: true }
 
-// Opens a room at 13:00, under the usual policy.
-pub fn room(tables: [Table]) -> Day { Day(one, Policy {}, tables) }
+pub fn new_day(tables: [Table]) -> Day { Day(one, Policy {}, tables) }
 
 // Nobody without a table coming can wait here, so a visit is shortened whenever it may be.
 pub const no_waiting = Policy { longest_wait: 0 }
 
-pub fn hasty_room(tables: [Table]) -> Day { Day(one, no_waiting, tables) }
+pub fn hasty_day(tables: [Table]) -> Day { Day(one, no_waiting, tables) }
 
 // Admits and checks a party, and returns its ticket.
 pub fn join(
@@ -38,7 +38,6 @@ pub fn join(
   ticket
 }
 
-// Returns what the register has for the family with this name.
-pub fn history_of(board: Board, name: Str) -> History {
-  board.register.history_at(board.family_of(name))
+pub fn quiet_if(is_wanted: Bool) -> List<Need> {
+  if is_wanted { [:quiet] } else { [] }
 }
