@@ -5,6 +5,7 @@ import time { Date }
 import ./advice
 import ./board { Board, change_for }
 import ./clock { Minute }
+import ./day_fixtures { no_waiting }
 import ./history { History }
 import ./line_up { Place }
 import ./party { Details, Headcount, Need }
@@ -35,6 +36,14 @@ pub fn board_with_ames(
 ) -> Board {
   var room = open_board(policy: policy, tables: tables)
   welcome(edit room, "Ames", last_bus: last_bus, table: 1)
+  room
+}
+
+// Ames was shortened at 09:35 for Bell, who has just sat down. Ames is owed 25 min.
+pub fn board_after_a_shortening() -> Board {
+  var room = board_with_ames(policy: no_waiting)
+  welcome(edit room, "Bell")
+  for minute in [nine + 30, nine + 35] { follow_advice(edit room, at: minute) }
   room
 }
 
@@ -81,4 +90,18 @@ pub fn run_until(edit room: Board, minute: Minute) {
 // Returns what the register has for the family with this name.
 pub fn history_of(room: Board, name: Str) -> History {
   room.register.history_at(room.family_of(name))
+}
+
+pub fn names_in_turn(room: Board) -> Text {
+  line_up.queue(room.day).map(party => party.details.name).join(", ")
+}
+
+// Plays the day out, which has to go as it was forecast.
+pub fn visits_played_out(take room: Board) -> List<Text> {
+  forecast = advice.forecast(room.day)
+  run_until(edit room, room.day.policy.closes + 1)
+  expect room.day.outcomes == forecast
+  forecast.map(
+    it => "{it.party.details.name} {clock.time(it.started)}-{clock.time(it.ended)}, owed {it.history.owed}"
+  )
 }

@@ -1,6 +1,10 @@
-import json
-import ./board { Board }
-import ./board_fixtures { history_of, open_board, open_next_day }
+// Which names are one family, and what the register keeps for it.
+import ./board
+import ./board_fixtures {
+  board_after_a_shortening, follow_advice, history_of, nine, open_board, open_next_day, saturday,
+  welcome,
+}
+import ./day_fixtures { no_waiting }
 import ./refusal { Refusal }
 
 // Each of these is another family, however it's typed.
@@ -54,32 +58,61 @@ test "two names are one family just when they differ only in capitals, apostroph
   }
 }
 
-// A build that told spellings apart saved this. The register has both D'Arcy and D’Arcy, and Le
-// Roux with two spaces. Le Roux with one, N'Dour and N’Dour are waiting, each as a new family.
-const old_spellings: [u8] = embed "old_spellings.json"
-
-test "a family that was saved with an odd spelling is found by the plain one" {
-  var room = json.decode<Board>(old_spellings)
-  room.apply(arrival("O'Shea"))
-  room.apply(:send_home(4))
-  expect history_of(room, "O’Shea").owed == 120 and room.register.families.size == 5
+test "lost minutes and protection reach the next visit, however the name is typed" {
+  var room = board_after_a_shortening()
+  open_next_day(edit room)
+  welcome(edit room, " AMES ")
+  follow_advice(edit room)
+  seated = room.day.visits()[0]
+  expect seated.party.history == History { owed: 25, times_shortened: 1, was_shortened_last: true }
+  expect (seated.guarantee_ends(), seated.full_end()) == (nine + 55, nine + 85)
 }
 
-test "families that were saved apart stay apart, whether in the register or in the queue" {
-  names = ["D'ARCY", "D’ARCY", "Le  Roux", "Le Roux", "N'Dour", "N’Dour"]
-  var room = json.decode<Board>(old_spellings)
-  expect names.map(name => history_of(room, name).owed) == [60, 40, 60, 0, 0, 0]
-  room.apply(:amend(3, Details { name: "N’Dour", size: 3 }))
-  for name in names[..3] { room.apply(arrival(name)) }
+test "correcting a misspelled name finds the family's history" {
+  var room = board_after_a_shortening()
   open_next_day(edit room)
-  expect names.map(name => history_of(room, name).owed) == [120, 100, 120, 60, 60, 60]
-  expect room.register.families.size == 8
+  welcome(edit room, "Amse")
+  welcome(edit room, "Bell")
+  room.apply(:amend(1, Details { name: "Ames", size: 2 }))
+  expect room.day.waiting[0].history.owed == 25
+  expect room.apply(:amend(1, Details { name: "bell", size: 2 })) fails Refusal.already_here
+}
 
-  // A third spelling goes to one of them, and doesn't start another family.
-  expect history_of(room, "D‘Arcy").owed == 120
+test "a name that's corrected to a family that gave up takes its place, and only today's" {
+  var room = open_board(policy: no_waiting)
+  for _ in 0..2 {
+    open_next_day(edit room, date: saturday)
+    welcome(edit room, "Ames")
+    room.apply(:send_home(1))
+  }
 
-  room.apply(:forget("D'Arcy"))
-  expect history_of(room, "D’Arcy").owed == 100
-  expect ["D'", "D’"].map(start => room.record.count(entry => entry.family.starts_with(start)))
-    == [0, 6]
+  welcome(edit room, "Amse")
+  room.apply(:amend(2, Details { name: "Ames", size: 2 }))
+  expect room.day.waiting[0].history.owed == 60
+  for minute in [nine, nine + 90] { follow_advice(edit room, at: minute) }
+  expect history_of(room, "Ames").owed == 30
+  expect room.register.families.get("ames")?.visits.map(visit => visit.minutes) == [0, 90]
+}
+
+test "erasing a family leaves no trace of its name" {
+  var room = board_after_a_shortening()
+  expect room.apply(:forget("Ames")) fails Refusal.on_board
+  open_next_day(edit room)
+  room.apply(:forget("Ames"))
+  saved = json.encode(room).lower_ascii()
+  expect saved.contains("bell") and not saved.contains("ames")
+}
+
+test "a family's latest eight visits are kept" {
+  var room = open_board(policy: no_waiting)
+  for minutes in 1..=9 {
+    welcome(edit room, "Ames")
+    follow_advice(edit room)
+    room.advance(room.day.now + minutes)
+    room.apply(:finish(1, :own_choice))
+    open_next_day(edit room, date: saturday)
+  }
+
+  expect room.register.families.get("ames")?.visits.map(visit => visit.minutes)
+    == [2, 3, 4, 5, 6, 7, 8, 9]
 }

@@ -3,7 +3,7 @@ import ./advice
 import ./board { Board, change_for }
 import ./board_fixtures {
   board_with_ames, follow_advice, history_of, nine, open_board, open_next_day, run_until, saturday,
-  welcome,
+  visits_played_out, welcome,
 }
 import ./clock { Minute }
 import ./line_up { Place }
@@ -22,16 +22,6 @@ fn seatings(room: Board) -> List<Text> {
     .map(it => "{it.party.details.name} {(it.table else -1) + 1} {clock.time(it.started)}")
 }
 
-// Plays the day out, which has to go as it was forecast.
-fn visits(take room: Board) -> List<Text> {
-  forecast = advice.forecast(room.day)
-  run_until(edit room, room.day.policy.closes + 1)
-  expect room.day.outcomes == forecast
-  forecast.map(
-    it => "{it.party.details.name} {clock.time(it.started)}-{clock.time(it.ended)}, owed {it.history.owed}"
-  )
-}
-
 // Returns the ticket that's asked to finish, the one that gets its table, and the plea.
 fn proposed(room: Board) -> (Int, Int, Plea)? {
   shortening.propose(room.day).map(it => (it.ticket, it.for_ticket, it.plea))
@@ -48,7 +38,7 @@ test "no visit is shortened for a party that can wait" {
   run_until(edit room, nine + 30)
   welcome(edit room, "Bell")
   expect proposed(room) is none
-  expect visits(room) == ["Ames 09:00-10:00, owed 0", "Bell 10:00-11:00, owed 0"]
+  expect visits_played_out(room) == ["Ames 09:00-10:00, owed 0", "Bell 10:00-11:00, owed 0"]
 }
 
 test "a visit is shortened for a party that would wait a minute too long" {
@@ -56,7 +46,7 @@ test "a visit is shortened for a party that would wait a minute too long" {
   run_until(edit room, nine + 30)
   welcome(edit room, "Bell")
   expect proposed(room) == (1, 2, Plea { ticket: 2, hardship: :long_wait(30) })
-  expect visits(room) == ["Ames 09:00-09:35, owed 25", "Bell 09:35-10:35, owed 0"]
+  expect visits_played_out(room) == ["Ames 09:00-09:35, owed 25", "Bell 09:35-10:35, owed 0"]
   run_until(edit room, nine + 36)
   expect history_of(room, "Ames").was_shortened_last
 }
@@ -75,7 +65,8 @@ test "a party that would get the room's guaranteed minutes can wait, even if it'
   run_until(edit room, nine + 30)
   welcome(edit room, "Bell", last_bus: 10 * 60 + 45)
   expect room.day.waiting[0].history.owed == owed and proposed(room) is none
-  expect visits(room) == ["Ames 09:00-10:00, owed 0", "Bell 10:00-10:30, owed {owed + 30}"]
+  expect visits_played_out(room)
+    == ["Ames 09:00-10:00, owed 0", "Bell 10:00-10:30, owed {owed + 30}"]
 }
 
 test "a visit is shortened for a party that would get less, and isn't let off by the look ahead" {
@@ -83,10 +74,10 @@ test "a visit is shortened for a party that would get less, and isn't let off by
   run_until(edit room, nine + 30)
   welcome(edit room, "Bell", last_bus: 10 * 60 + 44)
   expect proposed(room) == (1, 2, Plea { ticket: 2, hardship: :few_minutes(29) })
-  expect visits(room) == ["Ames 09:00-09:35, owed 25", "Bell 09:35-10:29, owed 6"]
+  expect visits_played_out(room) == ["Ames 09:00-09:35, owed 25", "Bell 09:35-10:29, owed 6"]
   run_until(edit room, nine + 32)
   room.apply(:amend(2, Details { name: "Bell", size: 2 }))
-  expect visits(room) == ["Ames 09:00-09:35, owed 25", "Bell 09:35-10:35, owed 0"]
+  expect visits_played_out(room) == ["Ames 09:00-09:35, owed 25", "Bell 09:35-10:35, owed 0"]
 }
 
 test "the table goes to an earlier party that would otherwise be left unable to wait" {
@@ -96,7 +87,7 @@ test "the table goes to an earlier party that would otherwise be left unable to 
   expect proposed(room) == (1, 2, Plea { ticket: 3, hardship: :no_visit })
   run_until(edit room, 10 * 60 + 5)
   expect proposed(room) == (2, 3, Plea { ticket: 3, hardship: :few_minutes(25) })
-  expect visits(room)
+  expect visits_played_out(room)
     == ["Ames 09:00-09:35, owed 25", "Bell 09:35-10:10, owed 25", "Cole 10:10-11:00, owed 10"]
 }
 
@@ -108,30 +99,12 @@ test "the table doesn't go to an earlier party that could still wait" {
   welcome(edit room, "Cole")
   welcome(edit room, "Dunn", size: 6)
   expect proposed(room) == (2, 4, Plea { ticket: 4, hardship: :few_minutes(25) })
-  expect visits(room) == [
+  expect visits_played_out(room) == [
     "Bell 09:05-09:40, owed 25",
     "Ames 09:00-10:00, owed 0",
     "Cole 10:00-10:30, owed 30",
     "Dunn 09:40-10:30, owed 10",
   ]
-}
-
-test "no visit last time goes after a close bus, and sits down before an earlier arrival" {
-  var room = board_with_ames(policy: Policy { longest_wait: 240 })
-  welcome(edit room, "Cole")
-  room.apply(:finish(1, :own_choice))
-  open_next_day(edit room)
-  welcome(edit room, "Ames", table: 1)
-  for (name, minute) in [("Bell", nine + 5), ("Cole", nine + 10)] {
-    run_until(edit room, minute)
-    welcome(edit room, name)
-  }
-
-  expect visits(room)
-    == ["Ames 09:00-10:00, owed 0", "Cole 10:00-11:30, owed 30", "Bell 11:30-12:30, owed 0"]
-  run_until(edit room, nine + 15)
-  welcome(edit room, "Dunn", last_bus: 10 * 60 + 30)
-  expect line_up.queue(room.day).map(party => party.details.name) == ["Dunn", "Cole", "Bell"]
 }
 
 test "a visit isn't cut if the party that can't wait would sit down no sooner" {
@@ -143,7 +116,7 @@ test "a visit isn't cut if the party that can't wait would sit down no sooner" {
   expect proposed(room) is none
   run_until(edit room, nine + 50)
   expect proposed(room) == (2, 4, Plea { ticket: 4, hardship: :few_minutes(20) })
-  expect visits(room) == [
+  expect visits_played_out(room) == [
     "Bell 09:20-09:55, owed 25",
     "Ames 09:00-10:00, owed 0",
     "Cole 10:00-10:40, owed 20",
@@ -158,7 +131,7 @@ test "a visit is cut for a party that faces no visit, though it takes a second c
   expect proposed(room) == (1, 2, Plea { ticket: 3, hardship: :no_visit })
   follow_advice(edit room)
   expect look_ahead.hardship_for(3, look_ahead.prospects(room.day)) == :no_visit
-  expect visits(room)
+  expect visits_played_out(room)
     == ["Ames 09:00-09:35, owed 25", "Bell 09:35-10:10, owed 25", "Cole 10:10-10:40, owed 30"]
 }
 
@@ -178,7 +151,7 @@ test "the first in the queue has the table, though the next would then sit down 
   run_until(edit room, nine + 30)
   for name in ["Bell", "Cole", "Dunn"] { welcome(edit room, name) }
   expect proposed(room) == (1, 2, Plea { ticket: 4, hardship: :long_wait(150) })
-  expect visits(room) == [
+  expect visits_played_out(room) == [
     "Ames 09:00-09:35, owed 25",
     "Bell 09:35-10:10, owed 25",
     "Cole 10:10-10:45, owed 25",
@@ -192,7 +165,7 @@ test "a notice stands if the party that can't wait leaves, while the table is st
   for name in ["Bell", "Cole", "Dunn"] { welcome(edit room, name) }
   run_until(edit room, nine + 32)
   room.apply(:remove(4))
-  expect visits(room)[..2] == ["Ames 09:00-09:35, owed 25", "Bell 09:35-10:35, owed 0"]
+  expect visits_played_out(room)[..2] == ["Ames 09:00-09:35, owed 25", "Bell 09:35-10:35, owed 0"]
 }
 
 test "a second cut waits until it would help" {
@@ -206,7 +179,7 @@ test "a second cut waits until it would help" {
   expect look_ahead.hardship_for(5, look_ahead.prospects(room.day)) == :few_minutes(25)
   run_until(edit room, 10 * 60 + 5)
   expect proposed(room) == (3, 5, Plea { ticket: 5, hardship: :few_minutes(25) })
-  expect visits(room) == [
+  expect visits_played_out(room) == [
     "Bell 09:00-09:35, owed 25",
     "Ames 09:00-10:00, owed 0",
     "Cole 09:35-10:10, owed 25",
@@ -236,7 +209,7 @@ test "the priorities choose only among the visits that it would help to cut" {
   run_until(edit room, nine + 40)
   for name in ["Cole", "Dunn"] { welcome(edit room, name) }
   expect proposed(room) == (2, 3, Plea { ticket: 4, hardship: :few_minutes(25) })
-  expect visits(room) == [
+  expect visits_played_out(room) == [
     "Bell 09:05-09:45, owed 20",
     "Ames 09:00-10:00, owed 0",
     "Dunn 10:00-10:30, owed 30",
@@ -255,7 +228,7 @@ test "a later arrival isn't called to the empty table, if one that's ahead could
   expect advice.steps(room.day) == [:seat(Place { ticket: 4, table: 0 })]
   expect look_ahead.hardship_for(4, look_ahead.prospects(room.day)) is none
   expect seatings(room) == ["Cole 3 10:00", "Dunn 1 09:50", "Egan 2 10:00"]
-  expect visits(room)
+  expect visits_played_out(room)
     .has(if dunns_bus is none { "Dunn 09:50-10:50, owed 0" } else { "Dunn 09:50-10:20, owed 30" })
 }
 
@@ -272,7 +245,7 @@ test "a table that's left early goes to the first in turn that doesn't have one 
   room.apply(:finish(2, :own_choice))
   expect advice.steps(room.day) == [:seat(Place { ticket: 4, table: 1 })]
   expect seatings(room) == ["Dunn 2 09:53", "Egan 3 09:58", "Fox 1 10:00"]
-  expect visits(room).has("Cole 09:15-09:58, owed 17")
+  expect visits_played_out(room).has("Cole 09:15-09:58, owed 17")
 }
 
 test "no visit is shortened for a party that would go first once its bus was close" {
@@ -282,7 +255,7 @@ test "no visit is shortened for a party that would go first once its bus was clo
   welcome(edit room, "Cole", last_bus: 11 * 60 + 15)
   expect proposed(room) is none and hardships(room) == [none, none]
   expect seatings(room) == ["Bell 1 11:00", "Cole 1 10:00"]
-  expect visits(room)
+  expect visits_played_out(room)
     == ["Ames 09:00-10:00, owed 0", "Cole 10:00-11:00, owed 0", "Bell 11:00-12:00, owed 0"]
 }
 
@@ -292,7 +265,7 @@ test "a visit is still shortened for a party that would get too little, even by 
   welcome(edit room, "Bell")
   welcome(edit room, "Cole", last_bus: 10 * 60 + 44)
   expect proposed(room) == (1, 3, Plea { ticket: 3, hardship: :few_minutes(29) })
-  expect visits(room)[0] == "Ames 09:00-09:35, owed 25"
+  expect visits_played_out(room)[0] == "Ames 09:00-09:35, owed 25"
 }
 
 test "a party is marked if one with a bus would go ahead of it, and take the last visit" {
@@ -323,7 +296,7 @@ test "no visit is shortened for a party that an earlier one would leave its tabl
   welcome(edit room, "Cole")
   welcome(edit room, "Dunn", size: 4)
   expect proposed(room) is none and hardships(room) == [none, none]
-  expect visits(room) == [
+  expect visits_played_out(room) == [
     "Ames 09:15-10:15, owed 0",
     "Bell 09:20-10:20, owed 0",
     "Dunn 10:15-11:15, owed 0",
@@ -339,7 +312,7 @@ test "a visit isn't cut if that would leave another party with none" {
   expect hardships(room) == [some(:few_minutes(25)), none]
   expect proposed(room) == (2, 3, Plea { ticket: 3, hardship: :few_minutes(25) })
   expect seatings(room) == ["Cole 2 09:50", "Dunn 1 10:00"]
-  expect visits(room) == [
+  expect visits_played_out(room) == [
     "Bell 09:05-09:50, owed 15",
     "Ames 09:00-10:00, owed 0",
     "Dunn 10:00-10:30, owed 30",
@@ -357,14 +330,4 @@ test "nor is it cut for a party that faces no visit, if another would then have 
   expect hardships(room) == [some(:few_minutes(closes - 10 * 60)), some(:no_visit)]
   expect (proposed(room) is not none) == is_cut
   expect seatings(room)[0] == if is_cut { "Bell 1 10:05" } else { "Bell 1 10:00" }
-}
-
-// The build before tables kept to the queue saved this at 09:30. Ames is saying goodbye for Cole,
-// with Bell and Dunn also waiting.
-const old_held_table: Str = embed "old_held_table.json"
-
-test "a table that an older build held for a later arrival stays held for it" {
-  room = board.read(old_held_table) else panic("the board wasn't read")
-  expect room.day.tables[0].visit?.notice?.given == nine + 30 and room.day.tables[0].held_for == 3
-  expect visits(room)[..2] == ["Ames 09:00-09:35, owed 25", "Cole 09:35-10:10, owed 25"]
 }

@@ -18,7 +18,7 @@ pub fn add_party(tab: BrowserTab, name: Str, size: Int = 2, journey: Int = 30, l
 }
 
 // The practice board at 13:59, as the build before Longest wait saved it, less its record.
-const old_practice: Str = embed "old_practice.json"
+const old_practice: Str = embed "../rules/old_saves/old_practice.json"
 
 // Gives that board a longest wait of 0, under which it goes on just as it did in that build.
 pub fn store_busy_room(tab: BrowserTab) {

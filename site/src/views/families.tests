@@ -47,7 +47,7 @@ test "the keyboard can find out when and how a family's recent visits ended" {
 
 // An older build saved this on a day that's still open. O'Neil is owed an hour from the week
 // before.
-const old_spellings: Str = embed "../rules/old_spellings.json"
+const old_spellings: Str = embed "../rules/old_saves/old_spellings.json"
 
 test "a family keeps its minutes when a tablet curls its apostrophe" {
   tab = open_own_room()

@@ -101,7 +101,7 @@ test "a family that moves has one visit, on the same terms" {
 }
 
 // The build before moves saved this at 09:00. Dunn had been stopped after 35 minutes at table 2.
-const old_seated: Str = embed "old_seated.json"
+const old_seated: Str = embed "../rules/old_saves/old_seated.json"
 
 test "a board that was saved before there were moves opens as it was, and its family can move" {
   tab = open_two_tables()

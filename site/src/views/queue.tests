@@ -118,7 +118,7 @@ test "a family is suggested and recognized with either apostrophe" {
 
 // The build before Longest wait saved this, with Dunn, Bell, Cole and Egan waiting in that order.
 // Cole and Egan had no visit the week before, and Bell and Egan have each given up once today.
-const old_queue: Str = embed "../rules/old_queue.json"
+const old_queue: Str = embed "../rules/old_saves/old_queue.json"
 
 test "those who had no visit last time go first and are told why, even in a saved queue" {
   tab = open_own_room()

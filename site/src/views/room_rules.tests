@@ -84,7 +84,7 @@ test "each time is saved as itself, and recorded" {
 }
 
 // The build before Longest wait saved this at 09:30, with Ames saying goodbye for Bell.
-const old_goodbye: Str = embed "../rules/old_goodbye.json"
+const old_goodbye: Str = embed "../rules/old_saves/old_goodbye.json"
 
 test "an older board opens with a longest wait of 90, and its notice and held table stand" {
   tab = open_own_room()
