@@ -1,12 +1,12 @@
-import json
 import test_tabs { BrowserTab, css, open_blank_tab, open_tab, wait }
-import time
 import ./rules/board { change_for, lines_kept }
+import ./rules/board_fixtures { follow_advice, open_board, welcome }
 import ./rules/party { Details }
 import ./rules/policy { Policy }
 import ./rules/table { Table }
 import ./views/driver {
-  add_party, choose_for, open_own_room, open_room_with_ames, seat_party, set_longest_wait,
+  add_party, change_detail, change_time, choose_for, longest_wait, open_own_room,
+  open_room_with_ames, queue_party, seat_party, store_room, today,
 }
 
 with test_tabs
@@ -14,8 +14,7 @@ with test_tabs
 test "a real day follows the device's clock, and outlasts a reload" {
   tab = open_own_room()
   expect tab.is_visible("Nobody is waiting. Add each family as it comes in.")
-  set_longest_wait(tab, 59)
-  tab.click("Today")
+  change_time(tab, longest_wait, "59")
   add_party(tab, "Ames", size: 6)
   add_party(tab, "Bell", size: 5)
   for name in ["Ames", "Bell"] { tab.click("Check {name}") }
@@ -102,10 +101,10 @@ test "what was begun on the practice board never lands on the real one" {
 }
 
 // Twenty tables and sixty parties, with a full record behind them.
-fn large_room(today: time.Date) -> Board {
-  var room = Board(today, Policy {}, List.filled_by(20, at => Table(2 + at % 5)))
+fn large_room() -> Board {
+  var room = Board(today(), Policy {}, List.filled_by(20, at => Table(2 + at % 5)))
   for _ in 0..lines_kept { room.apply(:refit_table(0, 2, [])) }
-  room.apply(:open_day(today, 9 * 60, 17 * 60))
+  room.apply(:open_day(today(), 9 * 60, 17 * 60))
   for ticket in 1..=60 {
     size = if ticket == 60 { 12 } else { 1 + ticket % 6 }
     room.apply(:arrive(Details { name: "Family {ticket}", size, journey: 3 * ticket }))
@@ -118,7 +117,7 @@ fn large_room(today: time.Date) -> Board {
 test "a large room gives every party an expected time" {
   set_time_limit(120s)
   tab = open_own_room()
-  tab.store(:unsent, "room", json.encode(large_room(time.date(Clock.now()))))
+  store_room(tab, large_room())
   for ticket in 1..=5 { tab.click("Check Family {ticket}") }
   expected = tab.texts(css(".expected"))
   expect expected.size == 60 and expected.count(it => it == "No table expected today") == 1
@@ -126,9 +125,8 @@ test "a large room gives every party an expected time" {
 
 // Each of the usual eight tables has had its guarantee, and the last two arrivals aren't checked.
 fn crowded_room(waiting: Int) -> Board {
-  today = time.date(Clock.now())
-  var room = practice.empty_room(today)
-  room.apply(:open_day(today, 8 * 60 + 30, 17 * 60))
+  var room = practice.empty_room(today())
+  room.apply(:open_day(today(), 8 * 60 + 30, 17 * 60))
   for ticket in 1..=8 + waiting {
     size = if ticket <= 8 { 2 } else { 1 + ticket % 5 }
     last_bus = if ticket % 3 == 0 { some(11 * 60 + 5 * ticket) } else { none }
@@ -145,7 +143,7 @@ test "a crowded room of eight tables has a forecast for thirty who are waiting, 
   set_time_limit(120s)
   tab = open_own_room()
   for waiting in [30, 60] {
-    tab.store(:unsent, "room", json.encode(crowded_room(waiting)))
+    store_room(tab, crowded_room(waiting))
     for ticket in 7 + waiting..=8 + waiting { tab.click("Check Family {ticket}") }
     expect tab.count(css(".checked .expected")) == waiting and tab.count(css(".proposal")) == 1
   }
@@ -163,8 +161,7 @@ test "the clock is the device's own, and not UTC" {
 fn room_after_a_reprieve() -> BrowserTab {
   tab = open_room_with_ames(policy: Policy { longest_wait: 0 })
   wait(30m)
-  add_party(tab, "Bell")
-  tab.click("Check Bell")
+  queue_party(tab, "Bell")
   tab.click("Ask Ames to finish at 09:35")
   wait(2m)
   choose_for(tab, "Bell", "Take off the board")
@@ -212,52 +209,35 @@ type Cut = notice | bus | closing
 
 // Ames sat down at 08:28, and is due to finish at 09:03 for this cause.
 fn room_with_a_cut_visit(cut: Cut) -> Board {
-  today = time.date(Clock.now())
-  ames = Details { name: "Ames", size: 2 }
-  var room = Board(today, Policy { longest_wait: 0 }, [Table(4)])
-  room.apply(:open_day(today, 8 * 60 + 28, 16 * 60))
-  room.apply(:arrive(ames))
-  room.apply(:check(1))
-  room.apply(change_for(advice.steps(room.day)[0]))
+  var room = open_board(policy: Policy { longest_wait: 0 }, date: today(), opens: 8 * 60 + 28)
+  welcome(edit room, "Ames", table: 1)
   room.advance(8 * 60 + 58)
   match cut {
     :notice => {
-      room.apply(:arrive(Details { name: "Bell", size: 2 }))
-      room.apply(:check(2))
-      room.apply(change_for(advice.steps(room.day)[0]))
+      welcome(edit room, "Bell")
+      follow_advice(edit room)
     }
-    :bus => room.apply(:amend(1, Details { ..ames, last_bus: 9 * 60 + 18 }))
+    :bus => room.apply(:amend(1, Details { name: "Ames", size: 2, last_bus: 9 * 60 + 18 }))
     :closing => room.apply(:set_policy(Policy { closes: 9 * 60 + 3 }))
   }
 
   room
 }
 
-fn lift(tab: BrowserTab, cut: Cut) {
-  match cut {
-    :notice => choose_for(tab, "Bell", "They gave up waiting")
-    :bus => {
-      for label in ["Ames", "Change details"] { tab.click(label) }
-      tab.type("Last bus, if any", "12:00")
-      for label in ["Save", "Close"] { tab.click(label) }
-    }
-    :closing => {
-      tab.click("Rules")
-      tab.type("Closing time", "12:00")
-      for label in ["Save the times", "Today"] { tab.click(label) }
-    }
-  }
-}
-
 test "whatever let a family stay, it can be undone just until the extra time begins" {
   (cut, minutes) = (each(Cut.notice, :bus, :closing), each(2, 3, 4))
   tab = open_own_room()
-  tab.store(:unsent, "room", json.encode(room_with_a_cut_visit(cut)))
-  lift(tab, cut)
+  store_room(tab, room_with_a_cut_visit(cut))
+  match cut {
+    :notice => choose_for(tab, "Bell", "They gave up waiting")
+    :bus => change_detail(tab, "Ames", "Last bus, if any", "12:00")
+    :closing => change_time(tab, "Closing time", "12:00")
+  }
+
   wait(1m * minutes)
   tab.click("Undo")
 
-  saved = json.decode<Board>(tab.stored(:unsent, "room") else panic("the board wasn't saved")).day
+  saved = (try read(try tab.stored(:unsent, "room"))).day
   ames = saved.visits()[0]
   expect ames.end(9 * 60 + minutes, saved.policy, :own_choice).minutes() == 32 + minutes
   expect ames.due(saved.policy) == 9 * 60 + if minutes <= 3 { 3 } else { 28 }

@@ -43,9 +43,7 @@ test "minutes that are given back are counted as made up" {
 test "each ending is counted once in the closed day's figures" {
   tab = open_own_room()
   for name in ["Ames", "Bell", "Cole"] { seat_party(tab, name) }
-  add_party(tab, "Dunn", last_bus: "09:45")
-  tab.click("Check Dunn")
-  tab.click(css(".step button.primary"))
+  seat_party(tab, "Dunn", last_bus: "09:45")
   add_party(tab, "Egan")
   choose_for(tab, "Egan", "They gave up waiting")
   for label in ["Bell", "Staff stopped the visit", "Cole", "They chose to leave"] {

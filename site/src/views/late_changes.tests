@@ -1,39 +1,20 @@
 // Changes the rules or a family's details around the time that its visit is due to end.
-import json
 import test_tabs { BrowserTab, css, wait }
-import time
-import ../rules/board { Board }
-import ../rules/line_up { Place }
-import ../rules/party { Details }
+import ../rules/board_fixtures { open_board, welcome }
 import ../rules/policy { Policy }
-import ../rules/table { Table }
-import ./driver { open_own_room, open_room_with_ames }
+import ./driver {
+  change_detail, change_time, open_own_room, open_room_with_ames, store_room, today,
+}
 
 with test_tabs
 
 // A test's clock starts at 09:00, so this is a room that closes at 09:20, `days_ago`.
 fn room_closing_on_ames(days_ago: Int = 0) -> BrowserTab {
-  date = time.date(Clock.now()).plus_days(-days_ago) else panic("the date is in range")
-  var room = Board(date, Policy {}, [Table(4)])
-  room.apply(:open_day(date, 9 * 60, 9 * 60 + 20))
-  room.apply(:arrive(Details { name: "Ames", size: 2 }))
-  room.apply(:check(1))
-  room.apply(:seat(Place { ticket: 1, table: 0 }))
+  var room = open_board(policy: Policy { closes: 9 * 60 + 20 }, date: today(days_ahead: -days_ago))
+  welcome(edit room, "Ames", table: 1)
   tab = open_own_room()
-  tab.store(:unsent, "room", json.encode(room))
+  store_room(tab, room)
   tab
-}
-
-fn save_time(tab: BrowserTab, field: Str, value: Str) {
-  tab.click("Rules")
-  tab.type(field, value)
-  for label in ["Save the times", "Today"] { tab.click(label) }
-}
-
-fn save_bus(tab: BrowserTab, bus: Str) {
-  for label in ["Ames", "Change details"] { tab.click(label) }
-  tab.type("Last bus, if any", bus)
-  for label in ["Save", "Close"] { tab.click(label) }
 }
 
 // Finishes Ames, and returns what the record says of that.
@@ -46,7 +27,7 @@ test "a later closing time doesn't lengthen a visit that closing has ended" {
   (days_ago, minutes, is_reloaded) = each((0, 21, false), (0, 35, true), (1, 0, true))
   tab = room_closing_on_ames(days_ago: days_ago)
   wait(1m * minutes + 1s)
-  save_time(tab, "Closing time", "17:00")
+  change_time(tab, "Closing time", "17:00")
   if is_reloaded { tab.reload() }
   expect tab.texts(css(".tile .state")) == ["Time is up"]
   tab.click("Ames")
@@ -59,19 +40,19 @@ test "a later closing time doesn't lengthen a visit that closing has ended" {
 test "a visit can be lengthened in the minute that it's due to end" {
   tab = room_closing_on_ames()
   wait(20m + 1s)
-  save_time(tab, "Closing time", "17:00")
+  change_time(tab, "Closing time", "17:00")
   wait(40m)
   expect finish_ames(tab) == "Ticket 1. Full visit, after 1 h. Nothing is owed."
 }
 
 test "a later bus or a shorter walk doesn't lengthen a visit that the bus has ended" {
   tab = open_room_with_ames()
-  save_bus(tab, "09:45")
+  change_detail(tab, "Ames", "Last bus, if any", "09:45")
   wait(50m + 1s)
   match each("later", "cleared", "walk") {
-    "later" => save_bus(tab, "12:00")
-    "cleared" => save_bus(tab, "")
-    else => save_time(tab, "Walk to the bus From the table to the stop.", "0")
+    "later" => change_detail(tab, "Ames", "Last bus, if any", "12:00")
+    "cleared" => change_detail(tab, "Ames", "Last bus, if any", "")
+    else => change_time(tab, "Walk to the bus From the table to the stop.", "0")
   }
 
   expect finish_ames(tab) == "Ticket 1. Left for the bus, after 30 min. 30 min carried forward."
@@ -80,7 +61,7 @@ test "a later bus or a shorter walk doesn't lengthen a visit that the bus has en
 test "Undo takes back a mistaken closing time, after the visit that it ended" {
   tab = open_room_with_ames()
   wait(10m + 1s)
-  save_time(tab, "Closing time", "04:00")
+  change_time(tab, "Closing time", "04:00")
   wait(5m)
   tab.click("Undo")
   wait(45m)

@@ -1,63 +1,19 @@
 // Moves a family from its dialog, and reads back each screen that has to follow.
-import json
 import test_tabs { BrowserTab, css, open_tab, wait }
-import time
 import ../rules/board { Board }
-import ../rules/line_up { Place }
-import ../rules/party { Details }
+import ../rules/board_fixtures { open_board, welcome }
 import ../rules/policy { Policy }
 import ../rules/table { Table }
-import ./driver { choose_for, queue_party }
+import ./driver {
+  choose_for, in_dialog, on_screen, open_room_with_ames, open_small_room, queue_party, seat_party,
+  store_room, today,
+}
 
 with test_tabs
 
 const two_tables: List<Table> = [Table(4, features: [:quiet]), Table(4)]
 
-// Opens a real day at 09:00.
-fn open_two_tables(policy: Policy = Policy {}) -> BrowserTab {
-  tab = open_tab("/")
-  tab.click("Use my own room")
-  tab.store(:unsent, "room", json.encode(Board(time.date(Clock.now()), policy, two_tables)))
-  tab.click("Open the day")
-  tab
-}
-
-fn seat_ames(tab: BrowserTab, last_bus: Str = "") {
-  queue_party(tab, "Ames", last_bus: last_bus)
-  choose_for(tab, "Ames", "Seat at table 1")
-}
-
-fn room_with_ames(policy: Policy = Policy {}, last_bus: Str = "") -> BrowserTab {
-  tab = open_two_tables(policy: policy)
-  seat_ames(tab, last_bus: last_bus)
-  tab
-}
-
-fn queue_quiet_bell(tab: BrowserTab, last_bus: Str = "") {
-  queue_party(tab, "Bell", last_bus: last_bus)
-  choose_for(tab, "Bell", "Change details")
-  for label in ["Quiet corner", "Save", "Close"] { tab.click(label) }
-}
-
-fn move(tab: BrowserTab, name: Str, number: Int) {
-  tab.click(name)
-  tab.click("Move to table {number}")
-}
-
-// Returns the texts that match in a party's dialog.
-fn in_dialog(tab: BrowserTab, name: Str, selector: Str) -> List<Text> {
-  tab.click(name)
-  found = tab.texts(css("dialog {selector}"))
-  tab.click("Close")
-  found
-}
-
-fn on_screen(tab: BrowserTab, screen: Str, selector: Str) -> List<Text> {
-  tab.click(screen)
-  found = tab.texts(css(selector))
-  tab.click("Today")
-  found
-}
+fn move(tab: BrowserTab, name: Str, number: Int) { choose_for(tab, name, "Move to table {number}") }
 
 // Reads Through the day's bars for Ames, each with the number of its row.
 fn parts(tab: BrowserTab) -> List<Text> {
@@ -97,14 +53,14 @@ fn expect_one_visit_at_two_tables(tab: BrowserTab) {
 }
 
 test "a family that moves has one visit, on the same terms" {
-  expect_one_visit_at_two_tables(room_with_ames())
+  expect_one_visit_at_two_tables(open_room_with_ames(tables: two_tables))
 }
 
 // The build before moves saved this at 09:00. Dunn had been stopped after 35 minutes at table 2.
 const old_seated: Str = embed "../rules/old_saves/old_seated.json"
 
 test "a board that was saved before there were moves opens as it was, and its family can move" {
-  tab = open_two_tables()
+  tab = open_small_room(tables: two_tables)
   tab.store(:unsent, "room", old_seated)
   expect tab.texts(css(".tile .who")) == ["Ames", "Free"] and parts(tab) == ["1: 09:00 to 10:00"]
   expect tab.attribute(css(".bar.past"), "aria-label") == "Dunn, 08:00 to 08:35, shortened"
@@ -113,10 +69,10 @@ test "a board that was saved before there were moves opens as it was, and its fa
 }
 
 test "a visit that goes there and back has three parts, and counts once in the day's figures" {
-  tab = open_two_tables()
-  tab.store(:unsent, "room", json.encode(room_that_owes_ames()))
+  tab = open_small_room(tables: two_tables)
+  store_room(tab, room_that_owes_ames())
   tab.click("Open the day")
-  seat_ames(tab)
+  seat_party(tab, "Ames", table: 1)
   wait(1s)
   for (pause, number) in [(10m, 2), (30m, 1)] {
     wait(pause)
@@ -134,12 +90,8 @@ test "a visit that goes there and back has three parts, and counts once in the d
 
 // On the day before, Ames was stopped after 35 minutes.
 fn room_that_owes_ames() -> Board {
-  yesterday = time.Date { year: 2027, month: 2, day: 28 }
-  var room = Board(yesterday, Policy {}, two_tables)
-  room.apply(:open_day(yesterday, 9 * 60, 16 * 60))
-  room.apply(:arrive(Details { name: "Ames", size: 2 }))
-  room.apply(:check(1))
-  room.apply(:seat(Place { ticket: 1, table: 0 }))
+  var room = open_board(tables: two_tables, date: today(days_ahead: -1))
+  welcome(edit room, "Ames", table: 1)
   room.advance(9 * 60 + 35)
   room.apply(:finish(1, :stopped))
   room.apply(:close_day)
@@ -147,7 +99,7 @@ fn room_that_owes_ames() -> Board {
 }
 
 test "only the last part of a shortened visit is marked as shortened" {
-  tab = room_with_ames()
+  tab = open_room_with_ames(tables: two_tables)
   wait(20m + 1s)
   move(tab, "Ames", 2)
   wait(5m)
@@ -157,9 +109,9 @@ test "only the last part of a shortened visit is marked as shortened" {
 }
 
 test "a move frees the only quiet table, though the board doesn't suggest it" {
-  tab = room_with_ames()
+  tab = open_room_with_ames(tables: two_tables)
   wait(10m + 1s)
-  queue_quiet_bell(tab)
+  queue_party(tab, "Bell", needs: [:quiet])
   expect tab.texts(css(".expected")) == ["Table 1, about 10:00"] and tab.count(css(".step")) == 0
   expect not tab.screen().lower_ascii().contains("move")
   move(tab, "Ames", 2)
@@ -170,16 +122,16 @@ test "a move frees the only quiet table, though the board doesn't suggest it" {
 }
 
 test "a proposal goes when its family is moved instead" {
-  tab = room_with_ames()
+  tab = open_room_with_ames(tables: two_tables)
   wait(30m + 1s)
-  queue_quiet_bell(tab, last_bus: "10:30")
+  queue_party(tab, "Bell", needs: [:quiet], last_bus: "10:30")
   expect tab.texts(css(".step button")) == ["Ask Ames to finish at 09:35"]
   move(tab, "Ames", 2)
   expect tab.texts(css(".step button")) == ["Seat Bell at table 1"]
 }
 
 test "a party that was being called to the new table is called to the old one" {
-  tab = room_with_ames()
+  tab = open_room_with_ames(tables: two_tables)
   wait(20m + 1s)
   queue_party(tab, "Cole")
   expect tab.texts(css(".step button")) == ["Seat Cole at table 2"]
@@ -190,7 +142,7 @@ test "a party that was being called to the new table is called to the old one" {
 }
 
 test "the offer goes when the family's time is up, and the dialog says why" {
-  tab = room_with_ames(last_bus: "10:00")
+  tab = open_room_with_ames(tables: two_tables, last_bus: "10:00")
   wait(44m + 1s)
   tab.click("Ames")
   expect tab.is_visible("Move to table 2")
@@ -200,7 +152,7 @@ test "the offer goes when the family's time is up, and the dialog says why" {
 }
 
 test "a table that won't do is refused with the reason, and nothing changes" {
-  tab = room_with_ames()
+  tab = open_room_with_ames(tables: two_tables)
   for label in ["Ames", "Change details", "Quiet corner", "Save", "Close"] { tab.click(label) }
   saved = tab.stored(:unsent, "room")
   move(tab, "Ames", 2)
@@ -211,9 +163,9 @@ test "a table that won't do is refused with the reason, and nothing changes" {
 
 // Ames was asked to finish at 09:35 for Bell. It's 09:32, and Ames has moved to table 2.
 fn room_after_a_move_in_goodbyes() -> BrowserTab {
-  tab = room_with_ames(policy: Policy { longest_wait: 0 })
+  tab = open_room_with_ames(policy: Policy { longest_wait: 0 }, tables: two_tables)
   wait(30m + 1s)
-  queue_quiet_bell(tab)
+  queue_party(tab, "Bell", needs: [:quiet])
   tab.click("Ask Ames to finish at 09:35")
   wait(2m)
   move(tab, "Ames", 2)
@@ -230,11 +182,10 @@ test "a family that moves in its goodbyes is told that it may stay, and can't ta
 }
 
 test "two desks that are about to move two families to one table can't both do it" {
-  first = open_two_tables()
+  first = open_small_room(tables: two_tables)
   for label in ["Rules", "Add a table", "Today"] { first.click(label) }
-  seat_ames(first)
-  queue_party(first, "Bell")
-  choose_for(first, "Bell", "Seat at table 2")
+  seat_party(first, "Ames", table: 1)
+  seat_party(first, "Bell", table: 2)
   second = open_tab("/")
   second.click("Bell")
   expect second.texts(css(".moves button")) == ["Move to table 3"]
@@ -245,7 +196,7 @@ test "two desks that are about to move two families to one table can't both do i
 }
 
 test "Undo takes a move back, and the minutes since then still count" {
-  tab = room_with_ames()
+  tab = open_room_with_ames(tables: two_tables)
   wait(20m + 1s)
   move(tab, "Ames", 2)
   wait(5m)

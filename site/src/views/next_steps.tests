@@ -1,5 +1,6 @@
 import test_tabs { css, open_tab, wait }
 import ../rules/policy { Policy }
+import ../rules/table { Table }
 import ./driver { add_party, open_busy_room, open_room_with_ames, queue_party, seat_party }
 
 with test_tabs
@@ -125,7 +126,7 @@ test "a proposal and the record say who can't wait, and when the table goes to a
 }
 
 test "the board says when a visit is left alone because cutting it wouldn't help" {
-  tab = open_room_with_ames(policy: Policy { closes: 10 * 60 + 40 }, seats: [4, 4])
+  tab = open_room_with_ames(policy: Policy { closes: 10 * 60 + 40 }, tables: [Table(4), Table(4)])
   wait(20m)
   seat_party(tab, "Bell")
   wait(10m)
@@ -145,16 +146,12 @@ test "the board says when a visit is left alone because cutting it wouldn't help
 }
 
 test "the board says whom a cut would leave with no visit, while it proposes another" {
-  tab = open_room_with_ames(policy: Policy { closes: 10 * 60 + 30 }, seats: [4, 2])
-
-  // Ames was called to the smaller table.
-  for label in ["Ames", "Move to table 1"] { tab.click(label) }
+  tab = open_room_with_ames(policy: Policy { closes: 10 * 60 + 30 }, tables: [Table(4), Table(2)])
   wait(5m)
   seat_party(tab, "Bell")
   wait(40m)
   queue_party(tab, "Cole")
-  add_party(tab, "Dunn", size: 4)
-  tab.click("Check Dunn")
+  queue_party(tab, "Dunn", size: 4)
   expect tab.texts(css(".waiting:has(.cannot-wait) .name")) == ["Cole"]
   expect tab.texts(css(".no-help"))
     == ["Shortening Ames wouldn't help, since it would leave Dunn with no visit."]
@@ -186,7 +183,7 @@ test "a proposal and the record give the queue as the reason, when that's what d
 }
 
 test "a party that faces no visit isn't said to sit down sooner" {
-  tab = open_room_with_ames(policy: Policy { closes: 11 * 60 }, seats: [4, 4])
+  tab = open_room_with_ames(policy: Policy { closes: 11 * 60 }, tables: [Table(4), Table(4)])
   seat_party(tab, "Bell")
   wait(30m)
   for name in ["Cole", "Dunn", "Egan"] { queue_party(tab, name) }

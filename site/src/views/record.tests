@@ -1,5 +1,7 @@
 import test_tabs { BrowserTab, css, in_row }
-import ./driver { add_party, choose_for, open_busy_room, open_own_room, seat_party }
+import ./driver {
+  add_party, change_detail, choose_for, open_busy_room, open_own_room, queue_party, seat_party,
+}
 
 with test_tabs
 
@@ -15,12 +17,6 @@ test "the latest decision is first on the screen, and last in the download" {
   expect rows.last()?.contains("Adeyemi") == true and rows.last()?.contains(request) == true
 }
 
-fn correct_name(tab: BrowserTab, name: Str, corrected: Str) {
-  choose_for(tab, name, "Change details")
-  tab.type("Family name", corrected)
-  for label in ["Save", "Close"] { tab.click(label) }
-}
-
 // Presses Erase on the record's line about Bell's being taken off the board.
 fn erase_bell(tab: BrowserTab) {
   tab.click("Record")
@@ -33,9 +29,8 @@ fn erase_bell(tab: BrowserTab) {
 
 test "erasing leaves no corrected spelling, and reaches a party that was only taken off" {
   tab = open_own_room()
-  add_party(tab, "Amse")
-  tab.click("Check Amse")
-  correct_name(tab, "Amse", "Ames")
+  queue_party(tab, "Amse")
+  change_detail(tab, "Amse", "Family name", "Ames")
   choose_for(tab, "Ames", "They gave up waiting")
   add_party(tab, "Bell")
   choose_for(tab, "Bell", "Take off the board")
@@ -55,7 +50,7 @@ test "a correction moves today's lines for that ticket, and not the other family
   seat_party(tab, "Cole")
   for label in ["Close the day", "Close it", "Open the day"] { tab.click(label) }
   add_party(tab, "Cole")
-  correct_name(tab, "Cole", "Dunn")
+  change_detail(tab, "Cole", "Family name", "Dunn")
   tab.click("Record")
   expect tab.texts(css("td strong")).filter(name => name != "")
     == ["Dunn", "Dunn", "Cole", "Cole", "Cole", "Cole"]

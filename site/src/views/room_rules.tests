@@ -1,5 +1,5 @@
 import test_tabs { css, open_tab }
-import ./driver { longest_wait, open_busy_room, open_own_room, set_longest_wait }
+import ./driver { change_time, longest_wait, open_busy_room, open_own_room }
 
 with test_tabs
 
@@ -91,8 +91,7 @@ test "an older board opens with a longest wait of 90, and its notice and held ta
   tab.store(:unsent, "room", old_goodbye)
   tab.click("Rules")
   expect tab.value(longest_wait) == "90"
-  set_longest_wait(tab, 240)
-  tab.click("Today")
+  change_time(tab, longest_wait, "240")
   expect tab.texts(css(".tile .state, .tile .next")) == ["Goodbyes to 09:35", "Next: Bell"]
   tab.click("Bell")
   expect tab.is_visible("A table is being held for you.")
@@ -101,12 +100,13 @@ test "an older board opens with a longest wait of 90, and its notice and held ta
 test "a longest wait is refused outside 0 to 240, and is otherwise kept and recorded" {
   tab = open_own_room()
   saved = tab.stored(:unsent, "room")
-  for minutes in [241, -1] {
-    set_longest_wait(tab, minutes)
-    expect tab.stored(:unsent, "room") == saved
+  tab.click("Rules")
+  for (minutes, is_refused) in [("241", true), ("-1", true), ("45", false)] {
+    tab.type(longest_wait, minutes)
+    tab.click("Save the times")
+    expect (tab.stored(:unsent, "room") == saved) == is_refused
   }
 
-  set_longest_wait(tab, 45)
   tab.reload()
   expect tab.value(longest_wait) == "45"
   tab.click("Download a backup")

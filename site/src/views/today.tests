@@ -1,25 +1,13 @@
-import json
 import test_tabs { BrowserTab, css, open_tab, wait }
-import time
-import ../rules/board { Board }
-import ../rules/clock { Minute }
-import ../rules/policy { Policy }
-import ../rules/table { Table }
-import ./driver { add_party, open_own_room }
+import ../rules/board_fixtures { open_board }
+import ./driver { add_party, open_own_room, store_room, today }
 
 with test_tabs
 
-// A test's clock starts at 09:00, and can't be put back. So the day is opened in its future.
-fn board_opened_at(minute: Minute, days_ahead: Int = 0) -> Text {
-  date = time.date(Clock.now()).plus_days(days_ahead) else panic("the date is in range")
-  var room = Board(date, Policy {}, [Table(4)])
-  room.apply(:open_day(date, minute, 16 * 60))
-  json.encode(room)
-}
-
+// A test's clock can't be put back, so the day is opened in its future.
 fn room_put_back_an_hour() -> BrowserTab {
   tab = open_own_room()
-  tab.store(:unsent, "room", board_opened_at(10 * 60))
+  store_room(tab, open_board(date: today(), opens: 10 * 60))
   tab
 }
 
@@ -39,7 +27,7 @@ test "whatever the two clocks say, an open day keeps the device's time or Today 
   tab = open_own_room()
   for days_ahead in -1..=1 {
     for opened in [0, 8 * 60 + 59, 9 * 60, 9 * 60 + 1, 15 * 60] {
-      tab.store(:unsent, "room", board_opened_at(opened, days_ahead: days_ahead))
+      store_room(tab, open_board(date: today(days_ahead: days_ahead), opens: opened))
       is_behind = days_ahead > 0 or (days_ahead == 0 and opened > 9 * 60)
       expect tab.count(css(".clock-behind")) == if is_behind { 1 } else { 0 }
       expect tab.count(css(".stale")) == days_ahead.abs()
