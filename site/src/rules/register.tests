@@ -58,6 +58,13 @@ test "two names are one family just when they differ only in capitals, apostroph
   }
 }
 
+test "Weiss is taken for Weiß, since the two have the same capitals" {
+  var room = open_board()
+  welcome(edit room, "Weiß")
+  open_next_day(edit room)
+  expect history_of(room, "Weiss").owed == 60
+}
+
 test "lost minutes and protection reach the next visit, however the name is typed" {
   var room = board_after_a_shortening()
   open_next_day(edit room)

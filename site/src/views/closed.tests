@@ -1,5 +1,8 @@
 import test_tabs { css, wait }
-import ./driver { add_party, choose_for, open_busy_room, open_own_room, seat_party }
+import ../rules/policy { Policy }
+import ./driver {
+  add_party, choose_for, open_busy_room, open_own_room, open_room_with_ames, seat_party,
+}
 
 with test_tabs
 
@@ -58,4 +61,16 @@ test "each ending is counted once in the closed day's figures" {
   expect tab.texts(css(".figures dt"))[..5]
     == ["Parties", "Full visits", "Shortened", "No visit", "Ended otherwise"]
   expect tab.texts(css(".figures dd"))[..5] == ["6", "1", "1", "1", "3"]
+}
+
+test "a day that everyone has left is closed without a question, and keeps its last table" {
+  tab = open_room_with_ames(policy: Policy { closes: 10 * 60 })
+  wait(60m + 1s)
+  expect tab.texts(css(".step p")) == ["Time is up at table 1."]
+  tab.click("Finish Ames")
+  expect tab.texts(css(".idle")) == ["Everyone has gone, so the day can be closed."]
+  for label in ["Rules", "Remove table 1"] { tab.click(label) }
+  expect tab.has_text(css(".toast"), "The room needs at least one table.")
+  for label in ["Today", "Close the day"] { tab.click(label) }
+  expect tab.texts(css(".figures dd")) == ["1", "1", "0", "0", "0", "0 min", "0 min"]
 }

@@ -181,6 +181,20 @@ test "a family that moves in its goodbyes is told that it may stay, and can't ta
     == ["Not moved to table 1. That table is held for another party."]
 }
 
+test "a family that moves in its goodbyes, and then goes when it was told to, is owed nothing" {
+  tab = open_room_with_ames(tables: two_tables)
+  wait(30m + 1s)
+  queue_party(tab, "Bell", needs: [:quiet], last_bus: "10:30")
+  tab.click("Ask Ames to finish at 09:35")
+  wait(2m)
+  move(tab, "Ames", 2)
+  wait(3m)
+  choose_for(tab, "Ames", "They chose to leave")
+  expect in_dialog(tab, "Ames", ".slip h3, dialog .slip p")
+    == ["You had 35 min today, from 09:00 to 09:35.", "There are no minutes to carry forward."]
+  expect on_screen(tab, "Families", ".owed, .violet") == ["–"]
+}
+
 test "two desks that are about to move two families to one table can't both do it" {
   first = open_small_room(tables: two_tables)
   for label in ["Rules", "Add a table", "Today"] { first.click(label) }

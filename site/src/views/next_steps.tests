@@ -1,7 +1,11 @@
 import test_tabs { css, open_tab, wait }
+import ../rules/day_fixtures { quiet_if }
 import ../rules/policy { Policy }
 import ../rules/table { Table }
-import ./driver { add_party, open_busy_room, open_room_with_ames, queue_party, seat_party }
+import ./driver {
+  add_party, choose_for, in_dialog, on_screen, open_busy_room, open_room_with_ames, open_small_room,
+  queue_party, seat_party,
+}
 
 with test_tabs
 
@@ -189,4 +193,98 @@ test "a party that faces no visit isn't said to sit down sooner" {
   for name in ["Cole", "Dunn", "Egan"] { queue_party(tab, name) }
   expect tab.texts(css(".proposal p"))[0]
     == "As things stand, Egan would get no visit, and so can't wait. The table goes to Cole, who is ahead in the queue."
+}
+
+test "a full tie goes against the later arrival, unless its access needs spare it" {
+  (is_quiet, asked, reason) = each(
+    (
+      false,
+      "Bell",
+      "This family is level with the next in line on every priority, and arrived later.",
+    ),
+    (true, "Ames", "Compared with the next in line, this family has no access needs."),
+  )
+  needs = quiet_if(is_quiet)
+  tab = open_room_with_ames(tables: [Table(4), Table(4, features: needs)])
+  queue_party(tab, "Bell", journey: 59, needs: needs)
+  tab.click("Seat Bell at table 2")
+  wait(30m)
+  queue_party(tab, "Cole", last_bus: "10:30")
+  expect tab.texts(css(".step button")) == ["Ask {asked} to finish at 09:35"]
+  expect tab.texts(css(".proposal p"))[1]
+    == "{asked} has had 30 min there, so the guarantee is met. {reason}"
+}
+
+test "a family that was shortened last time is asked as a last resort, and is told so" {
+  set_time_limit(120s)
+  tab = open_room_with_ames()
+  wait(35m + 1s)
+  choose_for(tab, "Ames", "Staff stopped the visit")
+  tab.click("Close the day")
+  wait(25m)
+  tab.click("Open the day")
+  seat_party(tab, "Ames")
+  wait(54m)
+  queue_party(tab, "Bell", last_bus: "11:45")
+  expect tab.count(css(".proposal")) == 0
+  wait(1m)
+  reason = "This family was shortened last time, but no family that wasn't can make room."
+  expect tab.has_text(css(".proposal"), reason)
+  tab.click("Ask Ames to finish at 11:00")
+  expect in_dialog(tab, "Ames", ".slip p").has("Why yours was chosen: {reason}")
+  wait(5m)
+  tab.click("Finish Ames")
+  expect on_screen(tab, "Families", "tbody td")[..3] == ["Ames", "25 min", "2"]
+}
+
+test "each visit that isn't eligible, or is about to end, has its own reason" {
+  tab = open_room_with_ames(tables: [Table(2), Table(2), Table(4)])
+  for (name, table) in [("Bell", 2), ("Cole", 3)] {
+    wait(15m)
+    seat_party(tab, name, table: table)
+  }
+
+  wait(20m)
+  queue_party(tab, "Dunn", size: 4)
+  expect tab.texts(css(".standings p")) == ["Nobody can be asked just now."]
+  tab.click("Why not the others?")
+  expect tab.texts(css(".out-of-line li")) == [
+    "Ames Ends at 10:00 anyway",
+    "Bell Nobody waiting can use this table",
+    "Cole Guaranteed to 10:00",
+  ]
+}
+
+test "a party is called to its held table, though seating it at another by hand saves a cut" {
+  tab = open_small_room(tables: [Table(4), Table(2), Table(4)])
+  for (name, table) in [("Ames", 3), ("Bell", 2), ("Cole", 1)] {
+    seat_party(tab, name, table: table)
+  }
+
+  wait(30m)
+  queue_party(tab, "Dunn", last_bus: "10:30")
+  tab.click("Ask Cole to finish at 09:35")
+  wait(5m)
+  tab.click("Finish Cole")
+  choose_for(tab, "Bell", "They chose to leave")
+  queue_party(tab, "Egan", size: 4, last_bus: "10:30")
+  expect tab.texts(css(".step button")) == ["Seat Dunn at table 1", "Ask Ames to finish at 09:40"]
+  choose_for(tab, "Dunn", "Seat at table 2")
+  expect tab.texts(css(".step button")) == ["Seat Egan at table 1"]
+}
+
+test "a family that's told that it may stay can be asked again at once, for another party" {
+  tab = open_room_with_ames()
+  wait(30m)
+  for (name, bus) in [("Bell", "10:20"), ("Cole", "10:30")] {
+    queue_party(tab, name, last_bus: bus)
+  }
+
+  expect tab.texts(css(".proposal h3")) == ["Bell needs table 1"]
+  tab.click("Ask Ames to finish at 09:35")
+  wait(4m)
+  choose_for(tab, "Bell", "They gave up waiting")
+  expect tab.has_text(css(".toast"), "Tell Ames that they may stay.")
+  expect tab.texts(css(".step button")) == ["Ask Ames to finish at 09:39"]
+  expect tab.is_visible("As things stand, Cole would get 15 min, and so can't wait.")
 }

@@ -1,5 +1,7 @@
 import test_tabs { BrowserTab, css, open_tab }
-import ./driver { open_busy_room }
+import ./driver {
+  add_party, choose_for, in_dialog, on_screen, open_busy_room, open_small_room, queue_party,
+}
 
 with test_tabs
 
@@ -132,4 +134,23 @@ fn expect_only_the_slip_is_printed(tab: BrowserTab, name: Str) {
   expect tab.texts(css("body :not(:has(*))")).filter(it => not it.is_blank()) == for_the_family
   tab.set_printing(false)
   tab.click("Close")
+}
+
+test "a party that isn't checked is given a time, and one that no table suits is told so" {
+  tab = open_small_room()
+  add_party(tab, "Ames")
+  queue_party(tab, "Bell", size: 5)
+  expect in_dialog(tab, "Ames", ".slip h3, dialog .slip p")[..2] == [
+    "We expect to seat you at about 09:10, at table 1.",
+    "You'll join the queue once you've been checked, which takes about 10 min.",
+  ]
+  expect in_dialog(tab, "Bell", ".slip h3, dialog .slip p")[..3] == [
+    "We're sorry. We don't expect to have a table for you today.",
+    "None of our tables has room for 5.",
+    "If you go without a visit, 1 h will be carried forward.",
+  ]
+  expect on_screen(tab, "Wall screen", ".call")
+    == ["1 About 09:10 Table 1", "2 Please ask At the desk"]
+  choose_for(tab, "Ames", "Mark as checked")
+  expect tab.texts(css(".step button")) == ["Seat Ames at table 1"]
 }
