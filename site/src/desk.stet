@@ -6,7 +6,7 @@ import widgets/dialog
 import widgets/toasts
 import ./rules/advice
 import ./rules/board { Board, Change, read }
-import ./rules/look_ahead
+import ./rules/look_ahead { look_ahead_of }
 import ./rules/practice
 import ./rules/refusal { Refusal }
 import ./rules/visit { Outcome }
@@ -50,7 +50,7 @@ pub live board = if @is_practice {
 pub live day = @board.day
 pub live steps = advice.steps(@day)
 pub live forecast = advice.forecast(@day)
-pub live prospects = look_ahead.prospects(@day)
+pub live look_ahead = look_ahead_of(@day)
 pub live can_undo = @history.can_undo()
 pub live is_unreadable = not @is_practice and @real_room.is_unreadable
 

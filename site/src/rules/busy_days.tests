@@ -7,7 +7,7 @@ import ./day { Day }
 import ./day_fixtures { one }
 import ./history { History }
 import ./line_up { Place }
-import ./look_ahead { Stay }
+import ./look_ahead { Stay, look_ahead_of }
 import ./party { Details, Need }
 import ./policy { Policy }
 import ./shortening
@@ -270,10 +270,10 @@ test "what a party is told that it would face, if no visit were shortened, is wh
     play(edit room, event)
   }
 
-  outlook = look_ahead.prospects(room.day)
-  expect outlook.size == room.day.waiting.count(party => party.is_checked)
+  look_ahead = look_ahead_of(room.day)
+  expect look_ahead.size == room.day.waiting.count(party => party.is_checked)
   leave_visits_alone(edit room)
-  for it in outlook {
+  for it in look_ahead {
     outcome = room.day.outcomes.first_where(outcome => outcome.party.ticket == it.party.ticket)
       else panic("every party has gone home")
     expect it.stay

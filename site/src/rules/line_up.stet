@@ -104,7 +104,7 @@ pub fn places_among(day: Day, parties: [read Party]) -> List<Place> {
     }
   }
 
-  claim are_apart(result)
+  claim has_no_repeats(result)
 
   // A party only goes without if each table that it could have is going to another.
   claim every party in day.waiting {
@@ -178,7 +178,7 @@ fn places_of(parties: [read Party], count: Size, takers: [Size?]) -> List<Place>
   proved require every taker in takers { (taker else -1) < count }
   proved require every turn: Size { matching.tables_of(turn, takers) <= 1 }
 
-  claim are_the_places(result, parties, count, takers) and are_apart(result)
+  claim are_the_places(result, parties, count, takers) and has_no_repeats(result)
 
   var found = List<Place>()
   for turn, party in parties[..count] {
@@ -288,7 +288,7 @@ pub spec fn could_have(day: Day, party: Party, table: Table) -> Bool {
     and day.can_use(party, table, day.free_at(table))
 }
 
-pub spec fn are_apart(placed: [Place]) -> Bool {
+pub spec fn has_no_repeats(placed: [Place]) -> Bool {
   every later, place in placed {
     every earlier in placed[..later] {
       earlier.table != place.table and earlier.ticket != place.ticket
@@ -375,7 +375,9 @@ proof fn has_no_room(
 
 // If a table that the party could have were going to nobody, there'd be a plan with room for it.
 proof fn leaves_none_free(turn: Size, day: Day, parties: [read Party], placed: [Place]) {
-  require turn < parties.size and parties.all_distinct(party => party.ticket) and are_apart(placed)
+  require turn < parties.size
+    and parties.all_distinct(party => party.ticket)
+    and has_no_repeats(placed)
   require every place in placed {
     place.table < day.tables.size and any party in parties {
       party.ticket == place.ticket and could_have(day, party, day.tables[place.table])

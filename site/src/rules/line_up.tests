@@ -1,5 +1,5 @@
 import ./day_fixtures { join, one, new_day }
-import ./look_ahead
+import ./look_ahead { look_ahead_of }
 import ./party { Need }
 
 fn pairs(day: Day) -> List<(Int, Size)> { places(day).map(place => (place.ticket, place.table)) }
@@ -16,7 +16,7 @@ test "a party that fits nowhere doesn't hold up the queue" {
   large = join(edit day, size: 5)
   small = join(edit day)
   expect pairs(day) == [(small, 0)]
-  expect look_ahead.prospects(day).filter(it => not it.has_table_coming).map(it => it.party.ticket)
+  expect look_ahead_of(day).filter(it => not it.has_table_coming).map(it => it.party.ticket)
     == [large]
 }
 

@@ -8,11 +8,11 @@ pub data Stay { table: Size, start: Int, end: Int }
 // What a party that can't wait would face.
 pub type Hardship = no_visit | few_minutes(minutes: Int) | long_wait(minutes: Int)
 
-// A party that can wait has no hardship.
-pub data Prospect { party: Party, has_table_coming: Bool, stay: Stay?, hardship: Hardship? }
+// What the look ahead gives one party. One that can wait has no hardship.
+pub data Row { party: Party, has_table_coming: Bool, stay: Stay?, hardship: Hardship? }
 
-// Lists the checked parties: those with a table coming, and then the rest in turn.
-pub fn prospects(day: Day) -> List<Prospect> {
+// Has a row for each checked party: those with a table coming, and then the rest in turn.
+pub fn look_ahead_of(day: Day) -> List<Row> {
   // It counts each checked party once, and no other.
   claim every it in result { day.waiting.has(it.party) and it.party.is_checked }
   claim every party in day.waiting {
@@ -43,7 +43,7 @@ pub fn prospects(day: Day) -> List<Prospect> {
 
   claim every turn, it in result {
     every ahead in result[..turn] {
-      if it.stay is some(ours) and ahead.stay is some(theirs) { are_apart(ours, theirs) }
+      if it.stay is some(ours) and ahead.stay is some(theirs) { do_not_overlap(ours, theirs) }
     }
   }
 
@@ -66,23 +66,18 @@ pub fn prospects(day: Day) -> List<Prospect> {
   in_order.map(party => {
     stay = stays.get(party.ticket)
     has_table_coming = placed.any(place => place.ticket == party.ticket)
-    Prospect {
-      party,
-      has_table_coming,
-      stay,
-      hardship: hardship_of(day, party, stay, has_table_coming),
-    }
+    Row { party, has_table_coming, stay, hardship: hardship_of(day, party, stay, has_table_coming) }
   })
 }
 
 // Returns what the party with this ticket would face, if it can't wait.
-pub fn hardship_for(ticket: Int, outlook: [Prospect]) -> Hardship? {
-  outlook.first_where(it => it.party.ticket == ticket)?.hardship
+pub fn hardship_for(ticket: Int, look_ahead: [Row]) -> Hardship? {
+  look_ahead.first_where(it => it.party.ticket == ticket)?.hardship
 }
 
 // Returns when the party with this ticket would sit down, if it would.
-pub fn start_for(ticket: Int, outlook: [Prospect]) -> Int? {
-  outlook.first_where(it => it.party.ticket == ticket)?.stay?.start
+pub fn start_for(ticket: Int, look_ahead: [Row]) -> Int? {
+  look_ahead.first_where(it => it.party.ticket == ticket)?.stay?.start
 }
 
 // Plays the day on by the board's own advice, but nobody is checked and no visit is shortened.
@@ -149,7 +144,7 @@ spec fn could_sit(day: Day, party: Party, stay: Stay) -> Bool {
     and stay.start + 10 <= party.leave_by(day.policy)
 }
 
-spec fn are_apart(a: Stay, b: Stay) -> Bool {
+spec fn do_not_overlap(a: Stay, b: Stay) -> Bool {
   a.table != b.table or a.end <= b.start or b.end <= a.start
 }
 
@@ -162,7 +157,10 @@ spec fn are_possible(day: Day, stays: Map<Int, Stay>) -> Bool {
   every ticket, stay in stays {
     (any party in day.waiting {
       party.ticket == ticket and could_sit(day, party, stay) and stays_its_time(day, party, stay)
-    }) and every other_ticket, other in stays { other_ticket == ticket or are_apart(stay, other) }
+    })
+      and every other_ticket, other in stays {
+        other_ticket == ticket or do_not_overlap(stay, other)
+      }
   }
 }
 
@@ -182,7 +180,7 @@ spec fn has_led_to(day: Day, future: Day, stays: Map<Int, Stay>) -> Bool {
     and every _, stay in stays { stay.end <= future.free_at(future.tables[stay.table]) }
 }
 
-spec fn is_judged_rightly(day: Day, it: Prospect) -> Bool {
+spec fn is_judged_rightly(day: Day, it: Row) -> Bool {
   stay = it.stay else return it.hardship == :no_visit
   (minutes, wait) = (stay.end - stay.start, stay.start - it.party.arrived)
   is_enough = minutes >= day.policy.guaranteed

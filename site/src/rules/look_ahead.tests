@@ -8,13 +8,13 @@ import ./shortening
 import ./table { Table }
 
 fn stays(day: Day) -> List<Text> {
-  prospects(day).map(it => match it.stay {
+  look_ahead_of(day).map(it => match it.stay {
     some(stay) => "{it.party.ticket}: table {stay.table + 1}, {time(stay.start)}-{time(stay.end)}"
     none => "{it.party.ticket}: no visit"
   })
 }
 
-fn faces(day: Day, ticket: Int) -> Hardship? { hardship_for(ticket, prospects(day)) }
+fn faces(day: Day, ticket: Int) -> Hardship? { hardship_for(ticket, look_ahead_of(day)) }
 
 test "each checked party stays for its whole visit, or until it must leave" {
   var day = new_day([Table(4)])
@@ -42,7 +42,7 @@ test "a tie goes to the fewest features, then the fewest seats, then the lowest 
   var day = new_day([Table(2, features: [:quiet]), Table(6), Table(4), Table(4)])
   for position in 0..4 { day.seat(join(edit day), position) }
   for _ in 0..4 { join(edit day) }
-  expect prospects(day).filter_map(it => it.stay?.table) == [2, 3, 1, 0]
+  expect look_ahead_of(day).filter_map(it => it.stay?.table) == [2, 3, 1, 0]
 }
 
 test "a party can wait for just the room's guaranteed minutes, whatever it's owed" {
@@ -86,9 +86,9 @@ type Few = Int where 1 <= it <= 3
 fn expect_seated_as_called(tables: [(Few, Bool)], parties: [(Few, Bool)]) {
   var day = new_day(tables.map(((seats, is_quiet)) => Table(seats, features: quiet_if(is_quiet))))
   for (size, needs_quiet) in parties { join(edit day, size: size, needs: quiet_if(needs_quiet)) }
-  outlook = prospects(day)
+  look_ahead = look_ahead_of(day)
   while advice.steps(day).first() is some(:seat(place)) {
-    expect outlook.first_where(it => it.party.ticket == place.ticket)?.stay?.table == place.table
+    expect look_ahead.first_where(it => it.party.ticket == place.ticket)?.stay?.table == place.table
     day.seat(place.ticket, place.table)
   }
 }

@@ -1,7 +1,7 @@
 // Chooses which visit to shorten, when a party has no table coming and can't wait for one.
 import ./day { Day }
 import ./line_up
-import ./look_ahead { Hardship, Prospect }
+import ./look_ahead { Hardship, Row, hardship_for, look_ahead_of, start_for }
 import ./party { Party }
 import ./policy { Priority }
 import ./table { Table }
@@ -15,7 +15,7 @@ pub data Plea { ticket: Int, hardship: Hardship }
 pub data Candidate { table: Size, visit: Visit, pleader: Size }
 
 // What a cut would do. It `strands` the parties that it would leave with no visit.
-pub type Effect = helps | no_sooner | strands(List<Prospect>)
+pub type Effect = helps | no_sooner | strands(List<Row>)
 
 // The party with `ticket` is asked to finish, so that the one with `for_ticket` can have its table.
 // That's the `neediest` party, unless one that's ahead of it can have the table and set nobody
@@ -52,7 +52,7 @@ pub fn propose(day: Day) -> Proposal? {
   // No family loses minutes for nothing. With the table held as proposed, that party would sit down
   // sooner, unless it faces no visit, which it can take a second cut to mend.
   claim if result is some(proposal) and day.has_no_future_arrivals() {
-    any it in look_ahead.prospects(day) {
+    any it in look_ahead_of(day) {
       it.party.ticket == proposal.plea.ticket
         and is_worth_it(day, proposal.table, it, proposal.for_ticket)
     }
@@ -60,7 +60,7 @@ pub fn propose(day: Day) -> Proposal? {
 
   // With the table held as proposed, whoever would have had a visit still gets one.
   claim if result is some(proposal) {
-    keeps_every_visit(day, proposal.table, proposal.for_ticket, look_ahead.prospects(day))
+    keeps_every_visit(day, proposal.table, proposal.for_ticket, look_ahead_of(day))
   }
 
   // Nobody is passed over without a cause. The party that gets the table sets nobody back, and each
@@ -127,70 +127,64 @@ pub fn propose(day: Day) -> Proposal? {
 
   if is_shielded(day, chosen.visit) { return none }
 
-  outlook = look_ahead.prospects(day)
-  pleader = outlook[chosen.pleader]
-  (neediest, otherwise) = neediest_for(day, chosen.table, chosen.pleader, outlook)
-  holder = first_harmless(day, chosen.table, neediest, outlook, otherwise)
-  proof still_helps(day, chosen.table, chosen.pleader, neediest, holder, outlook)
-  proof still_keeps_visits(day, chosen.table, neediest, holder, outlook)
+  look_ahead = look_ahead_of(day)
+  pleader = look_ahead[chosen.pleader]
+  (neediest, otherwise) = neediest_for(day, chosen.table, chosen.pleader, look_ahead)
+  holder = first_harmless(day, chosen.table, neediest, look_ahead, otherwise)
+  proof still_helps(day, chosen.table, chosen.pleader, neediest, holder, look_ahead)
+  proof still_keeps_visits(day, chosen.table, neediest, holder, look_ahead)
   Proposal {
     table: chosen.table,
     ticket: chosen.visit.party.ticket,
-    for_ticket: outlook[holder].party.ticket,
+    for_ticket: look_ahead[holder].party.ticket,
     reason: reason_for(day, chosen, all),
     plea: Plea { ticket: pleader.party.ticket, hardship: try pleader.hardship },
-    neediest: outlook[neediest].party.ticket,
+    neediest: look_ahead[neediest].party.ticket,
   }
 }
 
 // Returns the turn of the first party that wants the table and can't wait.
-pub fn pleader_for(day: Day, table: Table, outlook: [Prospect]) -> Size? {
+pub fn pleader_for(day: Day, table: Table, look_ahead: [Row]) -> Size? {
   claim match result {
-    some(turn) => is_pleader(day, table, turn, outlook)
-    none => every it in outlook { not could_plead(day, it, table) }
+    some(turn) => is_pleader(day, table, turn, look_ahead)
+    none => every it in look_ahead { not could_plead(day, it, table) }
   }
 
-  outlook.find_where(it => it.hardship is not none and wants(day, it, table))
+  look_ahead.find_where(it => it.hardship is not none and wants(day, it, table))
 }
 
 // Returns the turn of the party that needs the table most, and the look ahead if it had it. That's
 // the pleader, unless its having the table would leave one that's ahead of it unable to wait.
-fn neediest_for(
-  day: Day,
-  position: Size,
-  pleader: Size,
-  outlook: [Prospect],
-) -> (Size, List<Prospect>) {
-  proved require may_suppose(day, position) and pleader < outlook.size
+fn neediest_for(day: Day, position: Size, pleader: Size, look_ahead: [Row]) -> (Size, List<Row>) {
+  proved require may_suppose(day, position) and pleader < look_ahead.size
 
-  claim is_neediest(day, position, pleader, result.0, outlook)
-  claim outlook_if(day, position, outlook[result.0].party.ticket) returns _
-  claim result.1 == outlook_if(day, position, outlook[result.0].party.ticket)
+  claim is_neediest(day, position, pleader, result.0, look_ahead)
+  claim look_ahead_if_cut(day, position, look_ahead[result.0].party.ticket) returns _
+  claim result.1 == look_ahead_if_cut(day, position, look_ahead[result.0].party.ticket)
 
-  (table, ahead) = (day.tables[position], outlook[..pleader])
-  afterwards = outlook_if(day, position, outlook[pleader].party.ticket)
+  (table, ahead) = (day.tables[position], look_ahead[..pleader])
+  afterwards = look_ahead_if_cut(day, position, look_ahead[pleader].party.ticket)
   turn = ahead.find_where(
-    it => wants(day, it, table) and look_ahead.hardship_for(it.party.ticket, afterwards) is not none
+    it => wants(day, it, table) and hardship_for(it.party.ticket, afterwards) is not none
   ) else return (pleader, afterwards)
-  (turn, outlook_if(day, position, outlook[turn].party.ticket))
+  (turn, look_ahead_if_cut(day, position, look_ahead[turn].party.ticket))
 }
 
 // Looks ahead as if the neediest party had the table. The pleader has to sit down sooner, unless it
 // faces no visit, since it can take two cuts to seat it. Either way, nobody may lose a visit.
-pub fn effect_of(day: Day, position: Size, pleader: Size, outlook: [Prospect]) -> Effect {
-  proved require may_suppose(day, position) and pleader < outlook.size
+pub fn effect_of(day: Day, position: Size, pleader: Size, look_ahead: [Row]) -> Effect {
+  proved require may_suppose(day, position) and pleader < look_ahead.size
 
-  claim (result is :helps) == helps_pleader(day, position, pleader, outlook)
+  claim (result is :helps) == helps_pleader(day, position, pleader, look_ahead)
 
-  (_, afterwards) = neediest_for(day, position, pleader, outlook)
-  if outlook[pleader].stay is some(stay) {
-    start = look_ahead.start_for(outlook[pleader].party.ticket, afterwards) else return :no_sooner
+  (_, afterwards) = neediest_for(day, position, pleader, look_ahead)
+  if look_ahead[pleader].stay is some(stay) {
+    start = start_for(look_ahead[pleader].party.ticket, afterwards) else return :no_sooner
     if start >= stay.start { return :no_sooner }
   }
 
-  stranded = outlook.filter(
-    it => it.stay is not none and look_ahead.start_for(it.party.ticket, afterwards) is none
-  )
+  stranded =
+    look_ahead.filter(it => it.stay is not none and start_for(it.party.ticket, afterwards) is none)
   if stranded.is_empty() { :helps } else { :strands(stranded) }
 }
 
@@ -200,21 +194,21 @@ fn first_harmless(
   day: Day,
   position: Size,
   neediest: Size,
-  outlook: [Prospect],
-  otherwise: [Prospect],
+  look_ahead: [Row],
+  otherwise: [Row],
 ) -> Size {
-  proved require may_suppose(day, position) and neediest < outlook.size
-  proved require outlook_if(day, position, outlook[neediest].party.ticket) returns _
-  proved require otherwise == outlook_if(day, position, outlook[neediest].party.ticket)
+  proved require may_suppose(day, position) and neediest < look_ahead.size
+  proved require look_ahead_if_cut(day, position, look_ahead[neediest].party.ticket) returns _
+  proved require otherwise == look_ahead_if_cut(day, position, look_ahead[neediest].party.ticket)
 
-  spec instead_of = outlook[neediest].party.ticket
+  spec instead_of = look_ahead[neediest].party.ticket
   claim result <= neediest
-  claim result == neediest or is_harmless(day, position, outlook[result], instead_of)
-  claim every it in outlook[..result] { not is_harmless(day, position, it, instead_of) }
+  claim result == neediest or is_harmless(day, position, look_ahead[result], instead_of)
+  claim every it in look_ahead[..result] { not is_harmless(day, position, it, instead_of) }
 
-  for turn, it in outlook[..neediest] {
+  for turn, it in look_ahead[..neediest] {
     if not wants(day, it, day.tables[position]) { continue }
-    afterwards = outlook_if(day, position, it.party.ticket)
+    afterwards = look_ahead_if_cut(day, position, it.party.ticket)
     if not sets_back(afterwards, otherwise) { return turn }
   }
 
@@ -222,34 +216,34 @@ fn first_harmless(
 }
 
 // Looks ahead as if the visit at this table were cut, and the table held for this ticket.
-fn outlook_if(day: Day, position: Size, for_ticket: Int) -> List<Prospect> {
+fn look_ahead_if_cut(day: Day, position: Size, for_ticket: Int) -> List<Row> {
   proved require may_suppose(day, position)
 
-  look_ahead.prospects(day.supposing(position, for_ticket))
+  look_ahead_of(day.supposing(position, for_ticket))
 }
 
-fn sets_back(afterwards: [Prospect], otherwise: [Prospect]) -> Bool {
+fn sets_back(afterwards: [Row], otherwise: [Row]) -> Bool {
   proved require otherwise.all_distinct(it => it.party.ticket)
 
   claim result == is_anyone_set_back(afterwards, otherwise)
 
   afterwards.any(it => {
     if it.hardship is none { return false }
-    start = look_ahead.start_for(it.party.ticket, otherwise) else return false
+    start = start_for(it.party.ticket, otherwise) else return false
     stay = it.stay else return true
     stay.start > start
   })
 }
 
 // Lists, in turn, the parties that have no table coming and could use this one after the goodbyes.
-pub fn wanting(day: Day, table: Table, outlook: [Prospect]) -> List<Prospect> {
-  outlook.filter(it => wants(day, it, table))
+pub fn wanting(day: Day, table: Table, look_ahead: [Row]) -> List<Row> {
+  look_ahead.filter(it => wants(day, it, table))
 }
 
-fn wants(day: Day, prospect: Prospect, table: Table) -> Bool {
-  claim result == (not prospect.has_table_coming and could_take(day, prospect.party, table))
+fn wants(day: Day, row: Row, table: Table) -> Bool {
+  claim result == (not row.has_table_coming and could_take(day, row.party, table))
 
-  not prospect.has_table_coming and day.can_use(prospect.party, table, day.now + day.policy.goodbye)
+  not row.has_table_coming and day.can_use(row.party, table, day.now + day.policy.goodbye)
 }
 
 // Lists the eligible visits whose tables can be used by a party that has none coming and can't
@@ -264,7 +258,7 @@ pub fn candidates(day: Day) -> List<Candidate> {
 
   // The forecast asks at every minute, and there's often no visit to look ahead for.
   if not day.tables.any(table => is_worth_asking(day, table)) { return [] }
-  outlook = look_ahead.prospects(day)
+  look_ahead = look_ahead_of(day)
   var found = List<Candidate>()
   for position in 0..day.tables.size {
     invariant every candidate in found { is_sound(day, candidate) }
@@ -274,14 +268,14 @@ pub fn candidates(day: Day) -> List<Candidate> {
       }
     }
 
-    if candidate_at(day, position, outlook) is some(candidate) { found.push(candidate) }
+    if candidate_at(day, position, look_ahead) is some(candidate) { found.push(candidate) }
   }
 
   found
 }
 
-fn candidate_at(day: Day, position: Size, outlook: [Prospect]) -> Candidate? {
-  proved require position < day.tables.size and outlook == look_ahead.prospects(day)
+fn candidate_at(day: Day, position: Size, look_ahead: [Row]) -> Candidate? {
+  proved require position < day.tables.size and look_ahead == look_ahead_of(day)
 
   claim (result is not none) == would_help(day, position)
   claim if result is some(candidate) { candidate.table == position and is_sound(day, candidate) }
@@ -289,8 +283,8 @@ fn candidate_at(day: Day, position: Size, outlook: [Prospect]) -> Candidate? {
   table = day.tables[position]
   visit = try table.visit
   if not is_worth_asking(day, table) { return none }
-  pleader = try pleader_for(day, table, outlook)
-  if effect_of(day, position, pleader, outlook) is not :helps { return none }
+  pleader = try pleader_for(day, table, look_ahead)
+  if effect_of(day, position, pleader, look_ahead) is not :helps { return none }
   Candidate { table: position, visit, pleader }
 }
 
@@ -386,47 +380,41 @@ pub spec fn may_suppose(day: Day, position: Int) -> Bool {
   0 <= position < day.tables.size and could_be_asked(day, day.tables[position])
 }
 
-spec fn could_want(day: Day, it: Prospect, table: Table) -> Bool {
+spec fn could_want(day: Day, it: Row, table: Table) -> Bool {
   not it.has_table_coming and could_take(day, it.party, table)
 }
 
-spec fn could_plead(day: Day, it: Prospect, table: Table) -> Bool {
+spec fn could_plead(day: Day, it: Row, table: Table) -> Bool {
   could_want(day, it, table) and it.hardship is not none
 }
 
-spec fn is_pleader(day: Day, table: Table, turn: Int, outlook: [Prospect]) -> Bool {
-  0 <= turn < outlook.size
-    and could_plead(day, outlook[turn], table)
-    and every ahead in 0..turn { not could_plead(day, outlook[ahead], table) }
+spec fn is_pleader(day: Day, table: Table, turn: Int, look_ahead: [Row]) -> Bool {
+  0 <= turn < look_ahead.size
+    and could_plead(day, look_ahead[turn], table)
+    and every ahead in 0..turn { not could_plead(day, look_ahead[ahead], table) }
 }
 
-spec fn is_neediest(
-  day: Day,
-  position: Size,
-  pleader: Int,
-  turn: Int,
-  outlook: [Prospect],
-) -> Bool {
-  ticket = outlook[pleader].party.ticket
+spec fn is_neediest(day: Day, position: Size, pleader: Int, turn: Int, look_ahead: [Row]) -> Bool {
+  ticket = look_ahead[pleader].party.ticket
   0 <= turn <= pleader
-    and (turn == pleader or is_left_unable(day, position, ticket, outlook[turn]))
-    and every ahead in 0..turn { not is_left_unable(day, position, ticket, outlook[ahead]) }
+    and (turn == pleader or is_left_unable(day, position, ticket, look_ahead[turn]))
+    and every ahead in 0..turn { not is_left_unable(day, position, ticket, look_ahead[ahead]) }
 }
 
-spec fn helps_pleader(day: Day, position: Size, pleader: Int, outlook: [Prospect]) -> Bool {
-  any turn, it in outlook {
-    is_neediest(day, position, pleader, turn, outlook)
-      and is_worth_it(day, position, outlook[pleader], it.party.ticket)
-      and keeps_every_visit(day, position, it.party.ticket, outlook)
+spec fn helps_pleader(day: Day, position: Size, pleader: Int, look_ahead: [Row]) -> Bool {
+  any turn, it in look_ahead {
+    is_neediest(day, position, pleader, turn, look_ahead)
+      and is_worth_it(day, position, look_ahead[pleader], it.party.ticket)
+      and keeps_every_visit(day, position, it.party.ticket, look_ahead)
   }
 }
 
 spec fn would_help(day: Day, position: Size) -> Bool {
   may_suppose(day, position)
     and not line_up.is_free_soon(day, day.tables[position])
-    and any turn in 0..look_ahead.prospects(day).size {
-      is_pleader(day, day.tables[position], turn, look_ahead.prospects(day))
-        and helps_pleader(day, position, turn, look_ahead.prospects(day))
+    and any turn in 0..look_ahead_of(day).size {
+      is_pleader(day, day.tables[position], turn, look_ahead_of(day))
+        and helps_pleader(day, position, turn, look_ahead_of(day))
     }
 }
 
@@ -441,8 +429,8 @@ spec fn is_sound(day: Day, candidate: Candidate) -> Bool {
     and could_be_asked(day, table)
     and not line_up.is_free_soon(day, table)
     and line_up.places(day) returns _
-    and is_pleader(day, table, candidate.pleader, look_ahead.prospects(day))
-    and helps_pleader(day, candidate.table, candidate.pleader, look_ahead.prospects(day))
+    and is_pleader(day, table, candidate.pleader, look_ahead_of(day))
+    and helps_pleader(day, candidate.table, candidate.pleader, look_ahead_of(day))
 }
 
 spec fn is_true_plea(day: Day, plea: Plea, table: Table) -> Bool {
@@ -450,63 +438,65 @@ spec fn is_true_plea(day: Day, plea: Plea, table: Table) -> Bool {
     party.ticket == plea.ticket
       and has_no_table_coming(day, party)
       and could_take(day, party, table)
-      and any it in look_ahead.prospects(day) { it.party == party and it.hardship == plea.hardship }
+      and any it in look_ahead_of(day) { it.party == party and it.hardship == plea.hardship }
   }
 }
 
 // The party faces no visit, or would sit down sooner with the table held for this ticket.
-spec fn is_worth_it(day: Day, position: Size, it: Prospect, for_ticket: Int) -> Bool {
-  it.stay is none or any after in outlook_if(day, position, for_ticket) {
+spec fn is_worth_it(day: Day, position: Size, it: Row, for_ticket: Int) -> Bool {
+  it.stay is none or any after in look_ahead_if_cut(day, position, for_ticket) {
     after.party.ticket == it.party.ticket and sits_later(it, after)
   }
 }
 
-// Each party that has a visit in this outlook still has one if the table is held for this ticket.
-spec fn keeps_every_visit(day: Day, position: Size, for_ticket: Int, outlook: [Prospect]) -> Bool {
-  every it in outlook {
-    it.stay is none or any after in outlook_if(day, position, for_ticket) {
+// Each party that has a visit in this look ahead still has one if the table is held for this
+// ticket.
+spec fn keeps_every_visit(day: Day, position: Size, for_ticket: Int, look_ahead: [Row]) -> Bool {
+  every it in look_ahead {
+    it.stay is none or any after in look_ahead_if_cut(day, position, for_ticket) {
       after.party.ticket == it.party.ticket and after.stay is not none
     }
   }
 }
 
 // The party wants the table, and couldn't wait if it were held for this ticket.
-spec fn is_left_unable(day: Day, position: Size, for_ticket: Int, it: Prospect) -> Bool {
-  could_want(day, it, day.tables[position]) and any after in outlook_if(day, position, for_ticket) {
-    after.party.ticket == it.party.ticket and after.hardship is not none
-  }
+spec fn is_left_unable(day: Day, position: Size, for_ticket: Int, it: Row) -> Bool {
+  could_want(day, it, day.tables[position])
+    and any after in look_ahead_if_cut(day, position, for_ticket) {
+      after.party.ticket == it.party.ticket and after.hardship is not none
+    }
 }
 
 // The party wants the table, and sets nobody back by having it instead of this ticket.
-spec fn is_harmless(day: Day, position: Size, it: Prospect, instead_of: Int) -> Bool {
+spec fn is_harmless(day: Day, position: Size, it: Row, instead_of: Int) -> Bool {
   could_want(day, it, day.tables[position])
-    and outlook_if(day, position, it.party.ticket) returns _
-    and outlook_if(day, position, instead_of) returns _
+    and look_ahead_if_cut(day, position, it.party.ticket) returns _
+    and look_ahead_if_cut(day, position, instead_of) returns _
     and not is_anyone_set_back(
-      outlook_if(day, position, it.party.ticket),
-      outlook_if(day, position, instead_of),
+      look_ahead_if_cut(day, position, it.party.ticket),
+      look_ahead_if_cut(day, position, instead_of),
     )
 }
 
 spec fn names_the_right_parties(day: Day, proposal: Proposal) -> Bool {
-  outlook = look_ahead.prospects(day)
-  any pleader, it in outlook {
+  look_ahead = look_ahead_of(day)
+  any pleader, it in look_ahead {
     it.party.ticket == proposal.plea.ticket
-      and is_pleader(day, day.tables[proposal.table], pleader, outlook)
-      and any turn, neediest in outlook {
+      and is_pleader(day, day.tables[proposal.table], pleader, look_ahead)
+      and any turn, neediest in look_ahead {
         neediest.party.ticket == proposal.neediest
-          and is_neediest(day, proposal.table, pleader, turn, outlook)
+          and is_neediest(day, proposal.table, pleader, turn, look_ahead)
       }
   }
 }
 
 spec fn keeps_to_the_queue(day: Day, proposal: Proposal) -> Bool {
-  outlook = look_ahead.prospects(day)
-  any turn, it in outlook {
+  look_ahead = look_ahead_of(day)
+  any turn, it in look_ahead {
     it.party.ticket == proposal.for_ticket
       and (it.party.ticket == proposal.neediest
         or is_harmless(day, proposal.table, it, proposal.neediest))
-      and every ahead in outlook[..turn] {
+      and every ahead in look_ahead[..turn] {
         not is_harmless(day, proposal.table, ahead, proposal.neediest)
       }
   }
@@ -515,9 +505,9 @@ spec fn keeps_to_the_queue(day: Day, proposal: Proposal) -> Bool {
 // The party that gets the table is ahead of the pleader. If it's the neediest, it couldn't wait
 // otherwise.
 spec fn has_true_grounds(day: Day, proposal: Proposal) -> Bool {
-  (outlook, pleader) = (look_ahead.prospects(day), proposal.plea.ticket)
-  proposal.for_ticket == pleader or any turn, it in outlook {
-    it.party.ticket == pleader and any ahead in outlook[..turn] {
+  (look_ahead, pleader) = (look_ahead_of(day), proposal.plea.ticket)
+  proposal.for_ticket == pleader or any turn, it in look_ahead {
+    it.party.ticket == pleader and any ahead in look_ahead[..turn] {
       ahead.party.ticket == proposal.for_ticket
         and if proposal.for_ticket == proposal.neediest {
           is_left_unable(day, proposal.table, pleader, ahead)
@@ -527,7 +517,7 @@ spec fn has_true_grounds(day: Day, proposal: Proposal) -> Bool {
 }
 
 // Somebody would sit down later, and would also be unable to wait.
-spec fn is_anyone_set_back(afterwards: [Prospect], otherwise: [Prospect]) -> Bool {
+spec fn is_anyone_set_back(afterwards: [Row], otherwise: [Row]) -> Bool {
   any it in afterwards {
     it.hardship is not none and any other in otherwise {
       other.party.ticket == it.party.ticket and sits_later(it, other)
@@ -536,7 +526,7 @@ spec fn is_anyone_set_back(afterwards: [Prospect], otherwise: [Prospect]) -> Boo
 }
 
 // No visit counts as later than any time, but not as later than no visit.
-spec fn sits_later(it: Prospect, other: Prospect) -> Bool {
+spec fn sits_later(it: Row, other: Row) -> Bool {
   other.stay is some(sooner) and if it.stay is some(stay) { stay.start > sooner.start }
 }
 
@@ -589,24 +579,25 @@ proof fn still_helps(
   pleader: Size,
   neediest: Size,
   holder: Size,
-  outlook: [Prospect],
+  look_ahead: [Row],
 ) {
-  require may_suppose(day, position) and outlook == look_ahead.prospects(day)
-  require holder <= neediest <= pleader < outlook.size and outlook[pleader].hardship is not none
-  require is_worth_it(day, position, outlook[pleader], outlook[neediest].party.ticket)
+  require may_suppose(day, position) and look_ahead == look_ahead_of(day)
+  require holder <= neediest <= pleader < look_ahead.size
+    and look_ahead[pleader].hardship is not none
+  require is_worth_it(day, position, look_ahead[pleader], look_ahead[neediest].party.ticket)
   require holder == neediest
-    or is_harmless(day, position, outlook[holder], outlook[neediest].party.ticket)
+    or is_harmless(day, position, look_ahead[holder], look_ahead[neediest].party.ticket)
 
   claim if day.has_no_future_arrivals() {
-    is_worth_it(day, position, outlook[pleader], outlook[holder].party.ticket)
+    is_worth_it(day, position, look_ahead[pleader], look_ahead[holder].party.ticket)
   }
 
-  before = outlook[pleader]
+  before = look_ahead[pleader]
   if holder != neediest
       and before.stay is not none
       and day.has_no_future_arrivals()
-      and outlook_if(day, position, outlook[holder].party.ticket) returns afterwards
-      and outlook_if(day, position, outlook[neediest].party.ticket) returns otherwise {
+      and look_ahead_if_cut(day, position, look_ahead[holder].party.ticket) returns afterwards
+      and look_ahead_if_cut(day, position, look_ahead[neediest].party.ticket) returns otherwise {
     prove any other in otherwise {
       other.party.ticket == before.party.ticket and sits_later(before, other)
     }
@@ -623,18 +614,18 @@ proof fn still_keeps_visits(
   position: Size,
   neediest: Size,
   holder: Size,
-  outlook: [Prospect],
+  look_ahead: [Row],
 ) {
-  require may_suppose(day, position) and holder <= neediest < outlook.size
-  require keeps_every_visit(day, position, outlook[neediest].party.ticket, outlook)
+  require may_suppose(day, position) and holder <= neediest < look_ahead.size
+  require keeps_every_visit(day, position, look_ahead[neediest].party.ticket, look_ahead)
   require holder == neediest
-    or is_harmless(day, position, outlook[holder], outlook[neediest].party.ticket)
+    or is_harmless(day, position, look_ahead[holder], look_ahead[neediest].party.ticket)
 
-  claim keeps_every_visit(day, position, outlook[holder].party.ticket, outlook)
+  claim keeps_every_visit(day, position, look_ahead[holder].party.ticket, look_ahead)
 
   if holder != neediest
-      and outlook_if(day, position, outlook[holder].party.ticket) returns afterwards
-      and outlook_if(day, position, outlook[neediest].party.ticket) returns otherwise {
+      and look_ahead_if_cut(day, position, look_ahead[holder].party.ticket) returns afterwards
+      and look_ahead_if_cut(day, position, look_ahead[neediest].party.ticket) returns otherwise {
     prove every other in otherwise {
       any after in afterwards { after.party == other.party }
     }

@@ -3,7 +3,7 @@ import ./advice
 import ./clock { span, time }
 import ./day { Day }
 import ./line_up
-import ./look_ahead
+import ./look_ahead { hardship_for, look_ahead_of }
 import ./party { Party }
 import ./policy { Policy }
 import ./table
@@ -40,7 +40,7 @@ fn while_waiting(day: Day, party: Party, outcome: Outcome) -> Slip {
   var lines: List<Text> = [place_in_queue(day, party)] + marks(day, party)
   if day.tables.any(it => not it.suits(party.details)) { lines.push(suitable_tables(day, party)) }
   lines.append(terms(visit.begin(party, day.now, day.policy)))
-  lines.push(prospect(day.policy, outcome))
+  lines.push(expected_ending(day.policy, outcome))
   lines.push("These times may change as more families arrive.")
   Slip { headline, lines }
 }
@@ -63,7 +63,7 @@ fn without_a_table(day: Day, party: Party) -> Slip {
 fn marks(day: Day, party: Party) -> List<Text> {
   var lines = List<Text>()
   if party.had_no_visit_last { lines.push(first_place) }
-  if look_ahead.hardship_for(party.ticket, look_ahead.prospects(day)) is some(faced) {
+  if hardship_for(party.ticket, look_ahead_of(day)) is some(faced) {
     lines.push(
       "You're marked as unable to wait: if no more visits were shortened, you would {wording.hardship(faced)}. We only shorten a visit when someone can't wait."
     )
@@ -109,7 +109,7 @@ fn terms(it: Visit) -> List<Text> {
   lines
 }
 
-fn prospect(policy: Policy, outcome: Outcome) -> Text {
+fn expected_ending(policy: Policy, outcome: Outcome) -> Text {
   end = time(outcome.ended)
   match outcome.ending {
     :shortened => "The room is busy, so you may be asked to finish at about {end}. {carry_promise}"
@@ -124,7 +124,7 @@ fn prospect(policy: Policy, outcome: Outcome) -> Text {
 fn while_seated(day: Day, seated: Visit, outcome: Outcome) -> Slip {
   Slip {
     headline: "Your visit is due to end at {time(seated.due(day.policy))}.",
-    lines: terms(seated) + [prospect(day.policy, outcome)],
+    lines: terms(seated) + [expected_ending(day.policy, outcome)],
   }
 }
 

@@ -2,7 +2,7 @@
 import ./clock { span, time }
 import ./day { Day }
 import ./line_up
-import ./look_ahead { Prospect }
+import ./look_ahead { Row, look_ahead_of }
 import ./shortening
 import ./visit { Visit }
 import ./wording
@@ -18,12 +18,12 @@ pub fn in_line(day: Day) -> List<Standing> {
 // Lists the other visits, each with the reason that it can't be asked.
 pub fn out_of_line(day: Day) -> List<Standing> {
   asked = shortening.candidates(day).map(candidate => candidate.table)
-  outlook = look_ahead.prospects(day)
+  look_ahead = look_ahead_of(day)
   var found = List<Standing>()
   for position, table in day.tables {
     visit = table.visit else continue
     if not asked.has(position) {
-      found.push(standing(visit, excuse(day, position, visit, outlook)))
+      found.push(standing(visit, excuse(day, position, visit, look_ahead)))
     }
   }
 
@@ -31,12 +31,12 @@ pub fn out_of_line(day: Day) -> List<Standing> {
 }
 
 // Says which visits are left alone only because those waiting can wait, if there are any.
-pub fn left_alone(day: Day, outlook: [Prospect]) -> Text? {
+pub fn left_alone(day: Day, look_ahead: [Row]) -> Text? {
   var spared = List<Text>(), tickets = Set<Int>()
   for table in day.tables {
     visit = table.visit else continue
     if not shortening.is_worth_asking(day, table) { continue }
-    wanting = shortening.wanting(day, table, outlook)
+    wanting = shortening.wanting(day, table, look_ahead)
     if wanting.is_empty() or wanting.any(it => it.hardship is not none) { continue }
     if shortening.is_shielded(day, visit) { continue }
     spared.push(visit.party.details.name)
@@ -44,24 +44,24 @@ pub fn left_alone(day: Day, outlook: [Prospect]) -> Text? {
   }
 
   if spared.is_empty() { return none }
-  patient = names(outlook.filter(it => tickets.has(it.party.ticket)))
+  patient = names(look_ahead.filter(it => tickets.has(it.party.ticket)))
   verb = if spared.size == 1 { "isn't" } else { "aren't" }
   "{patient} can wait, so {wording.some_of(spared)} {verb} asked to finish early."
 }
 
 // Says which visits are left alone only because cutting them wouldn't help, if there are any.
-pub fn no_help(day: Day, outlook: [Prospect]) -> Text? {
+pub fn no_help(day: Day, look_ahead: [Row]) -> Text? {
   var spared = List<Text>(), tickets = Set<Int>(), by_harm = Map<Text, List<Text>>()
   for position, table in day.tables {
     visit = table.visit else continue
     if not shortening.is_worth_asking(day, table) { continue }
-    pleader = shortening.pleader_for(day, table, outlook) else continue
+    pleader = shortening.pleader_for(day, table, look_ahead) else continue
     if shortening.is_shielded(day, visit) { continue }
-    match shortening.effect_of(day, position, pleader, outlook) {
+    match shortening.effect_of(day, position, pleader, look_ahead) {
       :helps => {}
       :no_sooner => {
         spared.push(visit.party.details.name)
-        tickets.add(outlook[pleader].party.ticket)
+        tickets.add(look_ahead[pleader].party.ticket)
       }
       :strands(parties) => by_harm.get_or_insert(harm(parties), []).push(visit.party.details.name)
     }
@@ -69,7 +69,7 @@ pub fn no_help(day: Day, outlook: [Prospect]) -> Text? {
 
   var sentences = by_harm.map((why, whose) => "Shortening {wording.some_of(whose)} {why}.")
   if not spared.is_empty() {
-    pleaders = names(outlook.filter(it => tickets.has(it.party.ticket)))
+    pleaders = names(look_ahead.filter(it => tickets.has(it.party.ticket)))
     sentences.push(
       "Shortening {wording.some_of(spared)} wouldn't help {pleaders}, who would sit down no sooner."
     )
@@ -78,7 +78,7 @@ pub fn no_help(day: Day, outlook: [Prospect]) -> Text? {
   if sentences.is_empty() { none } else { sentences.join(" ") }
 }
 
-fn harm(stranded: [Prospect]) -> Text {
+fn harm(stranded: [Row]) -> Text {
   "wouldn't help, since it would leave {names(stranded)} with no visit"
 }
 
@@ -100,7 +100,7 @@ fn facts(day: Day, visit: Visit) -> Text {
   phrases.join(" · ")
 }
 
-fn excuse(day: Day, position: Size, visit: Visit, outlook: [Prospect]) -> Text {
+fn excuse(day: Day, position: Size, visit: Visit, look_ahead: [Row]) -> Text {
   (table, due) = (day.tables[position], visit.due(day.policy))
   if visit.notice is not none { return "Already asked" }
   if line_up.is_coming_free(day, table) { return "Ends at {time(due)} anyway" }
@@ -109,15 +109,15 @@ fn excuse(day: Day, position: Size, visit: Visit, outlook: [Prospect]) -> Text {
   }
 
   if not shortening.is_eligible(day, table) { return "Nobody waiting can use this table" }
-  wanting = shortening.wanting(day, table, outlook)
+  wanting = shortening.wanting(day, table, look_ahead)
   if wanting.is_empty() { return "Eligible, but those it suits have tables coming" }
-  pleader = shortening.pleader_for(day, table, outlook)
+  pleader = shortening.pleader_for(day, table, look_ahead)
     else return "Eligible, but {names(wanting)} can wait"
-  if shortening.effect_of(day, position, pleader, outlook) is :strands(parties) {
+  if shortening.effect_of(day, position, pleader, look_ahead) is :strands(parties) {
     return "Eligible, but shortening it {harm(parties)}"
   }
 
-  "Eligible, but shortening it wouldn't help {outlook[pleader].party.details.name}"
+  "Eligible, but shortening it wouldn't help {look_ahead[pleader].party.details.name}"
 }
 
-fn names(parties: [Prospect]) -> Text { wording.some_of(parties.map(it => it.party.details.name)) }
+fn names(parties: [Row]) -> Text { wording.some_of(parties.map(it => it.party.details.name)) }

@@ -3,7 +3,7 @@ import ./history { History }
 import ./policy { Policy }
 import ./table { Table }
 
-fn note(day: Day) -> Text? { left_alone(day, look_ahead.prospects(day)) }
+fn note(day: Day) -> Text? { left_alone(day, look_ahead_of(day)) }
 
 test "only a visit that could otherwise be asked is said to be left alone for those who can wait" {
   var day = new_day([Table(2), Table(2), Table(6), Table(2)])
@@ -30,12 +30,12 @@ test "only a visit that could otherwise be asked is said to be left alone as no 
   day.advance(one + 20)
   day.seat(join(edit day), 2)
   for _ in 0..3 { join(edit day) }
-  expect no_help(day, look_ahead.prospects(day)) is none
+  expect no_help(day, look_ahead_of(day)) is none
 
   // Rule 3 spares a protected family anyway, and the third is inside its guarantee.
   day.advance(one + 30)
   spared = if history.was_shortened_last { "Family 1" } else { "Family 1 and Family 2" }
-  expect no_help(day, look_ahead.prospects(day))
+  expect no_help(day, look_ahead_of(day))
     == "Shortening {spared} wouldn't help Family 6, who would sit down no sooner."
   expect note(day) is none and in_line(day).is_empty()
 }

@@ -7,7 +7,7 @@ import ./board_fixtures {
 }
 import ./clock { Minute }
 import ./line_up { Place }
-import ./look_ahead { Hardship }
+import ./look_ahead { Hardship, hardship_for, look_ahead_of }
 import ./party { Details }
 import ./policy { Policy }
 import ./practice
@@ -29,8 +29,8 @@ fn proposed(room: Board) -> (Int, Int, Plea)? {
 
 // Lists what each waiting party is told that it would face, in order of arrival.
 fn hardships(room: Board) -> List<Hardship?> {
-  outlook = look_ahead.prospects(room.day)
-  room.day.waiting.map(party => look_ahead.hardship_for(party.ticket, outlook))
+  look_ahead = look_ahead_of(room.day)
+  room.day.waiting.map(party => hardship_for(party.ticket, look_ahead))
 }
 
 test "no visit is shortened for a party that can wait" {
@@ -130,7 +130,7 @@ test "a visit is cut for a party that faces no visit, though it takes a second c
   for name in ["Bell", "Cole"] { welcome(edit room, name) }
   expect proposed(room) == (1, 2, Plea { ticket: 3, hardship: :no_visit })
   follow_advice(edit room)
-  expect look_ahead.hardship_for(3, look_ahead.prospects(room.day)) == :no_visit
+  expect hardship_for(3, look_ahead_of(room.day)) == :no_visit
   expect visits_played_out(room)
     == ["Ames 09:00-09:35, owed 25", "Bell 09:35-10:10, owed 25", "Cole 10:10-10:40, owed 30"]
 }
@@ -176,7 +176,7 @@ test "a second cut waits until it would help" {
   expect proposed(room) == (2, 3, Plea { ticket: 5, hardship: :no_visit })
   room.apply(change_for(advice.steps(room.day)[0]))
   expect proposed(room) is none
-  expect look_ahead.hardship_for(5, look_ahead.prospects(room.day)) == :few_minutes(25)
+  expect hardship_for(5, look_ahead_of(room.day)) == :few_minutes(25)
   run_until(edit room, 10 * 60 + 5)
   expect proposed(room) == (3, 5, Plea { ticket: 5, hardship: :few_minutes(25) })
   expect visits_played_out(room) == [
@@ -226,7 +226,7 @@ test "a later arrival isn't called to the empty table, if one that's ahead could
   welcome(edit room, "Dunn", size: 4, last_bus: dunns_bus)
   welcome(edit room, "Egan", size: 4)
   expect advice.steps(room.day) == [:seat(Place { ticket: 4, table: 0 })]
-  expect look_ahead.hardship_for(4, look_ahead.prospects(room.day)) is none
+  expect hardship_for(4, look_ahead_of(room.day)) is none
   expect seatings(room) == ["Cole 3 10:00", "Dunn 1 09:50", "Egan 2 10:00"]
   expect visits_played_out(room)
     .has(if dunns_bus is none { "Dunn 09:50-10:50, owed 0" } else { "Dunn 09:50-10:20, owed 30" })

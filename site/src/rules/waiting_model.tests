@@ -4,7 +4,7 @@ import ./day { Day }
 import ./day_fixtures { one, quiet_if }
 import ./history { History }
 import ./line_up
-import ./look_ahead { Hardship }
+import ./look_ahead { Hardship, hardship_for, look_ahead_of }
 import ./party { Details, Party }
 import ./policy { Policy }
 import ./shortening { Plea, Proposal }
@@ -159,9 +159,9 @@ fn model_proposal(day: Day) -> (Size, Int, Plea)? {
 
 fn expect_as_modelled(day: Day) {
   faced = future_of(day).faced
-  outlook = look_ahead.prospects(day)
+  look_ahead = look_ahead_of(day)
   for party in day.waiting {
-    expect look_ahead.hardship_for(party.ticket, outlook) == faced.get(party.ticket)
+    expect hardship_for(party.ticket, look_ahead) == faced.get(party.ticket)
   }
 
   expect shortening.candidates(day).map(it => it.table) == model_cuts(day).map(it => it.0).sorted()

@@ -21,14 +21,14 @@ pub view NextSteps() {
       if desk.steps.is_empty() {
         <li class="panel idle"><Icon name={icons.coffee}/>{idle_text(desk.day)}</li>
       }
-      if standings.left_alone(desk.day, desk.prospects) is some(text) {
+      if standings.left_alone(desk.day, desk.look_ahead) is some(text) {
         <li class="panel can-wait"><Icon name={icons.hourglass}/>{text}</li>
       }
-      if standings.no_help(desk.day, desk.prospects) is some(text) {
+      if standings.no_help(desk.day, desk.look_ahead) is some(text) {
         <li class="panel no-help"><Icon name={icons.info}/>{text}</li>
       }
     </ul>
-    if desk.prospects.any(it => not it.has_table_coming) and desk.day.visits().size > 0 {
+    if desk.look_ahead.any(it => not it.has_table_coming) and desk.day.visits().size > 0 {
       <Standings/>
     }
   </section>

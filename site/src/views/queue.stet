@@ -3,7 +3,7 @@ import icons { Icon }
 import ../desk
 import ../rules/clock { time }
 import ../rules/line_up
-import ../rules/look_ahead
+import ../rules/look_ahead { hardship_for }
 import ../rules/party { Party }
 import ../rules/table
 import ../rules/visit { Outcome }
@@ -68,7 +68,7 @@ view Card(party: Party) {
       <PartyTags
         party={party}
         is_hurried={line_up.is_hurried(desk.day, party)}
-        cannot_wait={look_ahead.hardship_for(party.ticket, desk.prospects) is not none}
+        cannot_wait={hardship_for(party.ticket, desk.look_ahead) is not none}
         had_no_visit_last={party.had_no_visit_last}
       />
     </div>
