@@ -422,9 +422,14 @@ fn Board.shorten(edit self, proposal: Proposal) {
 
   @day.shorten(proposal)
   end = clock.time(@day.now + @day.policy.goodbye)
-  request = "Asked to finish at {end}, so that ticket {proposal.for_ticket} can have {table.name(proposal.table)}."
-  plea = wording.plea(proposal, "ticket {proposal.plea.ticket}", "ticket {proposal.for_ticket}")
-  @note(:shortening, @party(proposal.ticket), "{request} {plea} {wording.reason(proposal.reason)}")
+  request = "Asked to finish at {end}, so that ticket {proposal.holder_ticket} can have {table.name(proposal.table)}."
+  grounds =
+    wording.grounds(proposal, "ticket {proposal.named.ticket}", "ticket {proposal.holder_ticket}")
+  @note(
+    :shortening,
+    @party(proposal.ticket),
+    "{request} {grounds} {wording.reason(proposal.reason)}",
+  )
 }
 
 fn Board.finish(edit self, ticket: Int, if_early: EarlyEnding) {

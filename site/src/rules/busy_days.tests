@@ -139,7 +139,7 @@ fn expect_no_harm(room: Board) {
 
   // The board never asks one family to go for a party that could sit down at once.
   if shortening.propose(day) is some(proposal) {
-    expect not line_up.places(day).any(place => place.ticket == proposal.for_ticket)
+    expect not line_up.places(day).any(place => place.ticket == proposal.holder_ticket)
   }
 }
 

@@ -328,7 +328,7 @@ pub fn Day.shorten(edit self, proposal: Proposal) {
       and after.with_notice(none) == before
       and after.notice == Notice { given: @now, goodbye: @policy.goodbye, reason: proposal.reason }
       and after.due(@policy) == @now + @policy.goodbye
-      and @tables[proposal.table].held_for == proposal.for_ticket
+      and @tables[proposal.table].held_for == proposal.holder_ticket
       and is_needed(self, @tables[proposal.table])
   }
 
@@ -336,22 +336,22 @@ pub fn Day.shorten(edit self, proposal: Proposal) {
   claim identical(self, Day { ..old self, tables: @tables })
 
   if shortening.propose(self) != proposal { fail Refusal.out_of_date }
-  @give_notice(proposal.table, proposal.for_ticket, proposal.reason)
+  @give_notice(proposal.table, proposal.holder_ticket, proposal.reason)
 }
 
 // Returns the day as it would be if the family at this table were asked, to look ahead from. The
 // reason that it's given makes no difference to that, and nor do those who have gone home.
-pub fn Day.supposing(self, position: Size, for_ticket: Int) -> Day {
+pub fn Day.supposing(self, position: Size, holder_ticket: Int) -> Day {
   proved require shortening.may_suppose(self, position)
 
   // The table is free after the goodbyes, and held for that ticket. The rest is as it was.
   claim result.free_at(result.tables[position]) == @now + @policy.goodbye
-  claim result.tables[position].held_for == for_ticket
+  claim result.tables[position].held_for == holder_ticket
   claim only_changes_at(position, @tables, result.tables)
   claim (result.now, result.policy, result.waiting) == (@now, @policy, @waiting)
 
   var supposed = Day { ..self, outcomes: [] }
-  supposed.give_notice(position, for_ticket, :only_one)
+  supposed.give_notice(position, holder_ticket, :only_one)
   supposed
 }
 
@@ -370,13 +370,13 @@ pub fn Day.skip_departures(edit self) {
   }
 }
 
-fn Day.give_notice(edit self, position: Size, for_ticket: Int, reason: Reason) {
+fn Day.give_notice(edit self, position: Size, holder_ticket: Int, reason: Reason) {
   proved require shortening.may_suppose(self, position)
 
   edit table = @tables[position]
   asked = table.visit else panic("a proposal is always about a visit")
   table.set_visit(asked.with_notice(Notice { given: @now, goodbye: @policy.goodbye, reason }))
-  table.held_for = for_ticket
+  table.held_for = holder_ticket
 }
 
 // When an unprotected family's table is no longer needed, but a protected family is saying goodbye

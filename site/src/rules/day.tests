@@ -66,10 +66,10 @@ test "the clock never goes back" {
 const first_proposal = Proposal {
   table: 0,
   ticket: 1,
-  for_ticket: 2,
+  holder_ticket: 2,
   reason: :only_one,
-  plea: shortening.Plea { ticket: 2, hardship: :long_wait(60) },
-  neediest: 2,
+  named: shortening.NamedParty { ticket: 2, hardship: :long_wait(60) },
+  neediest_ticket: 2,
 }
 
 // Ticket 1 has been asked to finish at 13:35, for ticket 2.

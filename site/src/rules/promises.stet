@@ -350,7 +350,7 @@ pub spec fn may_arrive(board: Board, details: Details) -> Bool {
 pub spec fn asks_only_as_proposed(before: Day, change: Change, after: Day) -> Bool {
   every position, table in after.tables {
     if change is :shorten(proposal) and proposal.table == position {
-      table.held_for == proposal.for_ticket
+      table.held_for == proposal.holder_ticket
         and table.visit is some(asked)
         and asked.party.ticket == proposal.ticket
         and asked.notice is not none

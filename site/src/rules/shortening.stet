@@ -7,27 +7,28 @@ import ./policy { Priority }
 import ./table { Table }
 import ./visit { Reason, Visit }
 
-// The ticket of a party that has no table coming and can't wait, and what it faces.
-pub data Plea { ticket: Int, hardship: Hardship }
-
-// A visit that it would help to shorten. `pleader` is the turn, in the look ahead, of the first
-// party that wants its table and can't wait.
-pub data Candidate { table: Size, visit: Visit, pleader: Size }
-
-// What a cut would do. It `strands` the parties that it would leave with no visit.
-pub type Effect = helps | no_sooner | strands(List<Row>)
-
-// The party with `ticket` is asked to finish, so that the one with `for_ticket` can have its table.
-// That's the `neediest` party, unless one that's ahead of it can have the table and set nobody
-// back.
+// The party with `ticket` is asked to finish. Three waiting parties have a part in that, and
+// they're often the same one:
+// - The *named party* is the first in turn that wants the table and can't wait.
+// - The *neediest* is the named party, unless one ahead of it would then be unable to wait.
+// - The *holder* gets the table. It's the neediest, unless one ahead of that sets nobody back.
+// In the code, a `_ticket` is such a party's ticket, and a `_turn` is its place in the look ahead.
 pub data Proposal {
   table: Size,
   ticket: Int,
-  for_ticket: Int,
   reason: Reason,
-  plea: Plea,
-  neediest: Int,
+  named: NamedParty,
+  neediest_ticket: Int,
+  holder_ticket: Int,
 }
+
+pub data NamedParty { ticket: Int, hardship: Hardship }
+
+// A visit that it would help to shorten.
+pub data Candidate { table: Size, visit: Visit, named_turn: Size }
+
+// What a cut would do. It `strands` the parties that it would leave with no visit.
+pub type Effect = helps | no_sooner | strands(List<Row>)
 
 pub fn propose(day: Day) -> Proposal? {
   // The visit has had its guaranteed minutes, and the party it's shortened for can use the table.
@@ -36,7 +37,7 @@ pub fn propose(day: Day) -> Proposal? {
   // That party has no table coming, and the visit wasn't about to end anyway.
   claim if result is some(proposal) {
     not line_up.is_free_soon(day, day.tables[proposal.table]) and every party in day.waiting {
-      if party.ticket == proposal.for_ticket {
+      if party.ticket == proposal.holder_ticket {
         has_no_table_coming(day, party) and line_up.is_crowded_out(day, party, line_up.places(day))
       }
     }
@@ -44,7 +45,9 @@ pub fn propose(day: Day) -> Proposal? {
 
   // The table can be used by a party that has none coming and can't wait, and the proposal says
   // what that party faces.
-  claim if result is some(proposal) { is_true_plea(day, proposal.plea, day.tables[proposal.table]) }
+  claim if result is some(proposal) {
+    is_named_truly(day, proposal.named, day.tables[proposal.table])
+  }
 
   // It's the first such party in turn, and the neediest party is the one that the rules say.
   claim if result is some(proposal) { names_the_right_parties(day, proposal) }
@@ -53,14 +56,14 @@ pub fn propose(day: Day) -> Proposal? {
   // sooner, unless it faces no visit, which it can take a second cut to mend.
   claim if result is some(proposal) and day.has_no_future_arrivals() {
     any it in look_ahead_of(day) {
-      it.party.ticket == proposal.plea.ticket
-        and is_worth_it(day, proposal.table, it, proposal.for_ticket)
+      it.party.ticket == proposal.named.ticket
+        and is_worth_it(day, proposal.table, it, proposal.holder_ticket)
     }
   }
 
   // With the table held as proposed, whoever would have had a visit still gets one.
   claim if result is some(proposal) {
-    keeps_every_visit(day, proposal.table, proposal.for_ticket, look_ahead_of(day))
+    keeps_every_visit(day, proposal.table, proposal.holder_ticket, look_ahead_of(day))
   }
 
   // Nobody is passed over without a cause. The party that gets the table sets nobody back, and each
@@ -74,7 +77,7 @@ pub fn propose(day: Day) -> Proposal? {
   claim if result is some(proposal) {
     every party in day.waiting {
       every table in day.tables {
-        if party.ticket == proposal.for_ticket and table.held_for == party.ticket {
+        if party.ticket == proposal.holder_ticket and table.held_for == party.ticket {
           not line_up.could_have(day, party, table)
         }
       }
@@ -128,58 +131,64 @@ pub fn propose(day: Day) -> Proposal? {
   if is_shielded(day, chosen.visit) { return none }
 
   look_ahead = look_ahead_of(day)
-  pleader = look_ahead[chosen.pleader]
-  (neediest, otherwise) = neediest_for(day, chosen.table, chosen.pleader, look_ahead)
-  holder = first_harmless(day, chosen.table, neediest, look_ahead, otherwise)
-  proof still_helps(day, chosen.table, chosen.pleader, neediest, holder, look_ahead)
-  proof still_keeps_visits(day, chosen.table, neediest, holder, look_ahead)
+  named = look_ahead[chosen.named_turn]
+  (neediest_turn, otherwise) = neediest_turn_for(day, chosen.table, chosen.named_turn, look_ahead)
+  holder_turn = holder_turn_for(day, chosen.table, neediest_turn, look_ahead, otherwise)
+  proof still_helps(day, chosen.table, chosen.named_turn, neediest_turn, holder_turn, look_ahead)
+  proof still_keeps_visits(day, chosen.table, neediest_turn, holder_turn, look_ahead)
   Proposal {
     table: chosen.table,
     ticket: chosen.visit.party.ticket,
-    for_ticket: look_ahead[holder].party.ticket,
+    holder_ticket: look_ahead[holder_turn].party.ticket,
     reason: reason_for(day, chosen, all),
-    plea: Plea { ticket: pleader.party.ticket, hardship: try pleader.hardship },
-    neediest: look_ahead[neediest].party.ticket,
+    named: NamedParty { ticket: named.party.ticket, hardship: try named.hardship },
+    neediest_ticket: look_ahead[neediest_turn].party.ticket,
   }
 }
 
 // Returns the turn of the first party that wants the table and can't wait.
-pub fn pleader_for(day: Day, table: Table, look_ahead: [Row]) -> Size? {
+pub fn named_turn_for(day: Day, table: Table, look_ahead: [Row]) -> Size? {
   claim match result {
-    some(turn) => is_pleader(day, table, turn, look_ahead)
-    none => every it in look_ahead { not could_plead(day, it, table) }
+    some(turn) => is_named(day, table, turn, look_ahead)
+    none => every it in look_ahead { not could_be_named(day, it, table) }
   }
 
   look_ahead.find_where(it => it.hardship is not none and wants(day, it, table))
 }
 
 // Returns the turn of the party that needs the table most, and the look ahead if it had it. That's
-// the pleader, unless its having the table would leave one that's ahead of it unable to wait.
-fn neediest_for(day: Day, position: Size, pleader: Size, look_ahead: [Row]) -> (Size, List<Row>) {
-  proved require may_suppose(day, position) and pleader < look_ahead.size
+// the named party, unless its having the table would leave one that's ahead of it unable to wait.
+fn neediest_turn_for(
+  day: Day,
+  position: Size,
+  named_turn: Size,
+  look_ahead: [Row],
+) -> (Size, List<Row>) {
+  proved require may_suppose(day, position) and named_turn < look_ahead.size
 
-  claim is_neediest(day, position, pleader, result.0, look_ahead)
+  claim is_neediest(day, position, named_turn, result.0, look_ahead)
   claim look_ahead_if_cut(day, position, look_ahead[result.0].party.ticket) returns _
   claim result.1 == look_ahead_if_cut(day, position, look_ahead[result.0].party.ticket)
 
-  (table, ahead) = (day.tables[position], look_ahead[..pleader])
-  afterwards = look_ahead_if_cut(day, position, look_ahead[pleader].party.ticket)
+  (table, ahead) = (day.tables[position], look_ahead[..named_turn])
+  afterwards = look_ahead_if_cut(day, position, look_ahead[named_turn].party.ticket)
   turn = ahead.find_where(
     it => wants(day, it, table) and hardship_for(it.party.ticket, afterwards) is not none
-  ) else return (pleader, afterwards)
+  ) else return (named_turn, afterwards)
   (turn, look_ahead_if_cut(day, position, look_ahead[turn].party.ticket))
 }
 
-// Looks ahead as if the neediest party had the table. The pleader has to sit down sooner, unless it
-// faces no visit, since it can take two cuts to seat it. Either way, nobody may lose a visit.
-pub fn effect_of(day: Day, position: Size, pleader: Size, look_ahead: [Row]) -> Effect {
-  proved require may_suppose(day, position) and pleader < look_ahead.size
+// Looks ahead as if the neediest party had the table. The named party has to sit down sooner,
+// unless it faces no visit, since it can take two cuts to seat it. Either way, nobody may lose a
+// visit.
+pub fn effect_of(day: Day, position: Size, named_turn: Size, look_ahead: [Row]) -> Effect {
+  proved require may_suppose(day, position) and named_turn < look_ahead.size
 
-  claim (result is :helps) == helps_pleader(day, position, pleader, look_ahead)
+  claim (result is :helps) == helps_named(day, position, named_turn, look_ahead)
 
-  (_, afterwards) = neediest_for(day, position, pleader, look_ahead)
-  if look_ahead[pleader].stay is some(stay) {
-    start = start_for(look_ahead[pleader].party.ticket, afterwards) else return :no_sooner
+  (_, afterwards) = neediest_turn_for(day, position, named_turn, look_ahead)
+  if look_ahead[named_turn].stay is some(stay) {
+    start = start_for(look_ahead[named_turn].party.ticket, afterwards) else return :no_sooner
     if start >= stay.start { return :no_sooner }
   }
 
@@ -190,36 +199,37 @@ pub fn effect_of(day: Day, position: Size, pleader: Size, look_ahead: [Row]) -> 
 
 // Returns the turn of the first party that can have the table in place of the neediest, and set
 // nobody back, or else the neediest's own.
-fn first_harmless(
+fn holder_turn_for(
   day: Day,
   position: Size,
-  neediest: Size,
+  neediest_turn: Size,
   look_ahead: [Row],
   otherwise: [Row],
 ) -> Size {
-  proved require may_suppose(day, position) and neediest < look_ahead.size
-  proved require look_ahead_if_cut(day, position, look_ahead[neediest].party.ticket) returns _
-  proved require otherwise == look_ahead_if_cut(day, position, look_ahead[neediest].party.ticket)
+  proved require may_suppose(day, position) and neediest_turn < look_ahead.size
+  proved require look_ahead_if_cut(day, position, look_ahead[neediest_turn].party.ticket) returns _
+  proved require otherwise
+    == look_ahead_if_cut(day, position, look_ahead[neediest_turn].party.ticket)
 
-  spec instead_of = look_ahead[neediest].party.ticket
-  claim result <= neediest
-  claim result == neediest or is_harmless(day, position, look_ahead[result], instead_of)
-  claim every it in look_ahead[..result] { not is_harmless(day, position, it, instead_of) }
+  spec neediest_ticket = look_ahead[neediest_turn].party.ticket
+  claim result <= neediest_turn
+  claim result == neediest_turn or is_harmless(day, position, look_ahead[result], neediest_ticket)
+  claim every it in look_ahead[..result] { not is_harmless(day, position, it, neediest_ticket) }
 
-  for turn, it in look_ahead[..neediest] {
+  for turn, it in look_ahead[..neediest_turn] {
     if not wants(day, it, day.tables[position]) { continue }
     afterwards = look_ahead_if_cut(day, position, it.party.ticket)
     if not sets_back(afterwards, otherwise) { return turn }
   }
 
-  neediest
+  neediest_turn
 }
 
 // Looks ahead as if the visit at this table were cut, and the table held for this ticket.
-fn look_ahead_if_cut(day: Day, position: Size, for_ticket: Int) -> List<Row> {
+fn look_ahead_if_cut(day: Day, position: Size, holder_ticket: Int) -> List<Row> {
   proved require may_suppose(day, position)
 
-  look_ahead_of(day.supposing(position, for_ticket))
+  look_ahead_of(day.supposing(position, holder_ticket))
 }
 
 fn sets_back(afterwards: [Row], otherwise: [Row]) -> Bool {
@@ -283,9 +293,9 @@ fn candidate_at(day: Day, position: Size, look_ahead: [Row]) -> Candidate? {
   table = day.tables[position]
   visit = try table.visit
   if not is_worth_asking(day, table) { return none }
-  pleader = try pleader_for(day, table, look_ahead)
-  if effect_of(day, position, pleader, look_ahead) is not :helps { return none }
-  Candidate { table: position, visit, pleader }
+  named_turn = try named_turn_for(day, table, look_ahead)
+  if effect_of(day, position, named_turn, look_ahead) is not :helps { return none }
+  Candidate { table: position, visit, named_turn }
 }
 
 pub fn is_worth_asking(day: Day, table: Table) -> Bool {
@@ -384,27 +394,33 @@ spec fn could_want(day: Day, it: Row, table: Table) -> Bool {
   not it.has_table_coming and could_take(day, it.party, table)
 }
 
-spec fn could_plead(day: Day, it: Row, table: Table) -> Bool {
+spec fn could_be_named(day: Day, it: Row, table: Table) -> Bool {
   could_want(day, it, table) and it.hardship is not none
 }
 
-spec fn is_pleader(day: Day, table: Table, turn: Int, look_ahead: [Row]) -> Bool {
+spec fn is_named(day: Day, table: Table, turn: Int, look_ahead: [Row]) -> Bool {
   0 <= turn < look_ahead.size
-    and could_plead(day, look_ahead[turn], table)
-    and every ahead in 0..turn { not could_plead(day, look_ahead[ahead], table) }
+    and could_be_named(day, look_ahead[turn], table)
+    and every ahead in 0..turn { not could_be_named(day, look_ahead[ahead], table) }
 }
 
-spec fn is_neediest(day: Day, position: Size, pleader: Int, turn: Int, look_ahead: [Row]) -> Bool {
-  ticket = look_ahead[pleader].party.ticket
-  0 <= turn <= pleader
-    and (turn == pleader or is_left_unable(day, position, ticket, look_ahead[turn]))
+spec fn is_neediest(
+  day: Day,
+  position: Size,
+  named_turn: Int,
+  turn: Int,
+  look_ahead: [Row],
+) -> Bool {
+  ticket = look_ahead[named_turn].party.ticket
+  0 <= turn <= named_turn
+    and (turn == named_turn or is_left_unable(day, position, ticket, look_ahead[turn]))
     and every ahead in 0..turn { not is_left_unable(day, position, ticket, look_ahead[ahead]) }
 }
 
-spec fn helps_pleader(day: Day, position: Size, pleader: Int, look_ahead: [Row]) -> Bool {
+spec fn helps_named(day: Day, position: Size, named_turn: Int, look_ahead: [Row]) -> Bool {
   any turn, it in look_ahead {
-    is_neediest(day, position, pleader, turn, look_ahead)
-      and is_worth_it(day, position, look_ahead[pleader], it.party.ticket)
+    is_neediest(day, position, named_turn, turn, look_ahead)
+      and is_worth_it(day, position, look_ahead[named_turn], it.party.ticket)
       and keeps_every_visit(day, position, it.party.ticket, look_ahead)
   }
 }
@@ -413,8 +429,8 @@ spec fn would_help(day: Day, position: Size) -> Bool {
   may_suppose(day, position)
     and not line_up.is_free_soon(day, day.tables[position])
     and any turn in 0..look_ahead_of(day).size {
-      is_pleader(day, day.tables[position], turn, look_ahead_of(day))
-        and helps_pleader(day, position, turn, look_ahead_of(day))
+      is_named(day, day.tables[position], turn, look_ahead_of(day))
+        and helps_named(day, position, turn, look_ahead_of(day))
     }
 }
 
@@ -429,63 +445,63 @@ spec fn is_sound(day: Day, candidate: Candidate) -> Bool {
     and could_be_asked(day, table)
     and not line_up.is_free_soon(day, table)
     and line_up.places(day) returns _
-    and is_pleader(day, table, candidate.pleader, look_ahead_of(day))
-    and helps_pleader(day, candidate.table, candidate.pleader, look_ahead_of(day))
+    and is_named(day, table, candidate.named_turn, look_ahead_of(day))
+    and helps_named(day, candidate.table, candidate.named_turn, look_ahead_of(day))
 }
 
-spec fn is_true_plea(day: Day, plea: Plea, table: Table) -> Bool {
+spec fn is_named_truly(day: Day, named: NamedParty, table: Table) -> Bool {
   any party in day.waiting {
-    party.ticket == plea.ticket
+    party.ticket == named.ticket
       and has_no_table_coming(day, party)
       and could_take(day, party, table)
-      and any it in look_ahead_of(day) { it.party == party and it.hardship == plea.hardship }
+      and any it in look_ahead_of(day) { it.party == party and it.hardship == named.hardship }
   }
 }
 
 // The party faces no visit, or would sit down sooner with the table held for this ticket.
-spec fn is_worth_it(day: Day, position: Size, it: Row, for_ticket: Int) -> Bool {
-  it.stay is none or any after in look_ahead_if_cut(day, position, for_ticket) {
+spec fn is_worth_it(day: Day, position: Size, it: Row, holder_ticket: Int) -> Bool {
+  it.stay is none or any after in look_ahead_if_cut(day, position, holder_ticket) {
     after.party.ticket == it.party.ticket and sits_later(it, after)
   }
 }
 
 // Each party that has a visit in this look ahead still has one if the table is held for this
 // ticket.
-spec fn keeps_every_visit(day: Day, position: Size, for_ticket: Int, look_ahead: [Row]) -> Bool {
+spec fn keeps_every_visit(day: Day, position: Size, holder_ticket: Int, look_ahead: [Row]) -> Bool {
   every it in look_ahead {
-    it.stay is none or any after in look_ahead_if_cut(day, position, for_ticket) {
+    it.stay is none or any after in look_ahead_if_cut(day, position, holder_ticket) {
       after.party.ticket == it.party.ticket and after.stay is not none
     }
   }
 }
 
 // The party wants the table, and couldn't wait if it were held for this ticket.
-spec fn is_left_unable(day: Day, position: Size, for_ticket: Int, it: Row) -> Bool {
+spec fn is_left_unable(day: Day, position: Size, holder_ticket: Int, it: Row) -> Bool {
   could_want(day, it, day.tables[position])
-    and any after in look_ahead_if_cut(day, position, for_ticket) {
+    and any after in look_ahead_if_cut(day, position, holder_ticket) {
       after.party.ticket == it.party.ticket and after.hardship is not none
     }
 }
 
 // The party wants the table, and sets nobody back by having it instead of this ticket.
-spec fn is_harmless(day: Day, position: Size, it: Row, instead_of: Int) -> Bool {
+spec fn is_harmless(day: Day, position: Size, it: Row, neediest_ticket: Int) -> Bool {
   could_want(day, it, day.tables[position])
     and look_ahead_if_cut(day, position, it.party.ticket) returns _
-    and look_ahead_if_cut(day, position, instead_of) returns _
+    and look_ahead_if_cut(day, position, neediest_ticket) returns _
     and not is_anyone_set_back(
       look_ahead_if_cut(day, position, it.party.ticket),
-      look_ahead_if_cut(day, position, instead_of),
+      look_ahead_if_cut(day, position, neediest_ticket),
     )
 }
 
 spec fn names_the_right_parties(day: Day, proposal: Proposal) -> Bool {
   look_ahead = look_ahead_of(day)
-  any pleader, it in look_ahead {
-    it.party.ticket == proposal.plea.ticket
-      and is_pleader(day, day.tables[proposal.table], pleader, look_ahead)
+  any named_turn, it in look_ahead {
+    it.party.ticket == proposal.named.ticket
+      and is_named(day, day.tables[proposal.table], named_turn, look_ahead)
       and any turn, neediest in look_ahead {
-        neediest.party.ticket == proposal.neediest
-          and is_neediest(day, proposal.table, pleader, turn, look_ahead)
+        neediest.party.ticket == proposal.neediest_ticket
+          and is_neediest(day, proposal.table, named_turn, turn, look_ahead)
       }
   }
 }
@@ -493,24 +509,24 @@ spec fn names_the_right_parties(day: Day, proposal: Proposal) -> Bool {
 spec fn keeps_to_the_queue(day: Day, proposal: Proposal) -> Bool {
   look_ahead = look_ahead_of(day)
   any turn, it in look_ahead {
-    it.party.ticket == proposal.for_ticket
-      and (it.party.ticket == proposal.neediest
-        or is_harmless(day, proposal.table, it, proposal.neediest))
+    it.party.ticket == proposal.holder_ticket
+      and (it.party.ticket == proposal.neediest_ticket
+        or is_harmless(day, proposal.table, it, proposal.neediest_ticket))
       and every ahead in look_ahead[..turn] {
-        not is_harmless(day, proposal.table, ahead, proposal.neediest)
+        not is_harmless(day, proposal.table, ahead, proposal.neediest_ticket)
       }
   }
 }
 
-// The party that gets the table is ahead of the pleader. If it's the neediest, it couldn't wait
+// The party that gets the table is ahead of the named party. If it's the neediest, it couldn't wait
 // otherwise.
 spec fn has_true_grounds(day: Day, proposal: Proposal) -> Bool {
-  (look_ahead, pleader) = (look_ahead_of(day), proposal.plea.ticket)
-  proposal.for_ticket == pleader or any turn, it in look_ahead {
-    it.party.ticket == pleader and any ahead in look_ahead[..turn] {
-      ahead.party.ticket == proposal.for_ticket
-        and if proposal.for_ticket == proposal.neediest {
-          is_left_unable(day, proposal.table, pleader, ahead)
+  (look_ahead, named_ticket) = (look_ahead_of(day), proposal.named.ticket)
+  proposal.holder_ticket == named_ticket or any turn, it in look_ahead {
+    it.party.ticket == named_ticket and any ahead in look_ahead[..turn] {
+      ahead.party.ticket == proposal.holder_ticket
+        and if proposal.holder_ticket == proposal.neediest_ticket {
+          is_left_unable(day, proposal.table, named_ticket, ahead)
         }
     }
   }
@@ -536,7 +552,7 @@ spec fn is_justified(day: Day, proposal: Proposal) -> Bool {
     and visit.party.ticket == proposal.ticket
     and could_be_asked(day, table)
     and any party in day.waiting {
-      party.ticket == proposal.for_ticket and could_take(day, party, table)
+      party.ticket == proposal.holder_ticket and could_take(day, party, table)
     }
 }
 
@@ -571,38 +587,42 @@ proof fn ranks_by_priorities(day: Day, visit: Visit, other: Visit) {
 }
 
 // A cut that helps with the table held for the neediest party still does with it held for another
-// that sets nobody back. The pleader either sits down no later, or can now wait, which it couldn't
-// if it sat down as late as before.
+// that sets nobody back. The named party either sits down no later, or can now wait, which it
+// couldn't if it sat down as late as before.
 proof fn still_helps(
   day: Day,
   position: Size,
-  pleader: Size,
-  neediest: Size,
-  holder: Size,
+  named_turn: Size,
+  neediest_turn: Size,
+  holder_turn: Size,
   look_ahead: [Row],
 ) {
   require may_suppose(day, position) and look_ahead == look_ahead_of(day)
-  require holder <= neediest <= pleader < look_ahead.size
-    and look_ahead[pleader].hardship is not none
-  require is_worth_it(day, position, look_ahead[pleader], look_ahead[neediest].party.ticket)
-  require holder == neediest
-    or is_harmless(day, position, look_ahead[holder], look_ahead[neediest].party.ticket)
+  require holder_turn <= neediest_turn <= named_turn < look_ahead.size
+    and look_ahead[named_turn].hardship is not none
+  require is_worth_it(day, position, look_ahead[named_turn], look_ahead[neediest_turn].party.ticket)
+  require holder_turn == neediest_turn
+    or is_harmless(day, position, look_ahead[holder_turn], look_ahead[neediest_turn].party.ticket)
 
   claim if day.has_no_future_arrivals() {
-    is_worth_it(day, position, look_ahead[pleader], look_ahead[holder].party.ticket)
+    is_worth_it(day, position, look_ahead[named_turn], look_ahead[holder_turn].party.ticket)
   }
 
-  before = look_ahead[pleader]
-  if holder != neediest
+  before = look_ahead[named_turn]
+  if holder_turn != neediest_turn
       and before.stay is not none
       and day.has_no_future_arrivals()
-      and look_ahead_if_cut(day, position, look_ahead[holder].party.ticket) returns afterwards
-      and look_ahead_if_cut(day, position, look_ahead[neediest].party.ticket) returns otherwise {
+      and look_ahead_if_cut(day, position, look_ahead[holder_turn].party.ticket) returns afterwards
+      and look_ahead_if_cut(
+        day,
+        position,
+        look_ahead[neediest_turn].party.ticket,
+      ) returns otherwise {
     prove any other in otherwise {
       other.party.ticket == before.party.ticket and sits_later(before, other)
     }
 
-    // So the pleader faced a wait of some minutes, which matters at a longest wait of 0.
+    // So the named party faced a wait of some minutes, which matters at a longest wait of 0.
     prove before.stay is some(stay) and stay.start > before.party.arrived
     prove any after in afterwards { after.party == before.party }
   }
@@ -612,20 +632,24 @@ proof fn still_helps(
 proof fn still_keeps_visits(
   day: Day,
   position: Size,
-  neediest: Size,
-  holder: Size,
+  neediest_turn: Size,
+  holder_turn: Size,
   look_ahead: [Row],
 ) {
-  require may_suppose(day, position) and holder <= neediest < look_ahead.size
-  require keeps_every_visit(day, position, look_ahead[neediest].party.ticket, look_ahead)
-  require holder == neediest
-    or is_harmless(day, position, look_ahead[holder], look_ahead[neediest].party.ticket)
+  require may_suppose(day, position) and holder_turn <= neediest_turn < look_ahead.size
+  require keeps_every_visit(day, position, look_ahead[neediest_turn].party.ticket, look_ahead)
+  require holder_turn == neediest_turn
+    or is_harmless(day, position, look_ahead[holder_turn], look_ahead[neediest_turn].party.ticket)
 
-  claim keeps_every_visit(day, position, look_ahead[holder].party.ticket, look_ahead)
+  claim keeps_every_visit(day, position, look_ahead[holder_turn].party.ticket, look_ahead)
 
-  if holder != neediest
-      and look_ahead_if_cut(day, position, look_ahead[holder].party.ticket) returns afterwards
-      and look_ahead_if_cut(day, position, look_ahead[neediest].party.ticket) returns otherwise {
+  if holder_turn != neediest_turn
+      and look_ahead_if_cut(day, position, look_ahead[holder_turn].party.ticket) returns afterwards
+      and look_ahead_if_cut(
+        day,
+        position,
+        look_ahead[neediest_turn].party.ticket,
+      ) returns otherwise {
     prove every other in otherwise {
       any after in afterwards { after.party == other.party }
     }

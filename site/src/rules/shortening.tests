@@ -15,10 +15,10 @@ test "nothing is proposed until the guaranteed minutes are up, with those being 
   expect propose(day) == Proposal {
     table: 0,
     ticket: 1,
-    for_ticket: 2,
+    holder_ticket: 2,
     reason: :only_one,
-    plea: Plea { ticket: 2, hardship: :long_wait(70) },
-    neediest: 2,
+    named: NamedParty { ticket: 2, hardship: :long_wait(70) },
+    neediest_ticket: 2,
   }
 }
 
@@ -31,7 +31,7 @@ test "nothing is proposed unless a waiting party can use the table" {
   join(edit day, last_bus: one + 59)
   expect chosen(day) is none
   in_time = join(edit day, last_bus: one + 60)
-  expect propose(day)?.for_ticket == in_time
+  expect propose(day)?.holder_ticket == in_time
 }
 
 test "nothing is proposed for a party that has a table coming" {
@@ -115,10 +115,10 @@ test "an unprotected visit shields a protected one, though it's only of use to o
   expect propose(day) == Proposal {
     table: 1,
     ticket: 2,
-    for_ticket: dunn,
+    holder_ticket: dunn,
     reason: :last_resort,
-    plea: Plea { ticket: dunn, hardship: :few_minutes(15) },
-    neediest: dunn,
+    named: NamedParty { ticket: dunn, hardship: :few_minutes(15) },
+    neediest_ticket: dunn,
   }
 
   join(edit day)

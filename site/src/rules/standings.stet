@@ -55,13 +55,13 @@ pub fn no_help(day: Day, look_ahead: [Row]) -> Text? {
   for position, table in day.tables {
     visit = table.visit else continue
     if not shortening.is_worth_asking(day, table) { continue }
-    pleader = shortening.pleader_for(day, table, look_ahead) else continue
+    named_turn = shortening.named_turn_for(day, table, look_ahead) else continue
     if shortening.is_shielded(day, visit) { continue }
-    match shortening.effect_of(day, position, pleader, look_ahead) {
+    match shortening.effect_of(day, position, named_turn, look_ahead) {
       :helps => {}
       :no_sooner => {
         spared.push(visit.party.details.name)
-        tickets.add(look_ahead[pleader].party.ticket)
+        tickets.add(look_ahead[named_turn].party.ticket)
       }
       :strands(parties) => by_harm.get_or_insert(harm(parties), []).push(visit.party.details.name)
     }
@@ -69,9 +69,9 @@ pub fn no_help(day: Day, look_ahead: [Row]) -> Text? {
 
   var sentences = by_harm.map((why, whose) => "Shortening {wording.some_of(whose)} {why}.")
   if not spared.is_empty() {
-    pleaders = names(look_ahead.filter(it => tickets.has(it.party.ticket)))
+    named = names(look_ahead.filter(it => tickets.has(it.party.ticket)))
     sentences.push(
-      "Shortening {wording.some_of(spared)} wouldn't help {pleaders}, who would sit down no sooner."
+      "Shortening {wording.some_of(spared)} wouldn't help {named}, who would sit down no sooner."
     )
   }
 
@@ -111,13 +111,13 @@ fn excuse(day: Day, position: Size, visit: Visit, look_ahead: [Row]) -> Text {
   if not shortening.is_eligible(day, table) { return "Nobody waiting can use this table" }
   wanting = shortening.wanting(day, table, look_ahead)
   if wanting.is_empty() { return "Eligible, but those it suits have tables coming" }
-  pleader = shortening.pleader_for(day, table, look_ahead)
+  named_turn = shortening.named_turn_for(day, table, look_ahead)
     else return "Eligible, but {names(wanting)} can wait"
-  if shortening.effect_of(day, position, pleader, look_ahead) is :strands(parties) {
+  if shortening.effect_of(day, position, named_turn, look_ahead) is :strands(parties) {
     return "Eligible, but shortening it {harm(parties)}"
   }
 
-  "Eligible, but shortening it wouldn't help {look_ahead[pleader].party.details.name}"
+  "Eligible, but shortening it wouldn't help {look_ahead[named_turn].party.details.name}"
 }
 
 fn names(parties: [Row]) -> Text { wording.some_of(parties.map(it => it.party.details.name)) }

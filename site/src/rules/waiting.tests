@@ -11,7 +11,7 @@ import ./look_ahead { Hardship, hardship_for, look_ahead_of }
 import ./party { Details }
 import ./policy { Policy }
 import ./practice
-import ./shortening { Plea }
+import ./shortening { NamedParty }
 import ./table { Table }
 
 // Lists where and when each waiting party is expected to sit down, in order of arrival.
@@ -22,9 +22,9 @@ fn seatings(room: Board) -> List<Text> {
     .map(it => "{it.party.details.name} {(it.table else -1) + 1} {clock.time(it.started)}")
 }
 
-// Returns the ticket that's asked to finish, the one that gets its table, and the plea.
-fn proposed(room: Board) -> (Int, Int, Plea)? {
-  shortening.propose(room.day).map(it => (it.ticket, it.for_ticket, it.plea))
+// Returns the ticket that's asked to finish, the holder's ticket, and the named party.
+fn proposed(room: Board) -> (Int, Int, NamedParty)? {
+  shortening.propose(room.day).map(it => (it.ticket, it.holder_ticket, it.named))
 }
 
 // Lists what each waiting party is told that it would face, in order of arrival.
@@ -45,7 +45,7 @@ test "a visit is shortened for a party that would wait a minute too long" {
   var room = board_with_ames(policy: Policy { longest_wait: 29 })
   run_until(edit room, nine + 30)
   welcome(edit room, "Bell")
-  expect proposed(room) == (1, 2, Plea { ticket: 2, hardship: :long_wait(30) })
+  expect proposed(room) == (1, 2, NamedParty { ticket: 2, hardship: :long_wait(30) })
   expect visits_played_out(room) == ["Ames 09:00-09:35, owed 25", "Bell 09:35-10:35, owed 0"]
   run_until(edit room, nine + 36)
   expect history_of(room, "Ames").was_shortened_last
@@ -73,7 +73,7 @@ test "a visit is shortened for a party that would get less, and isn't let off by
   var room = board_with_ames()
   run_until(edit room, nine + 30)
   welcome(edit room, "Bell", last_bus: 10 * 60 + 44)
-  expect proposed(room) == (1, 2, Plea { ticket: 2, hardship: :few_minutes(29) })
+  expect proposed(room) == (1, 2, NamedParty { ticket: 2, hardship: :few_minutes(29) })
   expect visits_played_out(room) == ["Ames 09:00-09:35, owed 25", "Bell 09:35-10:29, owed 6"]
   run_until(edit room, nine + 32)
   room.apply(:amend(2, Details { name: "Bell", size: 2 }))
@@ -84,9 +84,9 @@ test "the table goes to an earlier party that would otherwise be left unable to 
   var room = board_with_ames(policy: Policy { closes: 11 * 60 })
   run_until(edit room, nine + 30)
   for name in ["Bell", "Cole"] { welcome(edit room, name) }
-  expect proposed(room) == (1, 2, Plea { ticket: 3, hardship: :no_visit })
+  expect proposed(room) == (1, 2, NamedParty { ticket: 3, hardship: :no_visit })
   run_until(edit room, 10 * 60 + 5)
-  expect proposed(room) == (2, 3, Plea { ticket: 3, hardship: :few_minutes(25) })
+  expect proposed(room) == (2, 3, NamedParty { ticket: 3, hardship: :few_minutes(25) })
   expect visits_played_out(room)
     == ["Ames 09:00-09:35, owed 25", "Bell 09:35-10:10, owed 25", "Cole 10:10-11:00, owed 10"]
 }
@@ -98,7 +98,7 @@ test "the table doesn't go to an earlier party that could still wait" {
   run_until(edit room, nine + 35)
   welcome(edit room, "Cole")
   welcome(edit room, "Dunn", size: 6)
-  expect proposed(room) == (2, 4, Plea { ticket: 4, hardship: :few_minutes(25) })
+  expect proposed(room) == (2, 4, NamedParty { ticket: 4, hardship: :few_minutes(25) })
   expect visits_played_out(room) == [
     "Bell 09:05-09:40, owed 25",
     "Ames 09:00-10:00, owed 0",
@@ -115,7 +115,7 @@ test "a visit isn't cut if the party that can't wait would sit down no sooner" {
   for name in ["Cole", "Dunn"] { welcome(edit room, name) }
   expect proposed(room) is none
   run_until(edit room, nine + 50)
-  expect proposed(room) == (2, 4, Plea { ticket: 4, hardship: :few_minutes(20) })
+  expect proposed(room) == (2, 4, NamedParty { ticket: 4, hardship: :few_minutes(20) })
   expect visits_played_out(room) == [
     "Bell 09:20-09:55, owed 25",
     "Ames 09:00-10:00, owed 0",
@@ -128,7 +128,7 @@ test "a visit is cut for a party that faces no visit, though it takes a second c
   var room = board_with_ames(policy: Policy { closes: 10 * 60 + 40 })
   run_until(edit room, nine + 30)
   for name in ["Bell", "Cole"] { welcome(edit room, name) }
-  expect proposed(room) == (1, 2, Plea { ticket: 3, hardship: :no_visit })
+  expect proposed(room) == (1, 2, NamedParty { ticket: 3, hardship: :no_visit })
   follow_advice(edit room)
   expect hardship_for(3, look_ahead_of(room.day)) == :no_visit
   expect visits_played_out(room)
@@ -141,7 +141,7 @@ test "among parties that are all alike, a table is held for the first in the que
   for ticket in 1..=8 { welcome(edit room, "Family {ticket}") }
   run_until(edit room, nine + 30)
   for ticket in 9..=25 { welcome(edit room, "Family {ticket}") }
-  expect proposed(room) == (8, 9, Plea { ticket: 25, hardship: :long_wait(150) })
+  expect proposed(room) == (8, 9, NamedParty { ticket: 25, hardship: :long_wait(150) })
   follow_advice(edit room)
   expect room.day.tables.filter_map(table => table.held_for) == [9]
 }
@@ -150,7 +150,7 @@ test "the first in the queue has the table, though the next would then sit down 
   var room = board_with_ames()
   run_until(edit room, nine + 30)
   for name in ["Bell", "Cole", "Dunn"] { welcome(edit room, name) }
-  expect proposed(room) == (1, 2, Plea { ticket: 4, hardship: :long_wait(150) })
+  expect proposed(room) == (1, 2, NamedParty { ticket: 4, hardship: :long_wait(150) })
   expect visits_played_out(room) == [
     "Ames 09:00-09:35, owed 25",
     "Bell 09:35-10:10, owed 25",
@@ -173,12 +173,12 @@ test "a second cut waits until it would help" {
   welcome(edit room, "Bell")
   run_until(edit room, nine + 30)
   for name in ["Cole", "Dunn", "Egan"] { welcome(edit room, name) }
-  expect proposed(room) == (2, 3, Plea { ticket: 5, hardship: :no_visit })
+  expect proposed(room) == (2, 3, NamedParty { ticket: 5, hardship: :no_visit })
   room.apply(change_for(advice.steps(room.day)[0]))
   expect proposed(room) is none
   expect hardship_for(5, look_ahead_of(room.day)) == :few_minutes(25)
   run_until(edit room, 10 * 60 + 5)
-  expect proposed(room) == (3, 5, Plea { ticket: 5, hardship: :few_minutes(25) })
+  expect proposed(room) == (3, 5, NamedParty { ticket: 5, hardship: :few_minutes(25) })
   expect visits_played_out(room) == [
     "Bell 09:00-09:35, owed 25",
     "Ames 09:00-10:00, owed 0",
@@ -194,8 +194,8 @@ test "a party is passed over if its having the table would set others back" {
   run_until(edit room, nine + 30)
   welcome(edit room, "Cole")
   for name in ["Dunn", "Egan", "Fox"] { welcome(edit room, name, size: 6) }
-  expect proposed(room) == (2, 4, Plea { ticket: 6, hardship: :long_wait(150) })
-  expect shortening.propose(room.day)?.neediest == 5
+  expect proposed(room) == (2, 4, NamedParty { ticket: 6, hardship: :long_wait(150) })
+  expect shortening.propose(room.day)?.neediest_ticket == 5
   expect advice.forecast(room.day)
       .filter(it => it.party.ticket == 3)
       .map(it => (it.table, it.started))
@@ -208,7 +208,7 @@ test "the priorities choose only among the visits that it would help to cut" {
   welcome(edit room, "Bell", size: 6)
   run_until(edit room, nine + 40)
   for name in ["Cole", "Dunn"] { welcome(edit room, name) }
-  expect proposed(room) == (2, 3, Plea { ticket: 4, hardship: :few_minutes(25) })
+  expect proposed(room) == (2, 3, NamedParty { ticket: 4, hardship: :few_minutes(25) })
   expect visits_played_out(room) == [
     "Bell 09:05-09:45, owed 20",
     "Ames 09:00-10:00, owed 0",
@@ -239,7 +239,7 @@ test "a table that's left early goes to the first in turn that doesn't have one 
   run_until(edit room, nine + 53)
   welcome(edit room, "Dunn", last_bus: 10 * 60 + 40)
   welcome(edit room, "Egan", last_bus: 10 * 60 + 45)
-  expect proposed(room) == (3, 5, Plea { ticket: 5, hardship: :few_minutes(15) })
+  expect proposed(room) == (3, 5, NamedParty { ticket: 5, hardship: :few_minutes(15) })
   follow_advice(edit room)
   welcome(edit room, "Fox")
   room.apply(:finish(2, :own_choice))
@@ -264,7 +264,7 @@ test "a visit is still shortened for a party that would get too little, even by 
   run_until(edit room, nine + 30)
   welcome(edit room, "Bell")
   welcome(edit room, "Cole", last_bus: 10 * 60 + 44)
-  expect proposed(room) == (1, 3, Plea { ticket: 3, hardship: :few_minutes(29) })
+  expect proposed(room) == (1, 3, NamedParty { ticket: 3, hardship: :few_minutes(29) })
   expect visits_played_out(room)[0] == "Ames 09:00-09:35, owed 25"
 }
 
@@ -310,7 +310,7 @@ test "a visit isn't cut if that would leave another party with none" {
   welcome(edit room, "Cole")
   welcome(edit room, "Dunn", size: 4)
   expect hardships(room) == [some(:few_minutes(25)), none]
-  expect proposed(room) == (2, 3, Plea { ticket: 3, hardship: :few_minutes(25) })
+  expect proposed(room) == (2, 3, NamedParty { ticket: 3, hardship: :few_minutes(25) })
   expect seatings(room) == ["Cole 2 09:50", "Dunn 1 10:00"]
   expect visits_played_out(room) == [
     "Bell 09:05-09:50, owed 15",

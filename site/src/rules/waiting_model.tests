@@ -1,4 +1,6 @@
 // Compares the look ahead and the proposals with a slow model, written from the rules in README.md.
+// Where it looks like a copy of the code, that's on purpose: if they were merged, one slip would
+// change both.
 import ./advice { Step }
 import ./day { Day }
 import ./day_fixtures { one, quiet_if }
@@ -7,7 +9,7 @@ import ./line_up
 import ./look_ahead { Hardship, hardship_for, look_ahead_of }
 import ./party { Details, Party }
 import ./policy { Policy }
-import ./shortening { Plea, Proposal }
+import ./shortening { NamedParty, Proposal }
 import ./table { Table }
 
 type Few = Int where 0 <= it <= 3
@@ -119,35 +121,39 @@ fn future_of(day: Day) -> Future {
 }
 
 // Lists each table that it would help to clear, in the order of the room's priorities, with the
-// ticket that it would be held for and the plea.
-fn model_cuts(day: Day) -> List<(Size, Int, Plea)> {
+// holder's ticket and the named party.
+fn model_cuts(day: Day) -> List<(Size, Int, NamedParty)> {
   (uncut, waiting, handover) = (future_of(day), without_a_table(day), day.now + day.policy.goodbye)
-  var cuts = List<(Size, Int, Plea)>()
+  var cuts = List<(Size, Int, NamedParty)>()
   for visit in day.visits().sorted_by(visit => shortening.rank(day, visit)) {
     position = day.table_of(visit.party.ticket) else panic("a visit has a table")
     table = day.tables[position]
     if not shortening.is_eligible(day, table) or line_up.is_coming_free(day, table) { continue }
     able = waiting.filter(party => could_use(day, party, table, handover)).map(it => it.ticket)
     turn = able.find_where(ticket => uncut.faced.has(ticket)) else continue
-    first = able[turn]
-    hardship = uncut.faced.get(first) else continue
-    with_first = future_of(day.supposing(position, first))
-    holder = able[..turn].first_where(ticket => with_first.faced.has(ticket)) else first
-    with_holder = future_of(day.supposing(position, holder))
-    if hardship != :no_visit and with_holder.start(first) >= uncut.start(first) { continue }
-    if uncut.starts.any((ticket, _) => not with_holder.starts.has(ticket)) { continue }
-    harmless = able[..able.find(holder) else 0].first_where(ticket => {
-      instead = future_of(day.supposing(position, ticket))
-      instead.faced.all((other, _) => instead.start(other) <= with_holder.start(other))
-    })
+    named_ticket = able[turn]
+    hardship = uncut.faced.get(named_ticket) else continue
+    with_named = future_of(day.supposing(position, named_ticket))
+    neediest_ticket =
+      able[..turn].first_where(ticket => with_named.faced.has(ticket)) else named_ticket
+    with_neediest = future_of(day.supposing(position, neediest_ticket))
+    if hardship != :no_visit and with_neediest.start(named_ticket) >= uncut.start(named_ticket) {
+      continue
+    }
 
-    cuts.push((position, harmless else holder, Plea { ticket: first, hardship }))
+    if uncut.starts.any((ticket, _) => not with_neediest.starts.has(ticket)) { continue }
+    holder_ticket = able[..able.find(neediest_ticket) else 0].first_where(ticket => {
+      instead = future_of(day.supposing(position, ticket))
+      instead.faced.all((other, _) => instead.start(other) <= with_neediest.start(other))
+    }) else neediest_ticket
+
+    cuts.push((position, holder_ticket, NamedParty { ticket: named_ticket, hardship }))
   }
 
   cuts
 }
 
-fn model_proposal(day: Day) -> (Size, Int, Plea)? {
+fn model_proposal(day: Day) -> (Size, Int, NamedParty)? {
   cut = try model_cuts(day).first()
   is_shielded = day.tables[cut.0].visit?.party.history.was_shortened_last == true
     and day.tables.any(
@@ -165,7 +171,7 @@ fn expect_as_modelled(day: Day) {
   }
 
   expect shortening.candidates(day).map(it => it.table) == model_cuts(day).map(it => it.0).sorted()
-  expect shortening.propose(day).map(it => (it.table, it.for_ticket, it.plea))
+  expect shortening.propose(day).map(it => (it.table, it.holder_ticket, it.named))
     == model_proposal(day)
 }
 

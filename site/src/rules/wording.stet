@@ -62,17 +62,17 @@ pub fn hardship(faced: Hardship) -> Text {
   }
 }
 
-// Says who can't wait. `pleader` and `holder` are what to call that party and the one that the
-// table is held for.
-pub fn plea(proposal: Proposal, pleader: Str, holder: Str) -> Text {
-  faced = "As things stand, {pleader} would {hardship(proposal.plea.hardship)}, and so can't wait."
-  if proposal.for_ticket == proposal.plea.ticket { return faced }
-  why = if proposal.for_ticket == proposal.neediest {
-    "who is ahead and couldn't wait if {pleader} had it"
-  } else if proposal.plea.hardship == :no_visit {
+// Says who can't wait, and why the table goes to another party if it does. `named` and `holder` are
+// what to call those two.
+pub fn grounds(proposal: Proposal, named: Str, holder: Str) -> Text {
+  faced = "As things stand, {named} would {hardship(proposal.named.hardship)}, and so can't wait."
+  if proposal.holder_ticket == proposal.named.ticket { return faced }
+  why = if proposal.holder_ticket == proposal.neediest_ticket {
+    "who is ahead and couldn't wait if {named} had it"
+  } else if proposal.named.hardship == :no_visit {
     "who is ahead in the queue"
   } else {
-    "who is ahead in the queue, and {pleader} would still sit down sooner"
+    "who is ahead in the queue, and {named} would still sit down sooner"
   }
 
   "{faced} The table goes to {holder}, {why}."

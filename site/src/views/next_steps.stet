@@ -87,14 +87,14 @@ view StepCard(step: Step) {
 view ProposalCard(proposal: Proposal, on.accept) {
   day = desk.day
   visit = day.tables.get(proposal.table)?.visit else return
-  gainer = day.waiting_party(proposal.for_ticket) else return
+  holder = day.waiting_party(proposal.holder_ticket) else return
   end = day.now + day.policy.goodbye
   name = visit.party.details.name
-  verb = if proposal.for_ticket == proposal.neediest { "needs" } else { "is next for" }
+  verb = if proposal.holder_ticket == proposal.neediest_ticket { "needs" } else { "is next for" }
 
   <li class="panel step proposal">
-    <h3>"{gainer.details.name} {verb} {table.name(proposal.table)}"</h3>
-    <p>{wording.plea(proposal, name_of(day, proposal.plea.ticket), gainer.details.name)}</p>
+    <h3>"{holder.details.name} {verb} {table.name(proposal.table)}"</h3>
+    <p>{wording.grounds(proposal, name_of(day, proposal.named.ticket), holder.details.name)}</p>
     <p>
       "{name} has had {span(day.now - visit.started)} there, so the guarantee is met. "
       {wording.reason(proposal.reason)}
