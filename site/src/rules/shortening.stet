@@ -27,8 +27,23 @@ pub data NamedParty { ticket: Int, hardship: Hardship }
 // A visit that it would help to shorten.
 pub data Candidate { table: Size, visit: Visit, named_turn: Size }
 
-// What a cut would do. It `strands` the parties that it would leave with no visit.
-pub type Effect = helps | no_sooner | strands(List<Row>)
+// Why a visit is left alone, or else that it would help to cut it. A visit gets the first of these
+// that applies.
+pub type Verdict =
+  | already_asked
+  | ends_soon
+  | guaranteed
+  // No waiting party can use its table.
+  | unusable
+  // Those who could use it have tables coming.
+  | not_wanted
+  // These are all who want it, and they can wait.
+  | can_wait(tickets: List<Int>)
+  // The named party would sit down no sooner for the cut.
+  | no_sooner(named_ticket: Int)
+  // The cut would leave these parties with no visit.
+  | strands(tickets: List<Int>)
+  | helps(named_turn: Size)
 
 pub fn propose(day: Day) -> Proposal? {
   // The visit has had its guaranteed minutes, and the party it's shortened for can use the table.
@@ -147,7 +162,7 @@ pub fn propose(day: Day) -> Proposal? {
 }
 
 // Returns the turn of the first party that wants the table and can't wait.
-pub fn named_turn_for(day: Day, table: Table, look_ahead: [Row]) -> Size? {
+fn named_turn_for(day: Day, table: Table, look_ahead: [Row]) -> Size? {
   claim match result {
     some(turn) => is_named(day, table, turn, look_ahead)
     none => every it in look_ahead { not could_be_named(day, it, table) }
@@ -181,20 +196,26 @@ fn neediest_turn_for(
 // Looks ahead as if the neediest party had the table. The named party has to sit down sooner,
 // unless it faces no visit, since it can take two cuts to seat it. Either way, nobody may lose a
 // visit.
-pub fn effect_of(day: Day, position: Size, named_turn: Size, look_ahead: [Row]) -> Effect {
+fn verdict_on_cut(day: Day, position: Size, named_turn: Size, look_ahead: [Row]) -> Verdict {
   proved require may_suppose(day, position) and named_turn < look_ahead.size
 
-  claim (result is :helps) == helps_named(day, position, named_turn, look_ahead)
+  claim (result is :helps(_)) == helps_named(day, position, named_turn, look_ahead)
+  claim if result is :helps(turn) { turn == named_turn }
 
   (_, afterwards) = neediest_turn_for(day, position, named_turn, look_ahead)
-  if look_ahead[named_turn].stay is some(stay) {
-    start = start_for(look_ahead[named_turn].party.ticket, afterwards) else return :no_sooner
-    if start >= stay.start { return :no_sooner }
+  named = look_ahead[named_turn]
+  if named.stay is some(stay) {
+    start = start_for(named.party.ticket, afterwards) else return :no_sooner(named.party.ticket)
+    if start >= stay.start { return :no_sooner(named.party.ticket) }
   }
 
   stranded =
     look_ahead.filter(it => it.stay is not none and start_for(it.party.ticket, afterwards) is none)
-  if stranded.is_empty() { :helps } else { :strands(stranded) }
+  if stranded.is_empty() {
+    :helps(named_turn)
+  } else {
+    :strands(stranded.map(it => it.party.ticket))
+  }
 }
 
 // Returns the turn of the first party that can have the table in place of the neediest, and set
@@ -245,11 +266,7 @@ fn sets_back(afterwards: [Row], otherwise: [Row]) -> Bool {
   })
 }
 
-// Lists, in turn, the parties that have no table coming and could use this one after the goodbyes.
-pub fn wanting(day: Day, table: Table, look_ahead: [Row]) -> List<Row> {
-  look_ahead.filter(it => wants(day, it, table))
-}
-
+// Says whether the party has no table coming, and could use this one after the goodbyes.
 fn wants(day: Day, row: Row, table: Table) -> Bool {
   claim result == (not row.has_table_coming and could_take(day, row.party, table))
 
@@ -267,7 +284,10 @@ pub fn candidates(day: Day) -> List<Candidate> {
   }
 
   // The forecast asks at every minute, and there's often no visit to look ahead for.
-  if not day.tables.any(table => is_worth_asking(day, table)) { return [] }
+  is_any_in_question = day.tables.any(
+    table => table.visit is some(visit) and verdict_at_a_glance(day, table, visit) is none
+  )
+  if not is_any_in_question { return [] }
   look_ahead = look_ahead_of(day)
   var found = List<Candidate>()
   for position in 0..day.tables.size {
@@ -278,39 +298,56 @@ pub fn candidates(day: Day) -> List<Candidate> {
       }
     }
 
-    if candidate_at(day, position, look_ahead) is some(candidate) { found.push(candidate) }
+    visit = day.tables[position].visit else continue
+    if verdict_on(day, position, visit, look_ahead) is :helps(named_turn) {
+      found.push(Candidate { table: position, visit, named_turn })
+    }
   }
 
   found
 }
 
-fn candidate_at(day: Day, position: Size, look_ahead: [Row]) -> Candidate? {
-  proved require position < day.tables.size and look_ahead == look_ahead_of(day)
+// Judges the visit at this table. The proposal and all that Do now says of the other visits come
+// from here, so a new reason to leave a visit alone only needs a case in `Verdict`, and its words.
+pub fn verdict_on(day: Day, position: Size, visit: Visit, look_ahead: [Row]) -> Verdict {
+  proved require position < day.tables.size and day.tables[position].visit == visit
 
-  claim (result is not none) == would_help(day, position)
-  claim if result is some(candidate) { candidate.table == position and is_sound(day, candidate) }
+  spec is_current = look_ahead == look_ahead_of(day)
+  claim if is_current { (result is :helps(_)) == would_help(day, position) }
+  claim if is_current and result is :helps(named_turn) {
+    is_sound(day, Candidate { table: position, visit, named_turn })
+  }
 
   table = day.tables[position]
-  visit = try table.visit
-  if not is_worth_asking(day, table) { return none }
-  named_turn = try named_turn_for(day, table, look_ahead)
-  if effect_of(day, position, named_turn, look_ahead) is not :helps { return none }
-  Candidate { table: position, visit, named_turn }
+  if verdict_at_a_glance(day, table, visit) is some(verdict) { return verdict }
+  if named_turn_for(day, table, look_ahead) is some(named_turn) {
+    return verdict_on_cut(day, position, named_turn, look_ahead)
+  }
+
+  wanting = look_ahead.filter_map(it => if wants(day, it, table) { it.party.ticket } else { none })
+  if wanting.is_empty() { :not_wanted } else { :can_wait(wanting) }
 }
 
-pub fn is_worth_asking(day: Day, table: Table) -> Bool {
-  not line_up.is_coming_free(day, table) and is_eligible(day, table)
+// Returns the verdict, if it can be given without looking ahead. A visit that ends soon may still
+// be eligible, but its table is waited for.
+fn verdict_at_a_glance(day: Day, table: Table, visit: Visit) -> Verdict? {
+  if visit.notice is none and line_up.is_coming_free(day, table) { return :ends_soon }
+  why_ineligible(day, table, visit)
+}
+
+fn why_ineligible(day: Day, table: Table, visit: Visit) -> Verdict? {
+  handover = day.now + day.policy.goodbye
+  if visit.notice is not none { return :already_asked }
+  if visit.due(day.policy) <= handover { return :ends_soon }
+  if day.now < visit.guarantee_ends() { return :guaranteed }
+  if not day.waiting.any(party => day.can_use(party, table, handover)) { return :unusable }
+  none
 }
 
 pub fn is_eligible(day: Day, table: Table) -> Bool {
   claim result == could_be_asked(day, table)
 
-  visit = table.visit else return false
-  handover = day.now + day.policy.goodbye
-  visit.notice is none
-    and day.now >= visit.guarantee_ends()
-    and visit.due(day.policy) > handover
-    and day.waiting.any(party => day.can_use(party, table, handover))
+  table.visit is some(visit) and why_ineligible(day, table, visit) is none
 }
 
 pub fn is_protected(visit: Visit) -> Bool { visit.party.history.was_shortened_last }

@@ -1,9 +1,10 @@
 import ./day_fixtures { join, one, new_day, shortened_last }
 import ./history { History }
+import ./look_ahead { look_ahead_of }
 import ./policy { Policy }
 import ./table { Table }
 
-fn note(day: Day) -> Text? { left_alone(day, look_ahead_of(day)) }
+fn said(day: Day) -> Standings { standings_of(day, look_ahead_of(day)) }
 
 test "only a visit that could otherwise be asked is said to be left alone for those who can wait" {
   var day = new_day([Table(2), Table(2), Table(6), Table(2)])
@@ -13,13 +14,14 @@ test "only a visit that could otherwise be asked is said to be left alone for th
   day.seat(join(edit day), 3)
   join(edit day)
   join(edit day, size: 6)
-  expect note(day) is none
+  expect said(day).can_wait is none
 
   // Rule 3 spares the third family anyway, and the fourth is inside its guarantee.
   day.advance(one + 30)
-  expect note(day) == "Family 5 can wait, so Family 1 and Family 2 aren't asked to finish early."
+  expect said(day).can_wait
+    == "Family 5 can wait, so Family 1 and Family 2 aren't asked to finish early."
   join(edit day, last_bus: one + 90)
-  expect note(day) is none
+  expect said(day).can_wait is none
 }
 
 test "only a visit that could otherwise be asked is said to be left alone as no help" {
@@ -30,12 +32,12 @@ test "only a visit that could otherwise be asked is said to be left alone as no 
   day.advance(one + 20)
   day.seat(join(edit day), 2)
   for _ in 0..3 { join(edit day) }
-  expect no_help(day, look_ahead_of(day)) is none
+  expect said(day).no_help is none
 
   // Rule 3 spares a protected family anyway, and the third is inside its guarantee.
   day.advance(one + 30)
   spared = if history.was_shortened_last { "Family 1" } else { "Family 1 and Family 2" }
-  expect no_help(day, look_ahead_of(day))
+  expect said(day).no_help
     == "Shortening {spared} wouldn't help Family 6, who would sit down no sooner."
-  expect note(day) is none and in_line(day).is_empty()
+  expect said(day).can_wait is none and said(day).in_line.is_empty()
 }

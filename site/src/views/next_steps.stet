@@ -6,11 +6,13 @@ import ../rules/board { change_for }
 import ../rules/clock { span, time }
 import ../rules/day { Day }
 import ../rules/shortening { Proposal }
-import ../rules/standings
+import ../rules/standings { Standings, standings_of }
 import ../rules/table
 import ../rules/wording
 
 pub view NextSteps() {
+  live standings = standings_of(desk.day, desk.look_ahead)
+
   <section class="next-steps" aria-labelledby="steps-title">
     <div class="heading">
       <h2 id="steps-title">"Do now"</h2>
@@ -21,15 +23,15 @@ pub view NextSteps() {
       if desk.steps.is_empty() {
         <li class="panel idle"><Icon name={icons.coffee}/>{idle_text(desk.day)}</li>
       }
-      if standings.left_alone(desk.day, desk.look_ahead) is some(text) {
+      if @standings.can_wait is some(text) {
         <li class="panel can-wait"><Icon name={icons.hourglass}/>{text}</li>
       }
-      if standings.no_help(desk.day, desk.look_ahead) is some(text) {
+      if @standings.no_help is some(text) {
         <li class="panel no-help"><Icon name={icons.info}/>{text}</li>
       }
     </ul>
     if desk.look_ahead.any(it => not it.has_table_coming) and desk.day.visits().size > 0 {
-      <Standings/>
+      <WhoCouldMakeRoom standings={@standings}/>
     }
   </section>
 }
@@ -106,13 +108,12 @@ view ProposalCard(proposal: Proposal, on.accept) {
   </li>
 }
 
-view Standings() {
-  live in_line = standings.in_line(desk.day)
-  live out_of_line = standings.out_of_line(desk.day)
+view WhoCouldMakeRoom(standings: Standings) {
+  Standings { in_line, out_of_line, .. } = standings
 
   <div class="panel standings">
     <h3>"Who could make room"</h3>
-    if @in_line.is_empty() {
+    if in_line.is_empty() {
       <p class="muted">"Nobody can be asked just now."</p>
     } else if not desk.steps.any(step => step is :shorten(_)) {
       <p>
@@ -120,15 +121,15 @@ view Standings() {
       </p>
     }
     <ol class="in-line">
-      for it in @in_line {
+      for it in in_line {
         <li><strong>{it.name}</strong>" "<small>{it.note}</small></li>
       }
     </ol>
-    if not @out_of_line.is_empty() {
+    if not out_of_line.is_empty() {
       <details>
         <summary>"Why not the others?"</summary>
         <ul class="bare out-of-line">
-          for it in @out_of_line { <li>{it.name}" "<small>{it.note}</small></li> }
+          for it in out_of_line { <li>{it.name}" "<small>{it.note}</small></li> }
         </ul>
       </details>
     }
