@@ -44,11 +44,11 @@ fn departures(day: Day) -> List<Step> {
 
   var found = List<Step>()
   for visit in day.visits() {
-    if visit.due(day.policy) <= day.now { found.push(:finish(visit.party.ticket)) }
+    if visit.is_over(day.now, day.policy) { found.push(:finish(visit.party.ticket)) }
   }
 
   for party in day.waiting {
-    if not day.has_time(party, day.now) { found.push(:send_home(party.ticket)) }
+    if not party.has_time(day.now, day.policy) { found.push(:send_home(party.ticket)) }
   }
 
   found
@@ -62,8 +62,9 @@ pub fn checks_due(day: Day) -> List<Int> {
   due.map(party => party.ticket)
 }
 
-// Plays out the rest of the day, supposing that nobody else arrives. Returns every party's outcome,
-// beginning with those that have already happened.
+// The forecast gives the expected times. It plays out the rest of the day, with its checks and its
+// cuts, supposing that nobody else arrives. Returns every party's outcome, beginning with those
+// that have already happened. The top of look_ahead.stet says how the look ahead differs from it.
 pub fn forecast(day: Day) -> List<Outcome> {
   var future = day
   play_out(edit future) catch refusal {
@@ -80,7 +81,7 @@ fn play_out(edit day: Day) {
 
   loop {
     for step in departures(day) { follow(edit day, step) }
-    while line_up.calls(day).first() is some(place) { follow(edit day, :seat(place)) }
+    while line_up.seat_next(edit day) is not none {}
 
     // A proposal is the last of the steps, and takes by far the longest to find.
     if shortening.propose(day) is some(proposal) {
@@ -102,8 +103,7 @@ fn follow(edit day: Day, step: Step) {
     :shorten(proposal) => day.shorten(proposal)
   }
 
-  _ = day.spare_protected()
-  _ = day.release_tables()
+  day.settle_holds()
 }
 
 // The rest of this file is for the claims.

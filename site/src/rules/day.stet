@@ -107,10 +107,6 @@ pub fn Day.times_missed(self, family: Str) -> Int {
   @outcomes.count(outcome => outcome.is_missed_by(family))
 }
 
-pub fn Day.has_time(self, party: Party, start: Int) -> Bool {
-  start + shortest_visit <= party.leave_by(@policy)
-}
-
 // Says whether a waiting party could have a visit at this table, beginning at `start`.
 pub fn Day.can_use(self, party: Party, table: Table, start: Int) -> Bool {
   // It has been checked, it fits, its needs are met, and it would have ten minutes.
@@ -121,7 +117,7 @@ pub fn Day.can_use(self, party: Party, table: Table, start: Int) -> Bool {
       and start + 10 <= @policy.closes
       and if party.details.last_bus is some(bus) { start + 10 + @policy.walk <= bus })
 
-  party.is_checked and table.suits(party.details) and @has_time(party, start)
+  party.is_checked and table.suits(party.details) and party.has_time(start, @policy)
 }
 
 // Returns the earliest that someone else could sit at the table.
@@ -162,7 +158,7 @@ pub fn Day.admit(
   }
 
   if @now + shortest_visit > @policy.closes { fail Refusal.too_late }
-  if not @has_time(party, @now) { fail Refusal.bus_too_soon }
+  if not party.has_time(@now, @policy) { fail Refusal.bus_too_soon }
   @waiting.push(party)
   @next_ticket += 1
   @next_ticket - 1
@@ -253,7 +249,7 @@ pub fn Day.obstacle(self, party: Party, table: Table) -> Refusal? {
   if table.visit is not none { return :table_taken }
   if table.held_for is some(ticket) and ticket != party.ticket { return :table_held }
   if not table.suits(party.details) { return :table_unsuitable }
-  if not @has_time(party, @now) { return :out_of_time }
+  if not party.has_time(@now, @policy) { return :out_of_time }
   none
 }
 
@@ -355,18 +351,18 @@ pub fn Day.supposing(self, position: Size, holder_ticket: Int) -> Day {
   supposed
 }
 
-// For looking ahead. Those whose time is up, or who have none left for a visit, go without an
-// outcome.
+// Takes off the board those whom Do now would finish or send home. It's only for the look ahead,
+// since it keeps no outcomes.
 pub fn Day.skip_departures(edit self) {
   claim identical(self, Day { ..old self, waiting: @waiting, tables: @tables })
-  claim @waiting == (old @waiting).filter(party => @has_time(party, @now))
+  claim @waiting == (old @waiting).filter(party => party.has_time(@now, @policy))
   claim @tables.size == old @tables.size
     and every at, table in old @tables { is_cleared_if_over(old self, table, @tables[at]) }
 
   (now, policy) = (@now, @policy)
-  @waiting.retain(party => now + shortest_visit <= party.leave_by(policy))
+  @waiting.retain(party => party.has_time(now, policy))
   for position in 0..@tables.size {
-    if @free_at(@tables[position]) == @now { @tables[position].set_visit(none) }
+    if @tables[position].visit?.is_over(now, policy) == true { @tables[position].set_visit(none) }
   }
 }
 
@@ -377,6 +373,13 @@ fn Day.give_notice(edit self, position: Size, holder_ticket: Int, reason: Reason
   asked = table.visit else panic("a proposal is always about a visit")
   table.set_visit(asked.with_notice(Notice { given: @now, goodbye: @policy.goodbye, reason }))
   table.held_for = holder_ticket
+}
+
+// Has to follow any step that's taken on a day. `Board.apply` takes these two singly, so that it
+// can write each in the record.
+pub fn Day.settle_holds(edit self) {
+  _ = @spare_protected()
+  _ = @release_tables()
 }
 
 // When an unprotected family's table is no longer needed, but a protected family is saying goodbye

@@ -4,6 +4,7 @@ import ./day { Day, may_sit }
 import ./matching
 import ./party { Party }
 import ./table { Table }
+import ./visit
 
 pub data Place { ticket: Int, table: Size }
 
@@ -92,8 +93,29 @@ pub fn calls(day: Day) -> List<Place> {
   places(day).filter(place => day.tables[place.table].visit is none)
 }
 
+// Seats the first party that's being called, and returns its place. Seating one party can change
+// the others' calls, so a day that's played forward takes them one at a time.
+pub fn seat_next(edit day: Day) -> Place? {
+  // The party could sit there, and has begun its visit. No table is free any sooner.
+  claim if succeeds { is_no_freer(old day, day) }
+  claim if succeeds and result is some(place) {
+    may_sit(old day, place.ticket, place.table)
+      and (old day).waiting_party(place.ticket) is some(party)
+      and day.tables[place.table].visit == visit.begin(party, day.now, day.policy)
+  }
+
+  place = try calls(day).first()
+  day.seat(place.ticket, place.table)
+  day.settle_holds()
+  place
+}
+
 // Gives a table to as many parties as it can, and never to a later one in place of an earlier one.
 // Each of them, in turn, then has the soonest that it can.
+//
+// The look ahead needs the queue as well as the places, and runs thousands of times in a forecast.
+// So it hands over the queue that it has, rather than have it worked out again. No other list will
+// do, since these promises are about the queue's order.
 pub fn places_among(day: Day, parties: [read Party]) -> List<Place> {
   proved require parties == queue(day)
 
@@ -229,6 +251,18 @@ fn tables_for(day: Day, party: Party, open: [Size]) -> List<Size> {
 }
 
 // The rest of this file is for the claims.
+
+// It's the same room at the same minute, with nobody new, and no table is free sooner than it was.
+pub spec fn is_no_freer(before: Day, after: Day) -> Bool {
+  (after.now, after.policy) == (before.now, before.policy)
+    and (every party in after.waiting { before.waiting.has(party) })
+    and after.tables.size == before.tables.size
+    and every position, table in before.tables {
+      later = after.tables[position]
+      (later.seats, later.features) == (table.seats, table.features)
+        and after.free_at(later) >= before.free_at(table)
+    }
+}
 
 spec fn is_urgent(day: Day, party: Party) -> Bool {
   (any table in day.tables { table.held_for == party.ticket })

@@ -1,6 +1,19 @@
 // What each checked party would get if no more visits were shortened, and so who can't wait.
+//
+// This isn't the forecast in advice.stet, which gives the expected times. Both play the day
+// forward. They seat parties by `line_up.seat_next`, and see them off by `Visit.is_over` and
+// `Party.has_time`. The rest has to differ:
+// - The forecast makes checks and cuts. The look ahead makes neither, since it's what decides on a
+//   cut. Nor can it use `advice.follow`, which can reach a proposal, and so a look ahead. The
+//   prover can't follow that circle.
+// - The forecast starts by seating all who are being called, at the tables that they've been told.
+//   The look ahead takes even those calls one at a time, as the coordinator will, so it can give a
+//   party another table.
+// - The forecast goes minute by minute, since a check or a cut can fall due in any, and keeps each
+//   outcome. It looks ahead thousands of times, so the look ahead jumps to the end of the next
+//   visit and keeps none.
 import ./day { Day }
-import ./line_up { Place }
+import ./line_up
 import ./party { Party }
 
 pub data Stay { table: Size, start: Int, end: Int }
@@ -80,9 +93,8 @@ pub fn start_for(ticket: Int, look_ahead: [Row]) -> Int? {
   look_ahead.first_where(it => it.party.ticket == ticket)?.stay?.start
 }
 
-// Plays the day on by the board's own advice, but nobody is checked and no visit is shortened.
-// Those who are being called now sit down first. Returns the stay of each party that sits, by its
-// ticket.
+// Plays the day forward, and returns the stay of each party that sits, by its ticket. Those who are
+// being called now sit down before anyone leaves.
 fn stays_without_cuts(day: Day) -> Map<Int, Stay> {
   claim if succeeds { are_possible(day, result) }
 
@@ -90,8 +102,12 @@ fn stays_without_cuts(day: Day) -> Map<Int, Stay> {
   loop {
     invariant has_led_to(day, future, stays)
 
-    // Each seating can change the other calls.
-    while line_up.calls(future).first() is some(place) { seat(place, edit future, edit stays) }
+    while line_up.seat_next(edit future) is some(place) {
+      invariant has_led_to(day, future, stays)
+
+      end = future.free_at(future.tables[place.table])
+      stays[place.ticket] = Stay { table: place.table, start: future.now, end }
+    }
 
     if future.waiting.is_empty() { return stays }
 
@@ -102,26 +118,6 @@ fn stays_without_cuts(day: Day) -> Map<Int, Stay> {
     future.advance(next_end)
     future.skip_departures()
   }
-}
-
-fn seat(place: Place, edit future: Day, edit stays: Map<Int, Stay>) {
-  claim every day: Day {
-    if succeeds and has_led_to(day, old future, old stays) { has_led_to(day, future, stays) }
-  }
-
-  future.seat(place.ticket, place.table)
-  end = future.free_at(future.tables[place.table])
-  stays[place.ticket] = Stay { table: place.table, start: future.now, end }
-  prove every day: Day {
-    if has_led_to(day, old future, old stays) { has_led_to(day, future, stays) }
-  }
-
-  _ = future.spare_protected()
-  prove every day: Day {
-    if has_led_to(day, old future, old stays) { has_led_to(day, future, stays) }
-  }
-
-  _ = future.release_tables()
 }
 
 fn hardship_of(day: Day, party: Party, stay: Stay?, has_table_coming: Bool) -> Hardship? {

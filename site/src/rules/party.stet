@@ -1,7 +1,7 @@
 // A party is the people from one family who have come to visit today.
 import json { Json }
 import ./clock { Minute }
-import ./history { History }
+import ./history { History, shortest_visit }
 import ./policy { Policy }
 import ./register
 
@@ -52,6 +52,11 @@ pub fn Party.leave_by(self, policy: Policy) -> Int {
 
   bus = @details.last_bus else return policy.closes
   min(policy.closes, bus - policy.walk)
+}
+
+// Says whether a visit that began at `start` would be long enough to count as one.
+pub fn Party.has_time(self, start: Int, policy: Policy) -> Bool {
+  start + shortest_visit <= @leave_by(policy)
 }
 
 // Returns how many of the minutes that the family is owed are added to this visit.

@@ -142,6 +142,8 @@ pub fn Visit.due(self, policy: Policy) -> Int {
   max(due, @started)
 }
 
+pub fn Visit.is_over(self, now: Minute, policy: Policy) -> Bool { @due(policy) <= now }
+
 // Returns the ending that the visit will have if it lasts until it's due.
 pub fn Visit.due_ending(self, policy: Policy) -> Ending {
   if @notice is not none { return :shortened }
