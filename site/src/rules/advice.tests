@@ -1,5 +1,5 @@
 import ./clock { time }
-import ./day_fixtures { join, one, new_day, shortened_last }
+import ./day_fixtures { join, new_day, newcomer, one, shortened_last }
 import ./history { History }
 import ./party { Details }
 import ./table { Table }
@@ -29,7 +29,7 @@ test "the forecast allows for shortened visits, minutes owed and the last bus" {
 
 test "the forecast allows ten minutes for a check" {
   var day = new_day([Table(4)])
-  _ = day.admit(Details { name: "Ames", size: 2 }, History {})
+  _ = day.admit(Details { name: "Ames", size: 2 }, newcomer)
   expect expected(day) == ["1: 13:10-14:10 full"]
 }
 

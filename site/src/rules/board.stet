@@ -8,7 +8,7 @@ import ./clock { Minute, span }
 import ./day { Day }
 import ./history { History, shortest_visit }
 import ./line_up { Place }
-import ./party { Details, Headcount, Need, Party }
+import ./party { Background, Details, Headcount, Need, Party }
 import ./policy { Policy }
 import ./promises {
   asks_only_as_proposed, carries_history, counts_the_day_once, is_owed_a_visit, is_seated,
@@ -293,15 +293,19 @@ fn Board.arrive(edit self, details: Details) {
   }
 
   if not @is_open { fail Refusal.not_open }
-  named = @with_free_name(details, none)
-  family = @family_of(named.name)
-  ticket = @day.admit(
-    named,
-    @entry_history(family),
-    family_key: family,
-    had_no_visit_last: @had_no_visit_last(family),
-  )
+  entered = @with_free_name(details, none)
+  ticket = @day.admit(entered, @background_of(entered.name))
   @note(:arrival, @party(ticket), "Arrived: {wording.details(details)}.")
+}
+
+// Returns what a party that's entered under this name brings with it.
+pub fn Board.background_of(self, name: Str) -> Background {
+  family_key = @family_of(name)
+  Background {
+    family_key,
+    history: @entry_history(family_key),
+    had_no_visit_last: @had_no_visit_last(family_key),
+  }
 }
 
 // Returns the key of the family that a name stands for, which may be a new one.
@@ -313,7 +317,7 @@ fn Board.namesakes(self, name: Str) -> List<Text> {
 }
 
 // Returns the history that a party of this family is entered with. Giving up today doesn't count.
-pub fn Board.entry_history(self, family: Str) -> History {
+fn Board.entry_history(self, family: Str) -> History {
   if @day.has_visited(family) { return @register.history_at(family) }
   @day.first_outcome(family)?.party.history else @register.history_at(family)
 }
@@ -362,15 +366,8 @@ fn Board.amend(edit self, ticket: Int, details: Details) {
       and if old @adds_up() { carries_history(old self, :amend(ticket, details), self) }
   }
 
-  named = @with_free_name(details, ticket)
-  family = @family_of(named.name)
-  @day.amend(
-    ticket,
-    named,
-    @entry_history(family),
-    family_key: family,
-    had_no_visit_last: @had_no_visit_last(family),
-  )
+  entered = @with_free_name(details, ticket)
+  @day.amend(ticket, entered, @background_of(entered.name))
   amended = @party(ticket)
   @move_lines(amended)
   @note(:arrival, amended, "Details changed: {wording.details(details)}.")

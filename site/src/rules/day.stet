@@ -1,8 +1,8 @@
 // One visiting day: who is waiting, who is at each table, and who has gone home.
 import json { Json }
 import ./clock { Minute }
-import ./history { History, shortest_visit }
-import ./party { Details, Headcount, Need, Party }
+import ./history { shortest_visit }
+import ./party { Background, Details, Headcount, Need, Party }
 import ./policy { Policy }
 import ./refusal { Refusal }
 import ./shortening { Proposal }
@@ -129,18 +129,13 @@ pub fn Day.free_at(self, table: Table) -> Int {
 }
 
 // Adds a party to the end of the queue, and returns its ticket.
-pub fn Day.admit(
-  edit self,
-  take details: Details,
-  history: History,
-  family_key: Text? = none,
-  had_no_visit_last: Bool = false,
-) -> Int {
+pub fn Day.admit(edit self, take details: Details, background: Background) -> Int {
   claim succeeds
     == (@now + 10 <= @policy.closes
       and if details.last_bus is some(bus) { @now + 10 + @policy.walk <= bus })
   claim if fails { identical(self, old self) }
   claim if succeeds {
+    Background { family_key, history, had_no_visit_last } = background
     @waiting
         == old @waiting + [
           Party { ticket: result, details, history, arrived: @now, family_key, had_no_visit_last },
@@ -148,15 +143,7 @@ pub fn Day.admit(
       and identical(self, Day { ..old self, waiting: @waiting, next_ticket: @next_ticket })
   }
 
-  party = Party {
-    ticket: @next_ticket,
-    details,
-    history,
-    arrived: @now,
-    family_key,
-    had_no_visit_last,
-  }
-
+  party = Party(@next_ticket, details, background, @now)
   if @now + shortest_visit > @policy.closes { fail Refusal.too_late }
   if not party.has_time(@now, @policy) { fail Refusal.bus_too_soon }
   @waiting.push(party)
@@ -182,20 +169,14 @@ pub fn Day.check(edit self, ticket: Int) {
   @waiting[place].is_checked = true
 }
 
-// Corrects a party's details. The parameters after them go with the name, which only a waiting
-// party may change.
-pub fn Day.amend(
-  edit self,
-  ticket: Int,
-  take details: Details,
-  history: History,
-  family_key: Text? = none,
-  had_no_visit_last: Bool = false,
-) {
+// Corrects a party's details. The background goes with the name, which only a waiting party may
+// change.
+pub fn Day.amend(edit self, ticket: Int, take details: Details, background: Background) {
   claim if fails { identical(self, old self) }
   claim identical(self, Day { ..old self, waiting: @waiting, tables: @tables })
   claim @waiting.size == old @waiting.size and @tables.size == old @tables.size
   claim every place, party in old @waiting {
+    Background { family_key, history, had_no_visit_last } = background
     is_amended = succeeds and party.ticket == ticket
     @waiting[place]
       == if is_amended {
@@ -230,7 +211,7 @@ pub fn Day.amend(
     @tables[position].set_visit(amended)
   } else {
     place = @place_of(ticket)
-    @waiting[place] = Party { ..@waiting[place], details, history, family_key, had_no_visit_last }
+    @waiting[place] = @waiting[place].corrected(details, background)
   }
 }
 

@@ -1,8 +1,8 @@
-import ./day_fixtures { hasty_day, join, one, new_day }
+import ./day_fixtures { hasty_day, join, new_day, newcomer, one }
 
 test "a party goes from arrived to checked, seated and finished" {
   var day = new_day([Table(2)])
-  ticket = day.admit(Details { name: "Ames", size: 2 }, History {})
+  ticket = day.admit(Details { name: "Ames", size: 2 }, newcomer)
   expect day.seat(ticket, 0) fails Refusal.not_checked
   day.check(ticket)
   day.seat(ticket, 0)
@@ -29,9 +29,9 @@ test "neither a late relative nor a change of furniture can overfill a table" {
   var day = new_day([Table(4), Table(4)])
   ticket = join(edit day, size: 3)
   day.seat(ticket, 1)
-  day.amend(ticket, Details { name: "Family", size: 4 }, History {})
+  day.amend(ticket, Details { name: "Family", size: 4 }, newcomer)
   five = Details { name: "Family", size: 5 }
-  expect day.amend(ticket, five, History {}) fails Refusal.table_unsuitable
+  expect day.amend(ticket, five, newcomer) fails Refusal.table_unsuitable
   expect day.refit_table(1, 3, []) fails Refusal.table_unsuitable
   expect day.remove_last_table() fails Refusal.table_taken
 }
@@ -52,8 +52,8 @@ test "a correction can't name a bus that has already gone" {
   var day = new_day([Table(2)])
   day.seat(join(edit day), 0)
   mistyped = Details { name: "Family", size: 2, last_bus: 3 * 60 + 30 }
-  expect day.amend(1, mistyped, History {}) fails Refusal.bus_too_soon
-  day.amend(1, Details { ..mistyped, last_bus: one + 20 }, History {})
+  expect day.amend(1, mistyped, newcomer) fails Refusal.bus_too_soon
+  day.amend(1, Details { ..mistyped, last_bus: one + 20 }, newcomer)
   expect day.free_at(day.tables[0]) == one + 5
 }
 

@@ -4,11 +4,12 @@
 import ./clock { Minute }
 import ./day { Day }
 import ./history { History }
-import ./party { Details, Headcount, Need }
+import ./party { Background, Details, Headcount, Need }
 import ./policy { Policy }
 import ./table { Table }
 
 pub const one = 13 * 60
+pub const newcomer = Background { family_key: "newcomer" }
 pub const shortened_last = History { times_shortened: 1, was_shortened_last: true }
 
 pub fn new_day(tables: [Table]) -> Day { Day(one, Policy {}, tables) }
@@ -31,8 +32,7 @@ pub fn join(
   name = "Family {day.present().size + day.outcomes.size + 1}"
   ticket = day.admit(
     Details { name, size, needs, journey, last_bus },
-    history,
-    had_no_visit_last: had_no_visit_last,
+    Background { family_key: name, history, had_no_visit_last },
   )
   day.check(ticket)
   ticket

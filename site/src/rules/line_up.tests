@@ -1,4 +1,4 @@
-import ./day_fixtures { join, one, new_day }
+import ./day_fixtures { join, new_day, one }
 import ./look_ahead { look_ahead_of }
 import ./party { Need }
 

@@ -1,6 +1,6 @@
 import ./advice
 import ./clock { time }
-import ./day_fixtures { join, one, new_day, quiet_if }
+import ./day_fixtures { join, new_day, newcomer, one, quiet_if }
 import ./history { History }
 import ./party { Details }
 import ./policy { Policy }
@@ -19,7 +19,7 @@ fn faces(day: Day, ticket: Int) -> Hardship? { hardship_for(ticket, look_ahead_o
 test "each checked party stays for its whole visit, or until it must leave" {
   var day = new_day([Table(4)])
   day.seat(join(edit day), 0)
-  _ = day.admit(Details { name: "Unchecked", size: 2 }, History {})
+  _ = day.admit(Details { name: "Unchecked", size: 2 }, newcomer)
   join(edit day, history: History { owed: 45 })
   join(edit day, size: 5)
   join(edit day)

@@ -26,6 +26,14 @@ pub data Details {
   last_bus: Minute? = none,
 }
 
+// What a party brings from its family's earlier days. It's looked up by name, so all of it changes
+// when the name is corrected. A `Party` is saved with these as three fields of its own.
+pub data Background {
+  family_key: Text,
+  history: History = History {},
+  had_no_visit_last: Bool = false,
+}
+
 // Tickets count up from 1 each day. `history` is the family's as it stood when the day opened.
 pub data Party {
   ticket: Int,
@@ -40,6 +48,20 @@ pub data Party {
 }
 
 pub Party is Json
+
+pub fn Party.new(
+  ticket: Int,
+  take details: Details,
+  background: Background,
+  arrived: Minute,
+) -> Party {
+  Background { family_key, history, had_no_visit_last } = background
+  Party { ticket, details, history, arrived, family_key, had_no_visit_last }
+}
+
+pub fn Party.corrected(self, take details: Details, background: Background) -> Party {
+  Party { ..Party(@ticket, details, background, @arrived), is_checked: @is_checked }
+}
 
 // Returns the key that the party's family has in the register.
 pub fn Party.family(self) -> Text { @family_key else register.spelling(@details.name) }

@@ -1,5 +1,5 @@
 import ./advice
-import ./day_fixtures { hasty_day, join, one, new_day, shortened_last }
+import ./day_fixtures { hasty_day, join, new_day, one, shortened_last }
 import ./history { History }
 import ./policy { Policy }
 

@@ -1,4 +1,4 @@
-import ./day_fixtures { hasty_day, join, one, new_day, shortened_last }
+import ./day_fixtures { hasty_day, join, new_day, one, shortened_last }
 import ./history { History }
 import ./line_up { Place }
 import ./shortening

@@ -1,4 +1,4 @@
-import ./day_fixtures { join, one, new_day, shortened_last }
+import ./day_fixtures { join, new_day, one, shortened_last }
 import ./history { History }
 import ./look_ahead { look_ahead_of }
 import ./policy { Policy }

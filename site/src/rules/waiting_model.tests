@@ -7,7 +7,7 @@ import ./day_fixtures { one, quiet_if }
 import ./history { History }
 import ./line_up
 import ./look_ahead { Hardship, hardship_for, look_ahead_of }
-import ./party { Details, Party }
+import ./party { Background, Details, Party }
 import ./policy { Policy }
 import ./shortening { NamedParty, Proposal }
 import ./table { Table }
@@ -37,7 +37,13 @@ fn Arrival.enter(self, edit day: Day) {
   }
 
   history = History { owed: 10 * @owed, was_shortened_last: @is_protected }
-  _ = day.admit(details, history, had_no_visit_last: @had_no_visit_last) catch _ { return }
+  background = Background {
+    family_key: details.name,
+    history,
+    had_no_visit_last: @had_no_visit_last,
+  }
+
+  _ = day.admit(details, background) catch _ { return }
 }
 
 fn must_leave(day: Day, party: Party) -> Int {

@@ -25,7 +25,7 @@ pub view PartyForm(party: Party? = none, on.close) {
   var is_journey_entered = party is not none
   var are_needs_entered = party is not none
 
-  live family_key = desk.board.family_of(@name)
+  live background = desk.board.background_of(@name)
   live is_seated = party is some(it) and desk.day.table_of(it.ticket) is not none
   live has_table = desk.day.tables.any(table => table.suits(Details {
     name: "",
@@ -87,9 +87,9 @@ pub view PartyForm(party: Party? = none, on.close) {
         </combobox.Combobox>
       </label>
       <div class="tags recognition">
-        if desk.board.register.families.has(@family_key) {
+        if desk.board.register.families.has(@background.family_key) {
           <span class="tag teal">"Has been before"</span>
-          <HistoryTags history={desk.board.entry_history(@family_key)}/>
+          <HistoryTags history={@background.history}/>
         } else {
           <small class="muted">"If two families share a name, add an initial to one."</small>
         }
