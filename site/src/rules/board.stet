@@ -8,6 +8,7 @@ import ./clock { Minute, span }
 import ./day { Day }
 import ./history { History, shortest_visit }
 import ./line_up { Place }
+import ./old_saves
 import ./party { Background, Details, Headcount, Need, Party }
 import ./policy { Policy }
 import ./promises {
@@ -17,7 +18,7 @@ import ./promises {
   only_passes_time, settles_leavers, spares_the_rest,
 }
 import ./refusal { Refusal }
-import ./register { Register, key_among, plain }
+import ./register { PastVisit, Register, drop_giving_up, plain }
 import ./shortening { Proposal }
 import ./table
 import ./visit { EarlyEnding }
@@ -93,17 +94,15 @@ pub fn Board.new(date: Date, take policy: Policy, tables: [table.Table]) -> Boar
   Board { date, day: Day(0, policy, tables), register: Register() }
 }
 
-// Reads a saved board or a backup. An older build didn't mark who had no visit last time, so that's
-// looked up for those who are waiting.
+// Reads a saved board or a backup.
 pub fn read(text: Str) -> Board? {
   var board = try json.try_decode<Board>(text)
-  board.mark_no_visit_last()
+  board.mend_old_save()
   board
 }
 
-fn Board.mark_no_visit_last(edit self) {
-  marked = @day.waiting.filter(party => @had_no_visit_last(party.family()))
-  @day.mark_no_visit_last(marked.map(party => party.ticket))
+fn Board.mend_old_save(edit self) {
+  @day.mark_no_visit_last(old_saves.tickets_with_no_visit_last(self))
 }
 
 pub fn change_for(step: Step) -> Change {
@@ -309,17 +308,26 @@ pub fn Board.background_of(self, name: Str) -> Background {
 }
 
 // Returns the key of the family that a name stands for, which may be a new one.
-pub fn Board.family_of(self, name: Str) -> Text { key_among(@namesakes(name), name) }
-
-fn Board.namesakes(self, name: Str) -> List<Text> {
-  wanted = plain(name)
-  (@register.families.keys() + @day.families()).filter(family => plain(family) == wanted)
+pub fn Board.family_of(self, name: Str) -> Text {
+  old_saves.key_among(old_saves.namesakes(self, name), name) else plain(name)
 }
 
 // Returns the history that a party of this family is entered with. Giving up today doesn't count.
 fn Board.entry_history(self, family: Str) -> History {
-  if @day.has_visited(family) { return @register.history_at(family) }
-  @day.first_outcome(family)?.party.history else @register.history_at(family)
+  if @day.giving_up_of(family) is some(giving_up)
+      and not old_saves.is_out_of_date(@day, giving_up) {
+    return giving_up.party.history
+  }
+
+  @register.history_at(family)
+}
+
+// Lists the family's recent visits, less any giving up today, which its next outcome replaces.
+fn Board.earlier_visits(self, family: Str) -> List<PastVisit> {
+  var visits = copy @register.families.get(family)?.visits else List<PastVisit>()
+  old_saves.drop_repeated_giving_up(@day, family, edit visits)
+  if @day.giving_up_of(family) is not none { drop_giving_up(edit visits) }
+  visits
 }
 
 // Says whether the family's latest day before this one ended with no visit. The register's last
@@ -340,11 +348,14 @@ fn Board.with_free_name(self, details: Details, own_ticket: Int?) -> Details {
   name = unicode.trim(details.name)
   if name.is_empty() { fail Refusal.no_name }
   family = @family_of(name)
-  here = @day.present().filter(party => party.family() == family)
-  if here.any(party => own_ticket != party.ticket) { fail Refusal.already_here }
+  if @day.present().any(party => party.family() == family and own_ticket != party.ticket) {
+    fail Refusal.already_here
+  }
 
-  // A party's other details can always be corrected, even if an older build let it come back.
-  if here.is_empty() and @day.has_visited(family) { fail Refusal.had_visit }
+  if @day.has_visited(family) and not old_saves.is_back_after_visit(@day, family) {
+    fail Refusal.had_visit
+  }
+
   Details { ..details, name }
 }
 
@@ -437,10 +448,10 @@ fn Board.finish(edit self, ticket: Int, if_early: EarlyEnding) {
 
   claim spares_the_rest(old self, :finish(ticket, if_early), self)
 
-  times_missed = @day.times_missed(@party(ticket).family())
+  earlier = @earlier_visits(@party(ticket).family())
   outcome = @day.finish(ticket, if_early)
   prove if old @adds_up() { day.starts_afresh(old @day, outcome.party) }
-  @register.settle(outcome, @date, times_missed)
+  @register.settle(outcome, @date, earlier)
   proof promises.leaving_adds_up(old @day, old @register, outcome, @day, @register)
   @note(:departure, outcome.party, wording.outcome(outcome))
 }
@@ -450,11 +461,11 @@ fn Board.send_home(edit self, ticket: Int) {
   claim if succeeds and old @adds_up() { settles_leavers(old self, :send_home(ticket), self) }
   claim spares_the_rest(old self, :send_home(ticket), self)
 
-  times_missed = @day.times_missed(@party(ticket).family())
+  earlier = @earlier_visits(@party(ticket).family())
   outcome = @day.send_home(ticket)
   prove every party in @day.waiting { (old @day.waiting).has(party) }
   prove if old @adds_up() { day.starts_afresh(old @day, outcome.party) }
-  @register.settle(outcome, @date, times_missed)
+  @register.settle(outcome, @date, earlier)
   proof promises.leaving_adds_up(old @day, old @register, outcome, @day, @register)
   prove if old @adds_up() { promises.has_no_other(@day, outcome.party.family(), none) }
   @note(:departure, outcome.party, wording.outcome(outcome))
@@ -484,13 +495,13 @@ fn Board.forget(edit self, name: Str) {
   claim register.only_changes(old @family_of(name), old @register, @register)
   claim identical(@day, old @day)
 
-  namesakes = @namesakes(name)
-  family = key_among(namesakes, name)
+  (erased, namesakes) = (plain(name), old_saves.namesakes(self, name))
+  family = old_saves.key_among(namesakes, name) else erased
   if @day.families().has(family) { fail Refusal.on_board }
   @register.forget(family)
-  erased = plain(name)
   @record.retain(
-    entry => plain(entry.family) != erased or key_among(namesakes, entry.family) != family
+    entry => plain(entry.family) != erased
+      or old_saves.is_kept_apart(namesakes, entry.family, family)
   )
   @note_of_room("A family's details were erased.")
 }

@@ -2,6 +2,7 @@
 import json { Json }
 import ./clock { Minute }
 import ./history { shortest_visit }
+import ./old_saves
 import ./party { Background, Details, Headcount, Need, Party }
 import ./policy { Policy }
 import ./refusal { Refusal }
@@ -94,17 +95,14 @@ pub fn Day.table_of(self, ticket: Int) -> Size? {
 
 pub fn Day.visit_of(self, ticket: Int) -> Visit? { @tables[try @table_of(ticket)].visit }
 
-pub fn Day.first_outcome(self, family: Str) -> Outcome? {
-  @outcomes.first_where(outcome => outcome.party.family() == family)
+// Returns the family's outcome, if it went without a table today.
+pub fn Day.giving_up_of(self, family: Str) -> Outcome? {
+  @outcomes.first_where(outcome => outcome.is_missed_by(family))
 }
 
 // Says whether the family has sat at a table today, and finished.
 pub fn Day.has_visited(self, family: Str) -> Bool {
   @outcomes.any(outcome => outcome.ending != :missed and outcome.party.family() == family)
-}
-
-pub fn Day.times_missed(self, family: Str) -> Int {
-  @outcomes.count(outcome => outcome.is_missed_by(family))
 }
 
 // Says whether a waiting party could have a visit at this table, beginning at `start`.
@@ -215,7 +213,8 @@ pub fn Day.amend(edit self, ticket: Int, take details: Details, background: Back
   }
 }
 
-// Marks just the waiting parties with these tickets as having had no visit last time.
+// Marks just the waiting parties with these tickets as having had no visit last time. Only an
+// old save needs that, since `admit` and `amend` mark each party.
 pub fn Day.mark_no_visit_last(edit self, tickets: [Int]) {
   claim identical(self, Day { ..old self, waiting: @waiting })
   claim @waiting
@@ -470,7 +469,8 @@ pub fn Day.finish(edit self, ticket: Int, if_early: EarlyEnding) -> Outcome {
 
   position = @table_of(ticket) else fail Refusal.out_of_date
   ending = @tables[position].visit else fail Refusal.out_of_date
-  outcome = @counted_once(Outcome { ..ending.end(@now, @policy, if_early), table: position })
+  outcome =
+    old_saves.counted_once(self, Outcome { ..ending.end(@now, @policy, if_early), table: position })
   @tables[position].set_visit(none)
   @add_outcome(outcome)
   outcome
@@ -490,7 +490,7 @@ pub fn Day.send_home(edit self, ticket: Int) -> Outcome {
   }
 
   leaving = @remove(ticket)
-  outcome = @counted_once(visit.missed(leaving, @now, @policy))
+  outcome = old_saves.counted_once(self, visit.missed(leaving, @now, @policy))
   @add_outcome(outcome)
   outcome
 }
@@ -500,25 +500,6 @@ fn Day.add_outcome(edit self, outcome: Outcome) {
   family = outcome.party.family()
   @outcomes.retain(earlier => not earlier.is_missed_by(family))
   @outcomes.push(outcome)
-}
-
-// A day that an older build saved may have a party that came back with today's visit already in
-// what it's owed. That isn't added again.
-fn Day.counted_once(self, outcome: Outcome) -> Outcome {
-  claim (result.party.family(), result.ending) == (outcome.party.family(), outcome.ending)
-  claim if starts_afresh(self, outcome.party) { result == outcome }
-
-  var counted = outcome
-  first = @first_outcome(outcome.party.family()) else return counted
-  var added_already: Int = @policy.visit
-  if first.ending == :missed {
-    added_already = outcome.party.history.owed - first.party.history.owed
-    counted.party.history = first.party.history
-  }
-
-  // It may have sat for longer than it was due, and a family never owes the room.
-  counted.history.owed = max(outcome.history.owed - added_already, 0)
-  counted
 }
 
 // Takes a waiting party off the board, with nothing owed.

@@ -2,8 +2,8 @@
 import json { Json }
 import ./clock { Minute }
 import ./history { History, shortest_visit }
+import ./old_saves
 import ./policy { Policy }
-import ./register
 
 // Something that a party may need, and that a table may offer.
 pub table Need | label: Str     | phrase: Str {
@@ -41,7 +41,7 @@ pub data Party {
   history: History,
   arrived: Minute,
   is_checked: Bool = false,
-  // A party that an older build saved has none, and goes by its spelling.
+  // Only a party that an older build saved has none.
   family_key: Text? = none,
   // The family's latest day before this one ended with no visit.
   had_no_visit_last: Bool = false,
@@ -64,7 +64,7 @@ pub fn Party.corrected(self, take details: Details, background: Background) -> P
 }
 
 // Returns the key that the party's family has in the register.
-pub fn Party.family(self) -> Text { @family_key else register.spelling(@details.name) }
+pub fn Party.family(self) -> Text { @family_key else old_saves.key_by_spelling(@details) }
 
 // Returns the time by which the party has to be out of the room.
 pub fn Party.leave_by(self, policy: Policy) -> Int {

@@ -19,24 +19,13 @@ pub Register is Json
 
 pub fn Register.new() -> Register { Register {} }
 
-// A name as it's spelled, whatever capitals it's typed with. Older builds made this the family's
-// key.
+// A name as it's spelled, whatever capitals it's typed with.
 pub fn spelling(name: Str) -> Text { unicode.name_key(name) }
 
-// Two names are the same if they have the same plain form.
+// Two names are the same if they have the same plain form, which is the family's key.
 pub fn plain(name: Str) -> Text {
   straightened = spelling(name).replace("’", "'").replace("‘", "'")
   straightened.split(' ').list().filter(word => not word.is_empty()).join(" ")
-}
-
-// Returns the key of the family that a name stands for, given the keys of those with the same name.
-// There are only several if an older build saved them apart, and each keeps its own spelling.
-pub fn key_among(namesakes: [Text], name: Str) -> Text {
-  claim namesakes.is_empty() or namesakes.has(result)
-  claim if namesakes.has(spelling(name)) { result == spelling(name) }
-
-  own = spelling(name)
-  if namesakes.has(own) { own } else { namesakes.min() else plain(name) }
 }
 
 // A family that hasn't been before is owed nothing, and isn't protected.
@@ -44,22 +33,23 @@ pub fn Register.history_at(self, family: Str) -> History {
   @families.get(family)?.history else History {}
 }
 
-// The outcome takes the place of the times that the family has already given up today.
-pub fn Register.settle(edit self, outcome: Outcome, date: Date, times_missed: Int) {
+// Enters the outcome for its family, whose recent visits become `visits` and then this one.
+pub fn Register.settle(edit self, outcome: Outcome, date: Date, take visits: List<PastVisit>) {
   claim @history_at(outcome.party.family()) == outcome.history
   claim only_changes(outcome.party.family(), old self, self)
 
-  family = outcome.party.family()
-  var visits = copy @families.get(family)?.visits else List<PastVisit>()
-  for _ in 0..times_missed {
-    if visits.find_last_where(visit => visit.ending == :missed) is some(at) {
-      _ = visits.remove(at)
-    }
-  }
-
   visits.push(PastVisit { date, minutes: outcome.minutes(), ending: outcome.ending })
   if visits.size > visits_kept { _ = visits.remove(0) }
-  @families[family] = Family { details: outcome.party.details, history: outcome.history, visits }
+  @families[outcome.party.family()] = Family {
+    details: outcome.party.details,
+    history: outcome.history,
+    visits,
+  }
+}
+
+// Drops the latest of a family's recent visits that ended with "No visit".
+pub fn drop_giving_up(edit visits: List<PastVisit>) {
+  if visits.find_last_where(visit => visit.ending == :missed) is some(at) { _ = visits.remove(at) }
 }
 
 pub fn Register.forget(edit self, family: Str) {
