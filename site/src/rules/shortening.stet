@@ -28,95 +28,42 @@ pub data Proposal {
 pub data NamedParty { ticket: Int, hardship: Hardship }
 
 pub fn propose(day: Day) -> Proposal? {
-  // The visit has had its guaranteed minutes, and the party it's shortened for can use the table.
+  // The brief's rules 1 and 2: the visit has had its guaranteed minutes, and the party that it's
+  // shortened for can use the table.
   claim if result is some(proposal) { is_justified(day, proposal) }
 
-  // That party has no table coming, and the visit wasn't about to end anyway.
-  claim if result is some(proposal) {
-    not line_up.is_free_soon(day, day.tables[proposal.table]) and every party in day.waiting {
-      if party.ticket == proposal.holder_ticket {
-        has_no_table_coming(day, party) and line_up.is_crowded_out(day, party, line_up.places(day))
-      }
-    }
+  // The brief's rule 3: a family that was shortened last time is chosen only when nobody else is
+  // eligible.
+  claim if result is some(proposal) { respects_protection(day, day.tables[proposal.table]) }
+
+  // Those aren't kept by doing nothing. There's a proposal whenever they allow a cut that would
+  // help.
+  claim (result is not none) == any position, table in day.tables {
+    would_help(day, position) and respects_protection(day, table)
   }
 
-  // The table can be used by a party that has none coming and can't wait, and the proposal says
-  // what that party faces.
-  claim if result is some(proposal) {
-    is_named_truly(day, proposal.named, day.tables[proposal.table])
-  }
-
-  // It's the first such party in turn, and the neediest party is the one that the rules say.
-  claim if result is some(proposal) { names_the_right_parties(day, proposal) }
-
-  // No family loses minutes for nothing. With the table held as proposed, that party would sit down
-  // sooner, unless it faces no visit, which it can take a second cut to mend.
-  claim if result is some(proposal) and day.has_no_future_arrivals() {
-    any it in look_ahead_of(day) {
-      it.party.ticket == proposal.named.ticket
-        and is_worth_it(day, proposal.table, it, proposal.holder_ticket)
-    }
-  }
-
-  // With the table held as proposed, whoever would have had a visit still gets one.
+  // The cut is needed, it helps, and it costs nobody a visit. These terms are in verdicts.stet.
+  claim if result is some(proposal) { is_needed_by_holder(day, proposal) }
+  claim if result is some(proposal) { is_holders_only_cut(day, proposal) }
+  claim if result is some(proposal) { is_not_in_vain(day, proposal) }
   claim if result is some(proposal) {
     keeps_every_visit(day, proposal.table, proposal.holder_ticket, look_ahead_of(day))
   }
 
-  // Nobody is passed over without a cause. The party that gets the table sets nobody back, and each
-  // one ahead of it that wants the table would.
-  claim if result is some(proposal) { keeps_to_the_queue(day, proposal) }
-
-  // If the table goes to another party than the one that's named, the reason that's given is true.
-  claim if result is some(proposal) { has_true_grounds(day, proposal) }
-
-  // No second visit is shortened for a party that a table is already held for.
-  claim if result is some(proposal) {
-    every party in day.waiting {
-      every table in day.tables {
-        if party.ticket == proposal.holder_ticket and table.held_for == party.ticket {
-          not line_up.could_have(day, party, table)
-        }
-      }
-    }
-  }
-
-  // A family that was shortened last time is chosen only when nobody else is eligible.
-  claim if result is some(proposal) and is_protected_at(day.tables[proposal.table]) {
-    every table in day.tables {
-      if could_be_asked(day, table) { is_protected_at(table) }
-    }
-  }
-
-  // No other candidate comes earlier by the room's priorities.
-  claim if result is some(proposal) {
-    any chosen in candidates(day) {
-      chosen.table == proposal.table
-        and every other in candidates(day) { rank(day, chosen.visit) <= rank(day, other.visit) }
-    }
-  }
-
-  // In the room's own words, no visit that could make room should have been asked first.
+  // No other visit should have been asked first. These terms are in priorities.stet.
+  claim if result is some(proposal) { is_first_candidate(day, proposal) }
   claim if result is some(proposal) and day.tables[proposal.table].visit is some(chosen) {
-    every position, table in day.tables {
-      if would_help(day, position) and table.visit is some(other) {
-        not is_spared_before(day, chosen, other)
-      }
-    }
+    follows_the_priorities(day, chosen)
   }
 
-  // A waiting party isn't left without a proposal while an unprotected visit could make room.
-  claim if result is none {
-    every candidate in candidates(day) { candidate.visit.party.history.was_shortened_last }
+  // The table goes to the right party, and what's said of that is true. These are in parties.stet.
+  claim if result is some(proposal) {
+    is_named_truly(day, proposal.named, day.tables[proposal.table])
   }
 
-  // There's a proposal whenever a visit could make room, unless it's protected and another isn't.
-  claim (result is not none) == any position, table in day.tables {
-    would_help(day, position)
-      and (not is_protected_at(table) or every other in day.tables {
-        if could_be_asked(day, other) { is_protected_at(other) }
-      })
-  }
+  claim if result is some(proposal) { names_the_right_parties(day, proposal) }
+  claim if result is some(proposal) { keeps_to_the_queue(day, proposal) }
+  claim if result is some(proposal) { has_true_grounds(day, proposal) }
 
   all = candidates(day)
   chosen = try all.min_by(candidate => rank(day, candidate.visit))
@@ -125,12 +72,18 @@ pub fn propose(day: Day) -> Proposal? {
     ranks_by_priorities(day, chosen.visit, other.visit)
   }
 
+  prove follows_the_priorities(day, chosen.visit)
   if is_shielded(day, chosen.visit) { return none }
 
   look_ahead = look_ahead_of(day)
   named = look_ahead[chosen.named_turn]
   (neediest_turn, otherwise) = neediest_turn_for(day, chosen.table, chosen.named_turn, look_ahead)
   holder_turn = holder_turn_for(day, chosen.table, neediest_turn, look_ahead, otherwise)
+  spec holder = look_ahead[holder_turn].party
+  prove has_no_table_coming(day, holder)
+    and line_up.is_crowded_out(day, holder, line_up.places(day))
+  prove every party in day.waiting { party.ticket != holder.ticket or party == holder }
+  prove day.waiting.has(named.party) and has_no_table_coming(day, named.party)
   proof still_helps(day, chosen.table, chosen.named_turn, neediest_turn, holder_turn, look_ahead)
   proof still_keeps_visits(day, chosen.table, neediest_turn, holder_turn, look_ahead)
   Proposal {
@@ -154,6 +107,12 @@ spec fn is_justified(day: Day, proposal: Proposal) -> Bool {
     and any party in day.waiting {
       party.ticket == proposal.holder_ticket and could_take(day, party, table)
     }
+}
+
+spec fn respects_protection(day: Day, table: Table) -> Bool {
+  not is_protected_at(table) or every other in day.tables {
+    if could_be_asked(day, other) { is_protected_at(other) }
+  }
 }
 
 // This is what the brief calls eligible. A visit that would be over before the goodbyes were can't

@@ -176,14 +176,7 @@ pub fn Visit.end(self, now: Minute, policy: Policy, if_early: EarlyEnding) -> Ou
           or ((result.ending is :closing | :bus)
             and result.ended < @started + @guaranteed + @made_up))))
 
-  // No family loses its protection before it has had its guaranteed minutes, unless it chose to go.
-  claim if before.was_shortened_last and not result.history.was_shortened_last {
-    result.ended >= @started + @guaranteed + @made_up or result.ending is :own_choice | :full
-  }
-
-  // A family that had all of its time is never marked, and one that didn't is never told that it
-  // did.
-  claim if result.history.was_shortened_last { result.ended < @full_end() }
+  // A visit is called full just when the family had all of its time.
   claim (result.ending == :full) == (result.ended == @full_end())
 
   // Every minute that the family didn't get is carried forward, unless it chose to leave.
@@ -199,11 +192,6 @@ pub fn Visit.end(self, now: Minute, policy: Policy, if_early: EarlyEnding) -> Ou
     result.history.owed == before.owed + @usual - (stayed_until - @started)
   }
 
-  // However it ends, a family never loses old minutes that it didn't use, and is never owed for
-  // minutes that it had.
-  claim result.history.owed >= before.owed - max(result.ended - @started - @usual, 0)
-  claim result.history.owed <= before.owed + @usual - (result.ended - @started)
-
   due = @due(policy)
   ended = now.clamp(@started, due)
   ending = if now < due and @notice is none { if_early } else { @due_ending(policy) }
@@ -214,6 +202,30 @@ pub fn Visit.end(self, now: Minute, policy: Policy, if_early: EarlyEnding) -> Ou
   is_cut_off = (ending is :closing | :bus) and ended < @guarantee_ends()
   history = @party.history.after(ending, @usual, had, given_up: given_up, is_cut_off: is_cut_off)
   Outcome { party: @party, table: none, started: @started, ended, ending, history, moves: @moves }
+}
+
+// The claims on `end` say just what a family takes home. These say what must never happen to it,
+// and would catch a mistake in those.
+pub proof fn ending_does_no_harm(visit: Visit, now: Minute, policy: Policy, if_early: EarlyEnding) {
+  spec before = visit.party.history
+
+  // No family loses its protection before it has had its guaranteed minutes, unless it chose to go.
+  claim if visit.end(now, policy, if_early) returns it and before.was_shortened_last {
+    it.history.was_shortened_last
+      or it.ended >= visit.started + visit.guaranteed + visit.made_up
+      or it.ending is :own_choice | :full
+  }
+
+  // A family that had all of its time is never marked as shortened.
+  claim if visit.end(now, policy, if_early) returns it and it.history.was_shortened_last {
+    it.ended < visit.full_end()
+  }
+
+  // A family never loses old minutes that it didn't use, and is never owed for minutes that it had.
+  claim if visit.end(now, policy, if_early) returns it {
+    had = it.ended - visit.started
+    before.owed - max(had - visit.usual, 0) <= it.history.owed <= before.owed + visit.usual - had
+  }
 }
 
 // Returns the outcome for a party that goes home without having had a table.

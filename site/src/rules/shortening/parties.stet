@@ -152,6 +152,7 @@ spec fn has_no_table_coming(day: Day, party: Party) -> Bool {
   not line_up.is_placed(party, line_up.places(day))
 }
 
+// The named party can use the table, has none coming and can't wait, and this is what it faces.
 spec fn is_named_truly(day: Day, named: NamedParty, table: Table) -> Bool {
   any party in day.waiting {
     party.ticket == named.ticket
@@ -161,6 +162,7 @@ spec fn is_named_truly(day: Day, named: NamedParty, table: Table) -> Bool {
   }
 }
 
+// The named party is the first such party in turn, and the neediest is the one that the rules say.
 spec fn names_the_right_parties(day: Day, proposal: Proposal) -> Bool {
   look_ahead = look_ahead_of(day)
   any named_turn, it in look_ahead {
@@ -173,6 +175,8 @@ spec fn names_the_right_parties(day: Day, proposal: Proposal) -> Bool {
   }
 }
 
+// Nobody is passed over without a cause. The holder sets nobody back, and each party ahead of it
+// that wants the table would.
 spec fn keeps_to_the_queue(day: Day, proposal: Proposal) -> Bool {
   look_ahead = look_ahead_of(day)
   any turn, it in look_ahead {
@@ -185,7 +189,7 @@ spec fn keeps_to_the_queue(day: Day, proposal: Proposal) -> Bool {
   }
 }
 
-// The party that gets the table is ahead of the named party. If it's the neediest, it couldn't wait
+// A holder that isn't the named party is ahead of it. If it's the neediest, it couldn't wait
 // otherwise.
 spec fn has_true_grounds(day: Day, proposal: Proposal) -> Bool {
   (look_ahead, named_ticket) = (look_ahead_of(day), proposal.named.ticket)

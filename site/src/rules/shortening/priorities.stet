@@ -42,6 +42,23 @@ fn reason_for(day: Day, chosen: Candidate, all: [Candidate]) -> Reason {
 // The rest of this file is for the claims. It's written apart from the code above on purpose, so
 // that the two don't share a slip.
 
+// The visit is a candidate, and no other has a lower rank.
+spec fn is_first_candidate(day: Day, proposal: Proposal) -> Bool {
+  any chosen in candidates(day) {
+    chosen.table == proposal.table
+      and every other in candidates(day) { rank(day, chosen.visit) <= rank(day, other.visit) }
+  }
+}
+
+// In the room's own words, no visit that could make room should have been asked first.
+spec fn follows_the_priorities(day: Day, chosen: Visit) -> Bool {
+  every position, table in day.tables {
+    if would_help(day, position) and table.visit is some(other) {
+      not is_spared_before(day, chosen, other)
+    }
+  }
+}
+
 spec fn has_stronger_case(priority: Priority, visit: Visit, other: Visit) -> Bool {
   (ours, theirs) = (visit.party, other.party)
   match priority {

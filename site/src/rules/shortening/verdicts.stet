@@ -137,6 +137,35 @@ spec fn would_help(day: Day, position: Size) -> Bool {
     }
 }
 
+// The holder has no table coming, and the visit wasn't about to end anyway.
+spec fn is_needed_by_holder(day: Day, proposal: Proposal) -> Bool {
+  not line_up.is_free_soon(day, day.tables[proposal.table]) and every party in day.waiting {
+    if party.ticket == proposal.holder_ticket {
+      has_no_table_coming(day, party) and line_up.is_crowded_out(day, party, line_up.places(day))
+    }
+  }
+}
+
+// No second visit is shortened for a party that a table is already held for.
+spec fn is_holders_only_cut(day: Day, proposal: Proposal) -> Bool {
+  every party in day.waiting {
+    every table in day.tables {
+      if party.ticket == proposal.holder_ticket and table.held_for == party.ticket {
+        not line_up.could_have(day, party, table)
+      }
+    }
+  }
+}
+
+// With the table held as proposed, the named party would sit down sooner, unless it faces no visit,
+// which it can take a second cut to mend.
+spec fn is_not_in_vain(day: Day, proposal: Proposal) -> Bool {
+  not day.has_no_future_arrivals() or any it in look_ahead_of(day) {
+    it.party.ticket == proposal.named.ticket
+      and is_worth_it(day, proposal.table, it, proposal.holder_ticket)
+  }
+}
+
 spec fn is_sound(day: Day, candidate: Candidate) -> Bool {
   day.tables.get(candidate.table) is some(table)
     and table.visit == candidate.visit
