@@ -1,5 +1,6 @@
 // Everything that the page saves: the day, the register of families and the record of decisions.
-// Every change goes through `apply`, which writes it in the record.
+// Every change goes through `apply`, whose claims are the board's main promises. promises.stet
+// defines their terms, and board/ has the work behind them.
 import json { Json }
 import time { Date }
 import unicode
@@ -24,8 +25,7 @@ import ./table
 import ./visit { EarlyEnding }
 import ./wording
 
-// The browser has little room, so older lines are dropped.
-pub const lines_kept = 2000
+part board/changes, board/families, board/record
 
 pub table Topic | label: Str {
   arrival       | "Arrival"
@@ -38,11 +38,6 @@ pub table Topic | label: Str {
 
 // A line of the record. Its text refers to any other party by ticket, and never by name.
 pub data Entry { date: Date, at: Minute, topic: Topic, family: Text, text: Text }
-
-// Saved lines are recognized by how they begin, so these two can't be reworded.
-const opening_label = "The day was opened."
-
-fn ticket_label(ticket: Int) -> Text { "Ticket {ticket}." }
 
 pub type Change =
   | arrive(Details)
@@ -258,324 +253,6 @@ pub fn Board.apply(edit self, change: Change) {
   prove if change is :move(place) { moves_at_no_cost(old @day, place, @day) }
   prove promises.keeps_notices(old @day, change, @day)
   @release_tables()
-}
-
-fn Board.spare_protected(edit self) {
-  claim identical(self, Board { ..old self, day: @day, record: @record })
-  claim day.passes_holds_on(old @day, @day)
-  claim every table in @day.tables { day.spares_all_it_can(@day, table) }
-  claim if day.takes_nothing_in_vain(old @day) { @day == old @day }
-
-  for position in @day.spare_protected() {
-    (some(asked), some(ticket)) = (@day.tables[position].visit, @day.tables[position].held_for)
-      else panic("a table only takes over a hold during its goodbyes")
-    request = "Still asked to finish, now so that ticket {ticket} can have {table.name(position)}."
-    @note(:shortening, asked.party, "{request} That spares a family that was shortened last time.")
-  }
-}
-
-fn Board.release_tables(edit self) {
-  claim day.releases(old @day, @day) and day.takes_nothing_in_vain(@day)
-  claim identical(self, Board { ..old self, day: @day, record: @record })
-
-  for party in @day.release_tables() {
-    @note(:reprieve, party, "May stay after all, since the table is no longer needed.")
-  }
-}
-
-fn Board.arrive(edit self, details: Details) {
-  claim succeeds == may_arrive(old self, details)
-
-  // A party arrives with just what its family began the day with.
-  claim if succeeds {
-    @day.waiting.last() is some(party) and party.history == @entry_history(party.family())
-  }
-
-  if not @is_open { fail Refusal.not_open }
-  entered = @with_free_name(details, none)
-  ticket = @day.admit(entered, @background_of(entered.name))
-  @note(:arrival, @party(ticket), "Arrived: {wording.details(details)}.")
-}
-
-// Returns what a party that's entered under this name brings with it.
-pub fn Board.background_of(self, name: Str) -> Background {
-  family_key = @family_of(name)
-  Background {
-    family_key,
-    history: @entry_history(family_key),
-    had_no_visit_last: @had_no_visit_last(family_key),
-  }
-}
-
-// Returns the key of the family that a name stands for, which may be a new one.
-pub fn Board.family_of(self, name: Str) -> Text {
-  old_saves.key_among(old_saves.namesakes(self, name), name) else plain(name)
-}
-
-// Returns the history that a party of this family is entered with. Giving up today doesn't count.
-fn Board.entry_history(self, family: Str) -> History {
-  if @day.giving_up_of(family) is some(giving_up)
-      and not old_saves.is_out_of_date(@day, giving_up) {
-    return giving_up.party.history
-  }
-
-  @register.history_at(family)
-}
-
-// Lists the family's recent visits, less any giving up today, which its next outcome replaces.
-fn Board.earlier_visits(self, family: Str) -> List<PastVisit> {
-  var visits = copy @register.families.get(family)?.visits else List<PastVisit>()
-  old_saves.drop_repeated_giving_up(@day, family, edit visits)
-  if @day.giving_up_of(family) is not none { drop_giving_up(edit visits) }
-  visits
-}
-
-// Says whether the family's latest day before this one ended with no visit. The register's last
-// lines for a family are today's, one for each of its outcomes.
-pub fn Board.had_no_visit_last(self, family: Str) -> Bool {
-  visits = @register.families.get(family)?.visits else return false
-  today = @day.outcomes.count(outcome => outcome.party.family() == family)
-  visits.get(visits.size - today - 1)?.ending == :missed
-}
-
-// A family can't be here twice at once, or come back after its visit, or it would be paid the same
-// minutes again.
-fn Board.with_free_name(self, details: Details, own_ticket: Int?) -> Details {
-  spec trimmed = unicode.trim(details.name)
-  claim succeeds == (trimmed.size > 0 and may_enter(@day, @family_of(trimmed), own_ticket))
-  claim if succeeds { result == Details { ..details, name: trimmed } }
-
-  name = unicode.trim(details.name)
-  if name.is_empty() { fail Refusal.no_name }
-  family = @family_of(name)
-  if @day.present().any(party => party.family() == family and own_ticket != party.ticket) {
-    fail Refusal.already_here
-  }
-
-  if @day.has_visited(family) and not old_saves.is_back_after_visit(@day, family) {
-    fail Refusal.had_visit
-  }
-
-  Details { ..details, name }
-}
-
-fn Board.party(self, ticket: Int) -> Party {
-  claim succeeds == (is_waiting(@day, ticket) or is_seated(@day, ticket))
-
-  @day.present().first_where(party => party.ticket == ticket) else fail Refusal.out_of_date
-}
-
-fn Board.check(edit self, ticket: Int) {
-  @day.check(ticket)
-  @note(:arrival, @party(ticket), "Checked, and waiting for a table.")
-}
-
-fn Board.amend(edit self, ticket: Int, details: Details) {
-  claim if succeeds {
-    keeps_the_rest(old @day, :amend(ticket, details), @day)
-      and asks_only_as_proposed(old @day, :amend(ticket, details), @day)
-      and if old @adds_up() { carries_history(old self, :amend(ticket, details), self) }
-  }
-
-  entered = @with_free_name(details, ticket)
-  @day.amend(ticket, entered, @background_of(entered.name))
-  amended = @party(ticket)
-  @move_lines(amended)
-  @note(:arrival, amended, "Details changed: {wording.details(details)}.")
-}
-
-// Puts the party's lines under the name that it has now. Tickets start again at each opening, even
-// on the same date.
-fn Board.move_lines(edit self, party: Party) {
-  claim identical(self, Board { ..old self, record: @record })
-
-  label = ticket_label(party.ticket)
-  for at in reverse 0..@record.size {
-    if @record[at].text.starts_with(opening_label) { return }
-    if @record[at].text.starts_with(label) { @record[at].family = party.details.name }
-  }
-}
-
-fn Board.seat(edit self, place: Place) {
-  claim if succeeds and old @adds_up() { carries_history(old self, :seat(place), self) }
-
-  by_whom = if line_up.places(@day).has(place) { "" } else { " by the coordinator's own choice" }
-  @day.seat(place.ticket, place.table)
-  seated = @day.tables[place.table].visit else panic("the party has just sat down")
-  guarantee = "guaranteed until {clock.time(min(seated.guarantee_ends(), seated.due(@day.policy)))}"
-  extra = if seated.made_up == 0 { "" } else { ", with {span(seated.made_up)} made up" }
-  @note(:seating, seated.party, "Seated at {table.name(place.table)}{by_whom}, {guarantee}{extra}.")
-}
-
-fn Board.move(edit self, place: Place) {
-  claim if succeeds { moves_one_party(old @day, place, @day) }
-  claim if succeeds { moves_at_no_cost(old @day, place, @day) }
-
-  from = @day.table_of(place.ticket) else fail Refusal.out_of_date
-  @day.move(place.ticket, place.table)
-  text = "Moved from {table.name(from)} to {table.name(place.table)}."
-  @note(:seating, @party(place.ticket), text)
-}
-
-fn Board.shorten(edit self, proposal: Proposal) {
-  claim succeeds == (shortening.propose(old @day) == proposal)
-  claim if succeeds {
-    keeps_the_rest(old @day, :shorten(proposal), @day)
-      and keeps_time_had(old @day, :shorten(proposal), @day)
-      and keeps_past_ends(old @day, :shorten(proposal), @day)
-      and promises.keeps_notices(old @day, :shorten(proposal), @day)
-      and asks_only_as_proposed(old @day, :shorten(proposal), @day)
-      and if day.takes_nothing_in_vain(old @day) { day.takes_nothing_in_vain(@day) }
-  }
-
-  @day.shorten(proposal)
-  end = clock.time(@day.now + @day.policy.goodbye)
-  request = "Asked to finish at {end}, so that ticket {proposal.holder_ticket} can have {table.name(proposal.table)}."
-  grounds =
-    wording.grounds(proposal, "ticket {proposal.named.ticket}", "ticket {proposal.holder_ticket}")
-  @note(
-    :shortening,
-    @party(proposal.ticket),
-    "{request} {grounds} {wording.reason(proposal.reason)}",
-  )
-}
-
-fn Board.finish(edit self, ticket: Int, if_early: EarlyEnding) {
-  claim if succeeds and old @adds_up() { counts_the_day_once(old self, self) }
-  claim if succeeds and old @adds_up() {
-    settles_leavers(old self, :finish(ticket, if_early), self)
-  }
-
-  claim spares_the_rest(old self, :finish(ticket, if_early), self)
-
-  earlier = @earlier_visits(@party(ticket).family())
-  outcome = @day.finish(ticket, if_early)
-  prove if old @adds_up() { day.starts_afresh(old @day, outcome.party) }
-  @register.settle(outcome, @date, earlier)
-  proof promises.leaving_adds_up(old @day, old @register, outcome, @day, @register)
-  @note(:departure, outcome.party, wording.outcome(outcome))
-}
-
-fn Board.send_home(edit self, ticket: Int) {
-  claim if succeeds and old @adds_up() { counts_the_day_once(old self, self) }
-  claim if succeeds and old @adds_up() { settles_leavers(old self, :send_home(ticket), self) }
-  claim spares_the_rest(old self, :send_home(ticket), self)
-
-  earlier = @earlier_visits(@party(ticket).family())
-  outcome = @day.send_home(ticket)
-  prove every party in @day.waiting { (old @day.waiting).has(party) }
-  prove if old @adds_up() { day.starts_afresh(old @day, outcome.party) }
-  @register.settle(outcome, @date, earlier)
-  proof promises.leaving_adds_up(old @day, old @register, outcome, @day, @register)
-  prove if old @adds_up() { promises.has_no_other(@day, outcome.party.family(), none) }
-  @note(:departure, outcome.party, wording.outcome(outcome))
-}
-
-fn Board.set_policy(edit self, policy: Policy) {
-  @day.set_policy(policy)
-  @note_of_room("Rules changed. {wording.policy(policy)}")
-}
-
-fn Board.add_table(edit self) {
-  @day.add_table()
-  @note_of_room("{table.title(@day.tables.size - 1)} added.")
-}
-
-fn Board.refit_table(edit self, position: Size, seats: Headcount, features: [Need]) {
-  @day.refit_table(position, seats, features)
-  @note_of_room("{table.title(position)} now has {wording.furniture(@day.tables[position])}.")
-}
-
-fn Board.remove_last_table(edit self) {
-  @day.remove_last_table()
-  @note_of_room("{table.title(@day.tables.size)} removed.")
-}
-
-fn Board.forget(edit self, name: Str) {
-  claim register.only_changes(old @family_of(name), old @register, @register)
-  claim identical(@day, old @day)
-
-  (erased, namesakes) = (plain(name), old_saves.namesakes(self, name))
-  family = old_saves.key_among(namesakes, name) else erased
-  if @day.families().has(family) { fail Refusal.on_board }
-  @register.forget(family)
-  @record.retain(
-    entry => plain(entry.family) != erased
-      or old_saves.is_kept_apart(namesakes, entry.family, family)
-  )
-  @note_of_room("A family's details were erased.")
-}
-
-fn Board.close_day(edit self) {
-  claim succeeds == old @is_open and not @is_open
-  claim if succeeds and old @adds_up() { settles_leavers(old self, :close_day, self) }
-  claim if succeeds and old @adds_up() { counts_the_day_once(old self, self) }
-  claim spares_the_rest(old self, :close_day, self)
-  claim @day.tables.size == old @day.tables.size
-
-  if not @is_open { fail Refusal.not_open }
-  for turn, party in copy @day.waiting {
-    invariant @is_open and @day.tables == old @day.tables
-    invariant @day.waiting == (old @day.waiting)[turn..]
-    invariant @day.now == old @day.now and @day.policy == old @day.policy
-    invariant if old @adds_up() { @adds_up() and counts_the_day_once(old self, self) }
-    invariant if old @adds_up() {
-      every gone in (old @day.waiting)[..turn] { is_owed_a_visit(old @day, gone, @register) }
-    }
-
-    invariant spares_the_rest(old self, :close_day, self)
-
-    @send_home(party.ticket)
-  }
-
-  for position in 0..@day.tables.size {
-    invariant @is_open and @day.waiting.is_empty() and @day.tables.size == old @day.tables.size
-    invariant every at in 0..position { @day.tables[at].visit is none }
-    invariant every at in position..@day.tables.size { @day.tables[at] == old @day.tables[at] }
-    invariant @day.now == old @day.now and @day.policy == old @day.policy
-    invariant if old @adds_up() { @adds_up() and counts_the_day_once(old self, self) }
-    invariant if old @adds_up() {
-      every gone in old @day.waiting { is_owed_a_visit(old @day, gone, @register) }
-    }
-
-    invariant if old @adds_up() {
-      every at in 0..position {
-        if (old @day.tables[at]).visit is some(gone) {
-          is_settled(old @day, gone, :closing, @register)
-        }
-      }
-    }
-
-    invariant spares_the_rest(old self, :close_day, self)
-
-    seated = @day.tables[position].visit else continue
-    @finish(seated.party.ticket, :closing)
-  }
-
-  @is_open = false
-  @note_of_room("The day was closed.")
-}
-
-fn Board.open_day(edit self, date: Date, now: Minute, closes: Minute) {
-  if @is_open { fail Refusal.out_of_date }
-  if now + shortest_visit > closes { fail Refusal.too_late }
-  @day = Day(now, Policy { ..@day.policy, closes }, @day.tables)
-  (@date, @is_open) = (date, true)
-  @note_of_room("{opening_label} {wording.policy(@day.policy)}")
-}
-
-fn Board.note(edit self, topic: Topic, party: Party, text: Str) {
-  @write(topic, party.details.name, "{ticket_label(party.ticket)} {text}")
-}
-
-fn Board.note_of_room(edit self, text: Str) { @write(:room, "", text) }
-
-fn Board.write(edit self, topic: Topic, family: Str, text: Str) {
-  claim identical(self, Board { ..old self, record: @record })
-
-  (date, at) = @calendar else (@date, @day.now)
-  @record.push(Entry { date, at, topic, family, text })
-  if @record.size > lines_kept { _ = @record.remove(0) }
 }
 
 spec fn Board.adds_up(self) -> Bool { promises.adds_up(@day, @register) }
