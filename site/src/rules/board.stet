@@ -207,7 +207,7 @@ pub fn Board.apply(edit self, change: Change) {
     asks_only_as_proposed(old @day, change, @day)
   }
 
-  // Rule 3 also decides who may stay after all.
+  // Protection also decides who may stay after all.
   claim if succeeds { lets_protected_stay_first(old @day, change, @day) }
 
   match change {

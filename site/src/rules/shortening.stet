@@ -28,12 +28,12 @@ pub data Proposal {
 pub data NamedParty { ticket: Int, hardship: Hardship }
 
 pub fn propose(day: Day) -> Proposal? {
-  // The brief's rules 1 and 2: the visit has had its guaranteed minutes, and the party that it's
+  // The brief's first two rules: the visit has had its guaranteed minutes, and the party that it's
   // shortened for can use the table.
   claim if result is some(proposal) { is_justified(day, proposal) }
 
-  // The brief's rule 3: a family that was shortened last time is chosen only when nobody else is
-  // eligible.
+  // The brief's third rule: a family that was shortened last time is chosen only when nobody else
+  // is eligible.
   claim if result is some(proposal) { respects_protection(day, day.tables[proposal.table]) }
 
   // Those aren't kept by doing nothing. There's a proposal whenever they allow a cut that would

@@ -16,7 +16,7 @@ test "only a visit that could otherwise be asked is said to be left alone for th
   join(edit day, size: 6)
   expect said(day).can_wait is none
 
-  // Rule 3 spares the third family anyway, and the fourth is inside its guarantee.
+  // Protection spares the third family anyway, and the fourth is inside its guarantee.
   day.advance(one + 30)
   expect said(day).can_wait
     == "Family 5 can wait, so Family 1 and Family 2 aren't asked to finish early."
@@ -34,7 +34,7 @@ test "only a visit that could otherwise be asked is said to be left alone as no 
   for _ in 0..3 { join(edit day) }
   expect said(day).no_help is none
 
-  // Rule 3 spares a protected family anyway, and the third is inside its guarantee.
+  // A protected family is spared anyway, and the third is inside its guarantee.
   day.advance(one + 30)
   spared = if history.was_shortened_last { "Family 1" } else { "Family 1 and Family 2" }
   expect said(day).no_help
