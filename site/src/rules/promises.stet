@@ -138,7 +138,7 @@ pub spec fn counts_the_day_once(before: Board, after: Board) -> Bool {
 }
 
 // The family had this history when the day opened. The register has it until the family goes home.
-spec fn began_with(day: Day, known: Register, family: Str, history: History) -> Bool {
+pub spec fn began_with(day: Day, known: Register, family: Str, history: History) -> Bool {
   (every outcome in day.outcomes {
     if outcome.party.family() == family { outcome.party.history == history }
   })

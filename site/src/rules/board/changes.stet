@@ -29,7 +29,13 @@ fn Board.amend(edit self, ticket: Int, details: Details) {
   }
 
   entered = @with_free_name(details, ticket)
-  @day.amend(ticket, entered, @background_of(entered.name))
+  background = @background_of(entered.name)
+  prove if @adds_up() {
+    promises.began_with(@day, @register, background.family_key, background.history)
+  }
+
+  @day.amend(ticket, entered, background)
+  prove if old @adds_up() { @adds_up() }
   amended = @party(ticket)
   @move_lines(amended)
   @note(:arrival, amended, "Details changed: {wording.details(details)}.")
